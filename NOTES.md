@@ -1,0 +1,35 @@
+# Notes
+
+## Open questions
+- **Who says how long shipping takes?** The brief doesn't. The designer gives one number for each part, in calendar days, and it applies between any two different shops.
+- **Does the deadline include the trip back to the designer?** We assume not. A route finishes on the day that its last shop sends the part on. The page also shows when it should arrive.
+- **Can a shop post parts too?** No, since it would then see other shops' prices. An account is a designer or a shop for good. Nothing stops someone from joining twice, so an owner who fears that should let people in by invitation (share/joining.stet).
+- **May a shop see other shops' dates?** The brief hides only prices. A shop can't quote dates that connect unless it knows some, so it sees those of the steps before and after, with no names.
+
+## Rules that always hold
+Who may see what:
+- A visitor sees nothing but the sign-in screen.
+- A designer sees their own parts and every offer for them, and nobody else's parts.
+- A shop sees the parts that are open for offers, and those that it has quoted for.
+- Shops never see one another's prices or notes, or a route's total, even after an award.
+- After an award, each shop on the route sees who it gets the part from and who it sends it to, and no other shop. Only those neighbors and the designer see a shop's address.
+- Staff and admins manage accounts. That shows them no parts and no prices.
+
+Who may do what:
+- People change only their own profile, and a designer never becomes a shop, or a shop a designer.
+- Only a designer posts a part, and only that designer changes, cancels or awards it.
+- Only a shop makes an offer, and only that shop changes or withdraws it.
+- Only the shop that won a step marks it as sent, once, and after the step before.
+
+Routes and awards:
+- A route has exactly one offer for each step, in order.
+- Between different shops, a route leaves the full shipping time. A shop that keeps the part needs none, but doesn't start a step before it has finished the last.
+- A route doesn't start in the past, or finish after the deadline.
+- For each day on which some route finishes, the designer is shown one, and none that finishes that day is cheaper.
+- An award accepts all of a route's offers together. If any has changed or gone since the designer saw it, none is accepted.
+- A part is awarded at most once. Once it's awarded or canceled, neither it nor its offers change.
+- No shop is held to a price for work that has changed since it quoted.
+
+## Other rules
+- Prices are in US dollars, for the whole batch, and include sending it on.
+- "Today" is the date in UTC.
