@@ -1,0 +1,42 @@
+// A person's own profile, which makes them a designer or a shop.
+import calls { Edit }
+import server/backend { Tx, User }
+import server/private_rows { Private }
+import ../share/processes { Process }
+import ./access
+import ./profile { Address, Company, Contact, Phone, Profile, Side }
+import ./state { State }
+
+pub data Details { company: Company, address: Address, phone: Phone, processes: List<Process> }
+pub data OwnProfile { side: Side, details: Details }
+
+// This is none until they've chosen a side.
+export query mine(user: User, db: State) -> OwnProfile? { own_profile(db, user.id) }
+
+export mutation create(edit db: State, edit tx: Tx, side: Side, details: Details) {
+  if db.profiles.has(tx.user_id) { fail calls.invalid("You've already set up your profile.") }
+  db.profiles.insert(tx.user_id, to_row(tx.user_id, side, tidied(details)))
+}
+
+export mutation update(edit db: State, edit tx: Tx, change: Edit<Details>) -> Details {
+  saved = own_profile(db, tx.user_id) else fail calls.forbidden("Set up your profile first.")
+  details = tidied(change.over(saved.details))
+  db.profiles.put(tx.user_id, to_row(tx.user_id, saved.side, details))
+  details
+}
+
+fn own_profile(db: State, user_id: Str) -> OwnProfile? {
+  Profile { side, company, processes, contact } = try db.profiles.get(user_id)
+  Contact { address, phone } = try access.own(user_id, contact)
+  OwnProfile { side, details: Details { company, address, phone, processes } }
+}
+
+// Lists each process once, in the usual order.
+fn tidied(details: Details) -> Details {
+  Details { ..details, processes: Process.all.filter(process => details.processes.has(process)) }
+}
+
+fn to_row(user_id: Str, side: Side, details: Details) -> Profile {
+  Details { company, address, phone, processes } = details
+  Profile { side, company, processes, contact: Private(user_id, Contact { address, phone }) }
+}

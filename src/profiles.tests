@@ -1,0 +1,62 @@
+import test_tabs { open_tab }
+import server/scenarios { TestClient }
+import ./account { join_by_form, joined }
+import ./main { play }
+
+// Someone called "ann" works at "ann Co", whose address is "1 ann Street".
+pub fn designer(name: Str) -> TestClient { with_profile(name, :designer, []) }
+
+pub fn shop(name: Str, processes: List<Process> = []) -> TestClient {
+  with_profile(name, :shop, processes)
+}
+
+fn with_profile(name: Str, side: Side, processes: List<Process>) -> TestClient {
+  client = joined(name)
+  client.send(Server.profiles.create(side, details_of(name, processes)))
+  client
+}
+
+fn details_of(name: Str, processes: List<Process>) -> Details {
+  Details { company: "{name} Co", address: "1 {name} Street", phone: "555 0100", processes }
+}
+
+test "a newcomer sets up a shop, and later moves it" with scenarios, test_tabs {
+  play(() => {
+    tab = open_tab("/")
+    join_by_form(tab, "bo")
+    tab.click("I run a shop")
+    tab.type("Company", "Bo's Brazing")
+    tab.type("Shipping address", " ")
+    tab.type("What your shop does", "joi")
+    tab.click("Joining")
+    tab.click("Continue as a shop")
+    expect tab.is_visible("Enter an address of up to 300 characters.")
+    tab.type("Shipping address", "1 Mill Lane")
+    tab.click("Continue as a shop")
+
+    tab.click("Your account")
+    tab.type("Shipping address", "2 Forge Road")
+    tab.click("Save profile")
+    tab.reload()
+    expect tab.value("Company") == "Bo's Brazing" and tab.is_visible("Joining")
+    expect tab.value("Shipping address") == "2 Forge Road"
+  })
+}
+
+test "a shop can't set itself up again as a designer" with scenarios {
+  play(() => {
+    bo = shop("bo")
+    expect bo.send(Server.profiles.create(:designer, details_of("bo", []))) fails e
+      and e.message == "You've already set up your profile."
+    expect bo.send(Server.profiles.mine())?.side == :shop
+  })
+}
+
+test "signing out clears every tab" with scenarios, test_tabs {
+  play(() => {
+    tab = open_tab("/")
+    join_by_form(tab, "ann")
+    open_tab("/").click("Sign out")
+    expect tab.is_visible("Sign in") and not tab.is_visible("I design parts")
+  })
+}
