@@ -1,0 +1,62 @@
+// What makes a list of offers a route. The search and the rule for awards both go by this, and
+// none of it depends on a price.
+import time { Date }
+
+pub type ShippingDays = Int where 0 <= it <= 30, "Enter a number of days from 0 to 30."
+
+// The days for which a shop would have the part, to do one step.
+pub data Slot { step_id: Int, shop_id: Text, needs_on: Date, sends_on: Date }
+  where needs_on <= sends_on
+
+// What a route has to fit.
+pub data Plan { step_ids: List<Int>, shipping_days: ShippingDays, today: Date, deadline: Date }
+
+// Whether a part that leaves `earlier` is there in time for `later`.
+pub fn connects(earlier: Slot, later: Slot, shipping_days: ShippingDays) -> Bool {
+  days_in_transit = if earlier.shop_id == later.shop_id { 0 } else { shipping_days }
+  earlier.sends_on.day_number() + days_in_transit <= later.needs_on.day_number()
+}
+
+// Whether a slot lies between today and the deadline.
+pub fn Plan.has_room_for(self, slot: Slot) -> Bool {
+  @today <= slot.needs_on and slot.sends_on <= @deadline
+}
+
+pub fn Plan.is_route(self, slots: [Slot]) -> Bool {
+  slots.size == @step_ids.size and @begins_route(slots)
+}
+
+// Whether these slots get the part through its first few steps.
+pub fn Plan.begins_route(self, slots: [Slot]) -> Bool {
+  claim result
+    == (slots.size <= @step_ids.size and every i in 0..slots.size {
+      slots[i].step_id == @step_ids[i]
+        and @has_room_for(slots[i])
+        and (i == 0 or connects(slots[i - 1], slots[i], @shipping_days))
+    })
+
+  if slots.size > @step_ids.size { return false }
+  for i, slot in slots {
+    if slot.step_id != @step_ids[i] or not @has_room_for(slot) { return false }
+    if i > 0 and not connects(slots[i - 1], slot, @shipping_days) { return false }
+  }
+
+  true
+}
+
+// What would hurt a shop or a designer, in words that don't lean on the helpers above.
+pub proof fn nobody_is_left_waiting(plan: Plan, slots: [Slot]) {
+  require plan.is_route(slots)
+
+  // No step is left without a shop, and no shop is booked for a day that's gone, or finishes late.
+  claim slots.map(slot => slot.step_id) == plan.step_ids
+  claim every slot in slots {
+    plan.today <= slot.needs_on and slot.sends_on <= plan.deadline
+  }
+
+  // No shop expects the part while it's still being worked on, or is still on a truck.
+  claim every i in 1..slots.size {
+    days = time.days_between(slots[i - 1].sends_on, slots[i].needs_on)
+    days >= 0 and (slots[i - 1].shop_id == slots[i].shop_id or days >= plan.shipping_days)
+  }
+}
