@@ -33,3 +33,4 @@ Routes and awards:
 ## Other rules
 - Prices are in US dollars, for the whole batch, and include sending it on.
 - "Today" is the date in UTC.
+- A part has 1 to 8 steps, and a deadline between today and two years away.

@@ -1,10 +1,13 @@
 // What the server saves, and the rules that it follows. Rows are held in memory, and each change is
 // synced to a log on disk before the reply is sent.
+import time
 import server/members
 import server/saved_state
 import server/store
-import ./profile { Profile }
+import ./posting { Part }
+import ./profile { Profile, Side }
 import ./roles { Role }
+import ./rules
 
 // A form shows the message that follows each `where`.
 pub type UserName = Text
@@ -13,10 +16,26 @@ pub type UserName = Text
 pub type State {
   // By user id. Show these to others, and not email addresses.
   pub names: store.Table<Text, UserName> = store.Table(),
-  pub profiles: store.Table<Text, Profile> = store.Table(),  // by user id
+  pub profiles: store.Table<Text, Profile> = store.Table(),                         // by user id
+  pub parts: store.Table<Text, Part, store.InMemory, PartIndexes> = store.Table(),  // by id
 }
 
 pub State is store.Tables
+
+pub data PartIndexes { designer: store.Index<Text>, open_until: store.Index<time.Date> }
+
+pub PartIndexes is store.Indexes<Text, Part> {
+  fn add_keys(edit self, _id: Text, part: Part) {
+    @designer.add(part.designer_id)
+    if part.status is :open { @open_until.add(part.posting.deadline) }
+  }
+}
+
+pub fn State.side_of(self, user_id: Str) -> Side? { @profiles.get(user_id)?.side }
+
+pub fn State.company_of(self, user_id: Str) -> Text {
+  @profiles.get(user_id)?.company else panic("nobody posts or quotes without a profile")
+}
 
 pub const database = saved_state.Database<State>.new()
 
@@ -39,8 +58,8 @@ pub State is saved_state.Stored {
   // This runs after every change, whichever mutation, job or sign-up made it. If a rule is broken,
   // nothing is saved. `stet prove` shows that no mutation breaks one that has a `proved require`.
   fn rules(before: State, after: State, edit tx: saved_state.Tx) {
-    // A new table won't compile until it's listed here. Give it a rule, or write `name: _`.
-    State { names, profiles } = after
+    // A new table won't compile until it's listed here. Give it a rule in rules.stet.
+    State { names, profiles: _, parts: _ } = after
 
     only_own_name = names.all_changes(before.names, (member_id, _, _) => member_id == tx.user_id)
     tx.guard_rule(
@@ -48,18 +67,23 @@ pub State is saved_state.Stored {
       only_own_name or tx.role >= Role.staff.rank(),
     )
 
-    only_own_profile = profiles.all_changes(before.profiles, (id, _, profile) => {
-      id == tx.user_id and profile?.contact.owner == id
-    })
+    own_profile = rules.only_own_profile(before, after, tx.user_id)
+    kept_own_profile = tx.keeps_rule("people change only their own profile", own_profile)
+    proved require kept_own_profile
 
-    kept_profiles = tx.keeps_rule("people change only their own profile", only_own_profile)
-    proved require kept_profiles
-
-    stays_on_side = profiles.all_changes(before.profiles, (_, was, now) => {
-      was is none or was?.side == now?.side
-    })
-
-    kept_sides = tx.keeps_rule("nobody changes sides", stays_on_side)
+    kept_sides = tx.keeps_rule("nobody changes sides", rules.sides_are_fixed(before, after))
     proved require kept_sides
+
+    own_parts = rules.only_own_parts(before, after, tx.user_id)
+    kept_own_parts = tx.keeps_rule("only its designer posts or changes a part", own_parts)
+    proved require kept_own_parts
+
+    closed_parts = rules.closed_parts_are_fixed(before, after)
+    kept_closed_parts = tx.keeps_rule("an awarded or canceled part never changes", closed_parts)
+    proved require kept_closed_parts
+
+    new_work = rules.new_work_is_a_revision(before, after)
+    kept_new_work = tx.keeps_rule("a change to the work makes a new revision", new_work)
+    proved require kept_new_work
   }
 }

@@ -1,7 +1,8 @@
 // These tests break each rule in `State.rules` on purpose. The mutations never do, so nothing else
 // would notice if a rule were weakened or removed.
 import server/private_rows { Private }
-import ./profile { Contact, Side }
+import ./parts { cold_plate }
+import ./profile { Contact }
 
 fn profile_of(user_id: Str, side: Side) -> Profile {
   contact = Private(user_id, Contact { address: "1 Mill Lane", phone: "" })
@@ -12,11 +13,15 @@ fn set_side(edit db: State, user_id: Str, side: Side) {
   db.profiles.put(user_id, profile_of(user_id, side))
 }
 
-// Ann and Al are designers, and Bo and Cy have shops.
+fn part_by(designer_id: Str) -> Part { Part { designer_id, posting: cold_plate() } }
+
+// Ann and Al are designers, and Bo and Cy have shops. Ann has an open part and a canceled one.
 fn sample_state() -> State {
   var db = State {}
   for id in ["ann", "al"] { set_side(edit db, id, :designer) }
   for id in ["bo", "cy"] { set_side(edit db, id, :shop) }
+  db.parts.put("open", part_by("ann"))
+  db.parts.put("canceled", Part { ..part_by("ann"), status: :canceled })
   db
 }
 
@@ -45,4 +50,22 @@ test "nobody changes sides, even by starting again" {
   expect not is_allowed("bo", db => set_side(edit db, "bo", :designer))
   expect not is_allowed("ann", db => set_side(edit db, "ann", :shop))
   expect not is_allowed("bo", db => db.profiles.remove("bo"))
+}
+
+test "only its designer posts or changes a part" {
+  expect is_allowed("al", db => db.parts.put("new", part_by("al")))
+  expect not is_allowed("al", db => db.parts.put("new", part_by("ann")))
+  expect not is_allowed("al", db => db.parts.put("open", part_by("al")))
+  expect not is_allowed("bo", db => db.parts.put("new", part_by("bo")))
+}
+
+test "a closed part never changes" {
+  expect not is_allowed("ann", db => db.parts.put("canceled", part_by("ann")))
+}
+
+test "a change to the work makes a new revision" {
+  var larger = part_by("ann")
+  larger.posting.work.quantity = 40
+  expect not is_allowed("ann", db => db.parts.put("open", larger))
+  expect is_allowed("ann", db => db.parts.put("open", Part { ..larger, revision: 2 }))
 }

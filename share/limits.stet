@@ -1,0 +1,3 @@
+// Limits that the server holds to, and that the page tells people about.
+pub const max_steps = 8
+pub const max_days_to_deadline = 730

@@ -1,0 +1,74 @@
+// A designer posts, revises and cancels their parts.
+import calls { Edit, Seen }
+import time { Date }
+import server/backend { Now, Tx, User }
+import ../share/limits { max_days_to_deadline }
+import ./access
+import ./posting { Part, Posting, Stage }
+import ./state { State }
+
+// A part, as its designer and the shops all see it.
+pub data Sheet {
+  key id: Text,
+  designer: Text,
+  posting: Posting,
+  revision: Int,
+  stage: Stage,
+  today: Date,
+}
+
+pub fn sheet_of(db: State, id: Str, part: Part, today: Date) -> Sheet {
+  designer = db.company_of(part.designer_id)
+  Sheet {
+    id,
+    designer,
+    posting: part.posting,
+    revision: part.revision,
+    stage: part.stage(today),
+    today,
+  }
+}
+
+export query sheet(user: User, db: State, now: Now, id: Text) -> Sheet {
+  sheet_of(db, id, access.visible_part(db, user.id, id), time.date(now))
+}
+
+export mutation post(edit db: State, edit tx: Tx, posting: Posting) -> Text {
+  access.check_side(db, tx.user_id, :designer)
+  check_posting(posting, time.date(tx.now))
+  id = tx.new_id()
+  db.parts.insert(id, Part { designer_id: tx.user_id, posting })
+  id
+}
+
+export mutation revise(edit db: State, edit tx: Tx, id: Text, change: Edit<Posting>) -> Posting {
+  var part = access.own_part(db, tx.user_id, id)
+  part.check_open()
+  posting = change.over(part.posting)
+  check_posting(posting, time.date(tx.now))
+  if posting.work != part.posting.work { part.revision += 1 }
+  part.posting = posting
+  db.parts.put(id, part)
+  posting
+}
+
+export mutation cancel(edit db: State, edit tx: Tx, id: Text, seen: Seen<Posting>) {
+  part = access.own_part(db, tx.user_id, id)
+  part.check_open()
+  seen.check_unchanged(part.posting)
+  db.parts.put(id, Part { ..part, status: :canceled })
+}
+
+fn check_posting(posting: Posting, today: Date) {
+  days_left = time.days_between(today, posting.deadline)
+  if days_left < 0 {
+    fail calls.invalid("That date has already passed.", field: "deadline")
+  }
+
+  if days_left > max_days_to_deadline {
+    fail calls.invalid("Choose a deadline within two years.", field: "deadline")
+  }
+
+  step_ids = posting.work.steps.map(step => step.id)
+  if Set.of(step_ids).size < step_ids.size { fail calls.invalid("A step is listed twice.") }
+}

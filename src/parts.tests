@@ -1,0 +1,103 @@
+import server/scenarios { TestClient, anonymous, wait }
+import ./account { joined, signed_in }
+import ./chain { march }
+import ./main { play }
+import ./posting { Step, Work }
+import ./profiles { designer, shop }
+
+// These ids are out of order, so that code which took one for a position would be caught.
+pub const cutting = 30
+pub const joining = 10
+pub const plating = 20
+
+// It's due on March 20, and takes two days to ship.
+pub fn cold_plate() -> Posting {
+  steps: List<Step> = [
+    Step { id: cutting, process: :cutting, detail: "Waterjet the base" },
+    Step { id: joining, process: :joining, detail: "Braze the fins" },
+    Step { id: plating, process: :plating, detail: "Nickel, 5 µm" },
+  ]
+
+  work = Work { title: "Cold plate", material: "C110 copper", quantity: 4, notes: "", steps }
+  Posting { work, deadline: march(20), shipping_days: 2 }
+}
+
+pub fn post_cold_plate(owner: TestClient) -> Text { owner.send(Server.parts.post(cold_plate())) }
+
+pub fn change_part(owner: TestClient, id: Str, make_edit: fn(edit Posting)) {
+  was = owner.send(Server.parts.sheet(id)).posting
+  var now = copy was
+  make_edit(edit now)
+  _ = owner.send(Server.parts.revise(id, Edit.of(was, now)))
+}
+
+pub fn cancel_part(owner: TestClient, id: Str) {
+  owner.send(Server.parts.cancel(id, Seen.of(owner.send(Server.parts.sheet(id)).posting)))
+}
+
+test "only a designer can post a part" with scenarios {
+  play(() => {
+    for other in [shop("bo"), joined("cy"), signed_in("admin")] {
+      expect post_cold_plate(other) fails e and e.message == "Only a designer can do that."
+    }
+  })
+}
+
+test "an open part is seen by its designer and by shops, and changed only by its designer"
+    with scenarios {
+  play(() => {
+    (ann, al, bo) = (designer("ann"), designer("al"), shop("bo"))
+    id = post_cold_plate(ann)
+    expect bo.send(Server.parts.sheet(id)).designer == "ann Co"
+    expect anonymous().send(Server.parts.sheet(id)) fails e and e.kind is :signed_out
+    for other in [copy al, joined("cy"), signed_in("admin")] {
+      expect other.send(Server.parts.sheet(id)) fails e and e.kind is :not_found
+    }
+
+    for other in [al, bo] {
+      change = Edit.of(cold_plate(), cold_plate())
+      expect other.send(Server.parts.revise(id, change)) fails e and e.kind is :not_found
+      expect other.send(Server.parts.cancel(id, Seen.of(cold_plate()))) fails e
+        and e.kind is :not_found
+    }
+  })
+}
+
+test "a posting needs a likely deadline, and steps that can be told apart" with scenarios {
+  play(() => {
+    ann = designer("ann")
+    id = post_cold_plate(ann)
+    wait(48h)
+    expect change_part(ann, id, it => { it.deadline = march(2) }) fails e
+      and e.message == "That date has already passed."
+    change_part(ann, id, it => { it.deadline = march(3) })
+    mistyped = Posting { ..cold_plate(), deadline: Date { year: 2207, month: 3, day: 20 } }
+    expect ann.send(Server.parts.post(mistyped)) fails e and e.message.contains("within two years")
+    expect change_part(ann, id, it => { it.work.steps[0].id = joining }) fails e
+      and e.message == "A step is listed twice."
+  })
+}
+
+test "changing the work makes a revision, and changing the schedule doesn't" with scenarios {
+  play(() => {
+    ann = designer("ann")
+    id = post_cold_plate(ann)
+    change_part(ann, id, it => { it.deadline = march(25) })
+    expect ann.send(Server.parts.sheet(id)).revision == 1
+    change_part(ann, id, it => { it.work.quantity = 40 })
+    expect ann.send(Server.parts.sheet(id)).revision == 2
+    expect ann.send(Server.parts.cancel(id, Seen.of(cold_plate()))) fails e
+      and e.code == "changed_elsewhere"
+  })
+}
+
+test "a canceled part can't be changed, and shops no longer see it" with scenarios {
+  play(() => {
+    ann = designer("ann")
+    id = post_cold_plate(ann)
+    cancel_part(ann, id)
+    expect change_part(ann, id, it => { it.work.quantity = 40 }) fails e
+      and e.message == "This part has been canceled."
+    expect shop("bo").send(Server.parts.sheet(id)) fails e and e.kind is :not_found
+  })
+}

@@ -1,0 +1,61 @@
+// What's saved about a part that a designer has posted.
+import calls
+import time { Date }
+import ../share/limits { max_steps }
+import ../share/processes { Process }
+import ./chain { Plan, ShippingDays }
+
+pub type Title = Text
+  where not it.is_blank() and it.char_count() <= 80, "Name the part, in up to 80 characters."
+
+pub type Material = Text
+  where not it.is_blank() and it.char_count() <= 80, "Name the material, in up to 80 characters."
+
+pub type Quantity = Int where 1 <= it <= 10_000, "Enter a quantity from 1 to 10,000."
+pub type Notes = Text where it.char_count() <= 2_000, "Keep the notes to 2,000 characters."
+pub type StepDetail = Text where it.char_count() <= 200, "Keep this to 200 characters."
+
+// A step keeps its id when it's moved, and so keeps its offers.
+pub data Step { key id: Int, process: Process, detail: StepDetail }
+
+// All that a shop's price depends on.
+pub data Work {
+  title: Title,
+  material: Material,
+  quantity: Quantity = 1,
+  notes: Notes,
+  steps: Steps,
+}
+
+pub type Steps = List<Step> where 1 <= it.size <= max_steps, "List from 1 to 8 steps."
+
+pub data Posting { work: Work, deadline: Date, shipping_days: ShippingDays = 2 }
+
+pub type Status = open | canceled
+
+// `revision` goes up whenever the work changes.
+pub data Part { designer_id: Text, posting: Posting, revision: Int = 1, status: Status = :open }
+
+// How far a part has got, as people are told it.
+pub type Stage = quoting | overdue | canceled
+
+pub fn Part.stage(self, today: Date) -> Stage {
+  match @status {
+    :open => if @posting.deadline < today { :overdue } else { :quoting }
+    :canceled => :canceled
+  }
+}
+
+pub fn Part.steps(self) -> [Step] { @posting.work.steps }
+
+pub fn Part.plan(self, today: Date) -> Plan {
+  Posting { deadline, shipping_days, work } = @posting
+  Plan { step_ids: work.steps.map(step => step.id), shipping_days, today, deadline }
+}
+
+pub fn Part.check_open(self) {
+  match @status {
+    :open => {}
+    :canceled => fail calls.invalid("This part has been canceled.")
+  }
+}

@@ -1,0 +1,41 @@
+// What each rule in `State.rules` tests. Each is given the State from before a change and after it.
+import ./state { State }
+
+// ## Profiles
+
+pub fn only_own_profile(before: State, after: State, user_id: Str) -> Bool {
+  after.profiles.all_changes(before.profiles, (id, _, profile) => {
+    id == user_id and profile?.contact.owner == id
+  })
+}
+
+pub fn sides_are_fixed(before: State, after: State) -> Bool {
+  after.profiles.all_changes(
+    before.profiles,
+    (_, was, now) => was is none or was?.side == now?.side,
+  )
+}
+
+// ## Parts
+
+pub fn only_own_parts(before: State, after: State, user_id: Str) -> Bool {
+  after.parts.all_old_rows(before.parts, part => part.designer_id == user_id)
+    and after.parts.all_new_values(
+      before.parts,
+      part => part.designer_id,
+      id => id == user_id and before.side_of(id) == :designer,
+    )
+}
+
+pub fn closed_parts_are_fixed(before: State, after: State) -> Bool {
+  after.parts.all_old_rows(before.parts, part => part.status is :open)
+}
+
+pub fn new_work_is_a_revision(before: State, after: State) -> Bool {
+  after.parts.all_changes(before.parts, (_, old_part, new_part) => {
+    was = old_part else return true
+    now = new_part else return false
+    is_same_work = now.posting.work == was.posting.work
+    now.revision > was.revision or (now.revision == was.revision and is_same_work)
+  })
+}
