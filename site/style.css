@@ -8,7 +8,11 @@
 .brand svg { color: var(--primary-text) }
 .account-link { display: flex; align-items: center; gap: .5rem; color: inherit; text-decoration: none }
 .prose { white-space: pre-line; overflow-wrap: anywhere }
-.choices { display: grid; grid-template-columns: repeat(auto-fill, minmax(8.5rem, 1fr)); gap: .5rem }
+.field-row { display: grid; grid-template-columns: repeat(auto-fit, minmax(11rem, 1fr)); gap: 1rem; align-items: start }
+.step-number {
+  flex: none; display: inline-grid; place-items: center; width: 1.5rem; height: 1.5rem; border-radius: 50%;
+  background: var(--foreground); color: var(--background); font-size: .75rem; font-weight: 600;
+}
 
 .sign-in { width: 100%; max-width: 24rem; margin-inline: auto }
 .signed-out { visibility: hidden }

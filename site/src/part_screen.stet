@@ -1,0 +1,49 @@
+// One part. Its designer and the shops share this address, and each gets their own side of it.
+import calls
+import icons { Icon }
+import widgets/dialog
+import ../../src/parts { Sheet }
+import ../../src/profiles
+import ./layout { Shell }
+import ./sheet_views { Facts, StageBadge, StepHeading }
+
+view PartScreen(id: Text) at "/parts/{id}" in Shell {
+  live sheet = await Server.parts.sheet(id)
+  live profile = await Server.profiles.mine()
+  live is_designer = @profile?.side == :designer
+  live is_open = @sheet.stage is :quoting | :overdue
+
+  <title>{@sheet.posting.work.title}</title>
+  <header>
+    <hgroup>
+      <h1>{@sheet.posting.work.title}</h1>
+      <p class="row"><StageBadge stage={@sheet.stage}/>"Posted by {@sheet.designer}"</p>
+    </hgroup>
+    if @is_designer and @is_open { <DesignerButtons sheet={@sheet}/> }
+  </header>
+  <div class="stack"><Facts sheet={@sheet}/></div>
+  for i, step in @sheet.posting.work.steps { <StepHeading number={i + 1} step={step}/> }
+}
+
+view DesignerButtons(sheet: Sheet) {
+  live decision = calls.deciding_on(sheet.posting)
+
+  <div class="row">
+    <button
+      class="ghost"
+      on.click={
+        is_sure = await dialog.confirm(
+          "Cancel this part?",
+          detail: "It leaves the board for good, and its offers lapse.",
+          accept: "Cancel it",
+          decline: "Keep it",
+          is_destructive: true,
+        )
+        if is_sure { await Server.parts.cancel(sheet.id, @decision.seen) }
+      }
+    >
+      "Cancel part"
+    </button>
+    <a class="button" href="/parts/{sheet.id}/edit"><Icon name={icons.pencil}/>"Edit part"</a>
+  </div>
+}
