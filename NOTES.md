@@ -34,3 +34,6 @@ Routes and awards:
 - Prices are in US dollars, for the whole batch, and include sending it on.
 - "Today" is the date in UTC.
 - A part has 1 to 8 steps, and a deadline between today and two years away.
+- A shop may have up to three offers for a step, such as a rush job and a cheaper, slower one. Each offer stands alone, so there are no bundles.
+- Changing anything about a part but its deadline or shipping time makes a new revision. Each offer is then off the routes until its shop confirms it.
+- An offer lapses once the day on which it needs the part has passed.

@@ -2,6 +2,7 @@
 // test the user themselves.
 import calls
 import server/private_rows { Private }
+import ./offer { Bid, Offer }
 import ./posting { Part }
 import ./profile { Side }
 import ./state { State }
@@ -30,6 +31,29 @@ pub fn own_part(db: State, user_id: Str, id: Str) -> Part {
 pub fn visible_part(db: State, user_id: Str, id: Str) -> Part {
   part = db.parts.get(id) else fail calls.not_found(no_such_part)
   is_on_board = part.status is :open and db.side_of(user_id) == :shop
-  if part.designer_id == user_id or is_on_board { return part }
+  if part.designer_id == user_id or is_on_board or has_quoted(db, user_id, id) { return part }
   fail calls.not_found(no_such_part)
+}
+
+fn has_quoted(db: State, user_id: Str, part_id: Str) -> Bool {
+  db.offers.all().under(part_id).values().any(offer => offer.slot.shop_id == user_id)
+}
+
+// ## Offers
+
+// An offer, for someone who may know its price.
+pub data Unsealed { id: Text, offer: Offer, bid: Bid }
+
+pub fn own_offer(db: State, user_id: Str, part_id: Str, id: Str) -> Unsealed {
+  if db.offers.get((part_id, id)) is some(offer) and own(user_id, offer.bid) is some(bid) {
+    return Unsealed { id, offer, bid }
+  }
+
+  fail calls.not_found("That offer has been withdrawn.")
+}
+
+pub fn own_offers(db: State, user_id: Str, part_id: Str) -> List<Unsealed> {
+  db.offers.all().under(part_id).to_list().filter_map(((key, offer)) => {
+    some(Unsealed { id: key.1, offer, bid: try own(user_id, offer.bid) })
+  })
 }

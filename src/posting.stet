@@ -48,6 +48,10 @@ pub fn Part.stage(self, today: Date) -> Stage {
 
 pub fn Part.steps(self) -> [Step] { @posting.work.steps }
 
+pub fn Part.position_of(self, step_id: Int) -> Size? {
+  @steps().find_where(step => step.id == step_id)
+}
+
 pub fn Part.plan(self, today: Date) -> Plan {
   Posting { deadline, shipping_days, work } = @posting
   Plan { step_ids: work.steps.map(step => step.id), shipping_days, today, deadline }

@@ -39,3 +39,26 @@ pub fn new_work_is_a_revision(before: State, after: State) -> Bool {
     now.revision > was.revision or (now.revision == was.revision and is_same_work)
   })
 }
+
+// ## Offers
+
+pub fn only_own_offers(before: State, after: State, user_id: Str) -> Bool {
+  after.offers.all_old_rows(before.offers, offer => offer.slot.shop_id == user_id)
+    and after.offers.all_new_values(
+      before.offers,
+      offer => offer.slot.shop_id,
+      id => id == user_id and before.side_of(id) == :shop,
+    )
+}
+
+// This looks at the part afterward, so the change that closes one can't touch its offers either.
+pub fn offers_change_while_open(before: State, after: State) -> Bool {
+  after.offers.all_changes(before.offers, (key, _, _) => after.parts.get(key.0)?.status == :open)
+}
+
+pub fn new_terms_are_a_revision(before: State, after: State) -> Bool {
+  after.offers.all_changes(before.offers, (_, old_offer, new_offer) => {
+    (some(was), some(now)) = (old_offer, new_offer) else return true
+    now.revision > was.revision
+  })
+}

@@ -4,6 +4,7 @@ import time
 import server/members
 import server/saved_state
 import server/store
+import ./offer { Offer }
 import ./posting { Part }
 import ./profile { Profile, Side }
 import ./roles { Role }
@@ -18,6 +19,9 @@ pub type State {
   pub names: store.Table<Text, UserName> = store.Table(),
   pub profiles: store.Table<Text, Profile> = store.Table(),                         // by user id
   pub parts: store.Table<Text, Part, store.InMemory, PartIndexes> = store.Table(),  // by id
+
+  // By the part's id and then the offer's, so a part's offers are together, oldest first.
+  pub offers: store.Table<(Text, Text), Offer, store.InMemory, OfferIndexes> = store.Table(),
 }
 
 pub State is store.Tables
@@ -29,6 +33,12 @@ pub PartIndexes is store.Indexes<Text, Part> {
     @designer.add(part.designer_id)
     if part.status is :open { @open_until.add(part.posting.deadline) }
   }
+}
+
+pub data OfferIndexes { shop: store.Index<Text> }
+
+pub OfferIndexes is store.Indexes<(Text, Text), Offer> {
+  fn add_keys(edit self, _key: (Text, Text), offer: Offer) { @shop.add(offer.slot.shop_id) }
 }
 
 pub fn State.side_of(self, user_id: Str) -> Side? { @profiles.get(user_id)?.side }
@@ -59,7 +69,7 @@ pub State is saved_state.Stored {
   // nothing is saved. `stet prove` shows that no mutation breaks one that has a `proved require`.
   fn rules(before: State, after: State, edit tx: saved_state.Tx) {
     // A new table won't compile until it's listed here. Give it a rule in rules.stet.
-    State { names, profiles: _, parts: _ } = after
+    State { names, profiles: _, parts: _, offers: _ } = after
 
     only_own_name = names.all_changes(before.names, (member_id, _, _) => member_id == tx.user_id)
     tx.guard_rule(
@@ -85,5 +95,17 @@ pub State is saved_state.Stored {
     new_work = rules.new_work_is_a_revision(before, after)
     kept_new_work = tx.keeps_rule("a change to the work makes a new revision", new_work)
     proved require kept_new_work
+
+    own_offers = rules.only_own_offers(before, after, tx.user_id)
+    kept_own_offers = tx.keeps_rule("only its shop makes or changes an offer", own_offers)
+    proved require kept_own_offers
+
+    while_open = rules.offers_change_while_open(before, after)
+    kept_while_open = tx.keeps_rule("offers change only while their part is open", while_open)
+    proved require kept_while_open
+
+    new_terms = rules.new_terms_are_a_revision(before, after)
+    kept_new_terms = tx.keeps_rule("a change to an offer makes a new revision", new_terms)
+    proved require kept_new_terms
   }
 }

@@ -1,7 +1,9 @@
 // These tests break each rule in `State.rules` on purpose. The mutations never do, so nothing else
 // would notice if a rule were weakened or removed.
 import server/private_rows { Private }
-import ./parts { cold_plate }
+import ./chain { slot, Slot }
+import ./offer { Bid }
+import ./parts { cold_plate, cutting }
 import ./profile { Contact }
 
 fn profile_of(user_id: Str, side: Side) -> Profile {
@@ -15,13 +17,25 @@ fn set_side(edit db: State, user_id: Str, side: Side) {
 
 fn part_by(designer_id: Str) -> Part { Part { designer_id, posting: cold_plate() } }
 
-// Ann and Al are designers, and Bo and Cy have shops. Ann has an open part and a canceled one.
+fn offer_for(booked: Slot) -> Offer {
+  Offer {
+    slot: booked,
+    bid: Private(booked.shop_id, Bid { price: 100, note: "" }),
+    part_revision: 1,
+  }
+}
+
+fn offer_by(shop_id: Str) -> Offer { offer_for(slot(cutting, shop_id, 2, 4)) }
+
+// Ann and Al are designers, and Bo and Cy have shops. Ann has an open part and a canceled one, and
+// Bo has offered to cut each.
 fn sample_state() -> State {
   var db = State {}
   for id in ["ann", "al"] { set_side(edit db, id, :designer) }
   for id in ["bo", "cy"] { set_side(edit db, id, :shop) }
   db.parts.put("open", part_by("ann"))
   db.parts.put("canceled", Part { ..part_by("ann"), status: :canceled })
+  for id in ["open", "canceled"] { db.offers.put((id, "cut"), offer_by("bo")) }
   db
 }
 
@@ -68,4 +82,24 @@ test "a change to the work makes a new revision" {
   larger.posting.work.quantity = 40
   expect not is_allowed("ann", db => db.parts.put("open", larger))
   expect is_allowed("ann", db => db.parts.put("open", Part { ..larger, revision: 2 }))
+}
+
+test "only its shop makes or changes an offer" {
+  expect is_allowed("cy", db => db.offers.put(("open", "new"), offer_by("cy")))
+  expect not is_allowed("cy", db => db.offers.put(("open", "new"), offer_by("bo")))
+  expect not is_allowed("ann", db => db.offers.put(("open", "new"), offer_by("ann")))
+  expect not is_allowed(each("ann", "cy"), db => db.offers.remove(("open", "cut")))
+}
+
+test "offers change only while their part is open" {
+  expect is_allowed("bo", db => db.offers.remove(("open", "cut")))
+  expect not is_allowed("bo", db => db.offers.remove(("canceled", "cut")))
+  part_id = each("canceled", "missing")
+  expect not is_allowed("bo", db => db.offers.put((part_id, "new"), offer_by("bo")))
+}
+
+test "a change to an offer makes a new revision" {
+  dearer = Offer { ..offer_by("bo"), bid: Private("bo", Bid { price: 900, note: "" }) }
+  expect not is_allowed("bo", db => db.offers.put(("open", "cut"), dearer))
+  expect is_allowed("bo", db => db.offers.put(("open", "cut"), Offer { ..dearer, revision: 2 }))
 }

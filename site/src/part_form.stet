@@ -72,7 +72,10 @@ view PostingFields(edit posting: Draft<Posting>) {
   <div>
     <label>
       "Notes for the shops"
-      <textarea value={edit @posting.work.notes} placeholder="Size, fin pitch, flatness, leak rate…"></textarea>
+      <textarea
+        value={edit @posting.work.notes}
+        placeholder="Size, fin pitch, flatness, leak rate…"
+      ></textarea>
     </label>
   </div>
   <h2>"Steps, in order"</h2>
@@ -132,7 +135,9 @@ view StepFields(edit posting: Draft<Posting>) {
     }
   </Sortable>
   if @places.size < max_steps {
-    <div><button type="button" on.click={add_step()}><Icon name={icons.plus}/>"Add a step"</button></div>
+    <div>
+      <button type="button" on.click={add_step()}><Icon name={icons.plus}/>"Add a step"</button>
+    </div>
   }
 }
 
@@ -143,9 +148,19 @@ view StepRow(number: Int, edit step: Draft<Step>, is_only: Bool, on.remove) {
       for process in Process.all { <option value={process.name}>{process.label}</option> }
     </select>
     <div class="detail">
-      <input aria-label="Details of step {number}" placeholder="What exactly should the shop do?" value={edit @step.detail}/>
+      <input
+        aria-label="Details of step {number}"
+        placeholder="What exactly should the shop do?"
+        value={edit @step.detail}
+      />
     </div>
-    <button type="button" class="ghost icon" aria-label="Remove step {number}" disabled={is_only} on.click={on.remove()}>
+    <button
+      type="button"
+      class="ghost icon"
+      aria-label="Remove step {number}"
+      disabled={is_only}
+      on.click={on.remove()}
+    >
       <Icon name={icons.x}/>
     </button>
   </div>

@@ -1,0 +1,29 @@
+// What's saved about a shop's offer for one step.
+import time { Date }
+import server/private_rows { Private }
+import ./chain { Slot }
+import ./posting { Part }
+
+pub type Usd = Decimal(2)
+pub type Price = Usd where 0 < it <= 1_000_000, "Enter a price from 0.01 to 1,000,000."
+pub type OfferNote = Text where it.char_count() <= 300, "Keep the note to 300 characters."
+
+// The note is as secret as the price, since it may well mention one.
+pub data Bid { price: Price, note: OfferNote }
+
+// `part_revision` is the one that the shop quoted for. `revision` goes up with each change to the
+// offer, so even one that's changed and changed back isn't taken for the same.
+pub data Offer { slot: Slot, bid: Private<Bid>, part_revision: Int, revision: Int = 1 }
+  where bid.owner == slot.shop_id
+
+// Only an offer that's `valid` can be on a route.
+pub type Standing = valid | step_removed | outdated | expired | too_late | canceled
+
+pub fn Offer.standing(self, part: Part, today: Date) -> Standing {
+  if part.status is :canceled { return :canceled }
+  if part.position_of(@slot.step_id) is none { return :step_removed }
+  if @part_revision != part.revision { return :outdated }
+  if @slot.needs_on < today { return :expired }
+  if @slot.sends_on > part.posting.deadline { return :too_late }
+  :valid
+}

@@ -1,0 +1,104 @@
+// A shop makes, revises and withdraws its offers.
+import calls { Edit, Seen }
+import time { Date }
+import server/backend { Tx }
+import server/private_rows { Private }
+import ../share/limits { max_offers_per_step }
+import ./access
+import ./chain { Slot }
+import ./offer { Bid, Offer, OfferNote, Price }
+import ./posting { Part }
+import ./state { State }
+
+// What a shop fills in.
+pub data Terms { price: Price, needs_on: Date, sends_on: Date, note: OfferNote }
+
+pub fn Terms.of(slot: Slot, bid: Bid) -> Terms {
+  Terms { price: bid.price, needs_on: slot.needs_on, sends_on: slot.sends_on, note: bid.note }
+}
+
+// `seen` is the part's revision, so that nobody quotes for work that they haven't been shown.
+export mutation make(
+  edit db: State,
+  edit tx: Tx,
+  part_id: Text,
+  step_id: Int,
+  seen: Seen<Int>,
+  terms: Terms,
+) -> Text {
+  part = part_to_quote(db, tx.user_id, part_id)
+  seen.check_unchanged(part.revision, part_has_changed)
+  offer = new_offer(part, step_id, tx.user_id, terms, time.date(tx.now))
+  own_offers = access.own_offers(db, tx.user_id, part_id)
+  if own_offers.count(own => own.offer.slot.step_id == step_id) >= max_offers_per_step {
+    fail calls.invalid(
+      "You already have {max_offers_per_step} offers for this step. Change one of them."
+    )
+  }
+
+  id = tx.new_id()
+  db.offers.insert((part_id, id), offer)
+  id
+}
+
+// Saving an offer as it is confirms it for the part's latest revision.
+export mutation revise(
+  edit db: State,
+  edit tx: Tx,
+  part_id: Text,
+  id: Text,
+  seen: Seen<Int>,
+  change: Edit<Terms>,
+) -> Terms {
+  part = part_to_quote(db, tx.user_id, part_id)
+  saved = access.own_offer(db, tx.user_id, part_id, id)
+  seen.check_unchanged(part.revision, part_has_changed)
+  old_terms = Terms.of(saved.offer.slot, saved.bid)
+  terms = change.over(old_terms)
+  revised = new_offer(part, saved.offer.slot.step_id, tx.user_id, terms, time.date(tx.now))
+
+  // A new revision stops an award that's on its way, so a save that changes nothing makes none.
+  if terms != old_terms or saved.offer.part_revision != part.revision {
+    db.offers.put((part_id, id), Offer { ..revised, revision: saved.offer.revision + 1 })
+  }
+
+  terms
+}
+
+export mutation withdraw(edit db: State, edit tx: Tx, part_id: Text, id: Text, seen: Seen<Terms>) {
+  _ = part_to_quote(db, tx.user_id, part_id)
+  saved = access.own_offer(db, tx.user_id, part_id, id)
+  seen.check_unchanged(Terms.of(saved.offer.slot, saved.bid))
+  db.offers.remove((part_id, id))
+}
+
+const part_has_changed = "The designer has just changed this part. Read it again before you quote."
+
+fn part_to_quote(db: State, shop_id: Str, part_id: Str) -> Part {
+  access.check_side(db, shop_id, :shop)
+  part = access.visible_part(db, shop_id, part_id)
+  part.check_open()
+  part
+}
+
+fn new_offer(part: Part, step_id: Int, shop_id: Str, terms: Terms, today: Date) -> Offer {
+  Terms { price, needs_on, sends_on, note } = terms
+  if part.position_of(step_id) is none { fail calls.invalid("The part no longer has this step.") }
+  if needs_on < today {
+    fail calls.invalid("That date has already passed.", field: "needs_on")
+  }
+
+  if sends_on < needs_on {
+    fail calls.invalid("You can't send it before you have it.", field: "sends_on")
+  }
+
+  if sends_on > part.posting.deadline {
+    fail calls.invalid("That's after the designer's deadline.", field: "sends_on")
+  }
+
+  Offer {
+    slot: Slot { step_id, shop_id, needs_on, sends_on },
+    bid: Private(shop_id, Bid { price, note }),
+    part_revision: part.revision,
+  }
+}
