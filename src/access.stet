@@ -36,7 +36,7 @@ pub fn visible_part(db: State, user_id: Str, id: Str) -> Part {
 }
 
 fn has_quoted(db: State, user_id: Str, part_id: Str) -> Bool {
-  db.offers.all().under(part_id).values().any(offer => offer.slot.shop_id == user_id)
+  db.offers_for(part_id).any(offer => offer.slot.shop_id == user_id)
 }
 
 // ## Offers

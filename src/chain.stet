@@ -11,10 +11,14 @@ pub data Slot { step_id: Int, shop_id: Text, needs_on: Date, sends_on: Date }
 // What a route has to fit.
 pub data Plan { step_ids: List<Int>, shipping_days: ShippingDays, today: Date, deadline: Date }
 
+pub fn days_in_transit(from_shop: Str, to_shop: Str, shipping_days: ShippingDays) -> ShippingDays {
+  if from_shop == to_shop { 0 } else { shipping_days }
+}
+
 // Whether a part that leaves `earlier` is there in time for `later`.
 pub fn connects(earlier: Slot, later: Slot, shipping_days: ShippingDays) -> Bool {
-  days_in_transit = if earlier.shop_id == later.shop_id { 0 } else { shipping_days }
-  earlier.sends_on.day_number() + days_in_transit <= later.needs_on.day_number()
+  transit = days_in_transit(earlier.shop_id, later.shop_id, shipping_days)
+  earlier.sends_on.day_number() + transit <= later.needs_on.day_number()
 }
 
 // Whether a slot lies between today and the deadline.

@@ -7,6 +7,7 @@ import ./offers
 import ./parts
 import ./people
 import ./profiles
+import ./quoting
 import ./reset
 import ./state { database }
 
@@ -24,6 +25,7 @@ pub fn add(edit router: backend.Router) {
   parts.add_routes(edit router)
   people.add_routes(edit router)
   profiles.add_routes(edit router)
+  quoting.add_routes(edit router)
   reset.add_routes(edit router)
   backend.add_sign_out(edit router, database)
   router.background(() => account_mail.send_codes(database))

@@ -4,6 +4,7 @@ import time
 import server/members
 import server/saved_state
 import server/store
+import ./chain { Slot }
 import ./offer { Offer }
 import ./posting { Part }
 import ./profile { Profile, Side }
@@ -45,6 +46,15 @@ pub fn State.side_of(self, user_id: Str) -> Side? { @profiles.get(user_id)?.side
 
 pub fn State.company_of(self, user_id: Str) -> Text {
   @profiles.get(user_id)?.company else panic("nobody posts or quotes without a profile")
+}
+
+pub fn State.offers_for(self, part_id: Str) -> List<Offer> { @offers.all().under(part_id).values() }
+
+// The dates of the offers that could still be awarded.
+pub fn State.valid_slots(self, part_id: Str, part: Part, today: time.Date) -> List<Slot> {
+  @offers_for(part_id)
+    .filter(offer => offer.standing(part, today) is :valid)
+    .map(offer => offer.slot)
 }
 
 pub const database = saved_state.Database<State>.new()

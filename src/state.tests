@@ -1,7 +1,7 @@
 // These tests break each rule in `State.rules` on purpose. The mutations never do, so nothing else
 // would notice if a rule were weakened or removed.
 import server/private_rows { Private }
-import ./chain { slot, Slot }
+import ./chain { slot }
 import ./offer { Bid }
 import ./parts { cold_plate, cutting }
 import ./profile { Contact }

@@ -5,6 +5,7 @@ import widgets/dialog
 import ../../src/parts { Sheet }
 import ../../src/profiles
 import ./layout { Shell }
+import ./quote_desk { QuoteDesk }
 import ./sheet_views { Facts, StageBadge, StepHeading }
 
 view PartScreen(id: Text) at "/parts/{id}" in Shell {
@@ -22,7 +23,11 @@ view PartScreen(id: Text) at "/parts/{id}" in Shell {
     if @is_designer and @is_open { <DesignerButtons sheet={@sheet}/> }
   </header>
   <div class="stack"><Facts sheet={@sheet}/></div>
-  for i, step in @sheet.posting.work.steps { <StepHeading number={i + 1} step={step}/> }
+  if @is_designer {
+    for i, step in @sheet.posting.work.steps { <StepHeading number={i + 1} step={step}/> }
+  } else {
+    <QuoteDesk sheet={@sheet}/>
+  }
 }
 
 view DesignerButtons(sheet: Sheet) {

@@ -1,6 +1,7 @@
 // The pieces that describe a part, on any screen.
 import icons { Icon }
 import ../../share/processes { Process }
+import ../../src/offer { Standing }
 import ../../src/parts { Sheet }
 import ../../src/posting { Stage, Step }
 import ./words
@@ -10,6 +11,17 @@ pub view StageBadge(stage: Stage) {
     :quoting => <span class="badge primary">"Open for offers"</span>
     :overdue => <span class="badge warning">"Deadline passed"</span>
     :canceled => <span class="badge">"Canceled"</span>
+  }
+}
+
+pub view StandingBadge(standing: Standing) {
+  match standing {
+    :valid => <span class="badge primary">"Open"</span>
+    :step_removed => <span class="badge">"Step removed"</span>
+    :outdated => <span class="badge warning">"Needs confirming"</span>
+    :expired => <span class="badge warning">"Start date passed"</span>
+    :too_late => <span class="badge warning">"After the deadline"</span>
+    :canceled => <span class="badge">"Part canceled"</span>
   }
 }
 

@@ -1,9 +1,19 @@
 // How the page writes dates and amounts.
 import locale
 import time { Date }
+import ../../src/offer { Usd }
 
 pub fn day(date: Date) -> Text { locale.date(date, :month_and_day) }
 
 pub fn weekday_and_day(date: Date) -> Text { "{locale.date(date, :short_weekday)}, {day(date)}" }
 
 pub fn days(count: Int) -> Text { count.with_noun("day", "days") }
+
+pub fn span(first: Date, last: Date) -> Text {
+  if first == last { day(first) } else { "{day(first)} – {day(last)}" }
+}
+
+// Most quotes are in whole dollars, so cents are written only where there are some.
+pub fn price(amount: Usd) -> Text {
+  locale.money(amount, "USD", decimals: if amount.units % 100 == 0 { 0 } else { 2 })
+}

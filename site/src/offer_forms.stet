@@ -1,0 +1,85 @@
+// The dialogs in which a shop makes an offer and changes one.
+import calls
+import editing { Draft }
+import widgets/dialog
+import ../../src/offers { Terms }
+import ../../src/parts { Sheet }
+import ../../src/quoting { OwnOffer, StepToQuote }
+import ./layout { Field }
+import ./quote_desk { DateHints }
+import ./words
+
+pub view NewOfferDialog(sheet: Sheet, entry: StepToQuote, on.close) {
+  live revision = calls.deciding_on(sheet.revision)
+  var draft = Draft<Terms>.blank()
+
+  <dialog.Dialog aria-label="New offer" on.close={on.close()}>
+    <form
+      edits={edit @draft}
+      key={entry.step.id}
+      on.submit={
+        _ = await Server.offers.make(sheet.id, entry.step.id, @revision.seen, form)
+        on.close()
+      }
+    >
+      <TermsFields sheet={sheet} entry={entry} terms={edit @draft}/>
+      <footer>
+        <button type="button" on.click={on.close()}>"Cancel"</button>
+        <button class="primary">"Send offer"</button>
+      </footer>
+    </form>
+  </dialog.Dialog>
+}
+
+pub view OfferEditor(sheet: Sheet, entry: StepToQuote, offer: OwnOffer, on.close) {
+  live revision = calls.deciding_on(sheet.revision)
+  var draft = Draft.of(offer.terms)
+
+  <dialog.Dialog aria-label="Your offer" on.close={on.close()}>
+    <form
+      edits={edit @draft}
+      key={offer.id}
+      on.submit={
+        await Server.offers.revise(sheet.id, offer.id, @revision.seen, form)
+        on.close()
+      }
+    >
+      <TermsFields sheet={sheet} entry={entry} terms={edit @draft}/>
+      <footer>
+        <button type="button" on.click={on.close()}>"Cancel"</button>
+        <button class="primary">
+          if offer.standing is :outdated {
+            "Confirm for revision {sheet.revision}"
+          } else {
+            "Save offer"
+          }
+        </button>
+      </footer>
+    </form>
+  </dialog.Dialog>
+}
+
+view TermsFields(sheet: Sheet, entry: StepToQuote, edit terms: Draft<Terms>) {
+  live work = sheet.posting.work
+
+  <hgroup>
+    <h2>"{entry.step.process.label} for {@work.title}"</h2>
+    <p>
+      "{@work.quantity.with_commas()} in {@work.material}, due {words.day(sheet.posting.deadline)}"
+    </p>
+  </hgroup>
+  <Field
+    label="Price in dollars"
+    hint="For the whole batch, including sending it on."
+    inputmode="decimal"
+    value={edit @terms.price}
+    required
+    autofocus
+  />
+  <div class="field-row">
+    <Field label="You need it on" type="date" value={edit @terms.needs_on} required/>
+    <Field label="You send it on" type="date" value={edit @terms.sends_on} required/>
+  </div>
+  <DateHints entry={entry}/>
+  <div><label>"Note for the designer" <textarea value={edit @terms.note}></textarea></label></div>
+}

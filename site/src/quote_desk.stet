@@ -1,0 +1,105 @@
+// A shop's side of a part: a card for each step, with its own offers.
+import calls
+import icons { Icon }
+import locale
+import time { Date }
+import widgets/dialog
+import ../../share/limits { max_offers_per_step }
+import ../../src/offers
+import ../../src/parts { Sheet }
+import ../../src/quoting { OwnOffer, StepToQuote }
+import ./offer_forms { NewOfferDialog, OfferEditor }
+import ./sheet_views { StandingBadge, StepHeading }
+import ./words
+
+pub view QuoteDesk(sheet: Sheet) {
+  live steps = Server.quoting.steps(sheet.id)
+
+  <section>
+    <hgroup>
+      <h2>"Your offers"</h2>
+      <p>"Only the designer sees your prices. Each offer is for one step, and may win alone."</p>
+    </hgroup>
+    <div class="steps">
+      for i, entry in @steps else [] key entry.step.id {
+        <StepCard sheet={sheet} number={i + 1} entry={entry}/>
+      }
+    </div>
+  </section>
+}
+
+view StepCard(sheet: Sheet, number: Int, entry: StepToQuote) {
+  var is_quoting = false
+
+  <article class="card stack">
+    <StepHeading number={number} step={entry.step}/>
+    if sheet.stage is :quoting { <DateHints entry={entry}/> }
+    for offer in entry.offers { <OfferCard sheet={sheet} entry={entry} offer={offer}/> }
+    if sheet.stage is :quoting and entry.offers.size < max_offers_per_step {
+      <button class="quote" aria-label="Quote for step {number}" on.click={@is_quoting = true}>
+        <Icon name={icons.plus}/>
+        if entry.offers.is_empty() { "Quote for this step" } else { "Add another option" }
+      </button>
+    }
+    if @is_quoting {
+      <NewOfferDialog sheet={sheet} entry={entry} on.close={@is_quoting = false}/>
+    }
+  </article>
+}
+
+// The dates that would connect with the offers for the steps on either side.
+pub view DateHints(entry: StepToQuote) {
+  if not entry.arrivals.is_empty() {
+    <p class="hint">
+      <Icon name={icons.log_in}/>"The step before could get it to you on {either(entry.arrivals)}."
+    </p>
+  }
+  if not entry.departures.is_empty() {
+    <p class="hint">
+      <Icon name={icons.log_out}/>"To catch the next step, send it by {either(entry.departures)}."
+    </p>
+  }
+}
+
+fn either(dates: [Date]) -> Text { locale.list(dates.map(words.day), :disjunction) }
+
+view OfferCard(sheet: Sheet, entry: StepToQuote, offer: OwnOffer) {
+  live decision = calls.deciding_on(offer.terms)
+  live price = words.price(offer.terms.price)
+  var is_editing = false
+
+  <div class="offer">
+    <div class="row">
+      <strong class="price">{@price}</strong>
+      <span class="end"><StandingBadge standing={offer.standing}/></span>
+    </div>
+    <p class="dates">{words.span(offer.terms.needs_on, offer.terms.sends_on)}</p>
+    if not offer.terms.note.is_blank() { <p class="prose muted">{offer.terms.note}</p> }
+    if sheet.stage is :quoting | :overdue {
+      <div class="row">
+        verb = if offer.standing is :outdated { "Confirm" } else { "Change" }
+        <button class="small" aria-label="{verb} the {@price} offer" on.click={@is_editing = true}>
+          {verb}
+        </button>
+        <button
+          class="small ghost"
+          aria-label="Withdraw the {@price} offer"
+          on.click={
+            if await dialog.confirm(
+              "Withdraw your {@price} offer?",
+              accept: "Withdraw it",
+              is_destructive: true,
+            ) {
+              await Server.offers.withdraw(sheet.id, offer.id, @decision.seen)
+            }
+          }
+        >
+          "Withdraw"
+        </button>
+      </div>
+    }
+    if @is_editing {
+      <OfferEditor sheet={sheet} entry={entry} offer={offer} on.close={@is_editing = false}/>
+    }
+  </div>
+}

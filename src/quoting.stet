@@ -1,0 +1,53 @@
+// What a shop sees when it quotes for a part: its own offers, and other shops' dates but never
+// their names or prices.
+import time { Date }
+import server/backend { Now, User }
+import ./access
+import ./access { Unsealed }
+import ./chain { Slot }
+import ./offer { Standing }
+import ./offers { Terms }
+import ./posting { Part, Step }
+import ./state { State }
+
+pub data OwnOffer { key id: Text, terms: Terms, standing: Standing }
+
+pub data StepToQuote {
+  step: Step,
+  offers: List<OwnOffer>,
+  arrivals: List<Date>,    // when the offers for the step before would get the part here
+  departures: List<Date>,  // when it has to leave, to reach the offers for the step after
+}
+
+export query steps(user: User, db: State, now: Now, part_id: Text) -> List<StepToQuote> {
+  access.check_side(db, user.id, :shop)
+  (part, today) = (access.visible_part(db, user.id, part_id), time.date(now))
+  own = access.own_offers(db, user.id, part_id)
+  slots = db.valid_slots(part_id, part, today)
+  List.filled_by(part.steps().size, position => {
+    step = part.steps()[position]
+    earlier = slots.filter(slot => part.position_of(slot.step_id) == position - 1)
+    later = slots.filter(slot => part.position_of(slot.step_id) == position + 1)
+    StepToQuote {
+      step,
+      offers: own.filter(it => it.offer.slot.step_id == step.id).map(it => shown(it, part, today)),
+      arrivals: distinct(
+        earlier.filter_map(slot => slot.sends_on.plus_days(transit(part, slot, user.id)))
+      ),
+      departures: distinct(
+        later.filter_map(slot => slot.needs_on.plus_days(-transit(part, slot, user.id)))
+      ).filter(date => date >= today),
+    }
+  })
+}
+
+fn shown(own: Unsealed, part: Part, today: Date) -> OwnOffer {
+  Unsealed { id, offer, bid } = own
+  OwnOffer { id, terms: Terms.of(offer.slot, bid), standing: offer.standing(part, today) }
+}
+
+fn transit(part: Part, slot: Slot, shop_id: Str) -> Int {
+  chain.days_in_transit(slot.shop_id, shop_id, part.posting.shipping_days)
+}
+
+fn distinct(dates: [Date]) -> List<Date> { Map.of(dates, date => (date, true)).keys().sorted() }

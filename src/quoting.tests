@@ -1,0 +1,99 @@
+// A shop quotes through the page.
+import test_tabs { BrowserTab, css }
+import server/scenarios { wait }
+import ./main { play }
+import ./offers { quote, terms }
+import ./parts { change_part, cutting, plating, post_cold_plate }
+import ./profiles { designer, shop }
+
+with scenarios, test_tabs
+
+fn fill_in_offer(tab: BrowserTab) {
+  tab.click("Quote for step 2")
+  tab.type("Price in dollars", "1250.50")
+  tab.type("You need it on", "2027-03-08")
+  tab.type("You send it on", "2027-03-10")
+}
+
+test "a shop makes an offer, corrects its mistakes, changes it and withdraws it" {
+  play(() => {
+    tab = shop("bo").open_tab("/parts/{post_cold_plate(designer("ann"))}")
+    fill_in_offer(tab)
+    tab.click("Send offer")
+    expect tab.texts(css(".offer .price, .offer .dates")) == ["$1,250.50", "Mar 8 – Mar 10"]
+
+    tab.click("Change the $1,250.50 offer")
+    tab.type("Price in dollars", "0")
+    tab.click("Save offer")
+    expect tab.is_visible("Enter a price from 0.01 to 1,000,000.")
+    tab.type("Price in dollars", "900")
+    tab.type("You send it on", "2027-03-21")
+    tab.click("Save offer")
+    expect tab.is_visible("That's after the designer's deadline.")
+    tab.type("You send it on", "2027-03-08")
+    tab.click("Save offer")
+    expect tab.texts(css(".offer .price, .offer .dates")) == ["$900", "Mar 8"]
+
+    tab.click("Withdraw the $900 offer")
+    tab.click("Withdraw it")
+    expect tab.count(css(".offer")) == 0
+  })
+}
+
+test "a shop is told which dates would connect, with no shipping from itself" {
+  play(() => {
+    (part, bo, cy) = (post_cold_plate(designer("ann")), shop("bo"), shop("cy"))
+    for sends_on in [7, 4, 4] { _ = quote(cy, part, cutting, terms(777, 2, sends_on)) }
+    for needs_on in [15, 2] { _ = quote(cy, part, plating, terms(777, needs_on, 18)) }
+    _ = quote(bo, part, cutting, terms(100, 2, 5))
+    tab = bo.open_tab("/parts/{part}")
+    expect tab.texts(css(".hint")) == [
+      "The step before could get it to you on Mar 5, Mar 6, or Mar 9.",
+      "To catch the next step, send it by Mar 13.",
+    ]
+    expect tab.texts(css(".price")) == ["$100"] and not tab.screen().contains("cy Co")
+  })
+}
+
+test "a shop confirms its offer after a revision, and sees it lapse" {
+  play(() => {
+    (ann, bo) = (designer("ann"), shop("bo"))
+    part = post_cold_plate(ann)
+    _ = quote(bo, part, cutting, terms(100, 1, 5))
+    change_part(ann, part, it => { it.work.quantity = 5 })
+    tab = bo.open_tab("/parts/{part}")
+    expect tab.texts(css(".offer .badge")) == ["Needs confirming"]
+    tab.click("Confirm the $100 offer")
+    tab.click("Confirm for revision 2")
+    expect tab.texts(css(".offer .badge")) == ["Open"]
+    tab.close()
+    wait(24h)
+    expect bo.open_tab("/parts/{part}").texts(css(".offer .badge")) == ["Start date passed"]
+  })
+}
+
+test "an offer that was being typed as the part changed is stopped once" {
+  play(() => {
+    ann = designer("ann")
+    part = post_cold_plate(ann)
+    tab = shop("bo").open_tab("/parts/{part}")
+    fill_in_offer(tab)
+    change_part(ann, part, it => { it.work.quantity = 400 })
+    wait(5s)
+    tab.click("Send offer")
+    expect tab.count(css(".offer")) == 0 and tab.screen().contains("changed")
+    tab.click("Send offer")
+    expect tab.count(css(".offer")) == 1
+  })
+}
+
+test "an offer is made once, whatever the network does" {
+  play(() => {
+    tab = shop("bo").open_tab("/parts/{post_cold_plate(designer("ann"))}")
+    fill_in_offer(tab)
+    tab.set_network(each(:lost_request(1), :lost_reply(1), :repeat(5s)))
+    tab.click("Send offer")
+    wait(45s)
+    expect tab.texts(css(".price")) == ["$1,250.50"]
+  })
+}
