@@ -37,3 +37,4 @@ Routes and awards:
 - A shop may have up to three offers for a step, such as a rush job and a cheaper, slower one. Each offer stands alone, so there are no bundles.
 - Changing anything about a part but its deadline or shipping time makes a new revision. Each offer is then off the routes until its shop confirms it.
 - An offer lapses once the day on which it needs the part has passed.
+- If two routes finish on the same day for the same price, the one whose last offer was made first is shown.

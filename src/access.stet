@@ -57,3 +57,19 @@ pub fn own_offers(db: State, user_id: Str, part_id: Str) -> List<Unsealed> {
     some(Unsealed { id: key.1, offer, bid: try own(user_id, offer.bid) })
   })
 }
+
+// Every offer for one of a designer's parts, oldest first.
+pub fn offers_received(db: State, user_id: Str, part_id: Str) -> List<Unsealed> {
+  claim if succeeds { db.parts.row(part_id)?.designer_id == user_id }
+  claim if db.profiles.row(user_id)?.side == :shop { fails }
+
+  _ = own_part(db, user_id, part_id)
+  check_side(db, user_id, :designer)
+  db.offers.all().under(part_id).to_list().filter_map(((key, offer)) => {
+    some(Unsealed {
+      id: key.1,
+      offer,
+      bid: try offer.bid.read(private_rows.read_as(offer.bid.owner)),
+    })
+  })
+}

@@ -1,0 +1,62 @@
+import server/scenarios { wait }
+import ./account { signed_in }
+import ./chain { march }
+import ./main { play }
+import ./market { Market, open_market }
+import ./parts { change_part, cutting, plating }
+import ./profiles { designer }
+
+with scenarios
+
+fn routes_of(market: Market) -> List<Text> {
+  market.compare().routes.map(route => {
+    "{route.finishes_on.day}: {route.total} by {route.quotes.map(it => it.shop).join(", ")}"
+  })
+}
+
+test "the routes follow the deadline and the shipping time" {
+  play(() => {
+    market = open_market()
+    rush = "12: 880.25 by bo Co, cy Co, ed Co"
+    expect routes_of(market) == [rush, "18: 710.00 by bo Co, di Co, ed Co"]
+
+    change_part(market.ann, market.part, it => { it.deadline = march(17) })
+    expect routes_of(market) == [rush]
+
+    change_part(market.ann, market.part, it => { it.shipping_days = 3 })
+    expect market.compare().gap is some(:too_early(step, date))
+      and step.id == plating
+      and date == march(13)
+  })
+}
+
+test "offers for an older revision, or for days that have gone, are on no route" {
+  play(() => {
+    market = open_market()
+    if each(true, false) {
+      wait(48h)
+    } else {
+      change_part(market.ann, market.part, it => { it.work.quantity = 5 })
+    }
+
+    expect routes_of(market).is_empty()
+    expect market.compare().gap is some(:no_offers(steps)) and steps[0].id == cutting
+  })
+}
+
+test "a removed step's offers aren't listed" {
+  play(() => {
+    market = open_market()
+    change_part(market.ann, market.part, it => it.work.steps.truncate(2))
+    expect market.compare().quotes.size == 4
+  })
+}
+
+test "nobody but its designer can compare a part's offers" {
+  play(() => {
+    market = open_market()
+    for other in [copy market.bo, designer("al"), signed_in("admin")] {
+      expect other.send(Server.comparing.compare(market.part)) fails e and e.kind is :not_found
+    }
+  })
+}
