@@ -30,12 +30,12 @@ pub type Gap = no_offers(steps: List<Step>) | too_early(step: Step, previous_end
 pub data Comparison { quotes: List<Quote>, routes: List<Route>, gap: Gap? }
 
 export query compare(user: User, db: State, now: Now, part_id: Text) -> Comparison {
-  comparison(db, user.id, part_id, time.date(now))
+  comparison(db, user, part_id, time.date(now))
 }
 
-pub fn comparison(db: State, user_id: Str, part_id: Str, today: Date) -> Comparison {
-  part = access.own_part(db, user_id, part_id)
-  received = access.offers_received(db, user_id, part_id)
+pub fn comparison(db: State, user: User, part_id: Str, today: Date) -> Comparison {
+  part = access.own_part(db, user, part_id)
+  received = access.offers_received(db, user, part_id)
   quotes = received.filter_map(it => as_quote(db, it, part, today))
   candidates = received.filter(it => it.offer.standing(part, today) is :valid).map(as_candidate)
   plan = part.plan(today)

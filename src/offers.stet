@@ -1,7 +1,7 @@
 // A shop makes, revises and withdraws its offers.
 import calls { Edit, Seen }
 import time { Date }
-import server/backend { Tx }
+import server/backend { Tx, User }
 import server/private_rows { Private }
 import ../share/limits { max_offers_per_step }
 import ./access
@@ -19,6 +19,7 @@ pub fn Terms.of(slot: Slot, bid: Bid) -> Terms {
 
 // `seen` is the part's revision, so that nobody quotes for work that they haven't been shown.
 export mutation make(
+  user: User,
   edit db: State,
   edit tx: Tx,
   part_id: Text,
@@ -26,10 +27,10 @@ export mutation make(
   seen: Seen<Int>,
   terms: Terms,
 ) -> Text {
-  part = part_to_quote(db, tx.user_id, part_id)
+  part = part_to_quote(db, user, part_id)
   seen.check_unchanged(part.revision, part_has_changed)
-  offer = new_offer(part, step_id, tx.user_id, terms, time.date(tx.now))
-  own_offers = access.own_offers(db, tx.user_id, part_id)
+  offer = new_offer(part, step_id, user.id, terms, time.date(tx.now))
+  own_offers = access.own_offers(db, user, part_id)
   if own_offers.count(own => own.offer.slot.step_id == step_id) >= max_offers_per_step {
     fail calls.invalid(
       "You already have {max_offers_per_step} offers for this step. Change one of them."
@@ -43,6 +44,7 @@ export mutation make(
 
 // Saving an offer as it is confirms it for the part's latest revision.
 export mutation revise(
+  user: User,
   edit db: State,
   edit tx: Tx,
   part_id: Text,
@@ -50,12 +52,12 @@ export mutation revise(
   seen: Seen<Int>,
   change: Edit<Terms>,
 ) -> Terms {
-  part = part_to_quote(db, tx.user_id, part_id)
-  saved = access.own_offer(db, tx.user_id, part_id, id)
+  part = part_to_quote(db, user, part_id)
+  saved = access.own_offer(db, user, part_id, id)
   seen.check_unchanged(part.revision, part_has_changed)
   old_terms = Terms.of(saved.offer.slot, saved.bid)
   terms = change.over(old_terms)
-  revised = new_offer(part, saved.offer.slot.step_id, tx.user_id, terms, time.date(tx.now))
+  revised = new_offer(part, saved.offer.slot.step_id, user.id, terms, time.date(tx.now))
 
   // A new revision stops an award that's on its way, so a save that changes nothing makes none.
   if terms != old_terms or saved.offer.part_revision != part.revision {
@@ -65,18 +67,18 @@ export mutation revise(
   terms
 }
 
-export mutation withdraw(edit db: State, edit tx: Tx, part_id: Text, id: Text, seen: Seen<Terms>) {
-  _ = part_to_quote(db, tx.user_id, part_id)
-  saved = access.own_offer(db, tx.user_id, part_id, id)
+export mutation withdraw(user: User, edit db: State, part_id: Text, id: Text, seen: Seen<Terms>) {
+  _ = part_to_quote(db, user, part_id)
+  saved = access.own_offer(db, user, part_id, id)
   seen.check_unchanged(Terms.of(saved.offer.slot, saved.bid))
   db.offers.remove((part_id, id))
 }
 
 const part_has_changed = "The designer has just changed this part. Read it again before you quote."
 
-fn part_to_quote(db: State, shop_id: Str, part_id: Str) -> Part {
-  access.check_side(db, shop_id, :shop)
-  part = access.visible_part(db, shop_id, part_id)
+fn part_to_quote(db: State, user: User, part_id: Str) -> Part {
+  access.check_side(db, user, :shop)
+  part = access.visible_part(db, user, part_id)
   part.check_open()
   part
 }

@@ -30,19 +30,25 @@ pub fn sheet_of(db: State, id: Str, part: Part, today: Date) -> Sheet {
 }
 
 export query sheet(user: User, db: State, now: Now, id: Text) -> Sheet {
-  sheet_of(db, id, access.visible_part(db, user.id, id), time.date(now))
+  sheet_of(db, id, access.visible_part(db, user, id), time.date(now))
 }
 
-export mutation post(edit db: State, edit tx: Tx, posting: Posting) -> Text {
-  access.check_side(db, tx.user_id, :designer)
+export mutation post(user: User, edit db: State, edit tx: Tx, posting: Posting) -> Text {
+  access.check_side(db, user, :designer)
   check_posting(posting, time.date(tx.now))
   id = tx.new_id()
-  db.parts.insert(id, Part { designer_id: tx.user_id, posting })
+  db.parts.insert(id, Part { designer_id: user.id, posting })
   id
 }
 
-export mutation revise(edit db: State, edit tx: Tx, id: Text, change: Edit<Posting>) -> Posting {
-  var part = access.own_part(db, tx.user_id, id)
+export mutation revise(
+  user: User,
+  edit db: State,
+  edit tx: Tx,
+  id: Text,
+  change: Edit<Posting>,
+) -> Posting {
+  var part = access.own_part(db, user, id)
   part.check_open()
   posting = change.over(part.posting)
   check_posting(posting, time.date(tx.now))
@@ -52,8 +58,8 @@ export mutation revise(edit db: State, edit tx: Tx, id: Text, change: Edit<Posti
   posting
 }
 
-export mutation cancel(edit db: State, edit tx: Tx, id: Text, seen: Seen<Posting>) {
-  part = access.own_part(db, tx.user_id, id)
+export mutation cancel(user: User, edit db: State, id: Text, seen: Seen<Posting>) {
+  part = access.own_part(db, user, id)
   part.check_open()
   seen.check_unchanged(part.posting)
   db.parts.put(id, Part { ..part, status: :canceled })

@@ -1,6 +1,6 @@
 // A person's own profile, which makes them a designer or a shop.
 import calls { Edit }
-import server/backend { Tx, User }
+import server/backend { User }
 import server/private_rows { Private }
 import ../share/processes { Process }
 import ./access
@@ -11,23 +11,23 @@ pub data Details { company: Company, address: Address, phone: Phone, processes: 
 pub data OwnProfile { side: Side, details: Details }
 
 // This is none until they've chosen a side.
-export query mine(user: User, db: State) -> OwnProfile? { own_profile(db, user.id) }
+export query mine(user: User, db: State) -> OwnProfile? { own_profile(db, user) }
 
-export mutation create(edit db: State, edit tx: Tx, side: Side, details: Details) {
-  if db.profiles.has(tx.user_id) { fail calls.invalid("You've already set up your profile.") }
-  db.profiles.insert(tx.user_id, to_row(tx.user_id, side, tidied(details)))
+export mutation create(user: User, edit db: State, side: Side, details: Details) {
+  if db.profiles.has(user.id) { fail calls.invalid("You've already set up your profile.") }
+  db.profiles.insert(user.id, to_row(user.id, side, tidied(details)))
 }
 
-export mutation update(edit db: State, edit tx: Tx, change: Edit<Details>) -> Details {
-  saved = own_profile(db, tx.user_id) else fail calls.forbidden("Set up your profile first.")
+export mutation update(user: User, edit db: State, change: Edit<Details>) -> Details {
+  saved = own_profile(db, user) else fail calls.forbidden("Set up your profile first.")
   details = tidied(change.over(saved.details))
-  db.profiles.put(tx.user_id, to_row(tx.user_id, saved.side, details))
+  db.profiles.put(user.id, to_row(user.id, saved.side, details))
   details
 }
 
-fn own_profile(db: State, user_id: Str) -> OwnProfile? {
-  Profile { side, company, processes, contact } = try db.profiles.get(user_id)
-  Contact { address, phone } = try access.own(user_id, contact)
+fn own_profile(db: State, user: User) -> OwnProfile? {
+  Profile { side, company, processes, contact } = try db.profiles.get(user.id)
+  Contact { address, phone } = try access.own(user, contact)
   OwnProfile { side, details: Details { company, address, phone, processes } }
 }
 

@@ -13,6 +13,7 @@ import ./state { State }
 pub data OwnOffer { key id: Text, terms: Terms, standing: Standing }
 
 pub data StepToQuote {
+  number: Int,
   step: Step,
   offers: List<OwnOffer>,
   arrivals: List<Date>,    // when the offers for the step before would get the part here
@@ -20,15 +21,16 @@ pub data StepToQuote {
 }
 
 export query steps(user: User, db: State, now: Now, part_id: Text) -> List<StepToQuote> {
-  access.check_side(db, user.id, :shop)
-  (part, today) = (access.visible_part(db, user.id, part_id), time.date(now))
-  own = access.own_offers(db, user.id, part_id)
+  access.check_side(db, user, :shop)
+  (part, today) = (access.visible_part(db, user, part_id), time.date(now))
+  own = access.own_offers(db, user, part_id)
   slots = db.valid_slots(part_id, part, today)
   List.filled_by(part.steps().size, position => {
     step = part.steps()[position]
     earlier = slots.filter(slot => part.position_of(slot.step_id) == position - 1)
     later = slots.filter(slot => part.position_of(slot.step_id) == position + 1)
     StepToQuote {
+      number: position + 1,
       step,
       offers: own.filter(it => it.offer.slot.step_id == step.id).map(it => shown(it, part, today)),
       arrivals: distinct(

@@ -21,22 +21,26 @@ pub view QuoteDesk(sheet: Sheet) {
       <p>"Only the designer sees your prices. Each offer is for one step, and may win alone."</p>
     </hgroup>
     <div class="steps">
-      for i, entry in @steps else [] key entry.step.id {
-        <StepCard sheet={sheet} number={i + 1} entry={entry}/>
+      for entry in @steps else [] key entry.step.id {
+        <StepCard sheet={sheet} entry={entry}/>
       }
     </div>
   </section>
 }
 
-view StepCard(sheet: Sheet, number: Int, entry: StepToQuote) {
+view StepCard(sheet: Sheet, entry: StepToQuote) {
   var is_quoting = false
 
   <article class="card stack">
-    <StepHeading number={number} step={entry.step}/>
+    <StepHeading number={entry.number} step={entry.step}/>
     if sheet.stage is :quoting { <DateHints entry={entry}/> }
     for offer in entry.offers { <OfferCard sheet={sheet} entry={entry} offer={offer}/> }
     if sheet.stage is :quoting and entry.offers.size < max_offers_per_step {
-      <button class="quote" aria-label="Quote for step {number}" on.click={@is_quoting = true}>
+      <button
+        class="quote"
+        aria-label="Quote for step {entry.number}"
+        on.click={@is_quoting = true}
+      >
         <Icon name={icons.plus}/>
         if entry.offers.is_empty() { "Quote for this step" } else { "Add another option" }
       </button>
