@@ -38,7 +38,7 @@ pub fn visible_part(db: State, user: User, id: Str) -> Part {
 }
 
 fn has_quoted(db: State, user: User, part_id: Str) -> Bool {
-  db.offers_for(part_id).any(offer => offer.slot.shop_id == user.id)
+  db.offers_for(part_id).any(((_, offer)) => offer.slot.shop_id == user.id)
 }
 
 // ## Offers
@@ -55,9 +55,8 @@ pub fn own_offer(db: State, user: User, part_id: Str, id: Str) -> Unsealed {
 }
 
 pub fn own_offers(db: State, user: User, part_id: Str) -> List<Unsealed> {
-  db.offers.all().under(part_id).to_list().filter_map(((key, offer)) => {
-    some(Unsealed { id: key.1, offer, bid: try own(user, offer.bid) })
-  })
+  db.offers_for(part_id)
+    .filter_map(((id, offer)) => { some(Unsealed { id, offer, bid: try own(user, offer.bid) }) })
 }
 
 // Every offer for one of a designer's parts, oldest first.
@@ -67,11 +66,7 @@ pub fn offers_received(db: State, user: User, part_id: Str) -> List<Unsealed> {
 
   _ = own_part(db, user, part_id)
   check_side(db, user, :designer)
-  db.offers.all().under(part_id).to_list().filter_map(((key, offer)) => {
-    some(Unsealed {
-      id: key.1,
-      offer,
-      bid: try offer.bid.read(private_rows.read_as(offer.bid.owner)),
-    })
+  db.offers_for(part_id).filter_map(((id, offer)) => {
+    some(Unsealed { id, offer, bid: try offer.bid.read(private_rows.read_as(offer.bid.owner)) })
   })
 }

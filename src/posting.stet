@@ -31,17 +31,21 @@ pub type Steps = List<Step> where 1 <= it.size <= max_steps, "List from 1 to 8 s
 
 pub data Posting { work: Work, deadline: Date, shipping_days: ShippingDays = 2 }
 
-pub type Status = open | canceled
+// An offer, as it was when the designer chose it.
+pub data Pick { offer_id: Text, revision: Int }
+
+pub type Status = open | canceled | awarded(picks: List<Pick>)
 
 // `revision` goes up whenever the work changes.
 pub data Part { designer_id: Text, posting: Posting, revision: Int = 1, status: Status = :open }
 
 // How far a part has got, as people are told it.
-pub type Stage = quoting | overdue | canceled
+pub type Stage = quoting | overdue | awarded | canceled
 
 pub fn Part.stage(self, today: Date) -> Stage {
   match @status {
     :open => if @posting.deadline < today { :overdue } else { :quoting }
+    :awarded(_) => :awarded
     :canceled => :canceled
   }
 }
@@ -60,6 +64,7 @@ pub fn Part.plan(self, today: Date) -> Plan {
 pub fn Part.check_open(self) {
   match @status {
     :open => {}
+    :awarded(_) => fail calls.invalid("This part has already been awarded.")
     :canceled => fail calls.invalid("This part has been canceled.")
   }
 }

@@ -45,7 +45,7 @@ export query steps(user: User, db: State, now: Now, part_id: Text) -> List<StepT
 
 fn shown(own: Unsealed, part: Part, today: Date) -> OwnOffer {
   Unsealed { id, offer, bid } = own
-  OwnOffer { id, terms: Terms.of(offer.slot, bid), standing: offer.standing(part, today) }
+  OwnOffer { id, terms: Terms.of(offer.slot, bid), standing: offer.standing(id, part, today) }
 }
 
 fn transit(part: Part, slot: Slot, shop_id: Str) -> Int {

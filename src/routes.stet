@@ -3,6 +3,7 @@ import server/backend
 import server/http
 import ./account
 import ./account_mail
+import ./awards
 import ./comparing
 import ./offers
 import ./parts
@@ -22,6 +23,7 @@ pub fn config() -> http.Config {
 // A file's add_routes serves its queries and mutations.
 pub fn add(edit router: backend.Router) {
   account.add_routes(edit router)
+  awards.add_routes(edit router)
   comparing.add_routes(edit router)
   offers.add_routes(edit router)
   parts.add_routes(edit router)

@@ -1,4 +1,6 @@
 // What each rule in `State.rules` tests. Each is given the State from before a change and after it.
+import time { Date }
+import ./award_check { can_award }
 import ./state { State }
 
 // ## Profiles
@@ -60,5 +62,15 @@ pub fn new_terms_are_a_revision(before: State, after: State) -> Bool {
   after.offers.all_changes(before.offers, (_, old_offer, new_offer) => {
     (some(was), some(now)) = (old_offer, new_offer) else return true
     now.revision > was.revision
+  })
+}
+
+// ## Awards
+
+pub fn awards_are_unchanged_routes(before: State, after: State, today: Date) -> Bool {
+  after.parts.all_changes(before.parts, (id, _, new_part) => {
+    part = new_part else return true
+    :awarded(picks) = part.status else return true
+    can_award(after.offers, id, part, picks, today)
   })
 }

@@ -20,9 +20,7 @@ pub type State {
   pub names: store.Table<Text, UserName> = store.Table(),
   pub profiles: store.Table<Text, Profile> = store.Table(),                         // by user id
   pub parts: store.Table<Text, Part, store.InMemory, PartIndexes> = store.Table(),  // by id
-
-  // By the part's id and then the offer's, so a part's offers are together, oldest first.
-  pub offers: store.Table<(Text, Text), Offer, store.InMemory, OfferIndexes> = store.Table(),
+  pub offers: Offers = store.Table(),
 }
 
 pub State is store.Tables
@@ -36,6 +34,9 @@ pub PartIndexes is store.Indexes<Text, Part> {
   }
 }
 
+// By the part's id and then the offer's, so a part's offers are together, oldest first.
+pub type Offers = store.Table<(Text, Text), Offer, store.InMemory, OfferIndexes>
+
 pub data OfferIndexes { shop: store.Index<Text> }
 
 pub OfferIndexes is store.Indexes<(Text, Text), Offer> {
@@ -48,13 +49,15 @@ pub fn State.company_of(self, user_id: Str) -> Text {
   @profiles.get(user_id)?.company else panic("nobody posts or quotes without a profile")
 }
 
-pub fn State.offers_for(self, part_id: Str) -> List<Offer> { @offers.all().under(part_id).values() }
+// A part's offers and their ids, oldest first.
+pub fn State.offers_for(self, part_id: Str) -> List<(Text, Offer)> {
+  @offers.all().under(part_id).map(row => (row.key().1, row.value()))
+}
 
 // The dates of the offers that could still be awarded.
 pub fn State.valid_slots(self, part_id: Str, part: Part, today: time.Date) -> List<Slot> {
-  @offers_for(part_id)
-    .filter(offer => offer.standing(part, today) is :valid)
-    .map(offer => offer.slot)
+  valid = @offers_for(part_id).filter(((id, offer)) => offer.standing(id, part, today) is :valid)
+  valid.map(((_, offer)) => offer.slot)
 }
 
 pub const database = saved_state.Database<State>.new()
@@ -117,5 +120,9 @@ pub State is saved_state.Stored {
     new_terms = rules.new_terms_are_a_revision(before, after)
     kept_new_terms = tx.keeps_rule("a change to an offer makes a new revision", new_terms)
     proved require kept_new_terms
+
+    awards = rules.awards_are_unchanged_routes(before, after, time.date(tx.now))
+    kept_awards = tx.keeps_rule("an award is a whole route of unchanged offers", awards)
+    proved require kept_awards
   }
 }

@@ -3,7 +3,8 @@
 import server/private_rows { Private }
 import ./chain { slot }
 import ./offer { Bid }
-import ./parts { cold_plate, cutting }
+import ./parts { cold_plate, cutting, joining, plating }
+import ./posting { Pick }
 import ./profile { Contact }
 
 fn profile_of(user_id: Str, side: Side) -> Profile {
@@ -36,6 +37,9 @@ fn sample_state() -> State {
   db.parts.put("open", part_by("ann"))
   db.parts.put("canceled", Part { ..part_by("ann"), status: :canceled })
   for id in ["open", "canceled"] { db.offers.put((id, "cut"), offer_by("bo")) }
+  db.offers.put(("open", "join"), offer_for(slot(joining, "cy", 6, 8)))
+  db.offers.put(("open", "hasty"), offer_for(slot(joining, "cy", 5, 8)))
+  db.offers.put(("open", "plate"), offer_for(slot(plating, "cy", 8, 9)))
   db
 }
 
@@ -102,4 +106,19 @@ test "a change to an offer makes a new revision" {
   dearer = Offer { ..offer_by("bo"), bid: Private("bo", Bid { price: 900, note: "" }) }
   expect not is_allowed("bo", db => db.offers.put(("open", "cut"), dearer))
   expect is_allowed("bo", db => db.offers.put(("open", "cut"), Offer { ..dearer, revision: 2 }))
+}
+
+fn may_award(offer_ids: [Str], offer_revision: Int = 1, part_revision: Int = 1) -> Bool {
+  picks = offer_ids.map(offer_id => Pick { offer_id, revision: offer_revision })
+  awarded = Part { ..part_by("ann"), status: :awarded(picks), revision: part_revision }
+  is_allowed("ann", db => db.parts.put("open", awarded))
+}
+
+test "an award is a whole route of unchanged offers" {
+  expect may_award(["cut", "join", "plate"])
+  expect not may_award(["cut", "join"])
+  expect not may_award(["cut", "hasty", "plate"])
+  expect not may_award(["cut", "join", "withdrawn"])
+  expect not may_award(["cut", "join", "plate"], offer_revision: 0)
+  expect not may_award(["cut", "join", "plate"], part_revision: 2)
 }

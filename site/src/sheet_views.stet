@@ -10,6 +10,7 @@ pub view StageBadge(stage: Stage) {
   match stage {
     :quoting => <span class="badge primary">"Open for offers"</span>
     :overdue => <span class="badge warning">"Deadline passed"</span>
+    :awarded => <span class="badge success">"Awarded"</span>
     :canceled => <span class="badge">"Canceled"</span>
   }
 }
@@ -21,6 +22,8 @@ pub view StandingBadge(standing: Standing) {
     :outdated => <span class="badge warning">"Needs confirming"</span>
     :expired => <span class="badge warning">"Start date passed"</span>
     :too_late => <span class="badge warning">"After the deadline"</span>
+    :won => <span class="badge success">"Won"</span>
+    :lost => <span class="badge">"Not chosen"</span>
     :canceled => <span class="badge">"Part canceled"</span>
   }
 }
