@@ -4,9 +4,10 @@ import icons { Icon }
 import widgets/dialog
 import ../../src/parts { Sheet }
 import ../../src/profiles
+import ./designer_desk { DesignerDesk }
 import ./layout { Shell }
 import ./quote_desk { QuoteDesk }
-import ./sheet_views { Facts, StageBadge, StepHeading }
+import ./sheet_views { Facts, StageBadge }
 
 view PartScreen(id: Text) at "/parts/{id}" in Shell {
   live sheet = await Server.parts.sheet(id)
@@ -24,7 +25,7 @@ view PartScreen(id: Text) at "/parts/{id}" in Shell {
   </header>
   <div class="stack"><Facts sheet={@sheet}/></div>
   if @is_designer {
-    for i, step in @sheet.posting.work.steps { <StepHeading number={i + 1} step={step}/> }
+    <DesignerDesk sheet={@sheet}/>
   } else {
     <QuoteDesk sheet={@sheet}/>
   }

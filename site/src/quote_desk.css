@@ -1,5 +1,3 @@
-.steps { display: grid; grid-template-columns: repeat(auto-fit, minmax(min(15rem, 100%), 1fr)); gap: 1rem }
-article { display: flex; flex-direction: column; gap: .75rem }
 .quote { margin-top: auto }
 .hint { display: flex; gap: .5rem; color: var(--muted-foreground); font-size: .875rem }
 .hint :global(svg) { flex: none; margin-top: .15rem }

@@ -20,7 +20,7 @@ pub view QuoteDesk(sheet: Sheet) {
       <h2>"Your offers"</h2>
       <p>"Only the designer sees your prices. Each offer is for one step, and may win alone."</p>
     </hgroup>
-    <div class="steps">
+    <div class="step-cards">
       for entry in @steps else [] key entry.step.id {
         <StepCard sheet={sheet} entry={entry}/>
       }
@@ -31,7 +31,7 @@ pub view QuoteDesk(sheet: Sheet) {
 view StepCard(sheet: Sheet, entry: StepToQuote) {
   var is_quoting = false
 
-  <article class="card stack">
+  <article class="card">
     <StepHeading number={entry.number} step={entry.step}/>
     if sheet.stage is :quoting { <DateHints entry={entry}/> }
     for offer in entry.offers { <OfferCard sheet={sheet} entry={entry} offer={offer}/> }

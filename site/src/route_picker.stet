@@ -1,0 +1,108 @@
+// A designer's side of an open part: the cheapest route for each finishing date, to award one.
+import icons { Icon }
+import locale
+import time { Date }
+import ../../src/comparing { Comparison, Gap, Route }
+import ../../src/parts { Sheet }
+import ./award_dialog { AwardDialog }
+import ./words
+
+pub view RoutePicker(sheet: Sheet, comparison: Comparison) {
+  var chosen_date: Date? = none
+
+  // This is a copy, so that what the designer confirms can't change under them.
+  var confirming: Route? = none
+
+  live routes = comparison.routes
+  live cheapest: Route? = @routes.min_by(route => route.total)
+
+  <section>
+    <hgroup><h2>"Routes"</h2><p>"The cheapest way to finish on each date."</p></hgroup>
+    if @cheapest is some(cheapest) {
+      chosen = @routes.first_where(route => route.finishes_on == @chosen_date) else cheapest
+      <div class="routes">
+        for route in @routes {
+          <RouteButton
+            route={route}
+            all={@routes}
+            cheapest={cheapest}
+            aria-pressed={route.finishes_on == chosen.finishes_on}
+            on.click={@chosen_date = route.finishes_on}
+          />
+        }
+      </div>
+      <div class="card stack">
+        <RouteSummary sheet={sheet} route={chosen} on.award={@confirming = chosen}/>
+      </div>
+    } else {
+      <NoRoute sheet={sheet} gap={comparison.gap}/>
+    }
+  </section>
+  if @confirming is some(route) {
+    <AwardDialog part_id={sheet.id} route={route} on.close={@confirming = none}/>
+  }
+}
+
+view RouteButton(route: Route, all: [Route], cheapest: Route, ...button) {
+  live earlier = all.filter(other => other.finishes_on < route.finishes_on)
+  live is_beaten = @earlier.any(other => other.total <= route.total)
+
+  <button class="plain route" class.beaten={@is_beaten} ...>
+    <span class="date">{words.weekday_and_day(route.finishes_on)}</span>
+    <strong class="total">{words.price(route.total)}</strong>
+    if route.finishes_on == cheapest.finishes_on {
+      <span class="verdict badge success">"Cheapest"</span>
+    } else if @is_beaten {
+      <small class="verdict muted">"Later, and no cheaper"</small>
+    } else {
+      days_saved = time.days_between(route.finishes_on, cheapest.finishes_on)
+      <small class="verdict muted">
+        "{words.days(days_saved)} sooner, +{words.price(route.total - cheapest.total)}"
+      </small>
+    }
+  </button>
+}
+
+view RouteSummary(sheet: Sheet, route: Route, on.award) {
+  live shop_count = Set.of(route.quotes.map(quote => quote.shop_id)).size
+  live spare_days = time.days_between(route.finishes_on, sheet.posting.deadline)
+  live margin: Text = if @spare_days == 0 { "right on" } else { "{words.days(@spare_days)} before" }
+
+  <div class="row">
+    <hgroup class="summary">
+      <h3>"{words.price(route.total)} through {@shop_count.with_noun("shop", "shops")}"</h3>
+      <p>
+        "Finishes {words.day(route.finishes_on)}, {@margin} your deadline."
+        if route.finishes_on.plus_days(sheet.posting.shipping_days) is some(arrival) {
+          " It should reach you {words.day(arrival)}."
+        }
+      </p>
+    </hgroup>
+    <button class="primary end" on.click={on.award()}>
+      <Icon name={icons.handshake}/>"Award this route"
+    </button>
+  </div>
+}
+
+view NoRoute(sheet: Sheet, gap: Gap?) {
+  <div class="empty">
+    <Icon name={icons.unlink}/>
+    <h3>"No complete route yet"</h3>
+    <p>
+      match gap {
+        _
+          if sheet.stage
+            is :overdue => "The deadline has passed. Move it to put the part back on the board."
+        some(
+          :no_offers(steps)
+        ) => "It still needs an offer for {locale.list(steps.map(step => Text(step.process.label)))}."
+        some(:too_early(step, previous_ends_on)) => {
+          "Every offer for {step.process.label} needs the part too early. "
+          "The step before it can't end until {words.day(previous_ends_on)}, "
+          "and shipping takes {words.days(sheet.posting.shipping_days)}."
+        }
+        none => {}
+      }
+    </p>
+  </div>
+}

@@ -1,0 +1,105 @@
+// A designer compares routes and awards one through the page. market.tests has the figures.
+import calls { Seen }
+import test_tabs { css }
+import server/scenarios { wait }
+import ./main { play }
+import ./market { open_market }
+import ./offers { quote, requote, terms }
+import ./parts { change_part, joining, plating, post_cold_plate }
+
+with scenarios, test_tabs
+
+test "each finishing date has its cheapest route, and new offers show up by themselves" {
+  play(() => {
+    market = open_market()
+    tab = market.ann.open_tab(market.address())
+    expect tab.texts(css(".summary > *")) == [
+      "$710 through 3 shops",
+      "Finishes Mar 18, 2 days before your deadline. It should reach you Mar 20.",
+    ]
+
+    _ = quote(market.di, market.part, plating, terms(70, 13, 20))
+    wait(5s)
+    expect tab.texts(css(".route > *")) == [
+      "Fri, Mar 12", "$880.25", "6 days sooner, +$170.25",
+      "Thu, Mar 18", "$710", "Cheapest",
+      "Sat, Mar 20", "$720", "Later, and no cheaper",
+    ]
+
+    tab.click(css(".route:last-child"))
+    expect tab.texts(css(".summary > *")) == [
+      "$720 through 2 shops",
+      "Finishes Mar 20, right on your deadline. It should reach you Mar 22.",
+    ]
+  })
+}
+
+test "every offer is listed under its step, cheapest first" {
+  play(() => {
+    market = open_market()
+    tab = market.ann.open_tab(market.address())
+    expect tab.texts(css(".step-cards .number"))
+      == ["$100", "$300", "$500", "$550", "$10", "$60", "$80.25"]
+    expect tab.texts(css(".step-cards > :nth-child(2) li div > *"))
+      == ["cy Co", "Mar 6 – Mar 8", "di Co", "Mar 10 – Mar 13"]
+  })
+}
+
+test "a designer is told why there's no route" {
+  play(() => {
+    market = open_market()
+    other = post_cold_plate(market.ann)
+    _ = quote(market.bo, other, joining, terms(1, 5, 6))
+    expect market.ann.open_tab("/parts/{other}")
+      .is_visible("It still needs an offer for Cutting and Plating.")
+
+    change_part(market.ann, market.part, it => { it.shipping_days = 3 })
+    expect market.ann.open_tab(market.address()).texts(css(".empty p")) == [
+      "Every offer for Plating needs the part too early. The step before it can't end until Mar 13, and shipping takes 3 days.",
+    ]
+  })
+}
+
+test "a designer awards the route that they chose, even if the reply is lost" {
+  play(() => {
+    market = open_market()
+    tab = market.ann.open_tab(market.address())
+    tab.click(css(".route:first-child"))
+    tab.click("Award this route")
+    expect tab.texts(css("dialog .number")) == ["$300", "$500", "$80.25", "$880.25"]
+    tab.set_network(each(:ok, :lost_reply(1)))
+    tab.click("Award for $880.25")
+    wait(45s)
+    expect tab.is_visible("Awarded") and not tab.screen().contains("already")
+    expect market.bo.open_tab(market.address(), browser: "bo's").texts(css(".offer .badge"))
+      == ["Won", "Not chosen"]
+  })
+}
+
+test "an offer that changes or goes while the designer is confirming stops the award" {
+  play(() => {
+    market = open_market()
+    tab = market.ann.open_tab(market.address())
+    tab.click("Award this route")
+
+    join = copy market.compare().routes[1].quotes[1]
+    is_withdrawn = each(false, true)
+    if is_withdrawn {
+      market.di.send(Server.offers.withdraw(market.part, join.id, Seen.of(join.terms)))
+    } else {
+      requote(market.di, market.part, join.id, join.terms, terms(5_500, 10, 13))
+    }
+
+    wait(5s)
+    tab.click("Award for $710")
+    reason = if is_withdrawn {
+      "One of the offers has been withdrawn."
+    } else {
+      "di Co has changed its offer since you saw it."
+    }
+
+    expect tab.is_visible("{reason} Nothing was awarded.")
+    tab.click("See the routes as they are now")
+    expect tab.texts(css(".route .total")) == ["$880.25", "$860"]
+  })
+}
