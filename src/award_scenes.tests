@@ -1,6 +1,6 @@
 // A designer compares routes and awards one through the page. market.tests has the figures.
 import calls { Seen }
-import test_tabs { css }
+import test_tabs { BrowserTab, css }
 import server/scenarios { wait }
 import ./main { play }
 import ./market { open_market }
@@ -31,6 +31,28 @@ test "each finishing date has its cheapest route, and new offers show up by them
       "$720 through 2 shops",
       "Finishes Mar 20, right on your deadline. It should reach you Mar 22.",
     ]
+  })
+}
+
+fn place_of(tab: BrowserTab, selector: Literal) -> Text? { tab.attribute(css(selector), "style") }
+
+test "the timeline draws the chosen route on its days, with a truck only between shops" {
+  play(() => {
+    // From March 2 to March 21 is twenty days, so each is 5% wide.
+    market = open_market()
+    change_part(market.ann, market.part, it => { it.deadline.day = 21 })
+    _ = quote(market.di, market.part, plating, terms(50, 13, 20))
+    tab = market.ann.open_tab(market.address())
+    expect tab.count(css(".lane")) == 8
+    expect tab.texts(css(".chosen .amount")) == ["$100", "$550", "$50"]
+    expect tab.texts(css(".weekend span")) == ["6", "7", "13", "14", "20", "21"]
+    expect place_of(tab, ".step:nth-child(3) .chosen .bar") == "left: 40%; width: 20%;"
+    expect place_of(tab, ".truck") == "left: 35%; width: 10%;"
+    expect place_of(tab, ".deadline") == "left: 95%; width: 5%;"
+
+    tab.click(css(".route:first-child"))
+    expect tab.texts(css(".chosen .shop")) == ["bo Co", "cy Co", "ed Co"]
+    expect tab.count(css(".truck")) == 2
   })
 }
 

@@ -5,6 +5,7 @@ import time { Date }
 import ../../src/comparing { Comparison, Gap, Route }
 import ../../src/parts { Sheet }
 import ./award_dialog { AwardDialog }
+import ./timeline { Timeline }
 import ./words
 
 pub view RoutePicker(sheet: Sheet, comparison: Comparison) {
@@ -33,6 +34,11 @@ pub view RoutePicker(sheet: Sheet, comparison: Comparison) {
       </div>
       <div class="card stack">
         <RouteSummary sheet={sheet} route={chosen} on.award={@confirming = chosen}/>
+        <Timeline
+          posting={sheet.posting}
+          quotes={comparison.quotes.filter(quote => quote.standing is :valid)}
+          route={chosen}
+        />
       </div>
     } else {
       <NoRoute sheet={sheet} gap={comparison.gap}/>
