@@ -12,14 +12,14 @@ Who may see what:
 - A designer sees their own parts and every offer for them, and nobody else's parts.
 - A shop sees the parts that are open for offers, and those that it has quoted for.
 - Shops never see one another's prices or notes, or a route's total, even after an award.
-- After an award, each shop on the route sees who it gets the part from and who it sends it to, and no other shop. Only those neighbors and the designer see a shop's address.
+- After an award, each shop on the route sees who it gets the part from and who it sends it to, and no other shop. Only those neighbors and the designer see a shop's address, and only the shops on the route see the designer's.
 - Staff and admins manage accounts. That shows them no parts and no prices.
 
 Who may do what:
 - People change only their own profile, and a designer never becomes a shop, or a shop a designer.
 - Only a designer posts a part, and only that designer changes, cancels or awards it.
 - Only a shop makes an offer, and only that shop changes or withdraws it.
-- Only the shop that won a step marks it as sent, once, and after the step before.
+- Only the shop that won a step marks it as sent, and only after the step before.
 
 Routes and awards:
 - A route has exactly one offer for each step, in order.
@@ -38,3 +38,4 @@ Routes and awards:
 - Changing anything about a part but its deadline or shipping time makes a new revision. Each offer is then off the routes until its shop confirms it.
 - An offer lapses once the day on which it needs the part has passed.
 - If two routes finish on the same day for the same price, the one whose last offer was made first is shown.
+- A shop can correct its tracking number, but can't take back that it has sent the part.

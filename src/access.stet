@@ -6,7 +6,7 @@ import server/backend { User }
 import server/private_rows { Private }
 import ./offer { Bid, Offer }
 import ./posting { Part }
-import ./profile { Side }
+import ./profile { Contact, Side }
 import ./state { State }
 
 // Returns none if it's someone else's.
@@ -35,6 +35,10 @@ pub fn visible_part(db: State, user: User, id: Str) -> Part {
   is_on_board = part.status is :open and db.side_of(user.id) == :shop
   if part.designer_id == user.id or is_on_board or has_quoted(db, user, id) { return part }
   fail calls.not_found(no_such_part)
+}
+
+fn has_posted(db: State, user: User, part_id: Str) -> Bool {
+  db.parts.get(part_id)?.designer_id == user.id
 }
 
 fn has_quoted(db: State, user: User, part_id: Str) -> Bool {
@@ -69,4 +73,46 @@ pub fn offers_received(db: State, user: User, part_id: Str) -> List<Unsealed> {
   db.offers_for(part_id).filter_map(((id, offer)) => {
     some(Unsealed { id, offer, bid: try offer.bid.read(private_rows.read_as(offer.bid.owner)) })
   })
+}
+
+// The offers for a part whose prices the user may know.
+pub fn readable_offers(db: State, user: User, part_id: Str) -> List<Unsealed> {
+  if has_posted(db, user, part_id) {
+    offers_received(db, user, part_id)
+  } else {
+    own_offers(db, user, part_id)
+  }
+}
+
+// ## Awarded routes
+
+pub fn check_winner(db: State, user: User, part_id: Str, position: Int) {
+  if not db.has_won(user.id, part_id, position) {
+    fail calls.not_found("That step wasn't awarded to you.")
+  }
+}
+
+// How to reach the shop that won a step. It's for that shop, its neighbors and the designer.
+pub fn winner_contact(db: State, user: User, part_id: Str, position: Size) -> Contact? {
+  claim if result is not none {
+    db.parts.row(part_id)?.designer_id == user.id or any near: Int {
+      -1 <= near - position <= 1 and db.has_won(user.id, part_id, near)
+    }
+  }
+
+  is_near = [position - 1, position, position + 1].any(near => db.has_won(user.id, part_id, near))
+  if not is_near and not has_posted(db, user, part_id) { return none }
+  shop_id = (try db.winning_slot(part_id, position)).shop_id
+  (try db.profiles.get(shop_id)).contact.read(private_rows.read_as(shop_id))
+}
+
+// How to reach a part's designer. It's for them, and for the shop that won this step.
+pub fn designer_contact(db: State, user: User, part_id: Str, position: Size) -> Contact? {
+  claim if result is not none {
+    db.parts.row(part_id)?.designer_id == user.id or db.has_won(user.id, part_id, position)
+  }
+
+  designer_id = (try db.parts.get(part_id)).designer_id
+  if designer_id != user.id and not db.has_won(user.id, part_id, position) { return none }
+  (try db.profiles.get(designer_id)).contact.read(private_rows.read_as(designer_id))
 }

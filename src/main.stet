@@ -19,7 +19,12 @@ import ./state { database }
 
 // Only these functions can look inside a private value, and each has a claim about who it reads
 // for.
-claim never uses private_rows.read_as except [access.own, access.offers_received]
+claim never uses private_rows.read_as except [
+  access.own,
+  access.offers_received,
+  access.winner_contact,
+  access.designer_contact,
+]
 
 fn main() {
   system.private_file_modes()  // so that this machine's other users can't read what it saves

@@ -39,6 +39,11 @@ pub type Status = open | canceled | awarded(picks: List<Pick>)
 // `revision` goes up whenever the work changes.
 pub data Part { designer_id: Text, posting: Posting, revision: Int = 1, status: Status = :open }
 
+pub type Tracking = Text where it.char_count() <= 100, "Keep this to 100 characters."
+
+// A shop's word that it has finished a step and sent the part on.
+pub data Dispatch { sent_on: Date, tracking: Tracking }
+
 // How far a part has got, as people are told it.
 pub type Stage = quoting | overdue | awarded | canceled
 

@@ -5,6 +5,7 @@ import ./account
 import ./account_mail
 import ./awards
 import ./comparing
+import ./handoffs
 import ./offers
 import ./parts
 import ./people
@@ -25,6 +26,7 @@ pub fn add(edit router: backend.Router) {
   account.add_routes(edit router)
   awards.add_routes(edit router)
   comparing.add_routes(edit router)
+  handoffs.add_routes(edit router)
   offers.add_routes(edit router)
   parts.add_routes(edit router)
   people.add_routes(edit router)

@@ -74,3 +74,11 @@ pub fn awards_are_unchanged_routes(before: State, after: State, today: Date) -> 
     can_award(after.offers, id, part, picks, today)
   })
 }
+
+pub fn winners_send_in_order(before: State, after: State, user_id: Str) -> Bool {
+  after.dispatches.all_changes(before.dispatches, (key, _, dispatch) => {
+    (part_id, position) = key
+    is_next = position <= 0 or before.dispatches.has((part_id, position - 1))
+    dispatch is not none and is_next and before.has_won(user_id, part_id, position)
+  })
+}

@@ -6,7 +6,7 @@ import server/saved_state
 import server/store
 import ./chain { Slot }
 import ./offer { Offer }
-import ./posting { Part }
+import ./posting { Dispatch, Part }
 import ./profile { Profile, Side }
 import ./roles { Role }
 import ./rules
@@ -21,6 +21,9 @@ pub type State {
   pub profiles: store.Table<Text, Profile> = store.Table(),                         // by user id
   pub parts: store.Table<Text, Part, store.InMemory, PartIndexes> = store.Table(),  // by id
   pub offers: Offers = store.Table(),
+
+  // By the part's id and the step's position.
+  pub dispatches: store.Table<(Text, Int), Dispatch> = store.Table(),
 }
 
 pub State is store.Tables
@@ -60,6 +63,22 @@ pub fn State.valid_slots(self, part_id: Str, part: Part, today: time.Date) -> Li
   valid.map(((_, offer)) => offer.slot)
 }
 
+// This is none unless the part has been awarded, and has a step at that position.
+pub fn State.winning_slot(self, part_id: Str, position: Int) -> Slot? {
+  :awarded(picks) = (try @parts.get(part_id)).status else return none
+  @offers.get((part_id, (try picks.get(position)).offer_id))?.slot
+}
+
+pub fn State.has_won(self, shop_id: Str, part_id: Str, position: Int) -> Bool {
+  // The rules and access.stet both call this, so only this claim would notice a mistake in it.
+  claim result
+    == (@parts.row(part_id)?.status is some(:awarded(picks))
+      and picks.get(position) is some(pick)
+      and @offers.row((part_id, pick.offer_id))?.slot.shop_id == shop_id)
+
+  @winning_slot(part_id, position)?.shop_id == shop_id
+}
+
 pub const database = saved_state.Database<State>.new()
 
 // Users sign in with an email address that they've shown is theirs. Their session is in a cookie.
@@ -82,7 +101,7 @@ pub State is saved_state.Stored {
   // nothing is saved. `stet prove` shows that no mutation breaks one that has a `proved require`.
   fn rules(before: State, after: State, edit tx: saved_state.Tx) {
     // A new table won't compile until it's listed here. Give it a rule in rules.stet.
-    State { names, profiles: _, parts: _, offers: _ } = after
+    State { names, profiles: _, parts: _, offers: _, dispatches: _ } = after
 
     only_own_name = names.all_changes(before.names, (member_id, _, _) => member_id == tx.user_id)
     tx.guard_rule(
@@ -124,5 +143,9 @@ pub State is saved_state.Stored {
     awards = rules.awards_are_unchanged_routes(before, after, time.date(tx.now))
     kept_awards = tx.keeps_rule("an award is a whole route of unchanged offers", awards)
     proved require kept_awards
+
+    in_order = rules.winners_send_in_order(before, after, tx.user_id)
+    kept_in_order = tx.keeps_rule("only its winner sends a step on, after the one before", in_order)
+    proved require kept_in_order
   }
 }

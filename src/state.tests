@@ -28,18 +28,22 @@ fn offer_for(booked: Slot) -> Offer {
 
 fn offer_by(shop_id: Str) -> Offer { offer_for(slot(cutting, shop_id, 2, 4)) }
 
-// Ann and Al are designers, and Bo and Cy have shops. Ann has an open part and a canceled one, and
-// Bo has offered to cut each.
+// Ann and Al are designers, and Bo and Cy have shops. Ann has an open part, a canceled one and an
+// awarded one, and Bo has offered to cut each.
 fn sample_state() -> State {
   var db = State {}
   for id in ["ann", "al"] { set_side(edit db, id, :designer) }
   for id in ["bo", "cy"] { set_side(edit db, id, :shop) }
   db.parts.put("open", part_by("ann"))
   db.parts.put("canceled", Part { ..part_by("ann"), status: :canceled })
-  for id in ["open", "canceled"] { db.offers.put((id, "cut"), offer_by("bo")) }
+  for id in ["open", "canceled", "awarded"] { db.offers.put((id, "cut"), offer_by("bo")) }
   db.offers.put(("open", "join"), offer_for(slot(joining, "cy", 6, 8)))
   db.offers.put(("open", "hasty"), offer_for(slot(joining, "cy", 5, 8)))
   db.offers.put(("open", "plate"), offer_for(slot(plating, "cy", 8, 9)))
+
+  picks = ["cut", "join"].map(offer_id => Pick { offer_id, revision: 1 })
+  db.offers.put(("awarded", "join"), offer_for(slot(joining, "cy", 6, 8)))
+  db.parts.put("awarded", Part { ..part_by("ann"), status: :awarded(picks) })
   db
 }
 
@@ -78,7 +82,8 @@ test "only its designer posts or changes a part" {
 }
 
 test "a closed part never changes" {
-  expect not is_allowed("ann", db => db.parts.put("canceled", part_by("ann")))
+  closed = each("canceled", "awarded")
+  expect not is_allowed("ann", db => db.parts.put(closed, part_by("ann")))
 }
 
 test "a change to the work makes a new revision" {
@@ -121,4 +126,12 @@ test "an award is a whole route of unchanged offers" {
   expect not may_award(["cut", "join", "withdrawn"])
   expect not may_award(["cut", "join", "plate"], offer_revision: 0)
   expect not may_award(["cut", "join", "plate"], part_revision: 2)
+}
+
+test "only its winner sends a step on, after the one before" {
+  sent = Dispatch { sent_on: time.date(Moment.epoch()), tracking: "" }
+  expect is_allowed("bo", db => db.dispatches.put(("awarded", 0), sent))
+  expect not is_allowed(each("ann", "cy"), db => db.dispatches.put(("awarded", 0), sent))
+  expect not is_allowed("cy", db => db.dispatches.put(("awarded", 1), sent))
+  expect not is_allowed("bo", db => db.dispatches.put(("open", 0), sent))
 }

@@ -1,0 +1,96 @@
+// After an award: who each shop gets the part from and sends it to, and how far it has got.
+import calls
+import time { Date }
+import server/backend { Tx, User }
+import ./access
+import ./access { Unsealed }
+import ./account
+import ./offers { Terms }
+import ./posting { Dispatch, Part, Step, Tracking }
+import ./profile { Contact }
+import ./state { State }
+
+pub data Party { company: Text, person: Text, address: Text, phone: Text }
+
+// The other end of a handoff. `on` is when that shop sends the part, or needs it.
+pub type Neighbor = designer | same_shop | shop(party: Party, on: Date)
+
+pub data Parcel { sent_on: Date, tracking: Text }
+
+// One step of an awarded route.
+pub data Job {
+  key position: Int,
+  step: Step,
+  terms: Terms,
+  shop: Party,
+  designer: Party,
+  previous: Neighbor,
+  next: Neighbor,
+  incoming: Parcel?,
+  outgoing: Parcel?,
+}
+
+// The designer gets every step, and a shop gets those that it won.
+export query jobs(user: User, db: State, part_id: Text) -> List<Job> {
+  part = access.visible_part(db, user, part_id)
+  :awarded(picks) = part.status else return []
+  found = access.readable_offers(db, user, part_id).filter_map(offer => {
+    position = try picks.find_where(pick => pick.offer_id == offer.id)
+    some(job_at(db, user, part_id, part, position, offer))
+  })
+
+  found.sorted_by(job => job.position)
+}
+
+// Calling this again corrects the tracking number, and keeps the date.
+export mutation mark_sent(
+  user: User,
+  edit db: State,
+  edit tx: Tx,
+  part_id: Text,
+  position: Size,
+  tracking: Tracking,
+) {
+  access.check_winner(db, user, part_id, position)
+  if position > 0 and not db.dispatches.has((part_id, position - 1)) {
+    fail calls.invalid("The step before yours hasn't been sent on yet.")
+  }
+
+  sent_on = db.dispatches.get((part_id, position))?.sent_on else time.date(tx.now)
+  db.dispatches.put((part_id, position), Dispatch { sent_on, tracking })
+}
+
+fn job_at(db: State, user: User, part_id: Str, part: Part, position: Size, won: Unsealed) -> Job {
+  shop_id = won.offer.slot.shop_id
+  Job {
+    position,
+    step: part.steps()[position],
+    terms: Terms.of(won.offer.slot, won.bid),
+    shop: party(db, shop_id, access.winner_contact(db, user, part_id, position)),
+    designer: party(db, part.designer_id, access.designer_contact(db, user, part_id, position)),
+    previous: neighbor(db, user, part_id, position, position - 1),
+    next: neighbor(db, user, part_id, position, position + 1),
+    incoming: parcel(db, part_id, position - 1),
+    outgoing: parcel(db, part_id, position),
+  }
+}
+
+fn neighbor(db: State, user: User, part_id: Str, own_position: Int, position: Int) -> Neighbor {
+  slot = db.winning_slot(part_id, position) else return :designer
+  if db.has_won(slot.shop_id, part_id, own_position) { return :same_shop }
+  contact = access.winner_contact(db, user, part_id, position)
+  :shop(
+    party(db, slot.shop_id, contact),
+    if position < own_position { slot.sends_on } else { slot.needs_on },
+  )
+}
+
+fn party(db: State, user_id: Str, contact: Contact?) -> Party {
+  Contact { address, phone } = contact else panic("whoever may see a job may contact those in it")
+  Party { company: db.company_of(user_id), person: account.name_of(db, user_id), address, phone }
+}
+
+fn parcel(db: State, part_id: Str, position: Int) -> Parcel? {
+  Dispatch { sent_on, tracking } = try db.dispatches.get((part_id, position))
+  Parcel { sent_on, tracking }
+}
