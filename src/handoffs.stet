@@ -19,7 +19,7 @@ pub data Parcel { sent_on: Date, tracking: Text }
 
 // One step of an awarded route.
 pub data Job {
-  key position: Int,
+  key position: Size,
   step: Step,
   terms: Terms,
   shop: Party,

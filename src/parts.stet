@@ -24,7 +24,7 @@ pub fn sheet_of(db: State, id: Str, part: Part, today: Date) -> Sheet {
     designer,
     posting: part.posting,
     revision: part.revision,
-    stage: part.stage(today),
+    stage: part.stage(today, db.dispatches.count_under(id)),
     today,
   }
 }

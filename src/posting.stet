@@ -45,12 +45,12 @@ pub type Tracking = Text where it.char_count() <= 100, "Keep this to 100 charact
 pub data Dispatch { sent_on: Date, tracking: Tracking }
 
 // How far a part has got, as people are told it.
-pub type Stage = quoting | overdue | awarded | canceled
+pub type Stage = quoting | overdue | awarded | finished | canceled
 
-pub fn Part.stage(self, today: Date) -> Stage {
+pub fn Part.stage(self, today: Date, steps_sent: Int) -> Stage {
   match @status {
     :open => if @posting.deadline < today { :overdue } else { :quoting }
-    :awarded(_) => :awarded
+    :awarded(picks) => if steps_sent < picks.size { :awarded } else { :finished }
     :canceled => :canceled
   }
 }

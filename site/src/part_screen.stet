@@ -5,6 +5,7 @@ import widgets/dialog
 import ../../src/parts { Sheet }
 import ../../src/profiles
 import ./designer_desk { DesignerDesk }
+import ./job_views { AwardedRoute, ShopJobs }
 import ./layout { Shell }
 import ./quote_desk { QuoteDesk }
 import ./sheet_views { Facts, StageBadge }
@@ -24,6 +25,9 @@ view PartScreen(id: Text) at "/parts/{id}" in Shell {
     if @is_designer and @is_open { <DesignerButtons sheet={@sheet}/> }
   </header>
   <div class="stack"><Facts sheet={@sheet}/></div>
+  if @sheet.stage is :awarded | :finished {
+    if @is_designer { <AwardedRoute sheet={@sheet}/> } else { <ShopJobs sheet={@sheet}/> }
+  }
   if @is_designer {
     <DesignerDesk sheet={@sheet}/>
   } else {

@@ -10,7 +10,8 @@ pub view StageBadge(stage: Stage) {
   match stage {
     :quoting => <span class="badge primary">"Open for offers"</span>
     :overdue => <span class="badge warning">"Deadline passed"</span>
-    :awarded => <span class="badge success">"Awarded"</span>
+    :awarded => <span class="badge hue-1">"Awarded"</span>
+    :finished => <span class="badge success">"Finished"</span>
     :canceled => <span class="badge">"Canceled"</span>
   }
 }

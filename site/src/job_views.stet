@@ -1,0 +1,151 @@
+// An awarded route. The designer follows all of it, and a shop sees its own steps and neighbors.
+import icons { Icon }
+import time { Date }
+import widgets/toasts
+import ../../src/handoffs { Job, Neighbor, Parcel, Party }
+import ../../src/parts { Sheet }
+import ./layout { Field }
+import ./sheet_views { StepHeading }
+import ./words
+
+pub view AwardedRoute(sheet: Sheet) {
+  live loaded = Server.handoffs.jobs(sheet.id)
+
+  jobs = @loaded else return
+  last = jobs.last() else return
+
+  <section>
+    <hgroup>
+      <h2>"The awarded route"</h2>
+      <p>
+        "{words.price(jobs.sum(job => job.terms.price))} in all, to finish on {words.weekday_and_day(last.terms.sends_on)}."
+      </p>
+    </hgroup>
+    <div class="step-cards">
+      for job in jobs {
+        <article class="card job" class.sent={job.outgoing is not none}>
+          <StepHeading number={job.position + 1} step={job.step}/>
+          <Agreed job={job} today={sheet.today}/>
+          <Address party={job.shop}/>
+          <Tracking parcel={job.outgoing}/>
+        </article>
+      }
+    </div>
+  </section>
+}
+
+pub view ShopJobs(sheet: Sheet) {
+  live jobs = Server.handoffs.jobs(sheet.id)
+
+  for job in @jobs else [] {
+    <section>
+      <h2>"You won step {job.position + 1}"</h2>
+      <div class="handoff">
+        <div class="card stack from">
+          <NeighborCard neighbor={job.previous} designer={job.designer} is_before={true}/>
+          if job.incoming is some(parcel) {
+            <p class="status success">"Sent {words.day(parcel.sent_on)}"</p>
+          }
+          <Tracking parcel={job.incoming}/>
+        </div>
+        <Icon name={icons.arrow_right} class="arrow"/>
+        <div class="card stack job" class.sent={job.outgoing is not none}>
+          <StepHeading number={job.position + 1} step={job.step}/>
+          <Agreed job={job} today={sheet.today}/>
+          if has_turn(job) { <SendForm part_id={sheet.id} job={job}/> }
+        </div>
+        <Icon name={icons.arrow_right} class="arrow"/>
+        <div class="card stack to">
+          <NeighborCard neighbor={job.next} designer={job.designer} is_before={false}/>
+        </div>
+      </div>
+    </section>
+  }
+}
+
+fn has_turn(job: Job) -> Bool { job.position == 0 or job.incoming is not none }
+
+// The price and the dates that were agreed, and how the work stands against them.
+view Agreed(job: Job, today: Date) {
+  <p class="agreed">
+    <strong>{words.price(job.terms.price)}</strong>
+    " · {words.span(job.terms.needs_on, job.terms.sends_on)}"
+  </p>
+  if job.outgoing is some(parcel) {
+    <p class="status success">
+      "{if job.next is :same_shop { "Done" } else { "Sent" }} {words.day(parcel.sent_on)}"
+    </p>
+  } else if not has_turn(job) {
+    <p class="status">"Waiting for step {job.position}"</p>
+  } else if today > job.terms.sends_on {
+    <p class="status danger">"{words.days(time.days_between(job.terms.sends_on, today))} late"</p>
+  } else {
+    <p class="status primary">"Due out {words.day(job.terms.sends_on)}"</p>
+  }
+}
+
+view NeighborCard(neighbor: Neighbor, designer: Party, is_before: Bool) {
+  match neighbor {
+    :designer => {
+      <h3>
+        if is_before { "You start the part for" } else { "Send it to the designer" }
+      </h3>
+      <Address party={designer}/>
+    }
+    :same_shop => {
+      <h3>
+        if is_before { "You'll have it already" } else { "It stays with you" }
+      </h3>
+      <p class="muted">"You also won the step {if is_before { "before" } else { "after" }}."</p>
+    }
+    :shop(party, date) => {
+      <h3>
+        if is_before { "It comes from" } else { "Send it to" }
+      </h3>
+      <Address party={party}/>
+      <p>
+        "They {if is_before { "are to send" } else { "need" }} it on {words.weekday_and_day(date)}."
+      </p>
+    }
+  }
+}
+
+view Address(party: Party) {
+  <address>
+    <strong>{party.company}</strong>
+    <span class="prose">{party.address}</span>
+    <span class="muted">
+      {party.person} if not party.phone.is_blank() { " · {party.phone}" }
+    </span>
+  </address>
+}
+
+view Tracking(parcel: Parcel?) {
+  if parcel is some(sent) and not sent.tracking.is_blank() {
+    <p class="tracking"><span class="muted">"Tracking: "</span>{sent.tracking}</p>
+  }
+}
+
+view SendForm(part_id: Text, job: Job) {
+  if job.next is not :same_shop {
+    <form
+      on.submit={
+        await Server.handoffs.mark_sent(part_id, job.position, form)
+        toasts.show("Saved.", kind: :success)
+      }
+    >
+      <Field
+        label="Carrier and tracking number"
+        name="tracking"
+        value={job.outgoing?.tracking else ""}
+      />
+      <button class.primary={job.outgoing is none}>
+        if job.outgoing is none { "Mark as sent" } else { "Save tracking" }
+      </button>
+    </form>
+  } else if job.outgoing is none {
+    <button class="primary" on.click={await Server.handoffs.mark_sent(part_id, job.position, "")}>
+      "Mark as done"
+    </button>
+  }
+}
