@@ -2,6 +2,7 @@
 // test the user themselves. Only the server library can make a User, so no code can ask as someone
 // else.
 import calls
+import time { Date }
 import server/backend { User }
 import server/private_rows { Private }
 import ./offer { Bid, Offer }
@@ -35,6 +36,23 @@ pub fn visible_part(db: State, user: User, id: Str) -> Part {
   is_on_board = part.status is :open and db.side_of(user.id) == :shop
   if part.designer_id == user.id or is_on_board or has_quoted(db, user, id) { return part }
   fail calls.not_found(no_such_part)
+}
+
+// A designer's parts and their ids, newest first.
+pub fn own_parts(db: State, user: User) -> List<(Text, Part)> {
+  db.parts.all_with_key(it => it.designer, user.id).reversed().to_list()
+}
+
+// The parts that are open for offers, with the nearest deadline first. Only shops get any.
+pub fn open_parts(db: State, user: User, today: Date) -> List<(Text, Part)> {
+  if db.side_of(user.id) != :shop { return [] }
+  db.parts.all_by(it => it.open_until).from(today).to_list()
+}
+
+// The parts that a shop has offers for, newest first.
+pub fn quoted_parts(db: State, user: User) -> List<(Text, Part)> {
+  offer_keys = db.offers.all_with_key(it => it.shop, user.id).reversed().keys()
+  db.parts.get_all(Map.of(offer_keys, key => key).keys())
 }
 
 fn has_posted(db: State, user: User, part_id: Str) -> Bool {

@@ -6,6 +6,7 @@ import ./account_mail
 import ./awards
 import ./comparing
 import ./handoffs
+import ./lists
 import ./offers
 import ./parts
 import ./people
@@ -27,6 +28,7 @@ pub fn add(edit router: backend.Router) {
   awards.add_routes(edit router)
   comparing.add_routes(edit router)
   handoffs.add_routes(edit router)
+  lists.add_routes(edit router)
   offers.add_routes(edit router)
   parts.add_routes(edit router)
   people.add_routes(edit router)

@@ -5,6 +5,7 @@ import site
 import ./layout { Layout }
 import ./account_screen
 import ./home_screen
+import ./my_offers
 import ./part_form
 import ./part_screen
 import ./people_screen

@@ -37,6 +37,19 @@ pub view Shell(children: view()) in Layout {
     <header>
       <a class="brand" href="/"><Icon name={icons.heater}/>"Three Shops"</a>
       <nav>
+        match @profile?.side {
+          some(:designer) => {
+            <a href="/" aria-current={current_if("")}><Icon name={icons.boxes}/>"Parts"</a>
+            <a href="/new" aria-current={current_if("new")}><Icon name={icons.plus}/>"New part"</a>
+          }
+          some(:shop) => {
+            <a href="/" aria-current={current_if("")}><Icon name={icons.clipboard_list}/>"Board"</a>
+            <a href="/offers" aria-current={current_if("offers")}>
+              <Icon name={icons.tags}/>"Offers"
+            </a>
+          }
+          none => <a href="/" aria-current={current_if("")}><Icon name={icons.house}/>"Start"</a>
+        }
         if @is_staff {
           <a href="/people" aria-current={current_if("people")}>
             <Icon name={icons.users}/>"People"

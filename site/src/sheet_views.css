@@ -1,4 +1,5 @@
 .step-chain { display: flex; flex-wrap: wrap; align-items: center; gap: .25rem .1rem; color: var(--muted-foreground) }
+.part-link { display: grid }
 .step-heading { display: flex; gap: .6rem; min-width: 0; overflow-wrap: anywhere }
 
 /* This is ruled like the title block of a drawing. */

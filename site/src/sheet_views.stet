@@ -29,6 +29,14 @@ pub view StandingBadge(standing: Standing) {
   }
 }
 
+// The first cell of a table's row, whose link covers that row.
+pub view PartLink(id: Str, title: Str, designer: Str) {
+  <span class="part-link">
+    <a class="row-link" href="/parts/{id}">{title}</a>
+    <small class="muted">{designer}</small>
+  </span>
+}
+
 // A part's steps in a line, with those that a shop does picked out.
 pub view StepChain(steps: [Step], picked: [Process] = []) {
   <span class="step-chain">

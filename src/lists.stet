@@ -1,0 +1,111 @@
+// The lists that people start from: a designer's parts, the board, and a shop's offers.
+import fields
+import time { Date }
+import server/backend { Now, User }
+import ../share/processes { Process }
+import ./access
+import ./access { Unsealed }
+import ./comparing
+import ./offer { Standing, Usd }
+import ./posting { Part, Stage, Step }
+import ./state { State }
+
+// `total` and `finishes_on` are the awarded route's, or until then the cheapest one's.
+pub data OwnPart {
+  id: Text,
+  title: Text,
+  steps: List<Step>,
+  deadline: Date,
+  stage: Stage,
+  offer_count: Int,
+  total: Usd?,
+  finishes_on: Date?,
+}
+
+pub data OpenPart {
+  id: Text,
+  title: Text,
+  designer: Text,
+  material: Text,
+  quantity: Int,
+  steps: List<Step>,
+  deadline: Date,
+  own_offer_count: Int,
+}
+
+// `process` is none if the step has been removed.
+pub data ListedOffer {
+  id: Text,
+  part_id: Text,
+  title: Text,
+  designer: Text,
+  process: Process?,
+  price: Usd,
+  needs_on: Date,
+  sends_on: Date,
+  standing: Standing,
+  is_sent: Bool,
+}
+
+pub OwnPart is fields.Fields
+pub OpenPart is fields.Fields
+pub ListedOffer is fields.Fields
+
+export query my_parts(user: User, db: State, now: Now) -> List<OwnPart> {
+  access.own_parts(db, user).map(((id, part)) => as_own_part(db, user, id, part, time.date(now)))
+}
+
+export query board(user: User, db: State, now: Now) -> List<OpenPart> {
+  access.open_parts(db, user, time.date(now)).map(((id, part)) => {
+    work = part.posting.work
+    OpenPart {
+      id,
+      title: work.title,
+      designer: db.company_of(part.designer_id),
+      material: work.material,
+      quantity: work.quantity,
+      steps: work.steps,
+      deadline: part.posting.deadline,
+      own_offer_count: access.own_offers(db, user, id).size,
+    }
+  })
+}
+
+export query my_offers(user: User, db: State, now: Now) -> List<ListedOffer> {
+  access.quoted_parts(db, user).flat_map(((id, part)) => {
+    access.own_offers(db, user, id).map(own => as_listed_offer(db, id, part, own, time.date(now)))
+  })
+}
+
+fn as_own_part(db: State, user: User, id: Str, part: Part, today: Date) -> OwnPart {
+  comparison = comparing.comparison(db, user, id, today)
+  best = comparison.routes.min_by(route => route.total)?.quotes
+    else comparison.quotes.filter(quote => quote.standing is :won)
+  OwnPart {
+    id,
+    title: part.posting.work.title,
+    steps: part.posting.work.steps,
+    deadline: part.posting.deadline,
+    stage: part.stage(today, db.dispatches.count_under(id)),
+    offer_count: comparison.quotes.size,
+    total: if best.is_empty() { none } else { best.sum(quote => quote.terms.price) },
+    finishes_on: best.map(quote => quote.terms.sends_on).max(),
+  }
+}
+
+fn as_listed_offer(db: State, part_id: Str, part: Part, own: Unsealed, today: Date) -> ListedOffer {
+  slot = own.offer.slot
+  position = part.position_of(slot.step_id)
+  ListedOffer {
+    id: own.id,
+    part_id,
+    title: part.posting.work.title,
+    designer: db.company_of(part.designer_id),
+    process: position.map(at => part.steps()[at].process),
+    price: own.bid.price,
+    needs_on: slot.needs_on,
+    sends_on: slot.sends_on,
+    standing: own.offer.standing(own.id, part, today),
+    is_sent: position is some(at) and db.dispatches.has((part_id, at)),
+  }
+}
