@@ -1,9 +1,17 @@
+import calls { Edit, Seen }
 import server/access_test { Customer }
-import server/scenarios { anonymous }
+import server/scenarios { TestClient, anonymous }
 import server/two_worlds
 import ./account { joined, signed_in }
+import ./awards { award_of }
 import ./main { play }
+import ./market { open_market }
+import ./offers { quote, requote, terms, Terms }
+import ./parts { cold_plate, cutting, joining, plating }
 import ./people { invited }
+import ./profiles { designer, shop }
+import ./comparing
+import ./handoffs
 
 // This fails if a user can see or change what's another's, or use what's only for staff. It finds
 // each export by itself. Whatever the app means to share is listed here.
@@ -12,12 +20,17 @@ test "each route keeps users apart" with scenarios {
   access_test.run(play, set_up_users, [
     :shared("/_calls/account/join"),
     :shared("/_calls/reset/*"),
+
+    // Any shop may read an open part, and quote for it.
+    :shared("/_calls/lists/board"),
+    :shared_input("/_calls/parts/sheet", "id"),
+    :shared_input("/_calls/quoting/steps", "part_id"),
+    :shared_input("/_calls/offers/make", "part_id"),
   ])
 }
 
 // The test above lets a `:shared` route send anything. This one plays a scene twice, changing only
-// a secret, and fails if any route then sends an outsider something different. Copy it for each
-// thing that your app hides, such as a private title or a bid.
+// a secret, and fails if any route then sends an outsider something different.
 test "only staff can tell what a member's email address is" with scenarios {
   set_time_limit(5m)
   two_worlds.run(play, worlds => {
@@ -31,24 +44,74 @@ test "only staff can tell what a member's email address is" with scenarios {
   })
 }
 
+// In one world Di's offer is the cheapest, and in the other it's the dearest. Ed's plating ends on
+// a day that only Di's offer connects with, so Ann can award the same route in both.
+test "nothing tells a shop, a stranger or an admin what another shop has quoted" with scenarios {
+  set_time_limit(5m)
+  is_awarded = each(false, true)
+  two_worlds.run(play, worlds => {
+    market = open_market()
+    _ = quote(market.ed, market.part, plating, terms(70, 8, 8))
+    offering =
+      Server.offers.make(market.part, joining, Seen.of(1), Terms { ..terms(1, 6, 6), note: "low" })
+    or_else = Server.offers.make(market.part, joining, Seen.of(1), Terms {
+      ..terms(9_000, 6, 6),
+      note: "high",
+    })
+
+    _ = worlds.secretly_either(
+      owner: market.di,
+      outsiders: [market.bo, market.cy, designer("al"), signed_in("admin"), anonymous()],
+      () => market.di.post_call(offering),
+      () => market.di.post_call(or_else),
+    )
+
+    if is_awarded {
+      market.ann.send(award_of(market.part, market.compare().routes[0]))
+    }
+  })
+}
+
 // List what a lower role may use after `except`, so that a route that's added later is refused too.
 const only_for_admins = """
   /_calls/people/* except /_calls/people/list /_calls/people/invite /_calls/people/withdraw
   /_calls/people/set_disabled
   """
 
-// This is called for each of two users, on one server. If the test can't make an export work, it
-// prints a line to add here, and a release waits for that.
+// This is called for each of two customers, who here are a designer and the shop that they use. If
+// the test can't make an export work, it prints a line to add here, and a release waits for that.
 fn set_up_users(name: Str) -> Customer {
-  (user, signed_out, admin) = (joined(name), joined("old-{name}"), signed_in("admin"))
+  (user, signed_out, admin) = (designer(name), joined("old-{name}"), signed_in("admin"))
   expect signed_out.post("/_calls/sign_out", "").status() == 204
   ((clerk, _), (leaver, leaver_id)) =
     (invited("clerk-{name}", :staff), invited("left-{name}", :staff))
+  workshop = shop("shop-{name}")
+  trade(user, workshop, name)
   Customer {
-    people: [user],
+    people: [user, workshop],
     staff: [copy admin, copy clerk],  // They may see every user's data.
     staff_only: ["/_calls/people/*"],
     refused: [(signed_out, "/_calls/account/my_name"), (clerk, only_for_admins)],
     leavers: [(leaver, admin.new_call(Server.people.set_disabled(leaver_id, true)))],
+  }
+}
+
+// Leaves one part open with a route, and another awarded and under way.
+fn trade(owner: TestClient, workshop: TestClient, name: Str) {
+  details = (owner.send(Server.profiles.mine()) else panic("a designer has a profile")).details
+  _ = owner.send(Server.profiles.update(Edit.of(details, details)))
+
+  var posting = cold_plate()
+  posting.work.title = "{name}'s plate"
+  quoted = Terms { ..terms(100, 9, 9), note: "From {name}" }
+  for is_awarded in [false, true] {
+    part = owner.send(Server.parts.post(posting))
+    ids = [cutting, cutting, joining, plating].map(step => quote(workshop, part, step, quoted))
+    requote(workshop, part, ids[1], quoted, quoted)
+    workshop.send(Server.offers.withdraw(part, ids[0], Seen.of(quoted)))
+    if is_awarded {
+      owner.send(award_of(part, owner.send(Server.comparing.compare(part)).routes[0]))
+      workshop.send(Server.handoffs.mark_sent(part, 0, "{name}'s parcel"))
+    }
   }
 }

@@ -33,7 +33,7 @@ pub data Job {
 // The designer gets every step, and a shop gets those that it won.
 export query jobs(user: User, db: State, part_id: Text) -> List<Job> {
   part = access.visible_part(db, user, part_id)
-  :awarded(picks) = part.status else return []
+  :awarded(picks) = part.status else fail calls.not_found("This part hasn't been awarded.")
   found = access.readable_offers(db, user, part_id).filter_map(offer => {
     position = try picks.find_where(pick => pick.offer_id == offer.id)
     some(job_at(db, user, part_id, part, position, offer))
