@@ -1,16 +1,16 @@
 @import "stet/look";
 
 /* Copper, on the grays of aluminum. */
-@palette { color: #b4531f; gray: cool }
+@palette { color: #b4531f; gray: neutral }
 
 :root { --radius: 6px }
 
-.brand svg { color: var(--primary-text) }
 .account-link { display: flex; align-items: center; gap: .5rem; color: inherit; text-decoration: none }
 .prose { white-space: pre-line; overflow-wrap: anywhere }
 .field-row { display: grid; grid-template-columns: repeat(auto-fit, minmax(11rem, 1fr)); gap: 1rem; align-items: start }
 .step-cards { display: grid; grid-template-columns: repeat(auto-fit, minmax(min(15rem, 100%), 1fr)); gap: 1rem }
 .step-cards > article { display: flex; flex-direction: column; gap: .75rem }
+.step-cards > article > :not(dialog) { margin-block: 0 }
 .step-number {
   flex: none; display: inline-grid; place-items: center; width: 1.5rem; height: 1.5rem; border-radius: 50%;
   background: var(--foreground); color: var(--background); font-size: .75rem; font-weight: 600;

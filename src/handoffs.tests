@@ -66,7 +66,7 @@ test "a shop sees who the part comes from and goes to, and sends it on in its tu
     market = rush_awarded()
     tab = market.cy.open_tab(market.address())
     expect tab.texts(css(".from address > *, .from p"))
-      == ["bo Co", "1 bo Street", "bo · 555 0100", "They are to send it on Thu, Mar 4."]
+      == ["bo Co", "1 bo Street", "bo · 555 0100", "They agreed to send it on Thu, Mar 4."]
     expect tab.texts(css(".to address > *, .to p"))
       == ["ed Co", "1 ed Street", "ed · 555 0100", "They need it on Wed, Mar 10."]
     expect tab.texts(css(".agreed, .status")) == ["$500 · Mar 6 – Mar 8", "Waiting for step 1"]

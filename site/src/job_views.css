@@ -1,5 +1,5 @@
 .handoff { display: grid; grid-template-columns: 1fr auto 1.2fr auto 1fr; gap: .5rem }
-.handoff > div { align-content: start; min-width: 0 }
+.handoff > div { --gap: .75rem; align-content: start; min-width: 0 }
 .arrow { place-self: center; color: var(--muted-foreground) }
 .job { border-top: 3px solid var(--primary) }
 .job.sent { border-top-color: var(--success) }

@@ -104,7 +104,7 @@ view NeighborCard(neighbor: Neighbor, designer: Party, is_before: Bool) {
       </h3>
       <Address party={party}/>
       <p>
-        "They {if is_before { "are to send" } else { "need" }} it on {words.weekday_and_day(date)}."
+        "They {if is_before { "agreed to send" } else { "need" }} it on {words.weekday_and_day(date)}."
       </p>
     }
   }

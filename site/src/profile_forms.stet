@@ -40,7 +40,7 @@ pub view ProfileSetup() {
 }
 
 view SideButton(title: Str, detail: Str, children: view(), ...button) {
-  <button class="plain card" aria-label={title} ...>
+  <button class="plain" aria-label={title} ...>
     children()
     <strong>{title}</strong>
     <span class="muted">{detail}</span>
@@ -97,6 +97,7 @@ view ProcessPicker(chosen: List<Process>, on.change: List<Process>) {
     <label for="processes">"What your shop does"</label>
     <MultiSelect
       id="processes"
+      placeholder="Cutting, joining, plating…"
       chosen={chosen.map(as_option)}
       options={@matches.map(as_option)}
       on.search={@typed = value}

@@ -37,7 +37,7 @@ view StepCard(sheet: Sheet, entry: StepToQuote) {
     for offer in entry.offers { <OfferCard sheet={sheet} entry={entry} offer={offer}/> }
     if sheet.stage is :quoting and entry.offers.size < max_offers_per_step {
       <button
-        class="quote"
+        
         aria-label="Quote for step {entry.number}"
         on.click={@is_quoting = true}
       >

@@ -1,6 +1,6 @@
-.routes { display: grid; grid-template-columns: repeat(auto-fill, minmax(10.5rem, 1fr)); gap: .75rem }
+.routes { display: grid; grid-template-columns: repeat(auto-fill, minmax(min(12.5rem, 45%), 1fr)); gap: .75rem }
 .route {
-  display: grid; gap: .15rem; justify-items: start; align-content: start; padding: .8rem 1rem;
+  display: grid; gap: .15rem; justify-content: start; justify-items: start; align-content: start; padding: .8rem 1rem;
   border: 1px solid var(--border); border-radius: var(--radius); background: var(--card); text-align: start;
 }
 .route:hover { border-color: var(--primary) }

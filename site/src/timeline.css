@@ -34,4 +34,11 @@ h4 { font-size: .75rem; letter-spacing: .04em; text-transform: uppercase }
 .in-transit { background: var(--transit) }
 .due { width: 3px; height: 1rem; background: var(--destructive) }
 
-@media (width < 48rem) { .timeline { --labels: 9.5rem } }
+/* On a phone, each name goes above its bar, so that all of the days fit. */
+@media (width < 48rem) {
+  .timeline { --labels: 0rem }
+  .chart { min-width: 0 }
+  .tick:not(:nth-child(2n + 1)) span { visibility: hidden }
+  .lane { grid-template: 1.4rem 1.4rem / minmax(0, 1fr); height: auto }
+  h4, .who { width: auto; background: none }
+}
