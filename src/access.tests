@@ -9,6 +9,7 @@ import ./market { open_market }
 import ./offers { quote, requote, terms, Terms }
 import ./parts { cold_plate, cutting, joining, plating }
 import ./people { invited }
+import ./posting { Tracking }
 import ./profiles { designer, shop }
 import ./comparing
 import ./handoffs
@@ -112,6 +113,8 @@ fn trade(owner: TestClient, workshop: TestClient, name: Str) {
     if is_awarded {
       owner.send(award_of(part, owner.send(Server.comparing.compare(part)).routes[0]))
       workshop.send(Server.handoffs.mark_sent(part, 0, "{name}'s parcel"))
+      correction = Edit<Tracking>.of("{name}'s parcel", "{name}'s crate")
+      _ = workshop.send(Server.handoffs.correct_tracking(part, 0, correction))
     }
   }
 }

@@ -1,5 +1,5 @@
 // After an award: who each shop gets the part from and sends it to, and how far it has got.
-import calls
+import calls { Edit }
 import time { Date }
 import server/backend { Tx, User }
 import ./access
@@ -15,7 +15,7 @@ pub data Party { company: Text, person: Text, address: Text, phone: Text }
 // The other end of a handoff. `on` is when that shop sends the part, or needs it.
 pub type Neighbor = designer | same_shop | shop(party: Party, on: Date)
 
-pub data Parcel { sent_on: Date, tracking: Text }
+pub data Parcel { sent_on: Date, tracking: Tracking }
 
 // One step of an awarded route.
 pub data Job {
@@ -42,7 +42,6 @@ export query jobs(user: User, db: State, part_id: Text) -> List<Job> {
   found.sorted_by(job => job.position)
 }
 
-// Calling this again corrects the tracking number, and keeps the date.
 export mutation mark_sent(
   user: User,
   edit db: State,
@@ -56,8 +55,25 @@ export mutation mark_sent(
     fail calls.invalid("The step before yours hasn't been sent on yet.")
   }
 
-  sent_on = db.dispatches.get((part_id, position))?.sent_on else time.date(tx.now)
-  db.dispatches.put((part_id, position), Dispatch { sent_on, tracking })
+  if db.dispatches.has((part_id, position)) {
+    fail calls.invalid("You've already marked this as sent.")
+  }
+
+  db.dispatches.insert((part_id, position), Dispatch { sent_on: time.date(tx.now), tracking })
+}
+
+export mutation correct_tracking(
+  user: User,
+  edit db: State,
+  part_id: Text,
+  position: Size,
+  change: Edit<Tracking>,
+) -> Tracking {
+  access.check_winner(db, user, part_id, position)
+  sent = db.dispatches.get((part_id, position)) else fail calls.invalid("Mark it as sent first.")
+  tracking = change.over(sent.tracking)
+  db.dispatches.put((part_id, position), Dispatch { ..sent, tracking })
+  tracking
 }
 
 fn job_at(db: State, user: User, part_id: Str, part: Part, position: Size, won: Unsealed) -> Job {

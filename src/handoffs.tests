@@ -52,7 +52,10 @@ test "only its winner sends a step on, and only after the step before" {
 
     bo.send(Server.handoffs.mark_sent(part, 0, "a typo"))
     wait(24h)
-    bo.send(Server.handoffs.mark_sent(part, 0, "UPS 1Z99"))
+    expect bo.send(Server.handoffs.mark_sent(part, 0, "")) fails e and e.message.contains("already")
+    correction = Server.handoffs.correct_tracking(part, 0, Edit.of("a typo", "UPS 1Z99"))
+    expect cy.send(correction) fails e and e.kind is :not_found
+    _ = bo.send(correction)
     expect cy.send(Server.handoffs.jobs(part))[0].incoming
       == Parcel { sent_on: march(1), tracking: "UPS 1Z99" }
     cy.send(Server.handoffs.mark_sent(part, 1, ""))
@@ -75,8 +78,10 @@ test "a shop sees who the part comes from and goes to, and sends it on in its tu
     market.bo.send(Server.handoffs.mark_sent(market.part, 0, "UPS 1Z99"))
     wait(5s)
     expect tab.texts(css(".from .tracking")) == ["Tracking: UPS 1Z99"]
-    tab.type("Carrier and tracking number", "DHL 42")
+    tab.type("Carrier and tracking number", "DHL 24")
     tab.click("Mark as sent")
+    tab.type("Carrier and tracking number", "DHL 42")
+    tab.click("Save tracking")
     expect tab.texts(css(".job .status")) == ["Sent Mar 1"]
 
     last = market.ed.open_tab(market.address(), browser: "ed's")

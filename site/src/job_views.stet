@@ -1,10 +1,9 @@
 // An awarded route. The designer follows all of it, and a shop sees its own steps and neighbors.
 import icons { Icon }
 import time { Date }
-import widgets/toasts
 import ../../src/handoffs { Job, Neighbor, Parcel, Party }
 import ../../src/parts { Sheet }
-import ./layout { Field }
+import ./send_forms { SendForm }
 import ./sheet_views { StepHeading }
 import ./words
 
@@ -123,29 +122,5 @@ view Address(party: Party) {
 view Tracking(parcel: Parcel?) {
   if parcel is some(sent) and not sent.tracking.is_blank() {
     <p class="tracking"><span class="muted">"Tracking: "</span>{sent.tracking}</p>
-  }
-}
-
-view SendForm(part_id: Text, job: Job) {
-  if job.next is not :same_shop {
-    <form
-      on.submit={
-        await Server.handoffs.mark_sent(part_id, job.position, form)
-        toasts.show("Saved.", kind: :success)
-      }
-    >
-      <Field
-        label="Carrier and tracking number"
-        name="tracking"
-        value={job.outgoing?.tracking else ""}
-      />
-      <button class.primary={job.outgoing is none}>
-        if job.outgoing is none { "Mark as sent" } else { "Save tracking" }
-      </button>
-    </form>
-  } else if job.outgoing is none {
-    <button class="primary" on.click={await Server.handoffs.mark_sent(part_id, job.position, "")}>
-      "Mark as done"
-    </button>
   }
 }

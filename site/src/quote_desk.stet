@@ -36,11 +36,7 @@ view StepCard(sheet: Sheet, entry: StepToQuote) {
     if sheet.stage is :quoting { <DateHints entry={entry}/> }
     for offer in entry.offers { <OfferCard sheet={sheet} entry={entry} offer={offer}/> }
     if sheet.stage is :quoting and entry.offers.size < max_offers_per_step {
-      <button
-        
-        aria-label="Quote for step {entry.number}"
-        on.click={@is_quoting = true}
-      >
+      <button aria-label="Quote for step {entry.number}" on.click={@is_quoting = true}>
         <Icon name={icons.plus}/>
         if entry.offers.is_empty() { "Quote for this step" } else { "Add another option" }
       </button>
