@@ -39,3 +39,4 @@ Routes and awards:
 - An offer lapses once the day on which it needs the part has passed.
 - If two routes finish on the same day for the same price, the one whose last offer was made first is shown.
 - A shop can correct its tracking number, but can't take back that it has sent the part.
+- While an account is disabled, its offers are off the routes and its parts are off the board. Awards that were already made stand.

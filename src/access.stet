@@ -46,7 +46,8 @@ pub fn own_parts(db: State, user: User) -> List<(Text, Part)> {
 // The parts that are open for offers, with the nearest deadline first. Only shops get any.
 pub fn open_parts(db: State, user: User, today: Date) -> List<(Text, Part)> {
   if db.side_of(user.id) != :shop { return [] }
-  db.parts.all_by(it => it.open_until).from(today).to_list()
+  open = db.parts.all_by(it => it.open_until).from(today).to_list()
+  open.filter(((_, part)) => not db.disabled.has(part.designer_id))
 }
 
 // The parts that a shop has offers for, newest first.

@@ -29,7 +29,7 @@ fn problem_with(db: State, part_id: Str, part: Part, pick: Pick, today: Date) ->
     db.offers.get((part_id, pick.offer_id)) else return "One of the offers has been withdrawn."
   shop = db.company_of(offer.slot.shop_id)
   if offer.revision != pick.revision { return "{shop} has changed its offer since you saw it." }
-  if offer.standing(pick.offer_id, part, today) is not :valid {
+  if db.standing(pick.offer_id, offer, part, today) is not :valid {
     return "The offer from {shop} no longer stands."
   }
 

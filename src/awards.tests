@@ -1,11 +1,14 @@
 import calls { Edit, ExportCall, Seen }
 import tasks
 import server/scenarios { kill, start, wait }
+import ./account { signed_in }
 import ./comparing { Route }
+import ./lists
 import ./main { play }
 import ./market { Market, open_market }
 import ./offers { quote, requote, terms }
 import ./parts { cancel_part, change_part, cutting }
+import ./people { id_of }
 import ./profiles { designer }
 
 with scenarios
@@ -88,6 +91,23 @@ test "an award fails if the route has stopped working since it was shown" {
 
     expect market.ann.send(award_of(market.part, rush)) fails e
       and e.message.ends_with("Nothing was awarded.")
+  })
+}
+
+test "a disabled shop can't be awarded, and a disabled designer's parts leave the board" {
+  play(() => {
+    (market, admin) = (open_market(), signed_in("admin"))
+    rush = rush_route(market)
+    admin.send(Server.people.set_disabled(id_of(admin, "cy"), true))
+    expect market.compare().routes.map(route => route.finishes_on.day) == [18]
+    expect market.ann.send(award_of(market.part, rush)) fails e
+      and e.message.starts_with("The offer from cy Co no longer stands.")
+
+    admin.send(Server.people.set_disabled(id_of(admin, "cy"), false))
+    expect rush_route(market) == rush
+
+    admin.send(Server.people.set_disabled(id_of(admin, "ann"), true))
+    expect market.bo.send(Server.lists.board()).is_empty()
   })
 }
 

@@ -38,7 +38,7 @@ pub fn comparison(db: State, user: User, part_id: Str, today: Date) -> Compariso
   received = access.offers_received(db, user, part_id)
   quotes = received.filter_map(it => as_quote(db, it, part, today))
   candidates =
-    received.filter(it => it.offer.standing(it.id, part, today) is :valid).map(as_candidate)
+    received.filter(it => db.standing(it.id, it.offer, part, today) is :valid).map(as_candidate)
   plan = part.plan(today)
   routes = search.cheapest_by_date(plan, candidates).map(found => as_route(found, quotes))
   gap = if routes.is_empty() { find_gap(part.steps(), plan, candidates) } else { none }
@@ -55,7 +55,7 @@ fn as_quote(db: State, received: Unsealed, part: Part, today: Date) -> Quote? {
     shop_id: offer.slot.shop_id,
     shop: db.company_of(offer.slot.shop_id),
     terms: Terms.of(offer.slot, bid),
-    standing: offer.standing(id, part, today),
+    standing: db.standing(id, offer, part, today),
   }
 }
 

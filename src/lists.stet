@@ -105,7 +105,7 @@ fn as_listed_offer(db: State, part_id: Str, part: Part, own: Unsealed, today: Da
     price: own.bid.price,
     needs_on: slot.needs_on,
     sends_on: slot.sends_on,
-    standing: own.offer.standing(own.id, part, today),
+    standing: db.standing(own.id, own.offer, part, today),
     is_sent: position is some(at) and db.dispatches.has((part_id, at)),
   }
 }

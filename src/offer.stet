@@ -17,14 +17,24 @@ pub data Offer { slot: Slot, bid: Private<Bid>, part_revision: Int, revision: In
   where bid.owner == slot.shop_id
 
 // Only an offer that's `valid` can be on a route.
-pub type Standing = valid | step_removed | outdated | expired | too_late | won | lost | canceled
+pub type Standing =
+  | valid
+  | shop_disabled
+  | step_removed
+  | outdated
+  | expired
+  | too_late
+  | won
+  | lost
+  | canceled
 
-pub fn Offer.standing(self, id: Str, part: Part, today: Date) -> Standing {
+pub fn Offer.standing(self, id: Str, part: Part, today: Date, is_shop_disabled: Bool) -> Standing {
   if part.status is :awarded(picks) {
     return if picks.any(pick => pick.offer_id == id) { :won } else { :lost }
   }
 
   if part.status is :canceled { return :canceled }
+  if is_shop_disabled { return :shop_disabled }
   if part.position_of(@slot.step_id) is none { return :step_removed }
   if @part_revision != part.revision { return :outdated }
   if @slot.needs_on < today { return :expired }

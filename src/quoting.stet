@@ -32,7 +32,9 @@ export query steps(user: User, db: State, now: Now, part_id: Text) -> List<StepT
     StepToQuote {
       number: position + 1,
       step,
-      offers: own.filter(it => it.offer.slot.step_id == step.id).map(it => shown(it, part, today)),
+      offers: own
+        .filter(it => it.offer.slot.step_id == step.id)
+        .map(it => shown(db, it, part, today)),
       arrivals: distinct(
         earlier.filter_map(slot => slot.sends_on.plus_days(transit(part, slot, user.id)))
       ),
@@ -43,9 +45,9 @@ export query steps(user: User, db: State, now: Now, part_id: Text) -> List<StepT
   })
 }
 
-fn shown(own: Unsealed, part: Part, today: Date) -> OwnOffer {
+fn shown(db: State, own: Unsealed, part: Part, today: Date) -> OwnOffer {
   Unsealed { id, offer, bid } = own
-  OwnOffer { id, terms: Terms.of(offer.slot, bid), standing: offer.standing(id, part, today) }
+  OwnOffer { id, terms: Terms.of(offer.slot, bid), standing: db.standing(id, offer, part, today) }
 }
 
 fn transit(part: Part, slot: Slot, shop_id: Str) -> Int {

@@ -5,7 +5,7 @@ import server/members
 import server/saved_state
 import server/store
 import ./chain { Slot }
-import ./offer { Offer }
+import ./offer { Offer, Standing }
 import ./posting { Dispatch, Part }
 import ./profile { Profile, Side }
 import ./roles { Role }
@@ -24,6 +24,9 @@ pub type State {
 
   // By the part's id and the step's position.
   pub dispatches: store.Table<(Text, Int), Dispatch> = store.Table(),
+
+  // When each disabled account was disabled, so that a query can tell from the State alone.
+  pub disabled: store.Table<Text, Moment> = store.Table(),
 }
 
 pub State is store.Tables
@@ -57,9 +60,13 @@ pub fn State.offers_for(self, part_id: Str) -> List<(Text, Offer)> {
   @offers.all().under(part_id).map(row => (row.key().1, row.value()))
 }
 
+pub fn State.standing(self, id: Str, offer: Offer, part: Part, today: time.Date) -> Standing {
+  offer.standing(id, part, today, @disabled.has(offer.slot.shop_id))
+}
+
 // The dates of the offers that could still be awarded.
 pub fn State.valid_slots(self, part_id: Str, part: Part, today: time.Date) -> List<Slot> {
-  valid = @offers_for(part_id).filter(((id, offer)) => offer.standing(id, part, today) is :valid)
+  valid = @offers_for(part_id).filter(((id, offer)) => @standing(id, offer, part, today) is :valid)
   valid.map(((_, offer)) => offer.slot)
 }
 
@@ -101,12 +108,18 @@ pub State is saved_state.Stored {
   // nothing is saved. `stet prove` shows that no mutation breaks one that has a `proved require`.
   fn rules(before: State, after: State, edit tx: saved_state.Tx) {
     // A new table won't compile until it's listed here. Give it a rule in rules.stet.
-    State { names, profiles: _, parts: _, offers: _, dispatches: _ } = after
+    State { names, profiles: _, parts: _, offers: _, dispatches: _, disabled } = after
 
     only_own_name = names.all_changes(before.names, (member_id, _, _) => member_id == tx.user_id)
     tx.guard_rule(
       "only staff can set someone else's name",
       only_own_name or tx.role >= Role.staff.rank(),
+    )
+
+    is_same_list = disabled.all_changes(before.disabled, (_, _, _) => false)
+    tx.guard_rule(
+      "only staff disable or enable someone",
+      is_same_list or tx.role >= Role.staff.rank(),
     )
 
     own_profile = rules.only_own_profile(before, after, tx.user_id)

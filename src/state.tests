@@ -62,6 +62,11 @@ test "only staff can set someone else's name" {
   expect is_allowed("bo", Role.staff.rank(), current => current.names.put("ann", "Ann"))
 }
 
+test "only staff disable or enable someone" {
+  expect not is_allowed("bo", db => db.disabled.put("cy", Moment.epoch()))
+  expect is_allowed("bo", Role.staff.rank(), db => db.disabled.put("cy", Moment.epoch()))
+}
+
 test "people change only their own profile" {
   expect is_allowed("di", db => set_side(edit db, "di", :shop))
   expect not is_allowed("bo", db => set_side(edit db, "di", :shop))

@@ -19,6 +19,7 @@ pub view StageBadge(stage: Stage) {
 pub view StandingBadge(standing: Standing) {
   match standing {
     :valid => <span class="badge primary">"Open"</span>
+    :shop_disabled => <span class="badge">"Shop has left"</span>
     :step_removed => <span class="badge">"Step removed"</span>
     :outdated => <span class="badge warning">"Needs confirming"</span>
     :expired => <span class="badge warning">"Start date passed"</span>
