@@ -33,10 +33,11 @@ Routes and awards:
 ## Other rules
 - Prices are in US dollars, for the whole batch, and include sending it on.
 - "Today" is the date in UTC.
-- A part has 1 to 8 steps, and a deadline between today and two years away.
+- A part has 1 to 8 steps, up to 6 drawings of 10 MB each, and a deadline between today and two years away.
 - A shop may have up to three offers for a step, such as a rush job and a cheaper, slower one. Each offer stands alone, so there are no bundles.
 - Changing anything about a part but its deadline or shipping time makes a new revision. Each offer is then off the routes until its shop confirms it.
 - An offer lapses once the day on which it needs the part has passed.
 - If two routes finish on the same day for the same price, the one whose last offer was made first is shown.
 - A shop can correct its tracking number, but can't take back that it has sent the part.
 - While an account is disabled, its offers are off the routes and its parts are off the board. Awards that were already made stand.
+- A designer's drawings can take up 2 GB, in up to 5,000 files.

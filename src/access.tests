@@ -12,6 +12,7 @@ import ./people { invited }
 import ./posting { Tracking }
 import ./profiles { designer, shop }
 import ./comparing
+import ./drawings { attach }
 import ./handoffs
 
 // This fails if a user can see or change what's another's, or use what's only for staff. It finds
@@ -25,6 +26,7 @@ test "each route keeps users apart" with scenarios {
     // Any shop may read an open part, and quote for it.
     :shared("/_calls/lists/board"),
     :shared_input("/_calls/parts/sheet", "id"),
+    :shared("GET /drawings/:part_id/:id"),
     :shared_input("/_calls/quoting/steps", "part_id"),
     :shared_input("/_calls/offers/make", "part_id"),
   ])
@@ -107,6 +109,7 @@ fn trade(owner: TestClient, workshop: TestClient, name: Str) {
   quoted = Terms { ..terms(100, 9, 9), note: "From {name}" }
   for is_awarded in [false, true] {
     part = owner.send(Server.parts.post(posting))
+    attach(owner, part, "{name}.step")
     ids = [cutting, cutting, joining, plating].map(step => quote(workshop, part, step, quoted))
     requote(workshop, part, ids[1], quoted, quoted)
     workshop.send(Server.offers.withdraw(part, ids[0], Seen.of(quoted)))

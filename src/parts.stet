@@ -7,11 +7,14 @@ import ./access
 import ./posting { Part, Posting, Stage }
 import ./state { State }
 
+pub data ListedDrawing { key id: Text, name: Text }
+
 // A part, as its designer and the shops all see it.
 pub data Sheet {
   key id: Text,
   designer: Text,
   posting: Posting,
+  drawings: List<ListedDrawing>,
   revision: Int,
   stage: Stage,
   today: Date,
@@ -23,6 +26,7 @@ pub fn sheet_of(db: State, id: Str, part: Part, today: Date) -> Sheet {
     id,
     designer,
     posting: part.posting,
+    drawings: part.drawings.map(it => ListedDrawing { id: it.id, name: it.file.name }),
     revision: part.revision,
     stage: part.stage(today, db.dispatches.count_under(id)),
     today,

@@ -1,6 +1,7 @@
 // What's saved about a part that a designer has posted.
 import calls
 import time { Date }
+import server/backend_uploads { SavedFile }
 import ../share/limits { max_steps }
 import ../share/processes { Process }
 import ./chain { Plan, ShippingDays }
@@ -18,7 +19,7 @@ pub type StepDetail = Text where it.char_count() <= 200, "Keep this to 200 chara
 // A step keeps its id when it's moved, and so keeps its offers.
 pub data Step { key id: Int, process: Process, detail: StepDetail }
 
-// All that a shop's price depends on.
+// With the drawings, this is all that a shop's price depends on.
 pub data Work {
   title: Title,
   material: Material,
@@ -36,8 +37,16 @@ pub data Pick { offer_id: Text, revision: Int }
 
 pub type Status = open | canceled | awarded(picks: List<Pick>)
 
-// `revision` goes up whenever the work changes.
-pub data Part { designer_id: Text, posting: Posting, revision: Int = 1, status: Status = :open }
+pub data Drawing { id: Text, file: SavedFile }
+
+// `revision` goes up whenever the work or its drawings change.
+pub data Part {
+  designer_id: Text,
+  posting: Posting,
+  drawings: List<Drawing> = [],
+  revision: Int = 1,
+  status: Status = :open,
+}
 
 pub type Tracking = Text where it.char_count() <= 100, "Keep this to 100 characters."
 

@@ -1,10 +1,12 @@
 // The server's routes.
 import server/backend
 import server/http
+import server/verbs { Verbs }
 import ./account
 import ./account_mail
 import ./awards
 import ./comparing
+import ./drawings
 import ./handoffs
 import ./lists
 import ./offers
@@ -27,6 +29,8 @@ pub fn add(edit router: backend.Router) {
   account.add_routes(edit router)
   awards.add_routes(edit router)
   comparing.add_routes(edit router)
+  drawings.add_routes(edit router)
+  router.stream("GET /drawings/:part_id/:id", drawings.send)
   handoffs.add_routes(edit router)
   lists.add_routes(edit router)
   offers.add_routes(edit router)

@@ -37,7 +37,7 @@ pub fn new_work_is_a_revision(before: State, after: State) -> Bool {
   after.parts.all_changes(before.parts, (_, old_part, new_part) => {
     was = old_part else return true
     now = new_part else return false
-    is_same_work = now.posting.work == was.posting.work
+    is_same_work = now.posting.work == was.posting.work and now.drawings == was.drawings
     now.revision > was.revision or (now.revision == was.revision and is_same_work)
   })
 }

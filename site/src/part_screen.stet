@@ -5,6 +5,7 @@ import widgets/dialog
 import ../../src/parts { Sheet }
 import ../../src/profiles
 import ./designer_desk { DesignerDesk }
+import ./drawing_list { DrawingList }
 import ./job_views { AwardedRoute, ShopJobs }
 import ./layout { Shell }
 import ./quote_desk { QuoteDesk }
@@ -24,7 +25,10 @@ view PartScreen(id: Text) at "/parts/{id}" in Shell {
     </hgroup>
     if @is_designer and @is_open { <DesignerButtons sheet={@sheet}/> }
   </header>
-  <div class="stack"><Facts sheet={@sheet}/></div>
+  <div class="stack">
+    <Facts sheet={@sheet}/>
+    <DrawingList sheet={@sheet} may_edit={@is_designer and @is_open}/>
+  </div>
   if @sheet.stage is :awarded | :finished {
     if @is_designer { <AwardedRoute sheet={@sheet}/> } else { <ShopJobs sheet={@sheet}/> }
   }

@@ -1,0 +1,49 @@
+import test_tabs { css }
+import server/scenarios { TestClient, anonymous }
+import ./main { play }
+import ./parts { cancel_part, post_cold_plate }
+import ./profiles { designer, shop }
+
+pub fn attach(client: TestClient, part_id: Str, name: Str) {
+  upload = calls.Upload<10_000_000> {
+    client_file_name: name,
+    client_content_type: "model/step",
+    bytes: concat(["A model of {name}"]),
+  }
+
+  client.send(Server.drawings.add(part_id, upload))
+}
+
+test "a drawing is added by the part's designer, and read by those who see the part"
+    with scenarios {
+  play(() => {
+    (ann, bo) = (designer("ann"), shop("bo"))
+    part = post_cold_plate(ann)
+    expect attach(bo, part, "base.step") fails e and e.kind is :not_found
+    for _ in 0..6 { attach(ann, part, "base.step") }
+    expect attach(ann, part, "fins.step") fails e and e.message.contains("up to 6")
+
+    id = copy bo.send(Server.parts.sheet(part)).drawings[0].id
+    expect bo.get("/drawings/{part}/{id}").contains("A model of base.step")
+    expect designer("al").get("/drawings/{part}/{id}").status() == 404
+    expect anonymous().get("/drawings/{part}/{id}").status() == 401
+    expect bo.send(Server.drawings.remove(part, id)) fails e and e.kind is :not_found
+
+    cancel_part(ann, part)
+    expect attach(ann, part, "fins.step") fails e and e.message.contains("canceled")
+    expect ann.send(Server.drawings.remove(part, id)) fails e and e.message.contains("canceled")
+  })
+}
+
+test "adding a drawing makes a revision, and so does removing one" with scenarios, test_tabs {
+  play(() => {
+    ann = designer("ann")
+    tab = ann.open_tab("/parts/{post_cold_plate(ann)}")
+    tab.add_file("base.step", "model/step", "A model".bytes)
+    tab.type(css("input[type=file]"), "base.step")
+    expect tab.texts(css(".facts div:last-child dd, .drawing a")) == ["2", "base.step"]
+    tab.click("Remove base.step")
+    tab.click("Remove it")
+    expect tab.texts(css(".facts div:last-child dd, .drawing a")) == ["3"]
+  })
+}
