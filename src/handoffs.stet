@@ -50,11 +50,7 @@ export mutation mark_sent(
   position: Size,
   tracking: Tracking,
 ) {
-  access.check_winner(db, user, part_id, position)
-  if position > 0 and not db.dispatches.has((part_id, position - 1)) {
-    fail calls.invalid("The step before yours hasn't been sent on yet.")
-  }
-
+  check_turn(db, user, part_id, position)
   if db.dispatches.has((part_id, position)) {
     fail calls.invalid("You've already marked this as sent.")
   }
@@ -69,11 +65,18 @@ export mutation correct_tracking(
   position: Size,
   change: Edit<Tracking>,
 ) -> Tracking {
-  access.check_winner(db, user, part_id, position)
+  check_turn(db, user, part_id, position)
   sent = db.dispatches.get((part_id, position)) else fail calls.invalid("Mark it as sent first.")
   tracking = change.over(sent.tracking)
   db.dispatches.put((part_id, position), Dispatch { ..sent, tracking })
   tracking
+}
+
+fn check_turn(db: State, user: User, part_id: Str, position: Size) {
+  access.check_winner(db, user, part_id, position)
+  if position > 0 and not db.dispatches.has((part_id, position - 1)) {
+    fail calls.invalid("The step before yours hasn't been sent on yet.")
+  }
 }
 
 fn job_at(db: State, user: User, part_id: Str, part: Part, position: Size, won: Unsealed) -> Job {
