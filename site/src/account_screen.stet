@@ -11,7 +11,7 @@ view AccountScreen() at "/account" in Shell {
   <h1>"Your account"</h1>
   <div class="columns">
     if @profile is some(profile) {
-      <section class="wide"><h2>"Profile"</h2><ProfileEditor profile={profile}/></section>
+      <section><h2>"Profile"</h2><ProfileEditor profile={profile}/></section>
     }
     <section><h2>"Password"</h2><PasswordForm/></section>
   </div>

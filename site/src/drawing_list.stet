@@ -29,7 +29,9 @@ pub view DrawingList(sheet: Sheet, may_edit: Bool) {
     for drawing in sheet.drawings {
       <span class="drawing">
         <Icon name={icons.file_box}/>
-        <a href="/drawings/{sheet.id}/{drawing.id}" target="_blank">{drawing.name}</a>
+        <a href="/drawings/{sheet.id}/{drawing.id}" target="_blank" rel="external">
+          {drawing.name}
+        </a>
         if may_edit {
           <button
             class="ghost icon small"
