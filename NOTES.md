@@ -10,7 +10,7 @@
 Who may see what:
 - A visitor sees nothing but the sign-in screen.
 - A designer sees their own parts and every offer for them, and nobody else's parts.
-- A shop sees the parts that are open for offers, and those that it has quoted for.
+- A shop sees the parts that are on the board, and those that it has quoted for. A link to any other shows nothing. A part is on the board until it's awarded or canceled, or its deadline has passed.
 - Shops never see one another's prices or notes, or a route's total, even after an award.
 - After an award, each shop on the route sees who it gets the part from and who it sends it to, and no other shop. Only those neighbors and the designer see a shop's address, and only the shops on the route see the designer's.
 - Staff and admins manage accounts. That shows them no parts and no prices.
@@ -39,5 +39,5 @@ Routes and awards:
 - An offer lapses once the day on which it needs the part has passed.
 - If two routes finish on the same day for the same price, the one whose last offer was made first is shown.
 - A shop can correct its tracking number, but can't take back that it has sent the part.
-- While an account is disabled, its offers are off the routes and its parts are off the board. Awards that were already made stand.
+- While an account is disabled, its offers are off the routes, and its parts are off the board and on hold: a shop can withdraw an offer for one, but not make or change one. Awards that were already made stand.
 - A designer's drawings can take up 2 GB, in up to 5,000 files.

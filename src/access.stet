@@ -31,9 +31,9 @@ pub fn own_part(db: State, user: User, id: Str) -> Part {
   fail calls.not_found(no_such_part)
 }
 
-pub fn visible_part(db: State, user: User, id: Str) -> Part {
+pub fn visible_part(db: State, user: User, id: Str, today: Date) -> Part {
   part = db.parts.get(id) else fail calls.not_found(no_such_part)
-  is_on_board = part.status is :open and db.side_of(user.id) == :shop
+  is_on_board = db.stage(id, part, today) is :quoting and db.side_of(user.id) == :shop
   if part.designer_id == user.id or is_on_board or has_quoted(db, user, id) { return part }
   fail calls.not_found(no_such_part)
 }
@@ -47,7 +47,7 @@ pub fn own_parts(db: State, user: User) -> List<(Text, Part)> {
 pub fn open_parts(db: State, user: User, today: Date) -> List<(Text, Part)> {
   if db.side_of(user.id) != :shop { return [] }
   open = db.parts.all_by(it => it.open_until).from(today).to_list()
-  open.filter(((_, part)) => not db.disabled.has(part.designer_id))
+  open.filter(((id, part)) => db.stage(id, part, today) is :quoting)
 }
 
 // The parts that a shop has offers for, newest first.

@@ -1,6 +1,7 @@
 // The drawings and models that go with a part. They're part of the work, so adding or removing one
 // makes a revision.
 import calls
+import time
 import server/backend { After, Request, Tx, User }
 import server/backend_uploads { SavedFile }
 import server/http
@@ -53,9 +54,9 @@ pub fn send(
   part_id: Str,
   id: Str,
 ) {
-  folder = database.upload_folder()
+  (folder, today) = (database.upload_folder(), time.date(Clock.now()))
   backend_uploads.send(request, caller, database.state(), folder, edit out, (db, user) => {
-    part = access.visible_part(db, user, part_id)
+    part = access.visible_part(db, user, part_id, today)
     part.drawings.first_where(drawing => drawing.id == id)?.file else fail calls.not_found()
   })
 }

@@ -1,7 +1,7 @@
 // After an award: who each shop gets the part from and sends it to, and how far it has got.
 import calls { Edit }
 import time { Date }
-import server/backend { Tx, User }
+import server/backend { Now, Tx, User }
 import ./access
 import ./access { Unsealed }
 import ./account
@@ -31,8 +31,8 @@ pub data Job {
 }
 
 // The designer gets every step, and a shop gets those that it won.
-export query jobs(user: User, db: State, part_id: Text) -> List<Job> {
-  part = access.visible_part(db, user, part_id)
+export query jobs(user: User, db: State, now: Now, part_id: Text) -> List<Job> {
+  part = access.visible_part(db, user, part_id, time.date(now))
   :awarded(picks) = part.status else fail calls.not_found("This part hasn't been awarded.")
   found = access.readable_offers(db, user, part_id).filter_map(offer => {
     position = try picks.find_where(pick => pick.offer_id == offer.id)

@@ -86,7 +86,7 @@ fn as_own_part(db: State, user: User, id: Str, part: Part, today: Date) -> OwnPa
     title: part.posting.work.title,
     steps: part.posting.work.steps,
     deadline: part.posting.deadline,
-    stage: part.stage(today, db.dispatches.count_under(id)),
+    stage: db.stage(id, part, today),
     offer_count: comparison.quotes.size,
     total: if best.is_empty() { none } else { best.sum(quote => quote.terms.price) },
     finishes_on: best.map(quote => quote.terms.sends_on).max(),

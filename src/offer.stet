@@ -3,6 +3,7 @@ import time { Date }
 import server/private_rows { Private }
 import ./chain { Slot }
 import ./posting { Part }
+import ./state { Disabled }
 
 pub type Usd = Decimal(2)
 pub type Price = Usd where 0 < it <= 1_000_000, "Enter a price from 0.01 to 1,000,000."
@@ -19,6 +20,7 @@ pub data Offer { slot: Slot, bid: Private<Bid>, part_revision: Int, revision: In
 // Only an offer that's `valid` can be on a route.
 pub type Standing =
   | valid
+  | on_hold
   | shop_disabled
   | step_removed
   | outdated
@@ -28,13 +30,14 @@ pub type Standing =
   | lost
   | canceled
 
-pub fn Offer.standing(self, id: Str, part: Part, today: Date, is_shop_disabled: Bool) -> Standing {
+pub fn Offer.standing(self, id: Str, part: Part, today: Date, disabled: Disabled) -> Standing {
   if part.status is :awarded(picks) {
     return if picks.any(pick => pick.offer_id == id) { :won } else { :lost }
   }
 
   if part.status is :canceled { return :canceled }
-  if is_shop_disabled { return :shop_disabled }
+  if disabled.has(part.designer_id) { return :on_hold }
+  if disabled.has(@slot.shop_id) { return :shop_disabled }
   if part.position_of(@slot.step_id) is none { return :step_removed }
   if @part_revision != part.revision { return :outdated }
   if @slot.needs_on < today { return :expired }

@@ -1,7 +1,7 @@
 // A shop makes, revises and withdraws its offers.
 import calls { Edit, Seen }
 import time { Date }
-import server/backend { Tx, User }
+import server/backend { Now, Tx, User }
 import server/private_rows { Private }
 import ../share/limits { max_offers_per_step }
 import ./access
@@ -27,9 +27,10 @@ export mutation make(
   seen: Seen<Int>,
   terms: Terms,
 ) -> Text {
-  part = part_to_quote(db, user, part_id)
+  today = time.date(tx.now)
+  part = part_to_quote(db, user, part_id, today)
   seen.check_unchanged(part.revision, part_has_changed)
-  offer = new_offer(part, step_id, user.id, terms, time.date(tx.now))
+  offer = new_offer(part, step_id, user.id, terms, today)
   own_offers = access.own_offers(db, user, part_id)
   if own_offers.count(own => own.offer.slot.step_id == step_id) >= max_offers_per_step {
     fail calls.invalid(
@@ -52,12 +53,13 @@ export mutation revise(
   seen: Seen<Int>,
   change: Edit<Terms>,
 ) -> Terms {
-  part = part_to_quote(db, user, part_id)
+  today = time.date(tx.now)
+  part = part_to_quote(db, user, part_id, today)
   saved = access.own_offer(db, user, part_id, id)
   seen.check_unchanged(part.revision, part_has_changed)
   old_terms = Terms.of(saved.offer.slot, saved.bid)
   terms = change.over(old_terms)
-  revised = new_offer(part, saved.offer.slot.step_id, user.id, terms, time.date(tx.now))
+  revised = new_offer(part, saved.offer.slot.step_id, user.id, terms, today)
 
   // A new revision stops an award that's on its way, so a save that changes nothing makes none.
   if terms != old_terms or saved.offer.part_revision != part.revision {
@@ -67,8 +69,16 @@ export mutation revise(
   terms
 }
 
-export mutation withdraw(user: User, edit db: State, part_id: Text, id: Text, seen: Seen<Terms>) {
-  _ = part_to_quote(db, user, part_id)
+// This works while a part is on hold, so that no shop has to wait for its designer to come back.
+export mutation withdraw(
+  user: User,
+  edit db: State,
+  now: Now,
+  part_id: Text,
+  id: Text,
+  seen: Seen<Terms>,
+) {
+  _ = open_part(db, user, part_id, time.date(now))
   saved = access.own_offer(db, user, part_id, id)
   seen.check_unchanged(Terms.of(saved.offer.slot, saved.bid))
   db.offers.remove((part_id, id))
@@ -76,10 +86,19 @@ export mutation withdraw(user: User, edit db: State, part_id: Text, id: Text, se
 
 const part_has_changed = "The designer has just changed this part. Read it again before you quote."
 
-fn part_to_quote(db: State, user: User, part_id: Str) -> Part {
+fn open_part(db: State, user: User, part_id: Str, today: Date) -> Part {
   access.check_side(db, user, :shop)
-  part = access.visible_part(db, user, part_id)
+  part = access.visible_part(db, user, part_id, today)
   part.check_open()
+  part
+}
+
+fn part_to_quote(db: State, user: User, part_id: Str, today: Date) -> Part {
+  part = open_part(db, user, part_id, today)
+  if db.disabled.has(part.designer_id) {
+    fail calls.invalid("This part is on hold, and isn't taking offers.")
+  }
+
   part
 }
 

@@ -1,8 +1,9 @@
 import server/scenarios { TestClient, wait }
-import ./account { joined }
+import ./account { joined, signed_in }
 import ./chain { march }
 import ./main { play }
 import ./parts { cancel_part, change_part, cutting, joining, post_cold_plate }
+import ./people { id_of }
 import ./profiles { designer, shop }
 
 pub fn terms(price: Price, needs_on: Int, sends_on: Int) -> Terms {
@@ -83,5 +84,26 @@ test "nobody quotes for work that has changed unseen, or for a canceled part" wi
 
     cancel_part(ann, part)
     expect quote(bo, part, cutting, usual) fails e and e.message == "This part has been canceled."
+  })
+}
+
+test "while its designer is disabled, an offer can be withdrawn but not made or changed"
+    with scenarios {
+  play(() => {
+    (part, bo, cy, admin) =
+      (post_cold_plate(designer("ann")), shop("bo"), shop("cy"), signed_in("admin"))
+    usual = terms(100, 2, 4)
+    (kept, dropped) = (quote(bo, part, cutting, usual), quote(bo, part, joining, usual))
+    admin.send(Server.people.set_disabled(id_of(admin, "ann"), true))
+
+    making = Server.offers.make(part, cutting, Seen.of(1), usual)
+    expect cy.send(making) fails e and e.kind is :not_found
+    expect bo.send(making) fails e and e.message.contains("on hold")
+    expect requote(bo, part, kept, usual, terms(90, 2, 4)) fails e and e.message.contains("on hold")
+    bo.send(Server.offers.withdraw(part, dropped, Seen.of(usual)))
+
+    admin.send(Server.people.set_disabled(id_of(admin, "ann"), false))
+    requote(bo, part, kept, usual, terms(90, 2, 4))
+    _ = cy.send(making)
   })
 }

@@ -28,13 +28,14 @@ pub fn sheet_of(db: State, id: Str, part: Part, today: Date) -> Sheet {
     posting: part.posting,
     drawings: part.drawings.map(it => ListedDrawing { id: it.id, name: it.file.name }),
     revision: part.revision,
-    stage: part.stage(today, db.dispatches.count_under(id)),
+    stage: db.stage(id, part, today),
     today,
   }
 }
 
 export query sheet(user: User, db: State, now: Now, id: Text) -> Sheet {
-  sheet_of(db, id, access.visible_part(db, user, id), time.date(now))
+  today = time.date(now)
+  sheet_of(db, id, access.visible_part(db, user, id, today), today)
 }
 
 export mutation post(user: User, edit db: State, edit tx: Tx, posting: Posting) -> Text {

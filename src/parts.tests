@@ -1,7 +1,11 @@
 import server/scenarios { TestClient, anonymous, wait }
 import ./account { joined, signed_in }
 import ./chain { march }
+import ./drawings { attach }
 import ./main { play }
+import ./offers { quote, terms }
+import ./people { id_of }
+import ./quoting
 import ./posting { Step, Work }
 import ./profiles { designer, shop }
 
@@ -99,5 +103,31 @@ test "a canceled part can't be changed, and shops no longer see it" with scenari
     expect change_part(ann, id, it => { it.work.quantity = 40 }) fails e
       and e.message == "This part has been canceled."
     expect shop("bo").send(Server.parts.sheet(id)) fails e and e.kind is :not_found
+  })
+}
+
+type Exit = designer_disabled | deadline_passed | canceled
+
+test "the link to a part that has left the board works only for shops that quoted" with scenarios {
+  play(() => {
+    (ann, bo, cy, admin) = (designer("ann"), shop("bo"), shop("cy"), signed_in("admin"))
+    id = post_cold_plate(ann)
+    change_part(ann, id, it => { it.deadline = march(2) })
+    attach(ann, id, "base.step")
+    _ = quote(bo, id, cutting, terms(100, 2, 2))
+    wait(24h)  // It's still on the board on the day of its deadline.
+    drawing: Text = "/drawings/{id}/{cy.send(Server.parts.sheet(id)).drawings[0].id}"
+
+    match each(Exit.designer_disabled, :deadline_passed, :canceled) {
+      :designer_disabled => admin.send(Server.people.set_disabled(id_of(admin, "ann"), true))
+      :deadline_passed => wait(24h)
+      :canceled => cancel_part(ann, id)
+    }
+
+    expect cy.send(Server.parts.sheet(id)) fails e and e.kind is :not_found
+    expect cy.send(Server.quoting.steps(id)) fails e and e.kind is :not_found
+    expect cy.get(drawing).status() == 404
+    expect bo.send(Server.parts.sheet(id)).stage is not :quoting
+    expect bo.get(drawing).status() == 200
   })
 }

@@ -54,10 +54,11 @@ pub type Tracking = Text where it.char_count() <= 100, "Keep this to 100 charact
 pub data Dispatch { sent_on: Date, tracking: Tracking }
 
 // How far a part has got, as people are told it.
-pub type Stage = quoting | overdue | awarded | finished | canceled
+pub type Stage = quoting | on_hold | overdue | awarded | finished | canceled
 
-pub fn Part.stage(self, today: Date, steps_sent: Int) -> Stage {
+pub fn Part.stage(self, today: Date, steps_sent: Int, is_designer_disabled: Bool) -> Stage {
   match @status {
+    :open if is_designer_disabled => :on_hold
     :open => if @posting.deadline < today { :overdue } else { :quoting }
     :awarded(picks) => if steps_sent < picks.size { :awarded } else { :finished }
     :canceled => :canceled

@@ -22,7 +22,8 @@ pub data StepToQuote {
 
 export query steps(user: User, db: State, now: Now, part_id: Text) -> List<StepToQuote> {
   access.check_side(db, user, :shop)
-  (part, today) = (access.visible_part(db, user, part_id), time.date(now))
+  today = time.date(now)
+  part = access.visible_part(db, user, part_id, today)
   own = access.own_offers(db, user, part_id)
   slots = db.valid_slots(part_id, part, today)
   List.filled_by(part.steps().size, position => {

@@ -1,7 +1,9 @@
 // A shop quotes through the page.
 import test_tabs { BrowserTab, css }
 import server/scenarios { wait }
+import ./account { signed_in }
 import ./main { play }
+import ./people { id_of }
 import ./offers { quote, terms }
 import ./parts { change_part, cutting, plating, post_cold_plate }
 import ./profiles { designer, shop }
@@ -69,6 +71,20 @@ test "a shop confirms its offer after a revision, and sees it lapse" {
     tab.close()
     wait(24h)
     expect bo.open_tab("/parts/{part}").texts(css(".offer .badge")) == ["Start date passed"]
+  })
+}
+
+test "a shop is told that a part is on hold, and can only withdraw" {
+  play(() => {
+    (part, bo, admin) = (post_cold_plate(designer("ann")), shop("bo"), signed_in("admin"))
+    for offered in [terms(100, 2, 5), terms(200, 2, 3)] { _ = quote(bo, part, cutting, offered) }
+    admin.send(Server.people.set_disabled(id_of(admin, "ann"), true))
+    tab = bo.open_tab("/parts/{part}")
+    expect tab.is_visible("On hold")
+    expect tab.texts(css(".step-cards button")) == ["Withdraw", "Withdraw"]
+    tab.click("Withdraw the $100 offer")
+    tab.click("Withdraw it")
+    expect tab.texts(css(".offer .price, .offer .badge")) == ["$200", "Part on hold"]
   })
 }
 

@@ -7,7 +7,7 @@ import server/saved_state
 import server/store
 import ./chain { Slot }
 import ./offer { Offer, Standing }
-import ./posting { Dispatch, Part }
+import ./posting { Dispatch, Part, Stage }
 import ./profile { Profile, Side }
 import ./roles { Role }
 import ./rules
@@ -26,11 +26,13 @@ pub type State {
   // By the part's id and the step's position.
   pub dispatches: store.Table<(Text, Int), Dispatch> = store.Table(),
 
-  // When each disabled account was disabled, so that a query can tell from the State alone.
-  pub disabled: store.Table<Text, Moment> = store.Table(),
+  pub disabled: Disabled = store.Table(),
 }
 
 pub State is store.Tables
+
+// When each disabled account was disabled, so that a query can tell from the State alone.
+pub type Disabled = store.Table<Text, Moment>
 
 pub data PartIndexes { designer: store.Index<Text>, open_until: store.Index<time.Date> }
 
@@ -62,7 +64,11 @@ pub fn State.offers_for(self, part_id: Str) -> List<(Text, Offer)> {
 }
 
 pub fn State.standing(self, id: Str, offer: Offer, part: Part, today: time.Date) -> Standing {
-  offer.standing(id, part, today, @disabled.has(offer.slot.shop_id))
+  offer.standing(id, part, today, @disabled)
+}
+
+pub fn State.stage(self, id: Str, part: Part, today: time.Date) -> Stage {
+  part.stage(today, @dispatches.count_under(id), @disabled.has(part.designer_id))
 }
 
 // The dates of the offers that could still be awarded.

@@ -75,12 +75,18 @@ view OfferCard(sheet: Sheet, entry: StepToQuote, offer: OwnOffer) {
     </div>
     <p class="dates">{words.span(offer.terms.needs_on, offer.terms.sends_on)}</p>
     if not offer.terms.note.is_blank() { <p class="prose muted">{offer.terms.note}</p> }
-    if sheet.stage is :quoting | :overdue {
+    if sheet.stage is :quoting | :on_hold | :overdue {
       <div class="row">
         verb = if offer.standing is :outdated { "Confirm" } else { "Change" }
-        <button class="small" aria-label="{verb} the {@price} offer" on.click={@is_editing = true}>
-          {verb}
-        </button>
+        if sheet.stage is not :on_hold {
+          <button
+            class="small"
+            aria-label="{verb} the {@price} offer"
+            on.click={@is_editing = true}
+          >
+            {verb}
+          </button>
+        }
         <button
           class="small ghost"
           aria-label="Withdraw the {@price} offer"
