@@ -27,6 +27,7 @@ Routes and awards:
 - A route doesn't start in the past, or finish after the deadline.
 - For each day on which some route finishes, the designer is shown one, and none that finishes that day is cheaper.
 - An award accepts all of a route's offers together. If any has changed or gone since the designer saw it, none is accepted.
+- An award changes nothing else about its part, and never goes to a disabled shop.
 - A part is awarded at most once. Once it's awarded or canceled, neither it nor its offers change.
 - No shop is held to a price for work that has changed since it quoted.
 

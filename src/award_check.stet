@@ -1,57 +1,78 @@
-// Whether a route may be awarded. The mutation and its rule both ask this, so only the claims here
+// Whether a route may be awarded. The mutation and its rule both ask this, so only the claim here
 // would notice a mistake in it.
 import time { Date }
 import ./chain { Slot }
+import ./offer { Offer }
 import ./posting { Part, Pick }
-import ./state { Offers }
+import ./state { State }
 
-pub fn can_award(offers: Offers, part_id: Str, part: Part, picks: [Pick], today: Date) -> Bool {
-  // Each step has one offer, which is as the designer saw it, is for the work as it is now, and
-  // lies between today and the deadline.
-  claim if result {
-    picks.size == part.posting.work.steps.size and every i in 0..picks.size {
-      offers.row((part_id, picks[i].offer_id)) is some(offer)
-        and offer.slot.step_id == part.posting.work.steps[i].id
-        and offer.revision == picks[i].revision
-        and offer.part_revision == part.revision
-        and today <= offer.slot.needs_on
-        and offer.slot.sends_on <= part.posting.deadline
-    }
-  }
+pub fn can_award(db: State, part_id: Str, picks: [Pick], today: Date) -> Bool {
+  claim result == is_awardable(db, part_id, picks, today)
 
-  // The part has time to get from each shop to the next.
-  claim if result {
-    every i in 1..picks.size {
-      if offers.row((part_id, picks[i - 1].offer_id)) is some(earlier)
-          and offers.row((part_id, picks[i].offer_id)) is some(later) {
-        days = time.days_between(earlier.slot.sends_on, later.slot.needs_on)
-        days
-          >= if earlier.slot.shop_id == later.slot.shop_id { 0 } else { part.posting.shipping_days }
-      }
-    }
-  }
-
-  unchanged_slots(offers, part_id, part.revision, picks) is some(slots)
+  part = db.parts.get(part_id) else return false
+  part.status is :open
+    and not db.disabled.has(part.designer_id)
+    and unchanged_slots(db, part_id, part.revision, picks) is some(slots)
     and part.plan(today).is_route(slots)
 }
 
-// This is none if any of the offers has gone or changed, or is for another revision of the part.
-fn unchanged_slots(offers: Offers, part_id: Str, part_revision: Int, picks: [Pick]) -> List<Slot>? {
+// This is none if any of the offers has gone or changed, is for another revision of the part, or is
+// from a disabled shop.
+fn unchanged_slots(db: State, part_id: Str, part_revision: Int, picks: [Pick]) -> List<Slot>? {
+  claim (result is not none) == every pick in picks {
+    db.offers.row((part_id, pick.offer_id)) is some(saved)
+      and saved.revision == pick.revision
+      and saved.part_revision == part_revision
+      and db.disabled.row(saved.slot.shop_id) is none
+  }
+
   claim if result is some(found) {
     found.size == picks.size and every i in 0..picks.size {
-      offers.row((part_id, picks[i].offer_id)) is some(saved)
-        and saved.slot == found[i]
-        and saved.revision == picks[i].revision
-        and saved.part_revision == part_revision
+      db.offers.row((part_id, picks[i].offer_id))?.slot == found[i]
     }
   }
 
   var slots = List<Slot>()
   for pick in picks {
-    offer = try offers.get((part_id, pick.offer_id))
+    offer = try db.offers.get((part_id, pick.offer_id))
     if offer.revision != pick.revision or offer.part_revision != part_revision { return none }
+    if db.disabled.has(offer.slot.shop_id) { return none }
     slots.push(offer.slot)
   }
 
   slots
+}
+
+// ## What the claims mean
+// These read the saved rows, and call none of the code that they judge.
+
+// The part is open, and each step has one offer, which stands and is as the designer saw it. The
+// part has time to get from each shop to the next.
+pub spec fn is_awardable(db: State, part_id: Str, picks: [Pick], today: Date) -> Bool {
+  db.parts.row(part_id) is some(part)
+    and picks.size == part.posting.work.steps.size
+    and every i in 0..picks.size {
+      db.offers.row((part_id, picks[i].offer_id)) is some(offer)
+        and offer.slot.step_id == part.posting.work.steps[i].id
+        and offer.revision == picks[i].revision
+        and stands(db, part, offer, today)
+        and (i == 0 or db.offers.row((part_id, picks[i - 1].offer_id)) is some(earlier)
+          and arrives_in_time(part, earlier.slot, offer.slot))
+    }
+}
+
+// The offer is for an open part's work as it is now, and lies between today and the deadline.
+// Neither its shop nor the designer is disabled.
+pub spec fn stands(db: State, part: Part, offer: Offer, today: Date) -> Bool {
+  part.status is :open
+    and offer.part_revision == part.revision
+    and today <= offer.slot.needs_on
+    and offer.slot.sends_on <= part.posting.deadline
+    and db.disabled.row(offer.slot.shop_id) is none
+    and db.disabled.row(part.designer_id) is none
+}
+
+pub spec fn arrives_in_time(part: Part, earlier: Slot, later: Slot) -> Bool {
+  time.days_between(earlier.sends_on, later.needs_on)
+    >= if earlier.shop_id == later.shop_id { 0 } else { part.posting.shipping_days }
 }

@@ -3,13 +3,21 @@ import calls
 import time { Date }
 import server/backend { Tx, User }
 import ./access
-import ./award_check { can_award }
+import ./award_check { can_award, is_awardable }
 import ./posting { Part, Pick }
 import ./state { State }
 
 // `picks` has each offer's revision as the designer saw it. The award is one edit to the part's
 // row, so there's no moment at which only some of its offers are accepted.
 export mutation award(user: User, edit db: State, edit tx: Tx, part_id: Text, picks: List<Pick>) {
+  // Every good award goes through, and no other.
+  claim succeeds
+    == ((old db).parts.row(part_id)?.designer_id == user.id
+      and is_awardable(old db, part_id, picks, time.date(old tx.now)))
+  claim if succeeds {
+    db.parts.row(part_id)?.status is some(:awarded(saved)) and saved == picks
+  }
+
   (part, today) = (access.own_part(db, user, part_id), time.date(tx.now))
   part.check_open()
   if picks.size != part.steps().size { fail refusal("A route takes one offer for each step.") }
@@ -17,7 +25,7 @@ export mutation award(user: User, edit db: State, edit tx: Tx, part_id: Text, pi
     if problem_with(db, part_id, part, pick, today) is some(problem) { fail refusal(problem) }
   }
 
-  if not can_award(db.offers, part_id, part, picks, today) {
+  if not can_award(db, part_id, picks, today) {
     fail refusal("Those offers don't connect, step by step, in the shipping time.")
   }
 

@@ -1,9 +1,9 @@
 // What's saved about a shop's offer for one step.
 import time { Date }
 import server/private_rows { Private }
+import server/store
 import ./chain { Slot }
 import ./posting { Part }
-import ./state { Disabled }
 
 pub type Usd = Decimal(2)
 pub type Price = Usd where 0 < it <= 1_000_000, "Enter a price from 0.01 to 1,000,000."
@@ -30,7 +30,7 @@ pub type Standing =
   | lost
   | canceled
 
-pub fn Offer.standing(self, id: Str, part: Part, today: Date, disabled: Disabled) -> Standing {
+pub fn Offer.standing(self, id: Str, part: Part, today: Date, disabled: store.Table<Text, Moment>) -> Standing {
   if part.status is :awarded(picks) {
     return if picks.any(pick => pick.offer_id == id) { :won } else { :lost }
   }

@@ -1,6 +1,7 @@
 // What each rule in `State.rules` tests. Each is given the State from before a change and after it.
 import time { Date }
 import ./award_check { can_award }
+import ./posting { Part }
 import ./state { State }
 
 // ## Profiles
@@ -67,11 +68,12 @@ pub fn new_terms_are_a_revision(before: State, after: State) -> Bool {
 
 // ## Awards
 
+// This looks at the part as the shops last saw it, and lets the award change nothing but its status.
 pub fn awards_are_unchanged_routes(before: State, after: State, today: Date) -> Bool {
-  after.parts.all_changes(before.parts, (id, _, new_part) => {
+  after.parts.all_changes(before.parts, (id, old_part, new_part) => {
     part = new_part else return true
     :awarded(picks) = part.status else return true
-    can_award(after.offers, id, part, picks, today)
+    old_part == Part { ..part, status: :open } and can_award(before, id, picks, today)
   })
 }
 

@@ -26,13 +26,11 @@ pub type State {
   // By the part's id and the step's position.
   pub dispatches: store.Table<(Text, Int), Dispatch> = store.Table(),
 
-  pub disabled: Disabled = store.Table(),
+  // When each disabled account was disabled, so that a query can tell from the State alone.
+  pub disabled: store.Table<Text, Moment> = store.Table(),
 }
 
 pub State is store.Tables
-
-// When each disabled account was disabled, so that a query can tell from the State alone.
-pub type Disabled = store.Table<Text, Moment>
 
 pub data PartIndexes { designer: store.Index<Text>, open_until: store.Index<time.Date> }
 

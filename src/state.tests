@@ -1,7 +1,7 @@
 // These tests break each rule in `State.rules` on purpose. The mutations never do, so nothing else
 // would notice if a rule were weakened or removed.
 import server/private_rows { Private }
-import ./chain { slot }
+import ./chain { march, slot }
 import ./offer { Bid }
 import ./parts { cold_plate, cutting, joining, plating }
 import ./posting { Pick }
@@ -49,9 +49,16 @@ fn sample_state() -> State {
 
 // Returns whether the rules let `user_id` make this edit to the sample.
 fn is_allowed(user_id: Str, role: Int = 0, make_edit: fn(edit State)) -> Bool {
-  before = sample_state()
-  var after = copy before, tx = saved_state.fake_tx(user_id, Moment.epoch(), role)
+  var after = sample_state()
   make_edit(edit after)
+  rules_allow(sample_state(), after, saved_state.fake_tx(user_id, on_march(1), role))
+}
+
+pub fn on_march(day: Int) -> Moment {
+  time.parse("2027-03-{day.zero_pad(2)}T12:00:00Z") else panic("March has no such day")
+}
+
+fn rules_allow(before: State, after: State, take tx: saved_state.Tx) -> Bool {
   saved_state.run_rules(before, after, edit tx)
   tx.broken_rule is none  // It's an Error, whose text() is the rule's message, or else its name.
 }
@@ -118,19 +125,65 @@ test "a change to an offer makes a new revision" {
   expect is_allowed("bo", db => db.offers.put(("open", "cut"), Offer { ..dearer, revision: 2 }))
 }
 
-fn may_award(offer_ids: [Str], offer_revision: Int = 1, part_revision: Int = 1) -> Bool {
-  picks = offer_ids.map(offer_id => Pick { offer_id, revision: offer_revision })
-  awarded = Part { ..part_by("ann"), status: :awarded(picks), revision: part_revision }
-  is_allowed("ann", db => db.parts.put("open", awarded))
+fn awarded(before: State, offer_ids: [Str], revision: Int = 1) -> State {
+  var db = copy before
+  picks = offer_ids.map(offer_id => Pick { offer_id, revision })
+  _ = db.parts.update("open", part => { part.status = :awarded(picks) })
+  db
 }
 
+fn is_allowed_for_ann(before: State, after: State, day: Int = 1) -> Bool {
+  rules_allow(before, after, saved_state.fake_tx("ann", on_march(day)))
+}
+
+const good_route: [Str] = ["cut", "join", "plate"]
+
 test "an award is a whole route of unchanged offers" {
-  expect may_award(["cut", "join", "plate"])
-  expect not may_award(["cut", "join"])
-  expect not may_award(["cut", "hasty", "plate"])
-  expect not may_award(["cut", "join", "withdrawn"])
-  expect not may_award(["cut", "join", "plate"], offer_revision: 0)
-  expect not may_award(["cut", "join", "plate"], part_revision: 2)
+  db = sample_state()
+  expect is_allowed_for_ann(db, awarded(db, good_route))
+  expect not is_allowed_for_ann(db, awarded(db, ["cut", "join"]))
+  expect not is_allowed_for_ann(db, awarded(db, ["cut", "hasty", "plate"]))
+  expect not is_allowed_for_ann(db, awarded(db, ["cut", "join", "withdrawn"]))
+  expect not is_allowed_for_ann(db, awarded(db, good_route, revision: 0))
+
+  var revised = sample_state()
+  revised.parts.put("open", Part { ..part_by("ann"), revision: 2 })
+  expect not is_allowed_for_ann(revised, awarded(revised, good_route))
+}
+
+test "an award may start today, and no earlier" {
+  db = sample_state()
+  expect is_allowed_for_ann(db, awarded(db, good_route), day: 2)
+  expect not is_allowed_for_ann(db, awarded(db, good_route), day: 3)
+}
+
+test "an award can't make room for its route by changing the part" {
+  db = sample_state()
+  var hurried = awarded(db, ["cut", "hasty", "plate"])
+  _ = hurried.parts.update("open", part => { part.posting.shipping_days = 1 })
+  expect not is_allowed_for_ann(db, hurried)
+
+  var due_sooner = sample_state()
+  _ = due_sooner.parts.update("open", part => { part.posting.deadline = march(8) })
+  expect not is_allowed_for_ann(due_sooner, awarded(db, good_route))
+}
+
+test "an award changes nothing else about its part, even if the route would still fit" {
+  db = sample_state()
+  var after = awarded(db, good_route)
+  _ = after.parts.update("open", part => match each(0..3) {
+    0 => part.posting.shipping_days = 1
+    1 => part.posting.deadline = march(9)
+    else => (part.posting.work.quantity, part.revision) = (400, 2)
+  })
+
+  expect not is_allowed_for_ann(db, after)
+}
+
+test "nothing is awarded to a disabled shop, or by a disabled designer" {
+  var db = sample_state()
+  db.disabled.put(each("bo", "cy", "ann"), on_march(1))
+  expect not is_allowed_for_ann(db, awarded(db, good_route))
 }
 
 test "only its winner sends a step on, after the one before" {
