@@ -17,6 +17,9 @@ pub data Bid { price: Price, note: OfferNote }
 pub data Offer { slot: Slot, bid: Private<Bid>, part_revision: Int, revision: Int = 1 }
   where bid.owner == slot.shop_id
 
+// What's inside an offer's bid, whoever asks. Only a claim can call this.
+pub spec fn Offer.sealed_bid(self) -> Bid? { @bid.read(private_rows.read_as(@bid.owner)) }
+
 // Only an offer that's `valid` can be on a route.
 pub type Standing =
   | valid

@@ -17,6 +17,12 @@ pub fn Terms.of(slot: Slot, bid: Bid) -> Terms {
   Terms { price: bid.price, needs_on: slot.needs_on, sends_on: slot.sends_on, note: bid.note }
 }
 
+pub spec fn Terms.are_saved_in(self, offer: Offer) -> Bool {
+  offer.slot.needs_on == @needs_on
+    and offer.slot.sends_on == @sends_on
+    and offer.sealed_bid() == Bid { price: @price, note: @note }
+}
+
 // `seen` is the part's revision, so that nobody quotes for work that they haven't been shown.
 export mutation make(
   user: User,
@@ -27,6 +33,15 @@ export mutation make(
   seen: Seen<Int>,
   terms: Terms,
 ) -> Text {
+  // The shop is held to just what it sent, for the revision that it saw.
+  claim if succeeds {
+    db.offers.row((part_id, result)) is some(saved)
+      and saved.part_revision == seen.value
+      and saved.slot.step_id == step_id
+      and terms.are_saved_in(saved)
+  }
+  claim if succeeds { db.offers.differs_only_at(old db.offers, (part_id, result)) }
+
   today = time.date(tx.now)
   part = part_to_quote(db, user, part_id, today)
   seen.check_unchanged(part.revision, part_has_changed)
@@ -53,6 +68,18 @@ export mutation revise(
   seen: Seen<Int>,
   change: Edit<Terms>,
 ) -> Terms {
+  claim if succeeds {
+    db.offers.row((part_id, id)) is some(saved)
+      and saved.part_revision == seen.value
+      and saved.slot.step_id == (old db).offers.row((part_id, id))?.slot.step_id
+      and result.are_saved_in(saved)
+  }
+
+  // Confirming one offer doesn't confirm the shop's others.
+  claim every key: (Text, Text) {
+    key == (part_id, id) or db.offers.row(key) == (old db).offers.row(key)
+  }
+
   today = time.date(tx.now)
   part = part_to_quote(db, user, part_id, today)
   saved = access.own_offer(db, user, part_id, id)

@@ -103,6 +103,23 @@ test "an offer that was being typed as the part changed is stopped once" {
   })
 }
 
+test "an offer that was being confirmed as the part changed again is stopped once" {
+  play(() => {
+    (ann, bo) = (designer("ann"), shop("bo"))
+    part = post_cold_plate(ann)
+    _ = quote(bo, part, cutting, terms(100, 2, 5))
+    change_part(ann, part, it => { it.work.quantity = 5 })
+    tab = bo.open_tab("/parts/{part}")
+    tab.click("Confirm the $100 offer")
+    change_part(ann, part, it => { it.work.quantity = 400 })
+    wait(5s)
+    tab.click("Confirm for revision 3")
+    expect tab.texts(css(".offer .badge")) == ["Needs confirming"]
+    tab.click("Confirm for revision 3")
+    expect tab.texts(css(".offer .badge")) == ["Open"]
+  })
+}
+
 test "an offer is made once, whatever the network does" {
   play(() => {
     tab = shop("bo").open_tab("/parts/{post_cold_plate(designer("ann"))}")

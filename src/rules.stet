@@ -59,6 +59,24 @@ pub fn offers_change_while_open(before: State, after: State) -> Bool {
   after.offers.all_changes(before.offers, (key, _, _) => after.parts.get(key.0)?.status == :open)
 }
 
+// An offer can only be awarded while the part is at its `part_revision`. One that named a later
+// revision would hold its shop to work that the designer hasn't yet described.
+pub fn offers_are_for_current_work(before: State, after: State) -> Bool {
+  after.offers.all_changes(before.offers, (key, _, new_offer) => {
+    offer = new_offer else return true
+    before.parts.get(key.0) is some(part)
+      and offer.part_revision == part.revision
+      and part.position_of(offer.slot.step_id) is not none
+  })
+}
+
+pub fn parts_on_hold_take_no_offers(before: State, after: State) -> Bool {
+  after.offers.all_changes(before.offers, (key, _, new_offer) => {
+    (some(_), some(part)) = (new_offer, before.parts.get(key.0)) else return true
+    not before.disabled.has(part.designer_id)
+  })
+}
+
 pub fn new_terms_are_a_revision(before: State, after: State) -> Bool {
   after.offers.all_changes(before.offers, (_, old_offer, new_offer) => {
     (some(was), some(now)) = (old_offer, new_offer) else return true

@@ -157,6 +157,14 @@ pub State is saved_state.Stored {
     kept_while_open = tx.keeps_rule("offers change only while their part is open", while_open)
     proved require kept_while_open
 
+    current_work = rules.offers_are_for_current_work(before, after)
+    kept_current_work = tx.keeps_rule("an offer is for the work as it is when quoted", current_work)
+    proved require kept_current_work
+
+    on_hold = rules.parts_on_hold_take_no_offers(before, after)
+    kept_on_hold = tx.keeps_rule("a part that's on hold takes no offers", on_hold)
+    proved require kept_on_hold
+
     new_terms = rules.new_terms_are_a_revision(before, after)
     kept_new_terms = tx.keeps_rule("a change to an offer makes a new revision", new_terms)
     proved require kept_new_terms

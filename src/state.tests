@@ -119,6 +119,31 @@ test "offers change only while their part is open" {
   expect not is_allowed("bo", db => db.offers.put((part_id, "new"), offer_by("bo")))
 }
 
+test "an offer is for the work as it is when quoted" {
+  var before = sample_state()
+  before.parts.put("open", Part { ..part_by("ann"), revision: 2 })
+  (id, part_revision, step_id) = (each("new", "cut"), each(1, 2, 3), each(cutting, 99))
+  var after = copy before
+  after.offers.put(("open", id), Offer {
+    ..offer_for(slot(step_id, "bo", 2, 4)),
+    part_revision,
+    revision: 2,
+  })
+
+  expect rules_allow(before, after, saved_state.fake_tx("bo", on_march(1)))
+    == (part_revision == 2 and step_id == cutting)
+}
+
+test "a part that's on hold takes no offers, but they can be withdrawn" {
+  var before = sample_state()
+  before.disabled.put("ann", on_march(1))
+  var quoted = copy before, withdrawn = copy before
+  quoted.offers.put(("open", each("new", "cut")), Offer { ..offer_by("bo"), revision: 2 })
+  expect not rules_allow(before, quoted, saved_state.fake_tx("bo", on_march(1)))
+  withdrawn.offers.remove(("open", "cut"))
+  expect rules_allow(before, withdrawn, saved_state.fake_tx("bo", on_march(1)))
+}
+
 test "a change to an offer makes a new revision" {
   dearer = Offer { ..offer_by("bo"), bid: Private("bo", Bid { price: 900, note: "" }) }
   expect not is_allowed("bo", db => db.offers.put(("open", "cut"), dearer))
