@@ -27,24 +27,46 @@ pub fn check_side(db: State, user: User, side: Side) {
 const no_such_part = "There's no such part, or it isn't open to you."
 
 pub fn own_part(db: State, user: User, id: Str) -> Part {
+  claim succeeds == (db.parts.row(id)?.designer_id == user.id)
+  claim if succeeds { db.parts.row(id) == result }
+
   if db.parts.get(id) is some(part) and part.designer_id == user.id { return part }
   fail calls.not_found(no_such_part)
 }
 
 pub fn visible_part(db: State, user: User, id: Str, today: Date) -> Part {
+  claim succeeds == may_see_part(db, user.id, id, today)
+  claim if succeeds { db.parts.row(id) == result }
+
   part = db.parts.get(id) else fail calls.not_found(no_such_part)
   is_on_board = db.stage(id, part, today) is :quoting and db.side_of(user.id) == :shop
   if part.designer_id == user.id or is_on_board or has_quoted(db, user, id) { return part }
   fail calls.not_found(no_such_part)
 }
 
+pub spec fn may_see_part(db: State, user_id: Str, id: Str, today: Date) -> Bool {
+  part = db.parts.row(id) else return false
+  is_on_board = part.status is :open
+    and today <= part.posting.deadline
+    and db.disabled.row(part.designer_id) is none
+  part.designer_id == user_id
+    or (is_on_board and db.profiles.row(user_id)?.side == :shop)
+    or any offer_id: Text { db.offers.row((id, offer_id))?.slot.shop_id == user_id }
+}
+
 // A designer's parts and their ids, newest first.
 pub fn own_parts(db: State, user: User) -> List<(Text, Part)> {
+  claim every (id, part) in result { db.parts.row(id) == part and part.designer_id == user.id }
+
   db.parts.all_with_key(it => it.designer, user.id).reversed().to_list()
 }
 
 // The parts that are open for offers, with the nearest deadline first. Only shops get any.
 pub fn open_parts(db: State, user: User, today: Date) -> List<(Text, Part)> {
+  claim every (id, part) in result {
+    db.parts.row(id) == part and may_see_part(db, user.id, id, today)
+  }
+
   if db.side_of(user.id) != :shop { return [] }
   open = db.parts.all_by(it => it.open_until).from(today).to_list()
   open.filter(((id, part)) => db.stage(id, part, today) is :quoting)
@@ -69,6 +91,10 @@ fn has_quoted(db: State, user: User, part_id: Str) -> Bool {
 // An offer, for someone who may know its price.
 pub data Unsealed { id: Text, offer: Offer, bid: Bid }
 
+pub spec fn Unsealed.is_saved(self, db: State, part_id: Str) -> Bool {
+  db.offers.row((part_id, @id)) == @offer and @offer.sealed_bid() == @bid
+}
+
 pub fn own_offer(db: State, user: User, part_id: Str, id: Str) -> Unsealed {
   if db.offers.get((part_id, id)) is some(offer) and own(user, offer.bid) is some(bid) {
     return Unsealed { id, offer, bid }
@@ -78,14 +104,22 @@ pub fn own_offer(db: State, user: User, part_id: Str, id: Str) -> Unsealed {
 }
 
 pub fn own_offers(db: State, user: User, part_id: Str) -> List<Unsealed> {
+  claim every it in result {
+    it.is_saved(db, part_id) and it.offer.slot.shop_id == user.id
+  }
+
   db.offers_for(part_id)
     .filter_map(((id, offer)) => { some(Unsealed { id, offer, bid: try own(user, offer.bid) }) })
 }
 
 // Every offer for one of a designer's parts, oldest first.
 pub fn offers_received(db: State, user: User, part_id: Str) -> List<Unsealed> {
-  claim if succeeds { db.parts.row(part_id)?.designer_id == user.id }
-  claim if db.profiles.row(user.id)?.side == :shop { fails }
+  claim succeeds
+    == (db.parts.row(part_id)?.designer_id == user.id
+      and db.profiles.row(user.id)?.side == :designer)
+  claim if succeeds {
+    every it in result { it.is_saved(db, part_id) }
+  }
 
   _ = own_part(db, user, part_id)
   check_side(db, user, :designer)
@@ -96,6 +130,13 @@ pub fn offers_received(db: State, user: User, part_id: Str) -> List<Unsealed> {
 
 // The offers for a part whose prices the user may know.
 pub fn readable_offers(db: State, user: User, part_id: Str) -> List<Unsealed> {
+  claim if succeeds {
+    every it in result {
+      it.is_saved(db, part_id)
+        and (it.offer.slot.shop_id == user.id or db.parts.row(part_id)?.designer_id == user.id)
+    }
+  }
+
   if has_posted(db, user, part_id) {
     offers_received(db, user, part_id)
   } else {
@@ -113,11 +154,16 @@ pub fn check_winner(db: State, user: User, part_id: Str, position: Int) {
 
 // How to reach the shop that won a step. It's for that shop, its neighbors and the designer.
 pub fn winner_contact(db: State, user: User, part_id: Str, position: Size) -> Contact? {
-  claim if result is not none {
-    db.parts.row(part_id)?.designer_id == user.id or any near: Int {
-      -1 <= near - position <= 1 and db.has_won(user.id, part_id, near)
-    }
+  spec may_ask = db.parts.row(part_id)?.designer_id == user.id or any near: Int {
+    -1 <= near - position <= 1 and db.has_won(user.id, part_id, near)
   }
+
+  claim result
+    == if may_ask and db.winner(part_id, position) is some(shop_id) {
+      contact_of(db, shop_id)
+    } else {
+      none
+    }
 
   is_near = [position - 1, position, position + 1].any(near => db.has_won(user.id, part_id, near))
   if not is_near and not has_posted(db, user, part_id) { return none }
@@ -127,11 +173,20 @@ pub fn winner_contact(db: State, user: User, part_id: Str, position: Size) -> Co
 
 // How to reach a part's designer. It's for them, and for the shop that won this step.
 pub fn designer_contact(db: State, user: User, part_id: Str, position: Size) -> Contact? {
-  claim if result is not none {
-    db.parts.row(part_id)?.designer_id == user.id or db.has_won(user.id, part_id, position)
-  }
+  claim result
+    == if db.parts.row(part_id) is some(part)
+        and (part.designer_id == user.id or db.has_won(user.id, part_id, position)) {
+          contact_of(db, part.designer_id)
+        } else {
+          none
+        }
 
   designer_id = (try db.parts.get(part_id)).designer_id
   if designer_id != user.id and not db.has_won(user.id, part_id, position) { return none }
   (try db.profiles.get(designer_id)).contact.read(private_rows.read_as(designer_id))
+}
+
+// The address and phone number that someone gave for themselves.
+pub spec fn contact_of(db: State, user_id: Str) -> Contact? {
+  (try db.profiles.row(user_id)).contact.read(private_rows.read_as(user_id))
 }

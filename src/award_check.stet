@@ -56,8 +56,9 @@ pub spec fn is_awardable(db: State, part_id: Str, picks: [Pick], today: Date) ->
         and offer.slot.step_id == part.posting.work.steps[i].id
         and offer.revision == picks[i].revision
         and stands(db, part, offer, today)
-        and (i == 0 or db.offers.row((part_id, picks[i - 1].offer_id)) is some(earlier)
-          and arrives_in_time(part, earlier.slot, offer.slot))
+        and (i == 0
+          or db.offers.row((part_id, picks[i - 1].offer_id)) is some(earlier)
+            and arrives_in_time(part, earlier.slot, offer.slot))
     }
 }
 

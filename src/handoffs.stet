@@ -32,14 +32,26 @@ pub data Job {
 
 // The designer gets every step, and a shop gets those that it won.
 export query jobs(user: User, db: State, now: Now, part_id: Text) -> List<Job> {
+  claim if succeeds {
+    every job in result {
+      db.winner(part_id, job.position) == user.id or db.parts.row(part_id)?.designer_id == user.id
+    }
+  }
+
+  claim if succeeds {
+    every job in result { job.has_right_parties(db, part_id) }
+  }
+
   part = access.visible_part(db, user, part_id, time.date(now))
   :awarded(picks) = part.status else fail calls.not_found("This part hasn't been awarded.")
-  found = access.readable_offers(db, user, part_id).filter_map(offer => {
-    position = try picks.find_where(pick => pick.offer_id == offer.id)
-    some(job_at(db, user, part_id, part, position, offer))
-  })
+  readable = access.readable_offers(db, user, part_id)
+  var found = List<Job>()
+  for position, pick in picks {
+    won = readable.first_where(offer => offer.id == pick.offer_id) else continue
+    found.push(job_at(db, user, part_id, part, position, won))
+  }
 
-  found.sorted_by(job => job.position)
+  found
 }
 
 export mutation mark_sent(
@@ -80,6 +92,10 @@ fn check_turn(db: State, user: User, part_id: Str, position: Size) {
 }
 
 fn job_at(db: State, user: User, part_id: Str, part: Part, position: Size, won: Unsealed) -> Job {
+  proved require db.parts.row(part_id) == part
+    and db.has_won(won.offer.slot.shop_id, part_id, position)
+  claim result.position == position and result.has_right_parties(db, part_id)
+
   shop_id = won.offer.slot.shop_id
   Job {
     position,
@@ -112,4 +128,33 @@ fn party(db: State, user_id: Str, contact: Contact?) -> Party {
 fn parcel(db: State, part_id: Str, position: Int) -> Parcel? {
   Dispatch { sent_on, tracking } = try db.dispatches.get((part_id, position))
   Parcel { sent_on, tracking }
+}
+
+// ## What the claims mean
+
+// Each name comes with its own address, so a part is never sent to the wrong door.
+spec fn Job.has_right_parties(self, db: State, part_id: Str) -> Bool {
+  db.parts.row(part_id) is some(part)
+    and db.winner(part_id, @position) is some(shop_id)
+    and @shop.is_of(db, shop_id)
+    and @designer.is_of(db, part.designer_id)
+    and @previous.is_at(db, part_id, @position - 1, shop_id)
+    and @next.is_at(db, part_id, @position + 1, shop_id)
+}
+
+spec fn Party.is_of(self, db: State, user_id: Str) -> Bool {
+  db.profiles.row(user_id)?.company == @company
+    and access.contact_of(db, user_id) is some(contact)
+    and contact.address == @address
+    and contact.phone == @phone
+}
+
+// Whether this is who does the step at `position`, as it's told to the shop `own_id`.
+spec fn Neighbor.is_at(self, db: State, part_id: Str, position: Int, own_id: Str) -> Bool {
+  winner = db.winner(part_id, position)
+  match self {
+    :designer => winner is none
+    :same_shop => winner == own_id
+    :shop(party, _) => winner is some(shop_id) and shop_id != own_id and party.is_of(db, shop_id)
+  }
 }

@@ -33,7 +33,13 @@ pub type Standing =
   | lost
   | canceled
 
-pub fn Offer.standing(self, id: Str, part: Part, today: Date, disabled: store.Table<Text, Moment>) -> Standing {
+pub fn Offer.standing(
+  self,
+  id: Str,
+  part: Part,
+  today: Date,
+  disabled: store.Table<Text, Moment>,
+) -> Standing {
   if part.status is :awarded(picks) {
     return if picks.any(pick => pick.offer_id == id) { :won } else { :lost }
   }

@@ -40,6 +40,7 @@ export mutation make(
       and saved.slot.step_id == step_id
       and terms.are_saved_in(saved)
   }
+
   claim if succeeds { db.offers.differs_only_at(old db.offers, (part_id, result)) }
 
   today = time.date(tx.now)

@@ -86,7 +86,8 @@ pub fn new_terms_are_a_revision(before: State, after: State) -> Bool {
 
 // ## Awards
 
-// This looks at the part as the shops last saw it, and lets the award change nothing but its status.
+// This looks at the part as the shops last saw it, and lets the award change nothing but its
+// status.
 pub fn awards_are_unchanged_routes(before: State, after: State, today: Date) -> Bool {
   after.parts.all_changes(before.parts, (id, old_part, new_part) => {
     part = new_part else return true

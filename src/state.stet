@@ -58,7 +58,12 @@ pub fn State.company_of(self, user_id: Str) -> Text {
 
 // A part's offers and their ids, oldest first.
 pub fn State.offers_for(self, part_id: Str) -> List<(Text, Offer)> {
-  @offers.all().under(part_id).map(row => (row.key().1, row.value()))
+  claim every (id, offer) in result { identical(@offers.row((part_id, id)), some(offer)) }
+  claim every id: Text {
+    if @offers.row((part_id, id)) is some(offer) { result.has((id, offer)) }
+  }
+
+  @offers.all().under(part_id).to_list().map(((key, offer)) => (key.1, offer))
 }
 
 pub fn State.standing(self, id: Str, offer: Offer, part: Part, today: time.Date) -> Standing {
@@ -83,12 +88,15 @@ pub fn State.winning_slot(self, part_id: Str, position: Int) -> Slot? {
 
 pub fn State.has_won(self, shop_id: Str, part_id: Str, position: Int) -> Bool {
   // The rules and access.stet both call this, so only this claim would notice a mistake in it.
-  claim result
-    == (@parts.row(part_id)?.status is some(:awarded(picks))
-      and picks.get(position) is some(pick)
-      and @offers.row((part_id, pick.offer_id))?.slot.shop_id == shop_id)
+  claim result == (@winner(part_id, position) == shop_id)
 
   @winning_slot(part_id, position)?.shop_id == shop_id
+}
+
+// The id of the shop that a step was awarded to.
+pub spec fn State.winner(self, part_id: Str, position: Int) -> Text? {
+  some(:awarded(picks)) = @parts.row(part_id)?.status else return none
+  @offers.row((part_id, (try picks.get(position)).offer_id))?.slot.shop_id
 }
 
 pub const database = saved_state.Database<State>.new()
