@@ -121,6 +121,12 @@ pub fn offers_received(db: State, user: User, part_id: Str) -> List<Unsealed> {
     every it in result { it.is_saved(db, part_id) }
   }
 
+  claim if succeeds {
+    every id: Text {
+      db.offers.row((part_id, id)) is none or any it in result { it.id == id }
+    }
+  }
+
   _ = own_part(db, user, part_id)
   check_side(db, user, :designer)
   db.offers_for(part_id).filter_map(((id, offer)) => {

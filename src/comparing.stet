@@ -1,12 +1,15 @@
 // What a designer compares: every offer for a part, and the cheapest route for each date.
+part proofs/comparing
+
 import time { Date }
 import server/backend { Now, User }
 import ./access
 import ./access { Unsealed }
+import ./award_check { is_awardable, stands }
 import ./chain { Plan }
 import ./offer { Standing, Usd }
 import ./offers { Terms }
-import ./posting { Part, Step }
+import ./posting { Part, Pick, Step }
 import ./search
 import ./search { Candidate }
 import ./state { State }
@@ -30,17 +33,35 @@ pub type Gap = no_offers(steps: List<Step>) | too_early(step: Step, previous_end
 pub data Comparison { quotes: List<Quote>, routes: List<Route>, gap: Gap? }
 
 export query compare(user: User, db: State, now: Now, part_id: Text) -> Comparison {
+  claim if succeeds { result.is_right(db, part_id, time.date(now)) }
+
   comparison(db, user, part_id, time.date(now))
 }
 
 pub fn comparison(db: State, user: User, part_id: Str, today: Date) -> Comparison {
+  claim succeeds
+    == (db.parts.row(part_id)?.designer_id == user.id
+      and db.profiles.row(user.id)?.side == :designer)
+  claim if succeeds { result.is_right(db, part_id, today) }
+
   part = access.own_part(db, user, part_id)
   received = access.offers_received(db, user, part_id)
   quotes = received.filter_map(it => as_quote(db, it, part, today))
   candidates =
     received.filter(it => db.standing(it.id, it.offer, part, today) is :valid).map(as_candidate)
   plan = part.plan(today)
-  routes = search.cheapest_by_date(plan, candidates).map(found => as_route(found, quotes))
+  found = search.cheapest_by_date(plan, candidates)
+  routes = found.map(it => as_route(it, quotes))
+
+  prove are_open_offers(db, part_id, part, today, candidates)
+  prove every quote in quotes { quote.is_saved(db, part_id) }
+  prove every i in 0..found.size { routes[i].shows(found[i], db, part_id) }
+  prove every i in 0..found.size { routes[i].is_real(db, part_id, today) } by {
+    found_is_real(db, part_id, part, today, plan, candidates, found[i], routes[i])
+  }
+
+  proof none_is_cheaper(db, part_id, part, today, plan, candidates, found, routes)
+
   gap = if routes.is_empty() { find_gap(part.steps(), plan, candidates) } else { none }
   Comparison { quotes, routes, gap }
 }
@@ -64,6 +85,11 @@ fn as_candidate(received: Unsealed) -> Candidate {
 }
 
 fn as_route(found: search.Route, quotes: [Quote]) -> Route {
+  claim result.finishes_on == found.finishes_on() and result.total.units == found.cents
+  claim result.quotes.size == found.legs.size and every i in 0..found.legs.size {
+    quotes.has(result.quotes[i]) and result.quotes[i].id == found.legs[i].offer_id
+  }
+
   Route {
     finishes_on: found.finishes_on(),
     total: Usd.units(found.cents),
@@ -86,4 +112,63 @@ fn find_gap(steps: [Step], plan: Plan, candidates: [Candidate]) -> Gap? {
   }
 
   none
+}
+
+// ## What the claims mean
+
+spec fn Comparison.is_right(self, db: State, part_id: Str, today: Date) -> Bool {
+  lists_every_offer(db, part_id, @quotes)
+    and @quotes.all(quote => quote.is_saved(db, part_id))
+    and @routes.all(route => route.is_real(db, part_id, today))
+    and are_cheapest(db, part_id, today, @routes)
+    and every i in 1..@routes.size { @routes[i - 1].finishes_on < @routes[i].finishes_on }
+}
+
+// Only an offer whose step has been removed is left out.
+spec fn lists_every_offer(db: State, part_id: Str, quotes: [Quote]) -> Bool {
+  every id: Text {
+    if db.parts.row(part_id) is some(part)
+        and db.offers.row((part_id, id)) is some(offer)
+        and part.has_step(offer.slot.step_id) {
+      any quote in quotes { quote.id == id }
+    }
+  }
+}
+
+// The quote shows a saved offer as it is now.
+spec fn Quote.is_saved(self, db: State, part_id: Str) -> Bool {
+  db.offers.row((part_id, @id)) is some(offer)
+    and offer.revision == @revision
+    and offer.slot.step_id == @step.id
+    and offer.slot.shop_id == @shop_id
+    and db.profiles.row(@shop_id)?.company == @shop
+    and @terms.are_saved_in(offer)
+}
+
+// The route would be awarded, and has the right offers, total and date.
+spec fn Route.is_real(self, db: State, part_id: Str, today: Date) -> Bool {
+  picks = @quotes.map(quote => Pick { offer_id: quote.id, revision: quote.revision })
+  is_awardable(db, part_id, picks, today)
+    and @quotes.all(quote => quote.is_saved(db, part_id))
+    and @total.units == @quotes.sum(quote => quote.terms.price.units)
+    and @quotes.last()?.terms.sends_on == @finishes_on
+}
+
+// Whatever could be awarded, one of the routes finishes on the same day for no more.
+spec fn are_cheapest(db: State, part_id: Str, today: Date, routes: [Route]) -> Bool {
+  every picks: List<Pick> {
+    if is_awardable(db, part_id, picks, today) {
+      any route in routes { route.is_as_good_as(picks, db, part_id) }
+    }
+  }
+}
+
+spec fn Route.is_as_good_as(self, picks: [Pick], db: State, part_id: Str) -> Bool {
+  picks.last() is some(last)
+    and db.offers.row((part_id, last.offer_id))?.slot.sends_on == @finishes_on
+    and @total.units <= picks.sum(pick => saved_cents(db, part_id, pick.offer_id))
+}
+
+spec fn saved_cents(db: State, part_id: Str, offer_id: Str) -> Int {
+  db.offers.row((part_id, offer_id))?.sealed_bid()?.price.units else 0
 }

@@ -71,6 +71,10 @@ pub fn Part.position_of(self, step_id: Int) -> Size? {
   @steps().find_where(step => step.id == step_id)
 }
 
+pub spec fn Part.has_step(self, step_id: Int) -> Bool {
+  any step in @posting.work.steps { step.id == step_id }
+}
+
 pub fn Part.plan(self, today: Date) -> Plan {
   Posting { deadline, shipping_days, work } = @posting
   Plan { step_ids: work.steps.map(step => step.id), shipping_days, today, deadline }

@@ -123,9 +123,9 @@ fn leads_to(plan: Plan, route: Route, offer: Candidate) -> Bool {
 
 // ## What the claims mean
 
-spec fn cost(legs: [Candidate]) -> Int { legs.sum(leg => leg.cents) }
+pub spec fn cost(legs: [Candidate]) -> Int { legs.sum(leg => leg.cents) }
 
-spec fn is_complete(plan: Plan, offers: [Candidate], legs: [Candidate]) -> Bool {
+pub spec fn is_complete(plan: Plan, offers: [Candidate], legs: [Candidate]) -> Bool {
   legs.size == plan.step_ids.size and is_begun(plan, offers, legs)
 }
 

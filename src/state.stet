@@ -5,6 +5,7 @@ import server/attachments
 import server/members
 import server/saved_state
 import server/store
+import ./award_check { stands }
 import ./chain { Slot }
 import ./offer { Offer, Standing }
 import ./posting { Dispatch, Part, Stage }
@@ -67,6 +68,12 @@ pub fn State.offers_for(self, part_id: Str) -> List<(Text, Offer)> {
 }
 
 pub fn State.standing(self, id: Str, offer: Offer, part: Part, today: time.Date) -> Standing {
+  // Just the offers that an award would accept are shown as open.
+  claim (result is :valid)
+    == (stands(self, part, offer, today) and part.has_step(offer.slot.step_id))
+  claim (result is :won)
+    == (part.status is :awarded(picks) and any pick in picks { pick.offer_id == id })
+
   offer.standing(id, part, today, @disabled)
 }
 
