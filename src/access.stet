@@ -74,8 +74,17 @@ pub fn open_parts(db: State, user: User, today: Date) -> List<(Text, Part)> {
 
 // The parts that a shop has offers for, newest first.
 pub fn quoted_parts(db: State, user: User) -> List<(Text, Part)> {
-  offer_keys = db.offers.all_with_key(it => it.shop, user.id).reversed().keys()
-  db.parts.get_all(Map.of(offer_keys, key => key).keys())
+  db.parts.get_all(Map.of(own_offer_keys(db, user), key => key).keys())
+}
+
+pub fn own_offer_keys(db: State, user: User) -> List<(Text, Text)> {
+  claim every key: (Text, Text) {
+    result.has(key) == (db.offers.row(key)?.slot.shop_id == user.id)
+  }
+
+  claim every i in 1..result.size { result[i - 1] > result[i] }
+
+  db.offers.all_with_key(it => it.shop, user.id).reversed().keys()
 }
 
 fn has_posted(db: State, user: User, part_id: Str) -> Bool {
@@ -108,8 +117,12 @@ pub fn own_offers(db: State, user: User, part_id: Str) -> List<Unsealed> {
     it.is_saved(db, part_id) and it.offer.slot.shop_id == user.id
   }
 
-  db.offers_for(part_id)
-    .filter_map(((id, offer)) => { some(Unsealed { id, offer, bid: try own(user, offer.bid) }) })
+  db.offers_for(part_id).filter_map(it => unsealed_for(user, it))
+}
+
+pub fn unsealed_for(user: User, listed: (Text, Offer)) -> Unsealed? {
+  (id, offer) = listed
+  Unsealed { id, offer, bid: try own(user, offer.bid) }
 }
 
 // Every offer for one of a designer's parts, oldest first.

@@ -6,7 +6,7 @@ import ./access
 import ./access { Unsealed }
 import ./account
 import ./offers { Terms }
-import ./posting { Dispatch, Part, Step, Tracking }
+import ./posting { Dispatch, Part, Pick, Step, Tracking }
 import ./profile { Contact }
 import ./state { State }
 
@@ -44,11 +44,21 @@ export query jobs(user: User, db: State, now: Now, part_id: Text) -> List<Job> {
 
   part = access.visible_part(db, user, part_id, time.date(now))
   :awarded(picks) = part.status else fail calls.not_found("This part hasn't been awarded.")
-  readable = access.readable_offers(db, user, part_id)
-  var found = List<Job>()
+  won = in_route_order(picks, access.readable_offers(db, user, part_id))
+  won.map(((position, offer)) => job_at(db, user, part_id, part, position, offer))
+}
+
+// Those of the offers that were picked, each with its step's position.
+fn in_route_order(picks: [Pick], offers: [Unsealed]) -> List<(Size, Unsealed)> {
+  claim every (position, offer) in result {
+    offers.has(offer) and picks.get(position)?.offer_id == offer.id
+  }
+
+  var found = List<(Size, Unsealed)>()
   for position, pick in picks {
-    won = readable.first_where(offer => offer.id == pick.offer_id) else continue
-    found.push(job_at(db, user, part_id, part, position, won))
+    if offers.first_where(offer => offer.id == pick.offer_id) is some(offer) {
+      found.push((position, offer))
+    }
   }
 
   found
@@ -91,10 +101,18 @@ fn check_turn(db: State, user: User, part_id: Str, position: Size) {
   }
 }
 
-fn job_at(db: State, user: User, part_id: Str, part: Part, position: Size, won: Unsealed) -> Job {
-  proved require db.parts.row(part_id) == part
-    and db.has_won(won.offer.slot.shop_id, part_id, position)
-  claim result.position == position and result.has_right_parties(db, part_id)
+pub fn job_at(
+  db: State,
+  user: User,
+  part_id: Str,
+  part: Part,
+  position: Size,
+  won: Unsealed,
+) -> Job {
+  claim result.position == position
+  claim if db.parts.row(part_id) == part and db.has_won(won.offer.slot.shop_id, part_id, position) {
+    result.has_right_parties(db, part_id)
+  }
 
   shop_id = won.offer.slot.shop_id
   Job {

@@ -72,9 +72,11 @@ export query board(user: User, db: State, now: Now) -> List<OpenPart> {
 }
 
 export query my_offers(user: User, db: State, now: Now) -> List<ListedOffer> {
-  access.quoted_parts(db, user).flat_map(((id, part)) => {
+  by_part = access.quoted_parts(db, user).map(((id, part)) => {
     access.own_offers(db, user, id).map(own => as_listed_offer(db, id, part, own, time.date(now)))
   })
+
+  by_part.flatten()
 }
 
 fn as_own_part(db: State, user: User, id: Str, part: Part, today: Date) -> OwnPart {

@@ -60,6 +60,7 @@ pub fn State.company_of(self, user_id: Str) -> Text {
 // A part's offers and their ids, oldest first.
 pub fn State.offers_for(self, part_id: Str) -> List<(Text, Offer)> {
   claim every (id, offer) in result { identical(@offers.row((part_id, id)), some(offer)) }
+  claim every i in 1..result.size { result[i - 1].0 < result[i].0 }
   claim every id: Text {
     if @offers.row((part_id, id)) is some(offer) { result.has((id, offer)) }
   }
@@ -83,8 +84,12 @@ pub fn State.stage(self, id: Str, part: Part, today: time.Date) -> Stage {
 
 // The dates of the offers that could still be awarded.
 pub fn State.valid_slots(self, part_id: Str, part: Part, today: time.Date) -> List<Slot> {
-  valid = @offers_for(part_id).filter(((id, offer)) => @standing(id, offer, part, today) is :valid)
-  valid.map(((_, offer)) => offer.slot)
+  @offers_for(part_id).filter_map(it => @valid_slot(it, part, today))
+}
+
+pub fn State.valid_slot(self, listed: (Text, Offer), part: Part, today: time.Date) -> Slot? {
+  (id, offer) = listed
+  if @standing(id, offer, part, today) is :valid { offer.slot } else { none }
 }
 
 // This is none unless the part has been awarded, and has a step at that position.

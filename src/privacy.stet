@@ -1,0 +1,125 @@
+// Proves that nothing a shop asks for depends on another shop's price or note. Each function here
+// makes one call on two States that differ only in those, and claims that the reply or the refusal
+// is the same. Nothing calls them. Add one for each new export that reads `offers`.
+part proofs/privacy
+
+import time { Date }
+import server/backend { Now, User }
+import ./access
+import ./comparing
+import ./handoffs
+import ./lists
+import ./offer { Offer }
+import ./parts
+import ./posting { Part }
+import ./quoting
+import ./state { State }
+
+// The user isn't a designer, and the States differ only in other shops' bids, and in how often
+// those have been changed.
+spec fn look_alike(a: State, b: State, user: User) -> Bool {
+  a.profiles.row(user.id)?.side != :designer
+    and identical(b, State { ..a, offers: b.offers })
+    and every key: (Text, Text) {
+      match (a.offers.row(key), b.offers.row(key)) {
+        (none, none) => true
+        (some(one), some(other)) => offers_look_alike(one, other, user)
+        else => false
+      }
+    }
+}
+
+spec fn offers_look_alike(one: Offer, other: Offer, user: User) -> Bool {
+  identical(one.slot, other.slot)
+    and one.part_revision == other.part_revision
+    and (one.slot.shop_id != user.id or identical(one, other))
+}
+
+type Outcome<T, E> = replied(T) | refused(E)
+
+fn outcome<T, E>(call: fn() -> T fails E) -> Outcome<T, E> {
+  :replied(call() catch refusal { return :refused(refusal) })
+}
+
+// ## Queries
+
+pub fn same_sheet(a: State, b: State, user: User, now: Now, id: Text) -> ProofOnly<Bool>
+    fails nothing {
+  proved require look_alike(a, b, user)
+  claim result
+
+  proof same_listing(a, b, user, id)
+  one = outcome(() => parts.sheet(user, a, now, id))
+  other = outcome(() => parts.sheet(user, b, now, id))
+  proof_only(identical(one, other))
+}
+
+pub fn same_steps(a: State, b: State, user: User, now: Now, id: Text) -> ProofOnly<Bool>
+    fails nothing {
+  proved require look_alike(a, b, user)
+  claim result
+
+  proof same_listing(a, b, user, id)
+  proof same_own_offers(a, b, user, id)
+  proof if a.parts.row(id) is some(part) { same_slots(a, b, user, id, part, time.date(now)) }
+  one = outcome(() => quoting.steps(user, a, now, id))
+  other = outcome(() => quoting.steps(user, b, now, id))
+  proof_only(identical(one, other))
+}
+
+pub fn same_jobs(a: State, b: State, user: User, now: Now, id: Text) -> ProofOnly<Bool>
+    fails nothing {
+  proved require look_alike(a, b, user)
+  claim result
+
+  proof same_listing(a, b, user, id)
+  proof same_own_offers(a, b, user, id)
+  proof if a.parts.row(id) is some(part) { same_job_everywhere(a, b, user, id, part) }
+  one = outcome(() => handoffs.jobs(user, a, now, id))
+  other = outcome(() => handoffs.jobs(user, b, now, id))
+  proof_only(identical(one, other))
+}
+
+pub fn same_comparison(a: State, b: State, user: User, now: Now, id: Text) -> ProofOnly<Bool>
+    fails nothing {
+  proved require look_alike(a, b, user)
+  claim result
+
+  one = outcome(() => comparing.compare(user, a, now, id))
+  other = outcome(() => comparing.compare(user, b, now, id))
+  proof_only(identical(one, other))
+}
+
+pub fn same_board(a: State, b: State, user: User, now: Now) -> ProofOnly<Bool> fails nothing {
+  proved require look_alike(a, b, user)
+  claim result
+
+  proof same_own_offers_everywhere(a, b, user)
+  one = outcome(() => lists.board(user, a, now))
+  other = outcome(() => lists.board(user, b, now))
+  proof_only(identical(one, other))
+}
+
+pub fn same_my_offers(a: State, b: State, user: User, now: Now) -> ProofOnly<Bool> fails nothing {
+  proved require look_alike(a, b, user)
+  claim result
+
+  proof same_own_keys(a, b, user)
+  proof same_own_offers_everywhere(a, b, user)
+  prove if access.quoted_parts(a, user) returns x and access.quoted_parts(b, user) returns y {
+    identical(x, y)
+  }
+
+  one = outcome(() => lists.my_offers(user, a, now))
+  other = outcome(() => lists.my_offers(user, b, now))
+  proof_only(identical(one, other))
+}
+
+pub fn same_my_parts(a: State, b: State, user: User, now: Now) -> ProofOnly<Bool> fails nothing {
+  proved require look_alike(a, b, user)
+  claim result
+
+  one = outcome(() => lists.my_parts(user, a, now))
+  other = outcome(() => lists.my_parts(user, b, now))
+  proof_only(identical(one, other))
+}
