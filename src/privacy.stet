@@ -3,15 +3,18 @@
 // is the same. Nothing calls them. Add one for each new export that reads `offers`.
 part proofs/privacy
 
+import calls { Edit, Seen }
 import time { Date }
-import server/backend { Now, User }
+import server/backend { Now, Tx, User }
 import ./access
 import ./comparing
 import ./handoffs
 import ./lists
 import ./offer { Offer }
+import ./offers
+import ./offers { Terms }
 import ./parts
-import ./posting { Part }
+import ./posting { Part, Tracking }
 import ./quoting
 import ./state { State }
 
@@ -122,4 +125,98 @@ pub fn same_my_parts(a: State, b: State, user: User, now: Now) -> ProofOnly<Bool
   one = outcome(() => lists.my_parts(user, a, now))
   other = outcome(() => lists.my_parts(user, b, now))
   proof_only(identical(one, other))
+}
+
+// ## Mutations
+// The States still look alike afterward, so no run of these calls can tell them apart either.
+
+pub fn same_make(
+  edit a: State,
+  edit b: State,
+  edit tx_a: Tx,
+  edit tx_b: Tx,
+  user: User,
+  part_id: Text,
+  step_id: Int,
+  seen: Seen<Int>,
+  terms: Terms,
+) -> ProofOnly<Bool> fails nothing {
+  proved require look_alike(a, b, user) and identical(tx_a, tx_b)
+  claim result
+
+  proof same_listing(a, b, user, part_id)
+  proof same_own_offers(a, b, user, part_id)
+  one = outcome(() => offers.make(user, edit a, edit tx_a, part_id, step_id, seen, terms))
+  other = outcome(() => offers.make(user, edit b, edit tx_b, part_id, step_id, seen, terms))
+  proof_only(identical(one, other) and look_alike(a, b, user))
+}
+
+pub fn same_revise(
+  edit a: State,
+  edit b: State,
+  edit tx: Tx,
+  user: User,
+  part_id: Text,
+  id: Text,
+  seen: Seen<Int>,
+  change: Edit<Terms>,
+) -> ProofOnly<Bool> fails nothing {
+  proved require look_alike(a, b, user)
+  claim result
+
+  proof same_listing(a, b, user, part_id)
+  one = outcome(() => offers.revise(user, edit a, edit tx, part_id, id, seen, change))
+  other = outcome(() => offers.revise(user, edit b, edit tx, part_id, id, seen, change))
+  proof_only(identical(one, other) and look_alike(a, b, user))
+}
+
+pub fn same_withdraw(
+  edit a: State,
+  edit b: State,
+  user: User,
+  now: Now,
+  part_id: Text,
+  id: Text,
+  seen: Seen<Terms>,
+) -> ProofOnly<Bool> fails nothing {
+  proved require look_alike(a, b, user)
+  claim result
+
+  proof same_listing(a, b, user, part_id)
+  one = outcome(() => offers.withdraw(user, edit a, now, part_id, id, seen))
+  other = outcome(() => offers.withdraw(user, edit b, now, part_id, id, seen))
+  proof_only(identical(one, other) and look_alike(a, b, user))
+}
+
+pub fn same_mark_sent(
+  edit a: State,
+  edit b: State,
+  edit tx: Tx,
+  user: User,
+  part_id: Text,
+  position: Size,
+  tracking: Tracking,
+) -> ProofOnly<Bool> fails nothing {
+  proved require look_alike(a, b, user)
+  claim result
+
+  one = outcome(() => handoffs.mark_sent(user, edit a, edit tx, part_id, position, tracking))
+  other = outcome(() => handoffs.mark_sent(user, edit b, edit tx, part_id, position, tracking))
+  proof_only(identical(one, other) and look_alike(a, b, user))
+}
+
+pub fn same_correction(
+  edit a: State,
+  edit b: State,
+  user: User,
+  part_id: Text,
+  position: Size,
+  change: Edit<Tracking>,
+) -> ProofOnly<Bool> fails nothing {
+  proved require look_alike(a, b, user)
+  claim result
+
+  one = outcome(() => handoffs.correct_tracking(user, edit a, part_id, position, change))
+  other = outcome(() => handoffs.correct_tracking(user, edit b, part_id, position, change))
+  proof_only(identical(one, other) and look_alike(a, b, user))
 }
