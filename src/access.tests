@@ -50,7 +50,7 @@ test "only staff can tell what a member's email address is" with scenarios {
 // In one world Di's offer is the cheapest, and in the other it's the dearest. Ed's plating ends on
 // a day that only Di's offer connects with, so Ann can award the same route in both.
 test "nothing tells a shop, a stranger or an admin what another shop has quoted" with scenarios {
-  set_time_limit(5m)
+  set_time_limit(10m)
   is_awarded = each(false, true)
   two_worlds.run(play, worlds => {
     market = open_market()
@@ -64,7 +64,7 @@ test "nothing tells a shop, a stranger or an admin what another shop has quoted"
 
     _ = worlds.secretly_either(
       owner: market.di,
-      outsiders: [market.bo, market.cy, designer("al"), signed_in("admin"), anonymous()],
+      outsiders: [market.bo, market.cy, market.ed, designer("al"), signed_in("admin"), anonymous()],
       () => market.di.post_call(offering),
       () => market.di.post_call(or_else),
     )

@@ -1,0 +1,113 @@
+// These play a scene on the whole server in two worlds, which differ only in what Di quotes. They
+// find each route by themselves, so they also cover one that the proofs haven't been told of.
+import calls { ExportCall }
+import server/scenarios { TestClient, anonymous }
+import server/two_worlds { Worlds }
+import ./account { signed_in }
+import ./awards
+import ./drawings { attach }
+import ./main { play }
+import ./market { Market, open_market }
+import ./offers { quote, requote, terms }
+import ./parts { cutting, joining, plating }
+import ./posting { Pick }
+import ./profiles { designer }
+
+// Di's prices are the lowest in one world, and the highest in the other.
+fn low(price: offer.Price) -> Terms { Terms { ..terms(price, 6, 6), note: "low {price}" } }
+fn high(price: offer.Price) -> Terms { Terms { ..terms(price, 6, 6), note: "high {price}" } }
+
+// The worlds are compared on every reply, so asking is enough.
+fn look_around(outsiders: [TestClient], part: Str) {
+  for outsider in outsiders {
+    _ = outsider.post_call(Server.parts.sheet(part))
+    _ = outsider.post_call(Server.quoting.steps(part))
+    _ = outsider.post_call(Server.handoffs.jobs(part))
+    _ = outsider.post_call(Server.comparing.compare(part))
+    _ = outsider.post_call(Server.lists.board())
+    _ = outsider.post_call(Server.lists.my_offers())
+    _ = outsider.post_call(Server.lists.my_parts())
+  }
+}
+
+fn award_of_offers(market: Market, ids: [Text]) -> ExportCall<()> {
+  quotes = market.compare().quotes
+  Server.awards.award(market.part, ids.map(offer_id => {
+    Pick { offer_id, revision: quotes.first_where(it => it.id == offer_id)?.revision else 0 }
+  }))
+}
+
+fn own_terms(client: TestClient, part: Str, id: Str) -> Terms {
+  own = client.send(Server.quoting.steps(part)).flat_map(step => step.offers)
+  copy (own.first_where(it => it.id == id) else panic("it's their offer")).terms
+}
+
+// Di makes two offers, changes the price of one and withdraws the other. Cy quotes between Di's two
+// prices, and then Ann revises the part. Ann awards the joining to one of them, between Bo and Ed,
+// and the part goes all the way.
+fn play_whole_life(edit worlds: Worlds, does_di_win: Bool) {
+  market = open_market()
+  Market { part, ann, bo, cy, di, ed } = market
+  outsiders = [bo, cy, ed, designer("al"), signed_in("admin"), anonymous()]
+  (kept, dropped) =
+    (quote(di, part, joining, terms(5, 6, 6)), quote(di, part, joining, terms(5, 6, 6)))
+  _ = worlds.secretly_either(
+    owner: di,
+    outsiders: outsiders,
+    () => quote_in_secret(di, part, kept, dropped, [low(3), low(2), low(1)]),
+    () => quote_in_secret(di, part, kept, dropped, [high(7_000), high(8_000), high(9_000)]),
+  )
+
+  look_around(outsiders, part)
+  di.send(Server.offers.withdraw(part, dropped, Seen.of(own_terms(di, part, dropped))))
+  rival = quote(cy, part, joining, terms(400, 6, 6))
+  (cut, plate) =
+    (quote(bo, part, cutting, terms(250, 2, 4)), quote(ed, part, plating, terms(70, 8, 8)))
+  look_around(outsiders, part)
+
+  attach(ann, part, "base.step")
+  look_around(outsiders, part)
+  for (client, id) in [(bo, cut), (di, kept), (cy, rival), (ed, plate)] {
+    requote(client, part, id, own_terms(client, part, id), own_terms(client, part, id))
+  }
+
+  // A refusal mustn't tell either, even for a right guess at Di's price.
+  award = award_of_offers(market, [cut, if does_di_win { kept } else { rival }, plate])
+  drawing = copy ann.send(Server.parts.sheet(part)).drawings[0].id
+  for outsider in outsiders {
+    _ = outsider.get("/drawings/{part}/{drawing}")
+    _ = outsider.post_call(Server.drawings.remove(part, drawing))
+    _ = outsider.post_call(Server.offers.revise(part, kept, Seen.of(2), Edit.of(low(1), low(1))))
+    _ = outsider.post_call(Server.offers.withdraw(part, kept, Seen.of(low(1))))
+    _ = outsider.post_call(award)
+  }
+
+  ann.send(award)
+  for position, sender in [bo, if does_di_win { di } else { cy }, ed] {
+    look_around(outsiders, part)
+    sender.send(Server.handoffs.mark_sent(part, position, "parcel"))
+    _ = sender.send(Server.handoffs.correct_tracking(part, position, Edit.of("parcel", "crate")))
+  }
+}
+
+fn quote_in_secret(
+  di: TestClient,
+  part: Str,
+  kept: Str,
+  dropped: Str,
+  quoted: [Terms],
+) -> scenarios.Reply {
+  requote(di, part, dropped, terms(5, 6, 6), quoted[0])
+  requote(di, part, kept, terms(5, 6, 6), quoted[1])
+  di.post_call(Server.offers.revise(part, kept, Seen.of(1), Edit.of(quoted[1], quoted[2])))
+}
+
+test "a winning price stays secret from the first offer to the last parcel" with scenarios {
+  set_time_limit(10m)
+  two_worlds.run(play, worlds => play_whole_life(edit worlds, true))
+}
+
+test "a beaten price stays secret, even from the shop that beat it" with scenarios {
+  set_time_limit(10m)
+  two_worlds.run(play, worlds => play_whole_life(edit worlds, false))
+}
