@@ -39,6 +39,6 @@ Routes and awards:
 - Changing anything about a part but its deadline or shipping time makes a new revision. Each offer is then off the routes until its shop confirms it.
 - An offer lapses once the day on which it needs the part has passed.
 - If two routes finish on the same day for the same price, the one whose last offer was made first is shown.
-- A shop can correct its tracking number, but can't take back that it has sent the part.
+- A shop can correct its tracking number, but can't take back that it has sent the part, or change the date.
 - While an account is disabled, its offers are off the routes, and its parts are off the board and on hold: a shop can withdraw an offer for one, but not make or change one. Awards that were already made stand.
 - A designer's drawings can take up 2 GB, in up to 5,000 files.

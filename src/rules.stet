@@ -96,10 +96,12 @@ pub fn awards_are_unchanged_routes(before: State, after: State, today: Date) -> 
   })
 }
 
+// Once a step has been sent, only its tracking can change.
 pub fn winners_send_in_order(before: State, after: State, user_id: Str) -> Bool {
-  after.dispatches.all_changes(before.dispatches, (key, _, dispatch) => {
+  after.dispatches.all_changes(before.dispatches, (key, was, dispatch) => {
     (part_id, position) = key
+    if was is not none and was?.sent_on != dispatch?.sent_on { return false }
     is_next = position <= 0 or before.dispatches.has((part_id, position - 1))
-    dispatch is not none and is_next and before.has_won(user_id, part_id, position)
+    is_next and before.has_won(user_id, part_id, position)
   })
 }

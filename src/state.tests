@@ -1,10 +1,11 @@
 // These tests break each rule in `State.rules` on purpose. The mutations never do, so nothing else
 // would notice if a rule were weakened or removed.
+import server/backend_uploads { SavedFile }
 import server/private_rows { Private }
 import ./chain { march, slot }
 import ./offer { Bid }
 import ./parts { cold_plate, cutting, joining, plating }
-import ./posting { Pick }
+import ./posting { Drawing, Pick }
 import ./profile { Contact }
 
 fn profile_of(user_id: Str, side: Side) -> Profile {
@@ -105,6 +106,18 @@ test "a change to the work makes a new revision" {
   expect is_allowed("ann", db => db.parts.put("open", Part { ..larger, revision: 2 }))
 }
 
+test "a change to the drawings makes a new revision" {
+  file = SavedFile { file: attachments.fake_file(), name: "base.step", media_type: "model/step" }
+  drawn = Part { ..part_by("ann"), drawings: [Drawing { id: "base", file }] }
+  expect not is_allowed("ann", db => db.parts.put("open", drawn))
+  expect is_allowed("ann", db => db.parts.put("open", Part { ..drawn, revision: 2 }))
+}
+
+test "a part's revision never goes back, even by removing the part" {
+  expect not is_allowed("ann", db => db.parts.put("open", Part { ..part_by("ann"), revision: 0 }))
+  expect not is_allowed("ann", db => db.parts.remove("open"))
+}
+
 test "only its shop makes or changes an offer" {
   expect is_allowed("cy", db => db.offers.put(("open", "new"), offer_by("cy")))
   expect not is_allowed("cy", db => db.offers.put(("open", "new"), offer_by("bo")))
@@ -115,8 +128,17 @@ test "only its shop makes or changes an offer" {
 test "offers change only while their part is open" {
   expect is_allowed("bo", db => db.offers.remove(("open", "cut")))
   expect not is_allowed("bo", db => db.offers.remove(("canceled", "cut")))
-  part_id = each("canceled", "missing")
+  expect not is_allowed("bo", db => db.offers.remove(("awarded", "cut")))
+  part_id = each("canceled", "awarded", "missing")
   expect not is_allowed("bo", db => db.offers.put((part_id, "new"), offer_by("bo")))
+}
+
+// Nobody owns both a part and an offer, so other rules refuse this too. It asks the one rule alone.
+test "the change that awards a part can't touch its offers" {
+  before = sample_state()
+  var after = awarded(before, good_route)
+  after.offers.remove(("open", "cut"))
+  expect not rules.offers_change_while_open(before, after)
 }
 
 test "an offer is for the work as it is when quoted" {
@@ -148,6 +170,7 @@ test "a change to an offer makes a new revision" {
   dearer = Offer { ..offer_by("bo"), bid: Private("bo", Bid { price: 900, note: "" }) }
   expect not is_allowed("bo", db => db.offers.put(("open", "cut"), dearer))
   expect is_allowed("bo", db => db.offers.put(("open", "cut"), Offer { ..dearer, revision: 2 }))
+  expect not is_allowed("bo", db => db.offers.put(("open", "cut"), Offer { ..dearer, revision: 0 }))
 }
 
 fn awarded(before: State, offer_ids: [Str], revision: Int = 1) -> State {
@@ -217,4 +240,16 @@ test "only its winner sends a step on, after the one before" {
   expect not is_allowed(each("ann", "cy"), db => db.dispatches.put(("awarded", 0), sent))
   expect not is_allowed("cy", db => db.dispatches.put(("awarded", 1), sent))
   expect not is_allowed("bo", db => db.dispatches.put(("open", 0), sent))
+}
+
+test "a shop can correct its tracking, but not take back or redate that it sent the part" {
+  var before = sample_state()
+  before.dispatches.put(("awarded", 0), Dispatch { sent_on: march(1), tracking: "a typo" })
+  var corrected = copy before, redated = copy before, unsent = copy before
+  corrected.dispatches.put(("awarded", 0), Dispatch { sent_on: march(1), tracking: "UPS 1Z99" })
+  redated.dispatches.put(("awarded", 0), Dispatch { sent_on: march(2), tracking: "a typo" })
+  unsent.dispatches.remove(("awarded", 0))
+  expect rules_allow(before, corrected, saved_state.fake_tx("bo", on_march(2)))
+  expect not rules_allow(before, redated, saved_state.fake_tx("bo", on_march(2)))
+  expect not rules_allow(before, unsent, saved_state.fake_tx("bo", on_march(2)))
 }
