@@ -4,7 +4,7 @@ import test_tabs { BrowserTab, css }
 import server/scenarios { wait }
 import ./main { play }
 import ./market { open_market }
-import ./offers { quote, requote, terms }
+import ./offers { quote, requote, terms, Terms }
 import ./parts { change_part, joining, plating, post_cold_plate }
 
 with scenarios, test_tabs
@@ -95,6 +95,16 @@ test "a designer awards the route that they chose, even if the reply is lost" {
     expect tab.is_visible("Awarded") and not tab.screen().contains("already")
     expect market.bo.open_tab(market.address(), browser: "bo's").texts(css(".offer .badge"))
       == ["Won", "Not chosen"]
+  })
+}
+
+test "a designer reads each shop's note before accepting its offer" {
+  play(() => {
+    market = open_market()
+    _ = quote(market.di, market.part, joining, Terms { ..terms(90, 10, 13), note: "Solder only" })
+    tab = market.ann.open_tab(market.address())
+    tab.click("Award this route")
+    expect tab.texts(css("dialog .prose")) == ["“Solder only”"]
   })
 }
 

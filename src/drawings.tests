@@ -35,6 +35,20 @@ test "a drawing is added by the part's designer, and read by those who see the p
   })
 }
 
+test "of several drawings, each link opens its own, and only the one that's named is removed"
+    with scenarios {
+  play(() => {
+    ann = designer("ann")
+    part = post_cold_plate(ann)
+    for name in ["base", "fins", "lid"] { attach(ann, part, name) }
+    fins: Text = ann.send(Server.parts.sheet(part)).drawings[1].id
+    expect ann.get("/drawings/{part}/{fins}").contains("A model of fins")
+    ann.send(Server.drawings.remove(part, fins))
+    expect ann.send(Server.parts.sheet(part)).drawings.map(it => it.name) == ["base", "lid"]
+    expect ann.get("/drawings/{part}/{fins}").status() == 404
+  })
+}
+
 test "adding a drawing makes a revision, and so does removing one" with scenarios, test_tabs {
   play(() => {
     ann = designer("ann")

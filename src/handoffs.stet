@@ -39,7 +39,9 @@ export query jobs(user: User, db: State, now: Now, part_id: Text) -> List<Job> {
   }
 
   claim if succeeds {
-    every job in result { job.has_right_parties(db, part_id) }
+    every job in result {
+      job.has_right_parties(db, part_id) and job.is_as_awarded(db, part_id)
+    }
   }
 
   part = access.visible_part(db, user, part_id, time.date(now))
@@ -109,7 +111,8 @@ pub fn job_at(
   position: Size,
   won: Unsealed,
 ) -> Job {
-  claim result.position == position
+  claim result.position == position and result.step == part.posting.work.steps[position]
+  claim if won.is_saved(db, part_id) { result.terms.are_saved_in(won.offer) }
   claim if db.parts.row(part_id) == part and db.has_won(won.offer.slot.shop_id, part_id, position) {
     result.has_right_parties(db, part_id)
   }
@@ -149,6 +152,16 @@ fn parcel(db: State, part_id: Str, position: Int) -> Parcel? {
 }
 
 // ## What the claims mean
+
+// The job has its own step, and the price and dates of the offer that won it.
+spec fn Job.is_as_awarded(self, db: State, part_id: Str) -> Bool {
+  db.parts.row(part_id) is some(part)
+    and part.posting.work.steps.get(@position) == @step
+    and part.status is :awarded(picks)
+    and picks.get(@position) is some(pick)
+    and db.offers.row((part_id, pick.offer_id)) is some(offer)
+    and @terms.are_saved_in(offer)
+}
 
 // Each name comes with its own address, so a part is never sent to the wrong door.
 spec fn Job.has_right_parties(self, db: State, part_id: Str) -> Bool {

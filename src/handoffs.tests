@@ -56,6 +56,8 @@ test "only its winner sends a step on, and only after the step before" {
     correction = Server.handoffs.correct_tracking(part, 0, Edit.of("a typo", "UPS 1Z99"))
     expect cy.send(correction) fails e and e.kind is :not_found
     _ = bo.send(correction)
+    expect bo.send(Server.handoffs.correct_tracking(part, 0, Edit.of("a typo", "stale"))) fails e
+      and e.code == "changed_elsewhere"
     expect cy.send(Server.handoffs.jobs(part))[0].incoming
       == Parcel { sent_on: march(1), tracking: "UPS 1Z99" }
     cy.send(Server.handoffs.mark_sent(part, 1, ""))

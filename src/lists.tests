@@ -71,6 +71,30 @@ test "a shop sees how its offers did, and is reminded of a job until it has sent
   })
 }
 
+test "a later shop is still reminded of its job once the first has sent the part" {
+  play(() => {
+    market = rush_awarded()
+    market.bo.send(Server.handoffs.mark_sent(market.part, 0, ""))
+    expect market.cy.open_tab("/").texts(css(".to-do div > *"))
+      == ["Joining for Cold plate", "Send it on by Mon, Mar 8."]
+  })
+}
+
+test "a shop is asked to confirm an offer after a revision, until the part is canceled" {
+  play(() => {
+    market = open_market()
+    change_part(market.ann, market.part, it => { it.work.quantity = 5 })
+    tab = market.di.open_tab("/")
+    expect tab.texts(css(".to-do div > *"))
+      == ["Joining for Cold plate", "The work has changed since you quoted $550."]
+    cancel_part(market.ann, market.part)
+    wait(5s)
+    expect not tab.is_visible("Waiting on you")
+    tab.click("Offers")
+    expect tab.texts(css("tbody .badge")) == ["Part canceled"]
+  })
+}
+
 test "each empty list says so" {
   play(() => {
     expect designer("ann").open_tab("/").is_visible("Nothing posted yet")

@@ -106,6 +106,8 @@ export mutation withdraw(
   id: Text,
   seen: Seen<Terms>,
 ) {
+  claim if succeeds { db.offers.row((part_id, id)) is none }
+
   _ = open_part(db, user, part_id, time.date(now))
   saved = access.own_offer(db, user, part_id, id)
   seen.check_unchanged(Terms.of(saved.offer.slot, saved.bid))

@@ -107,3 +107,14 @@ test "while its designer is disabled, an offer can be withdrawn but not made or 
     _ = cy.send(making)
   })
 }
+
+test "a stale screen can't change or withdraw an offer" with scenarios {
+  play(() => {
+    (part, bo, first) = (post_cold_plate(designer("ann")), shop("bo"), terms(100, 2, 4))
+    id = quote(bo, part, cutting, first)
+    requote(bo, part, id, first, terms(150, 2, 4))
+    expect requote(bo, part, id, first, terms(100, 2, 5)) fails e and e.code == "changed_elsewhere"
+    expect bo.send(Server.offers.withdraw(part, id, Seen.of(first))) fails e
+      and e.code == "changed_elsewhere"
+  })
+}

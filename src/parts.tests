@@ -6,7 +6,7 @@ import ./main { play }
 import ./offers { quote, terms }
 import ./people { id_of }
 import ./quoting
-import ./posting { Step, Work }
+import ./posting { Step, Steps, Work }
 import ./profiles { designer, shop }
 
 // These ids are out of order, so that code which took one for a position would be caught.
@@ -82,6 +82,19 @@ test "a posting needs a likely deadline, and steps that can be told apart" with 
   })
 }
 
+test "a part has 1 to 8 steps, and is due within 730 days" with scenarios {
+  expect [0, 1, 8, 9].map(count => Steps.of(List.filled(count, cold_plate().work.steps[0])) is none)
+    == [true, false, false, true]
+  play(() => {
+    ann = designer("ann")
+    id = post_cold_plate(ann)
+    change_part(ann, id, it => { it.deadline = Date { year: 2029, month: 2, day: 28 } })
+    expect change_part(ann, id, it => {
+      it.deadline = Date { year: 2029, month: 3, day: 1 }
+    }) fails e and e.message.contains("within two years")
+  })
+}
+
 test "changing the work makes a revision, and changing the schedule doesn't" with scenarios {
   play(() => {
     ann = designer("ann")
@@ -92,6 +105,8 @@ test "changing the work makes a revision, and changing the schedule doesn't" wit
     expect ann.send(Server.parts.sheet(id)).revision == 2
     expect ann.send(Server.parts.cancel(id, Seen.of(cold_plate()))) fails e
       and e.code == "changed_elsewhere"
+    stale = Edit.of(cold_plate(), Posting { ..cold_plate(), shipping_days: 5 })
+    expect ann.send(Server.parts.revise(id, stale)) fails e and e.code == "changed_elsewhere"
   })
 }
 
