@@ -65,7 +65,17 @@ pub fn State.offers_for(self, part_id: Str) -> List<(Text, Offer)> {
     if @offers.row((part_id, id)) is some(offer) { result.has((id, offer)) }
   }
 
-  @offers.all().under(part_id).to_list().map(((key, offer)) => (key.1, offer))
+  // This moves each offer, where `map` would copy it again.
+  rows = @offers.all().under(part_id).to_list()
+  spec all_rows = rows
+  var found = List<(Text, Offer)>()
+  for done, (key, offer) in take rows {
+    invariant identical(found, all_rows[..done].map(row => (row.0.1, row.1)))
+
+    found.push((key.1, offer))
+  }
+
+  found
 }
 
 pub fn State.standing(self, id: Str, offer: Offer, part: Part, today: time.Date) -> Standing {
