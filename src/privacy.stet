@@ -51,7 +51,6 @@ pub fn same_sheet(a: State, b: State, user: User, now: Now, id: Text) -> ProofOn
   proved require look_alike(a, b, user)
   claim result
 
-  proof same_listing(a, b, user, id)
   one = outcome(() => parts.sheet(user, a, now, id))
   other = outcome(() => parts.sheet(user, b, now, id))
   proof_only(identical(one, other))
@@ -75,7 +74,6 @@ pub fn same_jobs(a: State, b: State, user: User, now: Now, id: Text) -> ProofOnl
   proved require look_alike(a, b, user)
   claim result
 
-  proof same_listing(a, b, user, id)
   proof same_own_offers(a, b, user, id)
   proof if a.parts.row(id) is some(part) { same_job_everywhere(a, b, user, id, part) }
   one = outcome(() => handoffs.jobs(user, a, now, id))
@@ -144,7 +142,6 @@ pub fn same_make(
   proved require look_alike(a, b, user) and identical(tx_a, tx_b)
   claim result
 
-  proof same_listing(a, b, user, part_id)
   proof same_own_offers(a, b, user, part_id)
   one = outcome(() => offers.make(user, edit a, edit tx_a, part_id, step_id, seen, terms))
   other = outcome(() => offers.make(user, edit b, edit tx_b, part_id, step_id, seen, terms))

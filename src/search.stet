@@ -37,6 +37,7 @@ pub fn cheapest_by_date(plan: Plan, offers: [Candidate]) -> List<Route> {
 
   var routes = first_steps(plan, offers)
   for step in 1..plan.step_ids.size {
+    // `routes` has the cheapest way of reaching each offer for the step before.
     invariant are_real(plan, offers, routes, step) and are_cheapest(plan, offers, routes, step)
 
     routes = one_step_further(plan, offers, routes, step)
@@ -194,11 +195,16 @@ proof fn stays_cheapest(
   } by {
     if legs.size == step + 1 and is_begun(plan, offers, legs) {
       prove is_begun(plan, offers, legs[..step])
+
+      // Its cost is that of the shorter route, and its last offer.
       prove cost(legs) == cost(legs[..step]) + legs[step].cents
+
+      // One of `routes` matches or beats the shorter route.
       prove any route in routes {
         route.last_leg() == legs[step - 1] and route.cents <= cost(legs[..step])
       }
 
+      // So the last offer was tried after that one.
       prove offers.has(legs[step]) and suits(plan, legs[step], step)
     }
   }

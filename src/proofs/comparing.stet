@@ -136,9 +136,5 @@ proof fn none_is_cheaper(
     }
   } by {
     awardable_is_searched(db, part_id, part, today, plan, candidates, picks)
-    spec legs = picks.map(pick => candidate_for(candidates, pick))
-    prove any route in found {
-      route.finishes_on() == legs[legs.size - 1].slot.sends_on and route.cents <= search.cost(legs)
-    }
   }
 }
