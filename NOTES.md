@@ -2,6 +2,7 @@
 
 ## Open questions
 - **Who says how long shipping takes?** The brief doesn't. The designer gives one number for each part, in calendar days, and it applies between any two different shops.
+- **Should a shorter shipping time make shops confirm again?** A price includes sending the part on, and a designer can shorten that time without making a revision. We assume that it's the designer's estimate, and not a promise by the shop, which only agrees to the day that it sends the part.
 - **Does the deadline include the trip back to the designer?** We assume not. A route finishes on the day that its last shop sends the part on. The page also shows when it should arrive.
 - **Can a shop post parts too?** No, since it would then see other shops' prices. An account is a designer or a shop for good. Nothing stops someone from joining twice, so an owner who fears that should let people in by invitation (share/joining.stet).
 - **May a shop see other shops' dates?** The brief hides only prices. A shop can't quote dates that connect unless it knows some, so it sees those of the steps before and after, with no names.
@@ -25,11 +26,11 @@ Routes and awards:
 - A route has exactly one offer for each step, in order.
 - Between different shops, a route leaves the full shipping time. A shop that keeps the part needs none, but doesn't start a step before it has finished the last.
 - A route doesn't start in the past, or finish after the deadline.
-- For each day on which some route finishes, the designer is shown one, and none that finishes that day is cheaper.
+- For each day on which some route finishes, the designer is shown one that could be awarded, and none that finishes that day is cheaper.
 - An award accepts all of a route's offers together. If any has changed or gone since the designer saw it, none is accepted.
 - An award changes nothing else about its part, and never goes to a disabled shop.
 - A part is awarded at most once. Once it's awarded or canceled, neither it nor its offers change.
-- No shop is held to a price for work that has changed since it quoted.
+- No shop is held to a price for work that has changed since it quoted. An offer is for the revision that its shop saw, which was the part's current one.
 
 ## Other rules
 - Prices are in US dollars, for the whole batch, and include sending it on.
