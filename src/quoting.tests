@@ -2,6 +2,7 @@
 import test_tabs { BrowserTab, css }
 import server/scenarios { wait }
 import ./account { signed_in }
+import ./drawings { attach }
 import ./main { play }
 import ./people { id_of }
 import ./offers { quote, terms }
@@ -117,6 +118,23 @@ test "an offer that was being confirmed as the part changed again is stopped onc
     expect tab.texts(css(".offer .badge")) == ["Needs confirming"]
     tab.click("Confirm for revision 3")
     expect tab.texts(css(".offer .badge")) == ["Open"]
+  })
+}
+
+test "a shop whose drawing was replaced while it worked out its price is stopped once" {
+  play(() => {
+    ann = designer("ann")
+    part = post_cold_plate(ann)
+    attach(ann, part, "base.step")
+    tab = shop("bo").open_tab("/parts/{part}")
+    ann.send(Server.drawings.remove(part, ann.send(Server.parts.sheet(part)).drawings[0].id))
+    attach(ann, part, "base.step")
+    wait(5s)
+    fill_in_offer(tab)
+    tab.click("Send offer")
+    expect tab.count(css(".offer")) == 0 and tab.screen().contains("changed")
+    tab.click("Send offer")
+    expect tab.count(css(".offer")) == 1
   })
 }
 
