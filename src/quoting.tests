@@ -1,8 +1,9 @@
 // A shop quotes through the page.
 import test_tabs { BrowserTab, css }
-import server/scenarios { wait }
+import server/scenarios { TestClient, wait }
 import ./account { signed_in }
 import ./drawings { attach }
+import ./lists
 import ./main { play }
 import ./people { id_of }
 import ./offers { quote, terms }
@@ -136,6 +137,54 @@ test "a shop whose drawing was replaced while it worked out its price is stopped
     tab.click("Send offer")
     expect tab.count(css(".offer")) == 1
   })
+}
+
+type Change = quantity | step_detail | drawing
+type Timing = before_the_form | in_the_form | on_the_way
+type Form = new_offer | open_offer | outdated_offer
+
+test "whenever the work changes under a shop, no offer stands for it until the shop is warned" {
+  play(() => {
+    (ann, bo) = (designer("ann"), shop("bo"))
+    part = post_cold_plate(ann)
+    form = each(Form.new_offer, :open_offer, :outdated_offer)
+    if form is not :new_offer { _ = quote(bo, part, cutting, terms(100, 2, 5)) }
+    if form is :outdated_offer { attach(ann, part, "base.step") }
+    tab = bo.open_tab("/parts/{part}")
+
+    timing = each(Timing.before_the_form, :in_the_form, :on_the_way)
+    if timing is :before_the_form { change_work(ann, part) }
+    if form is :new_offer {
+      fill_in_offer(tab)
+    } else {
+      tab.click(css(".offer button:first-child"))
+    }
+
+    if timing is :in_the_form { change_work(ann, part) }
+    if timing is :on_the_way { tab.set_network(:late_request(3s)) }
+    tab.click(css("dialog .primary"))
+    if timing is :on_the_way { change_work(ann, part) }
+    tab.set_network(:ok)
+    wait(10s)
+    expect open_offer_count(bo) == 0 and tab.screen().contains("changed")
+
+    tab.click(css("dialog .primary"))
+    expect open_offer_count(bo) == 1
+  })
+}
+
+fn change_work(owner: TestClient, part_id: Str) {
+  match each(Change.quantity, :step_detail, :drawing) {
+    :quantity => change_part(owner, part_id, it => { it.work.quantity = 400 })
+    :step_detail => change_part(owner, part_id, it => { it.work.steps[0].detail = "Wire EDM" })
+    :drawing => attach(owner, part_id, "fins.step")
+  }
+
+  wait(2s)
+}
+
+fn open_offer_count(client: TestClient) -> Int {
+  client.send(Server.lists.my_offers()).count(offer => offer.standing is :valid)
 }
 
 test "an offer is made once, whatever the network does" {
