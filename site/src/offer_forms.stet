@@ -1,5 +1,6 @@
-// The dialogs in which a shop makes an offer and changes one.
-import calls
+// The dialogs in which a shop makes an offer and changes one. `seen` is the revision that it has
+// read, which may be older than the sheet's.
+import calls { Seen }
 import editing { Draft }
 import widgets/dialog
 import ../../src/offers { Terms }
@@ -9,8 +10,7 @@ import ./layout { Field }
 import ./quote_desk { DateHints }
 import ./words
 
-pub view NewOfferDialog(sheet: Sheet, entry: StepToQuote, on.close) {
-  live revision = calls.deciding_on(sheet.revision)
+pub view NewOfferDialog(sheet: Sheet, seen: Seen<Int>, entry: StepToQuote, on.close) {
   var draft = Draft<Terms>.blank()
 
   <dialog.Dialog aria-label="New offer" on.close={on.close()}>
@@ -18,7 +18,7 @@ pub view NewOfferDialog(sheet: Sheet, entry: StepToQuote, on.close) {
       edits={edit @draft}
       key={entry.step.id}
       on.submit={
-        _ = await Server.offers.make(sheet.id, entry.step.id, @revision.seen, form)
+        _ = await Server.offers.make(sheet.id, entry.step.id, seen, form)
         on.close()
       }
     >
@@ -31,8 +31,7 @@ pub view NewOfferDialog(sheet: Sheet, entry: StepToQuote, on.close) {
   </dialog.Dialog>
 }
 
-pub view OfferEditor(sheet: Sheet, entry: StepToQuote, offer: OwnOffer, on.close) {
-  live revision = calls.deciding_on(sheet.revision)
+pub view OfferEditor(sheet: Sheet, seen: Seen<Int>, entry: StepToQuote, offer: OwnOffer, on.close) {
   var draft = Draft.of(offer.terms)
 
   <dialog.Dialog aria-label="Your offer" on.close={on.close()}>
@@ -40,7 +39,7 @@ pub view OfferEditor(sheet: Sheet, entry: StepToQuote, offer: OwnOffer, on.close
       edits={edit @draft}
       key={offer.id}
       on.submit={
-        await Server.offers.revise(sheet.id, offer.id, @revision.seen, form)
+        await Server.offers.revise(sheet.id, offer.id, seen, form)
         on.close()
       }
     >

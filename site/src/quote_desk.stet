@@ -1,5 +1,5 @@
 // A shop's side of a part: a card for each step, with its own offers.
-import calls
+import calls { Seen }
 import icons { Icon }
 import locale
 import time { Date }
@@ -15,6 +15,9 @@ import ./words
 pub view QuoteDesk(sheet: Sheet) {
   live steps = Server.quoting.steps(sheet.id)
 
+  // A shop reads the part long before it opens a form, so this lasts as long as the screen does.
+  live revision = calls.deciding_on(sheet.revision)
+
   <section>
     <hgroup>
       <h2>"Your offers"</h2>
@@ -22,19 +25,19 @@ pub view QuoteDesk(sheet: Sheet) {
     </hgroup>
     <div class="step-cards">
       for entry in @steps else [] key entry.step.id {
-        <StepCard sheet={sheet} entry={entry}/>
+        <StepCard sheet={sheet} seen={@revision.seen} entry={entry}/>
       }
     </div>
   </section>
 }
 
-view StepCard(sheet: Sheet, entry: StepToQuote) {
+view StepCard(sheet: Sheet, seen: Seen<Int>, entry: StepToQuote) {
   var is_quoting = false
 
   <article class="card">
     <StepHeading number={entry.number} step={entry.step}/>
     if sheet.stage is :quoting { <DateHints entry={entry}/> }
-    for offer in entry.offers { <OfferCard sheet={sheet} entry={entry} offer={offer}/> }
+    for offer in entry.offers { <OfferCard sheet={sheet} seen={seen} entry={entry} offer={offer}/> }
     if sheet.stage is :quoting and entry.offers.size < max_offers_per_step {
       <button aria-label="Quote for step {entry.number}" on.click={@is_quoting = true}>
         <Icon name={icons.plus}/>
@@ -42,7 +45,7 @@ view StepCard(sheet: Sheet, entry: StepToQuote) {
       </button>
     }
     if @is_quoting {
-      <NewOfferDialog sheet={sheet} entry={entry} on.close={@is_quoting = false}/>
+      <NewOfferDialog sheet={sheet} seen={seen} entry={entry} on.close={@is_quoting = false}/>
     }
   </article>
 }
@@ -63,7 +66,7 @@ pub view DateHints(entry: StepToQuote) {
 
 fn either(dates: [Date]) -> Text { locale.list(dates.map(words.day), :disjunction) }
 
-view OfferCard(sheet: Sheet, entry: StepToQuote, offer: OwnOffer) {
+view OfferCard(sheet: Sheet, seen: Seen<Int>, entry: StepToQuote, offer: OwnOffer) {
   live decision = calls.deciding_on(offer.terms)
   live price = words.price(offer.terms.price)
   var is_editing = false
@@ -105,7 +108,7 @@ view OfferCard(sheet: Sheet, entry: StepToQuote, offer: OwnOffer) {
       </div>
     }
     if @is_editing {
-      <OfferEditor sheet={sheet} entry={entry} offer={offer} on.close={@is_editing = false}/>
+      <OfferEditor sheet={sheet} seen={seen} entry={entry} offer={offer} on.close={@is_editing = false}/>
     }
   </div>
 }
