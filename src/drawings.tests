@@ -1,6 +1,7 @@
-import test_tabs { css }
-import server/scenarios { TestClient, anonymous }
+import test_tabs { BrowserTab, css }
+import server/scenarios { TestClient, anonymous, wait }
 import ./main { play }
+import ./market { open_market }
 import ./parts { cancel_part, post_cold_plate }
 import ./profiles { designer, shop }
 
@@ -59,5 +60,24 @@ test "adding a drawing makes a revision, and so does removing one" with scenario
     tab.click("Remove base.step")
     tab.click("Remove it")
     expect tab.texts(css(".facts div:last-child dd, .drawing a")) == ["3"]
+  })
+}
+
+// The file takes ten seconds to reach the server.
+fn start_slow_upload(tab: BrowserTab, name: Str) {
+  tab.add_file(name, "model/step", "A model".bytes)
+  tab.set_network(:late_request(10s))
+  tab.type(css("input[type=file]"), name)
+  tab.set_network(:ok)
+}
+
+test "a route can't be awarded while a drawing is on its way" with scenarios, test_tabs {
+  play(() => {
+    market = open_market()
+    tab = market.ann.open_tab(market.address())
+    start_slow_upload(tab, "base.step")
+    expect tab.is_disabled("Award this route")
+    wait(30s)
+    expect tab.texts(css(".drawing a")) == ["base.step"] and tab.is_visible("No complete route yet")
   })
 }
