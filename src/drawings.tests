@@ -81,3 +81,20 @@ test "a route can't be awarded while a drawing is on its way" with scenarios, te
     expect tab.texts(css(".drawing a")) == ["base.step"] and tab.is_visible("No complete route yet")
   })
 }
+
+test "nothing that closes a part overtakes its drawings" with scenarios, test_tabs {
+  play(() => {
+    market = open_market()
+    tab = market.ann.open_tab(market.address())
+    names: List<Text> = each(["base.step"], ["base.step", "fins.step"])
+    for name in names { start_slow_upload(tab, name) }
+    (ask, confirm) = each(("Award this route", "Award for $710"), ("Cancel part", "Cancel it"))
+    if not tab.is_disabled(ask) {
+      tab.click(ask)
+      tab.click(confirm)
+    }
+
+    wait(1m)
+    expect market.ann.send(Server.parts.sheet(market.part)).drawings.map(it => it.name) == names
+  })
+}
