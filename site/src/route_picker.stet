@@ -2,6 +2,7 @@
 import icons { Icon }
 import locale
 import time { Date }
+import uploads
 import ../../src/comparing { Comparison, Gap, Route }
 import ../../src/parts { Sheet }
 import ./award_dialog { AwardDialog }
@@ -84,7 +85,8 @@ view RouteSummary(sheet: Sheet, route: Route, on.award) {
         }
       </p>
     </hgroup>
-    <button class="primary end" on.click={on.award()}>
+    // A drawing that's on its way would be refused once the part had been awarded.
+    <button class="primary end" disabled={uploads.is_sending()} on.click={on.award()}>
       <Icon name={icons.handshake}/>"Award this route"
     </button>
   </div>
