@@ -108,6 +108,21 @@ test "a designer reads each shop's note before accepting its offer" {
   })
 }
 
+test "a designer can tell that the cheapest route finishes next year" {
+  play(() => {
+    market = open_market()
+    change_part(market.ann, market.part, it => { it.deadline.year = 2028 })
+    var mistyped = terms(5, 15, 18)
+    mistyped.sends_on.year = 2028
+    _ = quote(market.di, market.part, plating, mistyped)
+    tab = market.ann.open_tab(market.address())
+    expect tab.texts(css(".route .date")) == ["Fri, Mar 12", "Thu, Mar 18", "Sat, Mar 18, 2028"]
+    tab.click("Award this route")
+    expect tab.texts(css("dialog small"))
+      == ["Mar 2 – Mar 8", "Mar 10 – Mar 13", "Mar 15 – Mar 18, 2028"]
+  })
+}
+
 test "an offer that changes or goes while the designer is confirming stops the award" {
   play(() => {
     market = open_market()
