@@ -3,7 +3,12 @@ import locale
 import time { Date }
 import ../../src/offer { Usd }
 
-pub fn day(date: Date) -> Text { locale.date(date, :month_and_day) }
+var this_year = time.date(Clock.now()).year
+
+// A deadline may be two years away, so only this year goes without saying.
+pub fn day(date: Date) -> Text {
+  locale.date(date, if date.year == @this_year { :month_and_day } else { :medium })
+}
 
 pub fn weekday_and_day(date: Date) -> Text { "{locale.date(date, :short_weekday)}, {day(date)}" }
 
