@@ -1,0 +1,64 @@
+// Anyone can join, so no one account may spoil the board for everyone else. A request has 256 MB.
+// These tests give it a sixteenth of that, so that fewer parts will do.
+import tasks
+import server/backend { fake_user }
+import server/saved_state
+import ./lists
+import ./parts
+import ./parts { cold_plate }
+import ./posting { Part, Posting, Step }
+import ./profiles
+import ./state { on_march, State }
+
+fn largest_posting() -> Posting {
+  var posting = cold_plate()
+  posting.work.notes = "🔥".repeat(2_000)
+  posting.work.steps =
+    List.filled_by(8, id => Step { id, process: :other, detail: "🔥".repeat(200) })
+  posting
+}
+
+// Ann and Al are designers, and Bo has a shop.
+fn with_members() -> State {
+  var db = State {}
+  details = profiles.Details { company: "A company", address: "A street", phone: "", processes: [] }
+  for name in ["ann", "al"] {
+    profiles.create(fake_user(name), edit db, :designer, details)
+  }
+
+  profiles.create(fake_user("bo"), edit db, :shop, details)
+  db
+}
+
+fn post(edit db: State, designer: Str, posting: Posting) -> Text {
+  var tx = saved_state.fake_tx(designer, on_march(1) + 1s * db.parts.size())
+  parts.post(fake_user(designer), edit db, edit tx, posting)
+}
+
+fn board_size(db: State) -> Int {
+  tasks.isolated(limits: tasks.Limits { memory: 16 << 20 }, () => {
+    lists.board(fake_user("bo"), db, on_march(2)).size
+  })
+}
+
+test "the board opens however many parts one designer tries to post" {
+  var db = with_members()
+  for _ in 0..2_000 {
+    _ = post(edit db, "al", largest_posting()) catch _ { break }
+  }
+
+  _ = post(edit db, "ann", cold_plate())
+  expect board_size(db) == db.parts.size()
+}
+
+test "the board opens again once those who flooded it have been disabled" {
+  var db = with_members()
+  for i in 0..2_000 {
+    designer_id: Text = "flooder {i / 100}"
+    db.parts.put("{i}", Part { designer_id, posting: largest_posting() })
+    db.disabled.put(designer_id, on_march(1))
+  }
+
+  _ = post(edit db, "ann", cold_plate())
+  expect board_size(db) == 1
+}
