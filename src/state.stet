@@ -33,12 +33,19 @@ pub type State {
 
 pub State is store.Tables
 
-pub data PartIndexes { designer: store.Index<Text>, open_until: store.Index<time.Date> }
+pub data PartIndexes {
+  designer: store.Index<Text>,
+  open_for_designer: store.Index<Text>,
+  open_until: store.Index<time.Date>,
+}
 
 pub PartIndexes is store.Indexes<Text, Part> {
   fn add_keys(edit self, _id: Text, part: Part) {
     @designer.add(part.designer_id)
-    if part.status is :open { @open_until.add(part.posting.deadline) }
+    if part.status is :open {
+      @open_for_designer.add(part.designer_id)
+      @open_until.add(part.posting.deadline)
+    }
   }
 }
 
@@ -170,6 +177,10 @@ pub State is saved_state.Stored {
     own_parts = rules.only_own_parts(before, after, tx.user_id)
     kept_own_parts = tx.keeps_rule("only its designer posts or changes a part", own_parts)
     proved require kept_own_parts
+
+    within_limits = rules.new_parts_are_within_limits(before, after)
+    kept_limits = tx.keeps_rule("a designer has only so many parts", within_limits)
+    proved require kept_limits
 
     closed_parts = rules.closed_parts_are_fixed(before, after)
     kept_closed_parts = tx.keeps_rule("an awarded or canceled part never changes", closed_parts)

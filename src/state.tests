@@ -5,7 +5,7 @@ import server/private_rows { Private }
 import ./chain { march, slot }
 import ./offer { Bid }
 import ./parts { cold_plate, cutting, joining, plating }
-import ./posting { Drawing, Pick }
+import ./posting { Drawing, Pick, Status }
 import ./profile { Contact }
 
 fn profile_of(user_id: Str, side: Side) -> Profile {
@@ -92,6 +92,18 @@ test "only its designer posts or changes a part" {
   expect not is_allowed("al", db => db.parts.put("new", part_by("ann")))
   expect not is_allowed("al", db => db.parts.put("open", part_by("al")))
   expect not is_allowed("bo", db => db.parts.put("new", part_by("bo")))
+}
+
+test "a designer has only so many parts, and one who has too many can still close them" {
+  (status, limit) = each((Status.open, 200), (Status.canceled, 5_000))
+  var before = sample_state()
+  count = limit + each(-1, 0, 1)
+  for i in 0..count { before.parts.put("{i}", Part { ..part_by("al"), status }) }
+  var posted = copy before, canceled = copy before
+  posted.parts.put("new", part_by("al"))
+  expect rules_allow(before, posted, saved_state.fake_tx("al", on_march(1))) == (count < limit)
+  canceled.parts.put("0", Part { ..part_by("al"), status: :canceled })
+  expect rules_allow(before, canceled, saved_state.fake_tx("al", on_march(1)))
 }
 
 test "a closed part never changes" {
