@@ -44,4 +44,5 @@ Routes and awards:
 - If two routes finish on the same day for the same price, the one whose last offer was made first is shown.
 - A shop can correct its tracking number, but can't take back that it has sent the part, or change the date.
 - While an account is disabled, its offers are off the routes, and its parts are off the board and on hold: a shop can withdraw an offer for one, but not make or change one. Awards that were already made stand.
+- A designer can have 200 parts open, including any whose deadline has passed, and can post 5,000 in all.
 - A designer's drawings can take up 2 GB, in up to 5,000 files.

@@ -68,8 +68,13 @@ pub fn open_parts(db: State, user: User, today: Date) -> List<(Text, Part)> {
   }
 
   if db.side_of(user.id) != :shop { return [] }
-  open = db.parts.all_by(it => it.open_until).from(today).to_list()
-  open.filter(((id, part)) => db.stage(id, part, today) is :quoting)
+
+  // This copies one part at a time, so those that are on hold take up none of a request's memory.
+  ids = db.parts.all_by(it => it.open_until).from(today).keys()
+  ids.filter_map(id => {
+    part = try db.parts.get(id)
+    if db.stage(id, part, today) is :quoting { (id, part) } else { none }
+  })
 }
 
 // The parts that a shop has offers for, newest first.

@@ -1,5 +1,6 @@
 // Anyone can join, so no one account may spoil the board for everyone else. A request has 256 MB.
 // These tests give it a sixteenth of that, so that fewer parts will do.
+import calls { Seen }
 import tasks
 import server/backend { fake_user }
 import server/saved_state
@@ -61,4 +62,23 @@ test "the board opens again once those who flooded it have been disabled" {
 
   _ = post(edit db, "ann", cold_plate())
   expect board_size(db) == 1
+}
+
+test "a designer can have 200 parts open and 5,000 in all, whatever others have" {
+  var db = with_members()
+  for i in 0..4_799 {
+    db.parts.put("{i}", Part { designer_id: "ann", posting: cold_plate(), status: :canceled })
+  }
+
+  ids = List.filled_by(200, _ => post(edit db, "ann", cold_plate()))
+  expect post(edit db, "ann", cold_plate()) fails calls.CallError(e)
+    and e.message.contains("200 parts open")
+  for id in ids[..2] {
+    parts.cancel(fake_user("ann"), edit db, id, Seen.of(cold_plate()))
+  }
+
+  _ = post(edit db, "ann", cold_plate())
+  expect post(edit db, "ann", cold_plate()) fails calls.CallError(e)
+    and e.message.contains("up to 5,000 parts")
+  _ = post(edit db, "al", cold_plate())
 }

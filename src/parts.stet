@@ -2,7 +2,7 @@
 import calls { Edit, Seen }
 import time { Date }
 import server/backend { Now, Tx, User }
-import ../share/limits { max_days_to_deadline }
+import ../share/limits { max_days_to_deadline, max_open_parts, max_parts }
 import ./access
 import ./posting { Part, Posting, Stage }
 import ./state { State }
@@ -41,6 +41,7 @@ export query sheet(user: User, db: State, now: Now, id: Text) -> Sheet {
 export mutation post(user: User, edit db: State, edit tx: Tx, posting: Posting) -> Text {
   access.check_side(db, user, :designer)
   check_posting(posting, time.date(tx.now))
+  check_room(db, user.id)
   id = tx.new_id()
   db.parts.insert(id, Part { designer_id: user.id, posting })
   id
@@ -68,6 +69,16 @@ export mutation cancel(user: User, edit db: State, id: Text, seen: Seen<Posting>
   part.check_open()
   seen.check_unchanged(part.posting)
   db.parts.put(id, Part { ..part, status: :canceled })
+}
+
+fn check_room(db: State, designer_id: Text) {
+  if db.parts.count_by(it => it.designer, designer_id) >= max_parts {
+    fail calls.invalid("An account can post up to {max_parts.with_commas()} parts.")
+  }
+
+  if db.parts.count_by(it => it.open_for_designer, designer_id) >= max_open_parts {
+    fail calls.invalid("You have {max_open_parts} parts open. Award or cancel one first.")
+  }
 }
 
 fn check_posting(posting: Posting, today: Date) {
