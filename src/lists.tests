@@ -104,3 +104,15 @@ test "each empty list says so" {
     expect tab.is_visible("Open a part on the board to make your first offer.")
   })
 }
+
+test "a shop isn't asked to confirm an offer once the part's deadline has passed" {
+  play(() => {
+    market = open_market()
+    change_part(market.ann, market.part, it => { (it.work.quantity, it.deadline.day) = (5, 2) })
+    wait(48h)
+    tab = market.di.open_tab("/")
+    expect not tab.is_visible("Waiting on you")
+    tab.visit(market.address())
+    expect tab.texts(css(".offer .badge, .offer button")) == ["After the deadline", "Withdraw"]
+  })
+}
