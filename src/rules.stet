@@ -33,10 +33,14 @@ pub fn only_own_parts(before: State, after: State, user_id: Str) -> Bool {
 
 // Only a new part is tested, so a designer who is already over a limit can still close their parts.
 pub fn new_parts_are_within_limits(before: State, after: State) -> Bool {
-  after.parts.all_new_values(before.parts, part => part.designer_id, id => {
-    after.parts.count_by(it => it.open_for_designer, id) <= max_open_parts
-      and after.parts.count_by(it => it.designer, id) <= max_parts
-  })
+  after.parts.all_new_values(
+    before.parts,
+    part => part.designer_id,
+    id => {
+      after.parts.count_by(it => it.open_for_designer, id) <= max_open_parts
+        and after.parts.count_by(it => it.designer, id) <= max_parts
+    },
+  )
 }
 
 pub fn closed_parts_are_fixed(before: State, after: State) -> Bool {

@@ -37,7 +37,9 @@ view StepCard(sheet: Sheet, seen: Seen<Int>, entry: StepToQuote) {
   <article class="card">
     <StepHeading number={entry.number} step={entry.step}/>
     if sheet.stage is :quoting { <DateHints entry={entry}/> }
-    for offer in entry.offers { <OfferCard sheet={sheet} seen={seen} entry={entry} offer={offer}/> }
+    for offer in entry.offers {
+      <OfferCard sheet={sheet} seen={seen} entry={entry} offer={offer}/>
+    }
     if sheet.stage is :quoting and entry.offers.size < max_offers_per_step {
       <button aria-label="Quote for step {entry.number}" on.click={@is_quoting = true}>
         <Icon name={icons.plus}/>
@@ -108,7 +110,13 @@ view OfferCard(sheet: Sheet, seen: Seen<Int>, entry: StepToQuote, offer: OwnOffe
       </div>
     }
     if @is_editing {
-      <OfferEditor sheet={sheet} seen={seen} entry={entry} offer={offer} on.close={@is_editing = false}/>
+      <OfferEditor
+        sheet={sheet}
+        seen={seen}
+        entry={entry}
+        offer={offer}
+        on.close={@is_editing = false}
+      />
     }
   </div>
 }
