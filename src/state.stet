@@ -92,6 +92,14 @@ pub fn State.standing(self, id: Str, offer: Offer, part: Part, today: time.Date)
   claim (result is :won)
     == (part.status is :awarded(picks) and any pick in picks { pick.offer_id == id })
 
+  // A shop is only asked to confirm an offer while the part could take it.
+  claim if result is :outdated {
+    part.status is :open
+      and today <= part.posting.deadline
+      and @disabled.row(part.designer_id) is none
+      and part.has_step(offer.slot.step_id)
+  }
+
   offer.standing(id, part, today, @disabled)
 }
 
