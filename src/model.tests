@@ -52,7 +52,7 @@ fn Model.standing(self, bid: Bid) -> Standing {
   if @disabled.has("ann") { return :on_hold }
   if @disabled.has(bid.shop) { return :shop_disabled }
   if not @step_ids().has(bid.step_id) { return :step_removed }
-  if not bid.is_confirmed { return :outdated }
+  if not bid.is_confirmed and @is_on_board() { return :outdated }
   if bid.terms.needs_on.day < @day { return :expired }
   if bid.terms.sends_on.day > @posting.deadline.day { return :too_late }
   :valid

@@ -48,7 +48,7 @@ pub fn Offer.standing(
   if disabled.has(part.designer_id) { return :on_hold }
   if disabled.has(@slot.shop_id) { return :shop_disabled }
   if part.position_of(@slot.step_id) is none { return :step_removed }
-  if @part_revision != part.revision { return :outdated }
+  if @part_revision != part.revision and today <= part.posting.deadline { return :outdated }
   if @slot.needs_on < today { return :expired }
   if @slot.sends_on > part.posting.deadline { return :too_late }
   :valid

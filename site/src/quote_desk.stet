@@ -83,7 +83,7 @@ view OfferCard(sheet: Sheet, seen: Seen<Int>, entry: StepToQuote, offer: OwnOffe
     if sheet.stage is :quoting | :on_hold | :overdue {
       <div class="row">
         verb = if offer.standing is :outdated { "Confirm" } else { "Change" }
-        if sheet.stage is not :on_hold {
+        if sheet.stage is :quoting {
           <button
             class="small"
             aria-label="{verb} the {@price} offer"
