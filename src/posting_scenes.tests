@@ -51,3 +51,30 @@ test "a designer revises a part and then cancels it, and a shop is offered neith
     expect tab.is_visible("Canceled") and not tab.is_visible("Edit part")
   })
 }
+
+test "a part that's being written outlasts a reload, until it's saved or given up" {
+  play(() => {
+    ann = designer("ann")
+    (address, save) =
+      each((Text("/new"), "Post to the board"), ("/parts/{post_cold_plate(ann)}/edit", "Save"))
+    tab = ann.open_tab(address)
+    tab.type("Part name", "Vapor chamber")
+    tab.type("Material", "Copper")
+    tab.click("Remove step 1")
+    tab.click("Add a step")
+    tab.type("Process of step 3", "Lapping")
+    tab.type("Deadline", "2027-03-19")
+    tab.reload()
+    expect tab.value("Part name") == "Vapor chamber"
+    expect [1, 2, 3].map(n => tab.value("Process of step {n}")) == ["joining", "plating", "lapping"]
+
+    is_saved = each(true, false)
+    tab.click(if is_saved { save } else { "Cancel" })
+    if is_saved {
+      expect tab.texts(css(".step-heading h3")) == ["Joining", "Plating", "Lapping"]
+    }
+
+    tab.visit(address)
+    expect (tab.value("Part name") == "Vapor chamber") == (is_saved and address != "/new")
+  })
+}
