@@ -36,6 +36,7 @@ Routes and awards:
 - Prices are in US dollars, for the whole batch, and include sending it on.
 - "Today" is the date in UTC. A date is shown with its year unless it's in this year.
 - A part has 1 to 8 steps, up to 6 drawings of 10 MB each, and a deadline between today and two years away.
+- A part that's being written or edited is kept on the device for that account, even after signing out, until it's saved or its form is canceled.
 - A shop may have up to three offers for a step, such as a rush job and a cheaper, slower one. Each offer stands alone, so there are no bundles.
 - Changing anything about a part but its deadline or shipping time makes a new revision. Each offer is then off the routes until its shop confirms it.
 - If a part gets a new revision while a shop has it on the screen, the shop's next offer or confirmation is stopped once, and it's told why.

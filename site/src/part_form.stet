@@ -1,4 +1,5 @@
 // The screens on which a designer posts a part and revises it.
+import drafts
 import editing { Draft }
 import icons { Icon }
 import router
@@ -30,8 +31,17 @@ view NewPartScreen() at "/new" in Shell {
   >
     <hgroup><h1>"Post a part"</h1><p>"Every shop on the board will see it."</p></hgroup>
     <PostingFields posting={edit @draft}/>
+    <drafts.Autosave name="part"/>
     <footer>
-      <button type="button" on.click={router.push("/")}>"Cancel"</button>
+      <button
+        type="button"
+        on.click={
+          form.reset()
+          router.push("/")
+        }
+      >
+        "Cancel"
+      </button>
       <button class="primary">"Post to the board"</button>
     </footer>
   </form>
@@ -56,8 +66,17 @@ view EditPartScreen(id: Text) at "/parts/{id}/edit" in Shell {
       <p>"If you change anything but the schedule, shops have to confirm their offers again."</p>
     </hgroup>
     <PostingFields posting={edit @draft}/>
+    <drafts.Autosave name="part"/>
     <footer>
-      <button type="button" on.click={router.push("/parts/{id}")}>"Cancel"</button>
+      <button
+        type="button"
+        on.click={
+          form.reset()
+          router.push("/parts/{id}")
+        }
+      >
+        "Cancel"
+      </button>
       <button class="primary">"Save"</button>
     </footer>
   </form>
