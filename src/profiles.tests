@@ -52,6 +52,19 @@ test "a shop can't set itself up again as a designer" with scenarios {
   })
 }
 
+// handoffs.tests has who is really sent each address.
+test "each side is told who will get its address" with scenarios, test_tabs {
+  play(() => {
+    (side, readers) = each(
+      ("I design parts", "every shop on the route"),
+      ("I run a shop", "the designer and the shops just before and after you"),
+    )
+    tab = joined("ann").open_tab("/")
+    tab.click(side)
+    expect tab.is_visible("Your address and phone are shared only after an award, with {readers}.")
+  })
+}
+
 test "signing out clears every tab" with scenarios, test_tabs {
   play(() => {
     tab = open_tab("/")
