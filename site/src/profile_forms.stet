@@ -77,7 +77,11 @@ view ProfileFields(side: Side, edit details: Draft<Details>) {
   <div>
     <label>"Shipping address" <textarea value={edit @details.address} required></textarea></label>
     <small class="muted">
-      "Your address and phone are shown only after an award, to those who hand the part on with you."
+      "Your address and phone are shared only after an award, with "
+      match side {
+        :designer => "every shop on the route."
+        :shop => "the designer and the shops just before and after you."
+      }
     </small>
   </div>
   <Field label="Phone" type="tel" value={edit @details.phone} autocomplete="tel"/>
