@@ -58,6 +58,8 @@ fn play_whole_life(edit worlds: Worlds, does_di_win: Bool) {
     () => quote_in_secret(di, part, kept, dropped, [high(7_000), high(8_000), high(9_000)]),
   )
 
+  // Sealed bids can be compared without being opened, so Bo makes one that matches in one world.
+  _ = quote(bo, part, joining, low(1))
   look_around(outsiders, part)
   di.send(Server.offers.withdraw(part, dropped, Seen.of(own_terms(di, part, dropped))))
   rival = quote(cy, part, joining, terms(400, 6, 6))
