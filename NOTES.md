@@ -2,10 +2,15 @@
 
 ## Open questions
 - **Who says how long shipping takes?** The brief doesn't. The designer gives one number for each part, in calendar days, and it applies between any two different shops.
-- **Should a shorter shipping time make shops confirm again?** A price includes sending the part on, and a designer can shorten that time without making a revision. We assume that it's the designer's estimate, and not a promise by the shop, which only agrees to the day that it sends the part.
+- **Should a shorter shipping time make shops confirm again?** A price includes sending the part on, and a designer can shorten that time without making a revision. A shop that quoted for two days' shipping can then be awarded with none, and told that the next shop needs the part on the day that it sends it. We assume that it's the designer's estimate, and not a promise by the shop, which only agrees to the day that it sends the part. The alternative is to make a shorter time a revision.
 - **Does the deadline include the trip back to the designer?** We assume not. A route finishes on the day that its last shop sends the part on. The page also shows when it should arrive.
 - **Can a shop post parts too?** No, since it would then see other shops' prices. An account is a designer or a shop for good. Nothing stops someone from joining twice, so an owner who fears that should let people in by invitation (share/joining.stet).
 - **May a shop see other shops' dates?** The brief hides only prices. A shop can't quote dates that connect unless it knows some, so it sees those of the steps before and after, with no names.
+- **May two companies have the same name?** They can now. Before an award a designer sees only a shop's name, so a newcomer can pass for a shop that they trust. Names could be unique, or checked by staff.
+- **What happens if a winning shop drops out?** The award stands, even if that shop is disabled. Nobody is told, its neighbor is still asked to send it the part, and the later steps wait for good. The designer could be allowed to call off an award.
+- **Is UTC the right day?** Prices are in dollars, but a shop in California is shown as a day late from late afternoon on the day that it's due. The site could have a time zone.
+- **Should an offer for a removed step go away?** It can't win, but it stays in its shop's list and in its count on the board, and the page has no way to withdraw it. No limit counts such offers.
+- **Are the limits on a designer right?** We chose 200 open parts and 5,000 in all. Closed parts and their drawings count for good. Some 60 accounts that are full of the largest parts can still stop the board from opening until staff disable them, which invitations would prevent.
 
 ## Rules that always hold
 Who may see what:

@@ -12,12 +12,13 @@ NOTES.md has the rules and the open questions. In src/, start with chain.stet (w
 
 ## What's proved
 - **A designer is shown the cheapest route for each date.** Of all the routes that could be awarded, none finishes on a day that isn't shown, or costs less than the one that's shown for its day. Each route that's shown could be awarded, and has its offers' saved prices and dates, and the right total. This ends at the server's reply. Which of two tied routes is shown, the reason that's given when there's none, and the total in the designer's list of parts are only tested.
-- **Every good award goes through, and no call can save a bad one.** A good one has one offer for each step, leaves the full shipping time between different shops, and lies between today and the deadline. Its offers are for the part's current revision, and each is still at the revision that the page sent. Neither its shops nor its designer are disabled, and it changes nothing else about the part. That the page sends what it showed is only tested.
-- **No shop is held to work that has changed.** An offer is saved only for the revision that the shop's page sent, and only if that's the part's current one. Any change to a part's work or drawings raises its revision, and any change to an offer raises the offer's. A new offer is saved with just the price, dates and note that were sent. That a changed one has what was typed is only tested.
-- **An awarded or canceled part never changes,** and nor do its offers. While a designer is disabled, no offer for their parts is made or changed.
+- **Every good award goes through, and no call can save a bad one.** A good one has one offer for each step, leaves the full shipping time between different shops, and lies between today and the deadline. Its offers are for the part's current revision, and each is still at the revision that the page sent. Neither its shops nor its designer are disabled, and it changes nothing else about the part. That the page sends what it showed, and that no step is listed twice, are only tested.
+- **No shop is held to work that has changed.** An offer is saved only for the revision that the shop's page sent, and only if that's the part's current one. Any change to a part's work or drawings raises its revision, and any change to an offer raises the offer's. A new offer is saved with just the price, dates and note that were sent. That a changed one has what was typed, and that a shop is warned of a change while it reads, are only tested. The deadline and the shipping time don't count as work, so they can change under an offer.
+- **An awarded or canceled part never changes,** and nor do its offers. While a designer is disabled, no offer for their parts is made or changed. An offer is only marked as needing confirming while its part takes offers.
+- **No designer can post beyond 200 open parts, or 5,000 in all.** That they can post that many, and that the board then opens, are only tested.
 - **People change only what's theirs:** their profile, a designer's parts, a shop's offers, and the steps that it won, in order. Nobody changes sides, and a step that has been sent stays sent.
 - **What a shop is told doesn't depend on another shop's price or note.** That covers the replies and refusals of the seven queries that read offers, and of a shop's five mutations, which src/privacy.stet lists. It doesn't cover a drawing's download, any other export, a price that a designer's call might copy into another row, or how long a reply takes. Other shops' dates aren't secret, and nor is whether a shop won.
-- **Only four functions can open a saved price or address.** A price opens for its shop, or for the part's designer, who can't be a shop. An address opens for its owner. Otherwise a winning shop's opens only for the part's designer and that shop's neighbors, and the designer's only for the shops on the route.
+- **Only four functions can open a saved price or address.** A price opens for its shop, or for the part's designer, who can't be a shop. An address opens for its owner. Otherwise a winning shop's opens only for the part's designer and that shop's neighbors, and the designer's only for the shops on the route. Other code could still compare a price with a guess, which only the rule above and the tests would catch.
 - **Each job names the right people.** A shop is sent only the steps that it won, each with the awarded price and dates. Its neighbors are the shops that won the steps on either side, and each company comes with its own address. That no job is left out, and the neighbors' dates and tracking, are only tested.
 - **A part opens only for its designer, a shop that has an offer for it, or any shop while it's on the board.** That's proved of the functions in src/access.stet that fetch a part, the board and a designer's list. That each export gets its parts from those is only tested.
 
@@ -27,7 +28,7 @@ The proofs take Stet's store and sign-in on trust, and that no id is given out t
 Two rules are checked on every change, and not proved: only staff set someone else's name, and only staff disable or enable someone. The limits on a single value, such as a price, are checked as it comes in.
 
 ## What's only tested
-- That no route at all, including one that's added later, tells another shop, another designer, an admin or a visitor what a shop has quoted. Scenes are played twice with different prices, and the replies are compared. The price is revised, withdrawn, confirmed, awarded or beaten, and the part is sent all the way.
+- That no route at all, including one that's added later, tells another shop, another designer, an admin or a visitor what a shop has quoted. Scenes are played twice with different prices, and the replies are compared. The price is guessed, revised, withdrawn, confirmed, awarded or beaten, and the part is sent all the way.
 - That a fair request is accepted and doesn't panic, and that the lists, standings and date hints are right. src/model.tests compares them with a plain model, over random histories of one part.
 - The other limits in NOTES.md, and accounts. That includes the server's list of who is disabled, on which the proofs rely.
 - Stale screens, races, lost replies, restarts and disk failures.
