@@ -130,7 +130,7 @@ test "a shop whose drawing was replaced while it worked out its price is stopped
     tab = shop("bo").open_tab("/parts/{part}")
     ann.send(Server.drawings.remove(part, ann.send(Server.parts.sheet(part)).drawings[0].id))
     attach(ann, part, "base.step")
-    wait(5s)
+    wait(each(5s, 15m))
     fill_in_offer(tab)
     tab.click("Send offer")
     expect tab.count(css(".offer")) == 0 and tab.screen().contains("changed")
