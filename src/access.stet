@@ -72,7 +72,7 @@ pub fn open_parts(db: State, user: User, today: Date) -> List<(Text, Part)> {
   // This copies one part at a time, so those that are on hold take up none of a request's memory.
   ids = db.parts.all_by(it => it.open_until).from(today).keys()
   ids.filter_map(id => {
-    part = try db.parts.get(id)
+    part = db.parts.get(id) else panic("the index lists only saved parts")
     if db.stage(id, part, today) is :quoting { (id, part) } else { none }
   })
 }
