@@ -6,10 +6,10 @@
 //
 // So the rush route ends on the 12th for $880.25, and the slow one on the 18th for $710. Cy's
 // plating starts before any joining ends.
-import server/scenarios { TestClient }
+import server/scenarios { TestClient, wait }
 import ./comparing { Comparison }
 import ./offers { quote, terms }
-import ./parts { cutting, joining, plating, post_cold_plate }
+import ./parts { cold_plate, cutting, joining, plating, post_cold_plate }
 import ./profiles { designer, shop }
 
 pub data Market {
@@ -34,6 +34,20 @@ pub fn open_market() -> Market {
   Market { part, ann, bo, cy, di, ed }
 }
 
+// A smaller start, at noon Pacific. The part is only cut and joined, and its one offer is Bo's, to
+// cut it for $100 on March 2-4.
+pub fn open_small_market() -> Market {
+  wait(11h)
+  (ann, bo, cy, di, ed) = (designer("ann"), shop("bo"), shop("cy"), shop("di"), shop("ed"))
+  var posting = cold_plate()
+  posting.work.steps.truncate(2)
+  part = ann.send(Server.parts.post(posting))
+  _ = quote(bo, part, cutting, terms(100, 2, 4))
+  Market { part, ann, bo, cy, di, ed }
+}
+
 pub fn Market.compare(self) -> Comparison { @ann.send(Server.comparing.compare(@part)) }
 
 pub fn Market.address(self) -> Text { "/parts/{@part}" }
+
+pub fn Market.revision(self) -> Int { @ann.send(Server.parts.sheet(@part)).revision }
