@@ -29,6 +29,7 @@ data Bid {
   shop: Text,
   step_id: Int,
   terms: Terms,
+  shipping_days: Int,  // the part's, when the offer was made or last confirmed
   is_confirmed: Bool = true,
   changes: Int = 0,
 }
@@ -164,7 +165,10 @@ fn World.quote(edit self, shop: Str) {
 
   has_room = @model.bids.count(bid => bid.shop == shop and bid.step_id == step_id) < 3
   expect is_accepted == (has_room and @model.may_quote(step_id, terms))
-  if is_accepted { @model.bids.push(Bid { id, shop, step_id, terms }) }
+  shipping_days = @model.posting.shipping_days
+  if is_accepted {
+    @model.bids.push(Bid { id, shop, step_id, terms, shipping_days })
+  }
 }
 
 fn World.revise(edit self, at: Size, terms: Terms) {
@@ -183,7 +187,14 @@ fn World.revise(edit self, at: Size, terms: Terms) {
 
   expect is_accepted == @model.may_quote(bid.step_id, terms)
   if is_accepted and (terms != bid.terms or not bid.is_confirmed) {
-    @model.bids[at] = Bid { ..bid, terms, is_confirmed: true, changes: bid.changes + 1 }
+    shipping_days = @model.posting.shipping_days
+    @model.bids[at] = Bid {
+      ..bid,
+      terms,
+      shipping_days,
+      is_confirmed: true,
+      changes: bid.changes + 1,
+    }
   }
 }
 
@@ -214,7 +225,7 @@ fn World.change_part(edit self) {
 
   expect is_accepted == (@model.won.is_empty() and posting.deadline.day >= @model.day)
   if not is_accepted { return }
-  if posting.work != @model.posting.work {
+  if posting.work != @model.posting.work or posting.shipping_days < @model.posting.shipping_days {
     @model.revision += 1
     for edit bid in @model.bids { bid.is_confirmed = false }
   }
@@ -262,6 +273,13 @@ fn World.check_designer(self) {
   expect shown.routes.map(it => (it.total, it.quotes.last()?.id))
     == best.map(route => (total_of(route), some(last_of(route).id)))
   expect (shown.gap is none) == not best.is_empty()
+
+  // Whatever counts as a revision, no offer stands with less shipping time than it was priced for.
+  for i, quote in shown.quotes {
+    if quote.standing is :valid | :won {
+      expect listed[i].shipping_days <= @model.posting.shipping_days
+    }
+  }
 
   won = @model.won.flat_map(id => @model.bids.filter(bid => bid.id == id))
   summed = if won.is_empty() { copy best.min_by(total_of) } else { some(won) }

@@ -56,6 +56,15 @@ pub fn new_work_is_a_revision(before: State, after: State) -> Bool {
   })
 }
 
+// A price includes sending the part on. An offer can only be awarded at the revision that it was
+// made or confirmed for, so this leaves its shop at least the shipping time that it quoted for.
+pub fn faster_shipping_is_a_revision(before: State, after: State) -> Bool {
+  after.parts.all_changes(before.parts, (_, old_part, new_part) => {
+    (some(was), some(now)) = (old_part, new_part) else return true
+    now.revision > was.revision or now.posting.shipping_days >= was.posting.shipping_days
+  })
+}
+
 // ## Offers
 
 pub fn only_own_offers(before: State, after: State, user_id: Str) -> Bool {

@@ -198,6 +198,10 @@ pub State is saved_state.Stored {
     kept_new_work = tx.keeps_rule("a change to the work makes a new revision", new_work)
     proved require kept_new_work
 
+    shipping = rules.faster_shipping_is_a_revision(before, after)
+    kept_shipping = tx.keeps_rule("a shorter shipping time makes a new revision", shipping)
+    proved require kept_shipping
+
     own_offers = rules.only_own_offers(before, after, tx.user_id)
     kept_own_offers = tx.keeps_rule("only its shop makes or changes an offer", own_offers)
     proved require kept_own_offers

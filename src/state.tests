@@ -118,6 +118,14 @@ test "a change to the work makes a new revision" {
   expect is_allowed("ann", db => db.parts.put("open", Part { ..larger, revision: 2 }))
 }
 
+test "a shorter shipping time makes a new revision" {
+  var changed = part_by("ann")
+  days = each(0..4)
+  changed.posting.shipping_days = days
+  expect is_allowed("ann", db => db.parts.put("open", changed)) == (days >= 2)
+  expect is_allowed("ann", db => db.parts.put("open", Part { ..changed, revision: 2 }))
+}
+
 test "a change to the drawings makes a new revision" {
   file = SavedFile { file: attachments.fake_file(), name: "base.step", media_type: "model/step" }
   drawn = Part { ..part_by("ann"), drawings: [Drawing { id: "base", file }] }
