@@ -2,7 +2,6 @@
 
 ## Open questions
 - **Who says how long shipping takes?** The brief doesn't. The designer gives one number for each part, in calendar days, and it applies between any two different shops.
-- **Should a shorter shipping time make shops confirm again?** A price includes sending the part on, and a designer can shorten that time without making a revision. A shop that quoted for two days' shipping can then be awarded with none, and told that the next shop needs the part on the day that it sends it. We assume that it's the designer's estimate, and not a promise by the shop, which only agrees to the day that it sends the part. The alternative is to make a shorter time a revision.
 - **Does the deadline include the trip back to the designer?** We assume not. A route finishes on the day that its last shop sends the part on. The page also shows when it should arrive.
 - **Can a shop post parts too?** No, since it would then see other shops' prices. An account is a designer or a shop for good. Nothing stops someone from joining twice, so an owner who fears that should let people in by invitation (share/joining.stet).
 - **May a shop see other shops' dates?** The brief hides only prices. A shop can't quote dates that connect unless it knows some, so it sees those of the steps before and after, with no names.
@@ -36,6 +35,7 @@ Routes and awards:
 - An award changes nothing else about its part, and never goes to a disabled shop.
 - A part is awarded at most once. Once it's awarded or canceled, neither it nor its offers change.
 - No shop is held to a price for work that has changed since it quoted. An offer is for the revision that its shop saw, which was the part's current one.
+- No shop is awarded a step with less shipping time than the part had when the shop made or last confirmed its offer.
 
 ## Other rules
 - Prices are in US dollars, for the whole batch, and include sending it on.
@@ -43,7 +43,7 @@ Routes and awards:
 - A part has 1 to 8 steps, up to 6 drawings of 10 MB each, and a deadline between today and two years away.
 - A part that's being written or edited is kept on the device for that account, even after signing out, until it's saved or its form is canceled.
 - A shop may have up to three offers for a step, such as a rush job and a cheaper, slower one. Each offer stands alone, so there are no bundles.
-- Changing anything about a part but its deadline or shipping time makes a new revision. Each offer is then off the routes until its shop confirms it.
+- Changing a part's work or drawings makes a new revision, and so does saving a shorter shipping time than it has now. Each offer is then off the routes until its shop confirms it. A new deadline or a longer shipping time makes none.
 - If a part gets a new revision while a shop has it on the screen, the shop's next offer or confirmation is stopped once, and it's told why.
 - A route can't be awarded from a tab that is still uploading a drawing.
 - An offer lapses once the day on which it needs the part has passed. Once a part's deadline has passed, its offers can be withdrawn, but not changed or confirmed.

@@ -13,7 +13,7 @@ NOTES.md has the rules and the open questions. In src/, start with chain.stet (w
 ## What's proved
 - **A designer is shown the cheapest route for each date.** Of all the routes that could be awarded, none finishes on a day that isn't shown, or costs less than the one that's shown for its day. Each route that's shown could be awarded, and has its offers' saved prices and dates, and the right total. This ends at the server's reply. Which of two tied routes is shown, the reason that's given when there's none, and the total in the designer's list of parts are only tested.
 - **Every good award goes through, and no call can save a bad one.** A good one has one offer for each step, leaves the full shipping time between different shops, and lies between today and the deadline. Its offers are for the part's current revision, and each is still at the revision that the page sent. Neither its shops nor its designer are disabled, and it changes nothing else about the part. That the page sends what it showed, and that no step is listed twice, are only tested.
-- **No shop is held to work that has changed.** An offer is saved only for the revision that the shop's page sent, and only if that's the part's current one. Any change to a part's work or drawings raises its revision, and any change to an offer raises the offer's. A new offer is saved with just the price, dates and note that were sent. That a changed one has what was typed, and that a shop is warned of a change while it reads, are only tested. The deadline and the shipping time don't count as work, so they can change under an offer.
+- **No shop is held to work that has changed, or to faster shipping than it quoted for.** An offer is saved only for the revision that the shop's page sent, and only if that's the part's current one. Any change to a part's work or drawings raises its revision, as does any shortening of its shipping time, and any change to an offer raises the offer's. A new offer is saved with just the price, dates and note that were sent. That a changed one has what was typed, and that a shop is warned of a change while it reads, are only tested. The deadline can still move under an offer, and the shipping time can grow.
 - **An awarded or canceled part never changes,** and nor do its offers. While a designer is disabled, no offer for their parts is made or changed. An offer is only marked as needing confirming while its part takes offers.
 - **No designer can post beyond 200 open parts, or 5,000 in all.** That they can post that many, and that the board then opens, are only tested.
 - **People change only what's theirs:** their profile, a designer's parts, a shop's offers, and the steps that it won, in order. Nobody changes sides, and a step that has been sent stays sent.

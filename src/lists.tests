@@ -85,8 +85,10 @@ test "a shop is asked to confirm an offer after a revision, until the part is ca
     market = open_market()
     change_part(market.ann, market.part, it => { it.work.quantity = 5 })
     tab = market.di.open_tab("/")
-    expect tab.texts(css(".to-do div > *"))
-      == ["Joining for Cold plate", "The work has changed since you quoted $550."]
+    expect tab.texts(css(".to-do div > *")) == [
+      "Joining for Cold plate",
+      "The work has changed or the shipping time has been shortened since you quoted $550.",
+    ]
     cancel_part(market.ann, market.part)
     wait(5s)
     expect not tab.is_visible("Waiting on you")

@@ -4,6 +4,7 @@ import time { Date }
 import server/backend { Now, Tx, User }
 import server/private_rows { Private }
 import ../share/limits { max_offers_per_step }
+import ../share/warnings { part_has_changed }
 import ./access
 import ./chain { Slot }
 import ./offer { Bid, Offer, OfferNote, Price }
@@ -113,8 +114,6 @@ export mutation withdraw(
   seen.check_unchanged(Terms.of(saved.offer.slot, saved.bid))
   db.offers.remove((part_id, id))
 }
-
-const part_has_changed = "The designer has just changed this part. Read it again before you quote."
 
 fn open_part(db: State, user: User, part_id: Str, today: Date) -> Part {
   access.check_side(db, user, :shop)

@@ -58,7 +58,8 @@ export mutation revise(
   part.check_open()
   posting = change.over(part.posting)
   check_posting(posting, time.date(tx.now))
-  if posting.work != part.posting.work { part.revision += 1 }
+  is_shipping_shorter = posting.shipping_days < part.posting.shipping_days
+  if posting.work != part.posting.work or is_shipping_shorter { part.revision += 1 }
   part.posting = posting
   db.parts.put(id, part)
   posting

@@ -19,7 +19,7 @@ pub type StepDetail = Text where it.char_count() <= 200, "Keep this to 200 chara
 // A step keeps its id when it's moved, and so keeps its offers.
 pub data Step { key id: Int, process: Process, detail: StepDetail }
 
-// With the drawings, this is all that a shop's price depends on.
+// With the drawings and the shipping time, this is all that a shop's price depends on.
 pub data Work {
   title: Title,
   material: Material,
@@ -39,7 +39,7 @@ pub type Status = open | canceled | awarded(picks: List<Pick>)
 
 pub data Drawing { id: Text, file: SavedFile }
 
-// `revision` goes up whenever the work or its drawings change.
+// `revision` goes up whenever the work or its drawings change, or the shipping time is shortened.
 pub data Part {
   designer_id: Text,
   posting: Posting,

@@ -1,12 +1,13 @@
 // A shop quotes through the page.
 import test_tabs { BrowserTab, css }
 import server/scenarios { TestClient, wait }
+import ../share/warnings { part_has_changed }
 import ./account { signed_in }
 import ./drawings { attach }
 import ./lists
 import ./main { play }
 import ./people { id_of }
-import ./offers { quote, terms }
+import ./offers { quote, requote, terms }
 import ./parts { change_part, cutting, plating, post_cold_plate }
 import ./profiles { designer, shop }
 
@@ -139,7 +140,7 @@ test "a shop whose drawing was replaced while it worked out its price is stopped
   })
 }
 
-type Change = quantity | step_detail | drawing
+type Change = quantity | step_detail | drawing | shorter_shipping
 type Timing = before_the_form | in_the_form | on_the_way
 type Form = new_offer | open_offer | outdated_offer
 
@@ -166,7 +167,7 @@ test "whenever the work changes under a shop, no offer stands for it until the s
     if timing is :on_the_way { change_work(ann, part) }
     tab.set_network(:ok)
     wait(10s)
-    expect open_offer_count(bo) == 0 and tab.screen().contains("changed")
+    expect open_offer_count(bo) == 0 and tab.screen().contains(part_has_changed)
 
     tab.click(css("dialog .primary"))
     expect open_offer_count(bo) == 1
@@ -178,6 +179,7 @@ fn change_work(owner: TestClient, part_id: Str) {
     :quantity => change_part(owner, part_id, it => { it.work.quantity = 400 })
     :step_detail => change_part(owner, part_id, it => { it.work.steps[0].detail = "Wire EDM" })
     :drawing => attach(owner, part_id, "fins.step")
+    :shorter_shipping => change_part(owner, part_id, it => { it.shipping_days = 1 })
   }
 
   wait(2s)
@@ -185,6 +187,28 @@ fn change_work(owner: TestClient, part_id: Str) {
 
 fn open_offer_count(client: TestClient) -> Int {
   client.send(Server.lists.my_offers()).count(offer => offer.standing is :valid)
+}
+
+test "a shop that changed its offer somewhere else isn't told that the designer did" {
+  play(() => {
+    (part, bo) = (post_cold_plate(designer("ann")), shop("bo"))
+    id = quote(bo, part, cutting, terms(100, 2, 5))
+    tab = bo.open_tab("/parts/{part}")
+    tab.click("Change the $100 offer")
+    tab.type("Price in dollars", "120")
+    is_on_the_way = each(false, true)
+    if is_on_the_way {
+      tab.set_network(:late_request(3s))
+      tab.click("Save offer")
+    }
+
+    requote(bo, part, id, terms(100, 2, 5), terms(150, 2, 5))
+    tab.set_network(:ok)
+    wait(10s)
+    if not is_on_the_way { tab.click("Save offer") }
+    expect tab.is_visible("Keep mine")
+    expect tab.texts(css(".price")) == ["$150"] and not tab.screen().contains(part_has_changed)
+  })
 }
 
 test "an offer is made once, whatever the network does" {

@@ -56,7 +56,7 @@ pub view ToDo() {
               if offer.standing is :won {
                 "Send it on by {words.weekday_and_day(offer.sends_on)}."
               } else {
-                "The work has changed since you quoted {words.price(offer.price)}."
+                "The work has changed or the shipping time has been shortened since you quoted {words.price(offer.price)}."
               }
             </small>
           </div>

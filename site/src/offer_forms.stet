@@ -1,8 +1,9 @@
 // The dialogs in which a shop makes an offer and changes one. `seen` is the revision that it has
 // read, which may be older than the sheet's.
-import calls { Seen }
+import calls { CallError, Seen }
 import editing { Draft }
 import widgets/dialog
+import ../../share/warnings { part_has_changed }
 import ../../src/offers { Terms }
 import ../../src/parts { Sheet }
 import ../../src/quoting { OwnOffer, StepToQuote }
@@ -18,7 +19,7 @@ pub view NewOfferDialog(sheet: Sheet, seen: Seen<Int>, entry: StepToQuote, on.cl
       edits={edit @draft}
       key={entry.step.id}
       on.submit={
-        _ = await Server.offers.make(sheet.id, entry.step.id, seen, form)
+        _ = await Server.offers.make(sheet.id, entry.step.id, seen, form) catch error { fail explained(error) }
         on.close()
       }
     >
@@ -39,7 +40,7 @@ pub view OfferEditor(sheet: Sheet, seen: Seen<Int>, entry: StepToQuote, offer: O
       edits={edit @draft}
       key={offer.id}
       on.submit={
-        await Server.offers.revise(sheet.id, offer.id, seen, form)
+        await Server.offers.revise(sheet.id, offer.id, seen, form) catch error { fail explained(error) }
         on.close()
       }
     >
@@ -56,6 +57,12 @@ pub view OfferEditor(sheet: Sheet, seen: Seen<Int>, entry: StepToQuote, offer: O
       </footer>
     </form>
   </dialog.Dialog>
+}
+
+// When `seen` stops a call before it's sent, Stet only says that something has changed.
+fn explained(error: CallError) -> CallError {
+  is_stopped_here = error.code == "changed_elsewhere" and error.status is none
+  if is_stopped_here { CallError { ..error, message: part_has_changed } } else { error }
 }
 
 view TermsFields(sheet: Sheet, entry: StepToQuote, edit terms: Draft<Terms>) {

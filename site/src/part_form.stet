@@ -63,7 +63,7 @@ view EditPartScreen(id: Text) at "/parts/{id}/edit" in Shell {
   >
     <hgroup>
       <h1>"Edit the part"</h1>
-      <p>"If you change anything but the schedule, shops have to confirm their offers again."</p>
+      <p>"If you change the work or shorten the shipping time, shops have to confirm their offers again. A new deadline or a longer shipping time needs no confirming."</p>
     </hgroup>
     <PostingFields posting={edit @draft}/>
     <drafts.Autosave name="part"/>
