@@ -20,6 +20,14 @@ pub fn sides_are_fixed(before: State, after: State) -> Bool {
   )
 }
 
+// Only a name that's new or retyped is tested, so shops that already share one can keep it.
+pub fn new_shop_names_are_free(before: State, after: State) -> Bool {
+  after.profiles.all_changes(before.profiles, (id, was, new_profile) => {
+    now = new_profile else return true
+    now.side is :designer or was?.company == now.company or not after.is_name_taken(now.company, id)
+  })
+}
+
 // ## Parts
 
 pub fn only_own_parts(before: State, after: State, user_id: Str) -> Bool {

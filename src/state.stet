@@ -9,7 +9,7 @@ import ./award_check { stands }
 import ./chain { Slot }
 import ./offer { Offer, Standing }
 import ./posting { Dispatch, Part, Stage }
-import ./profile { Profile, Side }
+import ./profile { name_key, Profile, Side }
 import ./roles { Role }
 import ./rules
 
@@ -20,7 +20,7 @@ pub type UserName = Text
 pub type State {
   // By user id. Show these to others, and not email addresses.
   pub names: store.Table<Text, UserName> = store.Table(),
-  pub profiles: store.Table<Text, Profile> = store.Table(),                         // by user id
+  pub profiles: Profiles = store.Table(),                                           // by user id
   pub parts: store.Table<Text, Part, store.InMemory, PartIndexes> = store.Table(),  // by id
   pub offers: Offers = store.Table(),
 
@@ -32,6 +32,17 @@ pub type State {
 }
 
 pub State is store.Tables
+
+pub type Profiles = store.Table<Text, Profile, store.InMemory, ProfileIndexes>
+
+// This isn't a unique index, since a store may hold shops that already share a name.
+pub data ProfileIndexes { shop_name: store.Index<Text> }
+
+pub ProfileIndexes is store.Indexes<Text, Profile> {
+  fn add_keys(edit self, _id: Text, profile: Profile) {
+    if profile.side is :shop { @shop_name.add(name_key(profile.company)) }
+  }
+}
 
 pub data PartIndexes {
   designer: store.Index<Text>,
@@ -62,6 +73,18 @@ pub fn State.side_of(self, user_id: Str) -> Side? { @profiles.get(user_id)?.side
 
 pub fn State.company_of(self, user_id: Str) -> Text {
   @profiles.get(user_id)?.company else panic("nobody posts or quotes without a profile")
+}
+
+// Whether any shop but this one has the name.
+pub fn State.is_name_taken(self, company: Str, shop_id: Str) -> Bool {
+  claim result == any id: Text {
+    id != shop_id
+      and @profiles.row(id) is some(other)
+      and other.side is :shop
+      and name_key(other.company) == name_key(company)
+  }
+
+  @profiles.all_with_key(it => it.shop_name, name_key(company)).keys().any(id => id != shop_id)
 }
 
 // A part's offers and their ids, oldest first.
@@ -181,6 +204,10 @@ pub State is saved_state.Stored {
 
     kept_sides = tx.keeps_rule("nobody changes sides", rules.sides_are_fixed(before, after))
     proved require kept_sides
+
+    free_names = rules.new_shop_names_are_free(before, after)
+    kept_names = tx.keeps_rule("no shop takes another shop's name", free_names)
+    proved require kept_names
 
     own_parts = rules.only_own_parts(before, after, tx.user_id)
     kept_own_parts = tx.keeps_rule("only its designer posts or changes a part", own_parts)

@@ -10,7 +10,7 @@ import ./profile { Contact }
 
 fn profile_of(user_id: Str, side: Side) -> Profile {
   contact = Private(user_id, Contact { address: "1 Mill Lane", phone: "" })
-  Profile { side, company: "A company", processes: [], contact }
+  Profile { side, company: "{user_id} Co", processes: [], contact }
 }
 
 fn set_side(edit db: State, user_id: Str, side: Side) {
@@ -78,13 +78,21 @@ test "only staff disable or enable someone" {
 test "people change only their own profile" {
   expect is_allowed("di", db => set_side(edit db, "di", :shop))
   expect not is_allowed("bo", db => set_side(edit db, "di", :shop))
-  expect not is_allowed("di", db => db.profiles.put("di", profile_of("bo", :shop)))
+  with_bos_contact = Profile { ..profile_of("bo", :shop), company: "di Co" }
+  expect not is_allowed("di", db => db.profiles.put("di", with_bos_contact))
 }
 
 test "nobody changes sides, even by starting again" {
   expect not is_allowed("bo", db => set_side(edit db, "bo", :designer))
   expect not is_allowed("ann", db => set_side(edit db, "ann", :shop))
   expect not is_allowed("bo", db => db.profiles.remove("bo"))
+}
+
+test "no shop takes another shop's name" {
+  user_id = each("ann", "bo", "cy", "di")
+  side: Side = if user_id == "ann" { :designer } else { :shop }
+  renamed = Profile { ..profile_of(user_id, side), company: each("bo Co", "B.O. CO") }
+  expect is_allowed(user_id, db => db.profiles.put(user_id, renamed)) == (user_id is "ann" | "bo")
 }
 
 test "only its designer posts or changes a part" {
