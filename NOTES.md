@@ -5,7 +5,6 @@
 - **Does the deadline include the trip back to the designer?** We assume not. A route finishes on the day that its last shop sends the part on. The page also shows when it should arrive.
 - **Can a shop post parts too?** No, since it would then see other shops' prices. An account is a designer or a shop for good. Nothing stops someone from joining twice, so an owner who fears that should let people in by invitation (share/joining.stet).
 - **May a shop see other shops' dates?** The brief hides only prices. A shop can't quote dates that connect unless it knows some, so it sees those of the steps before and after, with no names.
-- **May two companies have the same name?** They can now. Before an award a designer sees only a shop's name, so a newcomer can pass for a shop that they trust. Names could be unique, or checked by staff.
 - **What happens if a winning shop drops out?** The award stands, even if that shop is disabled. Nobody is told, its neighbor is still asked to send it the part, and the later steps wait for good. The designer could be allowed to call off an award.
 - **Is UTC the right day?** Prices are in dollars, but a shop in California is shown as a day late from late afternoon on the day that it's due. The site could have a time zone.
 - **Should an offer for a removed step go away?** It can't win, but it stays in its shop's list and in its count on the board, and the page has no way to withdraw it. No limit counts such offers.
@@ -22,6 +21,7 @@ Who may see what:
 
 Who may do what:
 - People change only their own profile, and a designer never becomes a shop, or a shop a designer.
+- No change gives a shop a company name that another shop has, even a disabled one.
 - Only a designer posts a part, and only that designer changes, cancels or awards it.
 - Only a shop makes an offer, and only that shop changes or withdraws it.
 - Only the shop that won a step marks it as sent, and only after the step before.
@@ -40,6 +40,8 @@ Routes and awards:
 ## Other rules
 - Prices are in US dollars, for the whole batch, and include sending it on.
 - "Today" is the date in UTC. A date is shown with its year unless it's in this year.
+- Shops' names are compared by their letters and digits alone, in any script, ignoring case. An accented letter differs from a plain one, and all names with no letter or digit count as one. Designers' names aren't counted or restricted.
+- Shops that already share a name keep it, and can change their other details. Neither can respell it while the other has it.
 - A part has 1 to 8 steps, up to 6 drawings of 10 MB each, and a deadline between today and two years away.
 - A part that's being written or edited is kept on the device for that account, even after signing out, until it's saved or its form is canceled.
 - A shop may have up to three offers for a step, such as a rush job and a cheaper, slower one. Each offer stands alone, so there are no bundles.

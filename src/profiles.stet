@@ -15,14 +15,25 @@ export query mine(user: User, db: State) -> OwnProfile? { own_profile(db, user) 
 
 export mutation create(user: User, edit db: State, side: Side, details: Details) {
   if db.profiles.has(user.id) { fail calls.invalid("You've already set up your profile.") }
+  check_name(db, user.id, side, details.company)
   db.profiles.insert(user.id, to_row(user.id, side, tidied(details)))
 }
 
 export mutation update(user: User, edit db: State, change: Edit<Details>) -> Details {
   saved = own_profile(db, user) else fail calls.forbidden("Set up your profile first.")
   details = tidied(change.over(saved.details))
+  if details.company != saved.details.company {
+    check_name(db, user.id, saved.side, details.company)
+  }
+
   db.profiles.put(user.id, to_row(user.id, saved.side, details))
   details
+}
+
+fn check_name(db: State, user_id: Str, side: Side, company: Str) {
+  if side is :shop and db.is_name_taken(company, user_id) {
+    fail calls.invalid("That name is taken by another shop.", field: "company")
+  }
 }
 
 fn own_profile(db: State, user: User) -> OwnProfile? {

@@ -2,12 +2,16 @@
 import calls { Edit, ExportCall }
 import tasks
 import test_tabs
+import server/backend { fake_user }
+import server/saved_state
 import server/scenarios { TestClient }
 import ./account { joined, signed_in }
 import ./main { play }
 import ./people { id_of }
 import ./profile { Company }
+import ./profiles
 import ./profiles { designer, Details, shop }
+import ./state { on_march, State }
 
 const taken = "That name is taken by another shop."
 
@@ -61,6 +65,25 @@ test "designers' names aren't counted or restricted" with scenarios {
     _ = shop("cy")
     _ = ann.send(renaming(ann, "cy Co"))
   })
+}
+
+test "shops that already share a name keep it, and can change their other details" {
+  var before = State {}
+  for id in ["bo", "cy"] {
+    profiles.create(fake_user(id), edit before, :shop, named("{id} Co"))
+  }
+
+  _ = before.profiles.update("cy", row => { row.company = "BO-CO" })  // as an older release allowed
+
+  var after = copy before, tx = saved_state.fake_tx("cy", on_march(1))
+  (cy, moved) = (fake_user("cy"), Details { ..named("BO-CO"), address: "2 Forge Road" })
+  expect profiles.update(cy, edit after, Edit.of(named("BO-CO"), moved)) == moved
+  saved_state.run_rules(before, after, edit tx)
+  expect tx.broken_rule is none
+
+  // A designer can still tell these two apart, and Cy can't put an end to that.
+  expect profiles.update(cy, edit after, Edit.of(moved, named("bo Co"))) fails calls.CallError(e)
+    and e.message == taken
 }
 
 test "of several shops that ask for a free name at once, exactly one gets it" with scenarios {
