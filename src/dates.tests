@@ -1,14 +1,74 @@
-// A deadline may be two years away and the lists go back for good, so a day and a month aren't
-// enough to name a date.
-import test_tabs
-import server/scenarios { wait }
-import ./account { signed_in }
+// When the board's day ends, and which dates show their year.
+import test_tabs { css, open_blank_tab }
+import time
+import server/scenarios { checkpoint, move_clock, wait }
+import ./account { sign_in_by_form, signed_in }
 import ./awards { award_of }
+import ./chain { march }
 import ./comparing
+import ./handoffs
 import ./main { play }
+import ./market { Market, open_small_market }
 import ./offers { quote, terms }
 import ./parts { change_part, cutting, joining, plating, post_cold_plate }
 import ./profiles { designer, shop }
+
+fn wait_until(utc: Str) {
+  moment = time.parse(utc) else panic("that isn't a time")
+  wait(Duration.from_ms(moment.ms() - checkpoint().at))
+}
+
+// Bo cuts on March 2-4, and Cy joins on March 8-10.
+fn market_with_a_route() -> Market {
+  market = open_small_market()
+  _ = quote(market.cy, market.part, joining, terms(200, 8, 10))
+  market
+}
+
+test "a step isn't late until midnight Pacific, and is sent on the Pacific day"
+    with scenarios, test_tabs {
+  play(() => {
+    market = market_with_a_route()
+    market.ann.send(award_of(market.part, market.compare().routes[0]))
+    (utc, status, day) = each(("07:59", "Due out Mar 4", 4), ("08:00", "1 day late", 5))
+    wait_until("2027-03-05T{utc}:00Z")
+    tab = market.bo.open_tab(market.address())
+    expect tab.texts(css(".job .status")) == [status]
+    tab.click("Mark as sent")
+    expect market.ann.send(Server.handoffs.jobs(market.part))[0].outgoing?.sent_on == march(day)
+  })
+}
+
+test "a route can be awarded until midnight Pacific on the day that it starts" with scenarios {
+  play(() => {
+    market = market_with_a_route()
+    award = award_of(market.part, market.compare().routes[0])
+    if each(true, false) {
+      wait_until("2027-03-03T07:59:00Z")
+      market.ann.send(award)
+    } else {
+      wait_until("2027-03-03T08:00:00Z")
+      expect market.compare().quotes.map(it => it.standing) == [:expired, :valid]
+      expect market.ann.send(award) fails e
+        and e.message == "The offer from bo Co no longer stands. Nothing was awarded."
+    }
+  })
+}
+
+test "an open screen's year turns at midnight Pacific, wherever it's read"
+    with scenarios, test_tabs {
+  play(() => {
+    part = post_cold_plate(designer("ann"))
+    wait_until("2028-01-01T07:59:00Z")
+    tab = open_blank_tab()
+    tab.set_time_zone(each("UTC", "Asia/Tokyo", "Pacific/Honolulu"))
+    tab.visit("/parts/{part}")
+    sign_in_by_form(tab, "ann", "a-password")
+    expect tab.texts(css(".facts dd"))[2] == "Sat, Mar 20"
+    wait_until("2028-01-01T08:00:05Z")
+    expect tab.texts(css(".facts dd"))[2] == "Sat, Mar 20, 2027"
+  })
+}
 
 // What follows each date in March, such as ", 2028".
 fn after_each_date(screen: Str) -> List<Text> {
@@ -18,6 +78,8 @@ fn after_each_date(screen: Str) -> List<Text> {
   )
 }
 
+// A deadline may be two years away and the lists go back for good, so a day and a month aren't
+// enough to name a date.
 test "on every screen, a date that isn't in this year says which year it's in"
     with scenarios, test_tabs {
   play(() => {
