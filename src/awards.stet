@@ -2,6 +2,7 @@
 import calls
 import time { Date }
 import server/backend { Tx, User }
+import ../share/calendar { day_at }
 import ./access
 import ./award_check { can_award, is_awardable }
 import ./posting { Part, Pick }
@@ -13,7 +14,7 @@ export mutation award(user: User, edit db: State, edit tx: Tx, part_id: Text, pi
   // Every good award goes through, and no other.
   claim succeeds
     == ((old db).parts.row(part_id)?.designer_id == user.id
-      and is_awardable(old db, part_id, picks, time.date(old tx.now)))
+      and is_awardable(old db, part_id, picks, day_at(old tx.now)))
   claim if succeeds {
     db.parts.row(part_id)?.status is some(:awarded(saved)) and saved == picks
   }

@@ -3,6 +3,7 @@ part proofs/comparing
 
 import time { Date }
 import server/backend { Now, User }
+import ../share/calendar { day_at }
 import ./access
 import ./access { Unsealed }
 import ./award_check { is_awardable, stands }
@@ -33,7 +34,7 @@ pub type Gap = no_offers(steps: List<Step>) | too_early(step: Step, previous_end
 pub data Comparison { quotes: List<Quote>, routes: List<Route>, gap: Gap? }
 
 export query compare(user: User, db: State, now: Now, part_id: Text) -> Comparison {
-  claim if succeeds { result.is_right(db, part_id, time.date(now)) }
+  claim if succeeds { result.is_right(db, part_id, day_at(now)) }
 
   comparison(db, user, part_id, time.date(now))
 }

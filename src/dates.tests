@@ -6,11 +6,14 @@ import ./account { sign_in_by_form, signed_in }
 import ./awards { award_of }
 import ./chain { march }
 import ./comparing
+import ./drawings { attach }
 import ./handoffs
+import ./lists
 import ./main { play }
 import ./market { Market, open_small_market }
 import ./offers { quote, terms }
-import ./parts { change_part, cutting, joining, plating, post_cold_plate }
+import ./parts { change_part, cold_plate, cutting, joining, plating, post_cold_plate }
+import ./posting { Posting }
 import ./profiles { designer, shop }
 
 fn wait_until(utc: Str) {
@@ -52,6 +55,25 @@ test "a route can be awarded until midnight Pacific on the day that it starts" w
       expect market.ann.send(award) fails e
         and e.message == "The offer from bo Co no longer stands. Nothing was awarded."
     }
+  })
+}
+
+test "a part that's due today can be posted, read and quoted for until midnight Pacific" with scenarios {
+  play(() => {
+    (ann, bo, cy) = (designer("ann"), shop("bo"), shop("cy"))
+    wait_until("2027-03-02T07:59:00Z")
+    posting = Server.parts.post(Posting { ..cold_plate(), deadline: march(1) })
+    part = ann.send(posting)
+    attach(ann, part, "base.step")
+    _ = quote(bo, part, cutting, terms(100, 1, 1))
+    drawing: Text = "/drawings/{part}/{cy.send(Server.parts.sheet(part)).drawings[0].id}"
+    expect cy.get(drawing).status() == 200 and cy.send(Server.lists.board()).size == 1
+
+    wait_until("2027-03-02T08:00:00Z")
+    expect cy.get(drawing).status() == 404 and cy.send(Server.lists.board()).is_empty()
+    passed = "That date has already passed."
+    expect ann.send(posting) fails e and e.message == passed
+    expect quote(bo, part, cutting, terms(100, 1, 1)) fails e and e.message == passed
   })
 }
 

@@ -19,7 +19,7 @@ import ./parts { cold_plate }
 import ./posting { Pick, Posting }
 import ./profiles
 import ./quoting
-import ./state { on_march, State }
+import ./state { State }
 import ./profile
 
 // ## The model
@@ -111,9 +111,19 @@ fn Model.may_quote(self, step_id: Int, terms: Terms) -> Bool {
 const shops: [Str] = ["bo", "cy", "di"]
 
 // `clock` counts the changes, so that each has a time of its own, and so gives out new ids.
-type World { db: State = State {}, part: Text = "", clock: Int = 0, model: Model }
+// It starts `after_midnight` into the model's day.
+type World {
+  db: State = State {},
+  part: Text = "",
+  clock: Int = 0,
+  after_midnight: Duration,
+  model: Model,
+}
 
-fn World.now(self) -> Moment { on_march(@model.day) + 1s * @clock }
+fn World.now(self) -> Moment {
+  midnight = time.parse("{march(@model.day)}T00:00:00-08:00") else panic("that's a valid time")
+  midnight + @after_midnight + 1s * @clock
+}
 
 // Makes a change as the server would, and returns whether it was accepted.
 fn World.accepts<E>(
@@ -131,7 +141,11 @@ fn World.accepts<E>(
 }
 
 fn new_world() -> World {
-  var world = World { model: Model { posting: Posting { ..cold_plate(), deadline: march(12) } } }
+  var world = World {
+    after_midnight: sim.one_of([0h, 12h, 23h + 50m]),
+    model: Model { posting: Posting { ..cold_plate(), deadline: march(12) } },
+  }
+
   for name in ["ann"] + shops {
     details = profiles.Details { company: name, address: "{name} Street", phone: "", processes: [] }
     side: profile.Side = if name == "ann" { :designer } else { :shop }
@@ -273,6 +287,8 @@ fn World.check_designer(self) {
   expect shown.routes.map(it => (it.total, it.quotes.last()?.id))
     == best.map(route => (total_of(route), some(last_of(route).id)))
   expect (shown.gap is none) == not best.is_empty()
+  sheet = parts.sheet(ann, @db, @now(), @part)
+  expect sheet.today == march(@model.day) and (sheet.stage is :quoting) == @model.is_on_board()
 
   // Whatever counts as a revision, no offer stands with less shipping time than it was priced for.
   for i, quote in shown.quotes {

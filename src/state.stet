@@ -5,6 +5,7 @@ import server/attachments
 import server/members
 import server/saved_state
 import server/store
+import ../share/calendar { day_at }
 import ./award_check { stands }
 import ./chain { Slot }
 import ./offer { Offer, Standing }
@@ -249,7 +250,7 @@ pub State is saved_state.Stored {
     kept_new_terms = tx.keeps_rule("a change to an offer makes a new revision", new_terms)
     proved require kept_new_terms
 
-    awards = rules.awards_are_unchanged_routes(before, after, time.date(tx.now))
+    awards = rules.awards_are_unchanged_routes(before, after, day_at(tx.now))
     kept_awards = tx.keeps_rule("an award is a whole route of unchanged offers", awards)
     proved require kept_awards
 
