@@ -6,7 +6,6 @@
 - **Can a shop post parts too?** No, since it would then see other shops' prices. An account is a designer or a shop for good. Nothing stops someone from joining twice, so an owner who fears that should let people in by invitation (share/joining.stet).
 - **May a shop see other shops' dates?** The brief hides only prices. A shop can't quote dates that connect unless it knows some, so it sees those of the steps before and after, with no names.
 - **What happens if a winning shop drops out?** The award stands, even if that shop is disabled. Nobody is told, its neighbor is still asked to send it the part, and the later steps wait for good. The designer could be allowed to call off an award.
-- **Is UTC the right day?** Prices are in dollars, but a shop in California is shown as a day late from late afternoon on the day that it's due. The site could have a time zone.
 - **Should an offer for a removed step go away?** It can't win, but it stays in its shop's list and in its count on the board, and the page has no way to withdraw it. No limit counts such offers.
 - **Are the limits on a designer right?** We chose 200 open parts and 5,000 in all. Closed parts and their drawings count for good. Some 60 accounts that are full of the largest parts can still stop the board from opening until staff disable them, which invitations would prevent.
 
@@ -37,9 +36,12 @@ Routes and awards:
 - No shop is held to a price for work that has changed since it quoted. An offer is for the revision that its shop saw, which was the part's current one.
 - No shop is awarded a step with less shipping time than the part had when the shop made or last confirmed its offer.
 
+Days:
+- Every screen and every rule agrees on what day it is.
+
 ## Other rules
 - Prices are in US dollars, for the whole batch, and include sending it on.
-- "Today" is the date in UTC. A date is shown with its year unless it's in this year.
+- "Today" is the date in Pacific Standard Time (UTC−8) all year, wherever the server or the reader is. A date is shown with its year unless it's in this year.
 - Shops' names are compared by their letters and digits alone, in any script, ignoring case. An accented letter differs from a plain one, and all names with no letter or digit count as one. Designers' names aren't counted or restricted.
 - Shops that already share a name keep it, and can change their other details. Neither can respell it while the other has it.
 - A part has 1 to 8 steps, up to 6 drawings of 10 MB each, and a deadline between today and two years away.

@@ -23,6 +23,8 @@ NOTES.md has the rules and the open questions. In src/, start with chain.stet (w
 - **Each job names the right people.** A shop is sent only the steps that it won, each with the awarded price and dates. Its neighbors are the shops that won the steps on either side, and each company comes with its own address. That no job is left out, and the neighbors' dates and tracking, are only tested.
 - **A part opens only for its designer, a shop that has an offer for it, or any shop while it's on the board.** That's proved of the functions in src/access.stet that fetch a part, the board and a designer's list. That each export gets its parts from those is only tested.
 
+The compiler also checks that only share/calendar.stet calls `time.date`, and that the page never calls `locale.local_date`. That the board's day ends at midnight Pacific Standard Time, and that an open screen follows it, are only tested.
+
 The proofs take Stet's store and sign-in on trust, and that no id is given out twice. They say nothing of a call that panics. The rules in `State.rules` are about changes, so they don't vouch for rows that another release saved.
 
 ## What's checked as it runs

@@ -19,7 +19,7 @@ export mutation award(user: User, edit db: State, edit tx: Tx, part_id: Text, pi
     db.parts.row(part_id)?.status is some(:awarded(saved)) and saved == picks
   }
 
-  (part, today) = (access.own_part(db, user, part_id), time.date(tx.now))
+  (part, today) = (access.own_part(db, user, part_id), day_at(tx.now))
   part.check_open()
   if picks.size != part.steps().size { fail refusal("A route takes one offer for each step.") }
   for pick in picks {

@@ -36,7 +36,7 @@ pub data Comparison { quotes: List<Quote>, routes: List<Route>, gap: Gap? }
 export query compare(user: User, db: State, now: Now, part_id: Text) -> Comparison {
   claim if succeeds { result.is_right(db, part_id, day_at(now)) }
 
-  comparison(db, user, part_id, time.date(now))
+  comparison(db, user, part_id, day_at(now))
 }
 
 pub fn comparison(db: State, user: User, part_id: Str, today: Date) -> Comparison {

@@ -58,7 +58,8 @@ test "a route can be awarded until midnight Pacific on the day that it starts" w
   })
 }
 
-test "a part that's due today can be posted, read and quoted for until midnight Pacific" with scenarios {
+test "a part that's due today can be posted, read and quoted for until midnight Pacific"
+    with scenarios {
   play(() => {
     (ann, bo, cy) = (designer("ann"), shop("bo"), shop("cy"))
     wait_until("2027-03-02T07:59:00Z")
@@ -89,6 +90,14 @@ test "an open screen's year turns at midnight Pacific, wherever it's read"
     expect tab.texts(css(".facts dd"))[2] == "Sat, Mar 20"
     wait_until("2028-01-01T08:00:05Z")
     expect tab.texts(css(".facts dd"))[2] == "Sat, Mar 20, 2027"
+  })
+}
+
+test "the part form says when a day ends" with scenarios, test_tabs {
+  play(() => {
+    expect designer("ann")
+      .open_tab("/new")
+      .has_text(css("form"), "A day ends at midnight Pacific Standard Time (UTC−8), all year.")
   })
 }
 

@@ -1,10 +1,10 @@
 // The drawings and models that go with a part. They're part of the work, so adding or removing one
 // makes a revision.
 import calls
-import time
 import server/backend { After, Request, Tx, User }
 import server/backend_uploads { SavedFile }
 import server/http
+import ../share/calendar { day_at }
 import ../share/limits { max_drawings }
 import ./access
 import ./posting { Drawing }
@@ -54,7 +54,7 @@ pub fn send(
   part_id: Str,
   id: Str,
 ) {
-  (folder, today) = (database.upload_folder(), time.date(Clock.now()))
+  (folder, today) = (database.upload_folder(), day_at(Clock.now()))
   backend_uploads.send(request, caller, database.state(), folder, edit out, (db, user) => {
     part = access.visible_part(db, user, part_id, today)
     part.drawings.first_where(drawing => drawing.id == id)?.file else fail calls.not_found()

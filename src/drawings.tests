@@ -94,7 +94,9 @@ test "nothing that closes a part overtakes its drawings" with scenarios, test_ta
       tab.click(confirm)
     }
 
+    // The files are sent side by side, so either may arrive first.
     wait(1m)
-    expect market.ann.send(Server.parts.sheet(market.part)).drawings.map(it => it.name) == names
+    saved = market.ann.send(Server.parts.sheet(market.part)).drawings
+    expect saved.map(it => it.name).sorted() == names
   })
 }

@@ -2,6 +2,7 @@
 import calls { Edit }
 import time { Date }
 import server/backend { Now, Tx, User }
+import ../share/calendar { day_at }
 import ./access
 import ./access { Unsealed }
 import ./account
@@ -44,7 +45,7 @@ export query jobs(user: User, db: State, now: Now, part_id: Text) -> List<Job> {
     }
   }
 
-  part = access.visible_part(db, user, part_id, time.date(now))
+  part = access.visible_part(db, user, part_id, day_at(now))
   :awarded(picks) = part.status else fail calls.not_found("This part hasn't been awarded.")
   won = in_route_order(picks, access.readable_offers(db, user, part_id))
   won.map(((position, offer)) => job_at(db, user, part_id, part, position, offer))
@@ -79,7 +80,7 @@ export mutation mark_sent(
     fail calls.invalid("You've already marked this as sent.")
   }
 
-  db.dispatches.insert((part_id, position), Dispatch { sent_on: time.date(tx.now), tracking })
+  db.dispatches.insert((part_id, position), Dispatch { sent_on: day_at(tx.now), tracking })
 }
 
 export mutation correct_tracking(

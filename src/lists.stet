@@ -2,6 +2,7 @@
 import fields
 import time { Date }
 import server/backend { Now, User }
+import ../share/calendar { day_at }
 import ../share/processes { Process }
 import ./access
 import ./access { Unsealed }
@@ -51,12 +52,15 @@ pub OwnPart is fields.Fields
 pub OpenPart is fields.Fields
 pub ListedOffer is fields.Fields
 
+// The page asks for this, since the reader's own clock may be wrong.
+export query current_day(_user: User, now: Now) -> Date { day_at(now) }
+
 export query my_parts(user: User, db: State, now: Now) -> List<OwnPart> {
-  access.own_parts(db, user).map(((id, part)) => as_own_part(db, user, id, part, time.date(now)))
+  access.own_parts(db, user).map(((id, part)) => as_own_part(db, user, id, part, day_at(now)))
 }
 
 export query board(user: User, db: State, now: Now) -> List<OpenPart> {
-  access.open_parts(db, user, time.date(now)).map(((id, part)) => {
+  access.open_parts(db, user, day_at(now)).map(((id, part)) => {
     work = part.posting.work
     OpenPart {
       id,
@@ -73,7 +77,7 @@ export query board(user: User, db: State, now: Now) -> List<OpenPart> {
 
 export query my_offers(user: User, db: State, now: Now) -> List<ListedOffer> {
   by_part = access.quoted_parts(db, user).map(((id, part)) => {
-    access.own_offers(db, user, id).map(own => as_listed_offer(db, id, part, own, time.date(now)))
+    access.own_offers(db, user, id).map(own => as_listed_offer(db, id, part, own, day_at(now)))
   })
 
   by_part.flatten()

@@ -3,6 +3,7 @@ import calls { Edit, Seen }
 import time { Date }
 import server/backend { Now, Tx, User }
 import server/private_rows { Private }
+import ../share/calendar { day_at }
 import ../share/limits { max_offers_per_step }
 import ../share/warnings { part_has_changed }
 import ./access
@@ -44,7 +45,7 @@ export mutation make(
 
   claim if succeeds { db.offers.differs_only_at(old db.offers, (part_id, result)) }
 
-  today = time.date(tx.now)
+  today = day_at(tx.now)
   part = part_to_quote(db, user, part_id, today)
   seen.check_unchanged(part.revision, part_has_changed)
   offer = new_offer(part, step_id, user.id, terms, today)
@@ -82,7 +83,7 @@ export mutation revise(
     key == (part_id, id) or db.offers.row(key) == (old db).offers.row(key)
   }
 
-  today = time.date(tx.now)
+  today = day_at(tx.now)
   part = part_to_quote(db, user, part_id, today)
   saved = access.own_offer(db, user, part_id, id)
   seen.check_unchanged(part.revision, part_has_changed)
@@ -109,7 +110,7 @@ export mutation withdraw(
 ) {
   claim if succeeds { db.offers.row((part_id, id)) is none }
 
-  _ = open_part(db, user, part_id, time.date(now))
+  _ = open_part(db, user, part_id, day_at(now))
   saved = access.own_offer(db, user, part_id, id)
   seen.check_unchanged(Terms.of(saved.offer.slot, saved.bid))
   db.offers.remove((part_id, id))

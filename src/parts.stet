@@ -2,6 +2,7 @@
 import calls { Edit, Seen }
 import time { Date }
 import server/backend { Now, Tx, User }
+import ../share/calendar { day_at }
 import ../share/limits { max_days_to_deadline, max_open_parts, max_parts }
 import ./access
 import ./posting { Part, Posting, Stage }
@@ -34,13 +35,13 @@ pub fn sheet_of(db: State, id: Str, part: Part, today: Date) -> Sheet {
 }
 
 export query sheet(user: User, db: State, now: Now, id: Text) -> Sheet {
-  today = time.date(now)
+  today = day_at(now)
   sheet_of(db, id, access.visible_part(db, user, id, today), today)
 }
 
 export mutation post(user: User, edit db: State, edit tx: Tx, posting: Posting) -> Text {
   access.check_side(db, user, :designer)
-  check_posting(posting, time.date(tx.now))
+  check_posting(posting, day_at(tx.now))
   check_room(db, user.id)
   id = tx.new_id()
   db.parts.insert(id, Part { designer_id: user.id, posting })
@@ -57,7 +58,7 @@ export mutation revise(
   var part = access.own_part(db, user, id)
   part.check_open()
   posting = change.over(part.posting)
-  check_posting(posting, time.date(tx.now))
+  check_posting(posting, day_at(tx.now))
   is_shipping_shorter = posting.shipping_days < part.posting.shipping_days
   if posting.work != part.posting.work or is_shipping_shorter { part.revision += 1 }
   part.posting = posting

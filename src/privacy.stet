@@ -6,6 +6,7 @@ part proofs/privacy
 import calls { Edit, Seen }
 import time { Date }
 import server/backend { Now, Tx, User }
+import ../share/calendar { day_at }
 import ./access
 import ./comparing
 import ./handoffs
@@ -63,7 +64,7 @@ pub fn same_steps(a: State, b: State, user: User, now: Now, id: Text) -> ProofOn
 
   proof same_listing(a, b, user, id)
   proof same_own_offers(a, b, user, id)
-  proof if a.parts.row(id) is some(part) { same_slots(a, b, user, id, part, time.date(now)) }
+  proof if a.parts.row(id) is some(part) { same_slots(a, b, user, id, part, day_at(now)) }
   one = outcome(() => quoting.steps(user, a, now, id))
   other = outcome(() => quoting.steps(user, b, now, id))
   proof_only(identical(one, other))

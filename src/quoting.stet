@@ -2,6 +2,7 @@
 // their names or prices.
 import time { Date }
 import server/backend { Now, User }
+import ../share/calendar { day_at }
 import ./access
 import ./access { Unsealed }
 import ./chain { Slot }
@@ -22,7 +23,7 @@ pub data StepToQuote {
 
 export query steps(user: User, db: State, now: Now, part_id: Text) -> List<StepToQuote> {
   access.check_side(db, user, :shop)
-  today = time.date(now)
+  today = day_at(now)
   part = access.visible_part(db, user, part_id, today)
   own = access.own_offers(db, user, part_id)
   slots = db.valid_slots(part_id, part, today)

@@ -263,7 +263,7 @@ test "nothing is awarded to a disabled shop, or by a disabled designer" {
 }
 
 test "only its winner sends a step on, after the one before" {
-  sent = Dispatch { sent_on: time.date(Moment.epoch()), tracking: "" }
+  sent = Dispatch { sent_on: march(1), tracking: "" }
   expect is_allowed("bo", db => db.dispatches.put(("awarded", 0), sent))
   expect not is_allowed(each("ann", "cy"), db => db.dispatches.put(("awarded", 0), sent))
   expect not is_allowed("cy", db => db.dispatches.put(("awarded", 1), sent))

@@ -7,8 +7,10 @@ import widgets/dialog
 import widgets/toasts
 import widgets/tooltips
 import ../../src/account
+import ../../src/lists
 import ../../src/profiles
 import ./sign_in { SignInAgain }
+import ./words
 
 // Goes around every screen.
 pub view Layout(children: view()) {
@@ -30,9 +32,16 @@ pub view Shell(children: view()) in Layout {
   live name = await Server.account.my_name()
   live is_staff = await Server.account.is_staff()
   live profile = await Server.profiles.mine()
+  live today = await Server.lists.current_day()
   live shown_name: Text = @profile?.details.company else @name
 
   task live { await Server.follow_changes() }
+
+  task follow_today {
+    restart on @today
+
+    words.set_today(@today)
+  }
 
   <div class="shell">
     <header>

@@ -19,7 +19,9 @@ pub view NewOfferDialog(sheet: Sheet, seen: Seen<Int>, entry: StepToQuote, on.cl
       edits={edit @draft}
       key={entry.step.id}
       on.submit={
-        _ = await Server.offers.make(sheet.id, entry.step.id, seen, form) catch error { fail explained(error) }
+        _ = await Server.offers.make(sheet.id, entry.step.id, seen, form) catch error {
+          fail explained(error)
+        }
         on.close()
       }
     >
@@ -40,7 +42,9 @@ pub view OfferEditor(sheet: Sheet, seen: Seen<Int>, entry: StepToQuote, offer: O
       edits={edit @draft}
       key={offer.id}
       on.submit={
-        await Server.offers.revise(sheet.id, offer.id, seen, form) catch error { fail explained(error) }
+        await Server.offers.revise(sheet.id, offer.id, seen, form) catch error {
+          fail explained(error)
+        }
         on.close()
       }
     >

@@ -63,7 +63,9 @@ view EditPartScreen(id: Text) at "/parts/{id}/edit" in Shell {
   >
     <hgroup>
       <h1>"Edit the part"</h1>
-      <p>"If you change the work or shorten the shipping time, shops have to confirm their offers again. A new deadline or a longer shipping time needs no confirming."</p>
+      <p>
+        "If you change the work or shorten the shipping time, shops have to confirm their offers again. A new deadline or a longer shipping time needs no confirming."
+      </p>
     </hgroup>
     <PostingFields posting={edit @draft}/>
     <drafts.Autosave name="part"/>
@@ -103,7 +105,7 @@ view PostingFields(edit posting: Draft<Posting>) {
   <div class="field-row">
     <Field
       label="Deadline"
-      hint="The last shop has to send it by this day."
+      hint="The last shop has to send it by this day. A day ends at midnight Pacific Standard Time (UTC−8), all year."
       type="date"
       value={edit @posting.deadline}
       required

@@ -1,9 +1,13 @@
 // How the page writes dates and amounts.
 import locale
 import time { Date }
+import ../../share/calendar { day_at }
 import ../../src/offer { Usd }
 
-var this_year = time.date(Clock.now()).year
+// The device's clock only serves for the first draw. The Shell then sets this from the server's.
+var this_year = day_at(Clock.now()).year
+
+pub fn set_today(today: Date) { @this_year = today.year }
 
 // A deadline may be two years away, so only this year goes without saying.
 pub fn day(date: Date) -> Text {
