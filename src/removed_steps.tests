@@ -1,0 +1,81 @@
+// What becomes of a shop's offer when the designer removes its step.
+import test_tabs { css }
+import server/scenarios { wait }
+import ./account { signed_in }
+import ./main { play }
+import ./market { open_small_market }
+import ./offers { quote, terms }
+import ./parts { change_part, joining }
+import ./people { id_of }
+
+with scenarios, test_tabs
+
+test "an offer for a removed step isn't counted on the board, and is withdrawn from its part" {
+  play(() => {
+    market = open_small_market()
+    _ = quote(market.bo, market.part, joining, terms(150, 4, 6))
+    change_part(market.ann, market.part, it => it.work.steps.truncate(1))
+    tab = market.bo.open_tab("/")
+    expect tab.texts(css("tbody td:last-child")) == ["1"]
+
+    tab.click("Cold plate")
+    expect tab.texts(css(".removed h3, .removed .price, .removed .badge, .removed button"))
+      == ["For removed steps", "$150", "Step removed", "Withdraw"]
+    tab.click("Withdraw the $150 offer")
+    tab.click("Withdraw it")
+    expect tab.count(css(".removed")) == 0
+    tab.click("Offers")
+    expect tab.texts(css("tbody td:last-child")) == ["$100"]
+  })
+}
+
+test "an offer for a removed step can be withdrawn while its part is on hold or overdue" {
+  play(() => {
+    (market, admin) = (open_small_market(), signed_in("admin"))
+    _ = quote(market.bo, market.part, joining, terms(150, 4, 6))
+    change_part(market.ann, market.part, it => {
+      it.work.steps.truncate(1)
+      it.deadline.day = 1
+    })
+
+    if each(true, false) {
+      admin.send(Server.people.set_disabled(id_of(admin, "ann"), true))
+    } else {
+      wait(24h)
+    }
+
+    tab = market.bo.open_tab(market.address())
+    tab.click("Withdraw the $150 offer")
+    tab.click("Withdraw it")
+    expect tab.texts(css(".price")) == ["$100"]
+  })
+}
+
+test "a shop with 48 offers for a part has to withdraw one before it makes another" {
+  play(() => {
+    market = open_small_market()
+    for step_id in 100..116 {
+      change_part(market.ann, market.part, it => { it.work.steps[1].id = step_id })
+      for _ in 0..if step_id == 100 { 2 } else { 3 } {
+        _ = quote(market.bo, market.part, step_id, terms(150, 4, 6))
+      }
+    }
+
+    change_part(market.ann, market.part, it => { it.work.steps[1].id = joining })
+    tab = market.bo.open_tab(market.address())
+    tab.click("Quote for step 2")
+    tab.type("Price in dollars", "200")
+    tab.type("You need it on", "2027-03-08")
+    tab.type("You send it on", "2027-03-10")
+    tab.click("Send offer")
+    expect tab.is_visible("You already have 48 offers for this part. Withdraw one first.")
+    expect tab.count(css(".removed .offer")) == 47
+
+    other_tab = market.bo.open_tab(market.address())
+    other_tab.click(css(".removed .offer:first-child button"))
+    other_tab.click("Withdraw it")
+    wait(5s)
+    tab.click("Send offer")
+    expect tab.texts(css("article .price")) == ["$100", "$200"]
+  })
+}
