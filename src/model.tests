@@ -169,15 +169,17 @@ fn World.drawn_terms(self, step_id: Int) -> Terms {
   Terms { price, needs_on: march(needs_on), sends_on: march(needs_on + Sim.below(3)), note: "" }
 }
 
-fn World.quote(edit self, shop: Str) {
-  step_id = sim.one_of(cold_plate().work.steps).id
+fn World.quote(edit self, shop: Str) { @quote_for(shop, sim.one_of(cold_plate().work.steps).id) }
+
+fn World.quote_for(edit self, shop: Str, step_id: Int) {
   (part, seen, terms) = (copy @part, Seen.of(@model.revision), @drawn_terms(step_id))
   var id = ""
   is_accepted = @accepts(shop, (db, tx) => {
     id = offers.make(fake_user(shop), edit db, edit tx, part, step_id, seen, terms)
   })
 
-  has_room = @model.bids.count(bid => bid.shop == shop and bid.step_id == step_id) < 3
+  own = @model.bids.filter(bid => bid.shop == shop)
+  has_room = own.size < 48 and own.count(bid => bid.step_id == step_id) < 3
   expect is_accepted == (has_room and @model.may_quote(step_id, terms))
   shipping_days = @model.posting.shipping_days
   if is_accepted {
@@ -232,6 +234,10 @@ fn World.change_part(edit self) {
     else => posting.shipping_days = Sim.below(4)
   }
 
+  @save_part(posting)
+}
+
+fn World.save_part(edit self, posting: Posting) {
   (part, change) = (copy @part, Edit.of(@model.posting, posting))
   is_accepted = @accepts("ann", (db, tx) => {
     _ = parts.revise(fake_user("ann"), edit db, edit tx, part, change)
@@ -307,8 +313,10 @@ fn World.check_shop(self, shop: Str) {
   (user, own) = (fake_user(shop), @model.bids.filter(bid => bid.shop == shop))
   expect lists.my_offers(user, @db, @now()).map(it => (it.id, it.price, it.standing))
     == own.map(bid => (bid.id, Usd(bid.terms.price), @model.standing(bid)))
+  counted = own.count(bid => @model.step_ids().has(bid.step_id))
   expect lists.board(user, @db, @now()).map(it => it.own_offer_count)
-    == if @model.is_on_board() { [own.size] } else { [] }
+    == if @model.is_on_board() { [counted] } else { [] }
+
   if own.is_empty() and not @model.is_on_board() {
     expect quoting.steps(user, @db, @now(), @part) fails _
     return
@@ -369,4 +377,20 @@ test "the exports agree with a plain model, before and after an award" (delay: F
   expect is_accepted == world.model.all_routes().has(chosen)
   if is_accepted { world.model.won = chosen.map(bid => bid.id) }
   world.play(5)
+}
+
+test "the exports agree with the model while offers pile up for steps that keep being replaced" {
+  set_time_limit(5m)
+  var world = new_world()
+  for _ in 0..12 {
+    var posting = copy world.model.posting
+    for edit step in posting.work.steps { step.id += 100 }
+    world.save_part(posting)
+    for _ in 0..12 {
+      world.quote_for(sim.one_of(["bo", "bo", "bo", "cy"]), sim.one_of(world.model.step_ids()))
+    }
+
+    if not world.model.bids.is_empty() { world.withdraw(Sim.below(world.model.bids.size)) }
+    for shop in shops { world.check_shop(shop) }
+  }
 }
