@@ -6,7 +6,6 @@
 - **Can a shop post parts too?** No, since it would then see other shops' prices. An account is a designer or a shop for good. Nothing stops someone from joining twice, so an owner who fears that should let people in by invitation (share/joining.stet).
 - **May a shop see other shops' dates?** The brief hides only prices. A shop can't quote dates that connect unless it knows some, so it sees those of the steps before and after, with no names.
 - **What happens if a winning shop drops out?** The award stands, even if that shop is disabled. Nobody is told, its neighbor is still asked to send it the part, and the later steps wait for good. The designer could be allowed to call off an award.
-- **Should an offer for a removed step go away?** It can't win, but it stays in its shop's list and in its count on the board, and the page has no way to withdraw it. No limit counts such offers.
 - **Are the limits on a designer right?** We chose 200 open parts and 5,000 in all. Closed parts and their drawings count for good. Some 60 accounts that are full of the largest parts can still stop the board from opening until staff disable them, which invitations would prevent.
 
 ## Rules that always hold
@@ -47,6 +46,8 @@ Days:
 - A part has 1 to 8 steps, up to 6 drawings of 10 MB each, and a deadline between today and two years away.
 - A part that's being written or edited is kept on the device for that account, even after signing out, until it's saved or its form is canceled.
 - A shop may have up to three offers for a step, such as a rush job and a cheaper, slower one. Each offer stands alone, so there are no bundles.
+- An offer for a removed step stays until its shop withdraws it, which it can do on the part's screen while the part is open. The board's count of a shop's offers leaves it out.
+- A shop may have up to 48 offers for a part, counting those for removed steps. One that already has more keeps them, and can't add any.
 - Changing a part's work or drawings makes a new revision, and so does saving a shorter shipping time than it has now. Each offer is then off the routes until its shop confirms it. A new deadline or a longer shipping time makes none.
 - If a part gets a new revision while a shop has it on the screen, the shop's next offer or confirmation is stopped once, and it's told why.
 - A route can't be awarded from a tab that is still uploading a drawing.

@@ -18,7 +18,7 @@ NOTES.md has the rules and the open questions. In src/, start with chain.stet (w
 - **No designer can post beyond 200 open parts, or 5,000 in all.** That they can post that many, and that the board then opens, are only tested.
 - **People change only what's theirs:** their profile, a designer's parts, a shop's offers, and the steps that it won, in order. Nobody changes sides, and a step that has been sent stays sent.
 - **No change gives a shop another shop's name,** even a disabled one's. That names are compared by just their letters and digits, ignoring case, and that a free name is accepted, are only tested. Merely similar names aren't caught, such as "Bo's Machining 2", or one with a 0 or a Cyrillic о for its o. Shops that already share a name keep it.
-- **What a shop is told doesn't depend on another shop's price or note.** That covers the replies and refusals of the seven queries that read offers, and of a shop's five mutations, which src/privacy.stet lists. It doesn't cover a drawing's download, any other export, a price that a designer's call might copy into another row, or how long a reply takes. Other shops' dates aren't secret, and nor is whether a shop won.
+- **What a shop is told doesn't depend on another shop's price or note.** That covers the replies and refusals of the eight queries that read offers, and of a shop's five mutations, which src/privacy.stet lists. It doesn't cover a drawing's download, any other export, a price that a designer's call might copy into another row, or how long a reply takes. Other shops' dates aren't secret, and nor is whether a shop won.
 - **Only four functions can open a saved price or address.** A price opens for its shop, or for the part's designer, who can't be a shop. An address opens for its owner. Otherwise a winning shop's opens only for the part's designer and that shop's neighbors, and the designer's only for the shops on the route. Other code could still compare a price with a guess, which only the rule above and the tests would catch.
 - **Each job names the right people.** A shop is sent only the steps that it won, each with the awarded price and dates. Its neighbors are the shops that won the steps on either side, and each company comes with its own address. That no job is left out, and the neighbors' dates and tracking, are only tested.
 - **A part opens only for its designer, a shop that has an offer for it, or any shop while it's on the board.** That's proved of the functions in src/access.stet that fetch a part, the board and a designer's list. That each export gets its parts from those is only tested.

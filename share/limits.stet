@@ -2,6 +2,7 @@
 pub const max_steps = 8
 pub const max_days_to_deadline = 730
 pub const max_offers_per_step = 3  // from one shop
+pub const max_offers_per_part = 48  // from one shop, including those for removed steps
 pub const max_drawings = 6
 
 // Anyone can join, so no one designer may fill the board, or the server's memory.

@@ -28,6 +28,7 @@ test "each route keeps users apart" with scenarios {
     :shared_input("/_calls/parts/sheet", "id"),
     :shared("GET /drawings/:part_id/:id"),
     :shared_input("/_calls/quoting/steps", "part_id"),
+    :shared_input("/_calls/quoting/offers_for_removed_steps", "part_id"),
     :shared_input("/_calls/offers/make", "part_id"),
   ])
 }

@@ -70,7 +70,8 @@ export query board(user: User, db: State, now: Now) -> List<OpenPart> {
       quantity: work.quantity,
       steps: work.steps,
       deadline: part.posting.deadline,
-      own_offer_count: access.own_offers(db, user, id).size,
+      own_offer_count: access.own_offers(db, user, id)
+        .count(own => part.position_of(own.offer.slot.step_id) is not none),
     }
   })
 }

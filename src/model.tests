@@ -319,9 +319,13 @@ fn World.check_shop(self, shop: Str) {
 
   if own.is_empty() and not @model.is_on_board() {
     expect quoting.steps(user, @db, @now(), @part) fails _
+    expect quoting.offers_for_removed_steps(user, @db, @now(), @part) fails _
     return
   }
 
+  // Each of its offers is on the part's screen, either under its step or with the removed ones.
+  expect quoting.offers_for_removed_steps(user, @db, @now(), @part).map(it => (it.id, it.terms))
+    == own.filter(bid => not @model.step_ids().has(bid.step_id)).map(bid => (bid.id, bid.terms))
   steps = quoting.steps(user, @db, @now(), @part)
   expect steps.map(it => it.step.id) == @model.step_ids()
   for position, shown in steps {

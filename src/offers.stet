@@ -4,7 +4,7 @@ import time { Date }
 import server/backend { Now, Tx, User }
 import server/private_rows { Private }
 import ../share/calendar { day_at }
-import ../share/limits { max_offers_per_step }
+import ../share/limits { max_offers_per_part, max_offers_per_step }
 import ../share/warnings { part_has_changed }
 import ./access
 import ./chain { Slot }
@@ -50,6 +50,12 @@ export mutation make(
   seen.check_unchanged(part.revision, part_has_changed)
   offer = new_offer(part, step_id, user.id, terms, today)
   own_offers = access.own_offers(db, user, part_id)
+  if own_offers.size >= max_offers_per_part {
+    fail calls.invalid(
+      "You already have {own_offers.size} offers for this part. Withdraw one first."
+    )
+  }
+
   if own_offers.count(own => own.offer.slot.step_id == step_id) >= max_offers_per_step {
     fail calls.invalid(
       "You already have {max_offers_per_step} offers for this step. Change one of them."

@@ -70,6 +70,18 @@ pub fn same_steps(a: State, b: State, user: User, now: Now, id: Text) -> ProofOn
   proof_only(identical(one, other))
 }
 
+pub fn same_removed(a: State, b: State, user: User, now: Now, id: Text) -> ProofOnly<Bool>
+    fails nothing {
+  proved require look_alike(a, b, user)
+  claim result
+
+  proof same_listing(a, b, user, id)
+  proof same_own_offers(a, b, user, id)
+  one = outcome(() => quoting.offers_for_removed_steps(user, a, now, id))
+  other = outcome(() => quoting.offers_for_removed_steps(user, b, now, id))
+  proof_only(identical(one, other))
+}
+
 pub fn same_jobs(a: State, b: State, user: User, now: Now, id: Text) -> ProofOnly<Bool>
     fails nothing {
   proved require look_alike(a, b, user)

@@ -22,6 +22,7 @@ fn look_around(outsiders: [TestClient], part: Str) {
   for outsider in outsiders {
     _ = outsider.post_call(Server.parts.sheet(part))
     _ = outsider.post_call(Server.quoting.steps(part))
+    _ = outsider.post_call(Server.quoting.offers_for_removed_steps(part))
     _ = outsider.post_call(Server.handoffs.jobs(part))
     _ = outsider.post_call(Server.comparing.compare(part))
     _ = outsider.post_call(Server.lists.board())

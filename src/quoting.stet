@@ -47,6 +47,20 @@ export query steps(user: User, db: State, now: Now, part_id: Text) -> List<StepT
   })
 }
 
+export query offers_for_removed_steps(
+  user: User,
+  db: State,
+  now: Now,
+  part_id: Text,
+) -> List<OwnOffer> {
+  access.check_side(db, user, :shop)
+  today = day_at(now)
+  part = access.visible_part(db, user, part_id, today)
+  access.own_offers(db, user, part_id)
+    .filter(it => part.position_of(it.offer.slot.step_id) is none)
+    .map(it => shown(db, it, part, today))
+}
+
 fn shown(db: State, own: Unsealed, part: Part, today: Date) -> OwnOffer {
   Unsealed { id, offer, bid } = own
   OwnOffer { id, terms: Terms.of(offer.slot, bid), standing: db.standing(id, offer, part, today) }

@@ -4,7 +4,7 @@ import icons { Icon }
 import locale
 import time { Date }
 import widgets/dialog
-import ../../share/limits { max_offers_per_step }
+import ../../share/limits { max_offers_per_part, max_offers_per_step }
 import ../../src/offers
 import ../../src/parts { Sheet }
 import ../../src/quoting { OwnOffer, StepToQuote }
@@ -28,7 +28,26 @@ pub view QuoteDesk(sheet: Sheet) {
         <StepCard sheet={sheet} seen={@revision.seen} entry={entry}/>
       }
     </div>
+    if is_open(sheet) { <RemovedSteps sheet={sheet}/> }
   </section>
+}
+
+fn is_open(sheet: Sheet) -> Bool { sheet.stage is :quoting | :on_hold | :overdue }
+
+view RemovedSteps(sheet: Sheet) {
+  live loaded = Server.quoting.offers_for_removed_steps(sheet.id)
+
+  left_over = @loaded else return
+  if left_over.is_empty() { return }
+  <div class="card stack removed">
+    <hgroup>
+      <h3>"For removed steps"</h3>
+      <p>"These can't win, but they count toward your {max_offers_per_part} offers for this part."</p>
+    </hgroup>
+    <div class="offers">
+      for offer in left_over { <OfferCard sheet={sheet} offer={offer}/> }
+    </div>
+  </div>
 }
 
 view StepCard(sheet: Sheet, seen: Seen<Int>, entry: StepToQuote) {
@@ -38,7 +57,7 @@ view StepCard(sheet: Sheet, seen: Seen<Int>, entry: StepToQuote) {
     <StepHeading number={entry.number} step={entry.step}/>
     if sheet.stage is :quoting { <DateHints entry={entry}/> }
     for offer in entry.offers {
-      <OfferCard sheet={sheet} seen={seen} entry={entry} offer={offer}/>
+      <StepOffer sheet={sheet} seen={seen} entry={entry} offer={offer}/>
     }
     if sheet.stage is :quoting and entry.offers.size < max_offers_per_step {
       <button aria-label="Quote for step {entry.number}" on.click={@is_quoting = true}>
@@ -68,10 +87,30 @@ pub view DateHints(entry: StepToQuote) {
 
 fn either(dates: [Date]) -> Text { locale.list(dates.map(words.day), :disjunction) }
 
-view OfferCard(sheet: Sheet, seen: Seen<Int>, entry: StepToQuote, offer: OwnOffer) {
+view StepOffer(sheet: Sheet, seen: Seen<Int>, entry: StepToQuote, offer: OwnOffer) {
+  var is_editing = false
+
+  <OfferCard sheet={sheet} offer={offer}>
+    verb = if offer.standing is :outdated { "Confirm" } else { "Change" }
+    if sheet.stage is :quoting {
+      <button
+        class="small"
+        aria-label="{verb} the {words.price(offer.terms.price)} offer"
+        on.click={@is_editing = true}
+      >
+        {verb}
+      </button>
+    }
+  </OfferCard>
+  if @is_editing {
+    <OfferEditor sheet={sheet} seen={seen} entry={entry} offer={offer} on.close={@is_editing = false}/>
+  }
+}
+
+// `children` are any buttons that go before Withdraw.
+view OfferCard(sheet: Sheet, offer: OwnOffer, children: view() = view() {}) {
   live decision = calls.deciding_on(offer.terms)
   live price = words.price(offer.terms.price)
-  var is_editing = false
 
   <div class="offer">
     <div class="row">
@@ -80,18 +119,9 @@ view OfferCard(sheet: Sheet, seen: Seen<Int>, entry: StepToQuote, offer: OwnOffe
     </div>
     <p class="dates">{words.span(offer.terms.needs_on, offer.terms.sends_on)}</p>
     if not offer.terms.note.is_blank() { <p class="prose muted">{offer.terms.note}</p> }
-    if sheet.stage is :quoting | :on_hold | :overdue {
+    if is_open(sheet) {
       <div class="row">
-        verb = if offer.standing is :outdated { "Confirm" } else { "Change" }
-        if sheet.stage is :quoting {
-          <button
-            class="small"
-            aria-label="{verb} the {@price} offer"
-            on.click={@is_editing = true}
-          >
-            {verb}
-          </button>
-        }
+        children()
         <button
           class="small ghost"
           aria-label="Withdraw the {@price} offer"
@@ -108,15 +138,6 @@ view OfferCard(sheet: Sheet, seen: Seen<Int>, entry: StepToQuote, offer: OwnOffe
           "Withdraw"
         </button>
       </div>
-    }
-    if @is_editing {
-      <OfferEditor
-        sheet={sheet}
-        seen={seen}
-        entry={entry}
-        offer={offer}
-        on.close={@is_editing = false}
-      />
     }
   </div>
 }
