@@ -3,7 +3,7 @@
 A quote board for heat sink prototypes. A designer posts a part as a list of steps with a deadline, and shops quote for single steps. The app links the offers whose dates connect after shipping, and shows the cheapest route for each finishing date on a timeline. The designer awards one, and each shop then sees who it gets the part from and who it sends it to.
 
     stet run --watch    # serves it at http://127.0.0.1:8081, and needs Node 22.15 or later
-    stet test           # runs the tests, one of which needs Chromium
+    stet test           # runs the tests, some of which need Chromium
     stet prove          # proves the claims
 
 It needs no settings or data. Create an account, with the code that `stet run` prints in place of a mail, and choose to be a designer or a shop. Use another browser profile for the other side. Staff can invite and disable members, and admins give roles and can demote or disable each other.
@@ -35,7 +35,7 @@ Two rules are checked on every change, and not proved: only staff set someone el
 - That a fair request is accepted and doesn't panic, and that the lists, standings and date hints are right. src/model.tests compares them with a plain model, over random histories of one part.
 - The other limits in NOTES.md, and accounts. That includes the server's list of who is disabled, on which the proofs rely.
 - Stale screens, races, lost replies, restarts and disk failures.
-- All of the page. Its totals, lists and timeline are read back and compared with figures worked out by hand.
+- All of the page. Its totals, lists and timeline are read back and compared with figures worked out by hand. Its layout is measured at three widths, with each text as one long word.
 
 ## Stet's page parts
 It uses the starter's look, data_table, sortable, uploads, combobox, dialog, toasts, tooltips and icons. It leaves tabs, since routes and offers are best read together, and menus and shortcuts, since no screen has more than a few commands. It leaves zoomable too, since the timeline fits its width and zooming would hide the shops' names.

@@ -5,8 +5,13 @@
 
 :root { --radius: 6px }
 
+/* Whatever people type wraps within its place, even if it's one long word. */
+body { overflow-wrap: anywhere }
+
 .account-link { display: flex; align-items: center; gap: .5rem; color: inherit; text-decoration: none }
-.prose { white-space: pre-line; overflow-wrap: anywhere }
+.account-link .wide-only { max-width: 28vw; padding-block: .25rem; line-height: 1.15; white-space: normal }
+@media (width >= 48rem) { .shell > header { height: auto; min-height: var(--look-bars) } }
+.prose { white-space: pre-line }
 .field-row { display: grid; grid-template-columns: repeat(auto-fit, minmax(11rem, 1fr)); gap: 1rem; align-items: start }
 .step-cards { display: grid; grid-template-columns: repeat(auto-fit, minmax(min(15rem, 100%), 1fr)); gap: 1rem }
 .step-cards > article { display: flex; flex-direction: column; gap: .75rem }

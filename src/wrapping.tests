@@ -37,12 +37,12 @@ test "a long title or company stays on the part's screen, and leaves the board's
 
     tab.visit("/")
     table = tab.bounding_box(css("table"))
-    expect table.x + table.width <= 1280.0 and not tab.overflows_horizontally(css(":has(table)"))
+    expect table.x + table.width <= 1280.0 and not tab.overflows_horizontally(css(":has(> table)"))
   })
 }
 
 // The page, whatever could scroll or clip inside it, and each kind of box that holds text.
-const all_that_wraps: Literal = "html, dialog, :has(table), header, .card, .timeline, .shop, .offer, h1, h2, p, dd, li, td, address"
+const all_that_wraps: Literal = "html, dialog, :has(> table), header, nav, .card, .timeline, .shop, .offer, h1, h2, p, dd, li, td, address"
 
 fn check_fit(tab: BrowserTab) {
   for width in [390, 800, 1280] {

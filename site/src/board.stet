@@ -14,7 +14,7 @@ pub view Board(processes: List<Process>) {
   live columns = [
     column("title", "Part", cell_class: "wrap", also_shows: ["designer"]),
     column("chain", "Steps", has_data: false),
-    column("material", "Material"),
+    column("material", "Material", cell_class: "wrap"),
     column("quantity", "Quantity"),
     column("deadline", "Deadline"),
     column("own_offer_count", "Your offers"),

@@ -3,8 +3,7 @@
 .arrow { place-self: center; color: var(--muted-foreground) }
 .job { border-top: 3px solid var(--primary) }
 .job.sent { border-top-color: var(--success) }
-address { display: grid; font-style: normal; overflow-wrap: anywhere }
-.tracking { overflow-wrap: anywhere }
+address { display: grid; font-style: normal }
 .from h3, .to h3 { color: var(--muted-foreground); font-size: .75rem; letter-spacing: .04em; text-transform: uppercase }
 
 @media (width < 48rem) {
