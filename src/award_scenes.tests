@@ -3,7 +3,7 @@ import calls { Seen }
 import test_tabs { BrowserTab, css }
 import server/scenarios { wait }
 import ./main { play }
-import ./market { open_market }
+import ./market { open_market, open_small_market }
 import ./offers { quote, requote, terms, Terms }
 import ./parts { change_part, joining, plating, post_cold_plate }
 
@@ -78,6 +78,37 @@ test "a designer is told why there's no route" {
     change_part(market.ann, market.part, it => { it.shipping_days = 3 })
     expect market.ann.open_tab(market.address()).texts(css(".empty p")) == [
       "Every offer for Plating needs the part too early. The step before it can't end until Mar 13, and shipping takes 3 days.",
+    ]
+  })
+}
+
+test "a designer is told which steps are waiting for shops to confirm, until there's a route" {
+  play(() => {
+    market = open_small_market()
+    _ = quote(market.cy, market.part, joining, terms(200, 4, 6))
+    change_part(market.ann, market.part, it => { it.shipping_days = 0 })
+    tab = market.ann.open_tab(market.address())
+    expect tab.texts(css(".empty p"))
+      == ["It's waiting for shops to confirm their offers for Cutting and Joining."]
+
+    [cut, join] = market.compare().quotes else panic("there are two offers")
+    requote(market.bo, market.part, cut.id, cut.terms, cut.terms)
+    wait(5s)
+    expect tab.texts(css(".empty p"))
+      == ["It's waiting for shops to confirm their offers for Joining."]
+
+    requote(market.cy, market.part, join.id, join.terms, join.terms)
+    wait(5s)
+    expect tab.texts(css(".route > *")) == ["Sat, Mar 6", "$300", "Cheapest"]
+  })
+}
+
+test "the steps that need an offer are named apart from those that need confirming" {
+  play(() => {
+    market = open_small_market()
+    change_part(market.ann, market.part, it => { it.work.quantity = 5 })
+    expect market.ann.open_tab(market.address()).texts(css(".empty p")) == [
+      "It's waiting for shops to confirm their offers for Cutting. It still needs an offer for Joining.",
     ]
   })
 }
