@@ -16,7 +16,7 @@ import ./offers
 import ./offers { Terms }
 import ./parts
 import ./parts { cold_plate }
-import ./posting { Pick, Posting }
+import ./posting { Pick, Posting, Step }
 import ./profiles
 import ./quoting
 import ./state { State }
@@ -293,6 +293,7 @@ fn World.check_designer(self) {
   expect shown.routes.map(it => (it.total, it.quotes.last()?.id))
     == best.map(route => (total_of(route), some(last_of(route).id)))
   expect (shown.gap is none) == not best.is_empty()
+  @check_gap(shown.gap)
   sheet = parts.sheet(ann, @db, @now(), @part)
   expect sheet.today == march(@model.day) and (sheet.stage is :quoting) == @model.is_on_board()
 
@@ -307,6 +308,21 @@ fn World.check_designer(self) {
   summed = if won.is_empty() { copy best.min_by(total_of) } else { some(won) }
   expect lists.my_parts(ann, @db, @now()).map(it => (it.total, it.finishes_on, it.offer_count))
     == [(summed.map(total_of), summed.map(route => last_of(route).terms.sends_on), listed.size)]
+}
+
+fn World.check_gap(self, gap: comparing.Gap?) {
+  var unconfirmed = List<Step>(), unquoted = List<Step>()
+  for step in @model.posting.work.steps {
+    standings = @model.bids.filter(bid => bid.step_id == step.id).map(bid => @model.standing(bid))
+    if standings.has(:valid) { continue }
+    if standings.has(:outdated) { unconfirmed.push(step) } else { unquoted.push(step) }
+  }
+
+  if unconfirmed.is_empty() and unquoted.is_empty() {
+    expect gap is none | some(:too_early(_, _))
+  } else {
+    expect gap == some(:no_offers(unquoted))
+  }
 }
 
 fn World.check_shop(self, shop: Str) {
