@@ -52,6 +52,7 @@ Days:
 - If a part gets a new revision while a shop has it on the screen, the shop's next offer or confirmation is stopped once, and it's told why.
 - A route can't be awarded from a tab that is still uploading a drawing.
 - An offer lapses once the day on which it needs the part has passed. Once a part's deadline has passed, its offers can be withdrawn, but not changed or confirmed.
+- If a step has no offer that stands, the designer is told that it's waiting for shops to confirm when any of its offers needs confirming, and otherwise that it needs an offer.
 - If two routes finish on the same day for the same price, the one whose last offer was made first is shown.
 - A shop can correct its tracking number, but can't take back that it has sent the part, or change the date.
 - While an account is disabled, its offers are off the routes, and its parts are off the board and on hold: a shop can withdraw an offer for one, but not make or change one. Awards that were already made stand.

@@ -28,8 +28,11 @@ pub data Quote {
 
 pub data Route { key finishes_on: Date, total: Usd, quotes: List<Quote> }
 
-// Why there's no route.
-pub type Gap = no_offers(steps: List<Step>) | too_early(step: Step, previous_ends_on: Date)
+// Why there's no route. A step with no offer that stands is `unconfirmed` if it has one that needs
+// confirming, and otherwise `unquoted`.
+pub type Gap =
+  | no_offers(unconfirmed: List<Step>, unquoted: List<Step>)
+  | too_early(step: Step, previous_ends_on: Date)
 
 pub data Comparison { quotes: List<Quote>, routes: List<Route>, gap: Gap? }
 
@@ -63,7 +66,7 @@ pub fn comparison(db: State, user: User, part_id: Str, today: Date) -> Compariso
 
   proof none_is_cheaper(db, part_id, part, today, plan, candidates, found, routes)
 
-  gap = if routes.is_empty() { find_gap(part.steps(), plan, candidates) } else { none }
+  gap = if routes.is_empty() { find_gap(part.steps(), plan, candidates, quotes) } else { none }
   Comparison { quotes, routes, gap }
 }
 
@@ -100,9 +103,13 @@ fn as_route(found: search.Route, quotes: [Quote]) -> Route {
   }
 }
 
-fn find_gap(steps: [Step], plan: Plan, candidates: [Candidate]) -> Gap? {
-  unquoted = steps.filter(step => not candidates.any(offer => offer.slot.step_id == step.id))
-  if not unquoted.is_empty() { return :no_offers(unquoted) }
+fn find_gap(steps: [Step], plan: Plan, candidates: [Candidate], quotes: [Quote]) -> Gap? {
+  lacking = steps.filter(step => not candidates.any(offer => offer.slot.step_id == step.id))
+  if not lacking.is_empty() {
+    unconfirmed =
+      lacking.filter(step => quotes.any(it => it.step.id == step.id and it.standing is :outdated))
+    return :no_offers(unconfirmed, lacking.filter(step => not unconfirmed.has(step)))
+  }
 
   // The chain breaks just after the longest beginning that does have a route.
   for reached in reverse 1..steps.size {

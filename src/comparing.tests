@@ -3,7 +3,7 @@ import ./account { signed_in }
 import ./chain { march }
 import ./main { play }
 import ./market { Market, open_market }
-import ./parts { change_part, cutting, plating }
+import ./parts { change_part, cold_plate, plating }
 import ./profiles { designer }
 
 with scenarios
@@ -33,14 +33,17 @@ test "the routes follow the deadline and the shipping time" {
 test "offers for an older revision, or for days that have gone, are on no route" {
   play(() => {
     market = open_market()
-    if each(true, false) {
+    has_lapsed = each(true, false)
+    if has_lapsed {
       wait(48h)
     } else {
       change_part(market.ann, market.part, it => { it.work.quantity = 5 })
     }
 
     expect routes_of(market).is_empty()
-    expect market.compare().gap is some(:no_offers(steps)) and steps[0].id == cutting
+    steps = cold_plate().work.steps
+    gap: Gap = if has_lapsed { :no_offers([], [steps[0]]) } else { :no_offers(steps, []) }
+    expect market.compare().gap == gap
   })
 }
 

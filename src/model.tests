@@ -321,7 +321,7 @@ fn World.check_gap(self, gap: comparing.Gap?) {
   if unconfirmed.is_empty() and unquoted.is_empty() {
     expect gap is none | some(:too_early(_, _))
   } else {
-    expect gap == some(:no_offers(unquoted))
+    expect gap == some(:no_offers(unconfirmed, unquoted))
   }
 }
 

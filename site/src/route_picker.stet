@@ -5,6 +5,7 @@ import time { Date }
 import uploads
 import ../../src/comparing { Comparison, Gap, Route }
 import ../../src/parts { Sheet }
+import ../../src/posting { Step }
 import ./award_dialog { AwardDialog }
 import ./timeline { Timeline }
 import ./words
@@ -101,9 +102,12 @@ view NoRoute(sheet: Sheet, gap: Gap?) {
         _
           if sheet.stage
             is :overdue => "The deadline has passed. Move it to put the part back on the board."
-        some(
-          :no_offers(steps)
-        ) => "It still needs an offer for {locale.list(steps.map(step => Text(step.process.label)))}."
+        some(:no_offers(unconfirmed, unquoted)) => {
+          if not unconfirmed.is_empty() {
+            "It's waiting for shops to confirm their offers for {names_of(unconfirmed)}. "
+          }
+          if not unquoted.is_empty() { "It still needs an offer for {names_of(unquoted)}." }
+        }
         some(:too_early(step, previous_ends_on)) => {
           "Every offer for {step.process.label} needs the part too early. "
           "The step before it can't end until {words.day(previous_ends_on)}, "
@@ -114,3 +118,5 @@ view NoRoute(sheet: Sheet, gap: Gap?) {
     </p>
   </div>
 }
+
+fn names_of(steps: [Step]) -> Text { locale.list(steps.map(step => Text(step.process.label))) }
