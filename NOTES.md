@@ -1,12 +1,8 @@
 # Notes
 
 ## Open questions
-- **Who says how long shipping takes?** The brief doesn't. The designer gives one number for each part, in calendar days, and it applies between any two different shops.
-- **Does the deadline include the trip back to the designer?** We assume not. A route finishes on the day that its last shop sends the part on. The page also shows when it should arrive.
-- **Can a shop post parts too?** No, since it would then see other shops' prices. An account is a designer or a shop for good. Nothing stops someone from joining twice, so an owner who fears that should let people in by invitation (share/joining.stet).
-- **May a shop see other shops' dates?** The brief hides only prices. A shop can't quote dates that connect unless it knows some, so it sees those of the steps before and after, with no names.
 - **What happens if a winning shop drops out?** The award stands, even if that shop is disabled. Nobody is told, its neighbor is still asked to send it the part, and the later steps wait for good. The designer could be allowed to call off an award.
-- **Are the limits on a designer right?** We chose 200 open parts and 5,000 in all. Closed parts and their drawings count for good. Some 60 accounts that are full of the largest parts can still stop the board from opening until staff disable them, which invitations would prevent.
+- **Was any part that's still open given a shorter shipping time before that made a revision?** Nothing saved says so, and its offers still stand, so a shop could be held to the shorter time. We assume not, rather than make every shop confirm every offer. Any new revision of such a part puts it right.
 
 ## Rules that always hold
 Who may see what:
@@ -40,6 +36,10 @@ Days:
 
 ## Other rules
 - Prices are in US dollars, for the whole batch, and include sending it on.
+- The designer sets one shipping time for a part, in calendar days, and it applies between any two different shops.
+- The deadline is the day by which the last shop sends the part on. The page also shows when it should arrive.
+- A shop sees the dates of the offers for the steps before and after each step, with no names.
+- An account has one side, but nothing stops someone from joining twice. An owner who fears that should let people in by invitation (share/joining.stet).
 - "Today" is the date in Pacific Standard Time (UTC−8) all year, wherever the server or the reader is. A date is shown with its year unless it's in this year.
 - Shops' names are compared by their letters and digits alone, in any script, ignoring case. An accented letter differs from a plain one, and all names with no letter or digit count as one. Designers' names aren't counted or restricted.
 - Shops that already share a name keep it, and can change their other details. Neither can respell it while the other has it.
@@ -56,5 +56,5 @@ Days:
 - If two routes finish on the same day for the same price, the one whose last offer was made first is shown.
 - A shop can correct its tracking number, but can't take back that it has sent the part, or change the date.
 - While an account is disabled, its offers are off the routes, and its parts are off the board and on hold: a shop can withdraw an offer for one, but not make or change one. Awards that were already made stand.
-- A designer can have 200 parts open, including any whose deadline has passed, and can post 5,000 in all.
+- A designer can have 200 parts open, including any whose deadline has passed, and can post 5,000 in all. Closed parts and their drawings count for good. Some 60 accounts that are full of the largest parts can stop the board from opening until staff disable them.
 - A designer's drawings can take up 2 GB, in up to 5,000 files.
