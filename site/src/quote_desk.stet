@@ -38,11 +38,14 @@ view RemovedSteps(sheet: Sheet) {
   live loaded = Server.quoting.offers_for_removed_steps(sheet.id)
 
   left_over = @loaded else return
+
   if left_over.is_empty() { return }
   <div class="card stack removed">
     <hgroup>
       <h3>"For removed steps"</h3>
-      <p>"These can't win, but they count toward your {max_offers_per_part} offers for this part."</p>
+      <p>
+        "These can't win, but they count toward your {max_offers_per_part} offers for this part."
+      </p>
     </hgroup>
     <div class="offers">
       for offer in left_over { <OfferCard sheet={sheet} offer={offer}/> }
@@ -103,7 +106,13 @@ view StepOffer(sheet: Sheet, seen: Seen<Int>, entry: StepToQuote, offer: OwnOffe
     }
   </OfferCard>
   if @is_editing {
-    <OfferEditor sheet={sheet} seen={seen} entry={entry} offer={offer} on.close={@is_editing = false}/>
+    <OfferEditor
+      sheet={sheet}
+      seen={seen}
+      entry={entry}
+      offer={offer}
+      on.close={@is_editing = false}
+    />
   }
 }
 
