@@ -7,7 +7,7 @@ import ./awards { award_of }
 import ./main { play }
 import ./market { open_market }
 import ./offers { quote, requote, terms, Terms }
-import ./parts { cold_plate, cutting, joining, plating }
+import ./parts { change_part, cold_plate, cutting, joining, plating }
 import ./people { invited }
 import ./posting { Tracking }
 import ./profiles { designer, shop }
@@ -111,6 +111,12 @@ fn trade(owner: TestClient, workshop: TestClient, name: Str) {
   for is_awarded in [false, true] {
     part = owner.send(Server.parts.post(posting))
     attach(owner, part, "{name}.step")
+
+    // This leaves an offer for a step that has been removed.
+    change_part(owner, part, it => { it.work.steps[0].id = 99 })
+    _ = quote(workshop, part, 99, quoted)
+    change_part(owner, part, it => { it.work.steps[0].id = cutting })
+
     ids = [cutting, cutting, joining, plating].map(step => quote(workshop, part, step, quoted))
     requote(workshop, part, ids[1], quoted, quoted)
     workshop.send(Server.offers.withdraw(part, ids[0], Seen.of(quoted)))
