@@ -1,33 +1,38 @@
 # Notes
 
 ## Open questions
-- **What happens if a winning shop drops out?** The award stands, even if that shop is disabled. Nobody is told, its neighbor is still asked to send it the part, and the later steps wait for good. The designer could be allowed to call off an award.
-- **Was any part that's still open given a shorter shipping time before that made a revision?** Nothing saved says so, and its offers still stand, so a shop could be held to the shorter time. We assume not, rather than make every shop confirm every offer. Any new revision of such a part puts it right.
+- **May new routes be awarded while a kept step is in trouble?** We refuse only if a kept step has been given up, since the part could then never reach the route. A shop that's late or disabled may still send it, so the designer is shown that trouble, and chooses whether to award or to reopen further back.
 
 ## Rules that always hold
 Who may see what:
 - A visitor sees nothing but the sign-in screen.
 - A designer sees their own parts and every offer for them, and nobody else's parts.
-- A shop sees the parts that are on the board, and those that it has quoted for. A link to any other shows nothing. A part is on the board until it's awarded or canceled, or its deadline has passed.
-- Shops never see one another's prices or notes, or a route's total, even after an award.
-- After an award, each shop on the route sees who it gets the part from and who it sends it to, and no other shop. Only those neighbors and the designer see a shop's address, and only the shops on the route see the designer's.
+- A shop sees the parts that are on the board, those that it has an offer for, and those that it has been released from. A link to any other shows nothing. A part is on the board until it's awarded or canceled, or its deadline has passed, and goes back on it when it's reopened.
+- Shops never see one another's prices, notes or reasons for giving up, or a route's total, even after an award.
+- After an award, each shop on the route sees who it gets the part from and who it sends it to, and no other shop. Only those neighbors and the designer see a shop's address, and only the shops on the route, or released from it, see the designer's.
+- A released step shows its shop no neighbors. Where the part goes back through the designer, the shops on either side see only her.
 - Staff and admins manage accounts. That shows them no parts and no prices.
 
 Who may do what:
 - People change only their own profile, and a designer never becomes a shop, or a shop a designer.
 - No change gives a shop a company name that another shop has, even a disabled one.
-- Only a designer posts a part, and only that designer changes, cancels or awards it.
+- Only a designer posts a part, and only that designer changes, cancels, awards or reopens it.
 - Only a shop makes an offer, and only that shop changes or withdraws it.
-- Only the shop that won a step marks it as sent, and only after the step before.
+- Only the shop that won a step marks it as sent, and only after the step before. It can't once it has given the step up, or while it's told to hold the part.
+- Only the shop that won a step gives it up, and only before it has sent it. That can't be taken back.
 
 Routes and awards:
-- A route has exactly one offer for each step, in order.
+- A route has exactly one offer for each step that isn't kept, in order. Its total includes the kept steps.
 - Between different shops, a route leaves the full shipping time. A shop that keeps the part needs none, but doesn't start a step before it has finished the last.
-- A route doesn't start in the past, or finish after the deadline.
+- A route doesn't start in the past or before the part can reach it, or finish after the deadline.
 - For each day on which some route finishes, the designer is shown one that could be awarded, and none that finishes that day is cheaper.
 - An award accepts all of a route's offers together. If any has changed or gone since the designer saw it, none is accepted.
 - An award changes nothing else about its part, and never goes to a disabled shop.
-- A part is awarded at most once. Once it's awarded or canceled, neither it nor its offers change.
+- A canceled part and its offers never change. Nor do an awarded one and its offers, until it's reopened.
+- A step keeps its one winner, price and dates until it's released, and a sent step is never released. No offer for a kept step is made, changed or withdrawn.
+- A step is released only by reopening the part from its first step in trouble, which releases that step and all later ones, or by canceling a reopened part, which releases every unsent step.
+- A released step is awarded only to an offer that was made or confirmed since the last reopening.
+- Once a part has been reopened, only its deadline can be edited.
 - No shop is held to a price for work that has changed since it quoted. An offer is for the revision that its shop saw, which was the part's current one.
 - No shop is awarded a step with less shipping time than the part had when the shop made or last confirmed its offer.
 
@@ -48,13 +53,20 @@ Days:
 - A shop may have up to three offers for a step, such as a rush job and a cheaper, slower one. Each offer stands alone, so there are no bundles.
 - An offer for a removed step stays until its shop withdraws it, which it can do on the part's screen while the part is open. The board's count of a shop's offers leaves it out.
 - A shop may have up to 48 offers for a part, counting those for removed steps. One that already has more keeps them, and can't add any.
-- Changing a part's work or drawings makes a new revision, and so does saving a shorter shipping time than it has now. Each offer is then off the routes until its shop confirms it. A new deadline or a longer shipping time makes none.
+- Changing a part's work or drawings makes a new revision, and so does reopening it, or saving a shorter shipping time than it has now. Each offer is then off the routes until its shop confirms it. A new deadline or a longer shipping time makes none.
 - If a part gets a new revision while a shop has it on the screen, the shop's next offer or confirmation is stopped once, and it's told why.
 - A route can't be awarded from a tab that is still uploading a drawing.
 - An offer lapses once the day on which it needs the part has passed. Once a part's deadline has passed, its offers can be withdrawn, but not changed or confirmed.
 - If a step has no offer that stands, the designer is told that it's waiting for shops to confirm when any of its offers needs confirming, and otherwise that it needs an offer.
 - If two routes finish on the same day for the same price, the one whose last offer was made first is shown.
+- A step that's unsent is in trouble if it's given up, its shop is disabled, it's late once its turn has come, or the step before was sent too late to arrive by the day it's needed.
+- A reason for giving up has up to 300 characters, and may be blank. Its shop and the designer can still read it after the step is released.
+- An unsent step's shop holds the part from when the next step is given up or released until there's a new award. It isn't late meanwhile, and is then due on its own date or the award's day, whichever is later. A new route starts no sooner, plus the shipping time if the shop differs.
+- If the last kept step has been sent, the shop last awarded the next one counts as having the part, from its arrival or today, whichever is later. It can start from that day, and any other shop twice the shipping time later, through the designer. If that shop is replaced in turn, the part counts as reaching it on the earliest day that it could have started.
+- The shop that has the part is told to return it when another shop is awarded its step, or the part is canceled. That goes on its board even if it dismissed the earlier notice or won another step, and stops showing once the step has been sent on.
+- A released shop's notice stays on its board until it dismisses it or wins any step of that part. The part's screen goes on naming the steps that it hasn't won back.
+- A reopening is refused unless it would release just the offers that the designer was shown.
 - A shop can correct its tracking number, but can't take back that it has sent the part, or change the date.
-- While an account is disabled, its offers are off the routes, and its parts are off the board and on hold: a shop can withdraw an offer for one, but not make or change one. Awards that were already made stand.
-- A designer can have 200 parts open, including any whose deadline has passed, and can post 5,000 in all. Closed parts and their drawings count for good. Some 60 accounts that are full of the largest parts can stop the board from opening until staff disable them.
+- While an account is disabled, its offers are off the routes, and its parts are off the board and on hold: a shop can withdraw an offer for one, but not make or change one. Awards that were already made stand, unless the designer reopens the part.
+- A designer can have 200 parts open, including any that are reopened or whose deadline has passed, and can post 5,000 in all. One who has 200 open can't reopen an awarded part. Closed parts and their drawings count for good. Some 60 accounts that are full of the largest parts can stop the board from opening until staff disable them.
 - A designer's drawings can take up 2 GB, in up to 5,000 files.
