@@ -6,7 +6,7 @@ import time { Date }
 import server/backend { User }
 import server/private_rows { Private }
 import ./offer { Bid, Offer }
-import ./posting { Part }
+import ./posting { GiveUp, Part, Reason }
 import ./profile { Contact, Side }
 import ./state { State }
 
@@ -170,10 +170,26 @@ pub fn readable_offers(db: State, user: User, part_id: Str) -> List<Unsealed> {
 
 // ## Awarded routes
 
-pub fn check_winner(db: State, user: User, part_id: Str, position: Int) {
-  if not db.has_won(user.id, part_id, position) {
-    fail calls.not_found("That step wasn't awarded to you.")
-  }
+// A part whose step at `position` is the user's.
+pub fn won_part(db: State, user: User, part_id: Str, position: Int) -> Part {
+  claim succeeds == (db.winner(part_id, position) == user.id)
+  claim if succeeds { db.parts.row(part_id) == result }
+
+  if db.has_won(user.id, part_id, position) and db.parts.get(part_id) is some(part) { return part }
+  fail calls.not_found("That step wasn't awarded to you.")
+}
+
+// Why a shop gave up one of this part's steps. It's for that shop and the designer.
+pub fn reason_for(db: State, user: User, part_id: Str, give_up: GiveUp) -> Reason? {
+  claim (result is not none)
+    == (give_up.reason.owner == user.id
+      or (db.parts.row(part_id)?.designer_id == user.id
+        and db.profiles.row(user.id)?.side == :designer))
+
+  is_designer = has_posted(db, user, part_id) and db.side_of(user.id) == :designer
+  give_up.reason.read(
+    private_rows.read_as(if is_designer { give_up.reason.owner } else { user.id })
+  )
 }
 
 // How to reach the shop that won a step. It's for that shop, its neighbors and the designer.

@@ -13,6 +13,7 @@ import ./posting { Tracking }
 import ./profiles { designer, shop }
 import ./comparing
 import ./drawings { attach }
+import ./giving_up
 import ./handoffs
 
 // This fails if a user can see or change what's another's, or use what's only for staff. It finds
@@ -125,6 +126,7 @@ fn trade(owner: TestClient, workshop: TestClient, name: Str) {
       workshop.send(Server.handoffs.mark_sent(part, 0, "{name}'s parcel"))
       correction = Edit<Tracking>.of("{name}'s parcel", "{name}'s crate")
       _ = workshop.send(Server.handoffs.correct_tracking(part, 0, correction))
+      workshop.send(Server.giving_up.give_up(part, 2, "{name}'s reason"))
     }
   }
 }

@@ -9,6 +9,8 @@ import ./account
 import ./offers { Terms }
 import ./posting { Dispatch, Part, Pick, Step, Tracking }
 import ./profile { Contact }
+import ./progress
+import ./progress { Progress }
 import ./state { State }
 
 pub data Party { company: Text, person: Text, address: Text, phone: Text }
@@ -29,6 +31,7 @@ pub data Job {
   next: Neighbor,
   incoming: Parcel?,
   outgoing: Parcel?,
+  progress: Progress,
 }
 
 // The designer gets every step, and a shop gets those that it won.
@@ -45,10 +48,11 @@ export query jobs(user: User, db: State, now: Now, part_id: Text) -> List<Job> {
     }
   }
 
-  part = access.visible_part(db, user, part_id, day_at(now))
-  :awarded(picks) = part.status else fail calls.not_found("This part hasn't been awarded.")
-  won = in_route_order(picks, access.readable_offers(db, user, part_id))
-  won.map(((position, offer)) => job_at(db, user, part_id, part, position, offer))
+  today = day_at(now)
+  part = access.visible_part(db, user, part_id, today)
+  part.check_was_awarded()
+  won = in_route_order(part.booked(), access.readable_offers(db, user, part_id))
+  won.map(((position, offer)) => job_at(db, user, part_id, part, position, offer, today))
 }
 
 // Those of the offers that were picked, each with its step's position.
@@ -75,9 +79,12 @@ export mutation mark_sent(
   position: Size,
   tracking: Tracking,
 ) {
-  check_turn(db, user, part_id, position)
-  if db.dispatches.has((part_id, position)) {
-    fail calls.invalid("You've already marked this as sent.")
+  part = part_in_turn(db, user, part_id, position)
+  match progress.of_step(db, part_id, part, position, day_at(tx.now)) {
+    :sent => fail calls.invalid("You've already marked this as sent.")
+    :given_up => fail calls.invalid("You've given up this step.")
+    :held => fail calls.invalid("Hold the part until the next step has been awarded again.")
+    :waiting | :due | :late => {}
   }
 
   db.dispatches.insert((part_id, position), Dispatch { sent_on: day_at(tx.now), tracking })
@@ -90,18 +97,20 @@ export mutation correct_tracking(
   position: Size,
   change: Edit<Tracking>,
 ) -> Tracking {
-  check_turn(db, user, part_id, position)
+  _ = part_in_turn(db, user, part_id, position)
   sent = db.dispatches.get((part_id, position)) else fail calls.invalid("Mark it as sent first.")
   tracking = change.over(sent.tracking)
   db.dispatches.put((part_id, position), Dispatch { ..sent, tracking })
   tracking
 }
 
-fn check_turn(db: State, user: User, part_id: Str, position: Size) {
-  access.check_winner(db, user, part_id, position)
+fn part_in_turn(db: State, user: User, part_id: Str, position: Size) -> Part {
+  part = access.won_part(db, user, part_id, position)
   if position > 0 and not db.dispatches.has((part_id, position - 1)) {
     fail calls.invalid("The step before yours hasn't been sent on yet.")
   }
+
+  part
 }
 
 pub fn job_at(
@@ -111,6 +120,7 @@ pub fn job_at(
   part: Part,
   position: Size,
   won: Unsealed,
+  today: Date,
 ) -> Job {
   claim result.position == position and result.step == part.posting.work.steps[position]
   claim if won.is_saved(db, part_id) { result.terms.are_saved_in(won.offer) }
@@ -129,6 +139,7 @@ pub fn job_at(
     next: neighbor(db, user, part_id, position, position + 1),
     incoming: parcel(db, part_id, position - 1),
     outgoing: parcel(db, part_id, position),
+    progress: progress.of_step(db, part_id, part, position, today),
   }
 }
 

@@ -9,6 +9,8 @@ import ./access { Unsealed }
 import ./comparing
 import ./offer { Standing, Usd }
 import ./posting { Part, Stage, Step }
+import ./progress
+import ./progress { Progress }
 import ./state { State }
 
 // `total` and `finishes_on` are the awarded route's, or until then the cheapest one's.
@@ -34,7 +36,7 @@ pub data OpenPart {
   own_offer_count: Int,
 }
 
-// `process` is none if the step has been removed.
+// `process` is none if the step has been removed, and `progress` unless the offer has won.
 pub data ListedOffer {
   id: Text,
   part_id: Text,
@@ -45,7 +47,7 @@ pub data ListedOffer {
   needs_on: Date,
   sends_on: Date,
   standing: Standing,
-  is_sent: Bool,
+  progress: Progress?,
 }
 
 pub OwnPart is fields.Fields
@@ -103,6 +105,8 @@ fn as_own_part(db: State, user: User, id: Str, part: Part, today: Date) -> OwnPa
 fn as_listed_offer(db: State, part_id: Str, part: Part, own: Unsealed, today: Date) -> ListedOffer {
   slot = own.offer.slot
   position = part.position_of(slot.step_id)
+  standing = db.standing(own.id, own.offer, part, today)
+  won_at = if standing is :won { position } else { none }
   ListedOffer {
     id: own.id,
     part_id,
@@ -112,7 +116,7 @@ fn as_listed_offer(db: State, part_id: Str, part: Part, own: Unsealed, today: Da
     price: own.bid.price,
     needs_on: slot.needs_on,
     sends_on: slot.sends_on,
-    standing: db.standing(own.id, own.offer, part, today),
-    is_sent: position is some(at) and db.dispatches.has((part_id, at)),
+    standing,
+    progress: won_at.map(at => progress.of_step(db, part_id, part, at, today)),
   }
 }

@@ -23,6 +23,7 @@ import ./state { database }
 claim never uses private_rows.read_as except [
   access.own,
   access.offers_received,
+  access.reason_for,
   access.winner_contact,
   access.designer_contact,
 ]

@@ -6,8 +6,12 @@
 //
 // So the rush route ends on the 12th for $880.25, and the slow one on the 18th for $710. Cy's
 // plating starts before any joining ends.
-import server/scenarios { TestClient, wait }
+import server/scenarios { checkpoint, move_clock, TestClient, wait }
+import ./awards { award_of }
+import ./chain { march }
 import ./comparing { Comparison }
+import ./giving_up
+import ./handoffs { Job }
 import ./offers { quote, terms }
 import ./parts { cold_plate, cutting, joining, plating, post_cold_plate }
 import ./profiles { designer, shop }
@@ -44,6 +48,41 @@ pub fn open_small_market() -> Market {
   part = ann.send(Server.parts.post(posting))
   _ = quote(bo, part, cutting, terms(100, 2, 4))
   Market { part, ann, bo, cy, di, ed }
+}
+
+// Where re-routing starts from. Ann has awarded the first column, for $880.
+//
+//   Cutting   bo $300 Mar 2-4
+//   Joining   cy $500 Mar 6-8     di $550 Mar 10-13
+//   Plating   ed $80 Mar 10-12    ed $60 Mar 15-18
+pub fn awarded_market() -> Market {
+  (ann, bo, cy, di, ed) = (designer("ann"), shop("bo"), shop("cy"), shop("di"), shop("ed"))
+  part = post_cold_plate(ann)
+  _ = quote(bo, part, cutting, terms(300, 2, 4))
+  _ = quote(cy, part, joining, terms(500, 6, 8))
+  _ = quote(di, part, joining, terms(550, 10, 13))
+  _ = quote(ed, part, plating, terms(80, 10, 12))
+  _ = quote(ed, part, plating, terms(60, 15, 18))
+  market = Market { part, ann, bo, cy, di, ed }
+  ann.send(award_of(part, market.compare().routes[0]))
+  market
+}
+
+// Goes to noon Pacific on that day in March.
+pub fn go_to(day: Int) {
+  move_clock(Duration.from_ms((march(day).start_of_day() + 20h).ms() - checkpoint().at))
+}
+
+pub fn Market.jobs(self, client: TestClient) -> List<Job> {
+  client.send(Server.handoffs.jobs(@part))
+}
+
+pub fn Market.mark_sent(self, client: TestClient, position: Size) {
+  client.send(Server.handoffs.mark_sent(@part, position, "parcel {position}"))
+}
+
+pub fn Market.give_up(self, client: TestClient, position: Size) {
+  client.send(Server.giving_up.give_up(@part, position, "Furnace is down"))
 }
 
 pub fn Market.compare(self) -> Comparison { @ann.send(Server.comparing.compare(@part)) }

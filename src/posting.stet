@@ -2,6 +2,7 @@
 import calls
 import time { Date }
 import server/backend_uploads { SavedFile }
+import server/private_rows { Private }
 import ../share/limits { max_steps }
 import ../share/processes { Process }
 import ./chain { Plan, ShippingDays }
@@ -53,6 +54,11 @@ pub type Tracking = Text where it.char_count() <= 100, "Keep this to 100 charact
 // A shop's word that it has finished a step and sent the part on.
 pub data Dispatch { sent_on: Date, tracking: Tracking }
 
+pub type Reason = Text where it.char_count() <= 300, "Keep the reason to 300 characters."
+
+// A shop's word that it won't do a step after all. The reason's owner is that shop.
+pub data GiveUp { position: Size, given_up_on: Date, reason: Private<Reason> }
+
 // How far a part has got, as people are told it.
 pub type Stage = quoting | on_hold | overdue | awarded | finished | canceled
 
@@ -66,6 +72,11 @@ pub fn Part.stage(self, today: Date, steps_sent: Int, is_designer_disabled: Bool
 }
 
 pub fn Part.steps(self) -> [Step] { @posting.work.steps }
+
+// The offers that hold its steps, in order.
+pub fn Part.booked(self) -> [Pick] {
+  if @status is :awarded(picks) { picks } else { [] }
+}
 
 pub fn Part.position_of(self, step_id: Int) -> Size? {
   @steps().find_where(step => step.id == step_id)
@@ -86,4 +97,8 @@ pub fn Part.check_open(self) {
     :awarded(_) => fail calls.invalid("This part has already been awarded.")
     :canceled => fail calls.invalid("This part has been canceled.")
   }
+}
+
+pub fn Part.check_was_awarded(self) {
+  if @status is not :awarded(_) { fail calls.not_found("This part hasn't been awarded.") }
 }

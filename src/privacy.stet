@@ -88,7 +88,7 @@ pub fn same_jobs(a: State, b: State, user: User, now: Now, id: Text) -> ProofOnl
   claim result
 
   proof same_own_offers(a, b, user, id)
-  proof if a.parts.row(id) is some(part) { same_job_everywhere(a, b, user, id, part) }
+  proof if a.parts.row(id) is some(part) { same_job_everywhere(a, b, user, id, part, day_at(now)) }
   one = outcome(() => handoffs.jobs(user, a, now, id))
   other = outcome(() => handoffs.jobs(user, b, now, id))
   proof_only(identical(one, other))

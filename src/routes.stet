@@ -7,6 +7,7 @@ import ./account_mail
 import ./awards
 import ./comparing
 import ./drawings
+import ./giving_up
 import ./handoffs
 import ./lists
 import ./offers
@@ -31,6 +32,7 @@ pub fn add(edit router: backend.Router) {
   comparing.add_routes(edit router)
   drawings.add_routes(edit router)
   router.stream("GET /drawings/:part_id/:id", drawings.send)
+  giving_up.add_routes(edit router)
   handoffs.add_routes(edit router)
   lists.add_routes(edit router)
   offers.add_routes(edit router)

@@ -2,7 +2,8 @@
 import time { Date }
 import ../share/limits { max_open_parts, max_parts }
 import ./award_check { can_award }
-import ./posting { Part }
+import ./posting { Part, Pick }
+import ./progress
 import ./state { State }
 
 // ## Profiles
@@ -133,5 +134,27 @@ pub fn winners_send_in_order(before: State, after: State, user_id: Str) -> Bool 
     if was is not none and was?.sent_on != dispatch?.sent_on { return false }
     is_next = position <= 0 or before.dispatches.has((part_id, position - 1))
     is_next and before.has_won(user_id, part_id, position)
+  })
+}
+
+// ## Giving up
+
+pub fn winners_give_up_for_good(before: State, after: State, user_id: Str) -> Bool {
+  after.give_ups.all_changes(before.give_ups, (key, was, now) => {
+    (part_id, offer_id, revision) = key
+    (none, some(give_up), some(part)) = (was, now, before.parts.get(part_id)) else return false
+    part.booked().get(give_up.position) == Pick { offer_id, revision }
+      and before.has_won(user_id, part_id, give_up.position)
+      and give_up.reason.owner == user_id
+      and not after.dispatches.has((part_id, give_up.position))
+  })
+}
+
+pub fn stopped_steps_stay_unsent(before: State, after: State) -> Bool {
+  after.dispatches.all_changes(before.dispatches, (key, was, _) => {
+    (part_id, position) = key
+    (none, some(part)) = (was, before.parts.get(part_id)) else return true
+    not progress.is_given_up(before, part_id, part, position)
+      and not progress.is_held(before, part_id, part, position)
   })
 }

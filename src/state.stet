@@ -9,7 +9,7 @@ import ../share/calendar { day_at }
 import ./award_check { stands }
 import ./chain { Slot }
 import ./offer { Offer, Standing }
-import ./posting { Dispatch, Part, Stage }
+import ./posting { Dispatch, GiveUp, Part, Stage }
 import ./profile { name_key, Profile, Side }
 import ./roles { Role }
 import ./rules
@@ -27,6 +27,10 @@ pub type State {
 
   // By the part's id and the step's position.
   pub dispatches: store.Table<(Text, Int), Dispatch> = store.Table(),
+
+  // By the part's id, and the id and revision of the offer that won. An offer can only win again at
+  // a later revision, so none of these ever has to be removed.
+  pub give_ups: store.Table<(Text, Text, Int), GiveUp> = store.Table(),
 
   // When each disabled account was disabled, so that a query can tell from the State alone.
   pub disabled: store.Table<Text, Moment> = store.Table(),
@@ -141,10 +145,14 @@ pub fn State.valid_slot(self, listed: (Text, Offer), part: Part, today: time.Dat
   if @standing(id, offer, part, today) is :valid { offer.slot } else { none }
 }
 
-// This is none unless the part has been awarded, and has a step at that position.
+// This is none unless the part has a step at that position, and it has been awarded.
 pub fn State.winning_slot(self, part_id: Str, position: Int) -> Slot? {
-  :awarded(picks) = (try @parts.get(part_id)).status else return none
-  @offers.get((part_id, (try picks.get(position)).offer_id))?.slot
+  @booked_slot(part_id, try @parts.get(part_id), position)
+}
+
+// The same, for a caller who already has the part.
+pub fn State.booked_slot(self, part_id: Str, part: Part, position: Int) -> Slot? {
+  @offers.get((part_id, (try part.booked().get(position)).offer_id))?.slot
 }
 
 pub fn State.has_won(self, shop_id: Str, part_id: Str, position: Int) -> Bool {
@@ -185,7 +193,7 @@ pub State is saved_state.Stored {
   // nothing is saved. `stet prove` shows that no mutation breaks one that has a `proved require`.
   fn rules(before: State, after: State, edit tx: saved_state.Tx) {
     // A new table won't compile until it's listed here. Give it a rule in rules.stet.
-    State { names, profiles: _, parts: _, offers: _, dispatches: _, disabled } = after
+    State { names, profiles: _, parts: _, offers: _, dispatches: _, give_ups: _, disabled } = after
 
     only_own_name = names.all_changes(before.names, (member_id, _, _) => member_id == tx.user_id)
     tx.guard_rule(
@@ -257,5 +265,13 @@ pub State is saved_state.Stored {
     in_order = rules.winners_send_in_order(before, after, tx.user_id)
     kept_in_order = tx.keeps_rule("only its winner sends a step on, after the one before", in_order)
     proved require kept_in_order
+
+    give_ups = rules.winners_give_up_for_good(before, after, tx.user_id)
+    kept_give_ups = tx.keeps_rule("only its winner gives up an unsent step, for good", give_ups)
+    proved require kept_give_ups
+
+    stopped = rules.stopped_steps_stay_unsent(before, after)
+    kept_stopped = tx.keeps_rule("a step that's given up or held isn't sent", stopped)
+    proved require kept_stopped
   }
 }

@@ -281,3 +281,40 @@ test "a shop can correct its tracking, but not take back or redate that it sent 
   expect not rules_allow(before, redated, saved_state.fake_tx("bo", on_march(2)))
   expect not rules_allow(before, unsent, saved_state.fake_tx("bo", on_march(2)))
 }
+
+fn give_up(edit db: State, shop_id: Str, offer_id: Str, position: Size) {
+  reason = Private<posting.Reason>(shop_id, "Too busy")
+  db.give_ups.put(("awarded", offer_id, 1), GiveUp { position, given_up_on: march(1), reason })
+}
+
+fn send(edit db: State, position: Int) {
+  db.dispatches.put(("awarded", position), Dispatch { sent_on: march(4), tracking: "" })
+}
+
+// Returns whether the rules let `user_id` make this edit to `before`, on that day in March.
+fn may_edit(before: State, user_id: Str, day: Int = 1, make_edit: fn(edit State)) -> Bool {
+  var after = copy before
+  make_edit(edit after)
+  rules_allow(before, after, saved_state.fake_tx(user_id, on_march(day)))
+}
+
+test "only its winner gives up an unsent step, for good" {
+  expect is_allowed("cy", db => give_up(edit db, "cy", "join", 1))
+  expect not is_allowed(each("ann", "bo"), db => give_up(edit db, "cy", "join", 1))
+  expect not is_allowed("bo", db => give_up(edit db, "bo", "join", each(0, 1)))
+  expect not is_allowed("cy", db => give_up(edit db, "bo", "join", 1))
+
+  var before = sample_state()
+  send(edit before, 0)
+  give_up(edit before, "cy", "join", 1)
+  expect not may_edit(before, "bo", db => give_up(edit db, "bo", "cut", 0))
+  expect not may_edit(before, "cy", db => db.give_ups.remove(("awarded", "join", 1)))
+}
+
+test "a step that's given up or held isn't sent" {
+  var before = sample_state()
+  give_up(edit before, "cy", "join", 1)
+  expect not may_edit(before, "bo", db => send(edit db, 0))
+  send(edit before, 0)
+  expect not may_edit(before, "cy", db => send(edit db, 1))
+}

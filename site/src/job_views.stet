@@ -3,6 +3,7 @@ import icons { Icon }
 import time { Date }
 import ../../src/handoffs { Job, Neighbor, Parcel, Party }
 import ../../src/parts { Sheet }
+import ./give_up_views { GiveUpButton }
 import ./send_forms { SendForm }
 import ./sheet_views { StepHeading }
 import ./words
@@ -51,18 +52,25 @@ pub view ShopJobs(sheet: Sheet) {
         <div class="card stack job" class.sent={job.outgoing is not none}>
           <StepHeading number={job.position + 1} step={job.step}/>
           <Agreed job={job} today={sheet.today}/>
-          if has_turn(job) { <SendForm part_id={sheet.id} job={job}/> }
+          if job.progress is :due | :late | :sent { <SendForm part_id={sheet.id} job={job}/> }
+          if job.progress is not :sent | :given_up { <GiveUpButton part_id={sheet.id} job={job}/> }
         </div>
         <Icon name={icons.arrow_right} class="arrow"/>
         <div class="card stack to">
-          <NeighborCard neighbor={job.next} designer={job.designer} is_before={false}/>
+          if job.progress is :held {
+            <h3>"Hold the part"</h3>
+            <p class="alert warning">{words.hold_for_award}</p>
+          } else if job.progress is :given_up {
+            <h3>"Don't send it"</h3>
+            <p>"You've given up this step. If the part reaches you, hold it."</p>
+          } else {
+            <NeighborCard neighbor={job.next} designer={job.designer} is_before={false}/>
+          }
         </div>
       </div>
     </section>
   }
 }
-
-fn has_turn(job: Job) -> Bool { job.position == 0 or job.incoming is not none }
 
 // The price and the dates that were agreed, and how the work stands against them.
 view Agreed(job: Job, today: Date) {
@@ -74,9 +82,13 @@ view Agreed(job: Job, today: Date) {
     <p class="status success">
       "{if job.next is :same_shop { "Done" } else { "Sent" }} {words.day(parcel.sent_on)}"
     </p>
-  } else if not has_turn(job) {
+  } else if job.progress is :given_up {
+    <p class="status danger">"Given up"</p>
+  } else if job.progress is :held {
+    <p class="status warning">"Held for a new award"</p>
+  } else if job.progress is :waiting {
     <p class="status">"Waiting for step {job.position}"</p>
-  } else if today > job.terms.sends_on {
+  } else if job.progress is :late {
     <p class="status danger">"{words.days(time.days_between(job.terms.sends_on, today))} late"</p>
   } else {
     <p class="status primary">"Due out {words.day(job.terms.sends_on)}"</p>

@@ -41,8 +41,9 @@ fn step_of(offer: ListedOffer) -> Text { offer.process?.label else "–" }
 // The steps that a shop has won and not yet sent on, and the offers that it has to confirm.
 pub view ToDo() {
   live offers = Server.lists.my_offers()
-  live waiting =
-    (@offers else []).filter(offer => offer.standing is :won | :outdated and not offer.is_sent)
+  live waiting = (@offers else []).filter(offer => {
+    offer.standing is :won | :outdated and offer.progress is not some(:sent | :given_up)
+  })
 
   if @waiting.is_empty() { return }
   <div class="card stack">
@@ -53,7 +54,9 @@ pub view ToDo() {
           <div>
             <a href="/parts/{offer.part_id}">"{step_of(offer)} for {offer.title}"</a>
             <small>
-              if offer.standing is :won {
+              if offer.progress == :held {
+                {words.hold_for_award}
+              } else if offer.standing is :won {
                 "Send it on by {words.weekday_and_day(offer.sends_on)}."
               } else {
                 "The work has changed or the shipping time has been shortened since you quoted {words.price(offer.price)}."

@@ -1,8 +1,9 @@
-// How the page writes dates and amounts.
+// How the page writes dates, amounts and steps.
 import locale
 import time { Date }
 import ../../share/calendar { day_at }
 import ../../src/offer { Usd }
+import ../../src/parts { Sheet }
 
 // The device's clock only serves for the first draw. The Shell then sets this from the server's.
 var this_year = day_at(Clock.now()).year
@@ -26,3 +27,11 @@ pub fn span(first: Date, last: Date) -> Text {
 pub fn price(amount: Usd) -> Text {
   locale.money(amount, "USD", decimals: if amount.units % 100 == 0 { 0 } else { 2 })
 }
+
+// A part may have two steps of one kind, so this has the number too.
+pub fn step(sheet: Sheet, position: Size) -> Text {
+  "step {position + 1} ({sheet.posting.work.steps[position].process.label})"
+}
+
+pub const hold_for_award =
+  "Hold the part, and don't send it until the next step has been awarded again."

@@ -79,10 +79,11 @@ proof fn same_job(
   part: Part,
   position: Size,
   won: access.Unsealed,
+  today: Date,
 ) {
   require look_alike(a, b, user)
-  claim if handoffs.job_at(a, user, part_id, part, position, won) returns one
-      and handoffs.job_at(b, user, part_id, part, position, won) returns other {
+  claim if handoffs.job_at(a, user, part_id, part, position, won, today) returns one
+      and handoffs.job_at(b, user, part_id, part, position, won, today) returns other {
     identical(one, other)
   }
 
@@ -93,15 +94,22 @@ proof fn same_job(
   prove every at: Int { identical(a.winner(part_id, at), b.winner(part_id, at)) }
 }
 
-proof fn same_job_everywhere(a: State, b: State, user: User, part_id: Str, part: Part) {
+proof fn same_job_everywhere(
+  a: State,
+  b: State,
+  user: User,
+  part_id: Str,
+  part: Part,
+  today: Date,
+) {
   require look_alike(a, b, user)
   claim every at: (Size, access.Unsealed) {
-    if handoffs.job_at(a, user, part_id, part, at.0, at.1) returns one
-        and handoffs.job_at(b, user, part_id, part, at.0, at.1) returns other {
+    if handoffs.job_at(a, user, part_id, part, at.0, at.1, today) returns one
+        and handoffs.job_at(b, user, part_id, part, at.0, at.1, today) returns other {
       identical(one, other)
     }
   } by {
-    same_job(a, b, user, part_id, part, at.0, at.1)
+    same_job(a, b, user, part_id, part, at.0, at.1, today)
   }
 }
 
