@@ -15,6 +15,10 @@ pub fn days_in_transit(from_shop: Str, to_shop: Str, shipping_days: ShippingDays
   if from_shop == to_shop { 0 } else { shipping_days }
 }
 
+pub fn days_after(date: Date, days: Int) -> Date {
+  date.plus_days(days) else panic("no date here is more than a few years away")
+}
+
 // Whether a part that leaves `earlier` is there in time for `later`.
 pub fn connects(earlier: Slot, later: Slot, shipping_days: ShippingDays) -> Bool {
   transit = days_in_transit(earlier.shop_id, later.shop_id, shipping_days)

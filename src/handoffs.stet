@@ -10,7 +10,7 @@ import ./offers { Terms }
 import ./posting { Dispatch, Part, Pick, Step, Tracking }
 import ./profile { Contact }
 import ./progress
-import ./progress { Progress }
+import ./progress { Progress, Trouble }
 import ./state { State }
 
 pub data Party { company: Text, person: Text, address: Text, phone: Text }
@@ -32,6 +32,8 @@ pub data Job {
   incoming: Parcel?,
   outgoing: Parcel?,
   progress: Progress,
+  trouble: Trouble?,
+  is_next_disabled: Bool,
 }
 
 // The designer gets every step, and a shop gets those that it won.
@@ -140,6 +142,9 @@ pub fn job_at(
     incoming: parcel(db, part_id, position - 1),
     outgoing: parcel(db, part_id, position),
     progress: progress.of_step(db, part_id, part, position, today),
+    trouble: progress.trouble(db, part_id, part, position, today),
+    is_next_disabled: db.booked_slot(part_id, part, position + 1) is some(next)
+      and db.disabled.has(next.shop_id),
   }
 }
 

@@ -20,6 +20,7 @@ pub data OwnPart {
   steps: List<Step>,
   deadline: Date,
   stage: Stage,
+  is_in_trouble: Bool,
   offer_count: Int,
   total: Usd?,
   finishes_on: Date?,
@@ -96,6 +97,7 @@ fn as_own_part(db: State, user: User, id: Str, part: Part, today: Date) -> OwnPa
     steps: part.posting.work.steps,
     deadline: part.posting.deadline,
     stage: db.stage(id, part, today),
+    is_in_trouble: progress.first_in_trouble(db, id, part, today) is not none,
     offer_count: comparison.quotes.size,
     total: if best.is_empty() { none } else { best.sum(quote => quote.terms.price) },
     finishes_on: best.map(quote => quote.terms.sends_on).max(),

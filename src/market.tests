@@ -7,6 +7,7 @@
 // So the rush route ends on the 12th for $880.25, and the slow one on the 18th for $710. Cy's
 // plating starts before any joining ends.
 import server/scenarios { checkpoint, move_clock, TestClient, wait }
+import ./account { signed_in }
 import ./awards { award_of }
 import ./chain { march }
 import ./comparing { Comparison }
@@ -14,6 +15,7 @@ import ./giving_up
 import ./handoffs { Job }
 import ./offers { quote, terms }
 import ./parts { cold_plate, cutting, joining, plating, post_cold_plate }
+import ./people { id_of }
 import ./profiles { designer, shop }
 
 pub data Market {
@@ -83,6 +85,11 @@ pub fn Market.mark_sent(self, client: TestClient, position: Size) {
 
 pub fn Market.give_up(self, client: TestClient, position: Size) {
   client.send(Server.giving_up.give_up(@part, position, "Furnace is down"))
+}
+
+pub fn set_disabled(name: Str, is_disabled: Bool) {
+  admin = signed_in("admin")
+  admin.send(Server.people.set_disabled(id_of(admin, name), is_disabled))
 }
 
 pub fn Market.compare(self) -> Comparison { @ann.send(Server.comparing.compare(@part)) }

@@ -1,5 +1,6 @@
 // How each awarded step stands. None of this depends on a price, or on who is asking.
 import time { Date }
+import ./chain { Slot }
 import ./posting { Part }
 import ./state { State }
 
@@ -10,8 +11,7 @@ pub fn of_step(db: State, part_id: Str, part: Part, position: Int, today: Date) 
   if is_given_up(db, part_id, part, position) { return :given_up }
   if is_held(db, part_id, part, position) { return :held }
   if position > 0 and not db.dispatches.has((part_id, position - 1)) { return :waiting }
-  slot = db.booked_slot(part_id, part, position) else panic("only an awarded step has progress")
-  if today > slot.sends_on { :late } else { :due }
+  if today > slot_at(db, part_id, part, position).sends_on { :late } else { :due }
 }
 
 pub fn is_given_up(db: State, part_id: Str, part: Part, position: Int) -> Bool {
@@ -22,4 +22,55 @@ pub fn is_given_up(db: State, part_id: Str, part: Part, position: Int) -> Bool {
 // Whether an unsent step's shop has nobody to send the part to.
 pub fn is_held(db: State, part_id: Str, part: Part, position: Int) -> Bool {
   is_given_up(db, part_id, part, position + 1)
+}
+
+// The day on which the part gets to the shop `shop_id` for this step. It's none until the step
+// before has been sent.
+pub fn arrival(db: State, part_id: Str, part: Part, position: Int, shop_id: Str) -> Date? {
+  sent = try db.dispatches.get((part_id, position - 1))
+  sender_id = slot_at(db, part_id, part, position - 1).shop_id
+  chain.days_after(
+    sent.sent_on,
+    chain.days_in_transit(sender_id, shop_id, part.posting.shipping_days),
+  )
+}
+
+// How many steps there are up to the last that has been sent.
+pub fn sent_count(db: State, part_id: Str, part: Part) -> Size {
+  claim result <= part.booked().size
+  claim every at in result..part.booked().size { db.dispatches.row((part_id, at)) is none }
+  claim result == 0 or db.dispatches.row((part_id, result - 1)) is not none
+
+  for position in reverse 0..part.booked().size {
+    if db.dispatches.has((part_id, position)) { return position + 1 }
+  }
+
+  0
+}
+
+fn slot_at(db: State, part_id: Str, part: Part, position: Int) -> Slot {
+  db.booked_slot(part_id, part, position) else panic("a step's winning offer can't be withdrawn")
+}
+
+// ## Trouble
+
+pub type Trouble = given_up | shop_disabled | late | arrives_late(on: Date)
+
+pub fn trouble(db: State, part_id: Str, part: Part, position: Int, today: Date) -> Trouble? {
+  progress = of_step(db, part_id, part, position, today)
+  if progress is :sent { return none }
+  if progress is :given_up { return :given_up }
+  slot = slot_at(db, part_id, part, position)
+  if db.disabled.has(slot.shop_id) { return :shop_disabled }
+  if progress is :late { return :late }
+  arrives_on = try arrival(db, part_id, part, position, slot.shop_id)
+  if arrives_on > slot.needs_on { :arrives_late(arrives_on) } else { none }
+}
+
+pub fn first_in_trouble(db: State, part_id: Str, part: Part, today: Date) -> Size? {
+  for position in sent_count(db, part_id, part)..part.booked().size {
+    if trouble(db, part_id, part, position, today) is not none { return position }
+  }
+
+  none
 }

@@ -3,9 +3,10 @@ import icons { Icon }
 import time { Date }
 import ../../src/handoffs { Job, Neighbor, Parcel, Party }
 import ../../src/parts { Sheet }
-import ./give_up_views { GiveUpButton }
+import ./give_up_views { GiveUpButton, Reasons }
 import ./send_forms { SendForm }
 import ./sheet_views { StepHeading }
+import ./trouble_views { TroubleAlert }
 import ./words
 
 pub view AwardedRoute(sheet: Sheet) {
@@ -14,6 +15,8 @@ pub view AwardedRoute(sheet: Sheet) {
   jobs = @loaded else return
   last = jobs.last() else return
 
+  <TroubleAlert sheet={sheet} jobs={jobs}/>
+  <Reasons sheet={sheet}/>
   <section>
     <hgroup>
       <h2>"The awarded route"</h2>
@@ -37,6 +40,7 @@ pub view AwardedRoute(sheet: Sheet) {
 pub view ShopJobs(sheet: Sheet) {
   live jobs = Server.handoffs.jobs(sheet.id)
 
+  <Reasons sheet={sheet}/>
   for job in @jobs else [] {
     <section>
       <h2>"You won step {job.position + 1}"</h2>
@@ -52,6 +56,12 @@ pub view ShopJobs(sheet: Sheet) {
         <div class="card stack job" class.sent={job.outgoing is not none}>
           <StepHeading number={job.position + 1} step={job.step}/>
           <Agreed job={job} today={sheet.today}/>
+          if job.is_next_disabled and job.progress is :waiting | :due | :late {
+            <p class="alert warning">
+              "The next shop's account has been disabled. Ask the designer before you send it."
+            </p>
+            <Address party={job.designer}/>
+          }
           if job.progress is :due | :late | :sent { <SendForm part_id={sheet.id} job={job}/> }
           if job.progress is not :sent | :given_up { <GiveUpButton part_id={sheet.id} job={job}/> }
         </div>

@@ -10,7 +10,7 @@ pub view MyParts() {
   live columns = [
     column("title", "Part", cell_class: "wrap"),
     column("chain", "Steps", has_data: false),
-    column("stage", "Status", searchable: false),
+    column("stage", "Status", searchable: false, also_shows: ["is_in_trouble"]),
     column("deadline", "Deadline"),
     column("offer_count", "Offers"),
     column("total", "Best route"),
@@ -41,7 +41,12 @@ view PartCell(part: OwnPart, field: Text) {
   match field {
     "title" => <a class="row-link" href="/parts/{part.id}">{part.title}</a>
     "chain" => <StepChain steps={part.steps}/>
-    "stage" => <StageBadge stage={part.stage}/>
+    "stage" => {
+      <span class="row">
+        <StageBadge stage={part.stage}/>
+        if part.is_in_trouble { <span class="badge danger">"In trouble"</span> }
+      </span>
+    }
     "deadline" => "{words.day(part.deadline)}"
     "offer_count" => "{part.offer_count}"
     else => {

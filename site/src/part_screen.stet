@@ -6,7 +6,6 @@ import ../../src/parts { Sheet }
 import ../../src/profiles
 import ./designer_desk { DesignerDesk }
 import ./drawing_list { DrawingList }
-import ./give_up_views { Reasons }
 import ./job_views { AwardedRoute, ShopJobs }
 import ./layout { Shell }
 import ./quote_desk { QuoteDesk }
@@ -31,7 +30,6 @@ view PartScreen(id: Text) at "/parts/{id}" in Shell {
     <DrawingList sheet={@sheet} may_edit={@is_designer and @is_open}/>
   </div>
   if @sheet.stage is :awarded | :finished {
-    <Reasons sheet={@sheet}/>
     if @is_designer { <AwardedRoute sheet={@sheet}/> } else { <ShopJobs sheet={@sheet}/> }
   }
   if @is_designer {

@@ -1,0 +1,98 @@
+import test_tabs { css }
+import server/scenarios { wait }
+import ./chain { march }
+import ./lists
+import ./main { play }
+import ./market { awarded_market, go_to, Market, set_disabled }
+
+with scenarios
+
+// It also checks that the designer's list agrees.
+pub fn troubles(market: Market) -> List<Trouble?> {
+  found = market.jobs(market.ann).map(job => job.trouble)
+  expect market.ann.send(Server.lists.my_parts())[0].is_in_trouble
+    == found.any(it => it is not none)
+  found
+}
+
+test "a step is late only once its turn has come, and its due day has ended" {
+  play(() => {
+    market = awarded_market()
+    go_to(4)
+    expect troubles(market) == [none, none, none]
+    if each(true, false) {
+      market.mark_sent(market.bo, 0)
+      go_to(8)
+      expect troubles(market) == [none, none, none]
+      go_to(13)
+      expect troubles(market) == [none, some(:late), none]
+    } else {
+      go_to(13)
+      expect troubles(market) == [some(:late), none, none]
+    }
+  })
+}
+
+test "a step is in trouble as soon as the one before is sent too late, until it's sent itself" {
+  play(() => {
+    market = awarded_market()
+    go_to(5)
+    market.mark_sent(market.bo, 0)
+    expect troubles(market) == [none, some(:arrives_late(march(7))), none]
+    go_to(8)
+    market.mark_sent(market.cy, 1)
+    expect troubles(market) == [none, none, none]
+  })
+}
+
+test "a shop that's holding the part isn't late, and a sent step is never in trouble" {
+  play(() => {
+    market = awarded_market()
+    if each(true, false) {
+      market.mark_sent(market.bo, 0)
+      set_disabled("bo", true)
+    }
+
+    market.give_up(market.cy, 1)
+    go_to(6)
+    expect troubles(market) == [none, some(:given_up), none]
+  })
+}
+
+test "a disabled shop's step is in trouble until it's enabled, and the shop before is warned"
+    with test_tabs {
+  play(() => {
+    market = awarded_market()
+    tab = market.bo.open_tab(market.address())
+    for is_disabled in [true, false] {
+      set_disabled("cy", is_disabled)
+      wait(5s)
+      expect troubles(market) == [none, if is_disabled { :shop_disabled } else { none }, none]
+      expect tab.has_text(css(".job"), "Ask the designer before you send it.") == is_disabled
+    }
+  })
+}
+
+test "the designer's list flags the part, and its screen says which steps and why" with test_tabs {
+  play(() => {
+    market = awarded_market()
+    go_to(5)
+    tab = market.ann.open_tab("/")
+    expect tab.texts(css("td:nth-child(3) .badge")) == ["Awarded", "In trouble"]
+    tab.click("Cold plate")
+    expect tab.texts(css(".trouble p"))
+      == ["There's trouble with step 1 (Cutting). bo Co is late, and was due to send it on Mar 4."]
+
+    market.mark_sent(market.bo, 0)
+    set_disabled("ed", true)
+    wait(5s)
+    expect tab.texts(css(".trouble p")) == [
+      "There's trouble with step 2 (Joining). The step before was sent too late. It arrives on Mar 7, and cy Co needs it on Mar 6.",
+      "There's trouble with step 3 (Plating). The account of ed Co has been disabled.",
+    ]
+
+    market.give_up(market.cy, 1)
+    wait(5s)
+    expect tab.texts(css(".trouble p"))[0].ends_with("(Joining). cy Co has given it up.")
+  })
+}
