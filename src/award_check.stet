@@ -12,17 +12,18 @@ pub fn can_award(db: State, part_id: Str, picks: [Pick], today: Date) -> Bool {
   part = db.parts.get(part_id) else return false
   part.status is :open
     and not db.disabled.has(part.designer_id)
-    and unchanged_slots(db, part_id, part.revision, picks) is some(slots)
+    and unchanged_slots(db, part_id, part, picks) is some(slots)
     and part.plan(today).is_route(slots)
 }
 
-// This is none if any of the offers has gone or changed, is for another revision of the part, or is
-// from a disabled shop.
-fn unchanged_slots(db: State, part_id: Str, part_revision: Int, picks: [Pick]) -> List<Slot>? {
+// This is none if any of the offers has gone or changed, is for a kept step or another revision of
+// the part, or is from a disabled shop.
+fn unchanged_slots(db: State, part_id: Str, part: Part, picks: [Pick]) -> List<Slot>? {
   claim (result is not none) == every pick in picks {
     db.offers.row((part_id, pick.offer_id)) is some(saved)
       and saved.revision == pick.revision
-      and saved.part_revision == part_revision
+      and saved.part_revision == part.revision
+      and not part.keeps(saved.slot.step_id)
       and db.disabled.row(saved.slot.shop_id) is none
   }
 
@@ -35,8 +36,8 @@ fn unchanged_slots(db: State, part_id: Str, part_revision: Int, picks: [Pick]) -
   var slots = List<Slot>()
   for pick in picks {
     offer = try db.offers.get((part_id, pick.offer_id))
-    if offer.revision != pick.revision or offer.part_revision != part_revision { return none }
-    if db.disabled.has(offer.slot.shop_id) { return none }
+    if offer.revision != pick.revision or offer.part_revision != part.revision { return none }
+    if part.keeps(offer.slot.step_id) or db.disabled.has(offer.slot.shop_id) { return none }
     slots.push(offer.slot)
   }
 
@@ -62,10 +63,11 @@ pub spec fn is_awardable(db: State, part_id: Str, picks: [Pick], today: Date) ->
     }
 }
 
-// The offer is for an open part's work as it is now, and lies between today and the deadline.
-// Neither its shop nor the designer is disabled.
+// The offer is for an open part's work as it is now, and lies between today and the deadline. Its
+// step isn't kept, and neither its shop nor the designer is disabled.
 pub spec fn stands(db: State, part: Part, offer: Offer, today: Date) -> Bool {
   part.status is :open
+    and not part.keeps(offer.slot.step_id)
     and offer.part_revision == part.revision
     and today <= offer.slot.needs_on
     and offer.slot.sends_on <= part.posting.deadline

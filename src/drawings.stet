@@ -25,7 +25,7 @@ data NewDrawing { part_id: Text, upload: calls.Upload<10_000_000> }
 NewDrawing is backend_uploads.Change {
   fn save(self, user: User, edit db: State, edit tx: Tx, file: SavedFile) {
     var part = access.own_part(db, user, @part_id)
-    part.check_open()
+    part.check_work_may_change()
     if part.drawings.size >= max_drawings {
       fail calls.invalid("A part can have up to {max_drawings} drawings.")
     }
@@ -39,7 +39,7 @@ NewDrawing is backend_uploads.Change {
 // A drawing never changes, so its id says exactly what the designer saw.
 export mutation remove(user: User, edit db: State, part_id: Text, id: Text) {
   var part = access.own_part(db, user, part_id)
-  part.check_open()
+  part.check_work_may_change()
   position = part.drawings.find_where(drawing => drawing.id == id)
     else fail calls.not_found("That drawing has been removed.")
   _ = part.drawings.remove(position)

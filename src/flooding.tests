@@ -4,12 +4,14 @@ import calls { Seen }
 import tasks
 import server/backend { fake_user }
 import server/saved_state
+import ./chain { slot }
 import ./lists
 import ./parts
-import ./parts { cold_plate }
-import ./posting { Part, Posting, Step }
+import ./parts { cold_plate, cutting, joining }
+import ./posting { Part, Pick, Posting, Step }
 import ./profiles
-import ./state { on_march, State }
+import ./reopening
+import ./state { offer_for, on_march, State }
 
 fn largest_posting() -> Posting {
   var posting = cold_plate()
@@ -81,4 +83,30 @@ test "a designer can have 200 parts open and 5,000 in all, whatever others have"
   expect post(edit db, "ann", cold_plate()) fails calls.CallError(e)
     and e.message.contains("up to 5,000 parts")
   _ = post(edit db, "al", cold_plate())
+}
+
+test "a reopened part counts toward the 200, and can still be reopened further back" {
+  var db = with_members()
+  for i in 0..199 {
+    db.parts.put("{i}", Part { designer_id: "ann", posting: cold_plate() })
+  }
+
+  picks = ["cut", "join"].map(offer_id => Pick { offer_id, revision: 1 })
+  for id in ["first", "second"] {
+    db.parts.put(id, Part { designer_id: "ann", posting: cold_plate(), status: :awarded(picks) })
+    db.offers.put((id, "cut"), offer_for(slot(cutting, "bo", 2, 4)))
+    db.offers.put((id, "join"), offer_for(slot(joining, "cy", 6, 8)))
+  }
+
+  var tx = saved_state.fake_tx("ann", on_march(1))
+  db.disabled.put("cy", on_march(1))
+  reopening.reopen(fake_user("ann"), edit db, edit tx, "first", [picks[1]])
+  expect post(edit db, "ann", cold_plate()) fails calls.CallError(e)
+    and e.message.contains("200 parts open")
+  expect reopening.reopen(fake_user("ann"), edit db, edit tx, "second", [
+    picks[1],
+  ]) fails calls.CallError(e) and e.message.contains("200 parts open")
+
+  db.disabled.put("bo", on_march(1))
+  reopening.reopen(fake_user("ann"), edit db, edit tx, "first", [picks[0]])
 }

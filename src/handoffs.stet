@@ -16,7 +16,7 @@ import ./state { State }
 pub data Party { company: Text, person: Text, address: Text, phone: Text }
 
 // The other end of a handoff. `on` is when that shop sends the part, or needs it.
-pub type Neighbor = designer | same_shop | shop(party: Party, on: Date)
+pub type Neighbor = designer | same_shop | released | shop(party: Party, on: Date)
 
 pub data Parcel { sent_on: Date, tracking: Tracking }
 
@@ -24,6 +24,7 @@ pub data Parcel { sent_on: Date, tracking: Tracking }
 pub data Job {
   key position: Size,
   step: Step,
+  pick: Pick,
   terms: Terms,
   shop: Party,
   designer: Party,
@@ -36,7 +37,7 @@ pub data Job {
   is_next_disabled: Bool,
 }
 
-// The designer gets every step, and a shop gets those that it won.
+// The designer gets every step that is awarded or kept, and a shop gets those that it won.
 export query jobs(user: User, db: State, now: Now, part_id: Text) -> List<Job> {
   claim if succeeds {
     every job in result {
@@ -134,11 +135,12 @@ pub fn job_at(
   Job {
     position,
     step: part.steps()[position],
+    pick: part.booked()[position],
     terms: Terms.of(won.offer.slot, won.bid),
     shop: party(db, shop_id, access.winner_contact(db, user, part_id, position)),
     designer: party(db, part.designer_id, access.designer_contact(db, user, part_id, position)),
-    previous: neighbor(db, user, part_id, position, position - 1),
-    next: neighbor(db, user, part_id, position, position + 1),
+    previous: neighbor(db, user, part_id, part, position, position - 1),
+    next: neighbor(db, user, part_id, part, position, position + 1),
     incoming: parcel(db, part_id, position - 1),
     outgoing: parcel(db, part_id, position),
     progress: progress.of_step(db, part_id, part, position, today),
@@ -148,8 +150,16 @@ pub fn job_at(
   }
 }
 
-fn neighbor(db: State, user: User, part_id: Str, own_position: Int, position: Int) -> Neighbor {
-  slot = db.winning_slot(part_id, position) else return :designer
+fn neighbor(
+  db: State,
+  user: User,
+  part_id: Str,
+  part: Part,
+  own_position: Int,
+  position: Int,
+) -> Neighbor {
+  if part.steps().get(position) is none { return :designer }
+  slot = db.winning_slot(part_id, position) else return :released
   if db.has_won(slot.shop_id, part_id, own_position) { return :same_shop }
   contact = access.winner_contact(db, user, part_id, position)
   :shop(
@@ -174,8 +184,7 @@ fn parcel(db: State, part_id: Str, position: Int) -> Parcel? {
 spec fn Job.is_as_awarded(self, db: State, part_id: Str) -> Bool {
   db.parts.row(part_id) is some(part)
     and part.posting.work.steps.get(@position) == @step
-    and part.status is :awarded(picks)
-    and picks.get(@position) is some(pick)
+    and part.booked().get(@position) is some(pick)
     and db.offers.row((part_id, pick.offer_id)) is some(offer)
     and @terms.are_saved_in(offer)
 }
@@ -200,8 +209,10 @@ spec fn Party.is_of(self, db: State, user_id: Str) -> Bool {
 // Whether this is who does the step at `position`, as it's told to the shop `own_id`.
 spec fn Neighbor.is_at(self, db: State, part_id: Str, position: Int, own_id: Str) -> Bool {
   winner = db.winner(part_id, position)
+  is_a_step = db.parts.row(part_id)?.posting.work.steps.get(position) is not none
   match self {
-    :designer => winner is none
+    :designer => not is_a_step
+    :released => is_a_step and winner is none
     :same_shop => winner == own_id
     :shop(party, _) => winner is some(shop_id) and shop_id != own_id and party.is_of(db, shop_id)
   }

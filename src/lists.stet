@@ -71,10 +71,10 @@ export query board(user: User, db: State, now: Now) -> List<OpenPart> {
       designer: db.company_of(part.designer_id),
       material: work.material,
       quantity: work.quantity,
-      steps: work.steps,
+      steps: copy part.steps_to_award(),
       deadline: part.posting.deadline,
       own_offer_count: access.own_offers(db, user, id)
-        .count(own => part.position_of(own.offer.slot.step_id) is not none),
+        .count(own => part.steps_to_award().any(step => step.id == own.offer.slot.step_id)),
     }
   })
 }
@@ -90,7 +90,7 @@ export query my_offers(user: User, db: State, now: Now) -> List<ListedOffer> {
 fn as_own_part(db: State, user: User, id: Str, part: Part, today: Date) -> OwnPart {
   comparison = comparing.comparison(db, user, id, today)
   best = comparison.routes.min_by(route => route.total)?.quotes
-    else comparison.quotes.filter(quote => quote.standing is :won)
+    else comparison.quotes.filter(quote => quote.standing is :won and part.status is :awarded(_))
   OwnPart {
     id,
     title: part.posting.work.title,

@@ -6,17 +6,20 @@
 //
 // So the rush route ends on the 12th for $880.25, and the slow one on the 18th for $710. Cy's
 // plating starts before any joining ends.
+import calls { ExportCall, Seen }
 import server/scenarios { checkpoint, move_clock, TestClient, wait }
 import ./account { signed_in }
 import ./awards { award_of }
 import ./chain { march }
-import ./comparing { Comparison }
+import ./comparing { Comparison, Quote }
 import ./giving_up
 import ./handoffs { Job }
-import ./offers { quote, terms }
+import ./offer { Price }
+import ./offers { quote, requote, terms, Terms }
 import ./parts { cold_plate, cutting, joining, plating, post_cold_plate }
 import ./people { id_of }
 import ./profiles { designer, shop }
+import ./reopening
 
 pub data Market {
   part: Text,
@@ -85,6 +88,41 @@ pub fn Market.mark_sent(self, client: TestClient, position: Size) {
 
 pub fn Market.give_up(self, client: TestClient, position: Size) {
   client.send(Server.giving_up.give_up(@part, position, "Furnace is down"))
+}
+
+// What the designer's screen would send, to reopen the part from that step.
+pub fn Market.reopening_from(self, position: Size) -> ExportCall<()> {
+  Server.reopening.reopen(@part, @jobs(@ann)[position..].map(job => job.pick))
+}
+
+pub fn Market.reopen_from(self, position: Size) { @ann.send(@reopening_from(position)) }
+
+// On March 3, Cy has given up joining, and Ann has reopened the part from there.
+pub fn reopened_market() -> Market {
+  market = awarded_market()
+  go_to(3)
+  market.give_up(market.cy, 1)
+  market.reopen_from(1)
+  market
+}
+
+// No two offers have the same price, so that says which is meant.
+pub fn Market.offer_at(self, price: Price) -> Quote {
+  copy @compare().quotes.first_where(it => it.terms.price == price) else panic("there's none")
+}
+
+pub fn Market.change(self, client: TestClient, price: Price, now: Terms) {
+  was = @offer_at(price)
+  requote(client, @part, was.id, was.terms, now)
+}
+
+pub fn Market.confirm(self, client: TestClient, price: Price) {
+  @change(client, price, @offer_at(price).terms)
+}
+
+pub fn Market.withdraw(self, client: TestClient, price: Price) {
+  was = @offer_at(price)
+  client.send(Server.offers.withdraw(@part, was.id, Seen.of(was.terms)))
 }
 
 pub fn set_disabled(name: Str, is_disabled: Bool) {

@@ -40,8 +40,8 @@ pub fn Offer.standing(
   today: Date,
   disabled: store.Table<Text, Moment>,
 ) -> Standing {
-  if part.status is :awarded(picks) {
-    return if picks.any(pick => pick.offer_id == id) { :won } else { :lost }
+  if part.status is :awarded(_) or part.keeps(@slot.step_id) {
+    return if part.booked().any(pick => pick.offer_id == id) { :won } else { :lost }
   }
 
   if part.status is :canceled { return :canceled }

@@ -5,7 +5,7 @@ import server/backend { Now, Tx, User }
 import server/private_rows { Private }
 import ../share/calendar { day_at }
 import ../share/limits { max_offers_per_part, max_offers_per_step }
-import ../share/warnings { part_has_changed }
+import ../share/warnings { new_revision_warning }
 import ./access
 import ./chain { Slot }
 import ./offer { Bid, Offer, OfferNote, Price }
@@ -47,7 +47,7 @@ export mutation make(
 
   today = day_at(tx.now)
   part = part_to_quote(db, user, part_id, today)
-  seen.check_unchanged(part.revision, part_has_changed)
+  seen.check_unchanged(part.revision, new_revision_warning(part.was_reopened()))
   offer = new_offer(part, step_id, user.id, terms, today)
   own_offers = access.own_offers(db, user, part_id)
   if own_offers.size >= max_offers_per_part {
@@ -92,7 +92,7 @@ export mutation revise(
   today = day_at(tx.now)
   part = part_to_quote(db, user, part_id, today)
   saved = access.own_offer(db, user, part_id, id)
-  seen.check_unchanged(part.revision, part_has_changed)
+  seen.check_unchanged(part.revision, new_revision_warning(part.was_reopened()))
   old_terms = Terms.of(saved.offer.slot, saved.bid)
   terms = change.over(old_terms)
   revised = new_offer(part, saved.offer.slot.step_id, user.id, terms, today)
@@ -116,8 +116,9 @@ export mutation withdraw(
 ) {
   claim if succeeds { db.offers.row((part_id, id)) is none }
 
-  _ = open_part(db, user, part_id, day_at(now))
+  part = open_part(db, user, part_id, day_at(now))
   saved = access.own_offer(db, user, part_id, id)
+  check_not_kept(part, saved.offer.slot.step_id)
   seen.check_unchanged(Terms.of(saved.offer.slot, saved.bid))
   db.offers.remove((part_id, id))
 }
@@ -138,9 +139,16 @@ fn part_to_quote(db: State, user: User, part_id: Str, today: Date) -> Part {
   part
 }
 
+fn check_not_kept(part: Part, step_id: Int) {
+  if part.keeps(step_id) {
+    fail calls.invalid("This step is still awarded, so its offers are frozen.")
+  }
+}
+
 fn new_offer(part: Part, step_id: Int, shop_id: Str, terms: Terms, today: Date) -> Offer {
   Terms { price, needs_on, sends_on, note } = terms
   if part.position_of(step_id) is none { fail calls.invalid("The part no longer has this step.") }
+  check_not_kept(part, step_id)
   if needs_on < today {
     fail calls.invalid("That date has already passed.", field: "needs_on")
   }

@@ -1,4 +1,5 @@
 import server/scenarios { TestClient, wait }
+import ../share/warnings { part_has_changed }
 import ./account { joined, signed_in }
 import ./chain { march }
 import ./main { play }

@@ -6,6 +6,8 @@ import ../share/calendar { day_at }
 import ../share/limits { max_days_to_deadline, max_open_parts, max_parts }
 import ./access
 import ./posting { Part, Posting, Stage }
+import ./progress
+import ./reopening
 import ./state { State }
 
 pub data ListedDrawing { key id: Text, name: Text }
@@ -18,6 +20,8 @@ pub data Sheet {
   drawings: List<ListedDrawing>,
   revision: Int,
   stage: Stage,
+  was_reopened: Bool,
+  kept_count: Size,
   today: Date,
 }
 
@@ -30,6 +34,8 @@ pub fn sheet_of(db: State, id: Str, part: Part, today: Date) -> Sheet {
     drawings: part.drawings.map(it => ListedDrawing { id: it.id, name: it.file.name }),
     revision: part.revision,
     stage: db.stage(id, part, today),
+    was_reopened: part.was_reopened(),
+    kept_count: part.kept.size,
     today,
   }
 }
@@ -58,6 +64,10 @@ export mutation revise(
   var part = access.own_part(db, user, id)
   part.check_open()
   posting = change.over(part.posting)
+  if posting != Posting { ..part.posting, deadline: posting.deadline } {
+    part.check_work_may_change()
+  }
+
   check_posting(posting, day_at(tx.now))
   is_shipping_shorter = posting.shipping_days < part.posting.shipping_days
   if posting.work != part.posting.work or is_shipping_shorter { part.revision += 1 }
@@ -67,9 +77,11 @@ export mutation revise(
 }
 
 export mutation cancel(user: User, edit db: State, id: Text, seen: Seen<Posting>) {
-  part = access.own_part(db, user, id)
+  var part = access.own_part(db, user, id)
   part.check_open()
   seen.check_unchanged(part.posting)
+  sent_count = progress.sent_count(db, id, part)
+  if sent_count < part.kept.size { reopening.release_from(db, id, edit part, sent_count) }
   db.parts.put(id, Part { ..part, status: :canceled })
 }
 
@@ -78,6 +90,10 @@ fn check_room(db: State, designer_id: Text) {
     fail calls.invalid("An account can post up to {max_parts.with_commas()} parts.")
   }
 
+  check_room_to_open(db, designer_id)
+}
+
+pub fn check_room_to_open(db: State, designer_id: Text) {
   if db.parts.count_by(it => it.open_for_designer, designer_id) >= max_open_parts {
     fail calls.invalid("You have {max_open_parts} parts open. Award or cancel one first.")
   }

@@ -40,13 +40,21 @@ pub type Status = open | canceled | awarded(picks: List<Pick>)
 
 pub data Drawing { id: Text, file: SavedFile }
 
-// `revision` goes up whenever the work or its drawings change, or the shipping time is shortened.
+// `revision` goes up whenever the work or its drawings change, the shipping time is shortened, or
+// the part is reopened, which makes its status `open` again.
 pub data Part {
   designer_id: Text,
   posting: Posting,
   drawings: List<Drawing> = [],
   revision: Int = 1,
   status: Status = :open,
+
+  // What still holds its first steps, once the later ones have been released. An award takes these
+  // into its own picks.
+  kept: List<Pick> = [],
+
+  // Who had the first step that was released, the last time that any were.
+  displaced_shop_id: Text? = none,
 }
 
 pub type Tracking = Text where it.char_count() <= 100, "Keep this to 100 characters."
@@ -75,7 +83,18 @@ pub fn Part.steps(self) -> [Step] { @posting.work.steps }
 
 // The offers that hold its steps, in order.
 pub fn Part.booked(self) -> [Pick] {
-  if @status is :awarded(picks) { picks } else { [] }
+  if @status is :awarded(picks) { picks } else { @kept }
+}
+
+pub fn Part.was_reopened(self) -> Bool { @displaced_shop_id is not none }
+
+// The steps that a route has to cover.
+pub fn Part.steps_to_award(self) -> [Step] { @steps()[@kept.size..] }
+
+pub fn Part.keeps(self, step_id: Int) -> Bool {
+  claim result == any at, step in @posting.work.steps { at < @kept.size and step.id == step_id }
+
+  @position_of(step_id) is some(position) and position < @kept.size
 }
 
 pub fn Part.position_of(self, step_id: Int) -> Size? {
@@ -100,5 +119,15 @@ pub fn Part.check_open(self) {
 }
 
 pub fn Part.check_was_awarded(self) {
-  if @status is not :awarded(_) { fail calls.not_found("This part hasn't been awarded.") }
+  if @status is not :awarded(_) and not @was_reopened() {
+    fail calls.not_found("This part hasn't been awarded.")
+  }
+}
+
+// Some of the work may have been done by the time that a part is reopened.
+pub fn Part.check_work_may_change(self) {
+  @check_open()
+  if @was_reopened() {
+    fail calls.invalid("Only the deadline of a reopened part can be changed.")
+  }
 }

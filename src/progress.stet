@@ -21,7 +21,8 @@ pub fn is_given_up(db: State, part_id: Str, part: Part, position: Int) -> Bool {
 
 // Whether an unsent step's shop has nobody to send the part to.
 pub fn is_held(db: State, part_id: Str, part: Part, position: Int) -> Bool {
-  is_given_up(db, part_id, part, position + 1)
+  is_next_released = part.status is :open and position + 1 == part.kept.size
+  is_next_released or is_given_up(db, part_id, part, position + 1)
 }
 
 // The day on which the part gets to the shop `shop_id` for this step. It's none until the step
@@ -48,7 +49,7 @@ pub fn sent_count(db: State, part_id: Str, part: Part) -> Size {
   0
 }
 
-fn slot_at(db: State, part_id: Str, part: Part, position: Int) -> Slot {
+pub fn slot_at(db: State, part_id: Str, part: Part, position: Int) -> Slot {
   db.booked_slot(part_id, part, position) else panic("a step's winning offer can't be withdrawn")
 }
 

@@ -15,6 +15,7 @@ import ./parts
 import ./people
 import ./profiles
 import ./quoting
+import ./reopening
 import ./reset
 import ./state { database }
 
@@ -40,6 +41,7 @@ pub fn add(edit router: backend.Router) {
   people.add_routes(edit router)
   profiles.add_routes(edit router)
   quoting.add_routes(edit router)
+  reopening.add_routes(edit router)
   reset.add_routes(edit router)
   backend.add_sign_out(edit router, database)
   router.background(() => account_mail.send_codes(database))

@@ -52,8 +52,23 @@ pub fn new_parts_are_within_limits(before: State, after: State) -> Bool {
   )
 }
 
+pub fn reopened_parts_are_within_limit(before: State, after: State) -> Bool {
+  after.parts.all_changes(before.parts, (_, old_part, new_part) => {
+    (some(was), some(now)) = (old_part, new_part) else return true
+    was.status is :open
+      or after.parts.count_by(it => it.open_for_designer, now.designer_id) <= max_open_parts
+  })
+}
+
 pub fn closed_parts_are_fixed(before: State, after: State) -> Bool {
-  after.parts.all_old_rows(before.parts, part => part.status is :open)
+  after.parts.all_changes(before.parts, (_, old_part, new_part) => {
+    was = old_part else return true
+    match was.status {
+      :open => true
+      :canceled => false
+      :awarded(_) => new_part is some(now) and now.status is :open and now.posting == was.posting
+    }
+  })
 }
 
 pub fn new_work_is_a_revision(before: State, after: State) -> Bool {
@@ -156,5 +171,54 @@ pub fn stopped_steps_stay_unsent(before: State, after: State) -> Bool {
     (none, some(part)) = (was, before.parts.get(part_id)) else return true
     not progress.is_given_up(before, part_id, part, position)
       and not progress.is_held(before, part_id, part, position)
+  })
+}
+
+// ## Reopening
+
+pub fn steps_keep_their_winners(before: State, after: State) -> Bool {
+  after.parts.all_changes(before.parts, (id, old_part, new_part) => {
+    (some(was), some(now)) = (old_part, new_part) else return true
+    for position, pick in was.booked() {
+      is_released = position >= now.booked().size and not after.dispatches.has((id, position))
+      if not is_released and now.booked().get(position) != pick { return false }
+    }
+
+    true
+  })
+}
+
+// The new revision is what stops a released step from going to an offer that's older than this.
+pub fn releases_have_a_cause(before: State, after: State, today: Date) -> Bool {
+  after.parts.all_changes(before.parts, (id, old_part, new_part) => {
+    now = new_part else return true
+    was = old_part else return now.kept.is_empty()
+    match now.status {
+      :awarded(_) => true
+      :canceled => now.kept.size == progress.sent_count(before, id, was)
+      :open if was.status is :open and now.kept.size == was.kept.size => true
+      :open => progress.first_in_trouble(before, id, was, today) == now.kept.size
+        and now.revision > was.revision
+        and now.was_reopened()
+    }
+  })
+}
+
+pub fn reopened_work_is_fixed(before: State, after: State) -> Bool {
+  after.parts.all_changes(before.parts, (_, old_part, new_part) => {
+    (some(was), some(now)) = (old_part, new_part) else return true
+    if not was.was_reopened() and not now.was_reopened() { return true }
+    now.was_reopened()
+      and now.posting.work == was.posting.work
+      and now.posting.shipping_days == was.posting.shipping_days
+      and now.drawings == was.drawings
+  })
+}
+
+pub fn kept_offers_are_frozen(before: State, after: State) -> Bool {
+  after.offers.all_changes(before.offers, (key, old_offer, new_offer) => {
+    part = before.parts.get(key.0) else return true
+    if old_offer is some(was) and part.keeps(was.slot.step_id) { return false }
+    not (new_offer is some(now) and part.keeps(now.slot.step_id))
   })
 }

@@ -118,7 +118,11 @@ pub fn State.standing(self, id: Str, offer: Offer, part: Part, today: time.Date)
   claim (result is :valid)
     == (stands(self, part, offer, today) and part.has_step(offer.slot.step_id))
   claim (result is :won)
-    == (part.status is :awarded(picks) and any pick in picks { pick.offer_id == id })
+    == if part.status is :awarded(picks) {
+      any pick in picks { pick.offer_id == id }
+    } else {
+      part.keeps(offer.slot.step_id) and any pick in part.kept { pick.offer_id == id }
+    }
 
   // A shop is only asked to confirm an offer while the part could take it.
   claim if result is :outdated {
@@ -126,6 +130,7 @@ pub fn State.standing(self, id: Str, offer: Offer, part: Part, today: time.Date)
       and today <= part.posting.deadline
       and @disabled.row(part.designer_id) is none
       and part.has_step(offer.slot.step_id)
+      and not part.keeps(offer.slot.step_id)
   }
 
   offer.standing(id, part, today, @disabled)
@@ -145,7 +150,7 @@ pub fn State.valid_slot(self, listed: (Text, Offer), part: Part, today: time.Dat
   if @standing(id, offer, part, today) is :valid { offer.slot } else { none }
 }
 
-// This is none unless the part has a step at that position, and it has been awarded.
+// This is none unless the part has a step at that position, which is awarded or kept.
 pub fn State.winning_slot(self, part_id: Str, position: Int) -> Slot? {
   @booked_slot(part_id, try @parts.get(part_id), position)
 }
@@ -162,9 +167,10 @@ pub fn State.has_won(self, shop_id: Str, part_id: Str, position: Int) -> Bool {
   @winning_slot(part_id, position)?.shop_id == shop_id
 }
 
-// The id of the shop that a step was awarded to.
+// The id of the shop that a step was awarded to, unless it has since been released.
 pub spec fn State.winner(self, part_id: Str, position: Int) -> Text? {
-  some(:awarded(picks)) = @parts.row(part_id)?.status else return none
+  part = try @parts.row(part_id)
+  picks = if part.status is :awarded(all) { all } else { part.kept }
   @offers.row((part_id, (try picks.get(position)).offer_id))?.slot.shop_id
 }
 
@@ -223,12 +229,25 @@ pub State is saved_state.Stored {
     proved require kept_own_parts
 
     within_limits = rules.new_parts_are_within_limits(before, after)
+      and rules.reopened_parts_are_within_limit(before, after)
     kept_limits = tx.keeps_rule("a designer has only so many parts", within_limits)
     proved require kept_limits
 
     closed_parts = rules.closed_parts_are_fixed(before, after)
-    kept_closed_parts = tx.keeps_rule("an awarded or canceled part never changes", closed_parts)
+    kept_closed_parts = tx.keeps_rule("a closed part changes only by being reopened", closed_parts)
     proved require kept_closed_parts
+
+    winners = rules.steps_keep_their_winners(before, after)
+    kept_winners = tx.keeps_rule("a step keeps its winner, unless it's released unsent", winners)
+    proved require kept_winners
+
+    releases = rules.releases_have_a_cause(before, after, day_at(tx.now))
+    kept_releases = tx.keeps_rule("steps are released only for trouble, or by canceling", releases)
+    proved require kept_releases
+
+    same_work = rules.reopened_work_is_fixed(before, after)
+    kept_same_work = tx.keeps_rule("only a reopened part's deadline is edited", same_work)
+    proved require kept_same_work
 
     new_work = rules.new_work_is_a_revision(before, after)
     kept_new_work = tx.keeps_rule("a change to the work makes a new revision", new_work)
@@ -245,6 +264,10 @@ pub State is saved_state.Stored {
     while_open = rules.offers_change_while_open(before, after)
     kept_while_open = tx.keeps_rule("offers change only while their part is open", while_open)
     proved require kept_while_open
+
+    frozen = rules.kept_offers_are_frozen(before, after)
+    kept_frozen = tx.keeps_rule("the offers for a kept step never change", frozen)
+    proved require kept_frozen
 
     current_work = rules.offers_are_for_current_work(before, after)
     kept_current_work = tx.keeps_rule("an offer is for the work as it is when quoted", current_work)

@@ -19,7 +19,7 @@ fn set_side(edit db: State, user_id: Str, side: Side) {
 
 fn part_by(designer_id: Str) -> Part { Part { designer_id, posting: cold_plate() } }
 
-fn offer_for(booked: Slot) -> Offer {
+pub fn offer_for(booked: Slot) -> Offer {
   Offer {
     slot: booked,
     bid: Private(booked.shop_id, Bid { price: 100, note: "" }),
@@ -114,7 +114,7 @@ test "a designer has only so many parts, and one who has too many can still clos
   expect rules_allow(before, canceled, saved_state.fake_tx("al", on_march(1)))
 }
 
-test "a closed part never changes" {
+test "a closed part doesn't simply open again" {
   closed = each("canceled", "awarded")
   expect not is_allowed("ann", db => db.parts.put(closed, part_by("ann")))
 }
@@ -317,4 +317,91 @@ test "a step that's given up or held isn't sent" {
   expect not may_edit(before, "bo", db => send(edit db, 0))
   send(edit before, 0)
   expect not may_edit(before, "cy", db => send(edit db, 1))
+}
+
+// Puts back the awarded part with just its first steps kept.
+fn keep(edit db: State, count: Size, status: Status = :open, revision: Int = 2) {
+  picks = ["cut", "join"].map(offer_id => Pick { offer_id, revision: 1 })
+  kept = copy picks[..count]
+  db.parts.put("awarded", Part {
+    ..part_by("ann"),
+    status,
+    revision,
+    kept,
+    displaced_shop_id: "cy",
+  })
+}
+
+fn with_joining_given_up() -> State {
+  var db = sample_state()
+  give_up(edit db, "cy", "join", 1)
+  db
+}
+
+test "a part is reopened only from its first step in trouble, and at a new revision" {
+  (count, revision) = (each(0..=2), each(1, 2))
+  expect not is_allowed("ann", db => keep(edit db, count, revision: revision))
+  expect may_edit(with_joining_given_up(), "ann", db => keep(edit db, count, revision: revision))
+    == (count == 1 and revision == 2)
+}
+
+test "an awarded part isn't canceled or edited, even when it's in trouble" {
+  expect not may_edit(with_joining_given_up(), "ann", db => keep(edit db, 0, :canceled))
+  expect not may_edit(with_joining_given_up(), "ann", db => {
+    keep(edit db, 1)
+    _ = db.parts.update("awarded", part => { part.posting.deadline = march(25) })
+  })
+}
+
+test "a designer with 200 parts open can't reopen another" {
+  var before = with_joining_given_up()
+  count = each(199, 200)
+  for i in 1..count { before.parts.put("{i}", part_by("ann")) }
+  expect may_edit(before, "ann", db => keep(edit db, 1)) == (count < 200)
+}
+
+test "a kept step keeps its winner" {
+  var before = sample_state()
+  keep(edit before, 1)
+  expect not may_edit(before, "ann", db => {
+    _ = db.parts.update("awarded", part => { part.kept[0].offer_id = "join" })
+  })
+}
+
+test "canceling releases just the unsent steps" {
+  var before = sample_state()
+  keep(edit before, 2)
+  send(edit before, 0)
+  count = each(0..=2)
+  var after = copy before
+  keep(edit after, count, :canceled)
+  expect rules_allow(before, after, saved_state.fake_tx("ann", on_march(1))) == (count == 1)
+  expect rules.steps_keep_their_winners(before, after) == (count >= 1)
+}
+
+test "only a reopened part's deadline is edited" {
+  var before = sample_state()
+  keep(edit before, each(0, 1))
+  choice = each(0..4)
+  is_accepted = may_edit(before, "ann", db => {
+    _ = db.parts.update("awarded", part => match choice {
+      0 => part.posting.deadline = march(25)
+      1 => part.posting.shipping_days = 3
+      2 => part.displaced_shop_id = none
+      else => (part.posting.work.quantity, part.revision) = (400, 3)
+    })
+  })
+
+  expect is_accepted == (choice == 0)
+}
+
+test "the offers for a kept step never change" {
+  var before = sample_state()
+  keep(edit before, 1)
+  (id, step_id) = (each("cut", "new"), each(cutting, joining))
+  offer = Offer { ..offer_for(slot(step_id, "bo", 2, 4)), part_revision: 2, revision: 2 }
+  expect may_edit(before, "bo", db => db.offers.put(("awarded", id), offer))
+    == (id == "new" and step_id == joining)
+  expect not may_edit(before, "bo", db => db.offers.remove(("awarded", "cut")))
+  expect may_edit(before, "cy", db => db.offers.remove(("awarded", "join")))
 }

@@ -119,6 +119,10 @@ view NeighborCard(neighbor: Neighbor, designer: Party, is_before: Bool) {
       </h3>
       <p class="muted">"You also won the step {if is_before { "before" } else { "after" }}."</p>
     }
+    :released => {
+      <h3>"No next shop"</h3>
+      <p class="muted">"The step after yours has been released."</p>
+    }
     :shop(party, date) => {
       <h3>
         if is_before { "It comes from" } else { "Send it to" }
