@@ -66,7 +66,12 @@ pub fn comparison(db: State, user: User, part_id: Str, today: Date) -> Compariso
 
   proof none_is_cheaper(db, part_id, part, today, plan, candidates, found, routes)
 
-  gap = if routes.is_empty() { find_gap(part.steps(), plan, candidates, quotes) } else { none }
+  gap = if routes.is_empty() {
+    find_gap(part.steps_to_award(), plan, candidates, quotes)
+  } else {
+    none
+  }
+
   Comparison { quotes, routes, gap }
 }
 

@@ -48,6 +48,7 @@ pub data ListedOffer {
   needs_on: Date,
   sends_on: Date,
   standing: Standing,
+  was_reopened: Bool,
   progress: Progress?,
 }
 
@@ -119,6 +120,7 @@ fn as_listed_offer(db: State, part_id: Str, part: Part, own: Unsealed, today: Da
     needs_on: slot.needs_on,
     sends_on: slot.sends_on,
     standing,
+    was_reopened: part.was_reopened(),
     progress: won_at.map(at => progress.of_step(db, part_id, part, at, today)),
   }
 }

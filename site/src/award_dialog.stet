@@ -25,7 +25,7 @@ pub view AwardDialog(part_id: Text, route: Route, on.close) {
       <hgroup>
         <h2>"Award this route?"</h2>
         <p>
-          "These offers are accepted together, and all others are declined. It can't be undone."
+          "These offers are accepted together, and all others are declined. It's final, unless a step gets into trouble."
         </p>
       </hgroup>
       <ul class="list">

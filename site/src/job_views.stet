@@ -13,16 +13,22 @@ pub view AwardedRoute(sheet: Sheet) {
   live loaded = Server.handoffs.jobs(sheet.id)
 
   jobs = @loaded else return
-  last = jobs.last() else return
 
   <TroubleAlert sheet={sheet} jobs={jobs}/>
   <Reasons sheet={sheet}/>
+
+  last = jobs.last() else return
+  total = words.price(jobs.sum(job => job.terms.price))
+
   <section>
     <hgroup>
-      <h2>"The awarded route"</h2>
-      <p>
-        "{words.price(jobs.sum(job => job.terms.price))} in all, to finish on {words.weekday_and_day(last.terms.sends_on)}."
-      </p>
+      if sheet.stage is :awarded | :finished {
+        <h2>"The awarded route"</h2>
+        <p>"{total} in all, to finish on {words.weekday_and_day(last.terms.sends_on)}."</p>
+      } else {
+        <h2>"Kept steps"</h2>
+        <p>"{total} in all. The later steps have been released."</p>
+      }
     </hgroup>
     <div class="step-cards">
       for job in jobs {

@@ -58,6 +58,8 @@ pub view ToDo() {
                 {words.hold_for_award}
               } else if offer.standing is :won {
                 "Send it on by {words.weekday_and_day(offer.sends_on)}."
+              } else if offer.was_reopened {
+                "The part has been reopened since you quoted {words.price(offer.price)}."
               } else {
                 "The work has changed or the shipping time has been shortened since you quoted {words.price(offer.price)}."
               }

@@ -3,7 +3,7 @@
 import calls { CallError, Seen }
 import editing { Draft }
 import widgets/dialog
-import ../../share/warnings { part_has_changed }
+import ../../share/warnings { new_revision_warning }
 import ../../src/offers { Terms }
 import ../../src/parts { Sheet }
 import ../../src/quoting { OwnOffer, StepToQuote }
@@ -20,7 +20,7 @@ pub view NewOfferDialog(sheet: Sheet, seen: Seen<Int>, entry: StepToQuote, on.cl
       key={entry.step.id}
       on.submit={
         _ = await Server.offers.make(sheet.id, entry.step.id, seen, form) catch error {
-          fail explained(error)
+          fail explained(error, sheet)
         }
         on.close()
       }
@@ -43,7 +43,7 @@ pub view OfferEditor(sheet: Sheet, seen: Seen<Int>, entry: StepToQuote, offer: O
       key={offer.id}
       on.submit={
         await Server.offers.revise(sheet.id, offer.id, seen, form) catch error {
-          fail explained(error)
+          fail explained(error, sheet)
         }
         on.close()
       }
@@ -64,9 +64,10 @@ pub view OfferEditor(sheet: Sheet, seen: Seen<Int>, entry: StepToQuote, offer: O
 }
 
 // When `seen` stops a call before it's sent, Stet only says that something has changed.
-fn explained(error: CallError) -> CallError {
+fn explained(error: CallError, sheet: Sheet) -> CallError {
   is_stopped_here = error.code == "changed_elsewhere" and error.status is none
-  if is_stopped_here { CallError { ..error, message: part_has_changed } } else { error }
+  message = new_revision_warning(sheet.was_reopened)
+  if is_stopped_here { CallError { ..error, message } } else { error }
 }
 
 view TermsFields(sheet: Sheet, entry: StepToQuote, edit terms: Draft<Terms>) {

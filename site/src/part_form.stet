@@ -49,7 +49,50 @@ view NewPartScreen() at "/new" in Shell {
 
 view EditPartScreen(id: Text) at "/parts/{id}/edit" in Shell {
   live sheet = await Server.parts.sheet(id)
-  var draft = Draft.of(@sheet.posting)
+
+  if @sheet.was_reopened {
+    <DeadlineEditor id={id} posting={@sheet.posting}/>
+  } else {
+    <PartEditor id={id} posting={@sheet.posting}/>
+  }
+}
+
+// This has no Autosave, which could bring back changes to the work that it has no fields for.
+view DeadlineEditor(id: Text, posting: Posting) {
+  var draft = Draft.of(posting)
+
+  <title>"Change the deadline"</title>
+  <form
+    class="posting"
+    edits={edit @draft}
+    key={id}
+    on.submit={
+      await Server.parts.revise(id, form)
+      router.push("/parts/{id}")
+    }
+  >
+    <hgroup>
+      <h1>"Change the deadline"</h1>
+      <p>"This part has been reopened, so nothing else about it can change."</p>
+    </hgroup>
+    <DeadlineField posting={edit @draft}/>
+    <footer>
+      <button
+        type="button"
+        on.click={
+          form.reset()
+          router.push("/parts/{id}")
+        }
+      >
+        "Cancel"
+      </button>
+      <button class="primary">"Save"</button>
+    </footer>
+  </form>
+}
+
+view PartEditor(id: Text, posting: Posting) {
+  var draft = Draft.of(posting)
 
   <title>"Edit the part"</title>
   <form
@@ -103,13 +146,7 @@ view PostingFields(edit posting: Draft<Posting>) {
   <StepFields posting={edit @posting}/>
   <h2>"Schedule"</h2>
   <div class="field-row">
-    <Field
-      label="Deadline"
-      hint="The last shop has to send it by this day. A day ends at midnight Pacific Standard Time (UTC−8), all year."
-      type="date"
-      value={edit @posting.deadline}
-      required
-    />
+    <DeadlineField posting={edit @posting}/>
     <Field
       label="Shipping days"
       hint="Calendar days from one shop to another."
@@ -118,6 +155,16 @@ view PostingFields(edit posting: Draft<Posting>) {
       required
     />
   </div>
+}
+
+view DeadlineField(edit posting: Draft<Posting>) {
+  <Field
+    label="Deadline"
+    hint="The last shop has to send it by this day. A day ends at midnight Pacific Standard Time (UTC−8), all year."
+    type="date"
+    value={edit @posting.deadline}
+    required
+  />
 }
 
 // Where a step is in the draft, for the list that puts them in order.

@@ -27,9 +27,9 @@ view PartScreen(id: Text) at "/parts/{id}" in Shell {
   </header>
   <div class="stack">
     <Facts sheet={@sheet}/>
-    <DrawingList sheet={@sheet} may_edit={@is_designer and @is_open}/>
+    <DrawingList sheet={@sheet} may_edit={@is_designer and @is_open and not @sheet.was_reopened}/>
   </div>
-  if @sheet.stage is :awarded | :finished {
+  if @sheet.stage is :awarded | :finished or @sheet.was_reopened {
     if @is_designer { <AwardedRoute sheet={@sheet}/> } else { <ShopJobs sheet={@sheet}/> }
   }
   if @is_designer {
@@ -41,6 +41,11 @@ view PartScreen(id: Text) at "/parts/{id}" in Shell {
 
 view DesignerButtons(sheet: Sheet) {
   live decision = calls.deciding_on(sheet.posting)
+  live consequences: Text = if sheet.was_reopened {
+    "It leaves the board for good, and every step that hasn't been sent is released."
+  } else {
+    "It leaves the board for good, and its offers lapse."
+  }
 
   <div class="row">
     <button
@@ -48,7 +53,7 @@ view DesignerButtons(sheet: Sheet) {
       on.click={
         is_sure = await dialog.confirm(
           "Cancel this part?",
-          detail: "It leaves the board for good, and its offers lapse.",
+          detail: @consequences,
           accept: "Cancel it",
           decline: "Keep it",
           is_destructive: true,
@@ -58,6 +63,9 @@ view DesignerButtons(sheet: Sheet) {
     >
       "Cancel part"
     </button>
-    <a class="button" href="/parts/{sheet.id}/edit"><Icon name={icons.pencil}/>"Edit part"</a>
+    <a class="button" href="/parts/{sheet.id}/edit">
+      <Icon name={icons.pencil}/>
+      if sheet.was_reopened { "Change deadline" } else { "Edit part" }
+    </a>
   </div>
 }

@@ -55,14 +55,17 @@ view RemovedSteps(sheet: Sheet) {
 
 view StepCard(sheet: Sheet, seen: Seen<Int>, entry: StepToQuote) {
   var is_quoting = false
+  live is_kept = entry.number <= sheet.kept_count
+  live takes_offers = sheet.stage is :quoting and not @is_kept
 
   <article class="card">
     <StepHeading number={entry.number} step={entry.step}/>
-    if sheet.stage is :quoting { <DateHints entry={entry}/> }
+    if @is_kept and is_open(sheet) { <p class="muted">"This step is still awarded."</p> }
+    if @takes_offers { <DateHints entry={entry}/> }
     for offer in entry.offers {
       <StepOffer sheet={sheet} seen={seen} entry={entry} offer={offer}/>
     }
-    if sheet.stage is :quoting and entry.offers.size < max_offers_per_step {
+    if @takes_offers and entry.offers.size < max_offers_per_step {
       <button aria-label="Quote for step {entry.number}" on.click={@is_quoting = true}>
         <Icon name={icons.plus}/>
         if entry.offers.is_empty() { "Quote for this step" } else { "Add another option" }
@@ -128,7 +131,7 @@ view OfferCard(sheet: Sheet, offer: OwnOffer, children: view() = view() {}) {
     </div>
     <p class="dates">{words.span(offer.terms.needs_on, offer.terms.sends_on)}</p>
     if not offer.terms.note.is_blank() { <p class="prose muted">{offer.terms.note}</p> }
-    if is_open(sheet) {
+    if is_open(sheet) and offer.standing is not :won | :lost {
       <div class="row">
         children()
         <button

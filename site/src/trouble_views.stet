@@ -1,22 +1,87 @@
-// Tells a designer which steps are in trouble, and why.
+// Tells a designer which steps are in trouble and why, and lets them reopen the part.
+import widgets/dialog
+import widgets/toasts
 import ../../src/handoffs { Job }
 import ../../src/parts { Sheet }
 import ../../src/progress { Trouble }
+import ../../src/reopening
 import ./words
 
 pub view TroubleAlert(sheet: Sheet, jobs: List<Job>) {
-  if jobs.all(job => job.trouble is none) { return }
-  <div class="alert danger trouble">
-    <div class="stack">
-      for job in jobs {
-        trouble = job.trouble else continue
-        <p>
-          <strong>"There's trouble with {words.step(sheet, job.position)}. "</strong>
-          {explained(job, trouble)}
-        </p>
-      }
+  // This is a copy, so that what the designer confirms can't change under them.
+  var releasing: List<Job>? = none
+
+  if jobs.find_where(job => job.trouble is not none) is some(first) {
+    <div class="alert danger trouble">
+      <div class="stack">
+        for job in jobs {
+          trouble = job.trouble else continue
+          <p>
+            <strong>"There's trouble with {words.step(sheet, job.position)}. "</strong>
+            {explained(job, trouble)}
+          </p>
+        }
+        <div>
+          <button on.click={@releasing = copy jobs[first..]}>
+            "Reopen from {words.step(sheet, jobs[first].position)}"
+          </button>
+        </div>
+      </div>
     </div>
-  </div>
+  }
+  if @releasing is some(released) {
+    <ReopenDialog sheet={sheet} released={released} on.close={@releasing = none}/>
+  }
+}
+
+view ReopenDialog(sheet: Sheet, released: List<Job>, on.close) {
+  var refusal: Text? = none
+
+  fn reopen() {
+    await Server.reopening.reopen(sheet.id, released.map(job => job.pick)) catch error {
+      if error.kind is not :invalid { fail error }
+      @refusal = error.message
+      return
+    }
+
+    toasts.show("The part has been reopened.", kind: :success)
+    await on.close()
+  }
+
+  <dialog.Dialog aria-label="Reopen" on.close={on.close()}>
+    <form on.submit={await reopen()}>
+      <hgroup>
+        <h2>"Reopen from {words.step(sheet, released[0].position)}?"</h2>
+        <p>
+          "These shops are released, and every offer for their steps will need confirming. You'll only be able to change the deadline. It can't be undone."
+        </p>
+      </hgroup>
+      <ul class="list">
+        for job in released {
+          <li>
+            <div>
+              "{job.step.process.label} by {job.shop.company}"
+              <small>{words.span(job.terms.needs_on, job.terms.sends_on)}</small>
+            </div>
+            <span class="number">{words.price(job.terms.price)}</span>
+          </li>
+        }
+      </ul>
+      if @refusal is some(refusal) {
+        <p class="alert danger" role="alert">{refusal}</p>
+        <footer>
+          <button type="button" autofocus on.click={on.close()}>
+            "See the steps as they are now"
+          </button>
+        </footer>
+      } else {
+        <footer>
+          <button type="button" on.click={on.close()}>"Not yet"</button>
+          <button class="danger">"Release and reopen"</button>
+        </footer>
+      }
+    </form>
+  </dialog.Dialog>
 }
 
 fn explained(job: Job, trouble: Trouble) -> Text {

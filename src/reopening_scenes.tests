@@ -1,0 +1,73 @@
+// A part is reopened through the page. market.tests has the figures.
+import test_tabs { css }
+import server/scenarios { wait }
+import ./main { play }
+import ./market { awarded_market, go_to, reopened_market }
+import ./profiles { shop }
+import ./reopening { winners }
+
+with scenarios, test_tabs
+
+test "a designer is shown who would be released, and reopens the part even if the reply is lost" {
+  play(() => {
+    market = awarded_market()
+    go_to(3)
+    tab = market.ann.open_tab(market.address())
+    expect not tab.screen().contains("Reopen")
+    market.give_up(market.cy, 1)
+    wait(5s)
+    tab.click("Reopen from step 2 (Joining)")
+    expect tab.texts(css("dialog li div"))
+      == ["Joining by cy Co Mar 6 – Mar 8", "Plating by ed Co Mar 10 – Mar 12"]
+    tab.set_network(each(:ok, :lost_reply(1)))
+    tab.click("Release and reopen")
+    wait(45s)
+    expect tab.count(css("dialog[open]")) == 0 and tab.texts(css(".facts dd")).last() == "2"
+    expect tab.texts(css(".job strong, .job .status")) == ["$300", "Held for a new award", "bo Co"]
+    expect tab.is_visible("“Furnace is down”") and not tab.is_visible("Add drawings")
+    expect tab.texts(css(".empty p"))
+      == ["It's waiting for shops to confirm their offers for Joining and Plating."]
+  })
+}
+
+test "a designer is told if the step that she's reopening has just been sent" {
+  play(() => {
+    market = awarded_market()
+    go_to(5)
+    tab = market.ann.open_tab(market.address())
+    tab.click("Reopen from step 1 (Cutting)")
+    market.mark_sent(market.bo, 0)
+    wait(5s)
+    tab.click("Release and reopen")
+    expect tab.is_visible("The steps have changed since you saw them. Nobody was released.")
+    tab.click("See the steps as they are now")
+    expect tab.is_visible("Reopen from step 2 (Joining)") and winners(market).size == 3
+  })
+}
+
+test "a designer moves a reopened part's deadline, which is all that its form has" {
+  play(() => {
+    market = reopened_market()
+    tab = market.ann.open_tab(market.address())
+    tab.click("Change deadline")
+    expect tab.count(css("form input, form textarea, form select")) == 1
+    tab.type("Deadline", "2027-03-25")
+    tab.click("Save")
+    expect tab.texts(css(".facts dd")) == ["C110 copper", "4", "Thu, Mar 25", "2 days", "2"]
+  })
+}
+
+test "shops are offered only the released steps, and are told why they have to confirm" {
+  play(() => {
+    market = reopened_market()
+    fay = shop("fay").open_tab("/", browser: "fay's")
+    expect fay.texts(css(".step-chain .badge")) == ["Joining", "Plating"]
+    fay.click("Cold plate")
+    expect [1, 2, 3].map(step => fay.is_visible("Quote for step {step}")) == [false, true, true]
+
+    bo = market.bo.open_tab(market.address(), browser: "bo's")
+    expect bo.texts(css(".offer .badge, .offer button")) == ["Won"]
+    expect market.di.open_tab("/", browser: "di's").texts(css(".to-do small"))
+      == ["The part has been reopened since you quoted $550."]
+  })
+}
