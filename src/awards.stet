@@ -6,31 +6,41 @@ import ../share/calendar { day_at }
 import ./access
 import ./award_check { can_award, is_awardable }
 import ./posting { Part, Pick }
+import ./progress
 import ./state { State }
 
-// `picks` has each offer's revision as the designer saw it. The award is one edit to the part's
-// row, so there's no moment at which only some of its offers are accepted.
+// `picks` has an offer for each step that isn't kept, at its revision as the designer saw it. The
+// award is one change, so there's no moment at which only some of its offers are accepted.
 export mutation award(user: User, edit db: State, edit tx: Tx, part_id: Text, picks: List<Pick>) {
   // Every good award goes through, and no other.
   claim succeeds
     == ((old db).parts.row(part_id)?.designer_id == user.id
       and is_awardable(old db, part_id, picks, day_at(old tx.now)))
   claim if succeeds {
-    db.parts.row(part_id)?.status is some(:awarded(saved)) and saved == picks
+    (old db).parts.row(part_id) is some(was)
+      and db.parts.row(part_id)?.status is some(:awarded(saved))
+      and saved == was.kept + picks
   }
 
   (part, today) = (access.own_part(db, user, part_id), day_at(tx.now))
   part.check_open()
-  if picks.size != part.steps().size { fail refusal("A route takes one offer for each step.") }
+  if picks.size != part.steps_to_award().size {
+    fail refusal("A route takes one offer for each step.")
+  }
+
   for pick in picks {
     if problem_with(db, part_id, part, pick, today) is some(problem) { fail refusal(problem) }
+  }
+
+  if progress.plan(db, part_id, part, today).origin is :stranded {
+    fail refusal("A kept step has been given up.")
   }
 
   if not can_award(db, part_id, picks, today) {
     fail refusal("Those offers don't connect, step by step, in the shipping time.")
   }
 
-  db.parts.put(part_id, Part { ..part, status: :awarded(picks) })
+  db.parts.put(part_id, Part { ..part, status: :awarded(part.kept + picks), kept: [] })
 }
 
 fn problem_with(db: State, part_id: Str, part: Part, pick: Pick, today: Date) -> Text? {

@@ -8,8 +8,18 @@ pub type ShippingDays = Int where 0 <= it <= 30, "Enter a number of days from 0 
 pub data Slot { step_id: Int, shop_id: Text, needs_on: Date, sends_on: Date }
   where needs_on <= sends_on
 
+// Where a route picks the part up. A shop that has it can start on `ready_on`, and any other shop
+// `days_away` later. It's `stranded` if a step that comes before the route will never be done.
+pub type Origin = anywhere | stranded | at_shop(shop_id: Text, ready_on: Date, days_away: u8)
+
 // What a route has to fit.
-pub data Plan { step_ids: List<Int>, shipping_days: ShippingDays, today: Date, deadline: Date }
+pub data Plan {
+  step_ids: List<Int>,
+  shipping_days: ShippingDays,
+  today: Date,
+  deadline: Date,
+  origin: Origin = :anywhere,
+}
 
 pub fn days_in_transit(from_shop: Str, to_shop: Str, shipping_days: ShippingDays) -> ShippingDays {
   if from_shop == to_shop { 0 } else { shipping_days }
@@ -30,6 +40,33 @@ pub fn Plan.has_room_for(self, slot: Slot) -> Bool {
   @today <= slot.needs_on and slot.sends_on <= @deadline
 }
 
+// Whether the part can be there in time, if this slot is the route's first.
+pub fn Plan.reaches(self, slot: Slot) -> Bool {
+  match @origin {
+    :anywhere => true
+    :stranded => false
+    :at_shop(shop_id, ready_on, days_away) => time.days_between(ready_on, slot.needs_on)
+      >= if slot.shop_id == shop_id { 0 } else { days_away }
+  }
+}
+
+// The first day on which this shop could begin a route.
+pub fn Plan.earliest_start(self, own_id: Str) -> Date? {
+  // A shop that goes by this is never too early, and gives up no day that it could have had.
+  claim every slot: Slot {
+    if slot.shop_id == own_id {
+      (result is some(day) and day <= slot.needs_on) == (@today <= slot.needs_on and @reaches(slot))
+    }
+  }
+
+  match @origin {
+    :anywhere => @today
+    :stranded => none
+    :at_shop(shop_id, ready_on, days_away) =>
+      max(@today, days_after(ready_on, if own_id == shop_id { 0 } else { days_away }))
+  }
+}
+
 pub fn Plan.is_route(self, slots: [Slot]) -> Bool {
   slots.size == @step_ids.size and @begins_route(slots)
 }
@@ -40,12 +77,17 @@ pub fn Plan.begins_route(self, slots: [Slot]) -> Bool {
     == (slots.size <= @step_ids.size and every i in 0..slots.size {
       slots[i].step_id == @step_ids[i]
         and @has_room_for(slots[i])
-        and (i == 0 or connects(slots[i - 1], slots[i], @shipping_days))
+        and if i == 0 {
+          @reaches(slots[i])
+        } else {
+          connects(slots[i - 1], slots[i], @shipping_days)
+        }
     })
 
   if slots.size > @step_ids.size { return false }
   for i, slot in slots {
     if slot.step_id != @step_ids[i] or not @has_room_for(slot) { return false }
+    if i == 0 and not @reaches(slot) { return false }
     if i > 0 and not connects(slots[i - 1], slot, @shipping_days) { return false }
   }
 

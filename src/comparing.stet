@@ -6,11 +6,12 @@ import server/backend { Now, User }
 import ../share/calendar { day_at }
 import ./access
 import ./access { Unsealed }
-import ./award_check { is_awardable, stands }
-import ./chain { Plan }
+import ./award_check { gets_there_in_time, is_awardable, stands }
+import ./chain { Plan, Slot }
 import ./offer { Standing, Usd }
 import ./offers { Terms }
 import ./posting { Part, Pick, Step }
+import ./progress
 import ./search
 import ./search { Candidate }
 import ./state { State }
@@ -26,6 +27,7 @@ pub data Quote {
   standing: Standing,
 }
 
+// `quotes` has one for each step that isn't kept, and `total` includes the kept steps too.
 pub data Route { key finishes_on: Date, total: Usd, quotes: List<Quote> }
 
 // Why there's no route. A step with no offer that stands is `unconfirmed` if it has one that needs
@@ -33,8 +35,18 @@ pub data Route { key finishes_on: Date, total: Usd, quotes: List<Quote> }
 pub type Gap =
   | no_offers(unconfirmed: List<Step>, unquoted: List<Step>)
   | too_early(step: Step, previous_ends_on: Date)
+  | out_of_reach(step: Step)
+  | stranded
 
-pub data Comparison { quotes: List<Quote>, routes: List<Route>, gap: Gap? }
+// Who has a reopened part, and the first day on which they or any other shop could go on with it.
+pub data Whereabouts { shop: Text, is_released: Bool, own_start: Date, other_start: Date }
+
+pub data Comparison {
+  quotes: List<Quote>,
+  routes: List<Route>,
+  gap: Gap?,
+  whereabouts: Whereabouts?,
+}
 
 export query compare(user: User, db: State, now: Now, part_id: Text) -> Comparison {
   claim if succeeds { result.is_right(db, part_id, day_at(now)) }
@@ -53,9 +65,10 @@ pub fn comparison(db: State, user: User, part_id: Str, today: Date) -> Compariso
   quotes = received.filter_map(it => as_quote(db, it, part, today))
   candidates =
     received.filter(it => db.standing(it.id, it.offer, part, today) is :valid).map(as_candidate)
-  plan = part.plan(today)
+  plan = progress.plan(db, part_id, part, today)
   found = search.cheapest_by_date(plan, candidates)
-  routes = found.map(it => as_route(it, quotes))
+  kept_cents = part.kept.sum(pick => cents_for(pick, received))
+  routes = found.map(it => as_route(it, quotes, kept_cents))
 
   prove are_open_offers(db, part_id, part, today, candidates)
   prove every quote in quotes { quote.is_saved(db, part_id) }
@@ -66,13 +79,28 @@ pub fn comparison(db: State, user: User, part_id: Str, today: Date) -> Compariso
 
   proof none_is_cheaper(db, part_id, part, today, plan, candidates, found, routes)
 
-  gap = if routes.is_empty() {
+  gap: Gap? = if routes.is_empty() {
     find_gap(part.steps_to_award(), plan, candidates, quotes)
   } else {
     none
   }
 
-  Comparison { quotes, routes, gap }
+  Comparison { quotes, routes, gap, whereabouts: whereabouts(db, part_id, part, plan) }
+}
+
+fn cents_for(pick: Pick, received: [Unsealed]) -> Int {
+  kept = received.first_where(it => it.id == pick.offer_id) else panic("a kept offer is frozen")
+  kept.bid.price.units
+}
+
+fn whereabouts(db: State, part_id: Str, part: Part, plan: Plan) -> Whereabouts? {
+  :at_shop(shop_id, ready_on, days_away) = plan.origin else return none
+  Whereabouts {
+    shop: db.company_of(shop_id),
+    is_released: progress.holder(db, part_id, part) is not none,
+    own_start: ready_on,
+    other_start: chain.days_after(ready_on, days_away),
+  }
 }
 
 // This is none if its step has been removed.
@@ -93,22 +121,23 @@ fn as_candidate(received: Unsealed) -> Candidate {
   Candidate { offer_id: received.id, slot: received.offer.slot, cents: received.bid.price.units }
 }
 
-fn as_route(found: search.Route, quotes: [Quote]) -> Route {
-  claim result.finishes_on == found.finishes_on() and result.total.units == found.cents
+fn as_route(found: search.Route, quotes: [Quote], kept_cents: Int) -> Route {
+  claim result.finishes_on == found.finishes_on() and result.total.units == kept_cents + found.cents
   claim result.quotes.size == found.legs.size and every i in 0..found.legs.size {
     quotes.has(result.quotes[i]) and result.quotes[i].id == found.legs[i].offer_id
   }
 
   Route {
     finishes_on: found.finishes_on(),
-    total: Usd.units(found.cents),
+    total: Usd.units(kept_cents + found.cents),
     quotes: found.legs.map(leg => {
       quotes.first_where(quote => quote.id == leg.offer_id) else panic("each valid offer is listed")
     }),
   }
 }
 
-fn find_gap(steps: [Step], plan: Plan, candidates: [Candidate], quotes: [Quote]) -> Gap? {
+fn find_gap(steps: [Step], plan: Plan, candidates: [Candidate], quotes: [Quote]) -> Gap {
+  if plan.origin is :stranded { return :stranded }
   lacking = steps.filter(step => not candidates.any(offer => offer.slot.step_id == step.id))
   if not lacking.is_empty() {
     unconfirmed =
@@ -124,7 +153,7 @@ fn find_gap(steps: [Step], plan: Plan, candidates: [Candidate], quotes: [Quote])
     }
   }
 
-  none
+  :out_of_reach(steps[0])
 }
 
 // ## What the claims mean
@@ -163,7 +192,7 @@ spec fn Route.is_real(self, db: State, part_id: Str, today: Date) -> Bool {
   picks = @quotes.map(quote => Pick { offer_id: quote.id, revision: quote.revision })
   is_awardable(db, part_id, picks, today)
     and @quotes.all(quote => quote.is_saved(db, part_id))
-    and @total.units == @quotes.sum(quote => quote.terms.price.units)
+    and @total.units == cents_kept(db, part_id) + @quotes.sum(quote => quote.terms.price.units)
     and @quotes.last()?.terms.sends_on == @finishes_on
 }
 
@@ -179,7 +208,13 @@ spec fn are_cheapest(db: State, part_id: Str, today: Date, routes: [Route]) -> B
 spec fn Route.is_as_good_as(self, picks: [Pick], db: State, part_id: Str) -> Bool {
   picks.last() is some(last)
     and db.offers.row((part_id, last.offer_id))?.slot.sends_on == @finishes_on
-    and @total.units <= picks.sum(pick => saved_cents(db, part_id, pick.offer_id))
+    and @total.units
+      <= cents_kept(db, part_id) + picks.sum(pick => saved_cents(db, part_id, pick.offer_id))
+}
+
+spec fn cents_kept(db: State, part_id: Str) -> Int {
+  part = db.parts.row(part_id) else return 0
+  part.kept.sum(pick => saved_cents(db, part_id, pick.offer_id))
 }
 
 spec fn saved_cents(db: State, part_id: Str, offer_id: Str) -> Int {

@@ -90,8 +90,9 @@ export query my_offers(user: User, db: State, now: Now) -> List<ListedOffer> {
 
 fn as_own_part(db: State, user: User, id: Str, part: Part, today: Date) -> OwnPart {
   comparison = comparing.comparison(db, user, id, today)
-  best = comparison.routes.min_by(route => route.total)?.quotes
-    else comparison.quotes.filter(quote => quote.standing is :won and part.status is :awarded(_))
+  won = comparison.quotes.filter(quote => quote.standing is :won)
+  cheapest = comparison.routes.min_by(route => route.total)?.quotes else []
+  best = if cheapest.is_empty() and part.status is not :awarded(_) { [] } else { won + cheapest }
   OwnPart {
     id,
     title: part.posting.work.title,

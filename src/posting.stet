@@ -5,7 +5,7 @@ import server/backend_uploads { SavedFile }
 import server/private_rows { Private }
 import ../share/limits { max_steps }
 import ../share/processes { Process }
-import ./chain { Plan, ShippingDays }
+import ./chain { ShippingDays }
 
 pub type Title = Text
   where not it.is_blank() and it.char_count() <= 80, "Name the part, in up to 80 characters."
@@ -103,11 +103,6 @@ pub fn Part.position_of(self, step_id: Int) -> Size? {
 
 pub spec fn Part.has_step(self, step_id: Int) -> Bool {
   any step in @posting.work.steps { step.id == step_id }
-}
-
-pub fn Part.plan(self, today: Date) -> Plan {
-  Posting { deadline, shipping_days, work } = @posting
-  Plan { step_ids: work.steps.map(step => step.id), shipping_days, today, deadline }
 }
 
 pub fn Part.check_open(self) {

@@ -1,7 +1,8 @@
-// How each awarded step stands. None of this depends on a price, or on who is asking.
+// How each awarded step stands, and where that leaves a new route. None of this depends on a price,
+// or on who is asking.
 import time { Date }
-import ./chain { Slot }
-import ./posting { Part }
+import ./chain { Origin, Plan, Slot }
+import ./posting { Part, Posting }
 import ./state { State }
 
 pub type Progress = waiting | due | late | held | given_up | sent
@@ -74,4 +75,35 @@ pub fn first_in_trouble(db: State, part_id: Str, part: Part, today: Date) -> Siz
   }
 
   none
+}
+
+// ## New routes
+
+pub fn plan(db: State, part_id: Str, part: Part, today: Date) -> Plan {
+  Posting { deadline, shipping_days, .. } = part.posting
+  step_ids = part.steps_to_award().map(step => step.id)
+  Plan { step_ids, shipping_days, today, deadline, origin: origin(db, part_id, part, today) }
+}
+
+fn origin(db: State, part_id: Str, part: Part, today: Date) -> Origin {
+  if part.kept.is_empty() { return :anywhere }
+  if part.kept.any(pick => db.give_ups.has((part_id, pick.offer_id, pick.revision))) {
+    return :stranded
+  }
+
+  shipping_days = u8(part.posting.shipping_days)
+  if holder(db, part_id, part) is some((shop_id, arrives_on)) {
+    return :at_shop(shop_id, max(arrives_on, today), 2 * shipping_days)
+  }
+
+  last_kept = slot_at(db, part_id, part, part.kept.size - 1)
+  :at_shop(last_kept.shop_id, max(last_kept.sends_on, today), shipping_days)
+}
+
+// The released shop that counts as having the part, and the day on which it arrives there. It's
+// none unless the last kept step has been sent.
+pub fn holder(db: State, part_id: Str, part: Part) -> (Text, Date)? {
+  if part.kept.is_empty() { return none }
+  shop_id = part.displaced_shop_id else panic("steps are only kept when others are released")
+  (shop_id, try arrival(db, part_id, part, part.kept.size, shop_id))
 }

@@ -9,6 +9,7 @@ import ./chain { Slot }
 import ./offer { Standing }
 import ./offers { Terms }
 import ./posting { Part, Step }
+import ./progress
 import ./state { State }
 
 pub data OwnOffer { key id: Text, terms: Terms, standing: Standing }
@@ -17,6 +18,7 @@ pub data StepToQuote {
   number: Int,
   step: Step,
   offers: List<OwnOffer>,
+  earliest_start: Date?,   // only for a reopened part's first released step
   arrivals: List<Date>,    // when the offers for the step before would get the part here
   departures: List<Date>,  // when it has to leave, to reach the offers for the step after
 }
@@ -27,6 +29,12 @@ export query steps(user: User, db: State, now: Now, part_id: Text) -> List<StepT
   part = access.visible_part(db, user, part_id, today)
   own = access.own_offers(db, user, part_id)
   slots = db.valid_slots(part_id, part, today)
+  earliest_start = if part.was_reopened() {
+    progress.plan(db, part_id, part, today).earliest_start(user.id)
+  } else {
+    none
+  }
+
   List.filled_by(part.steps().size, position => {
     step = part.steps()[position]
     earlier = slots.filter(slot => part.position_of(slot.step_id) == position - 1)
@@ -37,6 +45,11 @@ export query steps(user: User, db: State, now: Now, part_id: Text) -> List<StepT
       offers: own
         .filter(it => it.offer.slot.step_id == step.id)
         .map(it => shown(db, it, part, today)),
+      earliest_start: if part.status is :open and position == part.kept.size {
+        earliest_start
+      } else {
+        none
+      },
       arrivals: distinct(
         earlier.filter_map(slot => slot.sends_on.plus_days(transit(part, slot, user.id)))
       ),

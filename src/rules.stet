@@ -132,13 +132,16 @@ pub fn new_terms_are_a_revision(before: State, after: State) -> Bool {
 
 // ## Awards
 
-// This looks at the part as the shops last saw it, and lets the award change nothing but its
-// status.
+// This looks at the part as the shops last saw it, and lets the award change nothing but who
+// has its steps.
 pub fn awards_are_unchanged_routes(before: State, after: State, today: Date) -> Bool {
   after.parts.all_changes(before.parts, (id, old_part, new_part) => {
     part = new_part else return true
     :awarded(picks) = part.status else return true
-    old_part == Part { ..part, status: :open } and can_award(before, id, picks, today)
+    was = old_part else return false
+    part == Part { ..was, status: part.status, kept: [] }
+      and was.kept.size <= picks.size
+      and can_award(before, id, picks[was.kept.size..], today)
   })
 }
 

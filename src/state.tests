@@ -405,3 +405,23 @@ test "the offers for a kept step never change" {
   expect not may_edit(before, "bo", db => db.offers.remove(("awarded", "cut")))
   expect may_edit(before, "cy", db => db.offers.remove(("awarded", "join")))
 }
+
+test "a new award is a route for the released steps, which the part can reach" {
+  var before = sample_state()
+  keep(edit before, 1)
+  (needs_on, part_revision) = (each(5, 6), each(1, 2))
+  for (id, booked) in [
+    ("join", slot(joining, "cy", needs_on, 8)),
+    ("plate", slot(plating, "cy", 8, 9)),
+  ] {
+    before.offers.put(("awarded", id), Offer { ..offer_for(booked), part_revision })
+  }
+
+  first = each("cut", "join")
+  picks = [first, "join", "plate"].map(offer_id => Pick { offer_id, revision: 1 })
+  is_accepted = may_edit(before, "ann", db => {
+    _ = db.parts.update("awarded", part => { (part.status, part.kept) = (:awarded(picks), []) })
+  })
+
+  expect is_accepted == (needs_on == 6 and part_revision == 2 and first == "cut")
+}

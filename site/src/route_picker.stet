@@ -113,6 +113,10 @@ view NoRoute(sheet: Sheet, gap: Gap?) {
           "The step before it can't end until {words.day(previous_ends_on)}, "
           "and shipping takes {words.days(sheet.posting.shipping_days)}."
         }
+        some(
+          :out_of_reach(step)
+        ) => "Every offer for {step.process.label} needs the part before it could get there."
+        some(:stranded) => "A kept step has been given up. Reopen the part further back."
         none => {}
       }
     </p>

@@ -27,18 +27,22 @@ spec fn are_open_offers(
 
 spec fn Route.shows(self, found: search.Route, db: State, part_id: Str) -> Bool {
   @finishes_on == found.finishes_on()
-    and @total.units == found.cents
+    and @total.units == cents_kept(db, part_id) + found.cents
     and @quotes.size == found.legs.size
     and every i in 0..@quotes.size {
       @quotes[i].id == found.legs[i].offer_id and @quotes[i].is_saved(db, part_id)
     }
 }
 
-spec fn is_plan_for(plan: Plan, part: Part, today: Date) -> Bool {
+spec fn is_plan_for(plan: Plan, db: State, part_id: Str, part: Part, today: Date) -> Bool {
   plan.today == today
     and plan.deadline == part.posting.deadline
     and plan.shipping_days == part.posting.shipping_days
-    and plan.step_ids == part.posting.work.steps.map(step => step.id)
+    and part.kept.size <= part.posting.work.steps.size
+    and plan.step_ids == part.posting.work.steps[part.kept.size..].map(step => step.id)
+    and every slot: Slot {
+      plan.reaches(slot) == gets_there_in_time(db, part_id, part, slot, today)
+    }
 }
 
 proof fn found_is_real(
@@ -51,7 +55,7 @@ proof fn found_is_real(
   found: search.Route,
   route: Route,
 ) {
-  require db.parts.row(part_id) == part and is_plan_for(plan, part, today)
+  require db.parts.row(part_id) == part and is_plan_for(plan, db, part_id, part, today)
   require are_open_offers(db, part_id, part, today, candidates)
   require search.is_complete(plan, candidates, found.legs)
     and found.cents == search.cost(found.legs)
@@ -60,7 +64,8 @@ proof fn found_is_real(
 
   prove every i in 0..found.legs.size { route.quotes[i].terms.price.units == found.legs[i].cents }
   prove route.quotes.map(quote => quote.terms.price.units) == found.legs.map(leg => leg.cents)
-  prove route.total.units == route.quotes.sum(quote => quote.terms.price.units)
+  prove route.total.units
+    == cents_kept(db, part_id) + route.quotes.sum(quote => quote.terms.price.units)
   prove is_awardable(
     db,
     part_id,
@@ -79,7 +84,7 @@ proof fn awardable_is_searched(
   candidates: [Candidate],
   picks: [Pick],
 ) {
-  require db.parts.row(part_id) == part and is_plan_for(plan, part, today)
+  require db.parts.row(part_id) == part and is_plan_for(plan, db, part_id, part, today)
   require are_open_offers(db, part_id, part, today, candidates)
   require is_awardable(db, part_id, picks, today)
 
@@ -115,7 +120,7 @@ proof fn none_is_cheaper(
   found: [search.Route],
   routes: [Route],
 ) {
-  require db.parts.row(part_id) == part and is_plan_for(plan, part, today)
+  require db.parts.row(part_id) == part and is_plan_for(plan, db, part_id, part, today)
   require are_open_offers(db, part_id, part, today, candidates)
   require every legs: List<Candidate> {
     if search.is_complete(plan, candidates, legs) {
