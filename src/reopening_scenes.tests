@@ -3,6 +3,7 @@ import test_tabs { css }
 import server/scenarios { wait }
 import ./main { play }
 import ./market { awarded_market, go_to, reopened_market }
+import ./new_routes { confirmed_market, reopen_with_cy_late, sent_market }
 import ./profiles { shop }
 import ./reopening { winners }
 
@@ -69,5 +70,59 @@ test "shops are offered only the released steps, and are told why they have to c
     expect bo.texts(css(".offer .badge, .offer button")) == ["Won"]
     expect market.di.open_tab("/", browser: "di's").texts(css(".to-do small"))
       == ["The part has been reopened since you quoted $550."]
+  })
+}
+
+test "a new route is shown and awarded with the kept steps in its total" {
+  play(() => {
+    market = confirmed_market()
+    tab = market.ann.open_tab(market.address())
+    expect tab.texts(css(".whereabouts")) == [
+      "bo Co has been told to hold the part. It can start the next step from Mar 4, and any other shop from Mar 6. Each total includes the kept steps.",
+    ]
+    expect tab.texts(css(".route > *")) == ["Thu, Mar 18", "$910", "Cheapest"]
+    expect tab.texts(css(".summary h3, .timeline h4"))
+      == ["$910 through 3 shops", "2. Joining", "3. Plating"]
+    tab.click("Award this route")
+    expect tab.texts(css("dialog .number")) == ["$300", "$550", "$60", "$910"]
+    tab.click("Award for $910")
+    expect tab.is_visible("$910 in all, to finish on Thu, Mar 18.")
+  })
+}
+
+test "a designer is told who counts as having a part that has been sent" {
+  play(() => {
+    market = sent_market()
+    reopen_with_cy_late(market)
+    expect market.ann.open_tab(market.address()).texts(css(".whereabouts")) == [
+      "cy Co counts as having the part, and can start from Mar 9. Any other shop can start from Mar 13, since the part would come back through you. Each total includes the kept steps.",
+    ]
+  })
+}
+
+test "a shop is shown its earliest start, and both sides are told of an offer that's too early" {
+  play(() => {
+    market = reopened_market()
+    go_to(6)
+    market.confirm(market.ed, 60)
+    tab = shop("fay").open_tab(market.address(), browser: "fay's")
+    expect tab.texts(css(".hint")) == [
+      "The earliest that you could start is Mar 8.",
+      "To catch the next step, send it by Mar 13.",
+    ]
+    tab.click("Quote for step 2")
+    tab.type("Price in dollars", "400")
+    tab.type("You need it on", "2027-03-07")
+    tab.type("You send it on", "2027-03-09")
+    tab.click("Send offer")
+    too_early = "That offer is on no route, since you couldn't have the part in time."
+    expect tab.is_visible(too_early)
+    expect market.ann.open_tab(market.address()).texts(css(".empty p"))
+      == ["Every offer for Joining needs the part before it could get there."]
+
+    tab.click("Change the $400 offer")
+    tab.type("You need it on", "2027-03-08")
+    tab.click("Save offer")
+    expect not tab.is_visible(too_early)
   })
 }

@@ -2,11 +2,11 @@
 import widgets/dialog
 import widgets/toasts
 import ../../src/awards
-import ../../src/comparing { Route }
+import ../../src/comparing { Quote, Route }
 import ../../src/posting { Pick }
 import ./words
 
-pub view AwardDialog(part_id: Text, route: Route, on.close) {
+pub view AwardDialog(part_id: Text, kept: List<Quote>, route: Route, on.close) {
   live picks = route.quotes.map(quote => Pick { offer_id: quote.id, revision: quote.revision })
   var refusal: Text? = none
 
@@ -29,6 +29,12 @@ pub view AwardDialog(part_id: Text, route: Route, on.close) {
         </p>
       </hgroup>
       <ul class="list">
+        for quote in kept {
+          <li>
+            <div>"{quote.step.process.label} by {quote.shop}" <small>"Already awarded"</small></div>
+            <span class="number">{words.price(quote.terms.price)}</span>
+          </li>
+        }
         for quote in route.quotes {
           <li>
             <div>

@@ -77,8 +77,13 @@ view StepCard(sheet: Sheet, seen: Seen<Int>, entry: StepToQuote) {
   </article>
 }
 
-// The dates that would connect with the offers for the steps on either side.
+// The dates that would connect with the steps on either side.
 pub view DateHints(entry: StepToQuote) {
+  if entry.earliest_start is some(day) {
+    <p class="hint">
+      <Icon name={icons.log_in}/>"The earliest that you could start is {words.day(day)}."
+    </p>
+  }
   if not entry.arrivals.is_empty() {
     <p class="hint">
       <Icon name={icons.log_in}/>"The step before could get it to you on {either(entry.arrivals)}."
@@ -108,6 +113,11 @@ view StepOffer(sheet: Sheet, seen: Seen<Int>, entry: StepToQuote, offer: OwnOffe
       </button>
     }
   </OfferCard>
+  if offer.standing is :valid and entry.earliest_start is some(day) and offer.terms.needs_on < day {
+    <p class="alert warning">
+      "That offer is on no route, since you couldn't have the part in time."
+    </p>
+  }
   if @is_editing {
     <OfferEditor
       sheet={sheet}

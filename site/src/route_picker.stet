@@ -3,7 +3,7 @@ import icons { Icon }
 import locale
 import time { Date }
 import uploads
-import ../../src/comparing { Comparison, Gap, Route }
+import ../../src/comparing { Comparison, Gap, Quote, Route, Whereabouts }
 import ../../src/parts { Sheet }
 import ../../src/posting { Step }
 import ./award_dialog { AwardDialog }
@@ -17,10 +17,16 @@ pub view RoutePicker(sheet: Sheet, comparison: Comparison) {
   var confirming: Route? = none
 
   live routes = comparison.routes
+  live kept = comparison.quotes
+    .filter(quote => quote.standing is :won)
+    .sorted_by(quote => sheet.posting.work.steps.find(quote.step) else 0)
   live cheapest: Route? = @routes.min_by(route => route.total)
 
   <section>
     <hgroup><h2>"Routes"</h2><p>"The cheapest way to finish on each date."</p></hgroup>
+    if comparison.whereabouts is some(whereabouts) {
+      <p class="whereabouts">{where_it_is(whereabouts)} " Each total includes the kept steps."</p>
+    }
     if @cheapest is some(cheapest) {
       chosen = @routes.first_where(route => route.finishes_on == @chosen_date) else cheapest
       <div class="routes">
@@ -35,7 +41,7 @@ pub view RoutePicker(sheet: Sheet, comparison: Comparison) {
         }
       </div>
       <div class="card stack">
-        <RouteSummary sheet={sheet} route={chosen} on.award={@confirming = chosen}/>
+        <RouteSummary sheet={sheet} kept={@kept} route={chosen} on.award={@confirming = chosen}/>
         <Timeline
           posting={sheet.posting}
           quotes={comparison.quotes.filter(quote => quote.standing is :valid)}
@@ -47,7 +53,17 @@ pub view RoutePicker(sheet: Sheet, comparison: Comparison) {
     }
   </section>
   if @confirming is some(route) {
-    <AwardDialog part_id={sheet.id} route={route} on.close={@confirming = none}/>
+    <AwardDialog part_id={sheet.id} kept={@kept} route={route} on.close={@confirming = none}/>
+  }
+}
+
+fn where_it_is(whereabouts: Whereabouts) -> Text {
+  (shop, own, other) =
+    (whereabouts.shop, words.day(whereabouts.own_start), words.day(whereabouts.other_start))
+  if whereabouts.is_released {
+    "{shop} counts as having the part, and can start from {own}. Any other shop can start from {other}, since the part would come back through you."
+  } else {
+    "{shop} has been told to hold the part. It can start the next step from {own}, and any other shop from {other}."
   }
 }
 
@@ -71,8 +87,8 @@ view RouteButton(route: Route, all: [Route], cheapest: Route, ...button) {
   </button>
 }
 
-view RouteSummary(sheet: Sheet, route: Route, on.award) {
-  live shop_count = Set.of(route.quotes.map(quote => quote.shop_id)).size
+view RouteSummary(sheet: Sheet, kept: List<Quote>, route: Route, on.award) {
+  live shop_count = Set.of((kept + route.quotes).map(quote => quote.shop_id)).size
   live spare_days = time.days_between(route.finishes_on, sheet.posting.deadline)
   live margin: Text = if @spare_days == 0 { "right on" } else { "{words.days(@spare_days)} before" }
 

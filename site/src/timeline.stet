@@ -12,6 +12,7 @@ pub view Timeline(posting: Posting, quotes: List<Quote>, route: Route) {
   first = quotes.map(quote => quote.terms.needs_on).min() else return
   last = quotes.map(quote => quote.terms.sends_on).max() else return
   scale = Scale.covering(first, last, posting.deadline)
+  kept_count = posting.work.steps.size - route.quotes.size
 
   <div class="timeline" role="group" aria-label="Timeline" tabindex="0">
     <div class="chart">
@@ -20,7 +21,7 @@ pub view Timeline(posting: Posting, quotes: List<Quote>, route: Route) {
         is_shipped = route.quotes.get(i + 1) is some(next) and next.shop_id != chosen.shop_id
         rivals = quotes.filter(quote => quote.step.id == chosen.step.id)
         <div class="step">
-          <h4>"{i + 1}. {chosen.step.process.label}"</h4>
+          <h4>"{kept_count + i + 1}. {chosen.step.process.label}"</h4>
           for quote in rivals.sorted_by(it => (it.terms.needs_on, it.terms.sends_on)) {
             is_chosen = quote.id == chosen.id
             <Lane
