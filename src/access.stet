@@ -192,10 +192,14 @@ pub fn reason_for(db: State, user: User, part_id: Str, give_up: GiveUp) -> Reaso
   )
 }
 
-// How to reach the shop that won a step. It's for that shop, its neighbors and the designer.
+// How to reach the shop that won a step. It's for that shop, its neighbors and the designer. Two
+// shops aren't neighbors if the part goes between them through the designer.
 pub fn winner_contact(db: State, user: User, part_id: Str, position: Size) -> Contact? {
   spec may_ask = db.parts.row(part_id)?.designer_id == user.id or any near: Int {
-    -1 <= near - position <= 1 and db.has_won(user.id, part_id, near)
+    -1 <= near - position <= 1
+      and db.has_won(user.id, part_id, near)
+      and (near == position
+        or db.handovers.row((part_id, max(near, position))) is not some(:through_designer(_)))
   }
 
   claim result
@@ -205,7 +209,11 @@ pub fn winner_contact(db: State, user: User, part_id: Str, position: Size) -> Co
       none
     }
 
-  is_near = [position - 1, position, position + 1].any(near => db.has_won(user.id, part_id, near))
+  is_near = db.has_won(user.id, part_id, position)
+    or (db.has_won(user.id, part_id, position - 1)
+      and not db.is_through_designer(part_id, position))
+    or (db.has_won(user.id, part_id, position + 1)
+      and not db.is_through_designer(part_id, position + 1))
   if not is_near and not has_posted(db, user, part_id) { return none }
   shop_id = (try db.winning_slot(part_id, position)).shop_id
   (try db.profiles.get(shop_id)).contact.read(private_rows.read_as(shop_id))

@@ -40,7 +40,13 @@ export mutation award(user: User, edit db: State, edit tx: Tx, part_id: Text, pi
     fail refusal("Those offers don't connect, step by step, in the shipping time.")
   }
 
-  db.parts.put(part_id, Part { ..part, status: :awarded(part.kept + picks), kept: [] })
+  awarded = Part { ..part, status: :awarded(part.kept + picks), kept: [] }
+  first_shop_id = progress.slot_at(db, part_id, awarded, part.kept.size).shop_id
+  if progress.handover_to(first_shop_id, db, part_id, part, today) is some(handover) {
+    db.handovers.put((part_id, part.kept.size), handover)
+  }
+
+  db.parts.put(part_id, awarded)
 }
 
 fn problem_with(db: State, part_id: Str, part: Part, pick: Pick, today: Date) -> Text? {

@@ -16,7 +16,12 @@ import ./state { State }
 pub data Party { company: Text, person: Text, address: Text, phone: Text }
 
 // The other end of a handoff. `on` is when that shop sends the part, or needs it.
-pub type Neighbor = designer | same_shop | released | shop(party: Party, on: Date)
+pub type Neighbor =
+  | designer
+  | through_designer
+  | same_shop
+  | released
+  | shop(party: Party, on: Date)
 
 pub data Parcel { sent_on: Date, tracking: Tracking }
 
@@ -32,6 +37,7 @@ pub data Job {
   next: Neighbor,
   incoming: Parcel?,
   outgoing: Parcel?,
+  due_on: Date,
   progress: Progress,
   trouble: Trouble?,
   is_next_disabled: Bool,
@@ -141,8 +147,13 @@ pub fn job_at(
     designer: party(db, part.designer_id, access.designer_contact(db, user, part_id, position)),
     previous: neighbor(db, user, part_id, part, position, position - 1),
     next: neighbor(db, user, part_id, part, position, position + 1),
-    incoming: parcel(db, part_id, position - 1),
+    incoming: if db.is_through_designer(part_id, position) {
+      none
+    } else {
+      parcel(db, part_id, position - 1)
+    },
     outgoing: parcel(db, part_id, position),
+    due_on: progress.due_on(db, part_id, part, position),
     progress: progress.of_step(db, part_id, part, position, today),
     trouble: progress.trouble(db, part_id, part, position, today),
     is_next_disabled: db.booked_slot(part_id, part, position + 1) is some(next)
@@ -160,11 +171,16 @@ fn neighbor(
 ) -> Neighbor {
   if part.steps().get(position) is none { return :designer }
   slot = db.winning_slot(part_id, position) else return :released
+  if db.is_through_designer(part_id, max(position, own_position)) { return :through_designer }
   if db.has_won(slot.shop_id, part_id, own_position) { return :same_shop }
   contact = access.winner_contact(db, user, part_id, position)
   :shop(
     party(db, slot.shop_id, contact),
-    if position < own_position { slot.sends_on } else { slot.needs_on },
+    if position < own_position {
+      progress.due_on(db, part_id, part, position)
+    } else {
+      slot.needs_on
+    },
   )
 }
 
@@ -195,8 +211,8 @@ spec fn Job.has_right_parties(self, db: State, part_id: Str) -> Bool {
     and db.winner(part_id, @position) is some(shop_id)
     and @shop.is_of(db, shop_id)
     and @designer.is_of(db, part.designer_id)
-    and @previous.is_at(db, part_id, @position - 1, shop_id)
-    and @next.is_at(db, part_id, @position + 1, shop_id)
+    and @previous.is_at(db, part_id, @position - 1, @position, shop_id)
+    and @next.is_at(db, part_id, @position + 1, @position, shop_id)
 }
 
 spec fn Party.is_of(self, db: State, user_id: Str) -> Bool {
@@ -207,13 +223,24 @@ spec fn Party.is_of(self, db: State, user_id: Str) -> Bool {
 }
 
 // Whether this is who does the step at `position`, as it's told to the shop `own_id`.
-spec fn Neighbor.is_at(self, db: State, part_id: Str, position: Int, own_id: Str) -> Bool {
+spec fn Neighbor.is_at(
+  self,
+  db: State,
+  part_id: Str,
+  position: Int,
+  own_position: Int,
+  own_id: Str,
+) -> Bool {
   winner = db.winner(part_id, position)
   is_a_step = db.parts.row(part_id)?.posting.work.steps.get(position) is not none
+  is_direct =
+    db.handovers.row((part_id, max(position, own_position))) is not some(:through_designer(_))
   match self {
     :designer => not is_a_step
     :released => is_a_step and winner is none
-    :same_shop => winner == own_id
-    :shop(party, _) => winner is some(shop_id) and shop_id != own_id and party.is_of(db, shop_id)
+    :through_designer => winner is not none and not is_direct
+    :same_shop => is_direct and winner == own_id
+    :shop(party, _) =>
+      is_direct and winner is some(shop_id) and shop_id != own_id and party.is_of(db, shop_id)
   }
 }

@@ -16,7 +16,7 @@ pub fn rush_awarded() -> Market {
   market
 }
 
-fn addresses_sent_to(client: TestClient, part_id: Str) -> List<Text> {
+pub fn addresses_sent_to(client: TestClient, part_id: Str) -> List<Text> {
   reply = client.post_call(Server.handoffs.jobs(part_id))
   names: List<Text> = ["ann", "bo", "cy", "di", "ed"]
   names.filter(name => reply.contains("1 {name} Street") or reply.contains("{name} Co"))

@@ -37,7 +37,8 @@ pub data OpenPart {
   own_offer_count: Int,
 }
 
-// `process` is none if the step has been removed, and `progress` unless the offer has won.
+// `process` is none if the step has been removed, and `progress` and `due_on` unless the offer has
+// won.
 pub data ListedOffer {
   id: Text,
   part_id: Text,
@@ -50,6 +51,7 @@ pub data ListedOffer {
   standing: Standing,
   was_reopened: Bool,
   progress: Progress?,
+  due_on: Date?,
 }
 
 pub OwnPart is fields.Fields
@@ -123,5 +125,6 @@ fn as_listed_offer(db: State, part_id: Str, part: Part, own: Unsealed, today: Da
     standing,
     was_reopened: part.was_reopened(),
     progress: won_at.map(at => progress.of_step(db, part_id, part, at, today)),
+    due_on: won_at.map(at => progress.due_on(db, part_id, part, at)),
   }
 }

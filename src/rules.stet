@@ -145,6 +145,14 @@ pub fn awards_are_unchanged_routes(before: State, after: State, today: Date) -> 
   })
 }
 
+pub fn handovers_come_with_awards(before: State, after: State) -> Bool {
+  after.handovers.all_changes(before.handovers, (key, _, _) => {
+    (part_id, position) = key
+    (some(was), some(now)) = (before.parts.get(part_id), after.parts.get(part_id)) else return false
+    was.status is :open and now.status is :awarded(_) and position == was.kept.size
+  })
+}
+
 // Once a step has been sent, only its tracking can change.
 pub fn winners_send_in_order(before: State, after: State, user_id: Str) -> Bool {
   after.dispatches.all_changes(before.dispatches, (key, was, dispatch) => {

@@ -9,7 +9,7 @@ import ../share/calendar { day_at }
 import ./award_check { stands }
 import ./chain { Slot }
 import ./offer { Offer, Standing }
-import ./posting { Dispatch, GiveUp, Part, Stage }
+import ./posting { Dispatch, GiveUp, Handover, Part, Stage }
 import ./profile { name_key, Profile, Side }
 import ./roles { Role }
 import ./rules
@@ -27,6 +27,9 @@ pub type State {
 
   // By the part's id and the step's position.
   pub dispatches: store.Table<(Text, Int), Dispatch> = store.Table(),
+
+  // By the part's id and the position of the new award's first step.
+  pub handovers: store.Table<(Text, Int), Handover> = store.Table(),
 
   // By the part's id, and the id and revision of the offer that won. An offer can only win again at
   // a later revision, so none of these ever has to be removed.
@@ -160,6 +163,11 @@ pub fn State.booked_slot(self, part_id: Str, part: Part, position: Int) -> Slot?
   @offers.get((part_id, (try part.booked().get(position)).offer_id))?.slot
 }
 
+// Whether the step at this position gets the part from the designer, and not from the step before.
+pub fn State.is_through_designer(self, part_id: Str, position: Int) -> Bool {
+  @handovers.get((part_id, position)) is some(:through_designer(_))
+}
+
 pub fn State.has_won(self, shop_id: Str, part_id: Str, position: Int) -> Bool {
   // The rules and access.stet both call this, so only this claim would notice a mistake in it.
   claim result == (@winner(part_id, position) == shop_id)
@@ -199,7 +207,16 @@ pub State is saved_state.Stored {
   // nothing is saved. `stet prove` shows that no mutation breaks one that has a `proved require`.
   fn rules(before: State, after: State, edit tx: saved_state.Tx) {
     // A new table won't compile until it's listed here. Give it a rule in rules.stet.
-    State { names, profiles: _, parts: _, offers: _, dispatches: _, give_ups: _, disabled } = after
+    State {
+      names,
+      profiles: _,
+      parts: _,
+      offers: _,
+      dispatches: _,
+      handovers: _,
+      give_ups: _,
+      disabled,
+    } = after
 
     only_own_name = names.all_changes(before.names, (member_id, _, _) => member_id == tx.user_id)
     tx.guard_rule(
@@ -284,6 +301,10 @@ pub State is saved_state.Stored {
     awards = rules.awards_are_unchanged_routes(before, after, day_at(tx.now))
     kept_awards = tx.keeps_rule("an award is a whole route of unchanged offers", awards)
     proved require kept_awards
+
+    handovers = rules.handovers_come_with_awards(before, after)
+    kept_handovers = tx.keeps_rule("only a new award changes a handover", handovers)
+    proved require kept_handovers
 
     in_order = rules.winners_send_in_order(before, after, tx.user_id)
     kept_in_order = tx.keeps_rule("only its winner sends a step on, after the one before", in_order)

@@ -425,3 +425,13 @@ test "a new award is a route for the released steps, which the part can reach" {
 
   expect is_accepted == (needs_on == 6 and part_revision == 2 and first == "cut")
 }
+
+test "only a new award changes a handover" {
+  var before = sample_state()
+  if each(false, true) { keep(edit before, 1) }
+  expect not may_edit(
+    before,
+    each("ann", "bo"),
+    db => db.handovers.put(("awarded", 1), :resumed(march(9))),
+  )
+}

@@ -35,6 +35,11 @@ pub view AwardedRoute(sheet: Sheet) {
         <article class="card job" class.sent={job.outgoing is not none}>
           <StepHeading number={job.position + 1} step={job.step}/>
           <Agreed job={job} today={sheet.today}/>
+          if job.previous is :through_designer and job.progress is :due | :late {
+            <p class="alert warning">
+              "The part comes back to you first. Send it on to this shop, which needs it on {words.day(job.terms.needs_on)}."
+            </p>
+          }
           <Address party={job.shop}/>
           <Tracking parcel={job.outgoing}/>
         </article>
@@ -105,9 +110,9 @@ view Agreed(job: Job, today: Date) {
   } else if job.progress is :waiting {
     <p class="status">"Waiting for step {job.position}"</p>
   } else if job.progress is :late {
-    <p class="status danger">"{words.days(time.days_between(job.terms.sends_on, today))} late"</p>
+    <p class="status danger">"{words.days(time.days_between(job.due_on, today))} late"</p>
   } else {
-    <p class="status primary">"Due out {words.day(job.terms.sends_on)}"</p>
+    <p class="status primary">"Due out {words.day(job.due_on)}"</p>
   }
 }
 
@@ -116,6 +121,12 @@ view NeighborCard(neighbor: Neighbor, designer: Party, is_before: Bool) {
     :designer => {
       <h3>
         if is_before { "You start the part for" } else { "Send it to the designer" }
+      </h3>
+      <Address party={designer}/>
+    }
+    :through_designer => {
+      <h3>
+        if is_before { "It comes from the designer" } else { "It goes on through the designer" }
       </h3>
       <Address party={designer}/>
     }

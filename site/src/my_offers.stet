@@ -49,15 +49,15 @@ pub view ToDo() {
   <div class="card stack">
     <h2>"Waiting on you"</h2>
     <ul class="list to-do">
-      for offer in @waiting.sorted_by(it => it.sends_on) key offer.id {
+      for offer in @waiting.sorted_by(it => it.due_on else it.sends_on) key offer.id {
         <li>
           <div>
             <a href="/parts/{offer.part_id}">"{step_of(offer)} for {offer.title}"</a>
             <small>
               if offer.progress == :held {
                 {words.hold_for_award}
-              } else if offer.standing is :won {
-                "Send it on by {words.weekday_and_day(offer.sends_on)}."
+              } else if offer.due_on is some(day) {
+                "Send it on by {words.weekday_and_day(day)}."
               } else if offer.was_reopened {
                 "The part has been reopened since you quoted {words.price(offer.price)}."
               } else {

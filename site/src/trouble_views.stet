@@ -89,7 +89,7 @@ fn explained(job: Job, trouble: Trouble) -> Text {
   match trouble {
     :given_up => "{shop} has given it up."
     :shop_disabled => "The account of {shop} has been disabled."
-    :late => "{shop} is late, and was due to send it on {words.day(job.terms.sends_on)}."
+    :late => "{shop} is late, and was due to send it on {words.day(job.due_on)}."
     :arrives_late(date) => "The step before was sent too late. It arrives on {words.day(date)}, and {shop} needs it on {words.day(job.terms.needs_on)}."
   }
 }

@@ -1,0 +1,118 @@
+// After a new award: who the neighbors are, and when a held step is due.
+import test_tabs { css }
+import server/scenarios
+import ./chain { march }
+import ./handoffs { addresses_sent_to }
+import ./main { play }
+import ./market { go_to, Market, reopened_market }
+import ./new_routes {
+  award_first, confirmed_market, earliest_starts, reopen_with_cy_late, replace_cy, routes_of,
+  sent_market,
+}
+import ./offers { quote, terms }
+import ./parts { joining }
+import ./profiles { shop }
+import ./progress { troubles }
+
+with scenarios
+
+// On March 9, Di has been awarded the joining in place of Cy, who has the part.
+pub fn detoured_market() -> Market {
+  market = sent_market()
+  reopen_with_cy_late(market)
+  replace_cy(market)
+  award_first(market)
+  market
+}
+
+test "a shop that held the part sends it straight to the new shop" {
+  play(() => {
+    market = confirmed_market()
+    Market { part, bo, cy, di, ed, .. } = market
+    expect addresses_sent_to(bo, part) == ["ann", "bo"]
+    award_first(market)
+    expect addresses_sent_to(bo, part) == ["ann", "bo", "di"]
+    expect addresses_sent_to(di, part) == ["ann", "bo", "di", "ed"]
+    expect addresses_sent_to(ed, part) == ["ann", "di", "ed"]
+    expect addresses_sent_to(cy, part) == []
+    expect market.jobs(bo)[0].due_on == march(4)
+    market.mark_sent(bo, 0)
+  })
+}
+
+test "a held step is due on the day of the new award, if its own date has passed" with test_tabs {
+  play(() => {
+    (market, fay) = (reopened_market(), shop("fay"))
+    go_to(6)
+    expect troubles(market) == [none]
+    market.confirm(market.ed, 60)
+    _ = quote(fay, market.part, joining, terms(400, 8, 9))
+    award_first(market)
+    expect troubles(market) == [none, none, none]
+    expect fay.open_tab(market.address(), browser: "fay's").texts(css(".from p"))
+      == ["They agreed to send it on Sat, Mar 6."]
+    tab = market.bo.open_tab("/", browser: "bo's")
+    expect tab.texts(css(".to-do small")) == ["Send it on by Sat, Mar 6."]
+    tab.visit(market.address())
+    expect tab.texts(css(".agreed, .job .status")) == ["$300 · Mar 2 – Mar 4", "Due out Mar 6"]
+
+    go_to(7)
+    tab.reload()
+    expect tab.texts(css(".job .status")) == ["1 day late"]
+    expect troubles(market) == [some(:late), none, none]
+  })
+}
+
+test "where the part goes back through the designer, the shops on either side see only her"
+    with test_tabs {
+  play(() => {
+    market = detoured_market()
+    Market { part, ann, bo, cy, di, .. } = market
+    expect addresses_sent_to(bo, part) == ["ann", "bo"]
+    expect addresses_sent_to(di, part) == ["ann", "di", "ed"]
+      and market.jobs(di)[0].incoming is none
+    expect troubles(market) == [none, none, none]
+    neighbors = css(".from h3, .from strong, .to h3, .to strong")
+    expect bo.open_tab(market.address(), browser: "bo's").texts(neighbors)
+      == ["You start the part for", "ann Co", "It goes on through the designer", "ann Co"]
+    expect ann.open_tab(market.address()).texts(css(".job .alert"))
+      == ["The part comes back to you first. Send it on to this shop, which needs it on Mar 13."]
+
+    expect market.mark_sent(cy, 1) fails e and e.kind is :not_found
+    tab = di.open_tab(market.address(), browser: "di's")
+    expect tab.texts(neighbors) == ["It comes from the designer", "ann Co", "Send it to", "ed Co"]
+    tab.click("Mark as sent")
+    expect tab.texts(css(".job .status")) == ["Sent Mar 9"]
+  })
+}
+
+test "the shop that has the part keeps its neighbor if it wins the step again" {
+  play(() => {
+    market = sent_market()
+    reopen_with_cy_late(market)
+    market.change(market.cy, 500, terms(500, 9, 11))
+    market.confirm(market.ed, 60)
+    award_first(market)
+    expect addresses_sent_to(market.bo, market.part) == ["ann", "bo", "cy"]
+    expect market.jobs(market.cy)[0].incoming?.sent_on == march(4)
+    expect troubles(market) == [none, none, none]
+  })
+}
+
+test "a second re-routing counts from the day that the returned part reaches its new shop" {
+  play(() => {
+    market = detoured_market()
+    go_to(10)
+    market.give_up(market.di, 1)
+    market.reopen_from(1)
+    expect earliest_starts(market, [market.di, market.cy, market.bo]) == [13, 17, 17]
+
+    // Even the shop that cut it gets it from the designer.
+    _ = quote(market.bo, market.part, joining, terms(700, 17, 17))
+    market.change(market.ed, 90, terms(90, 19, 20))
+    expect routes_of(market) == ["20: 1090.00 by bo Co, ed Co"]
+    award_first(market)
+    [cut, join] = market.jobs(market.bo) else panic("Bo has two steps")
+    expect cut.next is :through_designer and join.previous is :through_designer
+  })
+}
