@@ -6,7 +6,7 @@ import time { Date }
 import server/backend { User }
 import server/private_rows { Private }
 import ./offer { Bid, Offer }
-import ./posting { GiveUp, Part, Reason }
+import ./posting { GiveUp, Part, Reason, Release }
 import ./profile { Contact, Side }
 import ./state { State }
 
@@ -41,6 +41,7 @@ pub fn visible_part(db: State, user: User, id: Str, today: Date) -> Part {
   part = db.parts.get(id) else fail calls.not_found(no_such_part)
   is_on_board = db.stage(id, part, today) is :quoting and db.side_of(user.id) == :shop
   if part.designer_id == user.id or is_on_board or has_quoted(db, user, id) { return part }
+  if db.releases.has((user.id, id)) { return part }
   fail calls.not_found(no_such_part)
 }
 
@@ -52,6 +53,7 @@ pub spec fn may_see_part(db: State, user_id: Str, id: Str, today: Date) -> Bool 
   part.designer_id == user_id
     or (is_on_board and db.profiles.row(user_id)?.side == :shop)
     or any offer_id: Text { db.offers.row((id, offer_id))?.slot.shop_id == user_id }
+    or db.releases.row((user_id, id)) is not none
 }
 
 // A designer's parts and their ids, newest first.
@@ -179,6 +181,15 @@ pub fn won_part(db: State, user: User, part_id: Str, position: Int) -> Part {
   fail calls.not_found("That step wasn't awarded to you.")
 }
 
+// The ids of the parts that a shop has been released from, newest first.
+pub fn released_part_ids(db: State, user: User) -> List<Text> {
+  db.releases.all().under(user.id).reversed().keys().map(key => key.1)
+}
+
+pub fn own_release(db: State, user: User, part_id: Str) -> Release? {
+  db.releases.get((user.id, part_id))
+}
+
 // Why a shop gave up one of this part's steps. It's for that shop and the designer.
 pub fn reason_for(db: State, user: User, part_id: Str, give_up: GiveUp) -> Reason? {
   claim (result is not none)
@@ -219,18 +230,22 @@ pub fn winner_contact(db: State, user: User, part_id: Str, position: Size) -> Co
   (try db.profiles.get(shop_id)).contact.read(private_rows.read_as(shop_id))
 }
 
-// How to reach a part's designer. It's for them, and for the shop that won this step.
+// How to reach a part's designer. It's for them, the shop that won this step, and any that has been
+// released from the part.
 pub fn designer_contact(db: State, user: User, part_id: Str, position: Size) -> Contact? {
   claim result
     == if db.parts.row(part_id) is some(part)
-        and (part.designer_id == user.id or db.has_won(user.id, part_id, position)) {
-          contact_of(db, part.designer_id)
-        } else {
-          none
-        }
+        and (part.designer_id == user.id
+          or db.has_won(user.id, part_id, position)
+          or db.releases.row((user.id, part_id)) is not none) {
+            contact_of(db, part.designer_id)
+          } else {
+            none
+          }
 
   designer_id = (try db.parts.get(part_id)).designer_id
-  if designer_id != user.id and not db.has_won(user.id, part_id, position) { return none }
+  is_or_was_winner = db.has_won(user.id, part_id, position) or db.releases.has((user.id, part_id))
+  if designer_id != user.id and not is_or_was_winner { return none }
   (try db.profiles.get(designer_id)).contact.read(private_rows.read_as(designer_id))
 }
 

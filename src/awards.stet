@@ -5,6 +5,7 @@ import server/backend { Tx, User }
 import ../share/calendar { day_at }
 import ./access
 import ./award_check { can_award, is_awardable }
+import ./notices
 import ./posting { Part, Pick }
 import ./progress
 import ./state { State }
@@ -41,8 +42,14 @@ export mutation award(user: User, edit db: State, edit tx: Tx, part_id: Text, pi
   }
 
   awarded = Part { ..part, status: :awarded(part.kept + picks), kept: [] }
+  for position in part.kept.size..awarded.booked().size {
+    shop_id = progress.slot_at(db, part_id, awarded, position).shop_id
+    notices.record_win(edit db, shop_id, part_id, position)
+  }
+
   first_shop_id = progress.slot_at(db, part_id, awarded, part.kept.size).shop_id
   if progress.handover_to(first_shop_id, db, part_id, part, today) is some(handover) {
+    if handover is :through_designer(_) { notices.ask_for_return(edit db, part_id, part) }
     db.handovers.put((part_id, part.kept.size), handover)
   }
 

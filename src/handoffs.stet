@@ -184,7 +184,7 @@ fn neighbor(
   )
 }
 
-fn party(db: State, user_id: Str, contact: Contact?) -> Party {
+pub fn party(db: State, user_id: Str, contact: Contact?) -> Party {
   Contact { address, phone } = contact else panic("whoever may see a job may contact those in it")
   Party { company: db.company_of(user_id), person: account.name_of(db, user_id), address, phone }
 }

@@ -5,6 +5,7 @@ import server/backend { Now, Tx, User }
 import ../share/calendar { day_at }
 import ../share/limits { max_days_to_deadline, max_open_parts, max_parts }
 import ./access
+import ./notices
 import ./posting { Part, Posting, Stage }
 import ./progress
 import ./reopening
@@ -81,7 +82,8 @@ export mutation cancel(user: User, edit db: State, id: Text, seen: Seen<Posting>
   part.check_open()
   seen.check_unchanged(part.posting)
   sent_count = progress.sent_count(db, id, part)
-  if sent_count < part.kept.size { reopening.release_from(db, id, edit part, sent_count) }
+  if sent_count < part.kept.size { reopening.release_from(edit db, id, edit part, sent_count) }
+  notices.ask_for_return(edit db, id, part)
   db.parts.put(id, Part { ..part, status: :canceled })
 }
 

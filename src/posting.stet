@@ -71,6 +71,14 @@ pub type Reason = Text where it.char_count() <= 300, "Keep the reason to 300 cha
 // A shop's word that it won't do a step after all. The reason's owner is that shop.
 pub data GiveUp { position: Size, given_up_on: Date, reason: Private<Reason> }
 
+// That a shop has been released from some of a part's steps.
+pub data Release {
+  positions: List<Size> = [],  // the steps that it hasn't won back
+  returning: Size? = none,     // the step at which it was left with the part, and told to return it
+  is_dismissed: Bool = false,
+  has_won_since: Bool = false,
+}
+
 // How far a part has got, as people are told it.
 pub type Stage = quoting | on_hold | overdue | awarded | finished | canceled
 

@@ -3,6 +3,7 @@ import calls
 import server/backend { Tx, User }
 import ../share/calendar { day_at }
 import ./access
+import ./notices
 import ./parts
 import ./posting { Part, Pick }
 import ./progress
@@ -26,12 +27,17 @@ export mutation reopen(
   }
 
   if part.status is not :open { parts.check_room_to_open(db, user.id) }
-  release_from(db, part_id, edit part, first)
+  release_from(edit db, part_id, edit part, first)
   db.parts.put(part_id, Part { ..part, status: :open, revision: part.revision + 1 })
 }
 
 // Releases the step at `first` and all later ones. The caller sets the part's status, and saves it.
-pub fn release_from(db: State, part_id: Str, edit part: Part, first: Size) {
+pub fn release_from(edit db: State, part_id: Str, edit part: Part, first: Size) {
+  for position in first..part.booked().size {
+    shop_id = progress.slot_at(db, part_id, part, position).shop_id
+    notices.record_release(edit db, shop_id, part_id, position)
+  }
+
   part.displaced_shop_id = progress.slot_at(db, part_id, part, first).shop_id
   part.kept = copy part.booked()[..first]
 }

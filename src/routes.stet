@@ -10,6 +10,7 @@ import ./drawings
 import ./giving_up
 import ./handoffs
 import ./lists
+import ./notices
 import ./offers
 import ./parts
 import ./people
@@ -36,6 +37,7 @@ pub fn add(edit router: backend.Router) {
   giving_up.add_routes(edit router)
   handoffs.add_routes(edit router)
   lists.add_routes(edit router)
+  notices.add_routes(edit router)
   offers.add_routes(edit router)
   parts.add_routes(edit router)
   people.add_routes(edit router)

@@ -2,7 +2,7 @@
 import time { Date }
 import ../share/limits { max_open_parts, max_parts }
 import ./award_check { can_award }
-import ./posting { Part, Pick }
+import ./posting { Part, Pick, Release }
 import ./progress
 import ./state { State }
 
@@ -212,6 +212,22 @@ pub fn releases_have_a_cause(before: State, after: State, today: Date) -> Bool {
         and now.revision > was.revision
         and now.was_reopened()
     }
+  })
+}
+
+// A row here opens the part and the designer's address to its shop, which can only dismiss it.
+pub fn notices_are_for_winners(before: State, after: State, user_id: Str) -> Bool {
+  after.releases.all_changes(before.releases, (key, old_release, new_release) => {
+    (shop_id, part_id) = key
+    now = new_release else return false
+    if old_release is some(was)
+        and user_id == shop_id
+        and now == Release { ..was, is_dismissed: true } {
+      return true
+    }
+
+    before.parts.get(part_id)?.designer_id == user_id
+      and (old_release is not none or now.positions.any(at => before.has_won(shop_id, part_id, at)))
   })
 }
 

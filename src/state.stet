@@ -9,7 +9,7 @@ import ../share/calendar { day_at }
 import ./award_check { stands }
 import ./chain { Slot }
 import ./offer { Offer, Standing }
-import ./posting { Dispatch, GiveUp, Handover, Part, Stage }
+import ./posting { Dispatch, GiveUp, Handover, Part, Release, Stage }
 import ./profile { name_key, Profile, Side }
 import ./roles { Role }
 import ./rules
@@ -34,6 +34,9 @@ pub type State {
   // By the part's id, and the id and revision of the offer that won. An offer can only win again at
   // a later revision, so none of these ever has to be removed.
   pub give_ups: store.Table<(Text, Text, Int), GiveUp> = store.Table(),
+
+  // By the shop's id and the part's. These outlast the shop's offers, which it may withdraw.
+  pub releases: store.Table<(Text, Text), Release> = store.Table(),
 
   // When each disabled account was disabled, so that a query can tell from the State alone.
   pub disabled: store.Table<Text, Moment> = store.Table(),
@@ -215,6 +218,7 @@ pub State is saved_state.Stored {
       dispatches: _,
       handovers: _,
       give_ups: _,
+      releases: _,
       disabled,
     } = after
 
@@ -261,6 +265,10 @@ pub State is saved_state.Stored {
     releases = rules.releases_have_a_cause(before, after, day_at(tx.now))
     kept_releases = tx.keeps_rule("steps are released only for trouble, or by canceling", releases)
     proved require kept_releases
+
+    notices = rules.notices_are_for_winners(before, after, tx.user_id)
+    kept_notices = tx.keeps_rule("only the designer gives notice, and only to a winner", notices)
+    proved require kept_notices
 
     same_work = rules.reopened_work_is_fixed(before, after)
     kept_same_work = tx.keeps_rule("only a reopened part's deadline is edited", same_work)

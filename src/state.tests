@@ -435,3 +435,21 @@ test "only a new award changes a handover" {
     db => db.handovers.put(("awarded", 1), :resumed(march(9))),
   )
 }
+
+test "only the designer gives notice, and only to a winner" {
+  (user_id, shop_id) = (each("ann", "al", "cy"), each("cy", "di"))
+  release = Release { positions: [1] }
+  expect is_allowed(user_id, db => db.releases.put((shop_id, "awarded"), release))
+    == (user_id == "ann" and shop_id == "cy")
+
+  var before = sample_state()
+  key: (Text, Text) = ("cy", "awarded")
+  before.releases.put(key, release)
+  expect may_edit(before, user_id, db => db.releases.put(key, Release {
+    ..release,
+    is_dismissed: true,
+  })) == (user_id != "al")
+
+  expect not may_edit(before, "cy", db => db.releases.put(key, Release {}))
+  expect not may_edit(before, user_id, db => db.releases.remove(key))
+}

@@ -3,6 +3,7 @@ import extra/data_table { column, DataTable }
 import ../../share/processes { Process }
 import ../../src/lists { OpenPart }
 import ./my_offers { ToDo }
+import ./notice_views { BoardNotices }
 import ./sheet_views { PartLink, StepChain }
 import ./words
 
@@ -23,6 +24,7 @@ pub view Board(processes: List<Process>) {
 
   <title>"The board"</title>
   <header><hgroup><h1>"The board"</h1><p>"Parts that are open for offers."</p></hgroup></header>
+  <BoardNotices/>
   <ToDo/>
   <DataTable table={@table} label="Open parts" empty="There's nothing to quote for right now.">
     view filters() {

@@ -152,7 +152,7 @@ view NeighborCard(neighbor: Neighbor, designer: Party, is_before: Bool) {
   }
 }
 
-view Address(party: Party) {
+pub view Address(party: Party) {
   <address>
     <strong>{party.company}</strong>
     <span class="prose">{party.address}</span>

@@ -8,6 +8,7 @@ import ./designer_desk { DesignerDesk }
 import ./drawing_list { DrawingList }
 import ./job_views { AwardedRoute, ShopJobs }
 import ./layout { Shell }
+import ./notice_views { PartNotice }
 import ./quote_desk { QuoteDesk }
 import ./sheet_views { Facts, StageBadge }
 
@@ -29,6 +30,7 @@ view PartScreen(id: Text) at "/parts/{id}" in Shell {
     <Facts sheet={@sheet}/>
     <DrawingList sheet={@sheet} may_edit={@is_designer and @is_open and not @sheet.was_reopened}/>
   </div>
+  if @sheet.was_reopened and not @is_designer { <PartNotice part_id={id}/> }
   if @sheet.stage is :awarded | :finished or @sheet.was_reopened {
     if @is_designer { <AwardedRoute sheet={@sheet}/> } else { <ShopJobs sheet={@sheet}/> }
   }

@@ -2,6 +2,7 @@
 import locale
 import time { Date }
 import ../../share/calendar { day_at }
+import ../../share/processes { Process }
 import ../../src/offer { Usd }
 import ../../src/parts { Sheet }
 
@@ -29,8 +30,12 @@ pub fn price(amount: Usd) -> Text {
 }
 
 // A part may have two steps of one kind, so this has the number too.
+pub fn numbered(position: Size, process: Process) -> Text {
+  "step {position + 1} ({process.label})"
+}
+
 pub fn step(sheet: Sheet, position: Size) -> Text {
-  "step {position + 1} ({sheet.posting.work.steps[position].process.label})"
+  numbered(position, sheet.posting.work.steps[position].process)
 }
 
 pub const hold_for_award =
