@@ -1,0 +1,55 @@
+// The folder previous_release/ has the store that the release before re-routing left, after it had
+// played `sent_market` from new_routes.tests. Never write it again with newer code.
+import server/scenarios { kill, start }
+import ./account { signed_in }
+import ./handoffs { addresses_sent_to }
+import ./lists
+import ./main { play_on }
+import ./market { go_to, Market }
+import ./new_routes { award_first, reopen_with_cy_late, replace_cy }
+import ./notices { on_board }
+import ./progress { troubles }
+
+const first_log: [u8] = embed "previous_release/state.0"
+const second_log: [u8] = embed "previous_release/state.1"
+const end_mark: [u8] = embed "previous_release/state.end"
+
+fn restart() {
+  kill()
+  start([])
+}
+
+test "a part that the previous release awarded is re-routed, across restarts" with scenarios {
+  files: [(Str, [u8])] = [
+    ("data/state.0", first_log),
+    ("data/state.1", second_log),
+    ("data/state.end", end_mark),
+  ]
+  play_on(files, () => {
+    go_to(8)
+    [ann, bo, cy, di, ed] = ["ann", "bo", "cy", "di", "ed"].map(signed_in) else panic("that's five")
+    part = copy ann.send(Server.lists.my_parts())[0].id
+    market = Market { part, ann, bo, cy, di, ed }
+    expect market.jobs(ann).map(job => "{job.shop.company} {job.terms.price} {job.progress.name}")
+      == ["bo Co 300.00 sent", "cy Co 500.00 due", "ed Co 80.00 waiting"]
+    expect market.jobs(cy)[0].incoming?.tracking == "UPS 1Z99"
+    expect troubles(market) == [none, none, none]
+    expect market.give_up(bo, 0) fails e and e.message == "You've already sent this step."
+
+    reopen_with_cy_late(market)
+    restart()
+    replace_cy(market)
+    award_first(market)
+    restart()
+    expect on_board(cy) == [([1], some(:send_back))]
+    expect addresses_sent_to(bo, part) == ["ann", "bo"]
+    expect addresses_sent_to(di, part) == ["ann", "di", "ed"]
+    expect market.mark_sent(cy, 1) fails e and e.kind is :not_found
+    market.mark_sent(di, 1)
+    market.mark_sent(ed, 2)
+
+    go_to(21)
+    expect market.reopen_from(each(0..3)) fails e
+      and e.message.starts_with("No step is in trouble.")
+  })
+}

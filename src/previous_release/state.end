@@ -1,0 +1,2 @@
+
+3177779663 12727 6 4 12097
