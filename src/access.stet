@@ -209,8 +209,7 @@ pub fn winner_contact(db: State, user: User, part_id: Str, position: Size) -> Co
   spec may_ask = db.parts.row(part_id)?.designer_id == user.id or any near: Int {
     -1 <= near - position <= 1
       and db.has_won(user.id, part_id, near)
-      and (near == position
-        or db.handovers.row((part_id, max(near, position))) is not some(:through_designer(_)))
+      and (near == position or db.detours.row((part_id, max(near, position))) is none)
   }
 
   claim result
@@ -221,10 +220,8 @@ pub fn winner_contact(db: State, user: User, part_id: Str, position: Size) -> Co
     }
 
   is_near = db.has_won(user.id, part_id, position)
-    or (db.has_won(user.id, part_id, position - 1)
-      and not db.is_through_designer(part_id, position))
-    or (db.has_won(user.id, part_id, position + 1)
-      and not db.is_through_designer(part_id, position + 1))
+    or (db.has_won(user.id, part_id, position - 1) and not db.detours.has((part_id, position)))
+    or (db.has_won(user.id, part_id, position + 1) and not db.detours.has((part_id, position + 1)))
   if not is_near and not has_posted(db, user, part_id) { return none }
   shop_id = (try db.winning_slot(part_id, position)).shop_id
   (try db.profiles.get(shop_id)).contact.read(private_rows.read_as(shop_id))

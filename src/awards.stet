@@ -48,12 +48,23 @@ export mutation award(user: User, edit db: State, edit tx: Tx, part_id: Text, pi
   }
 
   first_shop_id = progress.slot_at(db, part_id, awarded, part.kept.size).shop_id
-  if progress.handover_to(first_shop_id, db, part_id, part, today) is some(handover) {
-    if handover is :through_designer(_) { notices.ask_for_return(edit db, part_id, part) }
-    db.handovers.put((part_id, part.kept.size), handover)
-  }
-
+  hand_over(edit db, part_id, part, first_shop_id, today)
   db.parts.put(part_id, awarded)
+}
+
+// Records how the part gets from the kept steps to the shop that has won the next.
+fn hand_over(edit db: State, part_id: Str, part: Part, shop_id: Str, today: Date) {
+  if part.kept.is_empty() { return }
+  match progress.holder(db, part_id, part) {
+    none => db.resumptions.put((part_id, part.kept.size - 1), today)
+    some((holder_id, _)) if holder_id == shop_id => {}
+    some(_) => {
+      arrives_on = progress.plan(db, part_id, part, today).earliest_start(shop_id)
+        else panic("a stranded part isn't awarded")
+      notices.ask_for_return(edit db, part_id, part)
+      db.detours.put((part_id, part.kept.size), arrives_on)
+    }
+  }
 }
 
 fn problem_with(db: State, part_id: Str, part: Part, pick: Pick, today: Date) -> Text? {

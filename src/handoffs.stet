@@ -147,7 +147,7 @@ pub fn job_at(
     designer: party(db, part.designer_id, access.designer_contact(db, user, part_id, position)),
     previous: neighbor(db, user, part_id, part, position, position - 1),
     next: neighbor(db, user, part_id, part, position, position + 1),
-    incoming: if db.is_through_designer(part_id, position) {
+    incoming: if db.detours.has((part_id, position)) {
       none
     } else {
       parcel(db, part_id, position - 1)
@@ -171,7 +171,7 @@ fn neighbor(
 ) -> Neighbor {
   if part.steps().get(position) is none { return :designer }
   slot = db.winning_slot(part_id, position) else return :released
-  if db.is_through_designer(part_id, max(position, own_position)) { return :through_designer }
+  if db.detours.has((part_id, max(position, own_position))) { return :through_designer }
   if db.has_won(slot.shop_id, part_id, own_position) { return :same_shop }
   contact = access.winner_contact(db, user, part_id, position)
   :shop(
@@ -233,8 +233,7 @@ spec fn Neighbor.is_at(
 ) -> Bool {
   winner = db.winner(part_id, position)
   is_a_step = db.parts.row(part_id)?.posting.work.steps.get(position) is not none
-  is_direct =
-    db.handovers.row((part_id, max(position, own_position))) is not some(:through_designer(_))
+  is_direct = db.detours.row((part_id, max(position, own_position))) is none
   match self {
     :designer => not is_a_step
     :released => is_a_step and winner is none

@@ -60,6 +60,14 @@ test "a held step is due on the day of the new award, if its own date has passed
     tab.reload()
     expect tab.texts(css(".job .status")) == ["1 day late"]
     expect troubles(market) == [some(:late), none, none]
+
+    // It keeps that date through a later re-routing.
+    market.mark_sent(market.bo, 0)
+    market.reopen_from(1)
+    market.change(market.di, 550, terms(550, 13, 13))
+    market.confirm(market.ed, 60)
+    award_first(market)
+    expect market.jobs(market.bo)[0].due_on == march(6)
   })
 }
 

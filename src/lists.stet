@@ -104,7 +104,7 @@ fn as_own_part(db: State, user: User, id: Str, part: Part, today: Date) -> OwnPa
     is_in_trouble: progress.first_in_trouble(db, id, part, today) is not none,
     offer_count: comparison.quotes.size,
     total: if best.is_empty() { none } else { best.sum(quote => quote.terms.price) },
-    finishes_on: best.map(quote => quote.terms.sends_on).max(),
+    finishes_on: best.first_where(quote => part.steps().last() == quote.step)?.terms.sends_on,
   }
 }
 

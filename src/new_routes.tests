@@ -6,7 +6,7 @@ import ./main { play }
 import ./market { awarded_market, go_to, Market, reopened_market, set_disabled }
 import ./offer { Usd }
 import ./offers { quote, terms }
-import ./parts { joining }
+import ./parts { joining, plating }
 import ./posting { Pick }
 import ./profiles { shop }
 import ./quoting
@@ -145,6 +145,19 @@ test "an award of a changed offer leaves the kept step, and a second reopening s
     expect routes_of(market) == ["18: 930.00 by bo Co, di Co, ed Co"]
     award_first(market)
     market.mark_sent(market.bo, 0)
+  })
+}
+
+test "a new route can finish before the date of a kept step that was sent early" {
+  play(() => {
+    market = awarded_market()
+    market.mark_sent(market.bo, 0)
+    market.give_up(market.cy, 1)
+    market.reopen_from(1)
+    market.change(market.cy, 500, terms(500, 3, 3))
+    _ = quote(market.cy, market.part, plating, terms(10, 3, 3))
+    award_first(market)
+    expect market.ann.send(Server.lists.my_parts())[0].finishes_on?.day == 3
   })
 }
 

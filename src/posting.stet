@@ -62,10 +62,6 @@ pub type Tracking = Text where it.char_count() <= 100, "Keep this to 100 charact
 // A shop's word that it has finished a step and sent the part on.
 pub data Dispatch { sent_on: Date, tracking: Tracking }
 
-// How a new award joined its first step to the last kept one. Either the kept step's shop stopped
-// holding the part on that day, or the part had to come back from a released shop.
-pub type Handover = resumed(on: Date) | through_designer(arrives_on: Date)
-
 pub type Reason = Text where it.char_count() <= 300, "Keep the reason to 300 characters."
 
 // A shop's word that it won't do a step after all. The reason's owner is that shop.

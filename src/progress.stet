@@ -2,7 +2,7 @@
 // or on who is asking.
 import time { Date }
 import ./chain { Origin, Plan, Slot }
-import ./posting { Handover, Part, Posting }
+import ./posting { Part, Posting }
 import ./state { State }
 
 pub type Progress = waiting | due | late | held | given_up | sent
@@ -18,11 +18,7 @@ pub fn of_step(db: State, part_id: Str, part: Part, position: Int, today: Date) 
 // A shop's own date, or the day on which it could stop holding the part if that's later.
 pub fn due_on(db: State, part_id: Str, part: Part, position: Int) -> Date {
   agreed = slot_at(db, part_id, part, position).sends_on
-  if db.handovers.get((part_id, position + 1)) is some(:resumed(day)) {
-    max(agreed, day)
-  } else {
-    agreed
-  }
+  if db.resumptions.get((part_id, position)) is some(day) { max(agreed, day) } else { agreed }
 }
 
 pub fn is_given_up(db: State, part_id: Str, part: Part, position: Int) -> Bool {
@@ -40,7 +36,7 @@ pub fn is_held(db: State, part_id: Str, part: Part, position: Int) -> Bool {
 // before has been sent.
 pub fn arrival(db: State, part_id: Str, part: Part, position: Int, shop_id: Str) -> Date? {
   sent = try db.dispatches.get((part_id, position - 1))
-  if db.handovers.get((part_id, position)) is some(:through_designer(day)) { return day }
+  if db.detours.get((part_id, position)) is some(day) { return day }
   sender_id = slot_at(db, part_id, part, position - 1).shop_id
   chain.days_after(
     sent.sent_on,
@@ -117,13 +113,4 @@ pub fn holder(db: State, part_id: Str, part: Part) -> (Text, Date)? {
   if part.kept.is_empty() { return none }
   shop_id = part.displaced_shop_id else panic("steps are only kept when others are released")
   (shop_id, try arrival(db, part_id, part, part.kept.size, shop_id))
-}
-
-// What changes if the first released step is awarded to this shop today. It's none if no step is
-// kept, or if the part stays where it is.
-pub fn handover_to(shop_id: Str, db: State, part_id: Str, part: Part, today: Date) -> Handover? {
-  if part.kept.is_empty() { return none }
-  (holder_id, _) = holder(db, part_id, part) else return :resumed(today)
-  if holder_id == shop_id { return none }
-  :through_designer(try plan(db, part_id, part, today).earliest_start(shop_id))
 }

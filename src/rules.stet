@@ -146,11 +146,19 @@ pub fn awards_are_unchanged_routes(before: State, after: State, today: Date) -> 
 }
 
 pub fn handovers_come_with_awards(before: State, after: State) -> Bool {
-  after.handovers.all_changes(before.handovers, (key, _, _) => {
-    (part_id, position) = key
-    (some(was), some(now)) = (before.parts.get(part_id), after.parts.get(part_id)) else return false
-    was.status is :open and now.status is :awarded(_) and position == was.kept.size
-  })
+  after.resumptions.all_changes(
+    before.resumptions,
+    (key, _, _) => is_awarded_from(before, after, key.0, key.1 + 1),
+  )
+    and after.detours.all_changes(
+      before.detours,
+      (key, _, _) => is_awarded_from(before, after, key.0, key.1),
+    )
+}
+
+fn is_awarded_from(before: State, after: State, part_id: Str, position: Int) -> Bool {
+  (some(was), some(now)) = (before.parts.get(part_id), after.parts.get(part_id)) else return false
+  was.status is :open and now.status is :awarded(_) and position == was.kept.size
 }
 
 // Once a step has been sent, only its tracking can change.

@@ -9,7 +9,7 @@ import ../share/calendar { day_at }
 import ./award_check { stands }
 import ./chain { Slot }
 import ./offer { Offer, Standing }
-import ./posting { Dispatch, GiveUp, Handover, Part, Release, Stage }
+import ./posting { Dispatch, GiveUp, Part, Release, Stage }
 import ./profile { name_key, Profile, Side }
 import ./roles { Role }
 import ./rules
@@ -28,8 +28,12 @@ pub type State {
   // By the part's id and the step's position.
   pub dispatches: store.Table<(Text, Int), Dispatch> = store.Table(),
 
-  // By the part's id and the position of the new award's first step.
-  pub handovers: store.Table<(Text, Int), Handover> = store.Table(),
+  // The day of the last award that ended a hold, by the part's id and the held step's position.
+  pub resumptions: store.Table<(Text, Int), time.Date> = store.Table(),
+
+  // The day on which a part that goes back through its designer reaches its new shop, by the part's
+  // id and the position of that shop's step.
+  pub detours: store.Table<(Text, Int), time.Date> = store.Table(),
 
   // By the part's id, and the id and revision of the offer that won. An offer can only win again at
   // a later revision, so none of these ever has to be removed.
@@ -166,11 +170,6 @@ pub fn State.booked_slot(self, part_id: Str, part: Part, position: Int) -> Slot?
   @offers.get((part_id, (try part.booked().get(position)).offer_id))?.slot
 }
 
-// Whether the step at this position gets the part from the designer, and not from the step before.
-pub fn State.is_through_designer(self, part_id: Str, position: Int) -> Bool {
-  @handovers.get((part_id, position)) is some(:through_designer(_))
-}
-
 pub fn State.has_won(self, shop_id: Str, part_id: Str, position: Int) -> Bool {
   // The rules and access.stet both call this, so only this claim would notice a mistake in it.
   claim result == (@winner(part_id, position) == shop_id)
@@ -216,7 +215,8 @@ pub State is saved_state.Stored {
       parts: _,
       offers: _,
       dispatches: _,
-      handovers: _,
+      resumptions: _,
+      detours: _,
       give_ups: _,
       releases: _,
       disabled,
@@ -311,7 +311,7 @@ pub State is saved_state.Stored {
     proved require kept_awards
 
     handovers = rules.handovers_come_with_awards(before, after)
-    kept_handovers = tx.keeps_rule("only a new award changes a handover", handovers)
+    kept_handovers = tx.keeps_rule("only a new award ends a hold or makes a detour", handovers)
     proved require kept_handovers
 
     in_order = rules.winners_send_in_order(before, after, tx.user_id)

@@ -426,14 +426,12 @@ test "a new award is a route for the released steps, which the part can reach" {
   expect is_accepted == (needs_on == 6 and part_revision == 2 and first == "cut")
 }
 
-test "only a new award changes a handover" {
+test "only a new award ends a hold or makes a detour" {
   var before = sample_state()
   if each(false, true) { keep(edit before, 1) }
-  expect not may_edit(
-    before,
-    each("ann", "bo"),
-    db => db.handovers.put(("awarded", 1), :resumed(march(9))),
-  )
+  user_id = each("ann", "bo")
+  expect not may_edit(before, user_id, db => db.resumptions.put(("awarded", 0), march(9)))
+  expect not may_edit(before, user_id, db => db.detours.put(("awarded", 1), march(9)))
 }
 
 test "only the designer gives notice, and only to a winner" {
