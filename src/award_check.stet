@@ -91,18 +91,23 @@ pub spec fn gets_there_in_time(
   today: Date,
 ) -> Bool {
   last_pick = part.kept.last() else return true
-  last = db.offers.row((part_id, last_pick.offer_id))?.slot else return false
+  last_kept = db.offers.row((part_id, last_pick.offer_id))?.slot
   is_going_ahead = every pick in part.kept {
     db.give_ups.row((part_id, pick.offer_id, pick.revision)) is none
   }
 
   (shipping, needed) = (part.posting.shipping_days, first.needs_on.day_number())
   is_going_ahead and match db.dispatches.row((part_id, part.kept.size - 1)) {
-    none => needed - (if first.shop_id == last.shop_id { 0 } else { shipping })
-      >= max(last.sends_on.day_number(), today.day_number())
+    none => last_kept is some(last)
+      and needed - (if first.shop_id == last.shop_id { 0 } else { shipping })
+        >= max(last.sends_on.day_number(), today.day_number())
     some(sent) => {
-      arrived = sent.sent_on.day_number()
-        + if part.displaced_shop_id == last.shop_id { 0 } else { shipping }
+      arrived = match db.detours.row((part_id, part.kept.size)) {
+        some(day) => day.day_number()
+        none => sent.sent_on.day_number()
+          + if part.displaced_shop_id == last_kept?.shop_id { 0 } else { shipping }
+      }
+
       needed - (if part.displaced_shop_id == first.shop_id { 0 } else { 2 * shipping })
         >= max(arrived, today.day_number())
     }

@@ -26,7 +26,17 @@ pub fn days_in_transit(from_shop: Str, to_shop: Str, shipping_days: ShippingDays
 }
 
 pub fn days_after(date: Date, days: Int) -> Date {
+  claim result.day_number() == date.day_number() + days
+
+  proof time.date_round_trip_from_day(date.day_number() + days)
   date.plus_days(days) else panic("no date here is more than a few years away")
+}
+
+pub fn later_of(one: Date, other: Date) -> Date {
+  claim result.day_number() == max(one.day_number(), other.day_number())
+
+  proof time.epoch_day_is_monotonic(one, other)
+  max(one, other)
 }
 
 // Whether a part that leaves `earlier` is there in time for `later`.
@@ -41,8 +51,8 @@ pub fn Plan.has_room_for(self, slot: Slot) -> Bool {
 }
 
 // Whether the part can be there in time, if this slot is the route's first.
-pub fn Plan.reaches(self, slot: Slot) -> Bool {
-  match @origin {
+pub fn Origin.reaches(self, slot: Slot) -> Bool {
+  match self {
     :anywhere => true
     :stranded => false
     :at_shop(shop_id, ready_on, days_away) => time.days_between(ready_on, slot.needs_on)
@@ -55,7 +65,8 @@ pub fn Plan.earliest_start(self, own_id: Str) -> Date? {
   // A shop that goes by this is never too early, and gives up no day that it could have had.
   claim every slot: Slot {
     if slot.shop_id == own_id {
-      (result is some(day) and day <= slot.needs_on) == (@today <= slot.needs_on and @reaches(slot))
+      (result is some(day) and day <= slot.needs_on)
+        == (@today <= slot.needs_on and @origin.reaches(slot))
     }
   }
 
@@ -78,7 +89,7 @@ pub fn Plan.begins_route(self, slots: [Slot]) -> Bool {
       slots[i].step_id == @step_ids[i]
         and @has_room_for(slots[i])
         and if i == 0 {
-          @reaches(slots[i])
+          @origin.reaches(slots[i])
         } else {
           connects(slots[i - 1], slots[i], @shipping_days)
         }
@@ -87,7 +98,7 @@ pub fn Plan.begins_route(self, slots: [Slot]) -> Bool {
   if slots.size > @step_ids.size { return false }
   for i, slot in slots {
     if slot.step_id != @step_ids[i] or not @has_room_for(slot) { return false }
-    if i == 0 and not @reaches(slot) { return false }
+    if i == 0 and not @origin.reaches(slot) { return false }
     if i > 0 and not connects(slots[i - 1], slot, @shipping_days) { return false }
   }
 

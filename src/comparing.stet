@@ -6,12 +6,13 @@ import server/backend { Now, User }
 import ../share/calendar { day_at }
 import ./access
 import ./access { Unsealed }
-import ./award_check { gets_there_in_time, is_awardable, stands }
-import ./chain { Plan, Slot }
+import ./award_check { is_awardable, stands }
+import ./chain { Plan }
 import ./offer { Standing, Usd }
 import ./offers { Terms }
 import ./posting { Part, Pick, Step }
 import ./progress
+import ./progress { is_plan_for }
 import ./search
 import ./search { Candidate }
 import ./state { State }
@@ -67,9 +68,12 @@ pub fn comparison(db: State, user: User, part_id: Str, today: Date) -> Compariso
     received.filter(it => db.standing(it.id, it.offer, part, today) is :valid).map(as_candidate)
   plan = progress.plan(db, part_id, part, today)
   found = search.cheapest_by_date(plan, candidates)
-  kept_cents = part.kept.sum(pick => cents_for(pick, received))
+  kept_prices = part.kept.map(pick => cents_for(pick, received))
+  kept_cents = kept_prices.sum()
   routes = found.map(it => as_route(it, quotes, kept_cents))
 
+  prove kept_prices == part.kept.map(pick => saved_cents(db, part_id, pick.offer_id))
+  prove kept_cents == cents_kept(db, part_id)
   prove are_open_offers(db, part_id, part, today, candidates)
   prove every quote in quotes { quote.is_saved(db, part_id) }
   prove every i in 0..found.size { routes[i].shows(found[i], db, part_id) }

@@ -108,7 +108,13 @@ fn as_own_part(db: State, user: User, id: Str, part: Part, today: Date) -> OwnPa
   }
 }
 
-fn as_listed_offer(db: State, part_id: Str, part: Part, own: Unsealed, today: Date) -> ListedOffer {
+pub fn as_listed_offer(
+  db: State,
+  part_id: Str,
+  part: Part,
+  own: Unsealed,
+  today: Date,
+) -> ListedOffer {
   slot = own.offer.slot
   position = part.position_of(slot.step_id)
   standing = db.standing(own.id, own.offer, part, today)

@@ -29,14 +29,16 @@ export query for_part(user: User, db: State, now: Now, part_id: Text) -> Notice?
   notice_of(db, user, part_id)
 }
 
-// A shop that has won again still has to be told to return the part.
 export query for_board(user: User, db: State) -> List<Notice> {
-  access.released_part_ids(db, user).filter_map(part_id => {
-    release = try access.own_release(db, user, part_id)
-    if release.is_dismissed { return none }
-    notice = try notice_of(db, user, part_id)
-    if release.has_won_since and notice.duty != :send_back { none } else { notice }
-  })
+  access.released_part_ids(db, user).filter_map(part_id => board_notice(db, user, part_id))
+}
+
+// A shop that has won again still has to be told to return the part.
+pub fn board_notice(db: State, user: User, part_id: Str) -> Notice? {
+  release = try access.own_release(db, user, part_id)
+  if release.is_dismissed { return none }
+  notice = try notice_of(db, user, part_id)
+  if release.has_won_since and notice.duty != :send_back { none } else { notice }
 }
 
 export mutation dismiss(user: User, edit db: State, part_id: Text, seen: Seen<Notice>) {
@@ -97,4 +99,14 @@ pub fn ask_for_return(edit db: State, part_id: Str, part: Part) {
   _ = db.releases.update((shop_id, part_id), release => {
     (release.returning, release.is_dismissed) = (part.kept.size, false)
   })
+}
+
+// ## What the claims mean
+
+// The shop has a notice that names this step, and is on its board.
+pub spec fn is_told(db: State, shop_id: Str, part_id: Str, position: Size) -> Bool {
+  db.releases.row((shop_id, part_id)) is some(release)
+    and release.positions.has(position)
+    and not release.is_dismissed
+    and not release.has_won_since
 }

@@ -82,7 +82,7 @@ export mutation cancel(user: User, edit db: State, id: Text, seen: Seen<Posting>
   part.check_open()
   seen.check_unchanged(part.posting)
   sent_count = progress.sent_count(db, id, part)
-  if sent_count < part.kept.size { reopening.release_from(edit db, id, edit part, sent_count) }
+  if sent_count < part.kept.size { part = reopening.release_from(edit db, id, part, sent_count) }
   notices.ask_for_return(edit db, id, part)
   db.parts.put(id, Part { ..part, status: :canceled })
 }

@@ -55,7 +55,7 @@ pub data Part {
 
   // Who had the first step that was released, the last time that any were.
   displaced_shop_id: Text? = none,
-}
+} where kept.size < posting.work.steps.size and (kept.is_empty() or status is not :awarded(_))
 
 pub type Tracking = Text where it.char_count() <= 100, "Keep this to 100 characters."
 
@@ -91,6 +91,9 @@ pub fn Part.steps(self) -> [Step] { @posting.work.steps }
 
 // The offers that hold its steps, in order.
 pub fn Part.booked(self) -> [Pick] {
+  // The code and the claims both call this, so only this claim would notice a mistake in it.
+  claim if @status is :awarded(picks) { result == picks } else { result == @kept }
+
   if @status is :awarded(picks) { picks } else { @kept }
 }
 

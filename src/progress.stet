@@ -1,6 +1,7 @@
 // How each awarded step stands, and where that leaves a new route. None of this depends on a price,
 // or on who is asking.
 import time { Date }
+import ./award_check { gets_there_in_time }
 import ./chain { Origin, Plan, Slot }
 import ./posting { Part, Posting }
 import ./state { State }
@@ -66,6 +67,10 @@ pub fn slot_at(db: State, part_id: Str, part: Part, position: Int) -> Slot {
 pub type Trouble = given_up | shop_disabled | late | arrives_late(on: Date)
 
 pub fn trouble(db: State, part_id: Str, part: Part, position: Int, today: Date) -> Trouble? {
+  claim if 0 <= position < part.booked().size {
+    (result is not none) == is_in_trouble(db, part_id, part, position, today)
+  }
+
   progress = of_step(db, part_id, part, position, today)
   if progress is :sent { return none }
   if progress is :given_up { return :given_up }
@@ -77,6 +82,10 @@ pub fn trouble(db: State, part_id: Str, part: Part, position: Int, today: Date) 
 }
 
 pub fn first_in_trouble(db: State, part_id: Str, part: Part, today: Date) -> Size? {
+  claim every position: Size {
+    (result == position) == is_first_in_trouble(db, part_id, part, position, today)
+  }
+
   for position in sent_count(db, part_id, part)..part.booked().size {
     if trouble(db, part_id, part, position, today) is not none { return position }
   }
@@ -87,12 +96,18 @@ pub fn first_in_trouble(db: State, part_id: Str, part: Part, today: Date) -> Siz
 // ## New routes
 
 pub fn plan(db: State, part_id: Str, part: Part, today: Date) -> Plan {
+  claim is_plan_for(result, db, part_id, part, today)
+
   Posting { deadline, shipping_days, .. } = part.posting
   step_ids = part.steps_to_award().map(step => step.id)
   Plan { step_ids, shipping_days, today, deadline, origin: origin(db, part_id, part, today) }
 }
 
 fn origin(db: State, part_id: Str, part: Part, today: Date) -> Origin {
+  claim every slot: Slot {
+    result.reaches(slot) == gets_there_in_time(db, part_id, part, slot, today)
+  }
+
   if part.kept.is_empty() { return :anywhere }
   if part.kept.any(pick => db.give_ups.has((part_id, pick.offer_id, pick.revision))) {
     return :stranded
@@ -100,11 +115,11 @@ fn origin(db: State, part_id: Str, part: Part, today: Date) -> Origin {
 
   shipping_days = u8(part.posting.shipping_days)
   if holder(db, part_id, part) is some((shop_id, arrives_on)) {
-    return :at_shop(shop_id, max(arrives_on, today), 2 * shipping_days)
+    return :at_shop(shop_id, chain.later_of(arrives_on, today), 2 * shipping_days)
   }
 
   last_kept = slot_at(db, part_id, part, part.kept.size - 1)
-  :at_shop(last_kept.shop_id, max(last_kept.sends_on, today), shipping_days)
+  :at_shop(last_kept.shop_id, chain.later_of(last_kept.sends_on, today), shipping_days)
 }
 
 // The released shop that counts as having the part, and the day on which it arrives there. It's
@@ -113,4 +128,73 @@ pub fn holder(db: State, part_id: Str, part: Part) -> (Text, Date)? {
   if part.kept.is_empty() { return none }
   shop_id = part.displaced_shop_id else panic("steps are only kept when others are released")
   (shop_id, try arrival(db, part_id, part, part.kept.size, shop_id))
+}
+
+// ## What the claims mean
+// These read the saved rows, and call none of the code that they judge.
+
+// No step from this one on has been sent, and no unsent step before it is in trouble. Steps are
+// sent in order, so one that's before a sent step is taken to have been sent.
+pub spec fn is_first_in_trouble(
+  db: State,
+  part_id: Str,
+  part: Part,
+  position: Int,
+  today: Date,
+) -> Bool {
+  is_unsent_from(db, part_id, part, position)
+    and is_in_trouble(db, part_id, part, position, today)
+    and every earlier in 0..position {
+      not (is_unsent_from(db, part_id, part, earlier)
+        and is_in_trouble(db, part_id, part, earlier, today))
+    }
+}
+
+spec fn is_unsent_from(db: State, part_id: Str, part: Part, position: Int) -> Bool {
+  every at in position..part.booked().size { db.dispatches.row((part_id, at)) is none }
+}
+
+spec fn is_in_trouble(db: State, part_id: Str, part: Part, position: Int, today: Date) -> Bool {
+  if position < 0 or position >= part.booked().size { return false }
+  if db.dispatches.row((part_id, position)) is not none { return false }
+  if was_given_up(db, part_id, part, position) { return true }
+  slot = won_slot(db, part_id, part, position) else return false
+  incoming = db.dispatches.row((part_id, position - 1))
+  is_holding = was_given_up(db, part_id, part, position + 1)
+    or (part.status is :open and position == part.kept.size - 1)
+  is_late = (position == 0 or incoming is not none)
+    and not is_holding
+    and today > slot.sends_on
+    and today > (db.resumptions.row((part_id, position)) else slot.sends_on)
+  arrives_late = incoming is some(sent) and match db.detours.row((part_id, position)) {
+    some(day) => day > slot.needs_on
+    none => time.days_between(sent.sent_on, slot.needs_on)
+      < if won_slot(db, part_id, part, position - 1)?.shop_id == slot.shop_id {
+        0
+      } else {
+        part.posting.shipping_days
+      }
+  }
+
+  db.disabled.row(slot.shop_id) is not none or is_late or arrives_late
+}
+
+spec fn was_given_up(db: State, part_id: Str, part: Part, position: Int) -> Bool {
+  part.booked().get(position) is some(pick)
+    and db.give_ups.row((part_id, pick.offer_id, pick.revision)) is not none
+}
+
+spec fn won_slot(db: State, part_id: Str, part: Part, position: Int) -> Slot? {
+  db.offers.row((part_id, (try part.booked().get(position)).offer_id))?.slot
+}
+
+pub spec fn is_plan_for(plan: Plan, db: State, part_id: Str, part: Part, today: Date) -> Bool {
+  plan.today == today
+    and plan.deadline == part.posting.deadline
+    and plan.shipping_days == part.posting.shipping_days
+    and part.kept.size <= part.posting.work.steps.size
+    and plan.step_ids == part.posting.work.steps[part.kept.size..].map(step => step.id)
+    and every slot: Slot {
+      plan.origin.reaches(slot) == gets_there_in_time(db, part_id, part, slot, today)
+    }
 }

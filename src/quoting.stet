@@ -29,12 +29,7 @@ export query steps(user: User, db: State, now: Now, part_id: Text) -> List<StepT
   part = access.visible_part(db, user, part_id, today)
   own = access.own_offers(db, user, part_id)
   slots = db.valid_slots(part_id, part, today)
-  earliest_start = if part.was_reopened() {
-    progress.plan(db, part_id, part, today).earliest_start(user.id)
-  } else {
-    none
-  }
-
+  start = earliest_start(db, user, part_id, part, today)
   List.filled_by(part.steps().size, position => {
     step = part.steps()[position]
     earlier = slots.filter(slot => part.position_of(slot.step_id) == position - 1)
@@ -45,11 +40,7 @@ export query steps(user: User, db: State, now: Now, part_id: Text) -> List<StepT
       offers: own
         .filter(it => it.offer.slot.step_id == step.id)
         .map(it => shown(db, it, part, today)),
-      earliest_start: if part.status is :open and position == part.kept.size {
-        earliest_start
-      } else {
-        none
-      },
+      earliest_start: if position == part.kept.size { start } else { none },
       arrivals: distinct(
         earlier.filter_map(slot => slot.sends_on.plus_days(transit(part, slot, user.id)))
       ),
@@ -77,6 +68,11 @@ export query offers_for_removed_steps(
 fn shown(db: State, own: Unsealed, part: Part, today: Date) -> OwnOffer {
   Unsealed { id, offer, bid } = own
   OwnOffer { id, terms: Terms.of(offer.slot, bid), standing: db.standing(id, offer, part, today) }
+}
+
+pub fn earliest_start(db: State, user: User, part_id: Str, part: Part, today: Date) -> Date? {
+  if part.status is not :open or not part.was_reopened() { return none }
+  progress.plan(db, part_id, part, today).earliest_start(user.id)
 }
 
 fn transit(part: Part, slot: Slot, shop_id: Str) -> Int {

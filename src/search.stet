@@ -117,7 +117,7 @@ fn one_for_each_date(routes: [Route]) -> List<Route> {
 fn suits(plan: Plan, offer: Candidate, step: Size) -> Bool {
   plan.step_ids.get(step) == offer.slot.step_id
     and plan.has_room_for(offer.slot)
-    and (step > 0 or plan.reaches(offer.slot))
+    and (step > 0 or plan.origin.reaches(offer.slot))
 }
 
 fn leads_to(plan: Plan, route: Route, offer: Candidate) -> Bool {
@@ -137,7 +137,7 @@ spec fn is_begun(plan: Plan, offers: [Candidate], legs: [Candidate]) -> Bool {
     offers.has(legs[i])
       and legs[i].slot.step_id == plan.step_ids[i]
       and plan.has_room_for(legs[i].slot)
-      and (i > 0 or plan.reaches(legs[i].slot))
+      and (i > 0 or plan.origin.reaches(legs[i].slot))
       and (i == 0 or chain.connects(legs[i - 1].slot, legs[i].slot, plan.shipping_days))
   }
 }

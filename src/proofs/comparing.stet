@@ -34,17 +34,6 @@ spec fn Route.shows(self, found: search.Route, db: State, part_id: Str) -> Bool 
     }
 }
 
-spec fn is_plan_for(plan: Plan, db: State, part_id: Str, part: Part, today: Date) -> Bool {
-  plan.today == today
-    and plan.deadline == part.posting.deadline
-    and plan.shipping_days == part.posting.shipping_days
-    and part.kept.size <= part.posting.work.steps.size
-    and plan.step_ids == part.posting.work.steps[part.kept.size..].map(step => step.id)
-    and every slot: Slot {
-      plan.reaches(slot) == gets_there_in_time(db, part_id, part, slot, today)
-    }
-}
-
 proof fn found_is_real(
   db: State,
   part_id: Str,

@@ -71,6 +71,14 @@ proof fn same_slots(a: State, b: State, user: User, part_id: Str, part: Part, to
   )
 }
 
+proof fn same_start(a: State, b: State, user: User, part_id: Str, part: Part, today: Date) {
+  require look_alike(a, b, user)
+  claim if quoting.earliest_start(a, user, part_id, part, today) returns one
+      and quoting.earliest_start(b, user, part_id, part, today) returns other {
+    identical(one, other)
+  }
+}
+
 proof fn same_job(
   a: State,
   b: State,
@@ -111,6 +119,44 @@ proof fn same_job_everywhere(
   } by {
     same_job(a, b, user, part_id, part, at.0, at.1, today)
   }
+}
+
+proof fn same_listed_offers(a: State, b: State, user: User, today: Date) {
+  require look_alike(a, b, user)
+  claim every it: (Text, Part, access.Unsealed) {
+    if lists.as_listed_offer(a, it.0, it.1, it.2, today) returns one
+        and lists.as_listed_offer(b, it.0, it.1, it.2, today) returns other {
+      identical(one, other)
+    }
+  }
+}
+
+proof fn same_notices_everywhere(a: State, b: State, user: User) {
+  require look_alike(a, b, user)
+  claim every id: Text {
+    if notices.notice_of(a, user, id) returns one and notices.notice_of(b, user, id) returns other {
+      identical(one, other)
+    }
+  }
+}
+
+proof fn same_give_ups(a: State, b: State, user: User, part_id: Str) {
+  require look_alike(a, b, user)
+
+  spec ones = a.give_ups.all().under(part_id).to_list()
+  spec others = b.give_ups.all().under(part_id).to_list()
+  claim identical(
+    ones.filter_map(row => giving_up.shown(a, user, part_id, row.1)),
+    others.filter_map(row => giving_up.shown(b, user, part_id, row.1)),
+  )
+
+  same_members_sorted(ones.map(it => it.0), others.map(it => it.0), (x, y) => x < y)
+  same_kept(
+    ones,
+    row => giving_up.shown(a, user, part_id, row.1),
+    others,
+    row => giving_up.shown(b, user, part_id, row.1),
+  )
 }
 
 proof fn same_kept<T: Exact, U: Exact>(xs: [T], f: fn(T) -> U?, ys: [T], g: fn(T) -> U?) {
