@@ -7,7 +7,7 @@ import ./awards { award_of }
 import ./main { play }
 import ./market { open_market }
 import ./offers { quote, requote, terms, Terms }
-import ./parts { change_part, cold_plate, cutting, joining, plating }
+import ./parts { cancel_part, change_part, cold_plate, cutting, joining, plating }
 import ./people { invited }
 import ./posting { Tracking }
 import ./profiles { designer, shop }
@@ -15,6 +15,8 @@ import ./comparing
 import ./drawings { attach }
 import ./giving_up
 import ./handoffs
+import ./notices
+import ./reopening
 
 // This fails if a user can see or change what's another's, or use what's only for staff. It finds
 // each export by itself. Whatever the app means to share is listed here.
@@ -101,7 +103,9 @@ fn set_up_users(name: Str) -> Customer {
   }
 }
 
-// Leaves one part open with a route, and another awarded and under way.
+type Fate = open | under_way | reopened
+
+// Leaves one part open with a route, one awarded and under way, and one reopened and canceled.
 fn trade(owner: TestClient, workshop: TestClient, name: Str) {
   details = (owner.send(Server.profiles.mine()) else panic("a designer has a profile")).details
   _ = owner.send(Server.profiles.update(Edit.of(details, details)))
@@ -109,7 +113,7 @@ fn trade(owner: TestClient, workshop: TestClient, name: Str) {
   var posting = cold_plate()
   posting.work.title = "{name}'s plate"
   quoted = Terms { ..terms(100, 9, 9), note: "From {name}" }
-  for is_awarded in [false, true] {
+  for fate in Fate.all {
     part = owner.send(Server.parts.post(posting))
     attach(owner, part, "{name}.step")
 
@@ -121,12 +125,19 @@ fn trade(owner: TestClient, workshop: TestClient, name: Str) {
     ids = [cutting, cutting, joining, plating].map(step => quote(workshop, part, step, quoted))
     requote(workshop, part, ids[1], quoted, quoted)
     workshop.send(Server.offers.withdraw(part, ids[0], Seen.of(quoted)))
-    if is_awarded {
+    if fate is not :open {
       owner.send(award_of(part, owner.send(Server.comparing.compare(part)).routes[0]))
       workshop.send(Server.handoffs.mark_sent(part, 0, "{name}'s parcel"))
       correction = Edit<Tracking>.of("{name}'s parcel", "{name}'s crate")
       _ = workshop.send(Server.handoffs.correct_tracking(part, 0, correction))
       workshop.send(Server.giving_up.give_up(part, 2, "{name}'s reason"))
+    }
+
+    if fate is :reopened {
+      owner.send(Server.reopening.reopen(part, [owner.send(Server.handoffs.jobs(part))[2].pick]))
+      notice = copy workshop.send(Server.notices.for_board())[0]
+      workshop.send(Server.notices.dismiss(part, Seen.of(notice)))
+      cancel_part(owner, part)
     }
   }
 }

@@ -1,5 +1,5 @@
-// These play a scene on the whole server in two worlds, which differ only in what Di quotes. They
-// find each route by themselves, so they also cover one that the proofs haven't been told of.
+// These play a scene on the whole server in two worlds, which differ only in what one shop says.
+// They find each route by themselves, so they also cover one that the proofs haven't been told of.
 import calls { ExportCall }
 import server/scenarios { TestClient, anonymous }
 import server/two_worlds { Worlds }
@@ -7,7 +7,8 @@ import ./account { signed_in }
 import ./awards
 import ./drawings { attach }
 import ./main { play }
-import ./market { Market, open_market }
+import ./market { awarded_market, Market, open_market }
+import ./new_routes { award_first }
 import ./offers { quote, requote, terms }
 import ./parts { cutting, joining, plating }
 import ./posting { Pick }
@@ -28,6 +29,9 @@ fn look_around(outsiders: [TestClient], part: Str) {
     _ = outsider.post_call(Server.lists.board())
     _ = outsider.post_call(Server.lists.my_offers())
     _ = outsider.post_call(Server.lists.my_parts())
+    _ = outsider.post_call(Server.giving_up.reasons(part))
+    _ = outsider.post_call(Server.notices.for_part(part))
+    _ = outsider.post_call(Server.notices.for_board())
   }
 }
 
@@ -113,4 +117,36 @@ test "a winning price stays secret from the first offer to the last parcel" with
 test "a beaten price stays secret, even from the shop that beat it" with scenarios {
   set_time_limit(10m)
   two_worlds.run(play, worlds => play_whole_life(edit worlds, false))
+}
+
+// Cy gives up, and then quotes again. Its new offer ends on a day that connects with no plating, so
+// Ann awards the same route in both worlds.
+test "a reason and a new price stay secret while the part is re-routed" with scenarios {
+  set_time_limit(10m)
+  two_worlds.run(play, worlds => {
+    market = awarded_market()
+    Market { part, bo, cy, di, ed, .. } = market
+    outsiders = [bo, di, ed, designer("al"), signed_in("admin"), anonymous()]
+    market.mark_sent(bo, 0)
+    _ = worlds.secretly_either(
+      owner: cy,
+      outsiders: outsiders,
+      () => give_up_and_quote(market, "Furnace is down", terms(1, 19, 19)),
+      () => give_up_and_quote(market, "We've closed", terms(9_000, 19, 19)),
+    )
+
+    look_around(outsiders, part)
+    market.confirm(di, 550)
+    market.confirm(ed, 60)
+    award_first(market)
+    ed.send(Server.giving_up.give_up(part, 2, "No nickel"))
+    for outsider in outsiders { _ = outsider.post_call(market.reopening_from(2)) }
+    look_around(outsiders, part)
+  })
+}
+
+fn give_up_and_quote(market: Market, reason: Reason, quoted: Terms) -> scenarios.Reply {
+  market.cy.send(Server.giving_up.give_up(market.part, 1, reason))
+  market.reopen_from(1)
+  market.cy.post_call(Server.offers.make(market.part, joining, Seen.of(2), quoted))
 }

@@ -3,6 +3,7 @@ import test_tabs { BrowserTab, css }
 import server/scenarios { TestClient }
 import ./account { joined, signed_in }
 import ./drawings { attach }
+import ./giving_up
 import ./handoffs
 import ./main { play }
 import ./offers { quote, terms, Terms }
@@ -92,6 +93,21 @@ test "nothing is wider than its place on any screen, with every text as long as 
     bo.send(Server.handoffs.mark_sent(part, 0, word(100)))
     check_screens(office, [address])
     check_screens(cy.open_tab("/", browser: "cy's"), ["/", address])
+
+    cy.send(Server.giving_up.give_up(part, 1, word(300)))
+    check_screens(office, ["/", address])
+    office.click("Reopen from step 2 (Joining)")
+    check_fit(office)
+    office.click("Release and reopen")
+    _ = quote(bo, part, joining, Terms { ..terms(200, 12, 12), note: word(300) })
+    check_screens(office, ["{address}/edit", address])
+    office.click("Award this route")
+    check_fit(office)
+    office.click("Award for $1,000,200")
+    check_screens(cy.open_tab("/", browser: "cy's"), ["/", address])
+    check_screens(workshop, [address])
+    workshop.click("Give up step 2")
+    check_fit(workshop)
 
     admin = signed_in("admin")
     admin.send(Server.people.invite(word(100), "{word(64)}@example.com", :member))
