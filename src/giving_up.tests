@@ -1,6 +1,8 @@
+import tasks
 import test_tabs { css }
-import server/scenarios { wait }
+import server/scenarios
 import ./account { signed_in }
+import ./handoffs
 import ./main { play }
 import ./market { awarded_market, go_to }
 import ./profiles { designer }
@@ -61,5 +63,25 @@ test "a shop gives up on its screen, and the shop before it is told to hold the 
     before.click("Board")
     expect before.texts(css(".to-do small")) == [hold]
     expect market.mark_sent(market.bo, 0) fails e and e.message.starts_with("Hold the part")
+  })
+}
+
+test "if a shop sends the part as the next one gives up, it's either sent or held" {
+  play(() => {
+    market = awarded_market()
+    simulate(only: [], () => {
+      worked = tasks.map_index(3, i => {
+        reply = match i {
+          0 => market.bo.post_call(Server.handoffs.mark_sent(market.part, 0, ""))
+          1 => market.cy.post_call(Server.giving_up.give_up(market.part, 1, ""))
+          else => market.cy.post_call(Server.handoffs.mark_sent(market.part, 1, ""))
+        }
+
+        reply.status() == 200
+      })
+
+      expect worked[1] != worked[2]
+      expect market.jobs(market.bo)[0].progress == if worked[0] { :sent } else { :held }
+    })
   })
 }

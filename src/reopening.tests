@@ -8,6 +8,7 @@ import ./handoffs
 import ./lists
 import ./main { play }
 import ./market { awarded_market, go_to, Market, reopened_market, set_disabled }
+import ./notices { on_board }
 import ./offers { quote, terms }
 import ./parts { cancel_part, change_part, cutting, joining, plating }
 import ./profiles { designer, shop }
@@ -161,5 +162,18 @@ test "canceling releases the kept steps that haven't been sent, and no others" {
     expect market.offer_at(300).standing == if is_sent { :won } else { :canceled }
     expect market.offer_at(500).standing is :canceled
     expect market.reopen_from(0) fails e and e.message.starts_with("This part has been canceled.")
+  })
+}
+
+test "a crash or a failing disk leaves all of a reopening or none of it" {
+  play(() => {
+    market = awarded_market()
+    market.give_up(market.cy, 1)
+    call = market.reopening_from(1)
+    same_call = market.ann.with_header("idempotency-key", "the-reopening")
+    _ = simulate(() => same_call.post_call(call))
+    expect (winners(market).size, on_board(market.ed).size) is (3, 0) | (1, 1)
+    same_call.send(call)
+    expect market.revision() == 2 and on_board(market.ed).size == 1
   })
 }

@@ -8,11 +8,7 @@ import ./words
 pub view GiveUpButton(part_id: Text, job: Job) {
   var is_asking = false
 
-  <button
-    class="ghost small"
-    aria-label="Give up step {job.position + 1}"
-    on.click={@is_asking = true}
-  >
+  <button class="small" aria-label="Give up step {job.position + 1}" on.click={@is_asking = true}>
     "Give up this step"
   </button>
   if @is_asking {
