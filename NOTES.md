@@ -27,7 +27,7 @@ Routes and awards:
 - A route doesn't start in the past or before the part can reach it, or finish after the deadline.
 - For each day on which some route finishes, the designer is shown one that could be awarded, and none that finishes that day is cheaper.
 - An award accepts all of a route's offers together. If any has changed or gone since the designer saw it, none is accepted.
-- An award changes nothing else about its part, and never goes to a disabled shop.
+- An award changes nothing else about its part, and never accepts an offer from a disabled shop.
 - A canceled part and its offers never change. Nor do an awarded one and its offers, until it's reopened.
 - A step keeps its one winner, price and dates until it's released, and a sent step is never released. No offer for a kept step is made, changed or withdrawn.
 - A step is released only by reopening the part from its first step in trouble, which releases that step and all later ones, or by canceling a reopened part, which releases every unsent step.
@@ -60,11 +60,14 @@ Days:
 - If a step has no offer that stands, the designer is told that it's waiting for shops to confirm when any of its offers needs confirming, and otherwise that it needs an offer.
 - If two routes finish on the same day for the same price, the one whose last offer was made first is shown.
 - A step that's unsent is in trouble if it's given up, its shop is disabled, it's late once its turn has come, or the step before was sent too late to arrive by the day it's needed.
+- A shop whose next shop is disabled is warned to ask the designer before sending, but isn't stopped.
 - A reason for giving up has up to 300 characters, and may be blank. Its shop and the designer can still read it after the step is released.
 - An unsent step's shop holds the part from when the next step is given up or released until there's a new award. It isn't late meanwhile, and is then due on its own date or the award's day, whichever is later. A new route starts no sooner, plus the shipping time if the shop differs.
 - If the last kept step has been sent, the shop last awarded the next one counts as having the part, from its arrival or today, whichever is later. It can start from that day, and any other shop twice the shipping time later, through the designer. If that shop is replaced in turn, the part counts as reaching it on the earliest day that it could have started.
 - The shop that has the part is told to return it when another shop is awarded its step, or the part is canceled. That goes on its board even if it dismissed the earlier notice or won another step, and stops showing once the step has been sent on.
 - A released shop's notice stays on its board until it dismisses it or wins any step of that part. The part's screen goes on naming the steps that it hasn't won back.
+- A shop that's quoting for the first released step is shown its earliest start. An offer that starts sooner is saved, and its shop is told that it's on no route.
+- While a kept step is given up, the part has no routes, and no earliest start.
 - A reopening is refused unless it would release just the offers that the designer was shown.
 - A shop can correct its tracking number, but can't take back that it has sent the part, or change the date.
 - While an account is disabled, its offers are off the routes, and its parts are off the board and on hold: a shop can withdraw an offer for one, but not make or change one. Awards that were already made stand, unless the designer reopens the part.
