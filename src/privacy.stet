@@ -20,6 +20,7 @@ import ./offers
 import ./offers { Terms }
 import ./parts
 import ./posting { GiveUp, Part, Reason, Tracking }
+import ./progress
 import ./quoting
 import ./state { State }
 

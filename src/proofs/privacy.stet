@@ -100,6 +100,18 @@ proof fn same_job(
   }
 
   prove every at: Int { identical(a.winner(part_id, at), b.winner(part_id, at)) }
+  prove every at: Int {
+    identical(a.booked_slot(part_id, part, at), b.booked_slot(part_id, part, at))
+  }
+
+  prove every at: Int {
+    progress.is_given_up(a, part_id, part, at) == progress.is_given_up(b, part_id, part, at)
+  }
+
+  prove if progress.trouble(a, part_id, part, position, today) returns one
+      and progress.trouble(b, part_id, part, position, today) returns other {
+    identical(one, other)
+  }
 }
 
 proof fn same_job_everywhere(
