@@ -1,7 +1,7 @@
 # Notes
 
 ## Open questions
-- **May new routes be awarded while a kept step is in trouble?** We refuse only if a kept step has been given up, since the part could then never reach the route. A shop that's late or disabled may still send it, so the designer is shown that trouble, and chooses whether to award or to reopen further back.
+- **May new routes be awarded while a kept step is in trouble?** We refuse only if a kept step has been given up, since the part could then never reach the route. A shop that's late or disabled may still send it, so the designer is shown that trouble, and chooses whether to award or to reopen further back. New routes then still start from the last kept step's due date, even if the part will reach that shop too late for it.
 
 ## Rules that always hold
 Who may see what:

@@ -18,7 +18,7 @@ NOTES.md has the rules and the open questions. In src/, start with chain.stet (w
 - **No shop is held to work that has changed, or to faster shipping than it quoted for.** An offer is saved only for the revision that the shop's page sent, and only if that's the part's current one. Any change to a part's work or drawings raises its revision, as does any shortening of its shipping time, and any change to an offer raises the offer's. A new offer is saved with just the price, dates and note that were sent. That a changed one has what was typed, and that a shop is warned of a change while it reads, are only tested. The deadline can still move under an offer, and the shipping time can grow.
 - **A step keeps its winner, price and dates until it's released, and a sent step is never released.** A canceled part and its offers never change, and nor do an awarded one and its offers until it's reopened. The offers for kept steps are frozen, and a reopened part's work, drawings and shipping time never change. Canceling releases just the unsent steps.
 - **A part is reopened only from its first step in trouble, and every such reopening goes through,** if it's her part, she has room for it, and it would release just the offers that the page sent. Each shop that it releases has a notice saved for it. Which kind of trouble is named, what a notice shows, and the notices for canceling and for holding or returning the part are only tested.
-- **A released step goes only to an offer that was made or confirmed since the last reopening, on a route that the part can reach in time.** Both that and what's in trouble are proved from three saved facts: which shop was left with the part, when a returned part reaches its new shop, and when a hold ended. That those are saved rightly is only tested, as is the earliest start that a shop is shown.
+- **A released step goes only to an offer that was made or confirmed since the last reopening, on a route that the part can reach in time.** That assumes that a held step will be sent when it's due. This rule and what's in trouble are proved from three saved facts: which shop was left with the part, when a returned part reaches its new shop, and when a hold ended. That those are saved rightly is only tested, as is the earliest start that a shop is shown.
 - **Only a step's winner gives it up, before it's sent, and that's never undone.** That a step can't be sent while it's given up or held is proved too, but working out which are held is only tested.
 - **A part that's on hold takes no offers.** While a designer is disabled, no offer for their parts is made or changed. An offer is only marked as needing confirming while its part takes offers.
 - **No designer can post or reopen beyond 200 open parts, or post more than 5,000.** That they can post that many, and that the board then opens, are only tested.
