@@ -1,7 +1,7 @@
 # Notes
 
 ## Open questions
-- **May new routes be awarded while a kept step is in trouble?** We refuse only if a kept step has been given up, since the part could then never reach the route. A shop that's late or disabled may still send it, so the designer is shown that trouble, and chooses whether to award or to reopen further back. New routes then still start from the last kept step's due date, even if the part will reach that shop too late for it.
+- **Should the line that says where the part is name its shop to every shop on the route?** The ticket's wording names it, but a shop may see only its neighbors, and we've kept that rule. So a shop that's further away reads "At another shop for step 1 (Cutting), due out Mar 4.", with the same step, state and date as everyone else. So does a kept shop while a released one has the part.
 
 ## Rules that always hold
 Who may see what:
@@ -11,6 +11,7 @@ Who may see what:
 - Shops never see one another's prices, notes or reasons for giving up, or a route's total, even after an award.
 - After an award, each shop on the route sees who it gets the part from and who it sends it to, and no other shop. Only those neighbors and the designer see a shop's address, and only the shops on the route, or released from it, see the designer's.
 - A released step shows its shop no neighbors. Where the part goes back through the designer, the shops on either side see only her.
+- Only the designer, and the shops that have an awarded or kept step, sent or not, are told where the part is. That names no shop that the rules above hide.
 - Staff and admins manage accounts. That shows them no parts and no prices.
 
 Who may do what:
@@ -35,6 +36,9 @@ Routes and awards:
 - Once a part has been reopened, only its deadline can be edited.
 - No shop is held to a price for work that has changed since it quoted. An offer is for the revision that its shop saw, which was the part's current one.
 - No shop is awarded a step with less shipping time than the part had when the shop made or last confirmed its offer.
+
+Where the part is:
+- Everyone who is shown the line is told the same step, state and date, and those agree with the step's own card.
 
 Days:
 - Every screen and every rule agrees on what day it is.
@@ -68,6 +72,10 @@ Days:
 - A released shop's notice stays on its board until it dismisses it or wins any step of that part. The part's screen goes on naming the steps that it hasn't won back.
 - A shop that's quoting for the first released step is shown its earliest start. An offer that starts sooner is saved, and its shop is told that it's on no route.
 - While a kept step is given up, the part has no routes, and no earliest start.
+- A kept step whose shop is late or disabled doesn't stop an award. The designer is shown that trouble, and chooses whether to award or to reopen further back. New routes still start from the last kept step's due date, even if the part will reach that shop too late for it.
+- A line near the top of a part's screen says where it is, going by the first unsent step. There's none before the first award, for a reopened part with no kept step, or for a canceled part. Once every step has been sent, it says that the part is finished, and when it was sent to the designer.
+- If the step before has been sent, the line says that the part is on its way until the day that it's due to arrive, and whether that's through the designer. It says so even if the step's card already says that it's late, held or given up.
+- Otherwise the part is at that step's shop, and is due out, late, held or given up, as on the card. If the step is released, its shop is the one that counts as having the part, where it's held for a new award.
 - A reopening is refused unless it would release just the offers that the designer was shown.
 - A shop can correct its tracking number, but can't take back that it has sent the part, or change the date.
 - While an account is disabled, its offers are off the routes, and its parts are off the board and on hold: a shop can withdraw an offer for one, but not make or change one. Awards that were already made stand, unless the designer reopens the part.
