@@ -219,12 +219,29 @@ pub fn winner_contact(db: State, user: User, part_id: Str, position: Size) -> Co
       none
     }
 
-  is_near = db.has_won(user.id, part_id, position)
-    or (db.has_won(user.id, part_id, position - 1) and not db.detours.has((part_id, position)))
-    or (db.has_won(user.id, part_id, position + 1) and not db.detours.has((part_id, position + 1)))
-  if not is_near and not has_posted(db, user, part_id) { return none }
+  if not is_near(db, user, part_id, position) and not has_posted(db, user, part_id) { return none }
   shop_id = (try db.winning_slot(part_id, position)).shop_id
   (try db.profiles.get(shop_id)).contact.read(private_rows.read_as(shop_id))
+}
+
+fn is_near(db: State, user: User, part_id: Str, position: Size) -> Bool {
+  db.has_won(user.id, part_id, position)
+    or (db.has_won(user.id, part_id, position - 1) and not db.detours.has((part_id, position)))
+    or (db.has_won(user.id, part_id, position + 1) and not db.detours.has((part_id, position + 1)))
+}
+
+// Whether the user is told where the part is.
+pub fn may_follow(db: State, user: User, part_id: Str, part: Part) -> Bool {
+  part.designer_id == user.id
+    or part.booked().any(pick => db.offers.get((part_id, pick.offer_id))?.slot.shop_id == user.id)
+}
+
+// The name of the shop that won a step, or was left with the part there. It's for that shop, the
+// designer and its neighbors, of which a released shop has none.
+pub fn shop_name(db: State, user: User, part_id: Str, position: Size, shop_id: Str) -> Text? {
+  is_neighbor = db.has_won(shop_id, part_id, position) and is_near(db, user, part_id, position)
+  may_know = shop_id == user.id or is_neighbor or has_posted(db, user, part_id)
+  if may_know { db.company_of(shop_id) } else { none }
 }
 
 // How to reach a part's designer. It's for them, the shop that won this step, and any that has been

@@ -17,6 +17,7 @@ import ./giving_up
 import ./handoffs
 import ./notices
 import ./reopening
+import ./whereabouts
 
 // This fails if a user can see or change what's another's, or use what's only for staff. It finds
 // each export by itself. Whatever the app means to share is listed here.
@@ -131,6 +132,7 @@ fn trade(owner: TestClient, workshop: TestClient, name: Str) {
       correction = Edit<Tracking>.of("{name}'s parcel", "{name}'s crate")
       _ = workshop.send(Server.handoffs.correct_tracking(part, 0, correction))
       workshop.send(Server.giving_up.give_up(part, 2, "{name}'s reason"))
+      _ = owner.send(Server.whereabouts.line(part))
     }
 
     if fate is :reopened {

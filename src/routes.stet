@@ -19,6 +19,7 @@ import ./quoting
 import ./reopening
 import ./reset
 import ./state { database }
+import ./whereabouts
 
 // To keep one user from filling the server, add `calls_per_tenant` (`stet doc OVERLOAD`).
 pub fn config() -> http.Config {
@@ -45,6 +46,7 @@ pub fn add(edit router: backend.Router) {
   quoting.add_routes(edit router)
   reopening.add_routes(edit router)
   reset.add_routes(edit router)
+  whereabouts.add_routes(edit router)
   backend.add_sign_out(edit router, database)
   router.background(() => account_mail.send_codes(database))
   router.background(() => account_mail.send_links(database))
