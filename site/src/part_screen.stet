@@ -11,12 +11,14 @@ import ./layout { Shell }
 import ./notice_views { PartNotice }
 import ./quote_desk { QuoteDesk }
 import ./sheet_views { Facts, StageBadge }
+import ./whereabouts_line { WhereaboutsLine }
 
 view PartScreen(id: Text) at "/parts/{id}" in Shell {
   live sheet = await Server.parts.sheet(id)
   live profile = await Server.profiles.mine()
   live is_designer = @profile?.side == :designer
   live is_open = @sheet.stage is :quoting | :overdue
+  live was_awarded = @sheet.stage is :awarded | :finished or @sheet.was_reopened
 
   <title>{@sheet.posting.work.title}</title>
   <header>
@@ -27,11 +29,12 @@ view PartScreen(id: Text) at "/parts/{id}" in Shell {
     if @is_designer and @is_open { <DesignerButtons sheet={@sheet}/> }
   </header>
   <div class="stack">
+    if @was_awarded { <WhereaboutsLine sheet={@sheet}/> }
     <Facts sheet={@sheet}/>
     <DrawingList sheet={@sheet} may_edit={@is_designer and @is_open and not @sheet.was_reopened}/>
   </div>
   if @sheet.was_reopened and not @is_designer { <PartNotice part_id={id}/> }
-  if @sheet.stage is :awarded | :finished or @sheet.was_reopened {
+  if @was_awarded {
     if @is_designer { <AwardedRoute sheet={@sheet}/> } else { <ShopJobs sheet={@sheet}/> }
   }
   if @is_designer {
