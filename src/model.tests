@@ -25,6 +25,8 @@ import ./quoting
 import ./reopening
 import ./state { State }
 import ./profile
+import ./whereabouts
+import ./whereabouts { Line, Situation }
 
 // ## The model
 
@@ -184,6 +186,40 @@ fn Model.duty(self, shop: Str) -> notices.Duty? {
   }
 
   if @phase is :open and @holder()?.0 == shop { :hold } else { none }
+}
+
+fn Model.line(self, reader: Str) -> Line? {
+  last = try @won.last()
+  has_step = @won.any(it => it.bid.shop == reader)
+  if @phase is :canceled or (reader != "ann" and not has_step) { return none }
+  position = @won.count(it => it.sent is not none)
+  if position == @step_ids().size { return :finished(march(try last.sent)) }
+
+  (shop, arrives) = if position == 0 {
+    (copy @won[0].bid.shop, @day)
+  } else {
+    copy @bound_for else panic("it has been sent toward a shop")
+  }
+
+  situation: Situation = if arrives > @day {
+    :on_its_way(march(arrives), @detours.has(position))
+  } else if position == @won.size {
+    :held
+  } else {
+    match @progress(position) {
+      :given_up => :given_up
+      :held => :held
+      :late => :late(@day - @won[position].due)
+      else => :due(march(@won[position].due))
+    }
+  }
+
+  is_neighbor = [position - 1, position + 1].any(own => {
+    own >= 0 and @won.get(own)?.bid.shop == reader and @neighbor(own, position) == shop
+  })
+
+  is_named = reader == "ann" or reader == shop or is_neighbor
+  :unfinished(position, if is_named { shop } else { none }, situation)
 }
 
 // Each has an offer for every step that isn't kept.
@@ -628,6 +664,7 @@ fn World.check_shop(self, shop: Str) {
 
 fn World.check_jobs(self, name: Str) {
   if @model.phase is not :awarded and not @model.was_reopened { return }
+  expect whereabouts.line(fake_user(name), @db, @now(), @part) == @model.line(name)
   jobs = handoffs.jobs(fake_user(name), @db, @now(), @part)
   expect jobs.map(job => job.terms)
     == @model.won_bids().filter(bid => name == "ann" or bid.shop == name).map(bid => bid.terms)

@@ -2,6 +2,7 @@
 // played `sent_market` from new_routes.tests. Never write it again with newer code.
 import server/scenarios { kill, start }
 import ./account { signed_in }
+import ./chain { march }
 import ./handoffs { addresses_sent_to }
 import ./lists
 import ./main { play_on }
@@ -9,6 +10,7 @@ import ./market { go_to, Market }
 import ./new_routes { award_first, reopen_with_cy_late, replace_cy }
 import ./notices { on_board }
 import ./progress { troubles }
+import ./whereabouts
 
 const first_log: [u8] = embed "previous_release/state.0"
 const second_log: [u8] = embed "previous_release/state.1"
@@ -34,6 +36,7 @@ test "a part that the previous release awarded is re-routed, across restarts" wi
       == ["bo Co 300.00 sent", "cy Co 500.00 due", "ed Co 80.00 waiting"]
     expect market.jobs(cy)[0].incoming?.tracking == "UPS 1Z99"
     expect troubles(market) == [none, none, none]
+    expect bo.send(Server.whereabouts.line(part)) == :unfinished(1, "cy Co", :due(march(8)))
     expect market.give_up(bo, 0) fails e and e.message == "You've already sent this step."
 
     reopen_with_cy_late(market)

@@ -13,6 +13,7 @@ import ./offers { quote, requote, terms }
 import ./parts { cutting, joining, plating }
 import ./posting { Pick }
 import ./profiles { designer }
+import ./whereabouts
 
 // Di's prices are the lowest in one world, and the highest in the other.
 fn low(price: offer.Price) -> Terms { Terms { ..terms(price, 6, 6), note: "low {price}" } }
@@ -32,6 +33,7 @@ fn look_around(outsiders: [TestClient], part: Str) {
     _ = outsider.post_call(Server.giving_up.reasons(part))
     _ = outsider.post_call(Server.notices.for_part(part))
     _ = outsider.post_call(Server.notices.for_board())
+    _ = outsider.post_call(Server.whereabouts.line(part))
   }
 }
 

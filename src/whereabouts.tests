@@ -1,6 +1,6 @@
 // Who is told where the part is, and which of them are told the shop's name. market.tests has the
 // figures.
-import server/scenarios { TestClient }
+import server/scenarios { TestClient, wait }
 import ./account { signed_in }
 import ./chain { march }
 import ./handovers { detoured_market }
@@ -35,6 +35,17 @@ test "only the designer and the shops that have a step are sent a line" {
     for stranger in [designer("al"), signed_in("admin"), shop("fay")] {
       expect line_for(market, stranger) fails e and e.kind is :not_found
     }
+  })
+}
+
+test "the part arrives at midnight Pacific" {
+  play(() => {
+    market = sent_market()
+    go_to(5)
+    wait(12h - 1m)
+    expect line_for(market, market.cy) == :unfinished(1, "cy Co", :on_its_way(march(6), false))
+    wait(1m)
+    expect line_for(market, market.cy) == :unfinished(1, "cy Co", :due(march(8)))
   })
 }
 
