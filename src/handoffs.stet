@@ -57,6 +57,10 @@ export query jobs(user: User, db: State, now: Now, part_id: Text) -> List<Job> {
     }
   }
 
+  claim if succeeds {
+    every job in result { job.is_current(db, part_id, day_at(now)) }
+  }
+
   today = day_at(now)
   part = access.visible_part(db, user, part_id, today)
   part.check_was_awarded()
@@ -137,6 +141,8 @@ pub fn job_at(
     result.has_right_parties(db, part_id)
   }
 
+  claim if db.parts.row(part_id) == part { result.is_current(db, part_id, today) }
+
   shop_id = won.offer.slot.shop_id
   Job {
     position,
@@ -203,6 +209,19 @@ spec fn Job.is_as_awarded(self, db: State, part_id: Str) -> Bool {
     and part.booked().get(@position) is some(pick)
     and db.offers.row((part_id, pick.offer_id)) is some(offer)
     and @terms.are_saved_in(offer)
+}
+
+// The job says how its step stands today.
+pub spec fn Job.is_current(self, db: State, part_id: Str, today: Date) -> Bool {
+  db.parts.row(part_id) is some(part)
+    and (if progress.of_step(db, part_id, part, @position, today) returns found {
+      found == @progress
+    })
+    and (if progress.due_on(db, part_id, part, @position) returns found { found == @due_on })
+    and (if progress.trouble(db, part_id, part, @position, today) returns found {
+      found == @trouble
+    })
+    and @outgoing?.sent_on == db.dispatches.row((part_id, @position))?.sent_on
 }
 
 // Each name comes with its own address, so a part is never sent to the wrong door.

@@ -23,6 +23,7 @@ import ./posting { GiveUp, Part, Reason, Tracking }
 import ./progress
 import ./quoting
 import ./state { State }
+import ./whereabouts
 
 // The user isn't a designer, and the States differ only in other shops' bids, in how often those
 // have been changed, and in other shops' reasons for giving up.
@@ -110,6 +111,16 @@ pub fn same_jobs(a: State, b: State, user: User, now: Now, id: Text) -> ProofOnl
   proof if a.parts.row(id) is some(part) { same_job_everywhere(a, b, user, id, part, day_at(now)) }
   one = outcome(() => handoffs.jobs(user, a, now, id))
   other = outcome(() => handoffs.jobs(user, b, now, id))
+  proof_only(identical(one, other))
+}
+
+pub fn same_line(a: State, b: State, user: User, now: Now, id: Text) -> ProofOnly<Bool>
+    fails nothing {
+  proved require look_alike(a, b, user)
+  claim result
+
+  one = outcome(() => whereabouts.line(user, a, now, id))
+  other = outcome(() => whereabouts.line(user, b, now, id))
   proof_only(identical(one, other))
 }
 

@@ -9,7 +9,9 @@ pub view WhereaboutsLine(sheet: Sheet) {
 
   some(some(line)) = @loaded else return
 
-  <p class="whereabouts-line" role="status"><Icon name={icons.map_pin} class="pin"/>{in_words(sheet, line)}</p>
+  <p class="whereabouts-line" role="status">
+    <Icon name={icons.map_pin} class="pin"/>{in_words(sheet, line)}
+  </p>
 }
 
 fn in_words(sheet: Sheet, line: Line) -> Text {
