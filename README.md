@@ -13,23 +13,39 @@ It needs no settings or data. Create an account, with the code that `stet run` p
 NOTES.md has the rules and the open questions. In src/, start with chain.stet (what a route is), search.stet (finding the cheapest), progress.stet (how each step stands, and what's in trouble), whereabouts.stet (where the part is now), rules.stet (what every change has to obey), access.stet (who sees what) and privacy.stet (that prices stay secret). The page starts in site/src/app.stet.
 
 ## What's proved
-- **A designer is shown the cheapest route for each date.** Of all the routes that could be awarded, none finishes on a day that isn't shown, or costs less than the one that's shown for its day. Each route that's shown could be awarded, and has its offers' saved prices and dates, and the right total, which includes any kept steps. This ends at the server's reply. Which of two tied routes is shown, the reason that's given when there's none, and the total in the designer's list of parts are only tested.
-- **Every good award goes through, and no call can save a bad one.** A good one has one offer for each step that isn't kept, leaves the full shipping time between different shops, and lies between today and the deadline. Its offers are for the part's current revision, and each is still at the revision that the page sent. Neither the shops that it accepts nor its designer are disabled, and it changes nothing else about the part. That the page sends what it showed, and that no step is listed twice, are only tested.
-- **No shop is held to work that has changed, or to faster shipping than it quoted for.** An offer is saved only for the revision that the shop's page sent, and only if that's the part's current one. Any change to a part's work or drawings raises its revision, as does any shortening of its shipping time, and any change to an offer raises the offer's. A new offer is saved with just the price, dates and note that were sent. That a changed one has what was typed, and that a shop is warned of a change while it reads, are only tested. The deadline can still move under an offer, and the shipping time can grow.
-- **A step keeps its winner, price and dates until it's released, and a sent step is never released.** A canceled part and its offers never change, and nor do an awarded one and its offers until it's reopened. The offers for kept steps are frozen, and a reopened part's work, drawings and shipping time never change. Canceling releases just the unsent steps.
-- **A part is reopened only from its first step in trouble, and every such reopening goes through,** if it's her part, she has room for it, and it would release just the offers that the page sent. Each shop that it releases has a notice saved for it. Which kind of trouble is named, what a notice shows, and the notices for canceling and for holding or returning the part are only tested.
-- **A released step goes only to an offer that was made or confirmed since the last reopening, on a route that the part can reach in time.** That assumes that a held step will be sent when it's due. This rule and what's in trouble are proved from three saved facts: which shop was left with the part, when a returned part reaches its new shop, and when a hold ended. That those are saved rightly is only tested, as is the earliest start that a shop is shown.
-- **Only a step's winner gives it up, before it's sent, and that's never undone.** That a step can't be sent while it's given up or held is proved too, but working out which are held is only tested.
-- **A part that's on hold takes no offers.** While a designer is disabled, no offer for their parts is made or changed. An offer is only marked as needing confirming while its part takes offers.
+The proofs are about the server, and end at its replies. What the page shows and sends is only tested, and REVIEWS.md lists where that's known to go wrong.
+
+A part gets a new *revision* when its work changes, and an offer when its terms do. Reopening a part *releases* the shops of the step in trouble and all later ones, and the earlier steps are *kept*. A shop *holds* the part while it has nobody to send it to.
+
+Routes and awards:
+- **A designer is shown the cheapest route for each date.** Of all the routes that could be awarded, none finishes on a day that isn't shown, or costs less than the one that's shown for its day. Each route that's shown could be awarded, and has its offers' prices and dates, and the right total, which includes any kept steps. Which of two tied routes is shown, the reason that's given when there's none, and the total in the designer's list of parts are only tested.
+- **Every good award goes through, and no call can save a bad one.** A good one has one offer for each step that isn't kept, leaves the full shipping time between different shops, and lies between today and the deadline. Its offers are for the part's current revision, and none has changed from the one that the designer chose. Neither its shops nor its designer are disabled, and it changes nothing else about the part. That no step is listed twice is only tested.
+- **Once the work changes or the shipping time is cut, no earlier offer can win until its shop confirms it.** The work includes the drawings. An offer is saved only for the revision that the shop's page had, and only if that's the current one. That doesn't prove that the shop noticed the change: an open page takes up a new revision by itself, and its warning can be missed (REVIEWS.md, bug 1). A new offer has just the price, dates and note that were sent, but for a changed one that's only tested. The deadline can still move under an offer, and the shipping time can grow.
+- **While a designer is disabled, no offer for their parts is made or changed.** A shop is only asked to confirm an offer while its part takes offers.
+
+After an award:
+- **A step keeps its winner, price and dates until it's released, and a sent step is never released.** A canceled part and its offers never change, and nor do an awarded one and its offers until it's reopened. The offers for kept steps are frozen, and so are a reopened part's work, drawings and shipping time. Canceling releases just the unsent steps.
+- **Only a step's winner sends it or gives it up, and neither can be undone.** Steps are sent in order. A sent step can't be given up, and one that's given up or held can't be sent. Nothing proves that the part went to the right shop, and a stale screen can get that wrong (REVIEWS.md, bug 2).
+- **A part is reopened only from its first step in trouble.** Its designer can always do that, if she has room for another open part and it would release just the offers that she named. Each released shop has a notice saved for it. Which kind of trouble is named, what a notice says, and the notices for canceling and for holding or returning the part are only tested.
+- **A released step goes only to an offer that was made or confirmed since the last reopening, and that leaves time to ship the part there.** If the last kept step is unsent, that time counts from its due date or today, even when an earlier shop is running late. So the part may still miss its new route. The earliest start that a shop is shown is only tested.
+- **Everyone who is told where the part is gets the same step, state and date.** The line follows the step after the last one that was sent, and says that the part is on its way until the day that it's due to arrive. From then on it agrees with that step's card. Until then, the card may already say that the step is late, held or given up.
+
+Who sees what:
+- **What a shop is told doesn't depend on another shop's price, note or reason for giving up.** That covers the replies and refusals of the twelve queries and seven changes that src/privacy.stet lists. It doesn't cover a drawing's download, any other call, a price that a designer's call might copy somewhere else, or how long a reply takes. Other shops' dates aren't secret, and nor is whether a shop won or gave up.
+- **A price can be read only by its shop and the part's designer, who can't be a shop.** A reason for giving up can be read only by its shop and a designer. That it's just the designer of that part is only tested.
+- **An address is private until an award.** Then a winning shop's can be read only by the part's designer and that shop's neighbors, and the designer's only by the shops that are on the route or were released from it. For this rule and the last, just five functions can open a price, a reason or an address. Other code could still compare one with a guess, which only the tests or the rule about what a shop is told would catch.
+- **A shop is shown the right neighbors, each with its own address.** They're the shops that won the steps on either side, or the designer where the part goes back through her. A shop gets this for only the steps that it won, each with the awarded price and dates. That none of its steps is left out, and the neighbors' dates and tracking numbers, are only tested.
+- **Just the designer, and the shops that have an awarded or kept step, are told where the part is.** The shop that has it is named only to itself, its neighbors and the designer.
+- **A part opens only for its designer, a shop that has an offer for it or was released from it, or any shop while it's on the board.** That's proved of the functions in src/access.stet that fetch a part, the board and a designer's list. That every call gets its parts from those is only tested.
+
+Accounts:
+- **People change only what's theirs:** their profile, a designer's parts, and a shop's offers. A designer never becomes a shop, or a shop a designer.
+- **No change gives a shop another shop's name,** even a disabled one's. That names are compared by just their letters and digits, ignoring case, and that a free name is accepted, are only tested. A name that merely looks like another isn't caught, even if it looks just the same, as with a Cyrillic о for an o. Shops that already share a name keep it.
 - **No designer can post or reopen beyond 200 open parts, or post more than 5,000.** That they can post that many, and that the board then opens, are only tested.
-- **People change only what's theirs:** their profile, a designer's parts, a shop's offers, and the steps that it won, in order. Nobody changes sides, and a step that has been sent stays sent.
-- **No change gives a shop another shop's name,** even a disabled one's. That names are compared by just their letters and digits, ignoring case, and that a free name is accepted, are only tested. Merely similar names aren't caught, such as "Bo's Machining 2", or one with a 0 or a Cyrillic о for its o. Shops that already share a name keep it.
-- **What a shop is told doesn't depend on another shop's price, note or reason for giving up.** That covers the replies and refusals of the twelve queries that read those, and of a shop's seven mutations, which src/privacy.stet lists. It doesn't cover a drawing's download, any other export, a price that a designer's call might copy into another row, or how long a reply takes. Other shops' dates aren't secret, and nor is whether a shop won or gave up.
-- **Only five functions can open a saved price, reason or address.** A price or a reason opens for its shop, or for the part's designer, who can't be a shop. An address opens for its owner. Otherwise a winning shop's opens only for the part's designer and that shop's neighbors, and the designer's only for the shops on the route or released from it. Other code could still compare a price with a guess, which only the rule above and the tests would catch.
-- **Each job names the right people.** A shop is sent only the steps that it won, each with the awarded price and dates. Its neighbors are the shops that won the steps on either side, or the designer where the part goes back through her, and each company comes with its own address. That no job is left out, and the neighbors' dates and tracking, are only tested.
-- **The line that says where the part is goes to just its designer and the shops that have an awarded or kept step.** It has the shop's name for the designer, that shop and the step's neighbors, and for nobody else.
-- **Everyone who is sent that line at the same moment gets the same step, state and date, and they agree with that step's card.** It follows the step after the last one that was sent, and says that the part is on its way until just the day that it's due to arrive. A card doesn't say that, so meanwhile it may say that the step is late, held or given up. This ends at the server's replies, and rests on the saved facts about re-routing above. Whether a step is due, late, held or given up is worked out once for both, and that it's right is only tested. So are the line's words, and that an open screen keeps up.
-- **A part opens only for its designer, a shop that has an offer for it or was released from it, or any shop while it's on the board.** That's proved of the functions in src/access.stet that fetch a part, the board and a designer's list. That each export gets its parts from those is only tested.
+
+Several of these rules rest on two things that are only tested:
+- Working out whether a step is due, late or held. The line and the cards share that code, so they'd agree even if it were wrong.
+- Saving the right facts when a part is re-routed: which shop was left with it, whether it goes back through the designer and when it then arrives, and when a hold ended. What's in trouble, how soon a new route can start, who is a neighbor and where the part is all go by those.
 
 The compiler also checks that only share/calendar.stet calls `time.date`, and that the page never calls `locale.local_date`. That the board's day ends at midnight Pacific Standard Time, and that an open screen follows it, are only tested.
 
