@@ -30,3 +30,33 @@ I saw each of these. Most are gaps that README.md or NOTES.md already names.
 - **The line and the card can seem to disagree.** Bo sends on March 8. On March 9 the line says that the part is on its way to Cy, while Cy's card says "1 day late", and Ann is told that "cy Co is late".
 - **A late shop can't be released once the next step is given up.** Bo is 5 days late when Cy gives up. He is then holding the part, and Ann can only reopen it from joining.
 - **A stale Cancel can do more than its dialog said.** One of Ann's screens is offline while she awards the part and reopens it from another. The first warns that it's out of date, and says only that "its offers lapse". Canceling there released the kept steps too.
+
+## January 9, 2027, at 1def117
+This second review looked where the first didn't, and numbers its bugs on from there. In scenes, some of them in Chromium, I tried ended sessions, hidden tabs, double presses, failed uploads, a part that's changed while it's being edited, the tables' searches and sorting, prices in other languages, long timelines, and 300 random steps on a reopened part. On the built server I tried inviting and disabling people at each rank, odd file names, one drawing on two parts across a kill, replacing a 10 MB drawing 210 times, and a designer with 5,000 of the largest parts, whose list took 0.2 s. I saw no panic, wrong total or lost drawing. I didn't try a release, a deploy or a backup.
+
+### Bugs, worst first
+4. **A shop that signs in again isn't warned that the work has changed, and can be held to a drawing that it never saw.** The harm is that of bug 1, but nothing is withdrawn.
+   - Input: Ann's open part has a drawing, base.step. Cy has the part on her screen, and has typed a $123 offer. Her password is changed on another device, which ends her session. Ann replaces base.step with another file of that name. Cy signs in again in the dialog over the part, without reloading, and presses "Send offer".
+   - Right: the offer is stopped once, and she's told why, as NOTES.md says. She is stopped if her session hasn't ended, or if the change came before it ended.
+   - Seen: it was saved at once for the new revision, with no warning, and Ann awarded it. Only the revision's number had changed, behind her form. It also happens when a session just runs out, 30 days after signing in. Bo left the part in a hidden tab overnight, and signed in again. His new quote went through unwarned, and so did a confirmation in another run.
+5. **One part's upload is shown as another's, and "Try again" there changes the first part.**
+   - Input: start from `open_market`, and have Ann post a second part, Part B. On Cold plate she adds a.step while offline, and it fails. Back online, she goes by "Parts" to Part B, and presses "Try again".
+   - Right: Part B's screen doesn't list a.step, or else says which part it's for. A button among one part's drawings shouldn't revise another part without saying so.
+   - Seen: a.step is listed under Part B's "Add drawings", with nothing to say that it's Cold plate's. After "Try again" it vanishes with no message, and Part B has no drawing. Cold plate gets it and goes to revision 2, which takes its offers off both routes. An upload that's still on its way is listed under the wrong part too, with a Cancel button.
+6. **Searching the board for a process finds nothing.**
+   - Input: start from `open_market`. Ed, who plates, types "Plating" in the board's search box.
+   - Right: Cold plate is found, since its row says "Plating". Its name, designer, material, quantity and deadline are all searched, and "Your offers" does find a process.
+   - Seen: "No results", so he'd take it that there's no plating to quote for. A designer's list of parts does the same.
+7. **The timeline's dates never have a year.** This one is minor.
+   - Input: start from `open_market`, and move the deadline to June 1, 2028. Di offers plating for March 15–18, 2028.
+   - Right: the axis says where 2028 begins. NOTES.md says that a date is shown with its year unless it's in this year.
+   - Seen: it runs from "Mar 2" to "Mar 8", which is in 2028, with no year on it. The route's button and summary do have the year.
+
+### For the owner to decide
+I saw each of these, and none breaks a rule in NOTES.md.
+- **A shop can learn a rival's price by posing as the designer.** It joins again as a designer called "ann Co", and posts a copy of Ann's part. Cy's board has two rows that read exactly alike. Cy quotes $500 on the copy, and the impostor reads it. Should designers' names be unique, as shops' are?
+- **One late parcel can force a blameless shop to be released.** Bo sends a day late, so joining is in trouble until it's sent. On March 8, Cy's due day, Ed gives up plating. Cy is now held and can't send, and Ann can't reopen from plating. To replace Ed she has to release Cy, who may have done the work, and who loses the $500 award.
+- **One press of Enter marks a step as sent for good, even before the part has arrived.** Bo sends on March 4, and that day Cy presses Enter in the empty tracking field. Nothing asks first. On March 9, Ann reads that the part is at Ed's, and that nothing is in trouble. Cy can't now be late or be released.
+- **The designer loses the address and phone of the shop that has her part.** Bo has sent it to Cy, and Ann reopens from joining. Cy's details leave her screen. Once she has awarded Di, she reads "The part comes back to you first", but not who from. If she cancels instead, nothing tells her that it's coming back.
+- **Winning shops aren't told that the designer has been disabled.** Bo's screen doesn't change at all. If Cy then gives up, nobody can reopen the part, and on March 25 Bo is still told to hold it for a new award.
+- **A date hint can come from an offer that's on no route.** Bo sends on March 4, Ann reopens on March 9, and Di confirms March 10–13, though she couldn't start until March 13. Ed reads "The step before could get it to you on Mar 15", and his offer for that day is shown as open, but Ann has no route.
