@@ -1,7 +1,7 @@
 # Notes
 
 ## Open questions
-- **Should the line that says where the part is name its shop to every shop on the route?** The ticket's wording names it, but a shop may see only its neighbors, and we've kept that rule. So a shop that's further away reads "At another shop for step 1 (Cutting), due out Mar 4.", with the same step, state and date as everyone else. So does a kept shop while a released one has the part.
+None.
 
 ## Rules that always hold
 Who may see what:
@@ -12,6 +12,7 @@ Who may see what:
 - After an award, each shop on the route sees who it gets the part from and who it sends it to, and no other shop. Only those neighbors and the designer see a shop's address, and only the shops on the route, or released from it, see the designer's.
 - A released step shows its shop no neighbors. Where the part goes back through the designer, the shops on either side see only her.
 - Only the designer, and the shops that have an awarded or kept step, sent or not, are told where the part is. That names no shop that the rules above hide.
+- The line that says where the part is reads "another shop" to a shop that isn't that shop's neighbor, as in "At another shop for step 1 (Cutting), due out Mar 4." So it does to a kept shop while a released one has the part.
 - Staff and admins manage accounts. That shows them no parts and no prices.
 
 Who may do what:
