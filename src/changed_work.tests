@@ -6,8 +6,8 @@ import ./account { sign_in_by_form, signed_in }
 import ./drawings { attach }
 import ./lists
 import ./main { play }
-import ./offers { quote, terms }
-import ./parts { change_part, cutting, post_cold_plate }
+import ./offers { quote, requote, terms }
+import ./parts { change_part, cutting, joining, plating, post_cold_plate }
 import ./profiles { designer, shop }
 
 with scenarios, test_tabs
@@ -121,5 +121,134 @@ test "a shop that signs in again is still warned, and keeps what it typed" {
     }
 
     expect offers_of(signed_in("cy")) == ["123.00 valid"]
+  })
+}
+
+test "being asked about an offer that was changed elsewhere doesn't count as the warning" {
+  play(() => {
+    (ann, bo) = (designer("ann"), shop("bo"))
+    part = post_with_drawing(ann)
+    id = quote(bo, part, cutting, terms(100, 2, 5))
+    tab = bo.open_tab("/parts/{part}")
+    tab.click("Change the $100 offer")
+    tab.type("Price in dollars", "120")
+    tab.set_network(:offline)
+    requote(bo, part, id, terms(100, 2, 5), terms(150, 2, 5))
+    replace_drawing(ann, part)
+    is_caught_up = each(true, false)
+    if not is_caught_up { tab.click(css("dialog .primary")) }
+    tab.set_network(:ok)
+    wait(10s)
+    if not is_caught_up { expect is_warned(tab) }
+    tab.click(css("dialog .primary"))
+    tab.click("Keep mine")
+    wait(1s)
+    if is_caught_up {
+      tab.click(css("dialog .primary"))
+      expect is_warned(tab) and offers_of(bo) == ["150.00 outdated"]
+    }
+
+    tab.click(css("dialog .primary"))
+    expect offers_of(bo) == ["120.00 valid"]
+  })
+}
+
+// ## Whatever happens meanwhile
+
+// What Ann does to the part. A new deadline is no change to the work.
+type Change = nothing | deadline | quantity | drawing
+
+// What's going on at the shop as she does it.
+type Meanwhile =
+  | watching
+  | away_for_an_hour
+  | tab_hidden
+  | offline
+  | signed_out
+  | withdrawal_on_its_way
+  | typing_another
+
+type Form = new_offer | old_offer
+
+// The events come before Bo opens the form, and each change in `on_the_way` overtakes a press.
+data Story { events: List<(Change, Meanwhile)>, form: Form, on_the_way: List<Change> }
+  where events.size <= 3 and on_the_way.size <= 2
+
+// `is_owed` is the model: whether the work has changed since the screen opened or last warned Bo.
+data Desk { part: Text, ann: TestClient, bo: TestClient, tab: BrowserTab, is_owed: Bool = false }
+
+fn Desk.change(edit self, change: Change) {
+  match change {
+    :nothing => {}
+    :deadline => change_part(@ann, @part, it => { it.deadline.day += 1 })
+    :quantity => change_part(@ann, @part, it => { it.work.quantity += 1 })
+    :drawing => replace_drawing(@ann, @part)
+  }
+
+  if change is :quantity | :drawing { @is_owed = true }
+}
+
+fn Desk.change_while(edit self, change: Change, meanwhile: Meanwhile) {
+  match meanwhile {
+    :watching | :away_for_an_hour => {}
+    :tab_hidden => @tab.hide()
+    :offline => @tab.set_network(:offline)
+    :signed_out => {
+      change_password_elsewhere("bo")
+      @bo = signed_in("bo")
+    }
+    :withdrawal_on_its_way => {
+      _ = quote(@bo, @part, plating, terms(7, 2, 4))
+      wait(5s)
+      @tab.set_network(:late_request(3s))
+      withdraw(@tab, 7)
+    }
+    :typing_another => type_offer(@tab, 1)
+  }
+
+  @change(change)
+  wait(if meanwhile is :away_for_an_hour { 1h } else { 5s }, jumps: 5)
+  match meanwhile {
+    :watching | :away_for_an_hour | :withdrawal_on_its_way => {}
+    :tab_hidden => @tab.show()
+    :offline => @tab.set_network(:ok)
+    :signed_out => sign_in_by_form(@tab, "bo", "a-password")
+    :typing_another => @tab.click("Cancel")
+  }
+
+  wait(10s)
+}
+
+fn Desk.offer(edit self, form: Form, price: Int, on_the_way: [Change]) {
+  if form is :new_offer {
+    type_offer(@tab, price)
+  } else {
+    @tab.click(css(".card:nth-child(2) .offer button:first-child"))
+    @tab.type("Price in dollars", "{price}")
+  }
+
+  for press in 0..=on_the_way.size + 1 {
+    @tab.set_network(:late_request(1s))
+    @tab.click(css("dialog .primary"))
+    @change(on_the_way.get(press) else :nothing)
+    wait(3s)
+    if not @is_owed { break }
+    expect is_warned(@tab) and not offers_of(@bo).any(it => it.starts_with("{price}."))
+    @is_owed = false
+  }
+
+  expect offers_of(@bo).has("{price}.00 valid") and not is_warned(@tab)
+}
+
+test "an offer is stopped once if a warning is owed, and only then" (story: Story) {
+  set_time_limit(5m)
+  play(() => {
+    (ann, bo) = (designer("ann"), shop("bo"))
+    part = post_with_drawing(ann)
+    _ = quote(bo, part, joining, terms(300, 2, 4))
+    var desk = Desk { part, ann, bo, tab: bo.open_tab("/parts/{part}") }
+    for (change, meanwhile) in story.events { desk.change_while(change, meanwhile) }
+    desk.offer(story.form, 123, story.on_the_way)
+    desk.offer(:old_offer, 124, [])
   })
 }
