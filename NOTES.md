@@ -36,6 +36,7 @@ Routes and awards:
 - A released step is awarded only to an offer that was made or confirmed since the last reopening.
 - Once a part has been reopened, only its deadline can be edited.
 - No shop is held to a price for work that has changed since it quoted. An offer is for the revision that its shop saw, which was the part's current one.
+- If the work changes while a shop has the part on its screen, no offer that it makes, changes or confirms from that screen is saved until it has been warned. That's so however long it takes, and whatever the shop does meanwhile.
 - No shop is awarded a step with less shipping time than the part had when the shop made or last confirmed its offer.
 
 Where the part is:
@@ -59,7 +60,7 @@ Days:
 - An offer for a removed step stays until its shop withdraws it, which it can do on the part's screen while the part is open. The board's count of a shop's offers leaves it out.
 - A shop may have up to 48 offers for a part, counting those for removed steps. One that already has more keeps them, and can't add any.
 - Changing a part's work or drawings makes a new revision, and so does reopening it, or saving a shorter shipping time than it has now. Each offer is then off the routes until its shop confirms it. A new deadline or a longer shipping time makes none.
-- If a part gets a new revision while a shop has it on the screen, the shop's next offer or confirmation is stopped once, and it's told why.
+- If a part gets a new revision while a shop has it on the screen, the shop's next offer or confirmation is stopped once, and it's told why. One warning covers all the revisions before it.
 - A route can't be awarded from a tab that is still uploading a drawing.
 - An offer lapses once the day on which it needs the part has passed. Once a part's deadline has passed, its offers can be withdrawn, but not changed or confirmed.
 - If a step has no offer that stands, the designer is told that it's waiting for shops to confirm when any of its offers needs confirming, and otherwise that it needs an offer.

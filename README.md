@@ -20,7 +20,7 @@ A part gets a new *revision* when its work changes, and an offer when its terms 
 Routes and awards:
 - **A designer is shown the cheapest route for each date.** Of all the routes that could be awarded, none finishes on a day that isn't shown, or costs less than the one that's shown for its day. Each route that's shown could be awarded, and has its offers' prices and dates, and the right total, which includes any kept steps. Which of two tied routes is shown, the reason that's given when there's none, and the total in the designer's list of parts are only tested.
 - **Every good award goes through, and no call can save a bad one.** A good one has one offer for each step that isn't kept, leaves the full shipping time between different shops, and lies between today and the deadline. Its offers are for the part's current revision, and none has changed from the one that the designer chose. Neither its shops nor its designer are disabled, and it changes nothing else about the part. That no step is listed twice is only tested.
-- **Once the work changes or the shipping time is cut, no earlier offer can win until its shop confirms it.** The work includes the drawings. An offer is saved only for the revision that the shop's page had, and only if that's the current one. That doesn't prove that the shop noticed the change: an open page takes up a new revision by itself, and its warning can be missed (REVIEWS.md, bug 1). A new offer has just the price, dates and note that were sent, but for a changed one that's only tested. The deadline can still move under an offer, and the shipping time can grow.
+- **Once the work changes or the shipping time is cut, no earlier offer can win until its shop confirms it.** The work includes the drawings. An offer is saved only for the revision that the shop's page sent, and only if that's the current one. That the page goes on sending an old revision until the shop has been warned is only tested. A new offer has just the price, dates and note that were sent, but for a changed one that's only tested. The deadline can still move under an offer, and the shipping time can grow.
 - **While a designer is disabled, no offer for their parts is made or changed.** A shop is only asked to confirm an offer while its part takes offers.
 
 After an award:

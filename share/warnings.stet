@@ -1,6 +1,10 @@
-// A shop is stopped by its page if that has heard of the new revision, and otherwise by the server.
+// The server stops a shop with these, and its page has to know when one has been given.
 pub fn new_revision_warning(was_reopened: Bool) -> Text {
   if was_reopened { part_was_reopened } else { part_has_changed }
+}
+
+pub fn is_new_revision_warning(message: Str) -> Bool {
+  message == part_was_reopened or message == part_has_changed
 }
 
 const part_was_reopened =

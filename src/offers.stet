@@ -25,7 +25,8 @@ pub spec fn Terms.are_saved_in(self, offer: Offer) -> Bool {
     and offer.sealed_bid() == Bid { price: @price, note: @note }
 }
 
-// `seen` is the part's revision, so that nobody quotes for work that they haven't been shown.
+// `seen` is the revision that the shop has read, so that nobody quotes for work that has changed
+// without a warning.
 export mutation make(
   user: User,
   edit db: State,

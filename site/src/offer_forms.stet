@@ -1,17 +1,15 @@
-// The dialogs in which a shop makes an offer and changes one. `seen` is the revision that it has
-// read, which may be older than the sheet's.
-import calls { CallError, Seen }
+// The dialogs in which a shop makes an offer and changes one.
 import editing { Draft }
 import widgets/dialog
-import ../../share/warnings { new_revision_warning }
 import ../../src/offers { Terms }
 import ../../src/parts { Sheet }
 import ../../src/quoting { OwnOffer, StepToQuote }
 import ./layout { Field }
 import ./quote_desk { DateHints }
+import ./revision_watch { revision_watch }
 import ./words
 
-pub view NewOfferDialog(sheet: Sheet, seen: Seen<Int>, entry: StepToQuote, on.close) {
+pub view NewOfferDialog(sheet: Sheet, watch: revision_watch, entry: StepToQuote, on.close) {
   var draft = Draft<Terms>.blank()
 
   <dialog.Dialog aria-label="New offer" on.close={on.close()}>
@@ -19,8 +17,9 @@ pub view NewOfferDialog(sheet: Sheet, seen: Seen<Int>, entry: StepToQuote, on.cl
       edits={edit @draft}
       key={entry.step.id}
       on.submit={
-        _ = await Server.offers.make(sheet.id, entry.step.id, seen, form) catch error {
-          fail explained(error, sheet)
+        _ = await Server.offers.make(sheet.id, entry.step.id, watch.seen, form) catch error {
+          await watch.note_refusal(error)
+          fail error
         }
         on.close()
       }
@@ -34,7 +33,7 @@ pub view NewOfferDialog(sheet: Sheet, seen: Seen<Int>, entry: StepToQuote, on.cl
   </dialog.Dialog>
 }
 
-pub view OfferEditor(sheet: Sheet, seen: Seen<Int>, entry: StepToQuote, offer: OwnOffer, on.close) {
+pub view OfferEditor(sheet: Sheet, watch: revision_watch, entry: StepToQuote, offer: OwnOffer, on.close) {
   var draft = Draft.of(offer.terms)
 
   <dialog.Dialog aria-label="Your offer" on.close={on.close()}>
@@ -42,8 +41,9 @@ pub view OfferEditor(sheet: Sheet, seen: Seen<Int>, entry: StepToQuote, offer: O
       edits={edit @draft}
       key={offer.id}
       on.submit={
-        await Server.offers.revise(sheet.id, offer.id, seen, form) catch error {
-          fail explained(error, sheet)
+        await Server.offers.revise(sheet.id, offer.id, watch.seen, form) catch error {
+          await watch.note_refusal(error)
+          fail error
         }
         on.close()
       }
@@ -61,13 +61,6 @@ pub view OfferEditor(sheet: Sheet, seen: Seen<Int>, entry: StepToQuote, offer: O
       </footer>
     </form>
   </dialog.Dialog>
-}
-
-// When `seen` stops a call before it's sent, Stet only says that something has changed.
-fn explained(error: CallError, sheet: Sheet) -> CallError {
-  is_stopped_here = error.code == "changed_elsewhere" and error.status is none
-  message = new_revision_warning(sheet.was_reopened)
-  if is_stopped_here { CallError { ..error, message } } else { error }
 }
 
 view TermsFields(sheet: Sheet, entry: StepToQuote, edit terms: Draft<Terms>) {

@@ -1,5 +1,5 @@
 // A shop's side of a part: a card for each step, with its own offers.
-import calls { Seen }
+import calls
 import icons { Icon }
 import locale
 import time { Date }
@@ -9,6 +9,7 @@ import ../../src/offers
 import ../../src/parts { Sheet }
 import ../../src/quoting { OwnOffer, StepToQuote }
 import ./offer_forms { NewOfferDialog, OfferEditor }
+import ./revision_watch { revision_watch }
 import ./sheet_views { StandingBadge, StepHeading }
 import ./words
 
@@ -16,7 +17,7 @@ pub view QuoteDesk(sheet: Sheet) {
   live steps = Server.quoting.steps(sheet.id)
 
   // A shop reads the part long before it opens a form, so this lasts as long as the screen does.
-  live revision = calls.deciding_on(sheet.revision)
+  live watch = revision_watch(sheet)
 
   <section>
     <hgroup>
@@ -25,7 +26,7 @@ pub view QuoteDesk(sheet: Sheet) {
     </hgroup>
     <div class="step-cards">
       for entry in @steps else [] key entry.step.id {
-        <StepCard sheet={sheet} seen={@revision.seen} entry={entry}/>
+        <StepCard sheet={sheet} watch={@watch} entry={entry}/>
       }
     </div>
     if is_open(sheet) { <RemovedSteps sheet={sheet}/> }
@@ -53,7 +54,7 @@ view RemovedSteps(sheet: Sheet) {
   </div>
 }
 
-view StepCard(sheet: Sheet, seen: Seen<Int>, entry: StepToQuote) {
+view StepCard(sheet: Sheet, watch: revision_watch, entry: StepToQuote) {
   var is_quoting = false
   live is_kept = entry.number <= sheet.kept_count
   live takes_offers = sheet.stage is :quoting and not @is_kept
@@ -63,7 +64,7 @@ view StepCard(sheet: Sheet, seen: Seen<Int>, entry: StepToQuote) {
     if @is_kept and is_open(sheet) { <p class="muted">"This step is still awarded."</p> }
     if @takes_offers { <DateHints entry={entry}/> }
     for offer in entry.offers {
-      <StepOffer sheet={sheet} seen={seen} entry={entry} offer={offer}/>
+      <StepOffer sheet={sheet} watch={watch} entry={entry} offer={offer}/>
     }
     if @takes_offers and entry.offers.size < max_offers_per_step {
       <button aria-label="Quote for step {entry.number}" on.click={@is_quoting = true}>
@@ -72,7 +73,7 @@ view StepCard(sheet: Sheet, seen: Seen<Int>, entry: StepToQuote) {
       </button>
     }
     if @is_quoting {
-      <NewOfferDialog sheet={sheet} seen={seen} entry={entry} on.close={@is_quoting = false}/>
+      <NewOfferDialog sheet={sheet} watch={watch} entry={entry} on.close={@is_quoting = false}/>
     }
   </article>
 }
@@ -98,7 +99,7 @@ pub view DateHints(entry: StepToQuote) {
 
 fn either(dates: [Date]) -> Text { locale.list(dates.map(words.day), :disjunction) }
 
-view StepOffer(sheet: Sheet, seen: Seen<Int>, entry: StepToQuote, offer: OwnOffer) {
+view StepOffer(sheet: Sheet, watch: revision_watch, entry: StepToQuote, offer: OwnOffer) {
   var is_editing = false
 
   <OfferCard sheet={sheet} offer={offer}>
@@ -121,7 +122,7 @@ view StepOffer(sheet: Sheet, seen: Seen<Int>, entry: StepToQuote, offer: OwnOffe
   if @is_editing {
     <OfferEditor
       sheet={sheet}
-      seen={seen}
+      watch={watch}
       entry={entry}
       offer={offer}
       on.close={@is_editing = false}
