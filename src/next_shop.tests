@@ -1,10 +1,11 @@
 // A shop is stopped once if its next shop changes while it has the part on its screen. market.tests
 // has the figures.
 import test_tabs { BrowserTab, css }
-import server/scenarios { wait }
+import server/scenarios { TestClient, wait }
 import ./main { play }
-import ./market { awarded_market, go_to, Market }
+import ./market { awarded_market, go_to, Market, open_small_market }
 import ./new_routes { award_first }
+import ./offer { Price }
 import ./offers { quote, terms }
 import ./parts { joining }
 
@@ -117,5 +118,94 @@ test "a shop that was to keep the part is stopped once from marking it as done" 
 
     mark_as_sent(tab)
     expect anns_line(market) == ["On its way to di Co for step 2 (Joining), expected Mar 5."]
+  })
+}
+
+// ## Whatever happens meanwhile
+
+// Each has an offer to join the part that Bo cuts. `heading` is what his screen then names.
+table Joiner | price: Price | heading: Str {
+  cy         | 500          | "cy Co"
+  di         | 550          | "di Co"
+  bo         | 600          | "It stays with you"
+}
+
+fn client_of(market: Market, joiner: Joiner) -> TestClient {
+  match joiner {
+    :cy => market.cy
+    :di => market.di
+    :bo => market.bo
+  }
+}
+
+type Screen = watching | offline | hidden | opened_during_the_hold | opened_afterward
+
+// Joining is awarded again, and with `is_from_the_start`, Bo loses his own step and wins it back.
+data Rerouting { to: Joiner, screen: Screen, is_from_the_start: Bool }
+type Reroutings = List<Rerouting> where it.size <= 3
+
+// `known` is the model: the next shops that Bo's screen has had since it opened.
+data Sender { market: Market, tab: BrowserTab, next: Joiner = :cy, known: List<Joiner> = [:cy] }
+
+fn Sender.reroute(edit self, rerouting: Rerouting) {
+  Rerouting { to, screen, is_from_the_start } = rerouting
+  if screen is :hidden { @tab.hide() } else { @tab.show() }
+  @tab.set_network(if screen is :offline { :offline } else { :ok })
+  wait(10s)
+  if screen is not :offline | :hidden { @known.push(@next) }
+
+  first = if is_from_the_start { 0 } else { 1 }
+  @market.give_up(client_of(@market, if is_from_the_start { :bo } else { @next }), first)
+  @market.reopen_from(first)
+  if screen is :opened_during_the_hold {
+    @tab.reload()
+    @known = if is_from_the_start { [] } else { [@next] }
+  }
+
+  wait(3s)
+  if is_from_the_start { @market.confirm(@market.bo, 100) }
+  @market.confirm(client_of(@market, to), to.price)
+  award_first(@market)
+  @next = to
+  if screen is :opened_afterward {
+    @tab.reload()
+    @known = []
+  }
+
+  wait(3s)
+  if screen is not :offline | :hidden { @known.push(to) }
+}
+
+// Returns whether the step was saved as sent, which has to be to the shop that the screen named.
+fn Sender.press(self) -> Bool {
+  named = @tab.texts(css(".to h3, .to strong"))[..2]
+  @tab.click(if named[0] == Joiner.bo.heading { "Mark as done" } else { "Mark as sent" })
+  @tab.set_network(:ok)
+  wait(10s)
+  is_sent = @market.jobs(@market.ann)[0].progress is :sent
+  if is_sent { expect named.has(@next.heading) }
+  is_sent
+}
+
+test "a step is only sent to the shop that the screen named, and after a warning if that changed" (
+  reroutings: Reroutings,
+) {
+  set_time_limit(5m)
+  play(() => {
+    market = open_small_market()
+    for joiner in Joiner.all {
+      _ = quote(client_of(market, joiner), market.part, joining, terms(joiner.price, 6, 8))
+    }
+
+    award_first(market)
+    var sender = Sender { market, tab: market.bo.open_tab(market.address()) }
+    for rerouting in reroutings { sender.reroute(rerouting) }
+    sender.tab.show()
+    wait(3s)
+    if sender.known.any(joiner => joiner != sender.next) {
+      expect not sender.press() and is_warned(sender.tab)
+    }
+
+    expect sender.press() and not is_warned(sender.tab)
   })
 }
