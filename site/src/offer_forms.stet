@@ -33,7 +33,13 @@ pub view NewOfferDialog(sheet: Sheet, watch: revision_watch, entry: StepToQuote,
   </dialog.Dialog>
 }
 
-pub view OfferEditor(sheet: Sheet, watch: revision_watch, entry: StepToQuote, offer: OwnOffer, on.close) {
+pub view OfferEditor(
+  sheet: Sheet,
+  watch: revision_watch,
+  entry: StepToQuote,
+  offer: OwnOffer,
+  on.close,
+) {
   var draft = Draft.of(offer.terms)
 
   <dialog.Dialog aria-label="Your offer" on.close={on.close()}>

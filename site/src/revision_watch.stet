@@ -10,6 +10,7 @@ pub helper revision_watch(sheet: Sheet) {
   var read = sheet.revision
 
   // A warning can come before the screen has the revision that it's about.
+  // allow(unchecked-edit): a refresh can't take this past `read`.
   pub live seen = Seen.of(min(@read, sheet.revision))
 
   // Call this with each refusal, just before it's shown.
