@@ -14,7 +14,7 @@ import ./profiles { designer, shop }
 import ./comparing
 import ./drawings { attach }
 import ./giving_up
-import ./handoffs
+import ./handoffs { sending }
 import ./notices
 import ./reopening
 import ./whereabouts
@@ -128,7 +128,7 @@ fn trade(owner: TestClient, workshop: TestClient, name: Str) {
     workshop.send(Server.offers.withdraw(part, ids[0], Seen.of(quoted)))
     if fate is not :open {
       owner.send(award_of(part, owner.send(Server.comparing.compare(part)).routes[0]))
-      workshop.send(Server.handoffs.mark_sent(part, 0, "{name}'s parcel"))
+      workshop.send(sending(workshop, part, 0, "{name}'s parcel"))
       correction = Edit<Tracking>.of("{name}'s parcel", "{name}'s crate")
       _ = workshop.send(Server.handoffs.correct_tracking(part, 0, correction))
       workshop.send(Server.giving_up.give_up(part, 2, "{name}'s reason"))

@@ -3,6 +3,7 @@ import test_tabs { css }
 import server/scenarios
 import ./account { signed_in }
 import ./handoffs
+import ./handoffs { sending }
 import ./main { play }
 import ./market { awarded_market, go_to }
 import ./profiles { designer }
@@ -69,12 +70,13 @@ test "a shop gives up on its screen, and the shop before it is told to hold the 
 test "if a shop sends the part as the next one gives up, it's either sent or held" {
   play(() => {
     market = awarded_market()
+    sends = [sending(market.bo, market.part, 0, ""), sending(market.cy, market.part, 1, "")]
     simulate(only: [], () => {
       worked = tasks.map_index(3, i => {
         reply = match i {
-          0 => market.bo.post_call(Server.handoffs.mark_sent(market.part, 0, ""))
+          0 => market.bo.post_call(sends[0])
           1 => market.cy.post_call(Server.giving_up.give_up(market.part, 1, ""))
-          else => market.cy.post_call(Server.handoffs.mark_sent(market.part, 1, ""))
+          else => market.cy.post_call(sends[1])
         }
 
         reply.status() == 200

@@ -1,5 +1,5 @@
 // After an award: who each shop gets the part from and sends it to, and how far it has got.
-import calls { Edit }
+import calls { Edit, Seen }
 import time { Date }
 import server/backend { Now, Tx, User }
 import ../share/calendar { day_at }
@@ -35,6 +35,8 @@ pub data Job {
   designer: Party,
   previous: Neighbor,
   next: Neighbor,
+  // until the step is sent. While the next is released, it's who last had that.
+  next_shop_id: Text?,
   incoming: Parcel?,
   outgoing: Parcel?,
   due_on: Date,
@@ -84,14 +86,24 @@ fn in_route_order(picks: [Pick], offers: [Unsealed]) -> List<(Size, Unsealed)> {
   found
 }
 
+// `seen` has each `next_shop_id` that the sender's screen has had since it opened or last gave the
+// warning, since a label may have been printed for any of them.
 export mutation mark_sent(
   user: User,
   edit db: State,
   edit tx: Tx,
   part_id: Text,
   position: Size,
+  seen: Seen<List<Text>>,
   tracking: Tracking,
 ) {
+  // The step is saved as sent to the shop that the screen named, and the screen named no other.
+  spec recipient = (old db).winner(part_id, position + 1)
+  claim if succeeds and recipient is some(shop_id) { seen.value.has(shop_id) }
+  claim if succeeds {
+    every shop_id in seen.value { recipient == shop_id }
+  }
+
   part = part_in_turn(db, user, part_id, position)
   match progress.of_step(db, part_id, part, position, day_at(tx.now)) {
     :sent => fail calls.invalid("You've already marked this as sent.")
@@ -153,6 +165,7 @@ pub fn job_at(
     designer: party(db, part.designer_id, access.designer_contact(db, user, part_id, position)),
     previous: neighbor(db, user, part_id, part, position, position - 1),
     next: neighbor(db, user, part_id, part, position, position + 1),
+    next_shop_id: next_shop_id(db, part_id, part, position),
     incoming: if db.detours.has((part_id, position)) {
       none
     } else {
@@ -188,6 +201,13 @@ fn neighbor(
       slot.needs_on
     },
   )
+}
+
+// Once a step is sent, the next may go to a shop that this one isn't told of.
+fn next_shop_id(db: State, part_id: Str, part: Part, position: Size) -> Text? {
+  if db.dispatches.has((part_id, position)) { return none }
+  if part.status is :open and position + 1 == part.kept.size { return part.displaced_shop_id }
+  db.booked_slot(part_id, part, position + 1)?.shop_id
 }
 
 pub fn party(db: State, user_id: Str, contact: Contact?) -> Party {
@@ -232,6 +252,11 @@ spec fn Job.has_right_parties(self, db: State, part_id: Str) -> Bool {
     and @designer.is_of(db, part.designer_id)
     and @previous.is_at(db, part_id, @position - 1, @position, shop_id)
     and @next.is_at(db, part_id, @position + 1, @position, shop_id)
+    and if @outgoing is not none {
+      @next_shop_id is none
+    } else {
+      @next is :released or @next_shop_id == db.winner(part_id, @position + 1)
+    }
 }
 
 spec fn Party.is_of(self, db: State, user_id: Str) -> Bool {

@@ -1,3 +1,4 @@
+import calls { ExportCall }
 import test_tabs { css }
 import server/scenarios { TestClient, wait }
 import ./awards { award_of }
@@ -14,6 +15,22 @@ pub fn rush_awarded() -> Market {
   market = open_market()
   market.ann.send(award_of(market.part, market.compare().routes[0]))
   market
+}
+
+// The call that a newly opened screen would make, going by the jobs that `reader` is shown.
+pub fn sending(
+  reader: TestClient,
+  part_id: Str,
+  position: Size,
+  tracking: Tracking,
+) -> ExportCall<()> {
+  jobs = reader.send(Server.handoffs.jobs(part_id)).filter(job => job.position == position)
+  Server.handoffs.mark_sent(
+    part_id,
+    position,
+    Seen.of(jobs.filter_map(job => job.next_shop_id)),
+    tracking,
+  )
 }
 
 pub fn addresses_sent_to(client: TestClient, part_id: Str) -> List<Text> {
@@ -37,22 +54,23 @@ test "before an award, nobody has a job or can send the part on" {
   play(() => {
     Market { part, ann, bo, .. } = open_market()
     expect addresses_sent_to(ann, part).is_empty() and addresses_sent_to(bo, part).is_empty()
-    expect bo.send(Server.handoffs.mark_sent(part, 0, "")) fails e and e.kind is :not_found
+    expect bo.send(Server.handoffs.mark_sent(part, 0, Seen.of([]), "")) fails e
+      and e.kind is :not_found
   })
 }
 
 test "only its winner sends a step on, and only after the step before" {
   play(() => {
     Market { part, ann, bo, cy, di, .. } = rush_awarded()
-    expect cy.send(Server.handoffs.mark_sent(part, 1, "")) fails e
+    expect cy.send(sending(ann, part, 1, "")) fails e
       and e.message == "The step before yours hasn't been sent on yet."
-    for other in [ann, copy cy, di] {
-      expect other.send(Server.handoffs.mark_sent(part, 0, "")) fails e and e.kind is :not_found
+    for other in [copy ann, copy cy, di] {
+      expect other.send(sending(ann, part, 0, "")) fails e and e.kind is :not_found
     }
 
-    bo.send(Server.handoffs.mark_sent(part, 0, "a typo"))
+    bo.send(sending(ann, part, 0, "a typo"))
     wait(24h)
-    expect bo.send(Server.handoffs.mark_sent(part, 0, "")) fails e and e.message.contains("already")
+    expect bo.send(sending(ann, part, 0, "")) fails e and e.message.contains("already")
     correction = Server.handoffs.correct_tracking(part, 0, Edit.of("a typo", "UPS 1Z99"))
     expect cy.send(correction) fails e and e.kind is :not_found
     _ = bo.send(correction)
@@ -60,7 +78,7 @@ test "only its winner sends a step on, and only after the step before" {
       and e.code == "changed_elsewhere"
     expect cy.send(Server.handoffs.jobs(part))[0].incoming
       == Parcel { sent_on: march(1), tracking: "UPS 1Z99" }
-    cy.send(Server.handoffs.mark_sent(part, 1, ""))
+    cy.send(sending(ann, part, 1, ""))
   })
 }
 
@@ -77,7 +95,7 @@ test "a shop sees who the part comes from and goes to, and sends it on in its tu
     expect tab.texts(css(".agreed, .status")) == ["$500 · Mar 6 – Mar 8", "Waiting for step 1"]
     expect not tab.is_visible("Mark as sent")
 
-    market.bo.send(Server.handoffs.mark_sent(market.part, 0, "UPS 1Z99"))
+    market.bo.send(sending(market.ann, market.part, 0, "UPS 1Z99"))
     wait(5s)
     expect tab.texts(css(".from .tracking")) == ["Tracking: UPS 1Z99"]
     tab.type("Carrier and tracking number", "DHL 24")
@@ -94,17 +112,17 @@ test "a shop sees who the part comes from and goes to, and sends it on in its tu
 test "the designer follows the part to the end, and sees a late step" with test_tabs {
   play(() => {
     market = rush_awarded()
-    market.bo.send(Server.handoffs.mark_sent(market.part, 0, ""))
+    market.bo.send(sending(market.ann, market.part, 0, ""))
     wait(9 * 24h)
     tab = market.ann.open_tab(market.address())
     expect tab.is_visible("$880.25 in all, to finish on Fri, Mar 12.")
     expect tab.texts(css(".job address strong")) == ["bo Co", "cy Co", "ed Co"]
     expect tab.texts(css(".status")) == ["Sent Mar 1", "2 days late", "Waiting for step 2"]
 
-    market.cy.send(Server.handoffs.mark_sent(market.part, 1, ""))
+    market.cy.send(sending(market.ann, market.part, 1, ""))
     wait(5s)
     expect tab.is_visible("Due out Mar 12") and tab.is_visible("Awarded")
-    market.ed.send(Server.handoffs.mark_sent(market.part, 2, ""))
+    market.ed.send(sending(market.ann, market.part, 2, ""))
     wait(5s)
     expect tab.is_visible("Finished")
   })

@@ -65,7 +65,7 @@ test "a shop sees how its offers did, and is reminded of a job until it has sent
     tab.click("Board")
     expect tab.texts(css(".to-do div > *"))
       == ["Cutting for Cold plate", "Send it on by Thu, Mar 4."]
-    market.bo.send(Server.handoffs.mark_sent(market.part, 0, ""))
+    market.mark_sent(market.bo, 0)
     wait(5s)
     expect not tab.is_visible("Waiting on you")
   })
@@ -74,7 +74,7 @@ test "a shop sees how its offers did, and is reminded of a job until it has sent
 test "a later shop is still reminded of its job once the first has sent the part" {
   play(() => {
     market = rush_awarded()
-    market.bo.send(Server.handoffs.mark_sent(market.part, 0, ""))
+    market.mark_sent(market.bo, 0)
     expect market.cy.open_tab("/").texts(css(".to-do div > *"))
       == ["Joining for Cold plate", "Send it on by Mon, Mar 8."]
   })

@@ -13,7 +13,7 @@ import ./awards { award_of }
 import ./chain { march }
 import ./comparing { Comparison, Quote }
 import ./giving_up
-import ./handoffs { Job }
+import ./handoffs { Job, sending }
 import ./offer { Price }
 import ./offers { quote, requote, terms, Terms }
 import ./parts { cold_plate, cutting, joining, plating, post_cold_plate }
@@ -83,7 +83,7 @@ pub fn Market.jobs(self, client: TestClient) -> List<Job> {
 }
 
 pub fn Market.mark_sent(self, client: TestClient, position: Size) {
-  client.send(Server.handoffs.mark_sent(@part, position, "parcel {position}"))
+  client.send(sending(@ann, @part, position, "parcel {position}"))
 }
 
 pub fn Market.give_up(self, client: TestClient, position: Size) {

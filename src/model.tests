@@ -40,8 +40,8 @@ data Bid {
   changes: Int = 0,
 }
 
-// A step that has a winner.
-data Won { bid: Bid, due: Int, sent: Int? = none, is_given_up: Bool = false }
+// A step that has a winner. `next` is the shop that was last awarded the step after it.
+data Won { bid: Bid, due: Int, sent: Int? = none, is_given_up: Bool = false, next: Text? = none }
 
 // What a released shop has been told.
 data Told {
@@ -174,6 +174,7 @@ fn Model.award(edit self, route: [Bid]) {
       if told.returns_at == position { told.returns_at = none }
     }
 
+    if not @won.is_empty() { @won[@won.size - 1].next = bid.shop }
     @won.push(Won { bid, due: bid.terms.sends_on.day })
   }
 
@@ -467,14 +468,32 @@ fn World.award(edit self, delay: Int) {
 
 // ## The moves after an award
 
+// Now and then, the sender's screen has named other shops than the next, or none.
 fn World.send(edit self, shop: Str, position: Size) {
   part = copy @part
+  right = [@model.won.get(position)?.next].filter_map(it => it)
+  named = if Sim.below(5) > 0 {
+    copy right
+  } else {
+    shops.filter(_ => Sim.below(2) == 0).map(it => Text(it))
+  }
+
   is_accepted = @accepts(
     shop,
-    (db, tx) => handoffs.mark_sent(fake_user(shop), edit db, edit tx, part, position, ""),
+    (db, tx) => handoffs.mark_sent(
+      fake_user(shop),
+      edit db,
+      edit tx,
+      part,
+      position,
+      Seen.of(named),
+      "",
+    ),
   )
   expect is_accepted
-    == (@model.won.get(position)?.bid.shop == shop and @model.progress(position) is :due | :late)
+    == (@model.won.get(position)?.bid.shop == shop
+      and @model.progress(position) is :due | :late
+      and named == right)
   if not is_accepted { return }
   @model.won[position].sent = @model.day
   @model.bound_for = @model.won.get(position + 1)
@@ -674,6 +693,7 @@ fn World.check_jobs(self, name: Str) {
       == (@model.won[at].due, @model.progress(at), @model.trouble(at))
     expect (name_of(job.previous), name_of(job.next))
       == (@model.neighbor(at, at - 1), @model.neighbor(at, at + 1))
+    expect job.next_shop_id == if @model.won[at].sent is none { @model.won[at].next } else { none }
     expect job.is_next_disabled
       == (@model.won.get(at + 1) is some(next) and @model.disabled.has(next.bid.shop))
   }

@@ -274,13 +274,15 @@ pub fn same_mark_sent(
   user: User,
   part_id: Text,
   position: Size,
+  seen: Seen<List<Text>>,
   tracking: Tracking,
 ) -> ProofOnly<Bool> fails nothing {
   proved require look_alike(a, b, user)
   claim result
 
-  one = outcome(() => handoffs.mark_sent(user, edit a, edit tx, part_id, position, tracking))
-  other = outcome(() => handoffs.mark_sent(user, edit b, edit tx, part_id, position, tracking))
+  one = outcome(() => handoffs.mark_sent(user, edit a, edit tx, part_id, position, seen, tracking))
+  other =
+    outcome(() => handoffs.mark_sent(user, edit b, edit tx, part_id, position, seen, tracking))
   proof_only(identical(one, other) and look_alike(a, b, user))
 }
 

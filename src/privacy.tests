@@ -6,6 +6,7 @@ import server/two_worlds { Worlds }
 import ./account { signed_in }
 import ./awards
 import ./drawings { attach }
+import ./handoffs { sending }
 import ./main { play }
 import ./market { awarded_market, Market, open_market }
 import ./new_routes { award_first }
@@ -94,7 +95,7 @@ fn play_whole_life(edit worlds: Worlds, does_di_win: Bool) {
   ann.send(award)
   for position, sender in [bo, if does_di_win { di } else { cy }, ed] {
     look_around(outsiders, part)
-    sender.send(Server.handoffs.mark_sent(part, position, "parcel"))
+    sender.send(sending(sender, part, position, "parcel"))
     _ = sender.send(Server.handoffs.correct_tracking(part, position, Edit.of("parcel", "crate")))
   }
 }

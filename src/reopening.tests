@@ -6,6 +6,7 @@ import ./chain { march }
 import ./drawings { attach }
 import ./handoffs
 import ./lists
+import ./handoffs { sending }
 import ./main { play }
 import ./market { awarded_market, go_to, Market, reopened_market, set_disabled }
 import ./notices { on_board }
@@ -120,12 +121,12 @@ test "if a late shop sends the part as the designer reopens it, exactly one succ
   play(() => {
     market = awarded_market()
     go_to(5)
-    from_cutting = market.reopening_from(0)
+    (from_cutting, send) = (market.reopening_from(0), sending(market.bo, market.part, 0, ""))
     simulate(only: [], () => {
       worked = tasks.map_index(2, i => {
         reply = match i {
           0 => market.ann.post_call(from_cutting)
-          else => market.bo.post_call(Server.handoffs.mark_sent(market.part, 0, ""))
+          else => market.bo.post_call(send)
         }
 
         reply.status() == 200

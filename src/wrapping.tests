@@ -4,7 +4,7 @@ import server/scenarios { TestClient }
 import ./account { joined, signed_in }
 import ./drawings { attach }
 import ./giving_up
-import ./handoffs
+import ./handoffs { sending }
 import ./main { play }
 import ./offers { quote, terms, Terms }
 import ./parts { change_part, cold_plate, cutting, joining, plating }
@@ -90,7 +90,7 @@ test "nothing is wider than its place on any screen, with every text as long as 
     office.click("Award this route")
     check_fit(office)
     office.click("Award for $1,000,200")
-    bo.send(Server.handoffs.mark_sent(part, 0, word(100)))
+    bo.send(sending(bo, part, 0, word(100)))
     check_screens(office, [address])
     check_screens(cy.open_tab("/", browser: "cy's"), ["/", address])
 
