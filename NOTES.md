@@ -1,7 +1,7 @@
 # Notes
 
 ## Open questions
-None.
+- **Should a sender be stopped if its next step goes to another shop, and then back to the first?** The ticket stops it whenever the next shop changes, but not if the same shop wins the step back. We stop it once if its screen showed the shop in between, since it may have printed a label for that one, and otherwise not.
 
 ## Rules that always hold
 Who may see what:
@@ -21,6 +21,7 @@ Who may do what:
 - Only a designer posts a part, and only that designer changes, cancels, awards or reopens it.
 - Only a shop makes an offer, and only that shop changes or withdraws it.
 - Only the shop that won a step marks it as sent, and only after the step before. It can't once it has given the step up, or while it's told to hold the part.
+- A step is never recorded as sent to a shop other than the one that the sender's screen named.
 - Only the shop that won a step gives it up, and only before it has sent it. That can't be taken back.
 
 Routes and awards:
@@ -79,6 +80,7 @@ Days:
 - If the step before has been sent, the line says that the part is on its way until the day that it's due to arrive, and whether that's through the designer. It says so even if the step's card already says that it's late, held or given up.
 - Otherwise the part is at that step's shop, and is due out, late, held or given up, as on the card. If the step is released, its shop is the one that counts as having the part, where it's held for a new award.
 - A reopening is refused unless it would release just the offers that the designer was shown.
+- If a step's next shop changes while its shop has the part on the screen, that step's next "Mark as sent" or "Mark as done" is stopped once, with a warning and the new address. That includes a screen that was opened during the hold, and a step that its shop lost and won back meanwhile. It isn't stopped if the same shop wins the next step back, or only changes its name or address.
 - A shop can correct its tracking number, but can't take back that it has sent the part, or change the date.
 - While an account is disabled, its offers are off the routes, and its parts are off the board and on hold: a shop can withdraw an offer for one, but not make or change one. Awards that were already made stand, unless the designer reopens the part.
 - A designer can have 200 parts open, including any that are reopened or whose deadline has passed, and can post 5,000 in all. One who has 200 open can't reopen an awarded part. Closed parts and their drawings count for good. Some 60 accounts that are full of the largest parts can stop the board from opening until staff disable them.

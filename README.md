@@ -25,7 +25,8 @@ Routes and awards:
 
 After an award:
 - **A step keeps its winner, price and dates until it's released, and a sent step is never released.** A canceled part and its offers never change, and nor do an awarded one and its offers until it's reopened. The offers for kept steps are frozen, and so are a reopened part's work, drawings and shipping time. Canceling releases just the unsent steps.
-- **Only a step's winner sends it or gives it up, and neither can be undone.** Steps are sent in order. A sent step can't be given up, and one that's given up or held can't be sent. Nothing proves that the part went to the right shop, and a stale screen can get that wrong (REVIEWS.md, bug 2).
+- **Only a step's winner sends it or gives it up, and neither can be undone.** Steps are sent in order. A sent step can't be given up, and one that's given up or held can't be sent.
+- **A step is saved as sent only if its sender's page named the shop that has the next step, and no other.** The page names a shop by the id that it was given with that shop's address. That it sends every next shop that it has had since its last warning, and that the right shop is accepted, are only tested. Nothing can check the label on the parcel.
 - **A part is reopened only from its first step in trouble.** Its designer can always do that, if she has room for another open part and it would release just the offers that she named. Each released shop has a notice saved for it. Which kind of trouble is named, what a notice says, and the notices for canceling and for holding or returning the part are only tested.
 - **A released step goes only to an offer that was made or confirmed since the last reopening, and that leaves time to ship the part there.** If the last kept step is unsent, that time counts from its due date or today, even when an earlier shop is running late. So the part may still miss its new route. The earliest start that a shop is shown is only tested.
 - **Everyone who is told where the part is gets the same step, state and date.** The line follows the step after the last one that was sent, and says that the part is on its way until the day that it's due to arrive. From then on it agrees with that step's card. Until then, the card may already say that the step is late, held or given up.

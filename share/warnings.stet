@@ -11,3 +11,5 @@ const part_was_reopened =
   "The designer has just reopened this part. Read it again before you quote."
 
 pub const part_has_changed = "The designer has just changed the work or shortened the shipping time. Read the part again before you quote."
+
+pub const next_shop_warning = "The next shop has changed. Check the address, and contact the designer if you've already sent the part."

@@ -3,6 +3,7 @@ import calls { Edit, Seen }
 import time { Date }
 import server/backend { Now, Tx, User }
 import ../share/calendar { day_at }
+import ../share/warnings { next_shop_warning }
 import ./access
 import ./access { Unsealed }
 import ./account
@@ -112,6 +113,8 @@ export mutation mark_sent(
     :waiting | :due | :late => {}
   }
 
+  next = db.booked_slot(part_id, part, position + 1)
+  seen.check_unchanged(if next is some(slot) { [slot.shop_id] } else { [] }, next_shop_warning)
   db.dispatches.insert((part_id, position), Dispatch { sent_on: day_at(tx.now), tracking })
 }
 

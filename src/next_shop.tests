@@ -1,5 +1,6 @@
 // A shop is stopped once if its next shop changes while it has the part on its screen. market.tests
 // has the figures.
+import calls { Edit }
 import test_tabs { BrowserTab, css }
 import server/scenarios { TestClient, wait }
 import ./main { play }
@@ -8,6 +9,7 @@ import ./new_routes { award_first }
 import ./offer { Price }
 import ./offers { quote, terms }
 import ./parts { joining }
+import ./profiles { Details }
 
 with scenarios, test_tabs
 
@@ -121,6 +123,33 @@ test "a shop that was to keep the part is stopped once from marking it as done" 
   })
 }
 
+test "being told to hold the part doesn't count as the warning" {
+  play(() => {
+    market = awarded_market()
+    go_to(3)
+    tab = market.bo.open_tab(market.address())
+    tab.set_network(:offline)
+    release_cy(market)
+    mark_as_sent(tab)
+    expect tab.is_visible("Hold the part") and not is_warned(tab)
+    award_di(market)
+    mark_as_sent(tab)
+    expect is_warned(tab) and market.jobs(market.di)[0].incoming is none
+  })
+}
+
+test "a next shop that only changes its name is still the same shop" {
+  play(() => {
+    market = awarded_market()
+    tab = market.bo.open_tab(market.address())
+    was = (market.cy.send(Server.profiles.mine()) else panic("a shop has a profile")).details
+    _ = market.cy.send(Server.profiles.update(Edit.of(was, Details { ..was, company: "Cy Ltd" })))
+    wait(5s)
+    mark_as_sent(tab)
+    expect anns_line(market) == ["On its way to Cy Ltd for step 2 (Joining), expected Mar 3."]
+  })
+}
+
 // ## Whatever happens meanwhile
 
 // Each has an offer to join the part that Bo cuts. `heading` is what his screen then names.
@@ -149,8 +178,11 @@ data Sender { market: Market, tab: BrowserTab, next: Joiner = :cy, known: List<J
 
 fn Sender.reroute(edit self, rerouting: Rerouting) {
   Rerouting { to, screen, is_from_the_start } = rerouting
-  if screen is :hidden { @tab.hide() } else { @tab.show() }
+
+  // In this order, a screen can go from offline to hidden, or back, without catching up.
+  if screen is :hidden { @tab.hide() }
   @tab.set_network(if screen is :offline { :offline } else { :ok })
+  if screen is not :hidden { @tab.show() }
   wait(10s)
   if screen is not :offline | :hidden { @known.push(@next) }
 

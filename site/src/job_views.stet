@@ -4,6 +4,7 @@ import time { Date }
 import ../../src/handoffs { Job, Neighbor, Parcel, Party }
 import ../../src/parts { Sheet }
 import ./give_up_views { GiveUpButton, Reasons }
+import ./next_shop_watch { next_shop_watch }
 import ./send_forms { SendForm }
 import ./sheet_views { StepHeading }
 import ./trouble_views { TroubleAlert }
@@ -51,6 +52,9 @@ pub view AwardedRoute(sheet: Sheet) {
 pub view ShopJobs(sheet: Sheet) {
   live jobs = Server.handoffs.jobs(sheet.id)
 
+  // A job's form goes while it's held, and the job itself may be lost and won back.
+  live watch = next_shop_watch(sheet.id, @jobs else [])
+
   <Reasons sheet={sheet}/>
   for job in @jobs else [] {
     <section>
@@ -73,7 +77,9 @@ pub view ShopJobs(sheet: Sheet) {
             </p>
             <Address party={job.designer}/>
           }
-          if job.progress is :due | :late | :sent { <SendForm part_id={sheet.id} job={job}/> }
+          if job.progress is :due | :late | :sent {
+            <SendForm part_id={sheet.id} job={job} watch={@watch}/>
+          }
           if job.progress is not :sent | :given_up { <GiveUpButton part_id={sheet.id} job={job}/> }
         </div>
         <Icon name={icons.arrow_right} class="arrow"/>

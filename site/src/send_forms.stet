@@ -1,29 +1,38 @@
 // How a shop says that it has finished its step, and corrects its tracking number later.
-import calls { Seen }
 import editing { Draft }
 import widgets/toasts
 import ../../src/handoffs { Job }
 import ../../src/posting { Tracking }
 import ./layout { Field }
+import ./next_shop_watch { next_shop_watch }
 
-pub view SendForm(part_id: Text, job: Job) {
-  live seen = Seen.of([job.next_shop_id].filter_map(id => id))
-
+pub view SendForm(part_id: Text, job: Job, watch: next_shop_watch) {
   match (job.next, job.outgoing) {
     (:same_shop, some(_)) => {}
-    (:same_shop, none) => {
-      <button
-        class="primary"
-        on.click={await Server.handoffs.mark_sent(part_id, job.position, @seen, "")}
-      >
-        "Mark as done"
-      </button>
-    }
     (_, some(parcel)) => <TrackingEditor part_id={part_id} job={job} tracking={parcel.tracking}/>
-    (_, none) => {
-      <form on.submit={await Server.handoffs.mark_sent(part_id, job.position, @seen, form)}>
-        <Field label="Carrier and tracking number" name="tracking"/>
-        <button class="primary">"Mark as sent"</button>
+    (next, none) => {
+      // Both buttons share a form, so that a warning stays beside whichever the next shop calls
+      // for.
+      <form
+        on.submit={
+          await Server.handoffs.mark_sent(
+            part_id,
+            job.position,
+            watch.seen(job),
+            form,
+          ) catch error {
+            await watch.note_refusal(error, job.position)
+            fail error
+          }
+        }
+      >
+        if next is :same_shop {
+          <input type="hidden" name="tracking" value=""/>
+          <button class="primary">"Mark as done"</button>
+        } else {
+          <Field label="Carrier and tracking number" name="tracking"/>
+          <button class="primary">"Mark as sent"</button>
+        }
       </form>
     }
   }
