@@ -64,7 +64,7 @@ test "adding a drawing makes a revision, and so does removing one" with scenario
 }
 
 // The file takes ten seconds to reach the server.
-fn start_slow_upload(tab: BrowserTab, name: Str) {
+pub fn start_slow_upload(tab: BrowserTab, name: Str) {
   tab.add_file(name, "model/step", "A model".bytes)
   tab.set_network(:late_request(10s))
   tab.type(css("input[type=file]"), name)
