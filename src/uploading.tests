@@ -1,9 +1,9 @@
 // An upload belongs to its own part, wherever the designer goes meanwhile.
-import test_tabs { BrowserTab, css }
+import test_tabs { BrowserTab, css, in_row }
 import server/scenarios { wait }
 import ./drawings { start_slow_upload }
 import ./main { play }
-import ./market { Market, open_market }
+import ./market { Market, open_market, open_small_market }
 import ./offers { quote, terms }
 import ./parts { cold_plate, cutting }
 
@@ -66,5 +66,74 @@ test "a running upload isn't listed on another part, and doesn't hold up its awa
     expect tab.screen().contains("a.step") and tab.is_disabled("Award this route")
     wait(30s)
     expect tab.texts(css(".drawing a")) == ["a.step"]
+  })
+}
+
+// ## Wherever the designer goes
+
+type Move = go_to_other_part | start_upload | fail_upload | try_again | let_uploads_finish
+type Moves = List<Move> where it.size <= 6  // which is as many drawings as a part can have
+
+// The model of a file. `part` is a position in `titles`.
+type Fate = running | failed | saved
+data Upload { name: Text, part: Size, fate: Fate }
+
+const titles: [Str] = ["Part A", "Part B"]
+
+fn finish(edit files: List<Upload>) {
+  wait(15s)
+  for edit file in files {
+    if file.fate is :running { file.fate = :saved }
+  }
+}
+
+test "a part's screen lists, retries and waits for just its own uploads" (moves: Moves) {
+  set_time_limit(5m)
+  play(() => {
+    market = open_small_market()
+    ids = titles.map(title => post_part(market, title))
+    tab = market.ann.open_tab("/parts/{ids[0]}")
+    var here: Size = 0, files = List<Upload>()
+    for i, move in moves {
+      name = "file-{i}.step"
+      match move {
+        :go_to_other_part => {
+          here = 1 - here
+          open_part(tab, titles[here])
+        }
+        :start_upload => {
+          start_slow_upload(tab, name)
+          files.push(Upload { name, part: here, fate: :running })
+        }
+        :fail_upload => {
+          finish(edit files)
+          fail_to_upload(tab, name)
+          files.push(Upload { name, part: here, fate: :failed })
+        }
+        :try_again => {
+          at = files.find_where(it => it.part == here and it.fate is :failed) else continue
+          finish(edit files)
+          tab.click(in_row(files[at].name, css("button", text: "Try again")))
+          files[at].fate = :saved
+        }
+        :let_uploads_finish => finish(edit files)
+      }
+
+      wait(1s)
+      for file in files {
+        expect tab.screen().contains(file.name) == (file.part == here)
+      }
+
+      own = files.filter(it => it.part == here)
+      if not own.any(it => it.fate is :saved) {
+        expect tab.is_disabled("Award this route") == own.any(it => it.fate is :running)
+      }
+    }
+
+    finish(edit files)
+    for part, id in ids {
+      expect market.ann.send(Server.parts.sheet(id)).drawings.map(it => it.name).sorted()
+        == files.filter(it => it.part == part and it.fate is :saved).map(it => it.name)
+    }
   })
 }
