@@ -11,7 +11,7 @@ pub view DrawingList(sheet: Sheet, may_edit: Bool) {
   action attach(file: File) {
     overlap if running
 
-    _ = await uploads.send(file, () => await Server.drawings.add(sheet.id, file))
+    _ = await uploads.send(file, () => await Server.drawings.add(sheet.id, file), group: sheet.id)
   }
 
   fn remove(drawing: ListedDrawing) {
@@ -50,5 +50,7 @@ pub view DrawingList(sheet: Sheet, may_edit: Bool) {
       <small class="muted">"Up to 10 MB each. {revision_warning}"</small>
     }
   </div>
-  if may_edit and not uploads.queue.is_empty() { <uploads.UploadList/> }
+  if may_edit and uploads.queue.any(it => it.group == sheet.id) {
+    <uploads.UploadList group={sheet.id}/>
+  }
 }

@@ -103,7 +103,7 @@ view RouteSummary(sheet: Sheet, kept: List<Quote>, route: Route, on.award) {
       </p>
     </hgroup>
     // A drawing that's on its way would be refused once the part had been awarded.
-    <button class="primary end" disabled={uploads.is_sending()} on.click={on.award()}>
+    <button class="primary end" disabled={uploads.is_sending(sheet.id)} on.click={on.award()}>
       <Icon name={icons.handshake}/>"Award this route"
     </button>
   </div>
