@@ -63,7 +63,7 @@ Days:
 - Changing a part's work or drawings makes a new revision, and so does reopening it, or saving a shorter shipping time than it has now. Each offer is then off the routes until its shop confirms it. A new deadline or a longer shipping time makes none.
 - If a part gets a new revision while a shop has it on the screen, the shop's next offer or confirmation is stopped once, and it's told why. One warning covers all the revisions before it.
 - A route can't be awarded from a tab that is still uploading a drawing for that part.
-- An upload, failed or running, is listed only on its own part's screen, and is still there when the designer comes back without reloading.
+- An upload, failed or running, is listed only on its own part's screen, and is still there when the designer comes back without reloading. If it fails while she's on another screen, a notice there names the file and its part.
 - An offer lapses once the day on which it needs the part has passed. Once a part's deadline has passed, its offers can be withdrawn, but not changed or confirmed.
 - If a step has no offer that stands, the designer is told that it's waiting for shops to confirm when any of its offers needs confirming, and otherwise that it needs an offer.
 - If two routes finish on the same day for the same price, the one whose last offer was made first is shown.

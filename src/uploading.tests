@@ -69,6 +69,30 @@ test "a running upload isn't listed on another part, and doesn't hold up its awa
   })
 }
 
+test "an upload that fails while the designer is on another part says which it was for" {
+  play(() => {
+    market = open_market()
+    other = post_part(market, "Part B")
+    tab = market.ann.open_tab("/parts/{other}")
+    open_part(tab, "Cold plate")
+    tab.add_file("a.step", "model/step", "A model".bytes)
+    tab.set_network(:offline)
+    tab.type(css("input[type=file]"), "a.step")
+    tab.back()
+    tab.back()
+    wait(45s)
+    tab.set_network(:ok)
+    wait(10s)
+    expect tab.texts(css("h1, .uploads")) == ["Part B"]
+    expect tab.screen().contains("a.step: For Cold plate. The server can't be reached.")
+
+    open_part(tab, "Cold plate")
+    tab.click(css(".uploads button", text: "Try again"))
+    wait(5s)
+    expect tab.texts(css(".drawing a")) == ["a.step"]
+  })
+}
+
 // ## Wherever the designer goes
 
 type Move = go_to_other_part | start_upload | fail_upload | try_again | let_uploads_finish

@@ -1,5 +1,7 @@
 // A part's drawings, which its designer can add to while it's open.
+import calls { CallError }
 import icons { Icon }
+import router
 import uploads
 import widgets/dialog
 import ../../src/drawings
@@ -11,7 +13,15 @@ pub view DrawingList(sheet: Sheet, may_edit: Bool) {
   action attach(file: File) {
     overlap if running
 
-    _ = await uploads.send(file, () => await Server.drawings.add(sheet.id, file), group: sheet.id)
+    _ = await uploads.send(file, () => await save(file), group: sheet.id)
+  }
+
+  // If the designer has gone elsewhere, a failure is shown in a notice, perhaps over another part.
+  fn save(file: File) {
+    await Server.drawings.add(sheet.id, file) catch error {
+      if router.segments() == ["parts", sheet.id] { fail error }
+      fail CallError { ..error, message: "For {sheet.posting.work.title}. {error.message}" }
+    }
   }
 
   fn remove(drawing: ListedDrawing) {
