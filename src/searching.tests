@@ -3,6 +3,8 @@ import test_tabs { BrowserTab, css }
 import server/scenarios { TestClient, wait }
 import ../share/processes { Process }
 import ./main { play }
+import ./market { reopened_market }
+import ./offers { quote, terms }
 import ./parts { cold_plate, post_cold_plate }
 import ./posting { Step }
 import ./profiles { designer, shop }
@@ -37,5 +39,39 @@ test "the board and a designer's list find a part by its processes" {
 
     board.click("Only work that we do")
     expect search(board, "Anodizing") == [] and search(board, "Plating") == ["Cold plate"]
+  })
+}
+
+fn check_every_process(tab: BrowserTab) {
+  rows = css("tbody tr:has(.row-link)")
+  all = tab.texts(rows)
+  expect not all.is_empty()
+  for process in Process.all {
+    _ = search(tab, process.label)
+    expect tab.texts(rows) == all.filter(row => row.contains(process.label))
+  }
+}
+
+type Chain = List<Process> where 1 <= it.size <= 8
+
+test "in every list, a process finds just the rows that show it" (first: Chain, second: Chain) {
+  set_time_limit(5m)
+  play(() => {
+    (ann, bo) = (designer("ann"), shop("bo"))
+    for i, chain in [first, second] {
+      part = post_part(ann, "Part {i}", chain)
+      _ = quote(bo, part, 0, terms(100, 2, 4))
+    }
+
+    for (client, address) in [(ann, "/"), (bo, "/"), (bo, "/offers")] {
+      check_every_process(client.open_tab(address))
+    }
+  })
+}
+
+test "the board doesn't find a reopened part by a kept step, which its row leaves out" {
+  play(() => {
+    market = reopened_market()
+    for client in [market.ann, market.di] { check_every_process(client.open_tab("/")) }
   })
 }
