@@ -50,6 +50,7 @@ Days:
 - Prices are in US dollars, for the whole batch, and include sending it on.
 - The designer sets one shipping time for a part, in calendar days, and it applies between any two different shops.
 - The deadline is the day by which the last shop sends the part on. The page also shows when it should arrive.
+- A list's search finds a row by any process that the row shows. On the board, that leaves out a reopened part's kept steps.
 - A shop sees the dates of the offers for the steps before and after each step, with no names.
 - An account has one side, but nothing stops someone from joining twice. An owner who fears that should let people in by invitation (share/joining.stet).
 - "Today" is the date in Pacific Standard Time (UTC−8) all year, wherever the server or the reader is. A date is shown with its year unless it's in this year.

@@ -18,6 +18,7 @@ pub data OwnPart {
   id: Text,
   title: Text,
   steps: List<Step>,
+  chain: Text,
   deadline: Date,
   stage: Stage,
   is_in_trouble: Bool,
@@ -33,6 +34,7 @@ pub data OpenPart {
   material: Text,
   quantity: Int,
   steps: List<Step>,
+  chain: Text,
   deadline: Date,
   own_offer_count: Int,
 }
@@ -45,6 +47,7 @@ pub data ListedOffer {
   title: Text,
   designer: Text,
   process: Process?,
+  process_label: Text?,  // for the search, which would otherwise go by the case's name
   price: Usd,
   needs_on: Date,
   sends_on: Date,
@@ -75,6 +78,7 @@ export query board(user: User, db: State, now: Now) -> List<OpenPart> {
       material: work.material,
       quantity: work.quantity,
       steps: copy part.steps_to_award(),
+      chain: chain_of(part.steps_to_award()),
       deadline: part.posting.deadline,
       own_offer_count: access.own_offers(db, user, id)
         .count(own => part.steps_to_award().any(step => step.id == own.offer.slot.step_id)),
@@ -90,6 +94,9 @@ export query my_offers(user: User, db: State, now: Now) -> List<ListedOffer> {
   by_part.flatten()
 }
 
+// A row's processes in words, since a table searches only its rows' fields.
+fn chain_of(steps: [Step]) -> Text { steps.map(step => Text(step.process.label)).join(" ") }
+
 fn as_own_part(db: State, user: User, id: Str, part: Part, today: Date) -> OwnPart {
   comparison = comparing.comparison(db, user, id, today)
   won = comparison.quotes.filter(quote => quote.standing is :won)
@@ -99,6 +106,7 @@ fn as_own_part(db: State, user: User, id: Str, part: Part, today: Date) -> OwnPa
     id,
     title: part.posting.work.title,
     steps: part.posting.work.steps,
+    chain: chain_of(part.steps()),
     deadline: part.posting.deadline,
     stage: db.stage(id, part, today),
     is_in_trouble: progress.first_in_trouble(db, id, part, today) is not none,
@@ -118,13 +126,15 @@ pub fn as_listed_offer(
   slot = own.offer.slot
   position = part.position_of(slot.step_id)
   standing = db.standing(own.id, own.offer, part, today)
+  process = position.map(at => part.steps()[at].process)
   won_at = if standing is :won { position } else { none }
   ListedOffer {
     id: own.id,
     part_id,
     title: part.posting.work.title,
     designer: db.company_of(part.designer_id),
-    process: position.map(at => part.steps()[at].process),
+    process,
+    process_label: process.map(it => Text(it.label)),
     price: own.bid.price,
     needs_on: slot.needs_on,
     sends_on: slot.sends_on,

@@ -14,7 +14,7 @@ pub view Board(processes: List<Process>) {
     @parts?.filter(part => not @is_narrowed or part.steps.any(step => processes.has(step.process)))
   live columns = [
     column("title", "Part", cell_class: "wrap", also_shows: ["designer"]),
-    column("chain", "Steps", has_data: false),
+    column("chain", "Steps", sortable: false),
     column("material", "Material", cell_class: "wrap"),
     column("quantity", "Quantity"),
     column("deadline", "Deadline"),

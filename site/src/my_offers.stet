@@ -9,7 +9,7 @@ view OffersScreen() at "/offers" in Shell {
   live offers = await Server.lists.my_offers()
   live columns = [
     column("title", "Part", cell_class: "wrap", also_shows: ["designer"]),
-    column("process", "Step"),
+    column("process", "Step", also_shows: ["process_label"]),
     column("needs_on", "Dates"),
     column("standing", "Status", searchable: false),
     column("price", "Price"),

@@ -9,7 +9,7 @@ pub view MyParts() {
   live parts = Server.lists.my_parts()
   live columns = [
     column("title", "Part", cell_class: "wrap"),
-    column("chain", "Steps", has_data: false),
+    column("chain", "Steps", sortable: false),
     column("stage", "Status", searchable: false, also_shows: ["is_in_trouble"]),
     column("deadline", "Deadline"),
     column("offer_count", "Offers"),
