@@ -1,6 +1,7 @@
 // The search boxes of the lists.
 import test_tabs { BrowserTab, css }
 import server/scenarios { TestClient, wait }
+import ../share/limits { max_steps }
 import ../share/processes { Process }
 import ./main { play }
 import ./market { reopened_market }
@@ -52,15 +53,13 @@ fn check_every_process(tab: BrowserTab) {
   }
 }
 
-type Chain = List<Process> where 1 <= it.size <= 8
-
-test "in every list, a process finds just the rows that show it" (first: Chain, second: Chain) {
-  set_time_limit(5m)
+// Between them, the parts have each process at each position, and two are without it.
+test "in every list, a process finds just the rows that show it" {
   play(() => {
     (ann, bo) = (designer("ann"), shop("bo"))
-    for i, chain in [first, second] {
-      part = post_part(ann, "Part {i}", chain)
-      _ = quote(bo, part, 0, terms(100, 2, 4))
+    for first in 0..Process.all.size {
+      chain = List.filled_by(max_steps, at => Process.all[(first + at) % Process.all.size])
+      _ = quote(bo, post_part(ann, "Part {first}", chain), 0, terms(100, 2, 4))
     }
 
     for (client, address) in [(ann, "/"), (bo, "/"), (bo, "/offers")] {
