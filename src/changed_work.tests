@@ -153,6 +153,21 @@ test "being asked about an offer that was changed elsewhere doesn't count as the
   })
 }
 
+test "the warning is shown even if the change has taken away the form's step" {
+  play(() => {
+    (ann, bo) = (designer("ann"), shop("bo"))
+    part = post_with_drawing(ann)
+    tab = bo.open_tab("/parts/{part}")
+    type_offer(tab, 123)
+    tab.set_network(each(:offline, :late_request(1s), :late_request(3s)))
+    tab.click("Send offer")
+    change_part(ann, part, it => { _ = it.work.steps.remove(0) })
+    tab.set_network(:ok)
+    wait(10s)
+    expect tab.count(css("dialog[open]")) == 0 and is_warned(tab) and offers_of(bo) == []
+  })
+}
+
 // ## Whatever happens meanwhile
 
 // What Ann does to the part. A new deadline is no change to the work.
