@@ -60,7 +60,9 @@ Two rules are checked on every change, and not proved: only staff set someone el
 - That a fair request is accepted and doesn't panic, and that the lists, standings, date hints and the line that says where the part is are right. src/model.tests compares them with a plain model, over random histories of one part, which is re-routed again and again.
 - That a store from the release before re-routing opens, and that its award can be re-routed. src/previous_release/ has one.
 - The other limits in NOTES.md, and accounts. That includes the server's list of who is disabled, on which the proofs rely.
-- Stale screens, races, lost replies, restarts and disk failures.
+- That a shop is stopped once if the work, or its next shop, changes under its screen. src/changed_work.tests and src/next_shop.tests draw what goes on meanwhile, such as a lost connection, a hidden tab, a withdrawal or an ended session.
+- That an upload stays with its own part, and that a search finds each process that a row shows.
+- Other stale screens, races, lost replies, restarts and disk failures.
 - All of the page. Its totals, lists and timeline are read back and compared with figures worked out by hand. Its layout is measured at three widths, with each text as one long word.
 
 ## Stet's page parts

@@ -1,5 +1,7 @@
 # Reviews
 
+Bugs 1, 2, 4, 5 and 6 have since been fixed. The owner has left bugs 3 and 7, and the gaps, as they are.
+
 ## January 9, 2027, at d6dfaf8
 I read the server and the page, played scenes, and drove the built server over HTTP and in Chromium. I tried stale and offline screens, a shared device, drafts, typed prices, odd ids, dates and names, and re-routing a part twice. I tried drawings that were empty, too large, too many or scripts, and leaving the screen during an upload. Forty races of two awards and a withdrawal each had one winner. With 65,000 offers on 200 open parts, no list took over 0.3 s, one part's routes agreed with a separate search, and the designer's list was the same after a kill. I saw no panic, wrong total or leaked price.
 

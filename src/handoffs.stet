@@ -36,8 +36,7 @@ pub data Job {
   designer: Party,
   previous: Neighbor,
   next: Neighbor,
-  // until the step is sent. While the next is released, it's who last had that.
-  next_shop_id: Text?,
+  next_shop_id: Text?,  // to pass to `mark_sent`
   incoming: Parcel?,
   outgoing: Parcel?,
   due_on: Date,
@@ -206,7 +205,9 @@ fn neighbor(
   )
 }
 
-// Once a step is sent, the next may go to a shop that this one isn't told of.
+// While the next step is released, this is who last had it, so that a screen can tell whether the
+// new award changes it. A sent step has none, since its next may go to a shop that it isn't told
+// of.
 fn next_shop_id(db: State, part_id: Str, part: Part, position: Size) -> Text? {
   if db.dispatches.has((part_id, position)) { return none }
   if part.status is :open and position + 1 == part.kept.size { return part.displaced_shop_id }

@@ -11,8 +11,7 @@ pub view SendForm(part_id: Text, job: Job, watch: next_shop_watch) {
     (:same_shop, some(_)) => {}
     (_, some(parcel)) => <TrackingEditor part_id={part_id} job={job} tracking={parcel.tracking}/>
     (next, none) => {
-      // Both buttons share a form, so that a warning stays beside whichever the next shop calls
-      // for.
+      // A new award can swap these buttons, so they share the form that shows the warning.
       <form
         on.submit={
           await Server.handoffs.mark_sent(
