@@ -4,18 +4,19 @@ import server/scenarios { TestClient, anonymous }
 import server/two_worlds
 import ./account { joined, signed_in }
 import ./awards { award_of }
-import ./main { play }
-import ./market { open_market }
-import ./offers { quote, requote, terms, Terms }
-import ./parts { cancel_part, change_part, cold_plate, cutting, joining, plating }
-import ./people { invited }
-import ./posting { Tracking }
-import ./profiles { designer, shop }
 import ./comparing
 import ./drawings { attach }
 import ./giving_up
 import ./handoffs { sending }
+import ./helpers/samples { cold_plate, cutting, joining, plating, terms }
+import ./main { play }
+import ./market { open_market }
 import ./notices
+import ./offers { quote, requote, Terms }
+import ./parts { cancel_part, change_part }
+import ./people { invited }
+import ./posting { Tracking }
+import ./profiles { designer, shop }
 import ./reopening
 import ./whereabouts
 

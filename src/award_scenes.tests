@@ -2,10 +2,11 @@
 import calls { Seen }
 import test_tabs { BrowserTab, css }
 import server/scenarios { wait }
+import ./helpers/samples { joining, plating, terms }
 import ./main { play }
 import ./market { open_market, open_small_market }
-import ./offers { quote, requote, terms, Terms }
-import ./parts { change_part, joining, plating, post_cold_plate }
+import ./offers { quote, requote, Terms }
+import ./parts { change_part, post_cold_plate }
 
 with scenarios, test_tabs
 

@@ -3,11 +3,12 @@ import tasks
 import server/scenarios { kill, start, wait }
 import ./account { signed_in }
 import ./comparing { Route }
+import ./helpers/samples { cutting, terms }
 import ./lists
 import ./main { play }
 import ./market { Market, open_market }
-import ./offers { quote, requote, terms }
-import ./parts { cancel_part, change_part, cutting }
+import ./offers { quote, requote }
+import ./parts { cancel_part, change_part }
 import ./people { id_of }
 import ./profiles { designer }
 

@@ -1,9 +1,4 @@
-// A day in March 2027, which is the month in which every scene starts.
-pub fn march(day: Int) -> Date { Date.of(2027, 3, day) else panic("March has no such day") }
-
-pub fn slot(step_id: Int, shop_id: Str, needs_on: Int, sends_on: Int) -> Slot {
-  Slot { step_id, shop_id, needs_on: march(needs_on), sends_on: march(sends_on) }
-}
+import ./helpers/samples { march, slot }
 
 fn is_route(slots: [Slot]) -> Bool {
   Plan { step_ids: [7, 4], shipping_days: 2, today: march(2), deadline: march(12) }.is_route(slots)

@@ -4,10 +4,11 @@ import server/scenarios { TestClient, move_clock, wait }
 import ../share/warnings { part_has_changed }
 import ./account { sign_in_by_form, signed_in }
 import ./drawings { attach }
+import ./helpers/samples { cutting, joining, plating, terms }
 import ./lists
 import ./main { play }
-import ./offers { quote, requote, terms }
-import ./parts { change_part, cutting, joining, plating, post_cold_plate }
+import ./offers { quote, requote }
+import ./parts { change_part, post_cold_plate }
 import ./profiles { designer, shop }
 
 with scenarios, test_tabs

@@ -4,15 +4,15 @@ import time
 import server/scenarios { checkpoint, move_clock, wait }
 import ./account { sign_in_by_form, signed_in }
 import ./awards { award_of }
-import ./chain { march }
 import ./comparing
 import ./drawings { attach }
 import ./handoffs
+import ./helpers/samples { cold_plate, cutting, joining, march, plating, terms }
 import ./lists
 import ./main { play }
 import ./market { Market, open_small_market }
-import ./offers { quote, terms }
-import ./parts { change_part, cold_plate, cutting, joining, plating, post_cold_plate }
+import ./offers { quote }
+import ./parts { change_part, post_cold_plate }
 import ./posting { Posting }
 import ./profiles { designer, shop }
 

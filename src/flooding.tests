@@ -4,14 +4,13 @@ import calls { Seen }
 import tasks
 import server/backend { fake_user }
 import server/saved_state
-import ./chain { slot }
+import ./helpers/samples { cold_plate, cutting, joining, offer_for, on_march, slot }
 import ./lists
 import ./parts
-import ./parts { cold_plate, cutting, joining }
 import ./posting { Part, Pick, Posting, Step }
 import ./profiles
 import ./reopening
-import ./state { offer_for, on_march, State }
+import ./state { State }
 
 fn largest_posting() -> Posting {
   var posting = cold_plate()

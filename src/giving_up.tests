@@ -2,7 +2,6 @@ import tasks
 import test_tabs { css }
 import server/scenarios
 import ./account { signed_in }
-import ./handoffs
 import ./handoffs { sending }
 import ./main { play }
 import ./market { awarded_market, go_to }

@@ -2,11 +2,10 @@ import calls { ExportCall }
 import test_tabs { css }
 import server/scenarios { TestClient, wait }
 import ./awards { award_of }
-import ./chain { march }
+import ./helpers/samples { joining, march, terms }
 import ./main { play }
 import ./market { Market, open_market }
-import ./offers { quote, terms }
-import ./parts { joining }
+import ./offers { quote }
 
 with scenarios
 

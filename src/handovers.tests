@@ -1,16 +1,15 @@
 // After a new award: who the neighbors are, and when a held step is due.
 import test_tabs { css }
 import server/scenarios
-import ./chain { march }
 import ./handoffs { addresses_sent_to }
+import ./helpers/samples { joining, march, terms }
 import ./main { play }
 import ./market { go_to, Market, reopened_market }
 import ./new_routes {
   award_first, confirmed_market, earliest_starts, reopen_with_cy_late, replace_cy, routes_of,
   sent_market,
 }
-import ./offers { quote, terms }
-import ./parts { joining }
+import ./offers { quote }
 import ./profiles { shop }
 import ./progress { troubles }
 

@@ -3,10 +3,11 @@ import test_tabs { css }
 import server/scenarios { wait }
 import ./account { joined }
 import ./handoffs { rush_awarded }
+import ./helpers/samples { plating, terms }
 import ./main { play }
 import ./market { open_market }
-import ./offers { quote, terms }
-import ./parts { cancel_part, change_part, plating, post_cold_plate }
+import ./offers { quote }
+import ./parts { cancel_part, change_part, post_cold_plate }
 import ./profiles { designer, shop }
 
 with scenarios, test_tabs

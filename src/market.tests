@@ -10,13 +10,13 @@ import calls { ExportCall, Seen }
 import server/scenarios { checkpoint, move_clock, TestClient, wait }
 import ./account { signed_in }
 import ./awards { award_of }
-import ./chain { march }
 import ./comparing { Comparison, Quote }
 import ./giving_up
 import ./handoffs { Job, sending }
+import ./helpers/samples { cold_plate, cutting, joining, march, plating, terms }
 import ./offer { Price }
-import ./offers { quote, requote, terms, Terms }
-import ./parts { cold_plate, cutting, joining, plating, post_cold_plate }
+import ./offers { quote, requote, Terms }
+import ./parts { post_cold_plate }
 import ./people { id_of }
 import ./profiles { designer, shop }
 import ./reopening

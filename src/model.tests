@@ -7,25 +7,22 @@ import time { Date }
 import server/backend { fake_user }
 import server/saved_state
 import ./awards
-import ./chain { march }
 import ./comparing
 import ./giving_up
 import ./handoffs
+import ./helpers/samples { cold_plate, march }
 import ./lists
 import ./notices
 import ./offer { Price, Standing, Usd }
-import ./offers
 import ./offers { Terms }
 import ./parts
-import ./parts { cold_plate }
 import ./posting { Pick, Posting, Step }
+import ./profile
 import ./profiles
 import ./progress { Progress, Trouble }
 import ./quoting
 import ./reopening
 import ./state { State }
-import ./profile
-import ./whereabouts
 import ./whereabouts { Line, Situation }
 
 // ## The model

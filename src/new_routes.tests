@@ -1,12 +1,12 @@
 // The routes for a reopened part. market.tests has the figures.
 import server/scenarios { TestClient }
 import ./awards { award_of }
+import ./helpers/samples { joining, plating, terms }
 import ./lists
 import ./main { play }
 import ./market { awarded_market, go_to, Market, reopened_market, set_disabled }
 import ./offer { Usd }
-import ./offers { quote, terms }
-import ./parts { joining, plating }
+import ./offers { quote }
 import ./posting { Pick }
 import ./profiles { shop }
 import ./quoting

@@ -2,11 +2,12 @@ import test_tabs { BrowserTab, css }
 import server/scenarios { TestClient, wait }
 import ./account { signed_in }
 import ./handovers { detoured_market }
+import ./helpers/samples { joining, plating, terms }
 import ./main { play }
 import ./market { awarded_market, go_to, Market, set_disabled }
 import ./new_routes { award_first, confirmed_market, reopen_with_cy_late, replace_cy, sent_market }
-import ./offers { quote, terms }
-import ./parts { cancel_part, plating }
+import ./offers { quote }
+import ./parts { cancel_part }
 import ./progress { troubles }
 
 with scenarios
@@ -85,7 +86,7 @@ test "a shop that wins its step back isn't told to return the part" {
     market.give_up(market.di, 1)
     market.reopen_from(1)
     expect [market.cy, market.di].map(on_board) == [[([1], some(:send_back))], [([1], some(:hold))]]
-    _ = quote(market.cy, market.part, parts.joining, terms(500, 17, 17))
+    _ = quote(market.cy, market.part, joining, terms(500, 17, 17))
     market.change(market.ed, 90, terms(90, 19, 20))
     award_first(market)
     expect [market.cy, market.di].map(on_board) == [[], [([1], some(:send_back))]]

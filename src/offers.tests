@@ -1,15 +1,11 @@
 import server/scenarios { TestClient, wait }
 import ../share/warnings { part_has_changed }
 import ./account { joined, signed_in }
-import ./chain { march }
+import ./helpers/samples { cutting, joining, terms }
 import ./main { play }
-import ./parts { cancel_part, change_part, cutting, joining, post_cold_plate }
+import ./parts { cancel_part, change_part, post_cold_plate }
 import ./people { id_of }
 import ./profiles { designer, shop }
-
-pub fn terms(price: Price, needs_on: Int, sends_on: Int) -> Terms {
-  Terms { price, needs_on: march(needs_on), sends_on: march(sends_on), note: "" }
-}
 
 fn revision_of(client: TestClient, part_id: Str) -> Seen<Int> {
   Seen.of(client.send(Server.parts.sheet(part_id)).revision)

@@ -1,30 +1,13 @@
 import server/scenarios { TestClient, anonymous, wait }
 import ./account { joined, signed_in }
-import ./chain { march }
 import ./drawings { attach }
+import ./helpers/samples { cold_plate, cutting, joining, march, terms }
 import ./main { play }
-import ./offers { quote, terms }
+import ./offers { quote }
 import ./people { id_of }
-import ./quoting
-import ./posting { Step, Steps, Work }
+import ./posting { Steps }
 import ./profiles { designer, shop }
-
-// These ids are out of order, so that code which took one for a position would be caught.
-pub const cutting = 30
-pub const joining = 10
-pub const plating = 20
-
-// It's due on March 20, and takes two days to ship.
-pub fn cold_plate() -> Posting {
-  steps: List<Step> = [
-    Step { id: cutting, process: :cutting, detail: "Waterjet the base" },
-    Step { id: joining, process: :joining, detail: "Braze the fins" },
-    Step { id: plating, process: :plating, detail: "Nickel, 5 µm" },
-  ]
-
-  work = Work { title: "Cold plate", material: "C110 copper", quantity: 4, notes: "", steps }
-  Posting { work, deadline: march(20), shipping_days: 2 }
-}
+import ./quoting
 
 pub fn post_cold_plate(owner: TestClient) -> Text { owner.send(Server.parts.post(cold_plate())) }
 

@@ -2,8 +2,8 @@
 // played `sent_market` from new_routes.tests. Never write it again with newer code.
 import server/scenarios { kill, start }
 import ./account { signed_in }
-import ./chain { march }
 import ./handoffs { addresses_sent_to }
+import ./helpers/samples { march }
 import ./lists
 import ./main { play_on }
 import ./market { go_to, Market }

@@ -7,11 +7,11 @@ import ./account { signed_in }
 import ./awards
 import ./drawings { attach }
 import ./handoffs { sending }
+import ./helpers/samples { cutting, joining, plating, terms }
 import ./main { play }
 import ./market { awarded_market, Market, open_market }
 import ./new_routes { award_first }
-import ./offers { quote, requote, terms }
-import ./parts { cutting, joining, plating }
+import ./offers { quote, requote }
 import ./posting { Pick }
 import ./profiles { designer }
 import ./whereabouts

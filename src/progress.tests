@@ -1,6 +1,6 @@
 import test_tabs { css }
 import server/scenarios { wait }
-import ./chain { march }
+import ./helpers/samples { march }
 import ./lists
 import ./main { play }
 import ./market { awarded_market, go_to, Market, set_disabled }

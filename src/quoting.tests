@@ -4,11 +4,12 @@ import server/scenarios { TestClient, wait }
 import ../share/warnings { part_has_changed }
 import ./account { signed_in }
 import ./drawings { attach }
+import ./helpers/samples { cutting, plating, terms }
 import ./lists
 import ./main { play }
+import ./offers { quote, requote }
+import ./parts { change_part, post_cold_plate }
 import ./people { id_of }
-import ./offers { quote, requote, terms }
-import ./parts { change_part, cutting, plating, post_cold_plate }
 import ./profiles { designer, shop }
 
 with scenarios, test_tabs

@@ -2,10 +2,11 @@
 import test_tabs { css }
 import server/scenarios { wait }
 import ./account { signed_in }
+import ./helpers/samples { joining, terms }
 import ./main { play }
 import ./market { open_small_market }
-import ./offers { quote, terms }
-import ./parts { change_part, joining }
+import ./offers { quote }
+import ./parts { change_part }
 import ./people { id_of }
 
 with scenarios, test_tabs

@@ -2,16 +2,15 @@ import calls { Seen }
 import tasks
 import server/scenarios { TestClient }
 import ./account { signed_in }
-import ./chain { march }
 import ./drawings { attach }
-import ./handoffs
-import ./lists
 import ./handoffs { sending }
+import ./helpers/samples { cutting, joining, march, plating, terms }
+import ./lists
 import ./main { play }
 import ./market { awarded_market, go_to, Market, reopened_market, set_disabled }
 import ./notices { on_board }
-import ./offers { quote, terms }
-import ./parts { cancel_part, change_part, cutting, joining, plating }
+import ./offers { quote }
+import ./parts { cancel_part, change_part }
 import ./profiles { designer, shop }
 
 with scenarios

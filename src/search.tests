@@ -1,4 +1,4 @@
-import ./chain { march, slot }
+import ./helpers/samples { march, slot }
 
 fn three_steps(shipping_days: chain.ShippingDays) -> Plan {
   Plan { step_ids: [0, 1, 2], shipping_days, today: march(2), deadline: march(20) }

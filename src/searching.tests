@@ -3,10 +3,11 @@ import test_tabs { BrowserTab, css }
 import server/scenarios { TestClient, wait }
 import ../share/limits { max_steps }
 import ../share/processes { Process }
+import ./helpers/samples { cold_plate, terms }
 import ./main { play }
 import ./market { reopened_market }
-import ./offers { quote, terms }
-import ./parts { cold_plate, post_cold_plate }
+import ./offers { quote }
+import ./parts { post_cold_plate }
 import ./posting { Step }
 import ./profiles { designer, shop }
 

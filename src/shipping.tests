@@ -2,11 +2,11 @@
 import test_tabs { css }
 import server/scenarios { wait }
 import ./awards { award_of }
-import ./chain { march }
+import ./helpers/samples { joining, march, terms }
 import ./main { play }
 import ./market { open_small_market }
-import ./offers { quote, requote, terms }
-import ./parts { change_part, joining }
+import ./offers { quote, requote }
+import ./parts { change_part }
 
 with scenarios, test_tabs
 

@@ -6,12 +6,12 @@ import server/backend { fake_user }
 import server/saved_state
 import server/scenarios { TestClient }
 import ./account { joined, signed_in }
+import ./helpers/samples { on_march }
 import ./main { play }
 import ./people { id_of }
 import ./profile { Company }
-import ./profiles
 import ./profiles { designer, Details, shop }
-import ./state { on_march, State }
+import ./state { State }
 
 const taken = "That name is taken by another shop."
 

@@ -2,9 +2,8 @@
 // would notice if a rule were weakened or removed.
 import server/backend_uploads { SavedFile }
 import server/private_rows { Private }
-import ./chain { march, slot }
+import ./helpers/samples { cold_plate, cutting, joining, march, offer_for, on_march, plating, slot }
 import ./offer { Bid }
-import ./parts { cold_plate, cutting, joining, plating }
 import ./posting { Drawing, Pick, Status }
 import ./profile { Contact }
 
@@ -18,14 +17,6 @@ fn set_side(edit db: State, user_id: Str, side: Side) {
 }
 
 fn part_by(designer_id: Str) -> Part { Part { designer_id, posting: cold_plate() } }
-
-pub fn offer_for(booked: Slot) -> Offer {
-  Offer {
-    slot: booked,
-    bid: Private(booked.shop_id, Bid { price: 100, note: "" }),
-    part_revision: 1,
-  }
-}
 
 fn offer_by(shop_id: Str) -> Offer { offer_for(slot(cutting, shop_id, 2, 4)) }
 
@@ -53,10 +44,6 @@ fn is_allowed(user_id: Str, role: Int = 0, make_edit: fn(edit State)) -> Bool {
   var after = sample_state()
   make_edit(edit after)
   rules_allow(sample_state(), after, saved_state.fake_tx(user_id, on_march(1), role))
-}
-
-pub fn on_march(day: Int) -> Moment {
-  time.parse("2027-03-{day.zero_pad(2)}T12:00:00Z") else panic("March has no such day")
 }
 
 fn rules_allow(before: State, after: State, take tx: saved_state.Tx) -> Bool {

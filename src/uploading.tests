@@ -2,10 +2,11 @@
 import test_tabs { BrowserTab, css, in_row }
 import server/scenarios { wait }
 import ./drawings { start_slow_upload }
+import ./helpers/samples { cold_plate, cutting, terms }
 import ./main { play }
 import ./market { Market, open_market, open_small_market }
-import ./offers { quote, terms }
-import ./parts { cold_plate, cutting }
+import ./offers { quote }
+import ./parts
 
 with scenarios, test_tabs
 

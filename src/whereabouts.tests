@@ -2,13 +2,13 @@
 // figures.
 import server/scenarios { TestClient, wait }
 import ./account { signed_in }
-import ./chain { march }
 import ./handovers { detoured_market }
+import ./helpers/samples { joining, march, plating, terms }
 import ./main { play }
 import ./market { awarded_market, go_to, Market, open_market, reopened_market }
 import ./new_routes { award_first, reopen_with_cy_late, sent_market }
-import ./offers { quote, terms }
-import ./parts { cancel_part, joining, plating }
+import ./offers { quote }
+import ./parts { cancel_part }
 import ./profiles { designer, shop }
 
 with scenarios

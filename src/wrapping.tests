@@ -5,9 +5,10 @@ import ./account { joined, signed_in }
 import ./drawings { attach }
 import ./giving_up
 import ./handoffs { sending }
+import ./helpers/samples { cold_plate, cutting, joining, plating, terms }
 import ./main { play }
-import ./offers { quote, terms, Terms }
-import ./parts { change_part, cold_plate, cutting, joining, plating }
+import ./offers { quote, Terms }
+import ./parts { change_part }
 import ./people
 import ./profile { Side }
 import ./profiles { Details, shop }
