@@ -2,21 +2,21 @@ import calls { Edit, Seen }
 import server/access_test { Customer }
 import server/scenarios { TestClient, anonymous }
 import server/two_worlds
-import ./account { joined, signed_in }
 import ./awards { award_of }
 import ./comparing
 import ./drawings { attach }
 import ./giving_up
 import ./handoffs { sending }
+import ./helpers/accounts { designer, invited, joined, shop, signed_in }
 import ./helpers/samples { cold_plate, cutting, joining, plating, terms }
 import ./main { play }
 import ./market { open_market }
 import ./notices
 import ./offers { quote, requote, Terms }
 import ./parts { cancel_part, change_part }
-import ./people { invited }
+import ./people
 import ./posting { Tracking }
-import ./profiles { designer, shop }
+import ./profiles
 import ./reopening
 import ./whereabouts
 

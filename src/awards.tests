@@ -1,16 +1,14 @@
 import calls { Edit, ExportCall, Seen }
 import tasks
 import server/scenarios { kill, start, wait }
-import ./account { signed_in }
 import ./comparing { Route }
+import ./helpers/accounts { designer, set_disabled }
 import ./helpers/samples { cutting, terms }
 import ./lists
 import ./main { play }
 import ./market { Market, open_market }
 import ./offers { quote, requote }
 import ./parts { cancel_part, change_part }
-import ./people { id_of }
-import ./profiles { designer }
 
 with scenarios
 
@@ -97,17 +95,17 @@ test "an award fails if the route has stopped working since it was shown" {
 
 test "a disabled shop can't be awarded, and a disabled designer's parts leave the board" {
   play(() => {
-    (market, admin) = (open_market(), signed_in("admin"))
+    market = open_market()
     rush = rush_route(market)
-    admin.send(Server.people.set_disabled(id_of(admin, "cy"), true))
+    set_disabled("cy", true)
     expect market.compare().routes.map(route => route.finishes_on.day) == [18]
     expect market.ann.send(award_of(market.part, rush)) fails e
       and e.message.starts_with("The offer from cy Co no longer stands.")
 
-    admin.send(Server.people.set_disabled(id_of(admin, "cy"), false))
+    set_disabled("cy", false)
     expect rush_route(market) == rush
 
-    admin.send(Server.people.set_disabled(id_of(admin, "ann"), true))
+    set_disabled("ann", true)
     expect market.bo.send(Server.lists.board()).is_empty()
   })
 }

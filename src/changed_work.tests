@@ -2,14 +2,14 @@
 import test_tabs { BrowserTab, css }
 import server/scenarios { TestClient, move_clock, wait }
 import ../share/warnings { part_has_changed }
-import ./account { sign_in_by_form, signed_in }
+import ./account
 import ./drawings { attach }
+import ./helpers/accounts { designer, shop, sign_in_by_form, signed_in }
 import ./helpers/samples { cutting, joining, plating, terms }
 import ./lists
 import ./main { play }
 import ./offers { quote, requote }
 import ./parts { change_part, post_cold_plate }
-import ./profiles { designer, shop }
 
 with scenarios, test_tabs
 

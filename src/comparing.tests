@@ -1,10 +1,9 @@
 import server/scenarios { wait }
-import ./account { signed_in }
+import ./helpers/accounts { designer, signed_in }
 import ./helpers/samples { cold_plate, march, plating }
 import ./main { play }
 import ./market { Market, open_market }
 import ./parts { change_part }
-import ./profiles { designer }
 
 with scenarios
 

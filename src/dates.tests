@@ -2,11 +2,11 @@
 import test_tabs { css, open_blank_tab }
 import time
 import server/scenarios { checkpoint, move_clock, wait }
-import ./account { sign_in_by_form, signed_in }
 import ./awards { award_of }
 import ./comparing
 import ./drawings { attach }
 import ./handoffs
+import ./helpers/accounts { designer, shop, sign_in_by_form, signed_in }
 import ./helpers/samples { cold_plate, cutting, joining, march, plating, terms }
 import ./lists
 import ./main { play }
@@ -14,7 +14,6 @@ import ./market { Market, open_small_market }
 import ./offers { quote }
 import ./parts { change_part, post_cold_plate }
 import ./posting { Posting }
-import ./profiles { designer, shop }
 
 fn wait_until(utc: Str) {
   moment = time.parse(utc) else panic("that isn't a time")

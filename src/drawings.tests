@@ -1,9 +1,9 @@
 import test_tabs { BrowserTab, css }
 import server/scenarios { TestClient, anonymous, wait }
+import ./helpers/accounts { designer, shop }
 import ./main { play }
 import ./market { open_market }
 import ./parts { cancel_part, post_cold_plate }
-import ./profiles { designer, shop }
 
 pub fn attach(client: TestClient, part_id: Str, name: Str) {
   upload = calls.Upload<10_000_000> {

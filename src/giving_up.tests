@@ -1,11 +1,10 @@
 import tasks
 import test_tabs { css }
 import server/scenarios
-import ./account { signed_in }
 import ./handoffs { sending }
+import ./helpers/accounts { designer, signed_in }
 import ./main { play }
 import ./market { awarded_market, go_to }
-import ./profiles { designer }
 
 with scenarios
 

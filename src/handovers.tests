@@ -2,6 +2,7 @@
 import test_tabs { css }
 import server/scenarios
 import ./handoffs { addresses_sent_to }
+import ./helpers/accounts { shop }
 import ./helpers/samples { joining, march, terms }
 import ./main { play }
 import ./market { go_to, Market, reopened_market }
@@ -10,7 +11,6 @@ import ./new_routes {
   sent_market,
 }
 import ./offers { quote }
-import ./profiles { shop }
 import ./progress { troubles }
 
 with scenarios

@@ -1,14 +1,13 @@
 // These read each list back from the page. market.tests has the figures.
 import test_tabs { css }
 import server/scenarios { wait }
-import ./account { joined }
 import ./handoffs { rush_awarded }
+import ./helpers/accounts { designer, joined, shop }
 import ./helpers/samples { plating, terms }
 import ./main { play }
 import ./market { open_market }
 import ./offers { quote }
 import ./parts { cancel_part, change_part, post_cold_plate }
-import ./profiles { designer, shop }
 
 with scenarios, test_tabs
 

@@ -8,17 +8,15 @@
 // plating starts before any joining ends.
 import calls { ExportCall, Seen }
 import server/scenarios { checkpoint, move_clock, TestClient, wait }
-import ./account { signed_in }
 import ./awards { award_of }
 import ./comparing { Comparison, Quote }
 import ./giving_up
 import ./handoffs { Job, sending }
+import ./helpers/accounts { designer, shop }
 import ./helpers/samples { cold_plate, cutting, joining, march, plating, terms }
 import ./offer { Price }
 import ./offers { quote, requote, Terms }
 import ./parts { post_cold_plate }
-import ./people { id_of }
-import ./profiles { designer, shop }
 import ./reopening
 
 pub data Market {
@@ -123,11 +121,6 @@ pub fn Market.confirm(self, client: TestClient, price: Price) {
 pub fn Market.withdraw(self, client: TestClient, price: Price) {
   was = @offer_at(price)
   client.send(Server.offers.withdraw(@part, was.id, Seen.of(was.terms)))
-}
-
-pub fn set_disabled(name: Str, is_disabled: Bool) {
-  admin = signed_in("admin")
-  admin.send(Server.people.set_disabled(id_of(admin, name), is_disabled))
 }
 
 pub fn Market.compare(self) -> Comparison { @ann.send(Server.comparing.compare(@part)) }

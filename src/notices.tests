@@ -1,10 +1,10 @@
 import test_tabs { BrowserTab, css }
 import server/scenarios { TestClient, wait }
-import ./account { signed_in }
 import ./handovers { detoured_market }
+import ./helpers/accounts { set_disabled, signed_in }
 import ./helpers/samples { joining, plating, terms }
 import ./main { play }
-import ./market { awarded_market, go_to, Market, set_disabled }
+import ./market { awarded_market, go_to, Market }
 import ./new_routes { award_first, confirmed_market, reopen_with_cy_late, replace_cy, sent_market }
 import ./offers { quote }
 import ./parts { cancel_part }

@@ -1,11 +1,9 @@
 import server/scenarios { TestClient, wait }
 import ../share/warnings { part_has_changed }
-import ./account { joined, signed_in }
+import ./helpers/accounts { designer, joined, set_disabled, shop }
 import ./helpers/samples { cutting, joining, terms }
 import ./main { play }
 import ./parts { cancel_part, change_part, post_cold_plate }
-import ./people { id_of }
-import ./profiles { designer, shop }
 
 fn revision_of(client: TestClient, part_id: Str) -> Seen<Int> {
   Seen.of(client.send(Server.parts.sheet(part_id)).revision)
@@ -87,11 +85,10 @@ test "nobody quotes for work that has changed unseen, or for a canceled part" wi
 test "while its designer is disabled, an offer can be withdrawn but not made or changed"
     with scenarios {
   play(() => {
-    (part, bo, cy, admin) =
-      (post_cold_plate(designer("ann")), shop("bo"), shop("cy"), signed_in("admin"))
+    (part, bo, cy) = (post_cold_plate(designer("ann")), shop("bo"), shop("cy"))
     usual = terms(100, 2, 4)
     (kept, dropped) = (quote(bo, part, cutting, usual), quote(bo, part, joining, usual))
-    admin.send(Server.people.set_disabled(id_of(admin, "ann"), true))
+    set_disabled("ann", true)
 
     making = Server.offers.make(part, cutting, Seen.of(1), usual)
     expect cy.send(making) fails e and e.kind is :not_found
@@ -99,7 +96,7 @@ test "while its designer is disabled, an offer can be withdrawn but not made or 
     expect requote(bo, part, kept, usual, terms(90, 2, 4)) fails e and e.message.contains("on hold")
     bo.send(Server.offers.withdraw(part, dropped, Seen.of(usual)))
 
-    admin.send(Server.people.set_disabled(id_of(admin, "ann"), false))
+    set_disabled("ann", false)
     requote(bo, part, kept, usual, terms(90, 2, 4))
     _ = cy.send(making)
   })

@@ -1,12 +1,10 @@
 import server/scenarios { TestClient, anonymous, wait }
-import ./account { joined, signed_in }
 import ./drawings { attach }
+import ./helpers/accounts { designer, joined, set_disabled, shop, signed_in }
 import ./helpers/samples { cold_plate, cutting, joining, march, terms }
 import ./main { play }
 import ./offers { quote }
-import ./people { id_of }
 import ./posting { Steps }
-import ./profiles { designer, shop }
 import ./quoting
 
 pub fn post_cold_plate(owner: TestClient) -> Text { owner.send(Server.parts.post(cold_plate())) }
@@ -108,7 +106,7 @@ type Exit = designer_disabled | deadline_passed | canceled
 
 test "the link to a part that has left the board works only for shops that quoted" with scenarios {
   play(() => {
-    (ann, bo, cy, admin) = (designer("ann"), shop("bo"), shop("cy"), signed_in("admin"))
+    (ann, bo, cy) = (designer("ann"), shop("bo"), shop("cy"))
     id = post_cold_plate(ann)
     change_part(ann, id, it => { it.deadline = march(2) })
     attach(ann, id, "base.step")
@@ -117,7 +115,7 @@ test "the link to a part that has left the board works only for shops that quote
     drawing: Text = "/drawings/{id}/{cy.send(Server.parts.sheet(id)).drawings[0].id}"
 
     match each(Exit.designer_disabled, :deadline_passed, :canceled) {
-      :designer_disabled => admin.send(Server.people.set_disabled(id_of(admin, "ann"), true))
+      :designer_disabled => set_disabled("ann", true)
       :deadline_passed => wait(24h)
       :canceled => cancel_part(ann, id)
     }

@@ -1,9 +1,9 @@
 // A designer posts and revises parts through the page.
 import test_tabs { css }
 import server/scenarios
+import ./helpers/accounts { designer, shop }
 import ./main { play }
 import ./parts { post_cold_plate }
-import ./profiles { designer, shop }
 
 with scenarios, test_tabs
 

@@ -1,8 +1,8 @@
 // The folder previous_release/ has the store that the release before re-routing left, after it had
 // played `sent_market` from new_routes.tests. Never write it again with newer code.
 import server/scenarios { kill, start }
-import ./account { signed_in }
 import ./handoffs { addresses_sent_to }
+import ./helpers/accounts { signed_in }
 import ./helpers/samples { march }
 import ./lists
 import ./main { play_on }

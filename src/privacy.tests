@@ -3,17 +3,16 @@
 import calls { ExportCall }
 import server/scenarios { TestClient, anonymous }
 import server/two_worlds { Worlds }
-import ./account { signed_in }
 import ./awards
 import ./drawings { attach }
 import ./handoffs { sending }
+import ./helpers/accounts { designer, signed_in }
 import ./helpers/samples { cutting, joining, plating, terms }
 import ./main { play }
 import ./market { awarded_market, Market, open_market }
 import ./new_routes { award_first }
 import ./offers { quote, requote }
 import ./posting { Pick }
-import ./profiles { designer }
 import ./whereabouts
 
 // Di's prices are the lowest in one world, and the highest in the other.

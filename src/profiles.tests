@@ -1,24 +1,7 @@
 import test_tabs { open_tab }
-import server/scenarios { TestClient }
-import ./account { join_by_form, joined }
+import server/scenarios
+import ./helpers/accounts { details_of, join_by_form, joined, shop }
 import ./main { play }
-
-// Someone called "ann" works at "ann Co", whose address is "1 ann Street".
-pub fn designer(name: Str) -> TestClient { with_profile(name, :designer, []) }
-
-pub fn shop(name: Str, processes: List<Process> = []) -> TestClient {
-  with_profile(name, :shop, processes)
-}
-
-fn with_profile(name: Str, side: Side, processes: List<Process>) -> TestClient {
-  client = joined(name)
-  client.send(Server.profiles.create(side, details_of(name, processes)))
-  client
-}
-
-fn details_of(name: Str, processes: List<Process>) -> Details {
-  Details { company: "{name} Co", address: "1 {name} Street", phone: "555 0100", processes }
-}
 
 test "a newcomer sets up a shop, and later moves it" with scenarios, test_tabs {
   play(() => {

@@ -1,9 +1,10 @@
 import test_tabs { css }
 import server/scenarios { wait }
+import ./helpers/accounts { set_disabled }
 import ./helpers/samples { march }
 import ./lists
 import ./main { play }
-import ./market { awarded_market, go_to, Market, set_disabled }
+import ./market { awarded_market, go_to, Market }
 
 with scenarios
 

@@ -2,15 +2,13 @@
 import test_tabs { BrowserTab, css }
 import server/scenarios { TestClient, wait }
 import ../share/warnings { part_has_changed }
-import ./account { signed_in }
 import ./drawings { attach }
+import ./helpers/accounts { designer, set_disabled, shop }
 import ./helpers/samples { cutting, plating, terms }
 import ./lists
 import ./main { play }
 import ./offers { quote, requote }
 import ./parts { change_part, post_cold_plate }
-import ./people { id_of }
-import ./profiles { designer, shop }
 
 with scenarios, test_tabs
 
@@ -80,9 +78,9 @@ test "a shop confirms its offer after a revision, and sees it lapse" {
 
 test "a shop is told that a part is on hold, and can only withdraw" {
   play(() => {
-    (part, bo, admin) = (post_cold_plate(designer("ann")), shop("bo"), signed_in("admin"))
+    (part, bo) = (post_cold_plate(designer("ann")), shop("bo"))
     for offered in [terms(100, 2, 5), terms(200, 2, 3)] { _ = quote(bo, part, cutting, offered) }
-    admin.send(Server.people.set_disabled(id_of(admin, "ann"), true))
+    set_disabled("ann", true)
     tab = bo.open_tab("/parts/{part}")
     expect tab.is_visible("On hold")
     expect tab.texts(css(".step-cards button")) == ["Withdraw", "Withdraw"]

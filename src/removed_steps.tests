@@ -1,13 +1,12 @@
 // What becomes of a shop's offer when the designer removes its step.
 import test_tabs { css }
 import server/scenarios { wait }
-import ./account { signed_in }
+import ./helpers/accounts { set_disabled }
 import ./helpers/samples { joining, terms }
 import ./main { play }
 import ./market { open_small_market }
 import ./offers { quote }
 import ./parts { change_part }
-import ./people { id_of }
 
 with scenarios, test_tabs
 
@@ -32,18 +31,14 @@ test "an offer for a removed step isn't counted on the board, and is withdrawn f
 
 test "an offer for a removed step can be withdrawn while its part is on hold or overdue" {
   play(() => {
-    (market, admin) = (open_small_market(), signed_in("admin"))
+    market = open_small_market()
     _ = quote(market.bo, market.part, joining, terms(150, 4, 6))
     change_part(market.ann, market.part, it => {
       it.work.steps.truncate(1)
       it.deadline.day = 1
     })
 
-    if each(true, false) {
-      admin.send(Server.people.set_disabled(id_of(admin, "ann"), true))
-    } else {
-      wait(24h)
-    }
+    if each(true, false) { set_disabled("ann", true) } else { wait(24h) }
 
     tab = market.bo.open_tab(market.address())
     tab.click("Withdraw the $150 offer")

@@ -1,17 +1,16 @@
 import calls { Seen }
 import tasks
 import server/scenarios { TestClient }
-import ./account { signed_in }
 import ./drawings { attach }
 import ./handoffs { sending }
+import ./helpers/accounts { designer, set_disabled, shop, signed_in }
 import ./helpers/samples { cutting, joining, march, plating, terms }
 import ./lists
 import ./main { play }
-import ./market { awarded_market, go_to, Market, reopened_market, set_disabled }
+import ./market { awarded_market, go_to, Market, reopened_market }
 import ./notices { on_board }
 import ./offers { quote }
 import ./parts { cancel_part, change_part }
-import ./profiles { designer, shop }
 
 with scenarios
 

@@ -1,10 +1,10 @@
 // A part is reopened through the page. market.tests has the figures.
 import test_tabs { css }
 import server/scenarios { wait }
+import ./helpers/accounts { shop }
 import ./main { play }
 import ./market { awarded_market, go_to, reopened_market }
 import ./new_routes { confirmed_market, reopen_with_cy_late, sent_market }
-import ./profiles { shop }
 import ./reopening { winners }
 
 with scenarios, test_tabs

@@ -3,13 +3,13 @@ import test_tabs { BrowserTab, css }
 import server/scenarios { TestClient, wait }
 import ../share/limits { max_steps }
 import ../share/processes { Process }
+import ./helpers/accounts { designer, shop }
 import ./helpers/samples { cold_plate, terms }
 import ./main { play }
 import ./market { reopened_market }
 import ./offers { quote }
 import ./parts { post_cold_plate }
 import ./posting { Step }
-import ./profiles { designer, shop }
 
 with scenarios, test_tabs
 

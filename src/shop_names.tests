@@ -5,12 +5,11 @@ import test_tabs
 import server/backend { fake_user }
 import server/saved_state
 import server/scenarios { TestClient }
-import ./account { joined, signed_in }
+import ./helpers/accounts { designer, joined, set_disabled, shop }
 import ./helpers/samples { on_march }
 import ./main { play }
-import ./people { id_of }
 import ./profile { Company }
-import ./profiles { designer, Details, shop }
+import ./profiles { Details }
 import ./state { State }
 
 const taken = "That name is taken by another shop."
@@ -33,10 +32,8 @@ fn bos_machining() -> TestClient {
 test "a shop can't take another's name, however it's punctuated, even if that one is disabled"
     with scenarios {
   play(() => {
-    (_, cy, newcomer, admin) = (bos_machining(), shop("cy"), joined("di"), signed_in("admin"))
-    if each(false, true) {
-      admin.send(Server.people.set_disabled(id_of(admin, "bo"), true))
-    }
+    (_, cy, newcomer) = (bos_machining(), shop("cy"), joined("di"))
+    if each(false, true) { set_disabled("bo", true) }
 
     for name in ["Bo's Machining", "BOS  machining.", "Bo’s-Machining"] {
       expect newcomer.send(Server.profiles.create(:shop, named(name))) fails e

@@ -1,15 +1,14 @@
 // Who is told where the part is, and which of them are told the shop's name. market.tests has the
 // figures.
 import server/scenarios { TestClient, wait }
-import ./account { signed_in }
 import ./handovers { detoured_market }
+import ./helpers/accounts { designer, shop, signed_in }
 import ./helpers/samples { joining, march, plating, terms }
 import ./main { play }
 import ./market { awarded_market, go_to, Market, open_market, reopened_market }
 import ./new_routes { award_first, reopen_with_cy_late, sent_market }
 import ./offers { quote }
 import ./parts { cancel_part }
-import ./profiles { designer, shop }
 
 with scenarios
 

@@ -1,17 +1,17 @@
 // Whatever people type has to wrap within its place. These tests measure that in Chromium.
 import test_tabs { BrowserTab, css }
 import server/scenarios { TestClient }
-import ./account { joined, signed_in }
 import ./drawings { attach }
 import ./giving_up
 import ./handoffs { sending }
+import ./helpers/accounts { joined, shop, signed_in }
 import ./helpers/samples { cold_plate, cutting, joining, plating, terms }
 import ./main { play }
 import ./offers { quote, Terms }
 import ./parts { change_part }
 import ./people
 import ./profile { Side }
-import ./profiles { Details, shop }
+import ./profiles { Details }
 
 with scenarios, test_tabs
 
