@@ -2,18 +2,17 @@ import calls { Edit, Seen }
 import server/access_test { Customer }
 import server/scenarios { TestClient, anonymous }
 import server/two_worlds
-import ./awards { award_of }
 import ./comparing
-import ./drawings { attach }
 import ./giving_up
-import ./handoffs { sending }
+import ./handoffs
 import ./helpers/accounts { designer, invited, joined, shop, signed_in }
+import ./helpers/requests { attach, award_of, cancel_part, change_part, quote, requote, sending }
 import ./helpers/samples { cold_plate, cutting, joining, plating, terms }
 import ./main { play }
 import ./market { open_market }
 import ./notices
-import ./offers { quote, requote, Terms }
-import ./parts { cancel_part, change_part }
+import ./offers { Terms }
+import ./parts
 import ./people
 import ./posting { Tracking }
 import ./profiles

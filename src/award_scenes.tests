@@ -2,11 +2,11 @@
 import calls { Seen }
 import test_tabs { BrowserTab, css }
 import server/scenarios { wait }
+import ./helpers/requests { change_part, post_cold_plate, quote, requote }
 import ./helpers/samples { joining, plating, terms }
 import ./main { play }
 import ./market { open_market, open_small_market }
-import ./offers { quote, requote, Terms }
-import ./parts { change_part, post_cold_plate }
+import ./offers { Terms }
 
 with scenarios, test_tabs
 

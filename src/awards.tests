@@ -1,24 +1,16 @@
-import calls { Edit, ExportCall, Seen }
+import calls { Edit, Seen }
 import tasks
 import server/scenarios { kill, start, wait }
 import ./comparing { Route }
 import ./helpers/accounts { designer, set_disabled }
+import ./helpers/requests { award_of, cancel_part, change_part, picks_of, quote, requote }
 import ./helpers/samples { cutting, terms }
 import ./lists
 import ./main { play }
 import ./market { Market, open_market }
-import ./offers { quote, requote }
-import ./parts { cancel_part, change_part }
+import ./offers
 
 with scenarios
-
-fn picks_of(route: Route) -> List<Pick> {
-  route.quotes.map(it => Pick { offer_id: it.id, revision: it.revision })
-}
-
-pub fn award_of(part_id: Str, route: Route) -> ExportCall<()> {
-  Server.awards.award(part_id, picks_of(route))
-}
 
 fn rush_route(market: Market) -> Route { market.compare().routes[0] }
 

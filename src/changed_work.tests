@@ -1,17 +1,22 @@
 // A shop that has a part on its screen is owed a warning once the work changes.
 import test_tabs { BrowserTab, css }
+import time { Date }
 import server/scenarios { TestClient, move_clock, wait }
 import ../share/warnings { part_has_changed }
 import ./account
-import ./drawings { attach }
+import ./drawings
 import ./helpers/accounts { designer, shop, sign_in_by_form, signed_in }
+import ./helpers/forms { type_offer, withdraw_offer }
+import ./helpers/requests { attach, change_part, post_cold_plate, quote, requote }
 import ./helpers/samples { cutting, joining, plating, terms }
 import ./lists
 import ./main { play }
-import ./offers { quote, requote }
-import ./parts { change_part, post_cold_plate }
+import ./parts
 
 with scenarios, test_tabs
+
+const april_8 = Date { year: 2027, month: 4, day: 8 }
+const april_10 = Date { year: 2027, month: 4, day: 10 }
 
 // It's due in April, so that a session can run out while it's open.
 fn post_with_drawing(owner: TestClient) -> Text {
@@ -25,18 +30,6 @@ fn replace_drawing(owner: TestClient, part_id: Str) {
   drawing = copy owner.send(Server.parts.sheet(part_id)).drawings[0]
   owner.send(Server.drawings.remove(part_id, drawing.id))
   attach(owner, part_id, drawing.name)
-}
-
-fn type_offer(tab: BrowserTab, price: Int) {
-  tab.click("Quote for step 1")
-  tab.type("Price in dollars", "{price}")
-  tab.type("You need it on", "2027-04-08")
-  tab.type("You send it on", "2027-04-10")
-}
-
-fn withdraw(tab: BrowserTab, price: Int) {
-  tab.click("Withdraw the ${price} offer")
-  tab.click("Withdraw it")
 }
 
 fn offers_of(client: TestClient) -> List<Text> {
@@ -57,11 +50,11 @@ test "a shop that withdraws an offer is still warned before its next" {
     if timing is :minutes_before { replace_drawing(ann, part) }
     wait(11m)
     if timing is :on_the_way { tab.set_network(:late_request(3s)) }
-    withdraw(tab, 300)
+    withdraw_offer(tab, 300)
     if timing is :on_the_way { replace_drawing(ann, part) }
     wait(10s)
 
-    type_offer(tab, 123)
+    type_offer(tab, 1, "123", april_8, april_10)
     tab.click("Send offer")
     if timing is not :not_at_all {
       expect is_warned(tab) and offers_of(bo) == []
@@ -80,7 +73,7 @@ test "a shop that withdraws one offer is still warned before it confirms another
     tab = bo.open_tab("/parts/{part}")
     change_part(ann, part, it => { it.work.quantity = 400 })
     wait(1h)
-    withdraw(tab, 300)
+    withdraw_offer(tab, 300)
     tab.click("Confirm the $100 offer")
     tab.click("Confirm for revision 2")
     expect is_warned(tab) and tab.texts(css(".offer .badge")) == ["Needs confirming"]
@@ -100,7 +93,7 @@ test "a shop that signs in again is still warned, and keeps what it typed" {
     (ann, cy) = (designer("ann"), shop("cy"))
     part = post_with_drawing(ann)
     tab = cy.open_tab("/parts/{part}")
-    type_offer(tab, 123)
+    type_offer(tab, 1, "123", april_8, april_10)
     (runs_out, is_changed) = (each(true, false), each(true, false))
     if runs_out {
       tab.hide()
@@ -159,7 +152,7 @@ test "the warning is shown even if the change has taken away the form's step" {
     (ann, bo) = (designer("ann"), shop("bo"))
     part = post_with_drawing(ann)
     tab = bo.open_tab("/parts/{part}")
-    type_offer(tab, 123)
+    type_offer(tab, 1, "123", april_8, april_10)
     tab.set_network(each(:offline, :late_request(1s), :late_request(3s)))
     tab.click("Send offer")
     change_part(ann, part, it => { _ = it.work.steps.remove(0) })
@@ -217,9 +210,9 @@ fn Desk.change_while(edit self, change: Change, meanwhile: Meanwhile) {
       _ = quote(@bo, @part, plating, terms(7, 2, 4))
       wait(5s)
       @tab.set_network(:late_request(3s))
-      withdraw(@tab, 7)
+      withdraw_offer(@tab, 7)
     }
-    :typing_another => type_offer(@tab, 1)
+    :typing_another => type_offer(@tab, 1, "1", april_8, april_10)
   }
 
   @change(change)
@@ -237,7 +230,7 @@ fn Desk.change_while(edit self, change: Change, meanwhile: Meanwhile) {
 
 fn Desk.offer(edit self, form: Form, price: Int, on_the_way: [Change]) {
   if form is :new_offer {
-    type_offer(@tab, price)
+    type_offer(@tab, 1, "{price}", april_8, april_10)
   } else {
     @tab.click(css(".card:nth-child(2) .offer button:first-child"))
     @tab.type("Price in dollars", "{price}")

@@ -1,9 +1,9 @@
 import server/scenarios { wait }
 import ./helpers/accounts { designer, signed_in }
+import ./helpers/requests { change_part }
 import ./helpers/samples { cold_plate, march, plating }
 import ./main { play }
 import ./market { Market, open_market }
-import ./parts { change_part }
 
 with scenarios
 

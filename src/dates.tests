@@ -2,17 +2,15 @@
 import test_tabs { css, open_blank_tab }
 import time
 import server/scenarios { checkpoint, move_clock, wait }
-import ./awards { award_of }
 import ./comparing
-import ./drawings { attach }
 import ./handoffs
 import ./helpers/accounts { designer, shop, sign_in_by_form, signed_in }
+import ./helpers/requests { attach, award_of, change_part, post_cold_plate, quote }
 import ./helpers/samples { cold_plate, cutting, joining, march, plating, terms }
 import ./lists
 import ./main { play }
 import ./market { Market, open_small_market }
-import ./offers { quote }
-import ./parts { change_part, post_cold_plate }
+import ./parts
 import ./posting { Posting }
 
 fn wait_until(utc: Str) {

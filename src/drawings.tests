@@ -1,19 +1,11 @@
-import test_tabs { BrowserTab, css }
-import server/scenarios { TestClient, anonymous, wait }
+import test_tabs { css }
+import server/scenarios { anonymous, wait }
 import ./helpers/accounts { designer, shop }
+import ./helpers/forms { start_slow_upload }
+import ./helpers/requests { attach, cancel_part, post_cold_plate }
 import ./main { play }
 import ./market { open_market }
-import ./parts { cancel_part, post_cold_plate }
-
-pub fn attach(client: TestClient, part_id: Str, name: Str) {
-  upload = calls.Upload<10_000_000> {
-    client_file_name: name,
-    client_content_type: "model/step",
-    bytes: concat(["A model of {name}"]),
-  }
-
-  client.send(Server.drawings.add(part_id, upload))
-}
+import ./parts
 
 test "a drawing is added by the part's designer, and read by those who see the part"
     with scenarios {
@@ -61,14 +53,6 @@ test "adding a drawing makes a revision, and so does removing one" with scenario
     tab.click("Remove it")
     expect tab.texts(css(".facts div:last-child dd, .drawing a")) == ["3"]
   })
-}
-
-// The file takes ten seconds to reach the server.
-pub fn start_slow_upload(tab: BrowserTab, name: Str) {
-  tab.add_file(name, "model/step", "A model".bytes)
-  tab.set_network(:late_request(10s))
-  tab.type(css("input[type=file]"), name)
-  tab.set_network(:ok)
 }
 
 test "a route can't be awarded while a drawing is on its way" with scenarios, test_tabs {

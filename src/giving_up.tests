@@ -1,8 +1,8 @@
 import tasks
 import test_tabs { css }
 import server/scenarios
-import ./handoffs { sending }
 import ./helpers/accounts { designer, signed_in }
+import ./helpers/requests { sending }
 import ./main { play }
 import ./market { awarded_market, go_to }
 

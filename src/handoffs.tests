@@ -1,11 +1,9 @@
-import calls { ExportCall }
 import test_tabs { css }
-import server/scenarios { TestClient, wait }
-import ./awards { award_of }
+import server/scenarios { wait }
+import ./helpers/requests { addresses_sent_to, award_of, quote, sending }
 import ./helpers/samples { joining, march, terms }
 import ./main { play }
 import ./market { Market, open_market }
-import ./offers { quote }
 
 with scenarios
 
@@ -14,28 +12,6 @@ pub fn rush_awarded() -> Market {
   market = open_market()
   market.ann.send(award_of(market.part, market.compare().routes[0]))
   market
-}
-
-// The call that a newly opened screen would make, going by the jobs that `reader` is shown.
-pub fn sending(
-  reader: TestClient,
-  part_id: Str,
-  position: Size,
-  tracking: Tracking,
-) -> ExportCall<()> {
-  jobs = reader.send(Server.handoffs.jobs(part_id)).filter(job => job.position == position)
-  Server.handoffs.mark_sent(
-    part_id,
-    position,
-    Seen.of(jobs.filter_map(job => job.next_shop_id)),
-    tracking,
-  )
-}
-
-pub fn addresses_sent_to(client: TestClient, part_id: Str) -> List<Text> {
-  reply = client.post_call(Server.handoffs.jobs(part_id))
-  names: List<Text> = ["ann", "bo", "cy", "di", "ed"]
-  names.filter(name => reply.contains("1 {name} Street") or reply.contains("{name} Co"))
 }
 
 test "each shop learns of its neighbors and the designer, and of nobody else" {

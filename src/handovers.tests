@@ -1,8 +1,8 @@
 // After a new award: who the neighbors are, and when a held step is due.
 import test_tabs { css }
 import server/scenarios
-import ./handoffs { addresses_sent_to }
 import ./helpers/accounts { shop }
+import ./helpers/requests { addresses_sent_to, quote }
 import ./helpers/samples { joining, march, terms }
 import ./main { play }
 import ./market { go_to, Market, reopened_market }
@@ -10,7 +10,6 @@ import ./new_routes {
   award_first, confirmed_market, earliest_starts, reopen_with_cy_late, replace_cy, routes_of,
   sent_market,
 }
-import ./offers { quote }
 import ./progress { troubles }
 
 with scenarios

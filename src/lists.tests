@@ -3,11 +3,10 @@ import test_tabs { css }
 import server/scenarios { wait }
 import ./handoffs { rush_awarded }
 import ./helpers/accounts { designer, joined, shop }
+import ./helpers/requests { cancel_part, change_part, post_cold_plate, quote }
 import ./helpers/samples { plating, terms }
 import ./main { play }
 import ./market { open_market }
-import ./offers { quote }
-import ./parts { cancel_part, change_part, post_cold_plate }
 
 with scenarios, test_tabs
 

@@ -8,15 +8,15 @@
 // plating starts before any joining ends.
 import calls { ExportCall, Seen }
 import server/scenarios { checkpoint, move_clock, TestClient, wait }
-import ./awards { award_of }
 import ./comparing { Comparison, Quote }
 import ./giving_up
-import ./handoffs { Job, sending }
+import ./handoffs { Job }
 import ./helpers/accounts { designer, shop }
+import ./helpers/requests { award_of, post_cold_plate, quote, requote, sending }
 import ./helpers/samples { cold_plate, cutting, joining, march, plating, terms }
 import ./offer { Price }
-import ./offers { quote, requote, Terms }
-import ./parts { post_cold_plate }
+import ./offers { Terms }
+import ./parts
 import ./reopening
 
 pub data Market {

@@ -1,13 +1,13 @@
 // The routes for a reopened part. market.tests has the figures.
 import server/scenarios { TestClient }
-import ./awards { award_of }
+import ./awards
 import ./helpers/accounts { set_disabled, shop }
+import ./helpers/requests { award_of, quote }
 import ./helpers/samples { joining, plating, terms }
 import ./lists
 import ./main { play }
 import ./market { awarded_market, go_to, Market, reopened_market }
 import ./offer { Usd }
-import ./offers { quote }
 import ./posting { Pick }
 import ./quoting
 import ./reopening { winners }

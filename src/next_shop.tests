@@ -3,12 +3,12 @@
 import calls { Edit }
 import test_tabs { BrowserTab, css }
 import server/scenarios { TestClient, wait }
+import ./helpers/requests { quote }
 import ./helpers/samples { joining, terms }
 import ./main { play }
 import ./market { awarded_market, go_to, Market, open_small_market }
 import ./new_routes { award_first }
 import ./offer { Price }
-import ./offers { quote }
 import ./profiles { Details }
 
 with scenarios, test_tabs

@@ -2,20 +2,14 @@ import test_tabs { BrowserTab, css }
 import server/scenarios { TestClient, wait }
 import ./handovers { detoured_market }
 import ./helpers/accounts { set_disabled, signed_in }
+import ./helpers/requests { cancel_part, on_board, quote }
 import ./helpers/samples { joining, plating, terms }
 import ./main { play }
 import ./market { awarded_market, go_to, Market }
 import ./new_routes { award_first, confirmed_market, reopen_with_cy_late, replace_cy, sent_market }
-import ./offers { quote }
-import ./parts { cancel_part }
 import ./progress { troubles }
 
 with scenarios
-
-// The positions and the duty in each of the notices on a shop's board.
-pub fn on_board(client: TestClient) -> List<(List<Size>, Duty?)> {
-  client.send(Server.notices.for_board()).map(it => (it.steps.map(step => step.position), it.duty))
-}
 
 fn dismissal(market: Market, client: TestClient) -> calls.ExportCall<()> {
   Server.notices.dismiss(market.part, Seen.of(client.send(Server.notices.for_board())[0]))

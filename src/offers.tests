@@ -1,23 +1,9 @@
-import server/scenarios { TestClient, wait }
+import server/scenarios { wait }
 import ../share/warnings { part_has_changed }
 import ./helpers/accounts { designer, joined, set_disabled, shop }
+import ./helpers/requests { cancel_part, change_part, post_cold_plate, quote, requote }
 import ./helpers/samples { cutting, joining, terms }
 import ./main { play }
-import ./parts { cancel_part, change_part, post_cold_plate }
-
-fn revision_of(client: TestClient, part_id: Str) -> Seen<Int> {
-  Seen.of(client.send(Server.parts.sheet(part_id)).revision)
-}
-
-pub fn quote(client: TestClient, part_id: Str, step_id: Int, quoted: Terms) -> Text {
-  client.send(Server.offers.make(part_id, step_id, revision_of(client, part_id), quoted))
-}
-
-pub fn requote(client: TestClient, part_id: Str, id: Str, was: Terms, now: Terms) {
-  _ = client.send(
-    Server.offers.revise(part_id, id, revision_of(client, part_id), Edit.of(was, now))
-  )
-}
 
 test "only a shop can quote, and only that shop can change the offer" with scenarios {
   play(() => {

@@ -1,24 +1,10 @@
-import server/scenarios { TestClient, anonymous, wait }
-import ./drawings { attach }
+import server/scenarios { anonymous, wait }
 import ./helpers/accounts { designer, joined, set_disabled, shop, signed_in }
+import ./helpers/requests { attach, cancel_part, change_part, post_cold_plate, quote }
 import ./helpers/samples { cold_plate, cutting, joining, march, terms }
 import ./main { play }
-import ./offers { quote }
 import ./posting { Steps }
 import ./quoting
-
-pub fn post_cold_plate(owner: TestClient) -> Text { owner.send(Server.parts.post(cold_plate())) }
-
-pub fn change_part(owner: TestClient, id: Str, make_edit: fn(edit Posting)) {
-  was = owner.send(Server.parts.sheet(id)).posting
-  var now = copy was
-  make_edit(edit now)
-  _ = owner.send(Server.parts.revise(id, Edit.of(was, now)))
-}
-
-pub fn cancel_part(owner: TestClient, id: Str) {
-  owner.send(Server.parts.cancel(id, Seen.of(owner.send(Server.parts.sheet(id)).posting)))
-}
 
 test "only a designer can post a part" with scenarios {
   play(() => {

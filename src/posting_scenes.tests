@@ -2,8 +2,8 @@
 import test_tabs { css }
 import server/scenarios
 import ./helpers/accounts { designer, shop }
+import ./helpers/requests { post_cold_plate }
 import ./main { play }
-import ./parts { post_cold_plate }
 
 with scenarios, test_tabs
 

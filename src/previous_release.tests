@@ -1,14 +1,13 @@
 // The folder previous_release/ has the store that the release before re-routing left, after it had
 // played `sent_market` from new_routes.tests. Never write it again with newer code.
 import server/scenarios { kill, start }
-import ./handoffs { addresses_sent_to }
 import ./helpers/accounts { signed_in }
+import ./helpers/requests { addresses_sent_to, on_board }
 import ./helpers/samples { march }
 import ./lists
 import ./main { play_on }
 import ./market { go_to, Market }
 import ./new_routes { award_first, reopen_with_cy_late, replace_cy }
-import ./notices { on_board }
 import ./progress { troubles }
 import ./whereabouts
 

@@ -4,14 +4,13 @@ import calls { ExportCall }
 import server/scenarios { TestClient, anonymous }
 import server/two_worlds { Worlds }
 import ./awards
-import ./drawings { attach }
-import ./handoffs { sending }
+import ./drawings
 import ./helpers/accounts { designer, signed_in }
+import ./helpers/requests { attach, quote, requote, sending }
 import ./helpers/samples { cutting, joining, plating, terms }
 import ./main { play }
 import ./market { awarded_market, Market, open_market }
 import ./new_routes { award_first }
-import ./offers { quote, requote }
 import ./posting { Pick }
 import ./whereabouts
 

@@ -1,28 +1,22 @@
 // A shop quotes through the page.
-import test_tabs { BrowserTab, css }
+import test_tabs { css }
 import server/scenarios { TestClient, wait }
 import ../share/warnings { part_has_changed }
-import ./drawings { attach }
+import ./drawings
 import ./helpers/accounts { designer, set_disabled, shop }
-import ./helpers/samples { cutting, plating, terms }
+import ./helpers/forms { type_offer, withdraw_offer }
+import ./helpers/requests { attach, change_part, post_cold_plate, quote, requote }
+import ./helpers/samples { cutting, march, plating, terms }
 import ./lists
 import ./main { play }
-import ./offers { quote, requote }
-import ./parts { change_part, post_cold_plate }
+import ./parts
 
 with scenarios, test_tabs
-
-fn fill_in_offer(tab: BrowserTab) {
-  tab.click("Quote for step 2")
-  tab.type("Price in dollars", "1250.50")
-  tab.type("You need it on", "2027-03-08")
-  tab.type("You send it on", "2027-03-10")
-}
 
 test "a shop makes an offer, corrects its mistakes, changes it and withdraws it" {
   play(() => {
     tab = shop("bo").open_tab("/parts/{post_cold_plate(designer("ann"))}")
-    fill_in_offer(tab)
+    type_offer(tab, 2, "1250.50", march(8), march(10))
     tab.click("Send offer")
     expect tab.texts(css(".offer .price, .offer .dates")) == ["$1,250.50", "Mar 8 – Mar 10"]
 
@@ -38,8 +32,7 @@ test "a shop makes an offer, corrects its mistakes, changes it and withdraws it"
     tab.click("Save offer")
     expect tab.texts(css(".offer .price, .offer .dates")) == ["$900", "Mar 8"]
 
-    tab.click("Withdraw the $900 offer")
-    tab.click("Withdraw it")
+    withdraw_offer(tab, 900)
     expect tab.count(css(".offer")) == 0
   })
 }
@@ -84,8 +77,7 @@ test "a shop is told that a part is on hold, and can only withdraw" {
     tab = bo.open_tab("/parts/{part}")
     expect tab.is_visible("On hold")
     expect tab.texts(css(".step-cards button")) == ["Withdraw", "Withdraw"]
-    tab.click("Withdraw the $100 offer")
-    tab.click("Withdraw it")
+    withdraw_offer(tab, 100)
     expect tab.texts(css(".offer .price, .offer .badge")) == ["$200", "Part on hold"]
   })
 }
@@ -95,7 +87,7 @@ test "an offer that was being typed as the part changed is stopped once" {
     ann = designer("ann")
     part = post_cold_plate(ann)
     tab = shop("bo").open_tab("/parts/{part}")
-    fill_in_offer(tab)
+    type_offer(tab, 2, "1250.50", march(8), march(10))
     change_part(ann, part, it => { it.work.quantity = 400 })
     wait(5s)
     tab.click("Send offer")
@@ -131,7 +123,7 @@ test "a shop whose drawing was replaced while it worked out its price is stopped
     ann.send(Server.drawings.remove(part, ann.send(Server.parts.sheet(part)).drawings[0].id))
     attach(ann, part, "base.step")
     wait(each(5s, 15m))
-    fill_in_offer(tab)
+    type_offer(tab, 2, "1250.50", march(8), march(10))
     tab.click("Send offer")
     expect tab.count(css(".offer")) == 0 and tab.screen().contains("changed")
     tab.click("Send offer")
@@ -155,7 +147,7 @@ test "whenever the work changes under a shop, no offer stands for it until the s
     timing = each(Timing.before_the_form, :in_the_form, :on_the_way)
     if timing is :before_the_form { change_work(ann, part) }
     if form is :new_offer {
-      fill_in_offer(tab)
+      type_offer(tab, 2, "1250.50", march(8), march(10))
     } else {
       tab.click(css(".offer button:first-child"))
     }
@@ -213,7 +205,7 @@ test "a shop that changed its offer somewhere else isn't told that the designer 
 test "an offer is made once, whatever the network does" {
   play(() => {
     tab = shop("bo").open_tab("/parts/{post_cold_plate(designer("ann"))}")
-    fill_in_offer(tab)
+    type_offer(tab, 2, "1250.50", march(8), march(10))
     tab.set_network(each(:lost_request(1), :lost_reply(1), :repeat(5s)))
     tab.click("Send offer")
     wait(45s)

@@ -2,11 +2,11 @@
 import test_tabs { css }
 import server/scenarios { wait }
 import ./helpers/accounts { set_disabled }
-import ./helpers/samples { joining, terms }
+import ./helpers/forms { type_offer, withdraw_offer }
+import ./helpers/requests { change_part, quote }
+import ./helpers/samples { joining, march, terms }
 import ./main { play }
 import ./market { open_small_market }
-import ./offers { quote }
-import ./parts { change_part }
 
 with scenarios, test_tabs
 
@@ -21,8 +21,7 @@ test "an offer for a removed step isn't counted on the board, and is withdrawn f
     tab.click("Cold plate")
     expect tab.texts(css(".removed h3, .removed .price, .removed .badge, .removed button"))
       == ["For removed steps", "$150", "Step removed", "Withdraw"]
-    tab.click("Withdraw the $150 offer")
-    tab.click("Withdraw it")
+    withdraw_offer(tab, 150)
     expect tab.count(css(".removed")) == 0
     tab.click("Offers")
     expect tab.texts(css("tbody td:last-child")) == ["$100"]
@@ -41,8 +40,7 @@ test "an offer for a removed step can be withdrawn while its part is on hold or 
     if each(true, false) { set_disabled("ann", true) } else { wait(24h) }
 
     tab = market.bo.open_tab(market.address())
-    tab.click("Withdraw the $150 offer")
-    tab.click("Withdraw it")
+    withdraw_offer(tab, 150)
     expect tab.texts(css(".price")) == ["$100"]
   })
 }
@@ -59,10 +57,7 @@ test "a shop with 48 offers for a part has to withdraw one before it makes anoth
 
     change_part(market.ann, market.part, it => { it.work.steps[1].id = joining })
     tab = market.bo.open_tab(market.address())
-    tab.click("Quote for step 2")
-    tab.type("Price in dollars", "200")
-    tab.type("You need it on", "2027-03-08")
-    tab.type("You send it on", "2027-03-10")
+    type_offer(tab, 2, "200", march(8), march(10))
     tab.click("Send offer")
     expect tab.is_visible("You already have 48 offers for this part. Withdraw one first.")
     expect tab.count(css(".removed .offer")) == 47

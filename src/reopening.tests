@@ -1,16 +1,14 @@
 import calls { Seen }
 import tasks
 import server/scenarios { TestClient }
-import ./drawings { attach }
-import ./handoffs { sending }
+import ./drawings
 import ./helpers/accounts { designer, set_disabled, shop, signed_in }
+import ./helpers/requests { attach, cancel_part, change_part, on_board, quote, sending }
 import ./helpers/samples { cutting, joining, march, plating, terms }
 import ./lists
 import ./main { play }
 import ./market { awarded_market, go_to, Market, reopened_market }
-import ./notices { on_board }
-import ./offers { quote }
-import ./parts { cancel_part, change_part }
+import ./offers
 
 with scenarios
 

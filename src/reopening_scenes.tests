@@ -2,6 +2,8 @@
 import test_tabs { css }
 import server/scenarios { wait }
 import ./helpers/accounts { shop }
+import ./helpers/forms { type_offer }
+import ./helpers/samples { march }
 import ./main { play }
 import ./market { awarded_market, go_to, reopened_market }
 import ./new_routes { confirmed_market, reopen_with_cy_late, sent_market }
@@ -110,10 +112,7 @@ test "a shop is shown its earliest start, and both sides are told of an offer th
       "The earliest that you could start is Mar 8.",
       "To catch the next step, send it by Mar 13.",
     ]
-    tab.click("Quote for step 2")
-    tab.type("Price in dollars", "400")
-    tab.type("You need it on", "2027-03-07")
-    tab.type("You send it on", "2027-03-09")
+    type_offer(tab, 2, "400", march(7), march(9))
     tab.click("Send offer")
     too_early = "That offer is on no route, since you couldn't have the part in time."
     expect tab.is_visible(too_early)

@@ -4,11 +4,11 @@ import server/scenarios { TestClient, wait }
 import ../share/limits { max_steps }
 import ../share/processes { Process }
 import ./helpers/accounts { designer, shop }
+import ./helpers/requests { post_cold_plate, quote }
 import ./helpers/samples { cold_plate, terms }
 import ./main { play }
 import ./market { reopened_market }
-import ./offers { quote }
-import ./parts { post_cold_plate }
+import ./parts
 import ./posting { Step }
 
 with scenarios, test_tabs

@@ -1,12 +1,11 @@
 // A price includes sending the part on, so a shop has to agree to any shorter shipping time.
 import test_tabs { css }
 import server/scenarios { wait }
-import ./awards { award_of }
+import ./helpers/forms { type_offer }
+import ./helpers/requests { award_of, change_part, quote, requote }
 import ./helpers/samples { joining, march, terms }
 import ./main { play }
 import ./market { open_small_market }
-import ./offers { quote, requote }
-import ./parts { change_part }
 
 with scenarios, test_tabs
 
@@ -50,10 +49,7 @@ test "a shop that was reading a part as its shipping time was cut is stopped onc
     tab = market.cy.open_tab(market.address())
     change_part(market.ann, market.part, it => { it.shipping_days = 1 })
     wait(5s)
-    tab.click("Quote for step 2")
-    tab.type("Price in dollars", "200")
-    tab.type("You need it on", "2027-03-08")
-    tab.type("You send it on", "2027-03-10")
+    type_offer(tab, 2, "200", march(8), march(10))
     tab.click("Send offer")
     expect tab.count(css(".offer")) == 0
     expect tab.screen().contains("changed the work or shortened the shipping time")

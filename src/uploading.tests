@@ -1,11 +1,11 @@
 // An upload belongs to its own part, wherever the designer goes meanwhile.
 import test_tabs { BrowserTab, css, in_row }
 import server/scenarios { wait }
-import ./drawings { start_slow_upload }
+import ./helpers/forms { start_slow_upload }
+import ./helpers/requests { quote }
 import ./helpers/samples { cold_plate, cutting, terms }
 import ./main { play }
 import ./market { Market, open_market, open_small_market }
-import ./offers { quote }
 import ./parts
 
 with scenarios, test_tabs

@@ -3,12 +3,11 @@
 import server/scenarios { TestClient, wait }
 import ./handovers { detoured_market }
 import ./helpers/accounts { designer, shop, signed_in }
+import ./helpers/requests { cancel_part, quote }
 import ./helpers/samples { joining, march, plating, terms }
 import ./main { play }
 import ./market { awarded_market, go_to, Market, open_market, reopened_market }
 import ./new_routes { award_first, reopen_with_cy_late, sent_market }
-import ./offers { quote }
-import ./parts { cancel_part }
 
 with scenarios
 

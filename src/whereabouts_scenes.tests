@@ -2,12 +2,11 @@
 // also show that it keeps up with changes and with the day. market.tests has the figures.
 import test_tabs { BrowserTab, css }
 import server/scenarios { TestClient, wait }
+import ./helpers/requests { cancel_part, quote }
 import ./helpers/samples { joining, terms }
 import ./main { play }
 import ./market { awarded_market, go_to, Market, open_market, open_small_market }
 import ./new_routes { award_first, reopen_with_cy_late, replace_cy, sent_market }
-import ./offers { quote }
-import ./parts { cancel_part }
 
 with scenarios, test_tabs
 

@@ -1,14 +1,13 @@
 // Whatever people type has to wrap within its place. These tests measure that in Chromium.
 import test_tabs { BrowserTab, css }
 import server/scenarios { TestClient }
-import ./drawings { attach }
 import ./giving_up
-import ./handoffs { sending }
 import ./helpers/accounts { joined, shop, signed_in }
+import ./helpers/requests { attach, change_part, quote, sending }
 import ./helpers/samples { cold_plate, cutting, joining, plating, terms }
 import ./main { play }
-import ./offers { quote, Terms }
-import ./parts { change_part }
+import ./offers { Terms }
+import ./parts
 import ./people
 import ./profile { Side }
 import ./profiles { Details }
