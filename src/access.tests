@@ -2,14 +2,15 @@ import calls { Edit, Seen }
 import server/access_test { Customer }
 import server/scenarios { TestClient, anonymous }
 import server/two_worlds
-import ./comparing
 import ./giving_up
 import ./handoffs
 import ./helpers/accounts { designer, invited, joined, shop, signed_in }
-import ./helpers/requests { attach, award_of, cancel_part, change_part, quote, requote, sending }
+import ./helpers/requests {
+  attach, award_of_first, cancel_part, change_part, quote, requote, sending,
+}
 import ./helpers/samples { cold_plate, cutting, joining, plating, terms }
+import ./helpers/starts { open_market }
 import ./main { play }
-import ./market { open_market }
 import ./notices
 import ./offers { Terms }
 import ./parts
@@ -74,9 +75,7 @@ test "nothing tells a shop, a stranger or an admin what another shop has quoted"
       () => market.di.post_call(or_else),
     )
 
-    if is_awarded {
-      market.ann.send(award_of(market.part, market.compare().routes[0]))
-    }
+    if is_awarded { market.award_first() }
   })
 }
 
@@ -127,7 +126,7 @@ fn trade(owner: TestClient, workshop: TestClient, name: Str) {
     requote(workshop, part, ids[1], quoted, quoted)
     workshop.send(Server.offers.withdraw(part, ids[0], Seen.of(quoted)))
     if fate is not :open {
-      owner.send(award_of(part, owner.send(Server.comparing.compare(part)).routes[0]))
+      owner.send(award_of_first(owner, part))
       workshop.send(sending(workshop, part, 0, "{name}'s parcel"))
       correction = Edit<Tracking>.of("{name}'s parcel", "{name}'s crate")
       _ = workshop.send(Server.handoffs.correct_tracking(part, 0, correction))

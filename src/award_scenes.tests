@@ -1,11 +1,11 @@
-// A designer compares routes and awards one through the page. market.tests has the figures.
+// A designer compares routes and awards one through the page. helpers/starts.tests has the figures.
 import calls { Seen }
 import test_tabs { BrowserTab, css }
 import server/scenarios { wait }
 import ./helpers/requests { change_part, post_cold_plate, quote, requote }
 import ./helpers/samples { joining, plating, terms }
+import ./helpers/starts { open_market, open_small_market }
 import ./main { play }
-import ./market { open_market, open_small_market }
 import ./offers { Terms }
 
 with scenarios, test_tabs

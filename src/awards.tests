@@ -3,11 +3,12 @@ import tasks
 import server/scenarios { kill, start, wait }
 import ./comparing { Route }
 import ./helpers/accounts { designer, set_disabled }
+import ./helpers/market { Market }
 import ./helpers/requests { award_of, cancel_part, change_part, picks_of, quote, requote }
 import ./helpers/samples { cutting, terms }
+import ./helpers/starts { open_market }
 import ./lists
 import ./main { play }
-import ./market { Market, open_market }
 import ./offers
 
 with scenarios

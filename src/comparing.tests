@@ -2,25 +2,19 @@ import server/scenarios { wait }
 import ./helpers/accounts { designer, signed_in }
 import ./helpers/requests { change_part }
 import ./helpers/samples { cold_plate, march, plating }
+import ./helpers/starts { open_market }
 import ./main { play }
-import ./market { Market, open_market }
 
 with scenarios
-
-fn routes_of(market: Market) -> List<Text> {
-  market.compare().routes.map(route => {
-    "{route.finishes_on.day}: {route.total} by {route.quotes.map(it => it.shop).join(", ")}"
-  })
-}
 
 test "the routes follow the deadline and the shipping time" {
   play(() => {
     market = open_market()
     rush = "12: 880.25 by bo Co, cy Co, ed Co"
-    expect routes_of(market) == [rush, "18: 710.00 by bo Co, di Co, ed Co"]
+    expect market.routes() == [rush, "18: 710.00 by bo Co, di Co, ed Co"]
 
     change_part(market.ann, market.part, it => { it.deadline = march(17) })
-    expect routes_of(market) == [rush]
+    expect market.routes() == [rush]
 
     change_part(market.ann, market.part, it => { it.shipping_days = 3 })
     expect market.compare().gap is some(:too_early(step, date))
@@ -39,7 +33,7 @@ test "offers for an older revision, or for days that have gone, are on no route"
       change_part(market.ann, market.part, it => { it.work.quantity = 5 })
     }
 
-    expect routes_of(market).is_empty()
+    expect market.routes().is_empty()
     steps = cold_plate().work.steps
     gap: Gap = if has_lapsed { :no_offers([], [steps[0]]) } else { :no_offers(steps, []) }
     expect market.compare().gap == gap

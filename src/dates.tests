@@ -2,14 +2,13 @@
 import test_tabs { css, open_blank_tab }
 import time
 import server/scenarios { checkpoint, move_clock, wait }
-import ./comparing
 import ./handoffs
 import ./helpers/accounts { designer, shop, sign_in_by_form, signed_in }
-import ./helpers/requests { attach, award_of, change_part, post_cold_plate, quote }
+import ./helpers/requests { attach, award_of_first, change_part, post_cold_plate, quote }
 import ./helpers/samples { cold_plate, cutting, joining, march, plating, terms }
+import ./helpers/starts { market_with_a_route }
 import ./lists
 import ./main { play }
-import ./market { Market, open_small_market }
 import ./parts
 import ./posting { Posting }
 
@@ -18,18 +17,11 @@ fn wait_until(utc: Str) {
   wait(Duration.from_ms(moment.ms() - checkpoint().at))
 }
 
-// Bo cuts on March 2-4, and Cy joins on March 8-10.
-fn market_with_a_route() -> Market {
-  market = open_small_market()
-  _ = quote(market.cy, market.part, joining, terms(200, 8, 10))
-  market
-}
-
 test "a step isn't late until midnight Pacific, and is sent on the Pacific day"
     with scenarios, test_tabs {
   play(() => {
     market = market_with_a_route()
-    market.ann.send(award_of(market.part, market.compare().routes[0]))
+    market.award_first()
     (utc, status, day) = each(("07:59", "Due out Mar 4", 4), ("08:00", "1 day late", 5))
     wait_until("2027-03-05T{utc}:00Z")
     tab = market.bo.open_tab(market.address())
@@ -42,7 +34,7 @@ test "a step isn't late until midnight Pacific, and is sent on the Pacific day"
 test "a route can be awarded until midnight Pacific on the day that it starts" with scenarios {
   play(() => {
     market = market_with_a_route()
-    award = award_of(market.part, market.compare().routes[0])
+    award = market.awarding_first()
     if each(true, false) {
       wait_until("2027-03-03T07:59:00Z")
       market.ann.send(award)
@@ -120,9 +112,7 @@ test "on every screen, a date that isn't in this year says which year it's in"
       _ = quote(bidder, part, step, offered)
     }
 
-    if each(false, true) {
-      ann.send(award_of(part, ann.send(Server.comparing.compare(part)).routes[0]))
-    }
+    if each(false, true) { ann.send(award_of_first(ann, part)) }
 
     if year == 2027 { wait(320 * 24h) }
     for name in ["ann", "bo"] {

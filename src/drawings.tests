@@ -3,8 +3,8 @@ import server/scenarios { anonymous, wait }
 import ./helpers/accounts { designer, shop }
 import ./helpers/forms { start_slow_upload }
 import ./helpers/requests { attach, cancel_part, post_cold_plate }
+import ./helpers/starts { open_market }
 import ./main { play }
-import ./market { open_market }
 import ./parts
 
 test "a drawing is added by the part's designer, and read by those who see the part"

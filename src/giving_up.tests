@@ -2,9 +2,10 @@ import tasks
 import test_tabs { css }
 import server/scenarios
 import ./helpers/accounts { designer, signed_in }
+import ./helpers/market { go_to }
 import ./helpers/requests { sending }
+import ./helpers/starts { awarded_market }
 import ./main { play }
-import ./market { awarded_market, go_to }
 
 with scenarios
 

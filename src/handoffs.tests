@@ -1,18 +1,12 @@
 import test_tabs { css }
 import server/scenarios { wait }
-import ./helpers/requests { addresses_sent_to, award_of, quote, sending }
+import ./helpers/market { Market }
+import ./helpers/requests { addresses_sent_to, quote, sending }
 import ./helpers/samples { joining, march, terms }
+import ./helpers/starts { open_market, rush_awarded }
 import ./main { play }
-import ./market { Market, open_market }
 
 with scenarios
-
-// Bo cuts it, Cy joins it and Ed plates it.
-pub fn rush_awarded() -> Market {
-  market = open_market()
-  market.ann.send(award_of(market.part, market.compare().routes[0]))
-  market
-}
 
 test "each shop learns of its neighbors and the designer, and of nobody else" {
   play(() => {
@@ -107,7 +101,7 @@ test "a shop that wins two steps in a row keeps the part" with test_tabs {
   play(() => {
     market = open_market()
     _ = quote(market.bo, market.part, joining, terms(200, 8, 8))
-    market.ann.send(award_of(market.part, market.compare().routes[0]))
+    market.award_first()
     tab = market.bo.open_tab(market.address())
     expect tab.texts(css(".from h3, .to h3"))
       == ["You start the part for", "It stays with you", "You'll have it already", "Send it to"]

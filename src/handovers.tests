@@ -2,33 +2,22 @@
 import test_tabs { css }
 import server/scenarios
 import ./helpers/accounts { shop }
+import ./helpers/market { go_to, Market }
 import ./helpers/requests { addresses_sent_to, quote }
 import ./helpers/samples { joining, march, terms }
-import ./main { play }
-import ./market { go_to, Market, reopened_market }
-import ./new_routes {
-  award_first, confirmed_market, earliest_starts, reopen_with_cy_late, replace_cy, routes_of,
-  sent_market,
+import ./helpers/starts {
+  confirmed_market, detoured_market, reopen_with_cy_late, reopened_market, sent_market,
 }
-import ./progress { troubles }
+import ./main { play }
 
 with scenarios
-
-// On March 9, Di has been awarded the joining in place of Cy, who has the part.
-pub fn detoured_market() -> Market {
-  market = sent_market()
-  reopen_with_cy_late(market)
-  replace_cy(market)
-  award_first(market)
-  market
-}
 
 test "a shop that held the part sends it straight to the new shop" {
   play(() => {
     market = confirmed_market()
     Market { part, bo, cy, di, ed, .. } = market
     expect addresses_sent_to(bo, part) == ["ann", "bo"]
-    award_first(market)
+    market.award_first()
     expect addresses_sent_to(bo, part) == ["ann", "bo", "di"]
     expect addresses_sent_to(di, part) == ["ann", "bo", "di", "ed"]
     expect addresses_sent_to(ed, part) == ["ann", "di", "ed"]
@@ -42,11 +31,11 @@ test "a held step is due on the day of the new award, if its own date has passed
   play(() => {
     (market, fay) = (reopened_market(), shop("fay"))
     go_to(6)
-    expect troubles(market) == [none]
+    expect market.troubles() == [none]
     market.confirm(market.ed, 60)
     _ = quote(fay, market.part, joining, terms(400, 8, 9))
-    award_first(market)
-    expect troubles(market) == [none, none, none]
+    market.award_first()
+    expect market.troubles() == [none, none, none]
     expect fay.open_tab(market.address(), browser: "fay's").texts(css(".from p"))
       == ["They agreed to send it on Sat, Mar 6."]
     tab = market.bo.open_tab("/", browser: "bo's")
@@ -57,14 +46,14 @@ test "a held step is due on the day of the new award, if its own date has passed
     go_to(7)
     tab.reload()
     expect tab.texts(css(".job .status")) == ["1 day late"]
-    expect troubles(market) == [some(:late), none, none]
+    expect market.troubles() == [some(:late), none, none]
 
     // It keeps that date through a later re-routing.
     market.mark_sent(market.bo, 0)
     market.reopen_from(1)
     market.change(market.di, 550, terms(550, 13, 13))
     market.confirm(market.ed, 60)
-    award_first(market)
+    market.award_first()
     expect market.jobs(market.bo)[0].due_on == march(6)
   })
 }
@@ -77,7 +66,7 @@ test "where the part goes back through the designer, the shops on either side se
     expect addresses_sent_to(bo, part) == ["ann", "bo"]
     expect addresses_sent_to(di, part) == ["ann", "di", "ed"]
       and market.jobs(di)[0].incoming is none
-    expect troubles(market) == [none, none, none]
+    expect market.troubles() == [none, none, none]
     neighbors = css(".from h3, .from strong, .to h3, .to strong")
     expect bo.open_tab(market.address(), browser: "bo's").texts(neighbors)
       == ["You start the part for", "ann Co", "It goes on through the designer", "ann Co"]
@@ -98,10 +87,10 @@ test "the shop that has the part keeps its neighbor if it wins the step again" {
     reopen_with_cy_late(market)
     market.change(market.cy, 500, terms(500, 9, 11))
     market.confirm(market.ed, 60)
-    award_first(market)
+    market.award_first()
     expect addresses_sent_to(market.bo, market.part) == ["ann", "bo", "cy"]
     expect market.jobs(market.cy)[0].incoming?.sent_on == march(4)
-    expect troubles(market) == [none, none, none]
+    expect market.troubles() == [none, none, none]
   })
 }
 
@@ -111,13 +100,13 @@ test "a second re-routing counts from the day that the returned part reaches its
     go_to(10)
     market.give_up(market.di, 1)
     market.reopen_from(1)
-    expect earliest_starts(market, [market.di, market.cy, market.bo]) == [13, 17, 17]
+    expect market.earliest_starts([market.di, market.cy, market.bo]) == [13, 17, 17]
 
     // Even the shop that cut it gets it from the designer.
     _ = quote(market.bo, market.part, joining, terms(700, 17, 17))
     market.change(market.ed, 90, terms(90, 19, 20))
-    expect routes_of(market) == ["20: 1090.00 by bo Co, ed Co"]
-    award_first(market)
+    expect market.routes() == ["20: 1090.00 by bo Co, ed Co"]
+    market.award_first()
     [cut, join] = market.jobs(market.bo) else panic("Bo has two steps")
     expect cut.next is :through_designer and join.previous is :through_designer
   })

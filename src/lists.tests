@@ -1,12 +1,11 @@
-// These read each list back from the page. market.tests has the figures.
+// These read each list back from the page. helpers/starts.tests has the figures.
 import test_tabs { css }
 import server/scenarios { wait }
-import ./handoffs { rush_awarded }
 import ./helpers/accounts { designer, joined, shop }
 import ./helpers/requests { cancel_part, change_part, post_cold_plate, quote }
 import ./helpers/samples { plating, terms }
+import ./helpers/starts { open_market, rush_awarded }
 import ./main { play }
-import ./market { open_market }
 
 with scenarios, test_tabs
 

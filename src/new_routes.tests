@@ -1,75 +1,24 @@
-// The routes for a reopened part. market.tests has the figures.
+// The routes for a reopened part. helpers/starts.tests has the figures.
 import server/scenarios { TestClient }
 import ./awards
 import ./helpers/accounts { set_disabled, shop }
-import ./helpers/requests { award_of, quote }
+import ./helpers/market { go_to }
+import ./helpers/requests { quote }
 import ./helpers/samples { joining, plating, terms }
+import ./helpers/starts {
+  awarded_market, confirmed_market, reopen_with_cy_late, reopened_market, replace_cy, sent_market,
+}
 import ./lists
 import ./main { play }
-import ./market { awarded_market, go_to, Market, reopened_market }
 import ./offer { Usd }
 import ./posting { Pick }
-import ./quoting
-import ./reopening { winners }
 
 with scenarios
-
-pub fn routes_of(market: Market) -> List<Text> {
-  market.compare().routes.map(route => {
-    "{route.finishes_on.day}: {route.total} by {route.quotes.map(it => it.shop).join(", ")}"
-  })
-}
-
-// The day of the month on which each shop could start the first released step.
-pub fn earliest_starts(market: Market, shops: [TestClient]) -> List<Int> {
-  shops.flat_map(client => {
-    client.send(Server.quoting.steps(market.part)).filter_map(step => step.earliest_start?.day)
-  })
-}
-
-// After Cy has given up, Di and Ed have confirmed their offers.
-pub fn confirmed_market() -> Market {
-  market = reopened_market()
-  market.confirm(market.di, 550)
-  market.confirm(market.ed, 80)
-  market.confirm(market.ed, 60)
-  market
-}
-
-// Bo has sent the part on March 4, and Cy is late. Ann reopens it on March 9.
-pub fn reopen_with_cy_late(market: Market) {
-  go_to(9)
-  market.reopen_from(1)
-}
-
-pub fn sent_market() -> Market {
-  market = awarded_market()
-  go_to(4)
-  market.mark_sent(market.bo, 0)
-  market
-}
-
-// Leaves one route, on which Di joins the part that Cy has.
-pub fn replace_cy(market: Market) {
-  Market { bo, cy, di, ed, .. } = market
-  expect earliest_starts(market, [cy, di, bo]) == [9, 13, 13]
-  market.change(cy, 500, terms(500, 9, 11))
-  market.change(di, 550, terms(550, 13, 14))
-  market.change(ed, 80, terms(80, 13, 15))
-  market.change(ed, 60, terms(90, 16, 18))
-  expect routes_of(market) == ["15: 880.00 by cy Co, ed Co", "18: 890.00 by cy Co, ed Co"]
-  market.withdraw(cy, 500)
-  expect routes_of(market) == ["18: 940.00 by di Co, ed Co"]
-}
-
-pub fn award_first(market: Market) {
-  market.ann.send(award_of(market.part, market.compare().routes[0]))
-}
 
 test "a new route has the released steps, and its total includes the kept ones" {
   play(() => {
     market = confirmed_market()
-    expect routes_of(market) == ["18: 910.00 by di Co, ed Co"]
+    expect market.routes() == ["18: 910.00 by di Co, ed Co"]
     listed = market.ann.send(Server.lists.my_parts())[0]
     expect listed.total == Usd(910) and listed.finishes_on?.day == 18
   })
@@ -78,12 +27,12 @@ test "a new route has the released steps, and its total includes the kept ones" 
 test "a route starts no sooner than the held part could reach it" {
   play(() => {
     (market, fay) = (reopened_market(), shop("fay"))
-    expect earliest_starts(market, [fay, market.bo]) == [6, 4]
+    expect market.earliest_starts([fay, market.bo]) == [6, 4]
     go_to(6)
     market.confirm(market.ed, 60)
-    expect earliest_starts(market, [fay, market.bo]) == [8, 6]
+    expect market.earliest_starts([fay, market.bo]) == [8, 6]
     _ = quote(fay, market.part, joining, terms(400, 7, 9))
-    expect routes_of(market) == [] and market.compare().gap is some(:out_of_reach(_))
+    expect market.routes() == [] and market.compare().gap is some(:out_of_reach(_))
     made_up = [market.offer_at(400), market.offer_at(60)].map(it => Pick {
       offer_id: it.id,
       revision: it.revision,
@@ -92,8 +41,8 @@ test "a route starts no sooner than the held part could reach it" {
     expect market.ann.send(Server.awards.award(market.part, made_up)) fails e and e.kind is :invalid
 
     market.change(fay, 400, terms(400, 8, 9))
-    expect routes_of(market) == ["18: 760.00 by fay Co, ed Co"]
-    award = award_of(market.part, market.compare().routes[0])
+    expect market.routes() == ["18: 760.00 by fay Co, ed Co"]
+    award = market.awarding_first()
     go_to(7)
     expect market.ann.send(award) fails e and e.message.ends_with("Nothing was awarded.")
   })
@@ -104,8 +53,8 @@ test "a part that has been sent can stay where it is, or take twice the shipping
     market = sent_market()
     reopen_with_cy_late(market)
     replace_cy(market)
-    award_first(market)
-    expect winners(market) == ["bo Co", "di Co", "ed Co"]
+    market.award_first()
+    expect market.winners() == ["bo Co", "di Co", "ed Co"]
   })
 }
 
@@ -115,35 +64,35 @@ test "a part that's still on its way counts from the day that it arrives" {
     go_to(5)
     market.mark_sent(market.bo, 0)
     market.reopen_from(1)
-    expect earliest_starts(market, [market.cy, market.di, market.bo]) == [7, 11, 11]
+    expect market.earliest_starts([market.cy, market.di, market.bo]) == [7, 11, 11]
   })
 }
 
 test "an award of a changed offer leaves the kept step, and a second reopening starts afresh" {
   play(() => {
     market = confirmed_market()
-    seen = award_of(market.part, market.compare().routes[0])
+    seen = market.awarding_first()
     market.change(market.di, 550, terms(560, 10, 13))
     expect market.ann.send(seen) fails e and e.message.starts_with("di Co has changed its offer")
-    expect winners(market) == ["bo Co"]
+    expect market.winners() == ["bo Co"]
 
     // The part would never leave Bo.
-    latest = award_of(market.part, market.compare().routes[0])
+    latest = market.awarding_first()
     market.give_up(market.bo, 0)
-    expect routes_of(market) == [] and market.compare().gap == :stranded
+    expect market.routes() == [] and market.compare().gap == :stranded
     expect market.ann.send(latest) fails e and e.message.contains("has been given up")
 
     market.reopen_from(0)
-    expect market.revision() == 3 and winners(market) == []
+    expect market.revision() == 3 and market.winners() == []
     expect market.compare().quotes.all(it => it.standing is :outdated)
-    expect earliest_starts(market, [market.bo, market.di]) == [3, 3]
+    expect market.earliest_starts([market.bo, market.di]) == [3, 3]
 
     // Giving up doesn't stop a shop from winning the step again.
     market.change(market.bo, 300, terms(310, 3, 4))
     market.confirm(market.di, 560)
     market.confirm(market.ed, 60)
-    expect routes_of(market) == ["18: 930.00 by bo Co, di Co, ed Co"]
-    award_first(market)
+    expect market.routes() == ["18: 930.00 by bo Co, di Co, ed Co"]
+    market.award_first()
     market.mark_sent(market.bo, 0)
   })
 }
@@ -156,7 +105,7 @@ test "a new route can finish before the date of a kept step that was sent early"
     market.reopen_from(1)
     market.change(market.cy, 500, terms(500, 3, 3))
     _ = quote(market.cy, market.part, plating, terms(10, 3, 3))
-    award_first(market)
+    market.award_first()
     expect market.ann.send(Server.lists.my_parts())[0].finishes_on?.day == 3
   })
 }
@@ -169,7 +118,7 @@ test "a late reopening doesn't release shops that have been awarded since" {
     market.ann.send(stale)
     market.confirm(market.di, 550)
     market.confirm(market.ed, 60)
-    award_first(market)
+    market.award_first()
     set_disabled("di", true)
     expect market.ann.send(stale) fails e and e.message.ends_with("Nobody was released.")
   })

@@ -1,13 +1,13 @@
-// A shop is stopped once if its next shop changes while it has the part on its screen. market.tests
-// has the figures.
+// A shop is stopped once if its next shop changes while it has the part on its screen.
+// helpers/starts.tests has the figures.
 import calls { Edit }
 import test_tabs { BrowserTab, css }
 import server/scenarios { TestClient, wait }
+import ./helpers/market { go_to, Market }
 import ./helpers/requests { quote }
 import ./helpers/samples { joining, terms }
+import ./helpers/starts { awarded_market, open_small_market }
 import ./main { play }
-import ./market { awarded_market, go_to, Market, open_small_market }
-import ./new_routes { award_first }
 import ./offer { Price }
 import ./profiles { Details }
 
@@ -36,14 +36,14 @@ fn award_di(market: Market) {
   market.confirm(market.di, 550)
   market.confirm(market.ed, 60)
   expect market.compare().routes.map(route => route.total) == [910]
-  award_first(market)
+  market.award_first()
   wait(5s)
 }
 
 fn award_cy(market: Market) {
   market.confirm(market.cy, 500)
   market.confirm(market.ed, 80)
-  award_first(market)
+  market.award_first()
   wait(5s)
 }
 
@@ -106,7 +106,7 @@ test "a shop that was to keep the part is stopped once from marking it as done" 
     release_cy(market)
     _ = quote(market.bo, market.part, joining, terms(200, 4, 5))
     market.confirm(market.ed, 80)
-    award_first(market)
+    market.award_first()
     tab = market.bo.open_tab(market.address())
     tab.set_network(:offline)
     market.give_up(market.bo, 1)
@@ -197,7 +197,7 @@ fn Sender.reroute(edit self, rerouting: Rerouting) {
   wait(3s)
   if is_from_the_start { @market.confirm(@market.bo, 100) }
   @market.confirm(client_of(@market, to), to.price)
-  award_first(@market)
+  @market.award_first()
   @next = to
   if screen is :opened_afterward {
     @tab.reload()
@@ -229,7 +229,7 @@ test "a step is only sent to the shop that the screen named, and after a warning
       _ = quote(client_of(market, joiner), market.part, joining, terms(joiner.price, 6, 8))
     }
 
-    award_first(market)
+    market.award_first()
     var sender = Sender { market, tab: market.bo.open_tab(market.address()) }
     for rerouting in reroutings { sender.reroute(rerouting) }
     sender.tab.show()

@@ -1,13 +1,13 @@
 import test_tabs { BrowserTab, css }
 import server/scenarios { TestClient, wait }
-import ./handovers { detoured_market }
 import ./helpers/accounts { set_disabled, signed_in }
+import ./helpers/market { go_to, Market }
 import ./helpers/requests { cancel_part, on_board, quote }
 import ./helpers/samples { joining, plating, terms }
+import ./helpers/starts {
+  awarded_market, confirmed_market, detoured_market, reopen_with_cy_late, replace_cy, sent_market,
+}
 import ./main { play }
-import ./market { awarded_market, go_to, Market }
-import ./new_routes { award_first, confirmed_market, reopen_with_cy_late, replace_cy, sent_market }
-import ./progress { troubles }
 
 with scenarios
 
@@ -25,7 +25,7 @@ test "a released shop is told on its board until it dismisses that or wins again
     market = confirmed_market()
     Market { bo, cy, di, ed, .. } = market
     expect [bo, cy, di, ed].map(on_board) == [[], [([1], none)], [], [([2], none)]]
-    award_first(market)
+    market.award_first()
     expect on_board(ed) == [] and ed.send(Server.notices.for_part(market.part)) is none
 
     tab = cy.open_tab("/")
@@ -51,7 +51,7 @@ test "the shop that has the part is told to hold it and then to return it, even 
     old_dismissal = dismissal(market, market.cy)
     market.cy.send(old_dismissal)
 
-    award_first(market)
+    market.award_first()
     wait(5s)
     told: List<Text> = ["Return the part to the designer, at this address.", "1 ann Street"]
     expect tab.texts(css(".notice .alert, .notice .prose")) == told and names_shown(tab) == ["ann"]
@@ -67,7 +67,7 @@ test "a shop that wins a later step is still told to return the part, until it h
     reopen_with_cy_late(market)
     market.change(market.di, 550, terms(550, 13, 14))
     _ = quote(market.cy, market.part, plating, terms(10, 16, 17))
-    award_first(market)
+    market.award_first()
     expect on_board(market.cy) == [([1], some(:send_back))]
     market.mark_sent(market.di, 1)
     expect on_board(market.cy) == []
@@ -82,7 +82,7 @@ test "a shop that wins its step back isn't told to return the part" {
     expect [market.cy, market.di].map(on_board) == [[([1], some(:send_back))], [([1], some(:hold))]]
     _ = quote(market.cy, market.part, joining, terms(500, 17, 17))
     market.change(market.ed, 90, terms(90, 19, 20))
-    award_first(market)
+    market.award_first()
     expect [market.cy, market.di].map(on_board) == [[], [([1], some(:send_back))]]
   })
 }
@@ -94,9 +94,9 @@ test "canceling leaves the sent steps won, and has the part returned" with test_
     market.mark_sent(market.cy, 1)
     go_to(9)
     set_disabled("ed", true)
-    expect troubles(market) == [none, none, some(:shop_disabled)]
+    expect market.troubles() == [none, none, some(:shop_disabled)]
     set_disabled("ed", false)
-    expect troubles(market) == [none, none, none]
+    expect market.troubles() == [none, none, none]
     go_to(21)
     market.reopen_from(2)
     office = market.ann.open_tab(market.address())

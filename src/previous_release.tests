@@ -1,14 +1,13 @@
 // The folder previous_release/ has the store that the release before re-routing left, after it had
-// played `sent_market` from new_routes.tests. Never write it again with newer code.
+// played `sent_market` from helpers/starts.tests. Never write it again with newer code.
 import server/scenarios { kill, start }
 import ./helpers/accounts { signed_in }
+import ./helpers/market { go_to, Market }
 import ./helpers/requests { addresses_sent_to, on_board }
 import ./helpers/samples { march }
+import ./helpers/starts { reopen_with_cy_late, replace_cy }
 import ./lists
 import ./main { play_on }
-import ./market { go_to, Market }
-import ./new_routes { award_first, reopen_with_cy_late, replace_cy }
-import ./progress { troubles }
 import ./whereabouts
 
 const first_log: [u8] = embed "previous_release/state.0"
@@ -34,14 +33,14 @@ test "a part that the previous release awarded is re-routed, across restarts" wi
     expect market.jobs(ann).map(job => "{job.shop.company} {job.terms.price} {job.progress.name}")
       == ["bo Co 300.00 sent", "cy Co 500.00 due", "ed Co 80.00 waiting"]
     expect market.jobs(cy)[0].incoming?.tracking == "UPS 1Z99"
-    expect troubles(market) == [none, none, none]
+    expect market.troubles() == [none, none, none]
     expect bo.send(Server.whereabouts.line(part)) == :unfinished(1, "cy Co", :due(march(8)))
     expect market.give_up(bo, 0) fails e and e.message == "You've already sent this step."
 
     reopen_with_cy_late(market)
     restart()
     replace_cy(market)
-    award_first(market)
+    market.award_first()
     restart()
     expect on_board(cy) == [([1], some(:send_back))]
     expect addresses_sent_to(bo, part) == ["ann", "bo"]

@@ -6,11 +6,11 @@ import server/two_worlds { Worlds }
 import ./awards
 import ./drawings
 import ./helpers/accounts { designer, signed_in }
+import ./helpers/market { Market }
 import ./helpers/requests { attach, quote, requote, sending }
 import ./helpers/samples { cutting, joining, plating, terms }
+import ./helpers/starts { awarded_market, open_market }
 import ./main { play }
-import ./market { awarded_market, Market, open_market }
-import ./new_routes { award_first }
 import ./posting { Pick }
 import ./whereabouts
 
@@ -139,7 +139,7 @@ test "a reason and a new price stay secret while the part is re-routed" with sce
     look_around(outsiders, part)
     market.confirm(di, 550)
     market.confirm(ed, 60)
-    award_first(market)
+    market.award_first()
     ed.send(Server.giving_up.give_up(part, 2, "No nickel"))
     for outsider in outsiders { _ = outsider.post_call(market.reopening_from(2)) }
     look_around(outsiders, part)

@@ -1,35 +1,27 @@
 import test_tabs { css }
 import server/scenarios { wait }
 import ./helpers/accounts { set_disabled }
+import ./helpers/market { go_to }
 import ./helpers/samples { march }
-import ./lists
+import ./helpers/starts { awarded_market }
 import ./main { play }
-import ./market { awarded_market, go_to, Market }
 
 with scenarios
-
-// It also checks that the designer's list agrees.
-pub fn troubles(market: Market) -> List<Trouble?> {
-  found = market.jobs(market.ann).map(job => job.trouble)
-  expect market.ann.send(Server.lists.my_parts())[0].is_in_trouble
-    == found.any(it => it is not none)
-  found
-}
 
 test "a step is late only once its turn has come, and its due day has ended" {
   play(() => {
     market = awarded_market()
     go_to(4)
-    expect troubles(market) == [none, none, none]
+    expect market.troubles() == [none, none, none]
     if each(true, false) {
       market.mark_sent(market.bo, 0)
       go_to(8)
-      expect troubles(market) == [none, none, none]
+      expect market.troubles() == [none, none, none]
       go_to(13)
-      expect troubles(market) == [none, some(:late), none]
+      expect market.troubles() == [none, some(:late), none]
     } else {
       go_to(13)
-      expect troubles(market) == [some(:late), none, none]
+      expect market.troubles() == [some(:late), none, none]
     }
   })
 }
@@ -39,10 +31,10 @@ test "a step is in trouble as soon as the one before is sent too late, until it'
     market = awarded_market()
     go_to(5)
     market.mark_sent(market.bo, 0)
-    expect troubles(market) == [none, some(:arrives_late(march(7))), none]
+    expect market.troubles() == [none, some(:arrives_late(march(7))), none]
     go_to(8)
     market.mark_sent(market.cy, 1)
-    expect troubles(market) == [none, none, none]
+    expect market.troubles() == [none, none, none]
   })
 }
 
@@ -56,7 +48,7 @@ test "a shop that's holding the part isn't late, and a sent step is never in tro
 
     market.give_up(market.cy, 1)
     go_to(6)
-    expect troubles(market) == [none, some(:given_up), none]
+    expect market.troubles() == [none, some(:given_up), none]
   })
 }
 
@@ -68,7 +60,7 @@ test "a disabled shop's step is in trouble until it's enabled, and the shop befo
     for is_disabled in [true, false] {
       set_disabled("cy", is_disabled)
       wait(5s)
-      expect troubles(market) == [none, if is_disabled { :shop_disabled } else { none }, none]
+      expect market.troubles() == [none, if is_disabled { :shop_disabled } else { none }, none]
       expect tab.has_text(css(".job"), "Ask the designer before you send it.") == is_disabled
     }
   })

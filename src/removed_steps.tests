@@ -5,8 +5,8 @@ import ./helpers/accounts { set_disabled }
 import ./helpers/forms { type_offer, withdraw_offer }
 import ./helpers/requests { change_part, quote }
 import ./helpers/samples { joining, march, terms }
+import ./helpers/starts { open_small_market }
 import ./main { play }
-import ./market { open_small_market }
 
 with scenarios, test_tabs
 

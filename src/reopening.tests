@@ -3,18 +3,15 @@ import tasks
 import server/scenarios { TestClient }
 import ./drawings
 import ./helpers/accounts { designer, set_disabled, shop, signed_in }
+import ./helpers/market { go_to, Market }
 import ./helpers/requests { attach, cancel_part, change_part, on_board, quote, sending }
 import ./helpers/samples { cutting, joining, march, plating, terms }
+import ./helpers/starts { awarded_market, reopened_market }
 import ./lists
 import ./main { play }
-import ./market { awarded_market, go_to, Market, reopened_market }
 import ./offers
 
 with scenarios
-
-pub fn winners(market: Market) -> List<Text> {
-  market.jobs(market.ann).map(job => job.shop.company)
-}
 
 fn steps_on_board(client: TestClient) -> List<List<Int>> {
   client.send(Server.lists.board()).map(part => part.steps.map(step => step.id))
@@ -51,7 +48,7 @@ test "only its designer reopens a part, and only from its first step in trouble"
     }
 
     market.reopen_from(1)
-    expect winners(market) == ["bo Co"] and market.revision() == 2
+    expect market.winners() == ["bo Co"] and market.revision() == 2
     expect market.compare().quotes.map(it => it.standing)
       == [:won, :outdated, :outdated, :outdated, :outdated]
   })
@@ -84,7 +81,7 @@ test "only the deadline of a reopened part can be changed, even with no step kep
     if each(false, true) {
       market.give_up(bo, 0)
       market.reopen_from(0)
-      expect winners(market) == [] and steps_on_board(bo) == [[cutting, joining, plating]]
+      expect market.winners() == [] and steps_on_board(bo) == [[cutting, joining, plating]]
     }
 
     (fixed, revision) = ("Only the deadline of a reopened part can be changed.", market.revision())
@@ -109,7 +106,7 @@ test "a reopening is refused if the late shop has sent the part meanwhile" {
     market.mark_sent(market.bo, 0)
     expect market.ann.send(from_cutting) fails e
       and e.message == "The steps have changed since you saw them. Nobody was released."
-    expect winners(market) == ["bo Co", "cy Co", "ed Co"]
+    expect market.winners() == ["bo Co", "cy Co", "ed Co"]
   })
 }
 
@@ -128,7 +125,7 @@ test "if a late shop sends the part as the designer reopens it, exactly one succ
         reply.status() == 200
       })
 
-      expect worked[0] != worked[1] and winners(market).size == if worked[0] { 0 } else { 3 }
+      expect worked[0] != worked[1] and market.winners().size == if worked[0] { 0 } else { 3 }
     })
   })
 }
@@ -155,7 +152,7 @@ test "canceling releases the kept steps that haven't been sent, and no others" {
     is_sent = each(false, true)
     if is_sent { market.mark_sent(market.bo, 0) }
     cancel_part(market.ann, market.part)
-    expect winners(market) == if is_sent { ["bo Co"] } else { [] }
+    expect market.winners() == if is_sent { ["bo Co"] } else { [] }
     expect market.offer_at(300).standing == if is_sent { :won } else { :canceled }
     expect market.offer_at(500).standing is :canceled
     expect market.reopen_from(0) fails e and e.message.starts_with("This part has been canceled.")
@@ -169,7 +166,7 @@ test "a crash or a failing disk leaves all of a reopening or none of it" {
     call = market.reopening_from(1)
     same_call = market.ann.with_header("idempotency-key", "the-reopening")
     _ = simulate(() => same_call.post_call(call))
-    expect (winners(market).size, on_board(market.ed).size) is (3, 0) | (1, 1)
+    expect (market.winners().size, on_board(market.ed).size) is (3, 0) | (1, 1)
     same_call.send(call)
     expect market.revision() == 2 and on_board(market.ed).size == 1
   })

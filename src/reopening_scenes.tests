@@ -1,13 +1,14 @@
-// A part is reopened through the page. market.tests has the figures.
+// A part is reopened through the page. helpers/starts.tests has the figures.
 import test_tabs { css }
 import server/scenarios { wait }
 import ./helpers/accounts { shop }
 import ./helpers/forms { type_offer }
+import ./helpers/market { go_to }
 import ./helpers/samples { march }
+import ./helpers/starts {
+  awarded_market, confirmed_market, reopen_with_cy_late, reopened_market, sent_market,
+}
 import ./main { play }
-import ./market { awarded_market, go_to, reopened_market }
-import ./new_routes { confirmed_market, reopen_with_cy_late, sent_market }
-import ./reopening { winners }
 
 with scenarios, test_tabs
 
@@ -44,7 +45,7 @@ test "a designer is told if the step that she's reopening has just been sent" {
     tab.click("Release and reopen")
     expect tab.is_visible("The steps have changed since you saw them. Nobody was released.")
     tab.click("See the steps as they are now")
-    expect tab.is_visible("Reopen from step 2 (Joining)") and winners(market).size == 3
+    expect tab.is_visible("Reopen from step 2 (Joining)") and market.winners().size == 3
   })
 }
 

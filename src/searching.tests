@@ -6,8 +6,8 @@ import ../share/processes { Process }
 import ./helpers/accounts { designer, shop }
 import ./helpers/requests { post_cold_plate, quote }
 import ./helpers/samples { cold_plate, terms }
+import ./helpers/starts { reopened_market }
 import ./main { play }
-import ./market { reopened_market }
 import ./parts
 import ./posting { Step }
 

@@ -4,8 +4,8 @@ import server/scenarios { wait }
 import ./helpers/forms { type_offer }
 import ./helpers/requests { award_of, change_part, quote, requote }
 import ./helpers/samples { joining, march, terms }
+import ./helpers/starts { open_small_market }
 import ./main { play }
-import ./market { open_small_market }
 
 with scenarios, test_tabs
 

@@ -2,10 +2,11 @@
 import test_tabs { BrowserTab, css, in_row }
 import server/scenarios { wait }
 import ./helpers/forms { start_slow_upload }
+import ./helpers/market { Market }
 import ./helpers/requests { quote }
 import ./helpers/samples { cold_plate, cutting, terms }
+import ./helpers/starts { open_market, open_small_market }
 import ./main { play }
-import ./market { Market, open_market, open_small_market }
 import ./parts
 
 with scenarios, test_tabs

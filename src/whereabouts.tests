@@ -1,13 +1,14 @@
-// Who is told where the part is, and which of them are told the shop's name. market.tests has the
-// figures.
+// Who is told where the part is, and which of them are told the shop's name. helpers/starts.tests
+// has the figures.
 import server/scenarios { TestClient, wait }
-import ./handovers { detoured_market }
 import ./helpers/accounts { designer, shop, signed_in }
+import ./helpers/market { go_to, Market }
 import ./helpers/requests { cancel_part, quote }
 import ./helpers/samples { joining, march, plating, terms }
+import ./helpers/starts {
+  awarded_market, detoured_market, open_market, reopen_with_cy_late, reopened_market, sent_market,
+}
 import ./main { play }
-import ./market { awarded_market, go_to, Market, open_market, reopened_market }
-import ./new_routes { award_first, reopen_with_cy_late, sent_market }
 
 with scenarios
 
@@ -108,7 +109,7 @@ test "a kept shop is told that it has the part itself, if it's released from the
     market = reopened_market()
     _ = quote(market.bo, market.part, joining, terms(700, 4, 5))
     market.confirm(market.ed, 80)
-    award_first(market)
+    market.award_first()
     market.mark_sent(market.bo, 0)
     market.give_up(market.bo, 1)
     market.reopen_from(1)
@@ -121,7 +122,7 @@ test "a shop isn't told that its neighbor has a later step too" {
     market = reopened_market()
     market.confirm(market.cy, 500)
     _ = quote(market.cy, market.part, plating, terms(10, 8, 9))
-    award_first(market)
+    market.award_first()
     market.mark_sent(market.bo, 0)
     market.mark_sent(market.cy, 1)
     expect shops_named(market, 2, :due(march(9)))

@@ -1,12 +1,14 @@
 // The line that says where the part is. Each screen is opened once and never reloaded, so these
-// also show that it keeps up with changes and with the day. market.tests has the figures.
+// also show that it keeps up with changes and with the day. helpers/starts.tests has the figures.
 import test_tabs { BrowserTab, css }
 import server/scenarios { TestClient, wait }
+import ./helpers/market { go_to, Market }
 import ./helpers/requests { cancel_part, quote }
 import ./helpers/samples { joining, terms }
+import ./helpers/starts {
+  awarded_market, open_market, open_small_market, reopen_with_cy_late, replace_cy, sent_market,
+}
 import ./main { play }
-import ./market { awarded_market, go_to, Market, open_market, open_small_market }
-import ./new_routes { award_first, reopen_with_cy_late, replace_cy, sent_market }
 
 with scenarios, test_tabs
 
@@ -38,7 +40,7 @@ test "the line appears with the award" {
     market = open_market()
     screens = open_screens(market, ["ann", "bo"])
     expect lines_on(screens) == []
-    award_first(market)
+    market.award_first()
     expect lines_on(screens) == ["ann bo: At bo Co for step 1 (Cutting), due out Mar 4."]
   })
 }
@@ -116,7 +118,7 @@ test "a part is held from when the next step is given up until there's a new awa
     go_to(6)
     market.confirm(market.di, 550)
     market.confirm(market.ed, 60)
-    award_first(market)
+    market.award_first()
     expect lines_on(screens) == [
       "ann bo di: At bo Co for step 1 (Cutting), due out Mar 6.",
       "ed: At another shop for step 1 (Cutting), due out Mar 6.",
@@ -135,7 +137,7 @@ test "a released shop holds the part, which then goes on through the designer" {
     ]
 
     replace_cy(market)
-    award_first(market)
+    market.award_first()
     expect lines_on(screens) == [
       "ann di ed: On its way to di Co for step 2 (Joining), through ann Co, expected Mar 13.",
       "bo: On its way to another shop for step 2 (Joining), through ann Co, expected Mar 13.",
@@ -179,7 +181,7 @@ test "a part that stays in one shop is there for the next step at once" {
   play(() => {
     market = open_small_market()
     _ = quote(market.bo, market.part, joining, terms(200, 4, 6))
-    award_first(market)
+    market.award_first()
     screens = open_screens(market, ["ann", "bo"])
     go_to(4)
     market.mark_sent(market.bo, 0)

@@ -60,6 +60,11 @@ pub fn award_of(part_id: Str, route: Route) -> ExportCall<()> {
   Server.awards.award(part_id, picks_of(route))
 }
 
+// The call that would award the route that finishes first.
+pub fn award_of_first(owner: TestClient, part_id: Str) -> ExportCall<()> {
+  award_of(part_id, owner.send(Server.comparing.compare(part_id)).routes[0])
+}
+
 // ## After an award
 
 // The call that a newly opened screen would make, going by the jobs that `reader` is shown.
