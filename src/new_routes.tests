@@ -6,7 +6,8 @@ import ./helpers/market { go_to }
 import ./helpers/requests { quote }
 import ./helpers/samples { joining, plating, terms }
 import ./helpers/starts {
-  awarded_market, confirmed_market, reopen_with_cy_late, reopened_market, replace_cy, sent_market,
+  awarded_market, confirmed_market, reopen_with_cy_late, reopened_market, requote_after_cy_was_late,
+  sent_market,
 }
 import ./lists
 import ./main { play }
@@ -52,7 +53,11 @@ test "a part that has been sent can stay where it is, or take twice the shipping
   play(() => {
     market = sent_market()
     reopen_with_cy_late(market)
-    replace_cy(market)
+    expect market.earliest_starts([market.cy, market.di, market.bo]) == [9, 13, 13]
+    requote_after_cy_was_late(market)
+    expect market.routes() == ["15: 880.00 by cy Co, ed Co", "18: 890.00 by cy Co, ed Co"]
+    market.withdraw(market.cy, 500)
+    expect market.routes() == ["18: 940.00 by di Co, ed Co"]
     market.award_first()
     expect market.winners() == ["bo Co", "di Co", "ed Co"]
   })

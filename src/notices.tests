@@ -5,7 +5,8 @@ import ./helpers/market { go_to, Market }
 import ./helpers/requests { cancel_part, on_board, quote }
 import ./helpers/samples { joining, plating, terms }
 import ./helpers/starts {
-  awarded_market, confirmed_market, detoured_market, reopen_with_cy_late, replace_cy, sent_market,
+  awarded_market, confirmed_market, detoured_market, leave_only_dis_route, reopen_with_cy_late,
+  sent_market,
 }
 import ./main { play }
 
@@ -47,7 +48,7 @@ test "the shop that has the part is told to hold it and then to return it, even 
     expect [market.cy, market.ed].map(on_board) == [[([1], some(:hold))], [([2], none)]]
     tab = market.cy.open_tab(market.address())
     expect tab.texts(css(".notice .alert"))[0].starts_with("Hold the part")
-    replace_cy(market)
+    leave_only_dis_route(market)
     old_dismissal = dismissal(market, market.cy)
     market.cy.send(old_dismissal)
 

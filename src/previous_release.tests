@@ -5,7 +5,7 @@ import ./helpers/accounts { signed_in }
 import ./helpers/market { go_to, Market }
 import ./helpers/requests { addresses_sent_to, on_board }
 import ./helpers/samples { march }
-import ./helpers/starts { reopen_with_cy_late, replace_cy }
+import ./helpers/starts { reopen_with_cy_late, requote_after_cy_was_late }
 import ./lists
 import ./main { play_on }
 import ./whereabouts
@@ -39,7 +39,11 @@ test "a part that the previous release awarded is re-routed, across restarts" wi
 
     reopen_with_cy_late(market)
     restart()
-    replace_cy(market)
+    expect market.earliest_starts([cy, di, bo]) == [9, 13, 13]
+    requote_after_cy_was_late(market)
+    expect market.routes() == ["15: 880.00 by cy Co, ed Co", "18: 890.00 by cy Co, ed Co"]
+    market.withdraw(cy, 500)
+    expect market.routes() == ["18: 940.00 by di Co, ed Co"]
     market.award_first()
     restart()
     expect on_board(cy) == [([1], some(:send_back))]

@@ -6,7 +6,8 @@ import ./helpers/market { go_to, Market }
 import ./helpers/requests { cancel_part, quote }
 import ./helpers/samples { joining, terms }
 import ./helpers/starts {
-  awarded_market, open_market, open_small_market, reopen_with_cy_late, replace_cy, sent_market,
+  awarded_market, leave_only_dis_route, open_market, open_small_market, reopen_with_cy_late,
+  sent_market,
 }
 import ./main { play }
 
@@ -136,7 +137,7 @@ test "a released shop holds the part, which then goes on through the designer" {
       "bo: At another shop for step 2 (Joining), held for a new award.",
     ]
 
-    replace_cy(market)
+    leave_only_dis_route(market)
     market.award_first()
     expect lines_on(screens) == [
       "ann di ed: On its way to di Co for step 2 (Joining), through ann Co, expected Mar 13.",

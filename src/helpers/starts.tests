@@ -107,24 +107,29 @@ pub fn reopen_with_cy_late(market: Market) {
   market.reopen_from(1)
 }
 
-// Leaves one route, on which Di joins the part that Cy has.
-pub fn replace_cy(market: Market) {
-  Market { bo, cy, di, ed, .. } = market
-  expect market.earliest_starts([cy, di, bo]) == [9, 13, 13]
+// After that, the shops move their offers to days that they can make.
+//
+//   Joining   cy $500 Mar 9-11    di $550 Mar 13-14
+//   Plating   ed $80 Mar 13-15    ed $90 Mar 16-18
+pub fn requote_after_cy_was_late(market: Market) {
+  Market { cy, di, ed, .. } = market
   market.change(cy, 500, terms(500, 9, 11))
   market.change(di, 550, terms(550, 13, 14))
   market.change(ed, 80, terms(80, 13, 15))
   market.change(ed, 60, terms(90, 16, 18))
-  expect market.routes() == ["15: 880.00 by cy Co, ed Co", "18: 890.00 by cy Co, ed Co"]
-  market.withdraw(cy, 500)
-  expect market.routes() == ["18: 940.00 by di Co, ed Co"]
+}
+
+// Cy then withdraws, which leaves one route, on which Di joins the part that Cy has.
+pub fn leave_only_dis_route(market: Market) {
+  requote_after_cy_was_late(market)
+  market.withdraw(market.cy, 500)
 }
 
 // On March 9, Di has been awarded the joining in place of Cy, who has the part.
 pub fn detoured_market() -> Market {
   market = sent_market()
   reopen_with_cy_late(market)
-  replace_cy(market)
+  leave_only_dis_route(market)
   market.award_first()
   market
 }
