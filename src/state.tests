@@ -39,14 +39,16 @@ fn sample_state() -> State {
   db
 }
 
-// Returns whether the rules let `user_id` make this edit to the sample.
-fn is_allowed(user_id: Str, role: Int = 0, make_edit: fn(edit State)) -> Bool {
-  var after = sample_state()
+// Returns whether the rules let `user_id` make this edit to `before`, on that day in March.
+fn is_allowed(
+  user_id: Str,
+  before: State = sample_state(),
+  day: Int = 1,
+  role: Role = :member,
+  make_edit: fn(edit State),
+) -> Bool {
+  var after = copy before, tx = saved_state.fake_tx(user_id, on_march(day), role.rank())
   make_edit(edit after)
-  rules_allow(sample_state(), after, saved_state.fake_tx(user_id, on_march(1), role))
-}
-
-fn rules_allow(before: State, after: State, take tx: saved_state.Tx) -> Bool {
   saved_state.run_rules(before, after, edit tx)
   tx.broken_rule is none  // It's an Error, whose text() is the rule's message, or else its name.
 }
@@ -54,12 +56,12 @@ fn rules_allow(before: State, after: State, take tx: saved_state.Tx) -> Bool {
 test "only staff can set someone else's name" {
   expect is_allowed("ann", current => current.names.put("ann", "Ann"))
   expect not is_allowed("bo", current => current.names.put("ann", "Ann"))
-  expect is_allowed("bo", Role.staff.rank(), current => current.names.put("ann", "Ann"))
+  expect is_allowed("bo", role: :staff, current => current.names.put("ann", "Ann"))
 }
 
 test "only staff disable or enable someone" {
   expect not is_allowed("bo", db => db.disabled.put("cy", Moment.epoch()))
-  expect is_allowed("bo", Role.staff.rank(), db => db.disabled.put("cy", Moment.epoch()))
+  expect is_allowed("bo", role: :staff, db => db.disabled.put("cy", Moment.epoch()))
 }
 
 test "people change only their own profile" {
@@ -94,11 +96,9 @@ test "a designer has only so many parts, and one who has too many can still clos
   var before = sample_state()
   count = limit + each(-1, 0, 1)
   for i in 0..count { before.parts.put("{i}", Part { ..part_by("al"), status }) }
-  var posted = copy before, canceled = copy before
-  posted.parts.put("new", part_by("al"))
-  expect rules_allow(before, posted, saved_state.fake_tx("al", on_march(1))) == (count < limit)
-  canceled.parts.put("0", Part { ..part_by("al"), status: :canceled })
-  expect rules_allow(before, canceled, saved_state.fake_tx("al", on_march(1)))
+  expect is_allowed("al", before, db => db.parts.put("new", part_by("al"))) == (count < limit)
+  canceled = Part { ..part_by("al"), status: :canceled }
+  expect is_allowed("al", before, db => db.parts.put("0", canceled))
 }
 
 test "a closed part doesn't simply open again" {
@@ -151,7 +151,8 @@ test "offers change only while their part is open" {
 // Nobody owns both a part and an offer, so other rules refuse this too. It asks the one rule alone.
 test "the change that awards a part can't touch its offers" {
   before = sample_state()
-  var after = awarded(before, good_route)
+  var after = copy before
+  award(edit after, good_route)
   after.offers.remove(("open", "cut"))
   expect not rules.offers_change_while_open(before, after)
 }
@@ -160,25 +161,17 @@ test "an offer is for the work as it is when quoted" {
   var before = sample_state()
   before.parts.put("open", Part { ..part_by("ann"), revision: 2 })
   (id, part_revision, step_id) = (each("new", "cut"), each(1, 2, 3), each(cutting, 99))
-  var after = copy before
-  after.offers.put(("open", id), Offer {
-    ..offer_for(slot(step_id, "bo", 2, 4)),
-    part_revision,
-    revision: 2,
-  })
-
-  expect rules_allow(before, after, saved_state.fake_tx("bo", on_march(1)))
+  offer = Offer { ..offer_for(slot(step_id, "bo", 2, 4)), part_revision, revision: 2 }
+  expect is_allowed("bo", before, db => db.offers.put(("open", id), offer))
     == (part_revision == 2 and step_id == cutting)
 }
 
 test "a part that's on hold takes no offers, but they can be withdrawn" {
   var before = sample_state()
   before.disabled.put("ann", on_march(1))
-  var quoted = copy before, withdrawn = copy before
-  quoted.offers.put(("open", each("new", "cut")), Offer { ..offer_by("bo"), revision: 2 })
-  expect not rules_allow(before, quoted, saved_state.fake_tx("bo", on_march(1)))
-  withdrawn.offers.remove(("open", "cut"))
-  expect rules_allow(before, withdrawn, saved_state.fake_tx("bo", on_march(1)))
+  (id, offer) = (each("new", "cut"), Offer { ..offer_by("bo"), revision: 2 })
+  expect not is_allowed("bo", before, db => db.offers.put(("open", id), offer))
+  expect is_allowed("bo", before, db => db.offers.remove(("open", "cut")))
 }
 
 test "a change to an offer makes a new revision" {
@@ -188,65 +181,59 @@ test "a change to an offer makes a new revision" {
   expect not is_allowed("bo", db => db.offers.put(("open", "cut"), Offer { ..dearer, revision: 0 }))
 }
 
-fn awarded(before: State, offer_ids: [Str], revision: Int = 1) -> State {
-  var db = copy before
+fn award(edit db: State, offer_ids: [Str], revision: Int = 1) {
   picks = offer_ids.map(offer_id => Pick { offer_id, revision })
   _ = db.parts.update("open", part => { part.status = :awarded(picks) })
-  db
-}
-
-fn is_allowed_for_ann(before: State, after: State, day: Int = 1) -> Bool {
-  rules_allow(before, after, saved_state.fake_tx("ann", on_march(day)))
 }
 
 const good_route: [Str] = ["cut", "join", "plate"]
 
 test "an award is a whole route of unchanged offers" {
-  db = sample_state()
-  expect is_allowed_for_ann(db, awarded(db, good_route))
-  expect not is_allowed_for_ann(db, awarded(db, ["cut", "join"]))
-  expect not is_allowed_for_ann(db, awarded(db, ["cut", "hasty", "plate"]))
-  expect not is_allowed_for_ann(db, awarded(db, ["cut", "join", "withdrawn"]))
-  expect not is_allowed_for_ann(db, awarded(db, good_route, revision: 0))
+  expect is_allowed("ann", db => award(edit db, good_route))
+  expect not is_allowed("ann", db => award(edit db, ["cut", "join"]))
+  expect not is_allowed("ann", db => award(edit db, ["cut", "hasty", "plate"]))
+  expect not is_allowed("ann", db => award(edit db, ["cut", "join", "withdrawn"]))
+  expect not is_allowed("ann", db => award(edit db, good_route, revision: 0))
 
   var revised = sample_state()
   revised.parts.put("open", Part { ..part_by("ann"), revision: 2 })
-  expect not is_allowed_for_ann(revised, awarded(revised, good_route))
+  expect not is_allowed("ann", revised, db => award(edit db, good_route))
 }
 
 test "an award may start today, and no earlier" {
-  db = sample_state()
-  expect is_allowed_for_ann(db, awarded(db, good_route), day: 2)
-  expect not is_allowed_for_ann(db, awarded(db, good_route), day: 3)
+  expect is_allowed("ann", day: 2, db => award(edit db, good_route))
+  expect not is_allowed("ann", day: 3, db => award(edit db, good_route))
 }
 
 test "an award can't make room for its route by changing the part" {
-  db = sample_state()
-  var hurried = awarded(db, ["cut", "hasty", "plate"])
-  _ = hurried.parts.update("open", part => { part.posting.shipping_days = 1 })
-  expect not is_allowed_for_ann(db, hurried)
+  expect not is_allowed("ann", db => {
+    award(edit db, ["cut", "hasty", "plate"])
+    _ = db.parts.update("open", part => { part.posting.shipping_days = 1 })
+  })
 
   var due_sooner = sample_state()
   _ = due_sooner.parts.update("open", part => { part.posting.deadline = march(8) })
-  expect not is_allowed_for_ann(due_sooner, awarded(db, good_route))
+  expect not is_allowed("ann", due_sooner, db => {
+    award(edit db, good_route)
+    _ = db.parts.update("open", part => { part.posting.deadline = march(20) })
+  })
 }
 
 test "an award changes nothing else about its part, even if the route would still fit" {
-  db = sample_state()
-  var after = awarded(db, good_route)
-  _ = after.parts.update("open", part => match each(0..3) {
-    0 => part.posting.shipping_days = 1
-    1 => part.posting.deadline = march(9)
-    else => (part.posting.work.quantity, part.revision) = (400, 2)
+  expect not is_allowed("ann", db => {
+    award(edit db, good_route)
+    _ = db.parts.update("open", part => match each(0..3) {
+      0 => part.posting.shipping_days = 1
+      1 => part.posting.deadline = march(9)
+      else => (part.posting.work.quantity, part.revision) = (400, 2)
+    })
   })
-
-  expect not is_allowed_for_ann(db, after)
 }
 
 test "nothing is awarded to a disabled shop, or by a disabled designer" {
-  var db = sample_state()
-  db.disabled.put(each("bo", "cy", "ann"), on_march(1))
-  expect not is_allowed_for_ann(db, awarded(db, good_route))
+  var before = sample_state()
+  before.disabled.put(each("bo", "cy", "ann"), on_march(1))
+  expect not is_allowed("ann", before, db => award(edit db, good_route))
 }
 
 test "only its winner sends a step on, after the one before" {
@@ -260,13 +247,11 @@ test "only its winner sends a step on, after the one before" {
 test "a shop can correct its tracking, but not take back or redate that it sent the part" {
   var before = sample_state()
   before.dispatches.put(("awarded", 0), Dispatch { sent_on: march(1), tracking: "a typo" })
-  var corrected = copy before, redated = copy before, unsent = copy before
-  corrected.dispatches.put(("awarded", 0), Dispatch { sent_on: march(1), tracking: "UPS 1Z99" })
-  redated.dispatches.put(("awarded", 0), Dispatch { sent_on: march(2), tracking: "a typo" })
-  unsent.dispatches.remove(("awarded", 0))
-  expect rules_allow(before, corrected, saved_state.fake_tx("bo", on_march(2)))
-  expect not rules_allow(before, redated, saved_state.fake_tx("bo", on_march(2)))
-  expect not rules_allow(before, unsent, saved_state.fake_tx("bo", on_march(2)))
+  corrected = Dispatch { sent_on: march(1), tracking: "UPS 1Z99" }
+  redated = Dispatch { sent_on: march(2), tracking: "a typo" }
+  expect is_allowed("bo", before, day: 2, db => db.dispatches.put(("awarded", 0), corrected))
+  expect not is_allowed("bo", before, day: 2, db => db.dispatches.put(("awarded", 0), redated))
+  expect not is_allowed("bo", before, day: 2, db => db.dispatches.remove(("awarded", 0)))
 }
 
 fn give_up(edit db: State, shop_id: Str, offer_id: Str, position: Size) {
@@ -278,13 +263,6 @@ fn send(edit db: State, position: Int) {
   db.dispatches.put(("awarded", position), Dispatch { sent_on: march(4), tracking: "" })
 }
 
-// Returns whether the rules let `user_id` make this edit to `before`, on that day in March.
-fn may_edit(before: State, user_id: Str, day: Int = 1, make_edit: fn(edit State)) -> Bool {
-  var after = copy before
-  make_edit(edit after)
-  rules_allow(before, after, saved_state.fake_tx(user_id, on_march(day)))
-}
-
 test "only its winner gives up an unsent step, for good" {
   expect is_allowed("cy", db => give_up(edit db, "cy", "join", 1))
   expect not is_allowed(each("ann", "bo"), db => give_up(edit db, "cy", "join", 1))
@@ -294,16 +272,16 @@ test "only its winner gives up an unsent step, for good" {
   var before = sample_state()
   send(edit before, 0)
   give_up(edit before, "cy", "join", 1)
-  expect not may_edit(before, "bo", db => give_up(edit db, "bo", "cut", 0))
-  expect not may_edit(before, "cy", db => db.give_ups.remove(("awarded", "join", 1)))
+  expect not is_allowed("bo", before, db => give_up(edit db, "bo", "cut", 0))
+  expect not is_allowed("cy", before, db => db.give_ups.remove(("awarded", "join", 1)))
 }
 
 test "a step that's given up or held isn't sent" {
   var before = sample_state()
   give_up(edit before, "cy", "join", 1)
-  expect not may_edit(before, "bo", db => send(edit db, 0))
+  expect not is_allowed("bo", before, db => send(edit db, 0))
   send(edit before, 0)
-  expect not may_edit(before, "cy", db => send(edit db, 1))
+  expect not is_allowed("cy", before, db => send(edit db, 1))
 }
 
 // Puts back the awarded part with just its first steps kept.
@@ -328,13 +306,13 @@ fn with_joining_given_up() -> State {
 test "a part is reopened only from its first step in trouble, and at a new revision" {
   (count, revision) = (each(0..=2), each(1, 2))
   expect not is_allowed("ann", db => keep(edit db, count, revision: revision))
-  expect may_edit(with_joining_given_up(), "ann", db => keep(edit db, count, revision: revision))
+  expect is_allowed("ann", with_joining_given_up(), db => keep(edit db, count, revision: revision))
     == (count == 1 and revision == 2)
 }
 
 test "an awarded part isn't canceled or edited, even when it's in trouble" {
-  expect not may_edit(with_joining_given_up(), "ann", db => keep(edit db, 0, :canceled))
-  expect not may_edit(with_joining_given_up(), "ann", db => {
+  expect not is_allowed("ann", with_joining_given_up(), db => keep(edit db, 0, :canceled))
+  expect not is_allowed("ann", with_joining_given_up(), db => {
     keep(edit db, 1)
     _ = db.parts.update("awarded", part => { part.posting.deadline = march(25) })
   })
@@ -344,13 +322,13 @@ test "a designer with 200 parts open can't reopen another" {
   var before = with_joining_given_up()
   count = each(199, 200)
   for i in 1..count { before.parts.put("{i}", part_by("ann")) }
-  expect may_edit(before, "ann", db => keep(edit db, 1)) == (count < 200)
+  expect is_allowed("ann", before, db => keep(edit db, 1)) == (count < 200)
 }
 
 test "a kept step keeps its winner" {
   var before = sample_state()
   keep(edit before, 1)
-  expect not may_edit(before, "ann", db => {
+  expect not is_allowed("ann", before, db => {
     _ = db.parts.update("awarded", part => { part.kept[0].offer_id = "join" })
   })
 }
@@ -360,9 +338,10 @@ test "canceling releases just the unsent steps" {
   keep(edit before, 2)
   send(edit before, 0)
   count = each(0..=2)
+  expect is_allowed("ann", before, db => keep(edit db, count, :canceled)) == (count == 1)
+
   var after = copy before
   keep(edit after, count, :canceled)
-  expect rules_allow(before, after, saved_state.fake_tx("ann", on_march(1))) == (count == 1)
   expect rules.steps_keep_their_winners(before, after) == (count >= 1)
 }
 
@@ -370,7 +349,7 @@ test "only a reopened part's deadline is edited" {
   var before = sample_state()
   keep(edit before, each(0, 1))
   choice = each(0..4)
-  is_accepted = may_edit(before, "ann", db => {
+  is_accepted = is_allowed("ann", before, db => {
     _ = db.parts.update("awarded", part => match choice {
       0 => part.posting.deadline = march(25)
       1 => part.posting.shipping_days = 3
@@ -387,10 +366,10 @@ test "the offers for a kept step never change" {
   keep(edit before, 1)
   (id, step_id) = (each("cut", "new"), each(cutting, joining))
   offer = Offer { ..offer_for(slot(step_id, "bo", 2, 4)), part_revision: 2, revision: 2 }
-  expect may_edit(before, "bo", db => db.offers.put(("awarded", id), offer))
+  expect is_allowed("bo", before, db => db.offers.put(("awarded", id), offer))
     == (id == "new" and step_id == joining)
-  expect not may_edit(before, "bo", db => db.offers.remove(("awarded", "cut")))
-  expect may_edit(before, "cy", db => db.offers.remove(("awarded", "join")))
+  expect not is_allowed("bo", before, db => db.offers.remove(("awarded", "cut")))
+  expect is_allowed("cy", before, db => db.offers.remove(("awarded", "join")))
 }
 
 test "a new award is a route for the released steps, which the part can reach" {
@@ -406,7 +385,7 @@ test "a new award is a route for the released steps, which the part can reach" {
 
   first = each("cut", "join")
   picks = [first, "join", "plate"].map(offer_id => Pick { offer_id, revision: 1 })
-  is_accepted = may_edit(before, "ann", db => {
+  is_accepted = is_allowed("ann", before, db => {
     _ = db.parts.update("awarded", part => { (part.status, part.kept) = (:awarded(picks), []) })
   })
 
@@ -417,8 +396,8 @@ test "only a new award ends a hold or makes a detour" {
   var before = sample_state()
   if each(false, true) { keep(edit before, 1) }
   user_id = each("ann", "bo")
-  expect not may_edit(before, user_id, db => db.resumptions.put(("awarded", 0), march(9)))
-  expect not may_edit(before, user_id, db => db.detours.put(("awarded", 1), march(9)))
+  expect not is_allowed(user_id, before, db => db.resumptions.put(("awarded", 0), march(9)))
+  expect not is_allowed(user_id, before, db => db.detours.put(("awarded", 1), march(9)))
 }
 
 test "only the designer gives notice, and only to a winner" {
@@ -430,11 +409,11 @@ test "only the designer gives notice, and only to a winner" {
   var before = sample_state()
   key: (Text, Text) = ("cy", "awarded")
   before.releases.put(key, release)
-  expect may_edit(before, user_id, db => db.releases.put(key, Release {
+  expect is_allowed(user_id, before, db => db.releases.put(key, Release {
     ..release,
     is_dismissed: true,
   })) == (user_id != "al")
 
-  expect not may_edit(before, "cy", db => db.releases.put(key, Release {}))
-  expect not may_edit(before, user_id, db => db.releases.remove(key))
+  expect not is_allowed("cy", before, db => db.releases.put(key, Release {}))
+  expect not is_allowed(user_id, before, db => db.releases.remove(key))
 }
