@@ -2,9 +2,11 @@
 import calls { Seen }
 import test_tabs { BrowserTab, css }
 import server/scenarios { wait }
+import ./helpers/accounts { set_disabled }
+import ./helpers/market { go_to }
 import ./helpers/requests { change_part, post_cold_plate, quote, requote }
 import ./helpers/samples { joining, plating, terms }
-import ./helpers/starts { open_market, open_small_market }
+import ./helpers/starts { open_market, open_small_market, quoted_market }
 import ./main { play }
 import ./offers { Terms }
 
@@ -80,6 +82,30 @@ test "a designer is told why there's no route" {
     expect market.ann.open_tab(market.address()).texts(css(".empty p")) == [
       "Every offer for Plating needs the part too early. The step before it can't end until Mar 13, and shipping takes 3 days.",
     ]
+  })
+}
+
+test "a disabled shop's offer is marked, and is on no route" {
+  play(() => {
+    market = quoted_market()
+    set_disabled("cy", true)
+    tab = market.ann.open_tab(market.address())
+    expect tab.texts(css(".step-cards li:has(.badge) > :not(div)")) == ["Shop has left", "$500"]
+    expect tab.texts(css(".route > *")) == ["Thu, Mar 18", "$910", "Cheapest"]
+  })
+}
+
+test "after the deadline, the designer can still edit or cancel, and a shop can only withdraw" {
+  play(() => {
+    market = quoted_market()
+    go_to(21)
+    tab = market.ann.open_tab(market.address())
+    expect tab.is_visible("Deadline passed")
+    expect tab.is_visible("The deadline has passed. Move it to put the part back on the board.")
+    expect tab.is_visible("Edit part") and tab.is_visible("Cancel part")
+
+    bo = market.bo.open_tab(market.address(), browser: "bo's")
+    expect bo.texts(css(".offer .badge, .step-cards button")) == ["Start date passed", "Withdraw"]
   })
 }
 

@@ -9,6 +9,7 @@ import ./helpers/accounts { designer, shop, sign_in_by_form, signed_in }
 import ./helpers/forms { type_offer, withdraw_offer }
 import ./helpers/requests { attach, change_part, post_cold_plate, quote, requote }
 import ./helpers/samples { cutting, joining, plating, terms }
+import ./helpers/starts { quoted_market }
 import ./lists
 import ./main { play }
 import ./parts
@@ -39,6 +40,25 @@ fn offers_of(client: TestClient) -> List<Text> {
 fn is_warned(tab: BrowserTab) -> Bool { tab.screen().contains(part_has_changed) }
 
 type Timing = minutes_before | on_the_way | not_at_all
+
+test "a new price that's overtaken by a shorter shipping time is saved at the second press" {
+  play(() => {
+    market = quoted_market()
+    tab = market.bo.open_tab(market.address())
+    tab.click("Change the $300 offer")
+    tab.type("Price in dollars", "310")
+    tab.set_network(:late_request(3s))
+    tab.click("Save offer")
+    change_part(market.ann, market.part, it => { it.shipping_days = 1 })
+    tab.set_network(:ok)
+    wait(10s)
+    expect tab.screen().contains("has just changed the work or shortened the shipping time")
+    expect tab.texts(css(".offer .price, .offer .badge")) == ["$300", "Needs confirming"]
+
+    tab.click(css("dialog .primary"))
+    expect tab.texts(css(".offer .price, .offer .badge")) == ["$310", "Open"]
+  })
+}
 
 test "a shop that withdraws an offer is still warned before its next" {
   play(() => {

@@ -99,6 +99,29 @@ test "a shop isn't stopped if the same shop wins the step back" {
   })
 }
 
+test "a step that goes to another shop and back stops the sender only if its screen showed that" {
+  play(() => {
+    market = awarded_market()
+    go_to(3)
+    tab = market.bo.open_tab(market.address())
+    is_following = each(true, false)
+    if not is_following { tab.set_network(:offline) }
+    release_cy(market)
+    award_di(market)
+    market.give_up(market.di, 1)
+    market.reopen_from(1)
+    award_cy(market)
+    mark_as_sent(tab)
+    if is_following {
+      expect is_warned(tab) and market.jobs(market.cy)[0].incoming is none
+      tab.click("Mark as sent")
+    }
+
+    expect not is_warned(tab)
+    expect anns_line(market) == ["On its way to cy Co for step 2 (Joining), expected Mar 5."]
+  })
+}
+
 test "a shop that was to keep the part is stopped once from marking it as done" {
   play(() => {
     market = awarded_market()

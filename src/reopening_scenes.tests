@@ -34,6 +34,36 @@ test "a designer is shown who would be released, and reopens the part even if th
   })
 }
 
+test "a designer who says not yet neither reopens nor awards, and is warned before she cancels" {
+  play(() => {
+    market = awarded_market()
+    go_to(3)
+    market.give_up(market.cy, 1)
+    tab = market.ann.open_tab(market.address())
+    tab.click("Reopen from step 2 (Joining)")
+    tab.click("Not yet")
+    expect tab.count(css("dialog[open]")) == 0
+    expect tab.is_visible("Awarded") and market.revision() == 1
+
+    tab.click("Reopen from step 2 (Joining)")
+    tab.click("Release and reopen")
+    market.confirm(market.di, 550)
+    market.confirm(market.ed, 60)
+    wait(5s)
+    tab.click("Award this route")
+    expect tab.texts(css("dialog li:first-child div")) == ["Cutting by bo Co Already awarded"]
+    expect tab.texts(css("dialog li:last-child > *")) == ["Total", "$910"]
+    tab.click("Not yet")
+    expect tab.count(css("dialog[open]")) == 0
+    expect tab.is_visible("Open for offers") and market.winners() == ["bo Co"]
+
+    tab.click("Cancel part")
+    expect tab.is_visible(
+      "It leaves the board for good, and every step that hasn't been sent is released."
+    )
+  })
+}
+
 test "a designer is told if the step that she's reopening has just been sent" {
   play(() => {
     market = awarded_market()
@@ -58,6 +88,22 @@ test "a designer moves a reopened part's deadline, which is all that its form ha
     tab.type("Deadline", "2027-03-25")
     tab.click("Save")
     expect tab.texts(css(".facts dd")) == ["C110 copper", "4", "Thu, Mar 25", "2 days", "2"]
+  })
+}
+
+test "a deadline that's refused and then canceled leaves the part and its form as they were" {
+  play(() => {
+    market = reopened_market()
+    tab = market.ann.open_tab(market.address())
+    tab.click("Change deadline")
+    tab.type("Deadline", "2027-03-02")
+    tab.click("Save")
+    expect tab.is_visible("That date has already passed.")
+    tab.type("Deadline", "2027-03-25")
+    tab.click("Cancel")
+    expect tab.texts(css(".facts dd")) == ["C110 copper", "4", "Sat, Mar 20", "2 days", "2"]
+    tab.click("Change deadline")
+    expect tab.value("Deadline") == "2027-03-20"
   })
 }
 
@@ -100,6 +146,34 @@ test "a designer is told who counts as having a part that has been sent" {
     expect market.ann.open_tab(market.address()).texts(css(".whereabouts")) == [
       "cy Co counts as having the part, and can start from Mar 9. Any other shop can start from Mar 13, since the part would come back through you. Each total includes the kept steps.",
     ]
+  })
+}
+
+test "a shop whose part is on its way to a released shop is told that it has no next shop" {
+  play(() => {
+    market = sent_market()
+    market.give_up(market.cy, 1)
+    market.reopen_from(1)
+    expect market.bo.open_tab(market.address(), browser: "bo's").texts(css(".to > *"))
+      == ["No next shop", "The step after yours has been released."]
+    expect market.ann.open_tab(market.address()).texts(css(".whereabouts")) == [
+      "cy Co counts as having the part, and can start from Mar 6. Any other shop can start from Mar 10, since the part would come back through you. Each total includes the kept steps.",
+    ]
+  })
+}
+
+test "a kept step that's given up leaves no route, and its shop is told not to send the part" {
+  play(() => {
+    market = reopened_market()
+    market.confirm(market.di, 550)
+    market.confirm(market.ed, 60)
+    market.give_up(market.bo, 0)
+    tab = market.ann.open_tab(market.address())
+    expect tab.texts(css(".route, .empty p"))
+      == ["A kept step has been given up. Reopen the part further back."]
+
+    bo = market.bo.open_tab(market.address(), browser: "bo's")
+    expect bo.texts(css(".to h3, .job button")) == ["Don't send it"]
   })
 }
 

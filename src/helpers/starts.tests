@@ -57,12 +57,12 @@ pub fn market_with_a_route() -> Market {
 
 // ## Re-routing
 
-// Ann has awarded the first column, for $880.
+// The first column is a route for $880, which ends on the 12th.
 //
 //   Cutting   bo $300 Mar 2-4
 //   Joining   cy $500 Mar 6-8     di $550 Mar 10-13
 //   Plating   ed $80 Mar 10-12    ed $60 Mar 15-18
-pub fn awarded_market() -> Market {
+pub fn quoted_market() -> Market {
   (ann, bo, cy, di, ed) = (designer("ann"), shop("bo"), shop("cy"), shop("di"), shop("ed"))
   part = post_cold_plate(ann)
   _ = quote(bo, part, cutting, terms(300, 2, 4))
@@ -70,7 +70,12 @@ pub fn awarded_market() -> Market {
   _ = quote(di, part, joining, terms(550, 10, 13))
   _ = quote(ed, part, plating, terms(80, 10, 12))
   _ = quote(ed, part, plating, terms(60, 15, 18))
-  market = Market { part, ann, bo, cy, di, ed }
+  Market { part, ann, bo, cy, di, ed }
+}
+
+// Ann has awarded the route for $880.
+pub fn awarded_market() -> Market {
+  market = quoted_market()
   market.award_first()
   market
 }
