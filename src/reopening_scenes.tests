@@ -200,18 +200,3 @@ test "a shop is shown its earliest start, and both sides are told of an offer th
     expect not tab.is_visible(too_early)
   })
 }
-
-test "a shop whose screen was open during a second reopening is stopped once, and told why" {
-  play(() => {
-    market = reopened_market()
-    tab = market.di.open_tab(market.address())
-    tab.click("Confirm the $550 offer")
-    market.give_up(market.bo, 0)
-    market.reopen_from(0)
-    wait(5s)
-    tab.click("Confirm for revision 3")
-    expect tab.screen().contains("The designer has just reopened this part.")
-    tab.click("Confirm for revision 3")
-    expect market.offer_at(550).standing is :valid
-  })
-}

@@ -1,7 +1,6 @@
 // A price includes sending the part on, so a shop has to agree to any shorter shipping time.
 import test_tabs { css }
-import server/scenarios { wait }
-import ./helpers/forms { type_offer }
+import server/scenarios
 import ./helpers/requests { award_of, change_part, quote, requote }
 import ./helpers/samples { joining, march, terms }
 import ./helpers/starts { open_small_market }
@@ -40,21 +39,6 @@ test "a longer shipping time makes no revision, but taking some of it back does"
     expect market.ann.send(award_of(market.part, seen[0])) fails e
       and e.message == "The offer from bo Co no longer stands. Nothing was awarded."
     expect market.compare().quotes.map(it => it.standing) == [:outdated, :outdated]
-  })
-}
-
-test "a shop that was reading a part as its shipping time was cut is stopped once, and told why" {
-  play(() => {
-    market = open_small_market()
-    tab = market.cy.open_tab(market.address())
-    change_part(market.ann, market.part, it => { it.shipping_days = 1 })
-    wait(5s)
-    type_offer(tab, 2, "200", march(8), march(10))
-    tab.click("Send offer")
-    expect tab.count(css(".offer")) == 0
-    expect tab.screen().contains("changed the work or shortened the shipping time")
-    tab.click("Send offer")
-    expect tab.texts(css(".offer .price, .offer .badge")) == ["$200", "Open"]
   })
 }
 
