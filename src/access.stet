@@ -220,7 +220,7 @@ pub fn winner_contact(db: State, user: User, part_id: Str, position: Size) -> Co
     }
 
   if not is_near(db, user, part_id, position) and not has_posted(db, user, part_id) { return none }
-  shop_id = (try db.winning_slot(part_id, position)).shop_id
+  shop_id = (try db.booked_slot(part_id, try db.parts.get(part_id), position)).shop_id
   (try db.profiles.get(shop_id)).contact.read(private_rows.read_as(shop_id))
 }
 
@@ -232,8 +232,12 @@ fn is_near(db: State, user: User, part_id: Str, position: Size) -> Bool {
 
 // Whether the user is told where the part is.
 pub fn may_follow(db: State, user: User, part_id: Str, part: Part) -> Bool {
-  part.designer_id == user.id
-    or part.booked().any(pick => db.offers.get((part_id, pick.offer_id))?.slot.shop_id == user.id)
+  if part.designer_id == user.id { return true }
+  for position in 0..part.booked().size {
+    if db.booked_slot(part_id, part, position)?.shop_id == user.id { return true }
+  }
+
+  false
 }
 
 // The name of the shop that won a step, or was left with the part there. It's for that shop, the

@@ -43,11 +43,11 @@ export mutation award(user: User, edit db: State, edit tx: Tx, part_id: Text, pi
 
   awarded = Part { ..part, status: :awarded(part.kept + picks), kept: [] }
   for position in part.kept.size..awarded.booked().size {
-    shop_id = progress.slot_at(db, part_id, awarded, position).shop_id
+    shop_id = db.booked_slot_or_panic(part_id, awarded, position).shop_id
     notices.record_win(edit db, shop_id, part_id, position)
   }
 
-  first_shop_id = progress.slot_at(db, part_id, awarded, part.kept.size).shop_id
+  first_shop_id = db.booked_slot_or_panic(part_id, awarded, part.kept.size).shop_id
   hand_over(edit db, part_id, part, first_shop_id, today)
   db.parts.put(part_id, awarded)
 }

@@ -191,7 +191,7 @@ fn neighbor(
   position: Int,
 ) -> Neighbor {
   if part.steps().get(position) is none { return :designer }
-  slot = db.winning_slot(part_id, position) else return :released
+  slot = db.booked_slot(part_id, part, position) else return :released
   if db.detours.has((part_id, max(position, own_position))) { return :through_designer }
   if db.has_won(slot.shop_id, part_id, own_position) { return :same_shop }
   contact = access.winner_contact(db, user, part_id, position)

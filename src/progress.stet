@@ -18,7 +18,7 @@ pub fn of_step(db: State, part_id: Str, part: Part, position: Int, today: Date) 
 
 // A shop's own date, or the day on which it could stop holding the part if that's later.
 pub fn due_on(db: State, part_id: Str, part: Part, position: Int) -> Date {
-  agreed = slot_at(db, part_id, part, position).sends_on
+  agreed = db.booked_slot_or_panic(part_id, part, position).sends_on
   if db.resumptions.get((part_id, position)) is some(day) { max(agreed, day) } else { agreed }
 }
 
@@ -38,7 +38,7 @@ pub fn is_held(db: State, part_id: Str, part: Part, position: Int) -> Bool {
 pub fn arrival(db: State, part_id: Str, part: Part, position: Int, shop_id: Str) -> Date? {
   sent = try db.dispatches.get((part_id, position - 1))
   if db.detours.get((part_id, position)) is some(day) { return day }
-  sender_id = slot_at(db, part_id, part, position - 1).shop_id
+  sender_id = db.booked_slot_or_panic(part_id, part, position - 1).shop_id
   chain.days_after(
     sent.sent_on,
     chain.days_in_transit(sender_id, shop_id, part.posting.shipping_days),
@@ -58,10 +58,6 @@ pub fn sent_count(db: State, part_id: Str, part: Part) -> Size {
   0
 }
 
-pub fn slot_at(db: State, part_id: Str, part: Part, position: Int) -> Slot {
-  db.booked_slot(part_id, part, position) else panic("a step's winning offer can't be withdrawn")
-}
-
 // ## Trouble
 
 pub type Trouble = given_up | shop_disabled | late | arrives_late(on: Date)
@@ -74,7 +70,7 @@ pub fn trouble(db: State, part_id: Str, part: Part, position: Int, today: Date) 
   progress = of_step(db, part_id, part, position, today)
   if progress is :sent { return none }
   if progress is :given_up { return :given_up }
-  slot = slot_at(db, part_id, part, position)
+  slot = db.booked_slot_or_panic(part_id, part, position)
   if db.disabled.has(slot.shop_id) { return :shop_disabled }
   if progress is :late { return :late }
   arrives_on = try arrival(db, part_id, part, position, slot.shop_id)
@@ -118,7 +114,7 @@ fn origin(db: State, part_id: Str, part: Part, today: Date) -> Origin {
     return :at_shop(shop_id, chain.later_of(arrives_on, today), 2 * shipping_days)
   }
 
-  last_kept = slot_at(db, part_id, part, part.kept.size - 1)
+  last_kept = db.booked_slot_or_panic(part_id, part, part.kept.size - 1)
   :at_shop(last_kept.shop_id, chain.later_of(last_kept.sends_on, today), shipping_days)
 }
 

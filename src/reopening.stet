@@ -64,11 +64,11 @@ pub fn release_from(edit db: State, part_id: Str, take part: Part, first: Size) 
     invariant identical(db, State { ..old db, releases: db.releases })
     invariant are_told(db, part_id, part.booked(), first, position)
 
-    shop_id = progress.slot_at(db, part_id, part, position).shop_id
+    shop_id = db.booked_slot_or_panic(part_id, part, position).shop_id
     notices.record_release(edit db, shop_id, part_id, position)
   }
 
-  displaced_shop_id = progress.slot_at(db, part_id, part, first).shop_id
+  displaced_shop_id = db.booked_slot_or_panic(part_id, part, first).shop_id
   kept: List<Pick> = copy part.booked()[..first]
   Part { ..part, status: :open, kept, displaced_shop_id }
 }

@@ -160,21 +160,22 @@ pub fn State.valid_slot(self, listed: (Text, Offer), part: Part, today: time.Dat
   if @standing(id, offer, part, today) is :valid { offer.slot } else { none }
 }
 
-// This is none unless the part has a step at that position, which is awarded or kept.
-pub fn State.winning_slot(self, part_id: Str, position: Int) -> Slot? {
-  @booked_slot(part_id, try @parts.get(part_id), position)
-}
-
-// The same, for a caller who already has the part.
+// Who has the step at that position, and for which days. It's none unless the part has such a step,
+// which is awarded or kept.
 pub fn State.booked_slot(self, part_id: Str, part: Part, position: Int) -> Slot? {
   @offers.get((part_id, (try part.booked().get(position)).offer_id))?.slot
+}
+
+// The same, for a step that's known to be awarded or kept.
+pub fn State.booked_slot_or_panic(self, part_id: Str, part: Part, position: Int) -> Slot {
+  @booked_slot(part_id, part, position) else panic("a step's winning offer can't be withdrawn")
 }
 
 pub fn State.has_won(self, shop_id: Str, part_id: Str, position: Int) -> Bool {
   // The rules and access.stet both call this, so only this claim would notice a mistake in it.
   claim result == (@winner(part_id, position) == shop_id)
 
-  @winning_slot(part_id, position)?.shop_id == shop_id
+  @parts.get(part_id) is some(part) and @booked_slot(part_id, part, position)?.shop_id == shop_id
 }
 
 // The id of the shop that a step was awarded to, unless it has since been released.

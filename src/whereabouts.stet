@@ -53,7 +53,10 @@ export query line(user: User, db: State, now: Now, part_id: Text) -> Line? {
 // The shop that the first unsent step is booked with, or else the one that counts as having the
 // part.
 fn shop_at(db: State, part_id: Str, part: Part, position: Size) -> Text {
-  if position < part.booked().size { return progress.slot_at(db, part_id, part, position).shop_id }
+  if position < part.booked().size {
+    return db.booked_slot_or_panic(part_id, part, position).shop_id
+  }
+
   progress.holder(db, part_id, part)?.0 else panic("the last kept step has been sent")
 }
 

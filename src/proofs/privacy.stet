@@ -95,10 +95,6 @@ proof fn same_job(
     identical(one, other)
   }
 
-  prove every at: Int {
-    identical(a.winning_slot(part_id, at), b.winning_slot(part_id, at))
-  }
-
   prove every at: Int { identical(a.winner(part_id, at), b.winner(part_id, at)) }
   prove every at: Int {
     identical(a.booked_slot(part_id, part, at), b.booked_slot(part_id, part, at))
