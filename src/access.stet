@@ -225,9 +225,9 @@ pub fn winner_contact(db: State, user: User, part_id: Str, position: Size) -> Co
 }
 
 fn is_near(db: State, user: User, part_id: Str, position: Size) -> Bool {
-  db.has_won(user.id, part_id, position)
-    or (db.has_won(user.id, part_id, position - 1) and not db.detours.has((part_id, position)))
-    or (db.has_won(user.id, part_id, position + 1) and not db.detours.has((part_id, position + 1)))
+  db.has_won(user.id, part_id, position) or [position - 1, position + 1].any(own => {
+    db.has_won(user.id, part_id, own) and not db.goes_through_designer(part_id, own, position)
+  })
 }
 
 // Whether the user is told where the part is.

@@ -168,7 +168,7 @@ pub fn job_at(
     previous: neighbor(db, user, part_id, part, position, position - 1),
     next: neighbor(db, user, part_id, part, position, position + 1),
     next_shop_id: next_shop_id(db, part_id, part, position),
-    incoming: if db.detours.has((part_id, position)) {
+    incoming: if db.goes_through_designer(part_id, position - 1, position) {
       none
     } else {
       parcel(db, part_id, position - 1)
@@ -192,7 +192,7 @@ fn neighbor(
 ) -> Neighbor {
   if part.steps().get(position) is none { return :designer }
   slot = db.booked_slot(part_id, part, position) else return :released
-  if db.detours.has((part_id, max(position, own_position))) { return :through_designer }
+  if db.goes_through_designer(part_id, own_position, position) { return :through_designer }
   if db.has_won(slot.shop_id, part_id, own_position) { return :same_shop }
   contact = access.winner_contact(db, user, part_id, position)
   :shop(
@@ -210,7 +210,7 @@ fn neighbor(
 // of.
 fn next_shop_id(db: State, part_id: Str, part: Part, position: Size) -> Text? {
   if db.dispatches.has((part_id, position)) { return none }
-  if part.status is :open and position + 1 == part.kept.size { return part.displaced_shop_id }
+  if part.is_next_released(position) { return part.displaced_shop_id }
   db.booked_slot(part_id, part, position + 1)?.shop_id
 }
 

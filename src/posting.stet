@@ -99,6 +99,11 @@ pub fn Part.booked(self) -> [Pick] {
 
 pub fn Part.was_reopened(self) -> Bool { @displaced_shop_id is not none }
 
+// Whether the step after this one has been released, and is waiting for a new award.
+pub fn Part.is_next_released(self, position: Int) -> Bool {
+  @status is :open and position + 1 == @kept.size
+}
+
 // The steps that a route has to cover.
 pub fn Part.steps_to_award(self) -> [Step] { @steps()[@kept.size..] }
 

@@ -3,7 +3,7 @@
 import time { Date }
 import ./award_check { gets_there_in_time }
 import ./chain { Origin, Plan, Slot }
-import ./posting { Part, Posting }
+import ./posting { Part, Pick, Posting }
 import ./state { State }
 
 pub type Progress = waiting | due | late | held | given_up | sent
@@ -23,14 +23,16 @@ pub fn due_on(db: State, part_id: Str, part: Part, position: Int) -> Date {
 }
 
 pub fn is_given_up(db: State, part_id: Str, part: Part, position: Int) -> Bool {
-  part.booked().get(position) is some(pick)
-    and db.give_ups.has((part_id, pick.offer_id, pick.revision))
+  part.booked().get(position) is some(pick) and is_pick_given_up(db, part_id, pick)
+}
+
+fn is_pick_given_up(db: State, part_id: Str, pick: Pick) -> Bool {
+  db.give_ups.has((part_id, pick.offer_id, pick.revision))
 }
 
 // Whether an unsent step's shop has nobody to send the part to.
 pub fn is_held(db: State, part_id: Str, part: Part, position: Int) -> Bool {
-  is_next_released = part.status is :open and position + 1 == part.kept.size
-  is_next_released or is_given_up(db, part_id, part, position + 1)
+  part.is_next_released(position) or is_given_up(db, part_id, part, position + 1)
 }
 
 // The day on which the part gets to the shop `shop_id` for this step. It's none until the step
@@ -105,9 +107,7 @@ fn origin(db: State, part_id: Str, part: Part, today: Date) -> Origin {
   }
 
   if part.kept.is_empty() { return :anywhere }
-  if part.kept.any(pick => db.give_ups.has((part_id, pick.offer_id, pick.revision))) {
-    return :stranded
-  }
+  if part.kept.any(pick => is_pick_given_up(db, part_id, pick)) { return :stranded }
 
   shipping_days = u8(part.posting.shipping_days)
   if holder(db, part_id, part) is some((shop_id, arrives_on)) {

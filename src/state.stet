@@ -185,6 +185,12 @@ pub spec fn State.winner(self, part_id: Str, position: Int) -> Text? {
   @offers.row((part_id, (try picks.get(position)).offer_id))?.slot.shop_id
 }
 
+// Whether the part goes back through its designer between two steps that are next to each other.
+// Their positions can be given in either order.
+pub fn State.goes_through_designer(self, part_id: Str, one: Int, other: Int) -> Bool {
+  @detours.has((part_id, max(one, other)))
+}
+
 pub const database = saved_state.Database<State>.new()
 
 // Users sign in with an email address that they've shown is theirs. Their session is in a cookie.

@@ -69,7 +69,7 @@ fn situation(
   today: Date,
 ) -> Situation {
   if progress.arrival(db, part_id, part, position, shop_id) is some(day) and day > today {
-    return :on_its_way(day, db.detours.has((part_id, position)))
+    return :on_its_way(day, db.goes_through_designer(part_id, position - 1, position))
   }
 
   if position == part.booked().size { return :held }
