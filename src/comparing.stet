@@ -1,6 +1,7 @@
 // What a designer compares: every offer for a part, and the cheapest route for each date.
 part proofs/comparing
 
+import json { Json }
 import time { Date }
 import server/backend { Now, User }
 import ../share/calendar { day_at }
@@ -40,14 +41,17 @@ pub type Gap =
   | stranded
 
 // Who has a reopened part, and the first day on which they or any other shop could go on with it.
-pub data Whereabouts { shop: Text, is_released: Bool, own_start: Date, other_start: Date }
+pub data RouteStart { shop: Text, is_released: Bool, own_start: Date, other_start: Date }
 
 pub data Comparison {
   quotes: List<Quote>,
   routes: List<Route>,
   gap: Gap?,
-  whereabouts: Whereabouts?,
+  route_start: RouteStart?,
 }
+
+// A tab that was opened on an earlier release reads the reply by this name.
+pub Comparison is Json { route_start as "whereabouts" }
 
 export query compare(user: User, db: State, now: Now, part_id: Text) -> Comparison {
   claim if succeeds { result.is_right(db, part_id, day_at(now)) }
@@ -89,7 +93,7 @@ pub fn comparison(db: State, user: User, part_id: Str, today: Date) -> Compariso
     none
   }
 
-  Comparison { quotes, routes, gap, whereabouts: whereabouts(db, part_id, part, plan) }
+  Comparison { quotes, routes, gap, route_start: route_start(db, part_id, part, plan) }
 }
 
 fn cents_for(pick: Pick, received: [Unsealed]) -> Int {
@@ -97,9 +101,9 @@ fn cents_for(pick: Pick, received: [Unsealed]) -> Int {
   kept.bid.price.units
 }
 
-fn whereabouts(db: State, part_id: Str, part: Part, plan: Plan) -> Whereabouts? {
+fn route_start(db: State, part_id: Str, part: Part, plan: Plan) -> RouteStart? {
   :at_shop(shop_id, ready_on, days_away) = plan.origin else return none
-  Whereabouts {
+  RouteStart {
     shop: db.company_of(shop_id),
     is_released: progress.holder(db, part_id, part) is not none,
     own_start: ready_on,

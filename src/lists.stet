@@ -1,5 +1,6 @@
 // The lists that people start from: a designer's parts, the board, and a shop's offers.
 import fields
+import json { Json }
 import time { Date }
 import server/backend { Now, User }
 import ../share/calendar { day_at }
@@ -18,7 +19,7 @@ pub data OwnPart {
   id: Text,
   title: Text,
   steps: List<Step>,
-  chain: Text,
+  process_labels: Text,  // for the search
   deadline: Date,
   stage: Stage,
   is_in_trouble: Bool,
@@ -34,7 +35,7 @@ pub data OpenPart {
   material: Text,
   quantity: Int,
   steps: List<Step>,
-  chain: Text,
+  process_labels: Text,  // for the search
   deadline: Date,
   own_offer_count: Int,
 }
@@ -61,6 +62,10 @@ pub OwnPart is fields.Fields
 pub OpenPart is fields.Fields
 pub ListedOffer is fields.Fields
 
+// A tab that was opened on an earlier release reads the replies by this name.
+pub OwnPart is Json { process_labels as "chain" }
+pub OpenPart is Json { process_labels as "chain" }
+
 // The page asks for this, since the reader's own clock may be wrong.
 export query current_day(_user: User, now: Now) -> Date { day_at(now) }
 
@@ -78,7 +83,7 @@ export query board(user: User, db: State, now: Now) -> List<OpenPart> {
       material: work.material,
       quantity: work.quantity,
       steps: copy part.steps_to_award(),
-      chain: chain_of(part.steps_to_award()),
+      process_labels: process_labels_of(part.steps_to_award()),
       deadline: part.posting.deadline,
       own_offer_count: access.own_offers(db, user, id)
         .count(own => part.steps_to_award().any(step => step.id == own.offer.slot.step_id)),
@@ -95,7 +100,9 @@ export query my_offers(user: User, db: State, now: Now) -> List<ListedOffer> {
 }
 
 // A row's processes in words, since a table searches only its rows' fields.
-fn chain_of(steps: [Step]) -> Text { steps.map(step => Text(step.process.label)).join(" ") }
+fn process_labels_of(steps: [Step]) -> Text {
+  steps.map(step => Text(step.process.label)).join(" ")
+}
 
 fn as_own_part(db: State, user: User, id: Str, part: Part, today: Date) -> OwnPart {
   comparison = comparing.comparison(db, user, id, today)
@@ -106,7 +113,7 @@ fn as_own_part(db: State, user: User, id: Str, part: Part, today: Date) -> OwnPa
     id,
     title: part.posting.work.title,
     steps: part.posting.work.steps,
-    chain: chain_of(part.steps()),
+    process_labels: process_labels_of(part.steps()),
     deadline: part.posting.deadline,
     stage: db.stage(id, part, today),
     is_in_trouble: progress.first_in_trouble(db, id, part, today) is not none,

@@ -62,7 +62,7 @@ test "a part has 1 to 8 steps, and is due within 730 days" with scenarios {
   })
 }
 
-test "changing the work makes a revision, and changing the schedule doesn't" with scenarios {
+test "changing the work makes a revision, and moving the deadline doesn't" with scenarios {
   play(() => {
     ann = designer("ann")
     id = post_cold_plate(ann)

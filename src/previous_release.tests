@@ -5,10 +5,11 @@ import ./helpers/accounts { signed_in }
 import ./helpers/market { go_to, Market }
 import ./helpers/requests { addresses_sent_to, on_board }
 import ./helpers/samples { march }
-import ./helpers/starts { reopen_with_cy_late, requote_after_cy_was_late }
+import ./helpers/starts { reopen_with_cy_late, reopened_market, requote_after_cy_was_late }
 import ./lists
-import ./main { play_on }
+import ./main { play, play_on }
 import ./whereabouts
+import ./comparing
 
 const first_log: [u8] = embed "previous_release/state.0"
 const second_log: [u8] = embed "previous_release/state.1"
@@ -56,5 +57,14 @@ test "a part that the previous release awarded is re-routed, across restarts" wi
     go_to(21)
     expect market.reopen_from(each(0..3)) fails e
       and e.message.starts_with("No step is in trouble.")
+  })
+}
+
+test "replies keep the names that an earlier release's page reads" with scenarios {
+  play(() => {
+    Market { part, ann, bo, .. } = reopened_market()
+    expect ann.post_call(Server.comparing.compare(part)).contains(`"whereabouts":{`)
+    expect ann.post_call(Server.lists.my_parts()).contains(`"chain":"Cutting Joining Plating"`)
+    expect bo.post_call(Server.lists.board()).contains(`"chain":"Joining Plating"`)
   })
 }

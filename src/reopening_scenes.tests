@@ -126,7 +126,7 @@ test "a new route is shown and awarded with the kept steps in its total" {
   play(() => {
     market = confirmed_market()
     tab = market.ann.open_tab(market.address())
-    expect tab.texts(css(".whereabouts")) == [
+    expect tab.texts(css(".route-start")) == [
       "bo Co has been told to hold the part. It can start the next step from Mar 4, and any other shop from Mar 6. Each total includes the kept steps.",
     ]
     expect tab.texts(css(".route > *")) == ["Thu, Mar 18", "$910", "Cheapest"]
@@ -143,7 +143,7 @@ test "a designer is told who counts as having a part that has been sent" {
   play(() => {
     market = sent_market()
     reopen_with_cy_late(market)
-    expect market.ann.open_tab(market.address()).texts(css(".whereabouts")) == [
+    expect market.ann.open_tab(market.address()).texts(css(".route-start")) == [
       "cy Co counts as having the part, and can start from Mar 9. Any other shop can start from Mar 13, since the part would come back through you. Each total includes the kept steps.",
     ]
   })
@@ -156,7 +156,7 @@ test "a shop whose part is on its way to a released shop is told that it has no 
     market.reopen_from(1)
     expect market.bo.open_tab(market.address(), browser: "bo's").texts(css(".to > *"))
       == ["No next shop", "The step after yours has been released."]
-    expect market.ann.open_tab(market.address()).texts(css(".whereabouts")) == [
+    expect market.ann.open_tab(market.address()).texts(css(".route-start")) == [
       "cy Co counts as having the part, and can start from Mar 6. Any other shop can start from Mar 10, since the part would come back through you. Each total includes the kept steps.",
     ]
   })

@@ -59,8 +59,8 @@ test "in every list, a process finds just the rows that show it" {
   play(() => {
     (ann, bo) = (designer("ann"), shop("bo"))
     for first in 0..Process.all.size {
-      chain = List.filled_by(max_steps, at => Process.all[(first + at) % Process.all.size])
-      _ = quote(bo, post_part(ann, "Part {first}", chain), 0, terms(100, 2, 4))
+      processes = List.filled_by(max_steps, at => Process.all[(first + at) % Process.all.size])
+      _ = quote(bo, post_part(ann, "Part {first}", processes), 0, terms(100, 2, 4))
     }
 
     for (client, address) in [(ann, "/"), (bo, "/"), (bo, "/offers")] {

@@ -14,7 +14,7 @@ pub view Board(processes: List<Process>) {
     @parts?.filter(part => not @is_narrowed or part.steps.any(step => processes.has(step.process)))
   live columns = [
     column("title", "Part", cell_class: "wrap", also_shows: ["designer"]),
-    column("chain", "Steps", sortable: false),
+    column("process_labels", "Steps", sortable: false),
     column("material", "Material", cell_class: "wrap"),
     column("quantity", "Quantity"),
     column("deadline", "Deadline"),
@@ -37,7 +37,7 @@ pub view Board(processes: List<Process>) {
     view cell(part, field) {
       match field {
         "title" => <PartLink id={part.id} title={part.title} designer={part.designer}/>
-        "chain" => <StepChain steps={part.steps} picked={processes}/>
+        "process_labels" => <StepChain steps={part.steps} picked={processes}/>
         "deadline" => "{words.day(part.deadline)}"
         else => "{@table.cell_text(part, field)}"
       }

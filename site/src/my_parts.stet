@@ -9,7 +9,7 @@ pub view MyParts() {
   live parts = Server.lists.my_parts()
   live columns = [
     column("title", "Part", cell_class: "wrap"),
-    column("chain", "Steps", sortable: false),
+    column("process_labels", "Steps", sortable: false),
     column("stage", "Status", searchable: false, also_shows: ["is_in_trouble"]),
     column("deadline", "Deadline"),
     column("offer_count", "Offers"),
@@ -40,7 +40,7 @@ pub view MyParts() {
 view PartCell(part: OwnPart, field: Text) {
   match field {
     "title" => <a class="row-link" href="/parts/{part.id}">{part.title}</a>
-    "chain" => <StepChain steps={part.steps}/>
+    "process_labels" => <StepChain steps={part.steps}/>
     "stage" => {
       <span class="row">
         <StageBadge stage={part.stage}/>

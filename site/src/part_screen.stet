@@ -17,7 +17,7 @@ view PartScreen(id: Text) at "/parts/{id}" in Shell {
   live sheet = await Server.parts.sheet(id)
   live profile = await Server.profiles.mine()
   live is_designer = @profile?.side == :designer
-  live is_open = @sheet.stage is :quoting | :overdue
+  live may_change = @is_designer and @sheet.stage is :quoting | :overdue
   live was_awarded = @sheet.stage is :awarded | :finished or @sheet.was_reopened
 
   <title>{@sheet.posting.work.title}</title>
@@ -26,12 +26,12 @@ view PartScreen(id: Text) at "/parts/{id}" in Shell {
       <h1>{@sheet.posting.work.title}</h1>
       <p class="row"><StageBadge stage={@sheet.stage}/>"Posted by {@sheet.designer}"</p>
     </hgroup>
-    if @is_designer and @is_open { <DesignerButtons sheet={@sheet}/> }
+    if @may_change { <DesignerButtons sheet={@sheet}/> }
   </header>
   <div class="stack">
     if @was_awarded { <WhereaboutsLine sheet={@sheet}/> }
     <Facts sheet={@sheet}/>
-    <DrawingList sheet={@sheet} may_edit={@is_designer and @is_open and not @sheet.was_reopened}/>
+    <DrawingList sheet={@sheet} may_edit={@may_change and not @sheet.was_reopened}/>
   </div>
   if @sheet.was_reopened and not @is_designer { <PartNotice part_id={id}/> }
   if @was_awarded {

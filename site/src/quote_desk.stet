@@ -29,11 +29,11 @@ pub view QuoteDesk(sheet: Sheet) {
         <StepCard sheet={sheet} watch={@watch} entry={entry}/>
       }
     </div>
-    if is_open(sheet) { <RemovedSteps sheet={sheet}/> }
+    if awaits_award(sheet) { <RemovedSteps sheet={sheet}/> }
   </section>
 }
 
-fn is_open(sheet: Sheet) -> Bool { sheet.stage is :quoting | :on_hold | :overdue }
+fn awaits_award(sheet: Sheet) -> Bool { sheet.stage is :quoting | :on_hold | :overdue }
 
 view RemovedSteps(sheet: Sheet) {
   live loaded = Server.quoting.offers_for_removed_steps(sheet.id)
@@ -61,7 +61,7 @@ view StepCard(sheet: Sheet, watch: revision_watch, entry: StepToQuote) {
 
   <article class="card">
     <StepHeading number={entry.number} step={entry.step}/>
-    if @is_kept and is_open(sheet) { <p class="muted">"This step is still awarded."</p> }
+    if @is_kept and awaits_award(sheet) { <p class="muted">"This step is still awarded."</p> }
     if @takes_offers { <DateHints entry={entry}/> }
     for offer in entry.offers {
       <StepOffer sheet={sheet} watch={watch} entry={entry} offer={offer}/>
@@ -142,7 +142,7 @@ view OfferCard(sheet: Sheet, offer: OwnOffer, children: view() = view() {}) {
     </div>
     <p class="dates">{words.span(offer.terms.needs_on, offer.terms.sends_on)}</p>
     if not offer.terms.note.is_blank() { <p class="prose muted">{offer.terms.note}</p> }
-    if is_open(sheet) and offer.standing is not :won | :lost {
+    if awaits_award(sheet) and offer.standing is not :won | :lost {
       <div class="row">
         children()
         <button

@@ -3,7 +3,7 @@ import icons { Icon }
 import locale
 import time { Date }
 import uploads
-import ../../src/comparing { Comparison, Gap, Quote, Route, Whereabouts }
+import ../../src/comparing { Comparison, Gap, Quote, Route, RouteStart }
 import ../../src/parts { Sheet }
 import ../../src/posting { Step }
 import ./award_dialog { AwardDialog }
@@ -24,8 +24,8 @@ pub view RoutePicker(sheet: Sheet, comparison: Comparison) {
 
   <section>
     <hgroup><h2>"Routes"</h2><p>"The cheapest way to finish on each date."</p></hgroup>
-    if comparison.whereabouts is some(whereabouts) {
-      <p class="whereabouts">{where_it_is(whereabouts)} " Each total includes the kept steps."</p>
+    if comparison.route_start is some(start) {
+      <p class="route-start">{when_it_can_start(start)} " Each total includes the kept steps."</p>
     }
     if @cheapest is some(cheapest) {
       chosen = @routes.first_where(route => route.finishes_on == @chosen_date) else cheapest
@@ -57,10 +57,9 @@ pub view RoutePicker(sheet: Sheet, comparison: Comparison) {
   }
 }
 
-fn where_it_is(whereabouts: Whereabouts) -> Text {
-  (shop, own, other) =
-    (whereabouts.shop, words.day(whereabouts.own_start), words.day(whereabouts.other_start))
-  if whereabouts.is_released {
+fn when_it_can_start(start: RouteStart) -> Text {
+  (shop, own, other) = (start.shop, words.day(start.own_start), words.day(start.other_start))
+  if start.is_released {
     "{shop} counts as having the part, and can start from {own}. Any other shop can start from {other}, since the part would come back through you."
   } else {
     "{shop} has been told to hold the part. It can start the next step from {own}, and any other shop from {other}."
