@@ -55,9 +55,9 @@ export mutation award(user: User, edit db: State, edit tx: Tx, part_id: Text, pi
 // Records how the part gets from the kept steps to the shop that has won the next.
 fn hand_over(edit db: State, part_id: Str, part: Part, shop_id: Str, today: Date) {
   if part.kept.is_empty() { return }
-  match progress.holder(db, part_id, part) {
+  match progress.released_shop_with_part(db, part_id, part) {
     none => db.resumptions.put((part_id, part.kept.size - 1), today)
-    some((holder_id, _)) if holder_id == shop_id => {}
+    some((released_id, _)) if released_id == shop_id => {}
     some(_) => {
       arrives_on = progress.plan(db, part_id, part, today).earliest_start(shop_id)
         else panic("a stranded part isn't awarded")

@@ -105,7 +105,7 @@ fn route_start(db: State, part_id: Str, part: Part, plan: Plan) -> RouteStart? {
   :at_shop(shop_id, ready_on, days_away) = plan.origin else return none
   RouteStart {
     shop: db.company_of(shop_id),
-    is_released: progress.holder(db, part_id, part) is not none,
+    is_released: progress.released_shop_with_part(db, part_id, part) is not none,
     own_start: ready_on,
     other_start: chain.days_after(ready_on, days_away),
   }

@@ -79,7 +79,7 @@ fn Model.standing(self, bid: Bid) -> Standing {
   if @phase is :awarded or @keeps(bid.step_id) { return :lost }
   if @phase is :canceled { return :canceled }
 
-  if @disabled.has("ann") { return :on_hold }
+  if @disabled.has("ann") { return :designer_disabled }
   if @disabled.has(bid.shop) { return :shop_disabled }
   if not @step_ids().has(bid.step_id) { return :step_removed }
   if not bid.is_confirmed and @is_on_board() { return :outdated }
@@ -97,14 +97,17 @@ fn Model.transit(self, from: Str, to: Str) -> Int {
 }
 
 // The shop that counts as having the part, once every step that's kept has been sent.
-fn Model.holder(self) -> (Text, Int)? {
+fn Model.released_shop_with_part(self) -> (Text, Int)? {
   if @won.last()?.sent is none { none } else { @bound_for }
 }
 
 fn Model.earliest_start(self, shop: Str) -> Int? {
   last = @won.last() else return @day
   if @won.any(it => it.is_given_up) { return none }
-  if @holder() is some((holder, arrives)) { return max(arrives, @day) + 2 * @transit(holder, shop) }
+  if @released_shop_with_part() is some((released, arrives)) {
+    return max(arrives, @day) + 2 * @transit(released, shop)
+  }
+
   max(last.bid.terms.sends_on.day, @day) + @transit(last.bid.shop, shop)
 }
 
@@ -144,14 +147,14 @@ fn Model.release_from(edit self, first: Size) {
 }
 
 fn Model.ask_for_return(edit self) {
-  (holder, _) = copy @holder() else return
-  edit told = @told.get_or_insert(holder, Told {})
+  (released, _) = copy @released_shop_with_part() else return
+  edit told = @told.get_or_insert(released, Told {})
   (told.returns_at, told.is_dismissed) = (@won.size, false)
 }
 
 fn Model.award(edit self, route: [Bid]) {
   first = route[0]
-  if @holder() is some((holder, _)) and holder != first.shop {
+  if @released_shop_with_part() is some((released, _)) and released != first.shop {
     arrives = @earliest_start(first.shop) else panic("the part can get there")
     @ask_for_return()
     @detours.push(@won.size)
@@ -183,7 +186,7 @@ fn Model.duty(self, shop: Str) -> notices.Duty? {
     return :send_back
   }
 
-  if @phase is :open and @holder()?.0 == shop { :hold } else { none }
+  if @phase is :open and @released_shop_with_part()?.0 == shop { :hold } else { none }
 }
 
 fn Model.line(self, reader: Str) -> Line? {

@@ -73,8 +73,9 @@ fn duty_of(db: State, shop_id: Str, part_id: Str, part: Part, release: Release) 
     return :send_back
   }
 
-  is_holder = part.status is :open and progress.holder(db, part_id, part)?.0 == shop_id
-  if is_holder { :hold } else { none }
+  has_part =
+    part.status is :open and progress.released_shop_with_part(db, part_id, part)?.0 == shop_id
+  if has_part { :hold } else { none }
 }
 
 // ## What the designer's changes record
@@ -95,7 +96,7 @@ pub fn record_win(edit db: State, shop_id: Str, part_id: Str, position: Size) {
 
 // Tells the shop that has the part, if one does, to return it.
 pub fn ask_for_return(edit db: State, part_id: Str, part: Part) {
-  (shop_id, _) = progress.holder(db, part_id, part) else return
+  (shop_id, _) = progress.released_shop_with_part(db, part_id, part) else return
   _ = db.releases.update((shop_id, part_id), release => {
     (release.returning, release.is_dismissed) = (part.kept.size, false)
   })

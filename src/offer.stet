@@ -1,4 +1,5 @@
 // What's saved about a shop's offer for one step.
+import json { Json }
 import time { Date }
 import server/private_rows { Private }
 import server/store
@@ -23,7 +24,7 @@ pub spec fn Offer.sealed_bid(self) -> Bid? { @bid.read(private_rows.read_as(@bid
 // Only an offer that's `valid` can be on a route.
 pub type Standing =
   | valid
-  | on_hold
+  | designer_disabled
   | shop_disabled
   | step_removed
   | outdated
@@ -32,6 +33,9 @@ pub type Standing =
   | won
   | lost
   | canceled
+
+// A tab that was opened on an earlier release reads the replies by this name.
+pub Standing is Json { designer_disabled as "on_hold" }
 
 pub fn Offer.standing(
   self,
@@ -45,7 +49,7 @@ pub fn Offer.standing(
   }
 
   if part.status is :canceled { return :canceled }
-  if disabled.has(part.designer_id) { return :on_hold }
+  if disabled.has(part.designer_id) { return :designer_disabled }
   if disabled.has(@slot.shop_id) { return :shop_disabled }
   if part.position_of(@slot.step_id) is none { return :step_removed }
   if @part_revision != part.revision and today <= part.posting.deadline { return :outdated }

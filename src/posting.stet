@@ -1,5 +1,6 @@
 // What's saved about a part that a designer has posted.
 import calls
+import json { Json }
 import time { Date }
 import server/backend_uploads { SavedFile }
 import server/private_rows { Private }
@@ -75,12 +76,15 @@ pub data Release {
   has_won_since: Bool = false,
 }
 
-// How far a part has got, as people are told it.
-pub type Stage = quoting | on_hold | overdue | awarded | finished | canceled
+// How far a part has got, as people are told it. The page calls `designer_disabled` "on hold".
+pub type Stage = quoting | designer_disabled | overdue | awarded | finished | canceled
+
+// A tab that was opened on an earlier release reads the replies by this name.
+pub Stage is Json { designer_disabled as "on_hold" }
 
 pub fn Part.stage(self, today: Date, steps_sent: Int, is_designer_disabled: Bool) -> Stage {
   match @status {
-    :open if is_designer_disabled => :on_hold
+    :open if is_designer_disabled => :designer_disabled
     :open => if @posting.deadline < today { :overdue } else { :quoting }
     :awarded(picks) => if steps_sent < picks.size { :awarded } else { :finished }
     :canceled => :canceled

@@ -1,7 +1,8 @@
 // The folder previous_release/ has the store that the release before re-routing left, after it had
 // played `sent_market` from helpers/starts.tests. Never write it again with newer code.
 import server/scenarios { kill, start }
-import ./helpers/accounts { signed_in }
+import ./comparing
+import ./helpers/accounts { set_disabled, signed_in }
 import ./helpers/market { go_to, Market }
 import ./helpers/requests { addresses_sent_to, on_board }
 import ./helpers/samples { march }
@@ -9,7 +10,7 @@ import ./helpers/starts { reopen_with_cy_late, reopened_market, requote_after_cy
 import ./lists
 import ./main { play, play_on }
 import ./whereabouts
-import ./comparing
+import ./parts
 
 const first_log: [u8] = embed "previous_release/state.0"
 const second_log: [u8] = embed "previous_release/state.1"
@@ -62,9 +63,13 @@ test "a part that the previous release awarded is re-routed, across restarts" wi
 
 test "replies keep the names that an earlier release's page reads" with scenarios {
   play(() => {
-    Market { part, ann, bo, .. } = reopened_market()
+    Market { part, ann, bo, di, .. } = reopened_market()
     expect ann.post_call(Server.comparing.compare(part)).contains(`"whereabouts":{`)
     expect ann.post_call(Server.lists.my_parts()).contains(`"chain":"Cutting Joining Plating"`)
     expect bo.post_call(Server.lists.board()).contains(`"chain":"Joining Plating"`)
+
+    set_disabled("ann", true)
+    expect bo.post_call(Server.parts.sheet(part)).contains(`"stage":"on_hold"`)
+    expect di.post_call(Server.lists.my_offers()).contains(`"standing":"on_hold"`)
   })
 }

@@ -11,7 +11,7 @@ pub type Progress = waiting | due | late | held | given_up | sent
 pub fn of_step(db: State, part_id: Str, part: Part, position: Int, today: Date) -> Progress {
   if db.dispatches.has((part_id, position)) { return :sent }
   if is_given_up(db, part_id, part, position) { return :given_up }
-  if is_held(db, part_id, part, position) { return :held }
+  if has_nobody_to_send_to(db, part_id, part, position) { return :held }
   if position > 0 and not db.dispatches.has((part_id, position - 1)) { return :waiting }
   if today > due_on(db, part_id, part, position) { :late } else { :due }
 }
@@ -30,8 +30,8 @@ fn is_pick_given_up(db: State, part_id: Str, pick: Pick) -> Bool {
   db.give_ups.has((part_id, pick.offer_id, pick.revision))
 }
 
-// Whether an unsent step's shop has nobody to send the part to.
-pub fn is_held(db: State, part_id: Str, part: Part, position: Int) -> Bool {
+// An unsent step is `held` while this is so.
+pub fn has_nobody_to_send_to(db: State, part_id: Str, part: Part, position: Int) -> Bool {
   part.is_next_released(position) or is_given_up(db, part_id, part, position + 1)
 }
 
@@ -110,7 +110,7 @@ fn origin(db: State, part_id: Str, part: Part, today: Date) -> Origin {
   if part.kept.any(pick => is_pick_given_up(db, part_id, pick)) { return :stranded }
 
   shipping_days = u8(part.posting.shipping_days)
-  if holder(db, part_id, part) is some((shop_id, arrives_on)) {
+  if released_shop_with_part(db, part_id, part) is some((shop_id, arrives_on)) {
     return :at_shop(shop_id, chain.later_of(arrives_on, today), 2 * shipping_days)
   }
 
@@ -120,7 +120,7 @@ fn origin(db: State, part_id: Str, part: Part, today: Date) -> Origin {
 
 // The released shop that counts as having the part, and the day on which it arrives there. It's
 // none unless the last kept step has been sent.
-pub fn holder(db: State, part_id: Str, part: Part) -> (Text, Date)? {
+pub fn released_shop_with_part(db: State, part_id: Str, part: Part) -> (Text, Date)? {
   if part.kept.is_empty() { return none }
   shop_id = part.displaced_shop_id else panic("steps are only kept when others are released")
   (shop_id, try arrival(db, part_id, part, part.kept.size, shop_id))

@@ -116,7 +116,7 @@ pub fn offers_are_for_current_work(before: State, after: State) -> Bool {
   })
 }
 
-pub fn parts_on_hold_take_no_offers(before: State, after: State) -> Bool {
+pub fn disabled_designers_get_no_offers(before: State, after: State) -> Bool {
   after.offers.all_changes(before.offers, (key, _, new_offer) => {
     (some(_), some(part)) = (new_offer, before.parts.get(key.0)) else return true
     not before.disabled.has(part.designer_id)
@@ -189,7 +189,7 @@ pub fn stopped_steps_stay_unsent(before: State, after: State) -> Bool {
     (part_id, position) = key
     (none, some(part)) = (was, before.parts.get(part_id)) else return true
     not progress.is_given_up(before, part_id, part, position)
-      and not progress.is_held(before, part_id, part, position)
+      and not progress.has_nobody_to_send_to(before, part_id, part, position)
   })
 }
 

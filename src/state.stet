@@ -305,9 +305,9 @@ pub State is saved_state.Stored {
     kept_current_work = tx.keeps_rule("an offer is for the work as it is when quoted", current_work)
     proved require kept_current_work
 
-    on_hold = rules.parts_on_hold_take_no_offers(before, after)
-    kept_on_hold = tx.keeps_rule("a part that's on hold takes no offers", on_hold)
-    proved require kept_on_hold
+    no_offers = rules.disabled_designers_get_no_offers(before, after)
+    kept_no_offers = tx.keeps_rule("a part that's on hold takes no offers", no_offers)
+    proved require kept_no_offers
 
     new_terms = rules.new_terms_are_a_revision(before, after)
     kept_new_terms = tx.keeps_rule("a change to an offer makes a new revision", new_terms)

@@ -57,7 +57,8 @@ fn shop_at(db: State, part_id: Str, part: Part, position: Size) -> Text {
     return db.booked_slot_or_panic(part_id, part, position).shop_id
   }
 
-  progress.holder(db, part_id, part)?.0 else panic("the last kept step has been sent")
+  progress.released_shop_with_part(db, part_id, part)?.0
+    else panic("the last kept step has been sent")
 }
 
 fn situation(

@@ -33,7 +33,7 @@ pub view QuoteDesk(sheet: Sheet) {
   </section>
 }
 
-fn awaits_award(sheet: Sheet) -> Bool { sheet.stage is :quoting | :on_hold | :overdue }
+fn awaits_award(sheet: Sheet) -> Bool { sheet.stage is :quoting | :designer_disabled | :overdue }
 
 view RemovedSteps(sheet: Sheet) {
   live loaded = Server.quoting.offers_for_removed_steps(sheet.id)

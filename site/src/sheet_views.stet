@@ -9,7 +9,7 @@ import ./words
 pub view StageBadge(stage: Stage) {
   match stage {
     :quoting => <span class="badge primary">"Open for offers"</span>
-    :on_hold => <span class="badge">"On hold"</span>
+    :designer_disabled => <span class="badge">"On hold"</span>
     :overdue => <span class="badge warning">"Deadline passed"</span>
     :awarded => <span class="badge hue-1">"Awarded"</span>
     :finished => <span class="badge success">"Finished"</span>
@@ -20,7 +20,7 @@ pub view StageBadge(stage: Stage) {
 pub view StandingBadge(standing: Standing) {
   match standing {
     :valid => <span class="badge primary">"Open"</span>
-    :on_hold => <span class="badge">"Part on hold"</span>
+    :designer_disabled => <span class="badge">"Part on hold"</span>
     :shop_disabled => <span class="badge">"Shop has left"</span>
     :step_removed => <span class="badge">"Step removed"</span>
     :outdated => <span class="badge warning">"Needs confirming"</span>
