@@ -9,8 +9,8 @@ import ./helpers/samples { march }
 import ./helpers/starts { reopen_with_cy_late, reopened_market, requote_after_cy_was_late }
 import ./lists
 import ./main { play, play_on }
-import ./whereabouts
 import ./parts
+import ./whereabouts
 
 const first_log: [u8] = embed "previous_release/state.0"
 const second_log: [u8] = embed "previous_release/state.1"

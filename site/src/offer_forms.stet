@@ -4,8 +4,8 @@ import widgets/dialog
 import ../../src/offers { Terms }
 import ../../src/parts { Sheet }
 import ../../src/quoting { OwnOffer, StepToQuote }
+import ./date_hints { DateHints }
 import ./layout { Field }
-import ./quote_desk { DateHints }
 import ./revision_watch { revision_watch }
 import ./words
 

@@ -1,6 +1,4 @@
 .step-cards { align-items: start }
-.hint { display: flex; margin: 0; gap: .5rem; color: var(--muted-foreground); font-size: .875rem }
-.hint :global(svg) { flex: none; margin-top: .15rem }
 .offer { display: grid; gap: .35rem; padding: .75rem; border-radius: var(--radius); background: var(--muted) }
 .price { font-size: 1.125rem; font-variant-numeric: tabular-nums }
 .offer button:not(.ghost) { background: var(--card) }

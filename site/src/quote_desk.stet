@@ -1,13 +1,12 @@
 // A shop's side of a part: a card for each step, with its own offers.
 import calls
 import icons { Icon }
-import locale
-import time { Date }
 import widgets/dialog
 import ../../share/limits { max_offers_per_part, max_offers_per_step }
 import ../../src/offers
 import ../../src/parts { Sheet }
 import ../../src/quoting { OwnOffer, StepToQuote }
+import ./date_hints { DateHints }
 import ./offer_forms { NewOfferDialog, OfferEditor }
 import ./revision_watch { revision_watch }
 import ./sheet_views { StandingBadge, StepHeading }
@@ -77,27 +76,6 @@ view StepCard(sheet: Sheet, watch: revision_watch, entry: StepToQuote) {
     }
   </article>
 }
-
-// The dates that would connect with the steps on either side.
-pub view DateHints(entry: StepToQuote) {
-  if entry.earliest_start is some(day) {
-    <p class="hint">
-      <Icon name={icons.log_in}/>"The earliest that you could start is {words.day(day)}."
-    </p>
-  }
-  if not entry.arrivals.is_empty() {
-    <p class="hint">
-      <Icon name={icons.log_in}/>"The step before could get it to you on {either(entry.arrivals)}."
-    </p>
-  }
-  if not entry.departures.is_empty() {
-    <p class="hint">
-      <Icon name={icons.log_out}/>"To catch the next step, send it by {either(entry.departures)}."
-    </p>
-  }
-}
-
-fn either(dates: [Date]) -> Text { locale.list(dates.map(words.day), :disjunction) }
 
 view StepOffer(sheet: Sheet, watch: revision_watch, entry: StepToQuote, offer: OwnOffer) {
   var is_editing = false
