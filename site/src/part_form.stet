@@ -19,9 +19,11 @@ const usual_steps: List<Step> = [
 view NewPartScreen() at "/new" in Shell {
   var draft = Draft<Posting>.blank().preset((edit new) => new.work.steps.set(usual_steps))
 
-  <title>"Post a part"</title>
-  <form
-    class="posting"
+  <PostingForm
+    heading="Post a part"
+    intro="Every shop on the board will see it."
+    save_label="Post to the board"
+    on.cancel={router.push("/")}
     edits={edit @draft}
     key={1}
     on.submit={
@@ -29,22 +31,9 @@ view NewPartScreen() at "/new" in Shell {
       router.push("/parts/{id}")
     }
   >
-    <hgroup><h1>"Post a part"</h1><p>"Every shop on the board will see it."</p></hgroup>
     <PostingFields posting={edit @draft}/>
     <drafts.Autosave name="part"/>
-    <footer>
-      <button
-        type="button"
-        on.click={
-          form.reset()
-          router.push("/")
-        }
-      >
-        "Cancel"
-      </button>
-      <button class="primary">"Post to the board"</button>
-    </footer>
-  </form>
+  </PostingForm>
 }
 
 view EditPartScreen(id: Text) at "/parts/{id}/edit" in Shell {
@@ -61,9 +50,10 @@ view EditPartScreen(id: Text) at "/parts/{id}/edit" in Shell {
 view DeadlineEditor(id: Text, posting: Posting) {
   var draft = Draft.of(posting)
 
-  <title>"Change the deadline"</title>
-  <form
-    class="posting"
+  <PostingForm
+    heading="Change the deadline"
+    intro="This part has been reopened, so nothing else about it can change."
+    on.cancel={router.push("/parts/{id}")}
     edits={edit @draft}
     key={id}
     on.submit={
@@ -71,32 +61,17 @@ view DeadlineEditor(id: Text, posting: Posting) {
       router.push("/parts/{id}")
     }
   >
-    <hgroup>
-      <h1>"Change the deadline"</h1>
-      <p>"This part has been reopened, so nothing else about it can change."</p>
-    </hgroup>
     <DeadlineField posting={edit @draft}/>
-    <footer>
-      <button
-        type="button"
-        on.click={
-          form.reset()
-          router.push("/parts/{id}")
-        }
-      >
-        "Cancel"
-      </button>
-      <button class="primary">"Save"</button>
-    </footer>
-  </form>
+  </PostingForm>
 }
 
 view PartEditor(id: Text, posting: Posting) {
   var draft = Draft.of(posting)
 
-  <title>"Edit the part"</title>
-  <form
-    class="posting"
+  <PostingForm
+    heading="Edit the part"
+    intro="If you change the work or shorten the shipping time, shops have to confirm their offers again. A new deadline or a longer shipping time needs no confirming."
+    on.cancel={router.push("/parts/{id}")}
     edits={edit @draft}
     key={id}
     on.submit={
@@ -104,25 +79,35 @@ view PartEditor(id: Text, posting: Posting) {
       router.push("/parts/{id}")
     }
   >
-    <hgroup>
-      <h1>"Edit the part"</h1>
-      <p>
-        "If you change the work or shorten the shipping time, shops have to confirm their offers again. A new deadline or a longer shipping time needs no confirming."
-      </p>
-    </hgroup>
     <PostingFields posting={edit @draft}/>
     <drafts.Autosave name="part"/>
+  </PostingForm>
+}
+
+// The form around some fields. Its caller has the draft, since Stet only lets that view send it.
+view PostingForm(
+  heading: Str,
+  intro: Str,
+  save_label: Str = "Save",
+  children: view(),
+  on.cancel,
+  ...form,
+) {
+  <title>{heading}</title>
+  <form class="posting" ...>
+    <hgroup><h1>{heading}</h1><p>{intro}</p></hgroup>
+    children()
     <footer>
       <button
         type="button"
         on.click={
           form.reset()
-          router.push("/parts/{id}")
+          on.cancel()
         }
       >
         "Cancel"
       </button>
-      <button class="primary">"Save"</button>
+      <button class="primary">{save_label}</button>
     </footer>
   </form>
 }
