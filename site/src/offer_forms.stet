@@ -12,25 +12,21 @@ import ./words
 pub view NewOfferDialog(sheet: Sheet, watch: revision_watch, entry: StepToQuote, on.close) {
   var draft = Draft<Terms>.blank()
 
-  <dialog.Dialog aria-label="New offer" on.close={on.close()}>
-    <form
-      edits={edit @draft}
-      key={entry.step.id}
-      on.submit={
-        _ = await Server.offers.make(sheet.id, entry.step.id, watch.seen, form) catch error {
-          await watch.note_refusal(error)
-          fail error
-        }
-        on.close()
+  <OfferDialog
+    label="New offer"
+    save_label="Send offer"
+    on.close={on.close()}
+    edits={edit @draft}
+    key={entry.step.id}
+    on.submit={
+      _ = await Server.offers.make(sheet.id, entry.step.id, watch.seen, form) catch error {
+        await watch.show_refusal(error)
       }
-    >
-      <TermsFields sheet={sheet} entry={entry} terms={edit @draft}/>
-      <footer>
-        <button type="button" on.click={on.close()}>"Cancel"</button>
-        <button class="primary">"Send offer"</button>
-      </footer>
-    </form>
-  </dialog.Dialog>
+      on.close()
+    }
+  >
+    <TermsFields sheet={sheet} entry={entry} terms={edit @draft}/>
+  </OfferDialog>
 }
 
 pub view OfferEditor(
@@ -41,29 +37,33 @@ pub view OfferEditor(
   on.close,
 ) {
   var draft = Draft.of(offer.terms)
+  live is_outdated = offer.standing is :outdated
 
-  <dialog.Dialog aria-label="Your offer" on.close={on.close()}>
-    <form
-      edits={edit @draft}
-      key={offer.id}
-      on.submit={
-        await Server.offers.revise(sheet.id, offer.id, watch.seen, form) catch error {
-          await watch.note_refusal(error)
-          fail error
-        }
-        on.close()
+  <OfferDialog
+    label="Your offer"
+    save_label={if @is_outdated { "Confirm for revision {sheet.revision}" } else { "Save offer" }}
+    on.close={on.close()}
+    edits={edit @draft}
+    key={offer.id}
+    on.submit={
+      await Server.offers.revise(sheet.id, offer.id, watch.seen, form) catch error {
+        await watch.show_refusal(error)
       }
-    >
-      <TermsFields sheet={sheet} entry={entry} terms={edit @draft}/>
+      on.close()
+    }
+  >
+    <TermsFields sheet={sheet} entry={entry} terms={edit @draft}/>
+  </OfferDialog>
+}
+
+// The dialog around an offer's fields. Its caller has the draft, since only that view can send it.
+view OfferDialog(label: Str, save_label: Str, children: view(), on.close, ...form) {
+  <dialog.Dialog aria-label={label} on.close={on.close()}>
+    <form ...>
+      children()
       <footer>
         <button type="button" on.click={on.close()}>"Cancel"</button>
-        <button class="primary">
-          if offer.standing is :outdated {
-            "Confirm for revision {sheet.revision}"
-          } else {
-            "Save offer"
-          }
-        </button>
+        <button class="primary">{save_label}</button>
       </footer>
     </form>
   </dialog.Dialog>

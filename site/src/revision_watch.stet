@@ -13,10 +13,13 @@ pub helper revision_watch(sheet: Sheet) {
   // allow(unchecked-edit): a refresh can't take this past `read`.
   pub live seen = Seen.of(min(@read, sheet.revision))
 
-  // Call this with each refusal, just before it's shown.
-  pub fn note_refusal(error: CallError) {
+  // Call this with each refusal. It notes whether that's the warning, and fails with it, so that
+  // the form shows it.
+  pub fn show_refusal(error: CallError) -> never {
     if is_new_revision_warning(error.message) {
       @read = (await Server.parts.sheet(sheet.id)).revision
     }
+
+    fail error
   }
 }
