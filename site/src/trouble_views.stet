@@ -1,10 +1,10 @@
 // Tells a designer which steps are in trouble and why, and lets them reopen the part.
-import widgets/dialog
 import widgets/toasts
 import ../../src/handoffs { Job }
 import ../../src/parts { Sheet }
 import ../../src/progress { Trouble }
 import ../../src/reopening
+import ./decision_dialog { DecisionDialog }
 import ./words
 
 pub view TroubleAlert(sheet: Sheet, jobs: List<Job>) {
@@ -35,53 +35,37 @@ pub view TroubleAlert(sheet: Sheet, jobs: List<Job>) {
 }
 
 view ReopenDialog(sheet: Sheet, released: List<Job>, on.close) {
-  var refusal: Text? = none
-
   fn reopen() {
-    await Server.reopening.reopen(sheet.id, released.map(job => job.pick)) catch error {
-      if error.kind is not :invalid { fail error }
-      @refusal = error.message
-      return
-    }
-
+    await Server.reopening.reopen(sheet.id, released.map(job => job.pick))
     toasts.show("The part has been reopened.", kind: :success)
     await on.close()
   }
 
-  <dialog.Dialog aria-label="Reopen" on.close={on.close()}>
-    <form on.submit={await reopen()}>
-      <hgroup>
-        <h2>"Reopen from {words.step(sheet, released[0].position)}?"</h2>
-        <p>
-          "These shops are released, and every offer for their steps will need confirming. You'll only be able to change the deadline. It can't be undone."
-        </p>
-      </hgroup>
-      <ul class="list">
-        for job in released {
-          <li>
-            <div>
-              "{job.step.process.label} by {job.shop.company}"
-              <small>{words.span(job.terms.needs_on, job.terms.sends_on)}</small>
-            </div>
-            <span class="number">{words.price(job.terms.price)}</span>
-          </li>
-        }
-      </ul>
-      if @refusal is some(refusal) {
-        <p class="alert danger" role="alert">{refusal}</p>
-        <footer>
-          <button type="button" autofocus on.click={on.close()}>
-            "See the steps as they are now"
-          </button>
-        </footer>
-      } else {
-        <footer>
-          <button type="button" on.click={on.close()}>"Not yet"</button>
-          <button class="danger">"Release and reopen"</button>
-        </footer>
+  <DecisionDialog
+    label="Reopen"
+    look_again_label="See the steps as they are now"
+    on.decide={await reopen()}
+    on.close={on.close()}
+  >
+    <hgroup>
+      <h2>"Reopen from {words.step(sheet, released[0].position)}?"</h2>
+      <p>
+        "These shops are released, and every offer for their steps will need confirming. You'll only be able to change the deadline. It can't be undone."
+      </p>
+    </hgroup>
+    <ul class="list">
+      for job in released {
+        <li>
+          <div>
+            "{job.step.process.label} by {job.shop.company}"
+            <small>{words.span(job.terms.needs_on, job.terms.sends_on)}</small>
+          </div>
+          <span class="number">{words.price(job.terms.price)}</span>
+        </li>
       }
-    </form>
-  </dialog.Dialog>
+    </ul>
+    view button() { <button class="danger">"Release and reopen"</button> }
+  </DecisionDialog>
 }
 
 fn explained(job: Job, trouble: Trouble) -> Text {
