@@ -48,27 +48,24 @@ Days:
 - Every screen and every rule agrees on what day it is.
 
 ## Other rules
+README.md has the limits, and the two places where the program falls short of these rules.
+
 Dates, names and accounts:
 - "Today" is the date in Pacific Standard Time (UTC−8) all year, wherever the server or the reader is. A date is shown with its year unless it's in this year.
 - Shops' names are compared by their letters and digits alone, in any script, ignoring case. An accented letter differs from a plain one, and all names with no letter or digit count as one. Designers' names aren't counted or restricted.
 - Shops that already share a name keep it, and can change their other details. Neither can respell it while the other has it.
-- An account has one side, but nothing stops someone from joining twice. An owner who fears that should let people in by invitation (share/joining.stet).
 - While an account is disabled, its offers are off the routes, and its parts are off the board and on hold: a shop can withdraw an offer for one, but not make or change one. Awards that were already made stand, unless the designer reopens the part.
 
 Parts:
 - The designer sets one shipping time for a part, in calendar days, and it applies between any two different shops.
 - The deadline is the day by which the last shop sends the part on. The page also shows when it should arrive.
-- A part has 1 to 8 steps, up to 6 drawings of 10 MB each, and a deadline between today and two years away.
-- A designer can have 200 parts open, including any that are reopened or whose deadline has passed, and can post 5,000 in all. One who has 200 open can't reopen an awarded part. Closed parts and their drawings count for good. Some 60 accounts that are full of the largest parts can stop the board from opening until staff disable them.
-- A designer's drawings can take up 2 GB, in up to 5,000 files.
 - A part that's being written or edited is kept on the device for that account, even after signing out, until it's saved or its form is canceled.
 - An upload, failed or running, is listed only on its own part's screen, and is still there when the designer comes back without reloading. If it fails while she's on another screen, a notice there names the file and its part. While it's running, that tab can't award a route for its part.
 - A list's search finds a row by any process that the row shows. On the board, that leaves out a reopened part's kept steps.
 
 Offers and routes:
 - Prices are in US dollars, for the whole batch, and include sending it on.
-- A shop may have up to three offers for a step, such as a rush job and a cheaper, slower one. Each offer stands alone, so there are no bundles.
-- A shop may have up to 48 offers for a part, counting those for removed steps. One that already has more keeps them, and can't add any.
+- A shop may have several offers for a step, such as a rush job and a cheaper, slower one. Each offer stands alone, so there are no bundles.
 - A shop sees the dates of the offers for the steps before and after each step, with no names.
 - An offer for a removed step stays until its shop withdraws it, which it can do on the part's screen while the part is open. The board's count of a shop's offers leaves it out.
 - An offer lapses once the day on which it needs the part has passed. Once a part's deadline has passed, its offers can be withdrawn, but not changed or confirmed.
@@ -78,7 +75,7 @@ Offers and routes:
 Trouble and reopening:
 - A step that's unsent is in trouble if it's given up, its shop is disabled, it's late once its turn has come, or the step before was sent too late to arrive by the day it's needed.
 - A shop whose next shop is disabled is warned to ask the designer before sending, but isn't stopped.
-- A reason for giving up has up to 300 characters, and may be blank. Its shop and the designer can still read it after the step is released.
+- A reason for giving up may be blank. Its shop and the designer can still read it after the step is released.
 - A reopening is refused unless it would release just the offers that the designer was shown.
 - A released shop's notice stays on its board until it dismisses it or wins any step of that part. The part's screen goes on naming the steps that it hasn't won back.
 
